@@ -1,0 +1,26 @@
+// What the owner asks for when they post a render.
+import json { Json }
+
+pub const max_side = 4096
+pub const max_sample = 65_535
+
+// A pixel with this many samples needs no more. That keeps its totals far below an Int's limit.
+pub const max_samples_per_pixel = 1_000_000
+
+pub type Side = Int where 1 <= it <= max_side
+pub type Scene = Text where 1 <= it.size <= 2_000
+pub type Budget = Int where 1 <= it <= max_side * max_side * max_samples_per_pixel
+
+// It takes two samples to measure noise.
+pub type MinSamples = Int where 2 <= it <= max_samples_per_pixel
+
+pub data Order is Json {
+  scene: Scene,  // Only the workers know what this refers to.
+  width: Side,
+  height: Side,
+  budget: Budget,                // samples, over the whole picture
+  min_samples: MinSamples = 16,  // for each pixel
+}
+
+// The number of samples that it takes to give every pixel its minimum.
+pub fn Order.minimum_cost(self) -> Int { @width * @height * @min_samples }
