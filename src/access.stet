@@ -1,11 +1,15 @@
-// Who is calling. The owner's token comes from a setting.
+// Who is calling. The owner's token comes from a setting, and the owner issues the workers'.
+import codec
 import keys
 import settings
 import server/auth
 import server/http
-import ./state { owner_role }
+import ./state { database, owner_role, worker_role }
 
 pub type Owner = http.Staff<Text>
+
+// The owner or a worker. Friends who lend their computers may all watch the picture.
+pub type Viewer = http.SignedIn<Text>
 
 pub fn owner_key() -> keys.Key {
   key = Keys.get("OWNER_TOKEN") else fail settings.invalid("OWNER_TOKEN", "is required")
@@ -21,5 +25,10 @@ pub fn sign_in(request: http.SignInRequest, owner: keys.Key) -> auth.SignIn<Text
     return auth.key_unavailable(e)
   }
 
-  auth.by_proof(proof, owner_role)
+  if proof is not none { return auth.by_proof(proof, owner_role) }
+
+  auth.by_hash(request.bearer(), hash => {
+    (name, _) = database.state().workers.find(it => it.hash, codec.hex(hash)) else return :unknown
+    :found(name, worker_role)
+  })
 }

@@ -10,8 +10,10 @@ import server/saved_state
 import ./access
 import ./render_routes
 import ./state { database, owner_role }
+import ./worker_routes
 
 fn add_routes(edit router: http.Router<Text>) {
+  worker_routes.add_routes(edit router)
   render_routes.add_routes(edit router)
   router.health("/healthz", () => true)
 }
@@ -21,7 +23,11 @@ fn main() {
   host = settings.host("HOST") else "127.0.0.1"
   port = settings.port("PORT") else 8080
   owner_key = access.owner_key()
-  http_config = http.Config { max_body: 65_536, staff_role: owner_role, logged_params: ["id"] }
+  http_config = http.Config {
+    max_body: 65_536,
+    staff_role: owner_role,
+    logged_params: ["id", "name"],
+  }
 
   // Check the settings first, since opening the data may upgrade it, and that can't be undone.
   http_config.validate(host)

@@ -14,6 +14,11 @@ fn owner() -> TestClient {
   as_user("owner").with_header("authorization", "Bearer {owner_token}")
 }
 
+fn invite(name: Str) -> TestClient {
+  token = owner().post("/workers", json.object().put("name", name).finish()).text_at("token")
+  as_user(name).with_header("authorization", "Bearer {token}")
+}
+
 // An order with a minimum of 4 samples.
 fn order(width: Int, height: Int, budget: Int) -> Text {
   json.object()
@@ -41,5 +46,47 @@ test "an order needs a size in range, and a budget that covers the minimum" {
     expect owner().post("/renders", order(0, 8, 256)).status() == 400
     expect owner().post("/renders", order(4097, 1, 100_000)).status() == 400
     expect owner().post("/renders", order(8, 8, 255)).text_at("error") == "budget_too_small"
+  })
+}
+
+// Posts a render, and returns its path.
+fn post_render(width: Int, height: Int, budget: Int) -> Text {
+  "/renders/{owner().post("/renders", order(width, height, budget)).text_at("id")}"
+}
+
+test "a worker sees the renders, newest first, until its token is revoked" {
+  with_server(() => {
+    ann = invite("ann")
+    (first, _) = (post_render(8, 8, 256), post_render(9, 8, 1000))
+    expect ann.get(first).int_at("order.width") == 8
+    expect ann.get("/renders").int_at("renders.0.order.width") == 9
+    expect ann.get("/renders/unknown").status() == 404
+    expect anonymous().get(first).status() == 401
+
+    expect owner().delete("/workers/ann").status() == 204
+    expect ann.get(first).status() == 401
+    expect owner().delete("/workers/ann").status() == 404
+
+    // The name can be given a new token, and the old one stays dead.
+    expect invite("ann").get(first).status() == 200 and ann.get(first).status() == 401
+  })
+}
+
+test "a worker can't do the owner's jobs" {
+  with_server(() => {
+    ann = invite("ann")
+    expect ann.post("/renders", order(8, 8, 256)).status() == 403
+    expect ann.post("/workers", `{"name":"bo"}`).status() == 403
+    expect ann.delete("/workers/ann").status() == 403
+    expect ann.get("/workers").status() == 403
+    expect owner().get("/workers").json_at("workers") == `["ann"]`
+  })
+}
+
+test "a worker's name is its own, and can't be the owner's" {
+  with_server(() => {
+    _ = invite("ann")
+    expect owner().post("/workers", `{"name":"ann"}`).text_at("error") == "name_taken"
+    expect owner().post("/workers", `{"name":"OWNER_TOKEN"}`).status() == 400
   })
 }

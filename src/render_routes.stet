@@ -3,11 +3,15 @@ import error
 import json { Json }
 import server/http { Created, Reply, Request, Response }
 import server/verbs { Verbs }
-import ./access { Owner }
+import ./access { Owner, Viewer }
 import ./render { Order }
 import ./state { Render, database }
 
-pub fn add_routes(edit router: http.Router<Text>) { router.write("POST /renders", post) }
+pub fn add_routes(edit router: http.Router<Text>) {
+  router.write("POST /renders", post)
+  router.read("GET /renders", list)
+  router.read("GET /renders/:id", show)
+}
 
 data RenderView is Json { id: Text, order: Order }
 
@@ -23,5 +27,25 @@ fn post(owner: Owner, request: Request, order: Order) -> Response {
     id = tx.new_id()
     state.renders.insert(id, Render { order })
     Created(RenderView { id, order }).respond()
+  })
+}
+
+data PageWanted is http.Query { from: Text = "" }
+data RenderList is Json { renders: List<RenderView>, next: Text? }
+
+fn list(_: Viewer, request: Request, wanted: PageWanted) -> RenderList {
+  database.read(request, state => {
+    page = state.renders.all()
+      .reversed()
+      .page(wanted.from, 50, (id, render) => { RenderView { id, order: render.order } })
+
+    RenderList { renders: page.items, next: page.next }
+  })
+}
+
+fn show(_: Viewer, request: Request, id: Str) -> RenderView {
+  database.read(request, state => RenderView {
+    id,
+    order: error.found(state.renders.get(id)).order,
   })
 }
