@@ -1,0 +1,58 @@
+// Rectangles of pixels, and the grid of tiles in which a picture is stored.
+import json { Json }
+import ./render { Side, max_side }
+
+pub const tile_side = 32
+
+// The origin is the picture's top left corner.
+pub type Coordinate = Int where 0 <= it < max_side
+
+pub data Rect is Json { x: Coordinate, y: Coordinate, width: Side, height: Side }
+
+pub fn Rect.pixel_count(self) -> Int { @width * @height }
+
+pub fn Rect.has(self, x: Int, y: Int) -> Bool { @x <= x < @x + @width and @y <= y < @y + @height }
+
+// Tiles are numbered by rows, as if every picture had the greatest width. So a tile's number
+// depends only on where it is.
+pub fn tile_at(x: Coordinate, y: Coordinate) -> Int {
+  y / tile_side * (max_side / tile_side) + x / tile_side
+}
+
+// The tile that holds the rectangle's top left pixel.
+pub fn Rect.tile(self) -> Int { tile_at(@x, @y) }
+
+// The parts into which the grid of tiles cuts this rectangle, by rows.
+pub fn Rect.cut_by_tiles(self) -> List<Rect> {
+  var parts = List<Rect>()
+  for (y, height) in cut_span(@y, @height) {
+    for (x, width) in cut_span(@x, @width) { parts.push(Rect { x, y, width, height }) }
+  }
+
+  parts
+}
+
+// Cuts a span at each tile's edge, and returns the start and the length of each part.
+fn cut_span(start: Coordinate, length: Side) -> List<(Int, Int)> {
+  var parts = List<(Int, Int)>(), at: Int = start
+  while at < start + length {
+    end = min((at / tile_side + 1) * tile_side, start + length)
+    parts.push((at, end - at))
+    at = end
+  }
+
+  parts
+}
+
+test "each pixel of a rectangle is in one part, and each part is in one tile" {
+  whole = Rect { x: each(0, 31, 40), y: each(0, 63), width: each(1, 32, 70), height: each(1, 33) }
+  parts = whole.cut_by_tiles()
+  expect parts.sum(part => part.pixel_count()) == whole.pixel_count()
+  for y in whole.y..whole.y + whole.height {
+    for x in whole.x..whole.x + whole.width {
+      expect parts.filter(part => part.has(x, y)).map(part => part.tile()) == [tile_at(x, y)]
+    }
+  }
+}
+
+expect tile_at(4095, 0) == 127 and tile_at(0, 32) == 128
