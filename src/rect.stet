@@ -13,6 +13,41 @@ pub fn Rect.pixel_count(self) -> Int { @width * @height }
 
 pub fn Rect.has(self, x: Int, y: Int) -> Bool { @x <= x < @x + @width and @y <= y < @y + @height }
 
+pub fn Rect.overlaps(self, other: Rect) -> Bool {
+  @x < other.x + other.width
+    and other.x < @x + @width
+    and @y < other.y + other.height
+    and other.y < @y + @height
+}
+
+// Anything smaller has too few pixels to judge its noise by, and isn't worth a request.
+const smallest_side = 4
+
+// Halves each side that's long enough. So a thin rectangle has two parts, and a small one has one.
+pub fn Rect.quarters(self) -> List<Rect> {
+  claim every x: Coordinate, y: Coordinate {
+    @has(x, y) == any part in result { part.has(x, y) }
+  }
+
+  left = if @width >= 2 * smallest_side { @width / 2 } else { @width }
+  top = if @height >= 2 * smallest_side { @height / 2 } else { @height }
+  (right, bottom) = (@width - left, @height - top)
+  var parts: List<Rect> = [Rect { x: @x, y: @y, width: left, height: top }]
+  if right > 0 {
+    parts.push(Rect { x: @x + left, y: @y, width: right, height: top })
+  }
+
+  if bottom > 0 {
+    parts.push(Rect { x: @x, y: @y + top, width: left, height: bottom })
+  }
+
+  if right > 0 and bottom > 0 {
+    parts.push(Rect { x: @x + left, y: @y + top, width: right, height: bottom })
+  }
+
+  parts
+}
+
 // Tiles are numbered by rows, as if every picture had the greatest width. So a tile's number
 // depends only on where it is.
 pub fn tile_at(x: Coordinate, y: Coordinate) -> Int {

@@ -14,12 +14,17 @@ pub type Budget = Int where 1 <= it <= max_side * max_side * max_samples_per_pix
 // It takes two samples to measure noise.
 pub type MinSamples = Int where 2 <= it <= max_samples_per_pixel
 
+pub type White = Int where 1 <= it <= max_sample
+pub type Levels = F64 where 0.0 <= it <= 255.0
+
 pub data Order is Json {
   scene: Scene,  // Only the workers know what this refers to.
   width: Side,
   height: Side,
   budget: Budget,                // samples, over the whole picture
   min_samples: MinSamples = 16,  // for each pixel
+  white: White = max_sample,     // the sample value that's shown at full brightness
+  target_noise: Levels = 0.0,    // An area with no more noise than this needs no more work.
 }
 
 // The number of samples that it takes to give every pixel its minimum.

@@ -1,0 +1,107 @@
+// Divides a tile into areas of even noise, and says which of them are finished.
+//
+// The areas depend on nothing but the tile's totals. So they too are the same whatever order the
+// results came in, and removing a worker leaves no mark on them.
+import ./noise
+import ./rect { Coordinate, Rect }
+import ./render { Order, max_samples_per_pixel }
+import ./sheet { Sheet }
+
+// An area is divided if one of its quarters is more than this many times as noisy as another.
+const uneven_ratio = 2.0
+
+// An area is `short` while any of its pixels has fewer than the minimum samples.
+pub type Status = short | noisy | finished
+
+pub data Area {
+  rect: Rect,
+  status: Status,
+  fewest: Int,  // the count of the pixel that has the fewest samples
+  noise: F64?,  // the root mean square of its pixels' noise, unless it's short
+}
+
+pub fn Area.untouched(rect: Rect) -> Area { Area { rect, status: :short, fewest: 0, noise: none } }
+
+pub spec fn has_minimum(totals: Sheet, rect: Rect, order: Order) -> Bool {
+  every x: Coordinate, y: Coordinate {
+    if rect.has(x, y) { totals.at(x, y).count >= order.min_samples }
+  }
+}
+
+pub fn divide(totals: Sheet, rect: Rect, order: Order) -> List<Area> {
+  claim every area in result {
+    if area.status is :finished { has_minimum(totals, area.rect, order) }
+  }
+
+  // No pixel is left out, so none can be forgotten when all of the areas are finished.
+  claim every x: Coordinate, y: Coordinate {
+    if rect.has(x, y) {
+      any area in result { area.rect.has(x, y) }
+    }
+  }
+
+  whole = measure(totals, rect, order)
+  quarters = rect.quarters()
+  if whole.status is :short or quarters.size == 1 { return [whole] }
+
+  var parts = List<Area>()
+  for quarter in quarters { parts.append(divide(totals, quarter, order)) }
+
+  is_finished = whole.status is :finished and parts.all(part => part.status is :finished)
+  has_uneven_quarter = parts.size > quarters.size
+  if not is_finished and (has_uneven_quarter or is_uneven(parts)) { parts } else { [whole] }
+}
+
+fn is_uneven(areas: [Area]) -> Bool {
+  noises = areas.filter_map(area => area.noise)
+  noises.any(high => noises.any(low => high > low * uneven_ratio))
+}
+
+fn measure(totals: Sheet, rect: Rect, order: Order) -> Area {
+  claim result.rect == rect
+  claim (result.status is not :short) == has_minimum(totals, rect, order)
+
+  fewest = fewest_samples(totals, rect)
+  if fewest < order.min_samples { return Area { rect, status: :short, fewest, noise: none } }
+
+  amount = noise_in(totals, rect, order)
+  is_finished = amount <= order.target_noise or fewest >= max_samples_per_pixel
+  Area { rect, status: if is_finished { :finished } else { :noisy }, fewest, noise: amount }
+}
+
+pub fn fewest_samples(totals: Sheet, rect: Rect) -> Int {
+  claim every x: Coordinate, y: Coordinate {
+    if rect.has(x, y) { result <= totals.at(x, y).count }
+  }
+
+  claim any x: Coordinate, y: Coordinate { rect.has(x, y) and result == totals.at(x, y).count }
+
+  var fewest = totals.at(rect.x, rect.y).count
+  for y in rect.y..rect.y + rect.height {
+    invariant every i: Coordinate, j: Coordinate {
+      if rect.has(i, j) and j < y { fewest <= totals.at(i, j).count }
+    }
+
+    for x in rect.x..rect.x + rect.width {
+      invariant every i: Coordinate, j: Coordinate {
+        if rect.has(i, j) and (j, i) < (y, x) { fewest <= totals.at(i, j).count }
+      }
+
+      fewest = min(fewest, totals.at(x, y).count)
+    }
+  }
+
+  fewest
+}
+
+fn noise_in(totals: Sheet, rect: Rect, order: Order) -> F64 {
+  var total = 0.0
+  for y in rect.y..rect.y + rect.height {
+    for x in rect.x..rect.x + rect.width {
+      amount = noise.of_pixel(totals.at(x, y), order.white) else panic("the area isn't short")
+      total += amount * amount
+    }
+  }
+
+  (total / F64(rect.pixel_count())).sqrt()
+}
