@@ -1,0 +1,69 @@
+// Decides which area gets work next, and how much.
+import ./area { Area }
+import ./rect { Rect }
+import ./render { Order }
+import ./tally { Batch, max_batch }
+
+// What's known about one tile. `claimed` has the rectangle of each claim that's still open. Those
+// needn't match the areas, which a result for another part of the tile may have redrawn.
+pub data Plan { areas: List<Area>, claimed: List<Rect> = [] }
+
+pub fn Plan.is_finished(self) -> Bool { @areas.all(area => area.status is :finished) }
+
+// The area that most needs work, of those that nobody is working on.
+pub fn Plan.next_area(self) -> Area? {
+  claim (result is not none) == @areas.any(area => @wants_work(area))
+  claim if result is some(chosen) {
+    chosen.status is not :finished and not @claimed.any(rect => rect.overlaps(chosen.rect))
+  }
+
+  claim if result is some(chosen) {
+    every area in @areas {
+      if @wants_work(area) { rank(chosen) <= rank(area) }
+    }
+  }
+
+  @areas.filter(area => @wants_work(area)).min_by(area => rank(area))
+}
+
+fn Plan.wants_work(self, area: Area) -> Bool {
+  area.status is not :finished and not @claimed.any(rect => rect.overlaps(area.rect))
+}
+
+// The lowest rank goes first: short areas, and then the noisiest. It's an Int to suit an index.
+pub fn rank(area: Area) -> Int {
+  amount = area.noise else return Int.min_value()
+  (amount * -1e9).to_int() else panic("noise is a number of levels")
+}
+
+// How many samples to ask of each of the area's pixels. Returns none if the budget can't pay.
+//
+// A noisy area has its samples doubled, which cuts its noise by about 30%. Less would take more
+// requests, and more would overshoot while other areas wait.
+pub fn batch_for(area: Area, order: Order, unspent: Int) -> Batch? {
+  require area.status is not :finished
+  require (area.status is :short) == (area.fewest < order.min_samples)
+  claim if area.status is :short {
+    result is some(batch) and area.fewest + batch <= order.min_samples
+  } else {
+    (result is none) == (unspent < area.rect.pixel_count())
+  }
+
+  claim if area.status is not :short and result is some(batch) {
+    batch * area.rect.pixel_count() <= unspent
+  }
+
+  if area.status is :short { return min(order.min_samples - area.fewest, max_batch) }
+  affordable = unspent / area.rect.pixel_count()
+  if affordable < 1 { return none }
+  min(min(area.fewest, max_batch), affordable)
+}
+
+// How much of the budget a claim sets aside while it's open. That's at least the rest of the area's
+// even share, or the others could spend everything while one slow worker holds the noisiest area.
+pub fn reserve_for(area: Area, order: Order, batch: Batch) -> Int {
+  claim result >= batch * area.rect.pixel_count()
+
+  even_share = order.budget / (order.width * order.height)
+  max(batch, even_share - area.fewest) * area.rect.pixel_count()
+}

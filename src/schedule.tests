@@ -1,0 +1,42 @@
+const order = Order { scene: "s", width: 12, height: 4, budget: 48 * 100, min_samples: 16 }
+
+fn square(x: Int) -> Rect { Rect { x, y: 0, width: 4, height: 4 } }
+
+fn noisy(x: Int, noise: F64, fewest: Int = 16) -> Area {
+  Area { rect: square(x), status: :noisy, fewest, noise }
+}
+
+test "a short area goes first, and then the noisiest" {
+  short = Area.untouched(square(8))
+  expect Plan { areas: [noisy(0, 1.0), noisy(4, 127.5), short] }.next_area() == short
+  expect Plan { areas: [noisy(0, 0.01), noisy(4, 0.02)] }.next_area() == noisy(4, 0.02)
+}
+
+test "of two areas that tie, one is still chosen" {
+  expect Plan { areas: [noisy(0, 3.0), noisy(4, 3.0)] }.next_area() == noisy(0, 3.0)
+}
+
+test "an area gets no work if it's finished, or someone holds any of it" {
+  areas: List<Area> = [noisy(0, 9.0), noisy(4, 5.0), Area { ..noisy(8, 0.1), status: :finished }]
+  speck = Rect { x: 3, y: 3, width: 1, height: 1 }
+  expect Plan { areas, claimed: [speck] }.next_area() == noisy(4, 5.0)
+  expect Plan { areas, claimed: [speck, square(4)] }.next_area() is none
+}
+
+test "a short area gets what it lacks, even when the budget is gone" {
+  untouched = Area.untouched(square(0))
+  expect batch_for(Area { ..untouched, fewest: 5 }, order, each(-7, 0, 9999)) == 11
+  expect batch_for(untouched, Order { ..order, min_samples: 5000 }, 0) == 1024
+}
+
+test "a noisy area is doubled, as far as the budget and the largest batch allow" {
+  expect batch_for(noisy(0, 1.0, fewest: 32), order, 9999) == 32
+  expect batch_for(noisy(0, 1.0, fewest: 32), order, 16 * 3 + 15) == 3
+  expect batch_for(noisy(0, 1.0, fewest: 4096), order, 999_999) == 1024
+  expect batch_for(noisy(0, 1.0), order, each(-100, 15)) is none
+}
+
+test "a claim sets aside the area's even share, or its own cost if that's more" {
+  expect reserve_for(noisy(0, 1.0, fewest: 16), order, 16) == 16 * 84
+  expect reserve_for(noisy(0, 1.0, fewest: 128), order, 128) == 16 * 128
+}
