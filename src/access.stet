@@ -1,9 +1,11 @@
 // Who is calling. The owner's token comes from a setting, and the owner issues the workers'.
 import codec
+import error
 import keys
 import settings
 import server/auth
 import server/http
+import server/saved_state { Tx }
 import ./state { database, owner_role, worker_role }
 
 pub type Owner = http.Staff<Text>
@@ -31,4 +33,14 @@ pub fn sign_in(request: http.SignInRequest, owner: keys.Key) -> auth.SignIn<Text
     (name, _) = database.state().workers.find(it => it.hash, codec.hex(hash)) else return :unknown
     :found(name, worker_role)
   })
+}
+
+// The worker for whom a change is made. Every result needs a worker's name, so that it can be
+// removed, and so the owner's own computer needs a worker's token too.
+pub fn worker(tx: Tx) -> Text {
+  if tx.role != worker_role {
+    fail error.new(403, "Use a worker's token.", code: "not_a_worker")
+  }
+
+  tx.user_id
 }

@@ -10,11 +10,13 @@ import server/saved_state
 import ./access
 import ./render_routes
 import ./state { database, owner_role }
+import ./work_routes
 import ./worker_routes
 
 fn add_routes(edit router: http.Router<Text>) {
   worker_routes.add_routes(edit router)
   render_routes.add_routes(edit router)
+  work_routes.add_routes(edit router)
   router.health("/healthz", () => true)
 }
 

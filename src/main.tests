@@ -1,6 +1,7 @@
 // These tests run the real server on a simulated network, disk and clock.
 import json
-import server/scenarios { TestClient, anonymous, as_user }
+import tasks
+import server/scenarios { Reply, TestClient, anonymous, as_user }
 
 with scenarios
 
@@ -88,5 +89,43 @@ test "a worker's name is its own, and can't be the owner's" {
     _ = invite("ann")
     expect owner().post("/workers", `{"name":"ann"}`).text_at("error") == "name_taken"
     expect owner().post("/workers", `{"name":"OWNER_TOKEN"}`).status() == 400
+  })
+}
+
+fn take_claim(worker: TestClient, render: Str) -> Reply { worker.post("{render}/claims", "") }
+
+test "each tile is first claimed whole, for its minimum, and by one worker" {
+  with_server(() => {
+    (ann, bo) = (invite("ann"), invite("bo"))
+    render = post_render(40, 8, 3200)
+    (first, second) = (take_claim(ann, render), take_claim(bo, render))
+    expect first.json_at("rect") == `{"x":0,"y":0,"width":32,"height":8}`
+    expect second.json_at("rect") == `{"x":32,"y":0,"width":8,"height":8}`
+    expect first.int_at("samples") == 4 and first.text_at("scene") == "teapot.scene"
+    expect take_claim(ann, render).text_at("error") == "wait"
+    expect ann.get(render).text_at("status") == "rendering"
+    expect take_claim(ann, "/renders/unknown").status() == 404
+    expect take_claim(owner(), render).status() == 403
+  })
+}
+
+test "workers who claim at the same time get different rectangles and seeds" {
+  with_server(() => {
+    workers = [invite("ann"), invite("bo"), invite("cy")]
+    render = post_render(64, 1, 256)
+    replies = simulate(only: [], () => tasks.map_index(3, i => take_claim(workers[i], render)))
+    won = replies.filter(reply => reply.status() == 201)
+    expect won.map(reply => reply.int_at("seed")).sorted() == [1, 2]
+    expect won.map(reply => reply.int_at("rect.x")).sorted() == [0, 32]
+  })
+}
+
+test "one worker can't hold more than 256 claims" {
+  with_server(() => {
+    ann = invite("ann")
+    render = post_render(4096, 65, 2_000_000)
+    for _ in 0..256 { expect take_claim(ann, render).status() == 201 }
+    expect take_claim(ann, render).text_at("error") == "too_many_claims"
+    expect take_claim(invite("bo"), render).status() == 201
   })
 }

@@ -1,8 +1,10 @@
 // Rectangles of pixels, and the grid of tiles in which a picture is stored.
 import json { Json }
-import ./render { Side, max_side }
 
+pub const max_side = 4096
 pub const tile_side = 32
+
+pub type Side = Int where 1 <= it <= max_side
 
 // The origin is the picture's top left corner.
 pub type Coordinate = Int where 0 <= it < max_side

@@ -1,13 +1,12 @@
 // What the owner asks for when they post a render.
 import json { Json }
+import ./rect { Rect, Side, max_side }
 
-pub const max_side = 4096
 pub const max_sample = 65_535
 
 // A pixel with this many samples needs no more. That keeps its totals far below an Int's limit.
 pub const max_samples_per_pixel = 1_000_000
 
-pub type Side = Int where 1 <= it <= max_side
 pub type Scene = Text where 1 <= it.size <= 2_000
 pub type Budget = Int where 1 <= it <= max_side * max_side * max_samples_per_pixel
 
@@ -17,15 +16,20 @@ pub type MinSamples = Int where 2 <= it <= max_samples_per_pixel
 pub type White = Int where 1 <= it <= max_sample
 pub type Levels = F64 where 0.0 <= it <= 255.0
 
+pub type ClaimSeconds = Int where 10 <= it <= 86_400
+
 pub data Order is Json {
   scene: Scene,  // Only the workers know what this refers to.
   width: Side,
   height: Side,
-  budget: Budget,                // samples, over the whole picture
-  min_samples: MinSamples = 16,  // for each pixel
-  white: White = max_sample,     // the sample value that's shown at full brightness
-  target_noise: Levels = 0.0,    // An area with no more noise than this needs no more work.
+  budget: Budget,                     // samples, over the whole picture
+  min_samples: MinSamples = 16,       // for each pixel
+  white: White = max_sample,          // the sample value that's shown at full brightness
+  target_noise: Levels = 0.0,         // An area with no more noise than this needs no more work.
+  claim_seconds: ClaimSeconds = 600,  // how long a claim keeps its area from other workers
 }
+
+pub fn Order.whole(self) -> Rect { Rect { x: 0, y: 0, width: @width, height: @height } }
 
 // The number of samples that it takes to give every pixel its minimum.
 pub fn Order.minimum_cost(self) -> Int { @width * @height * @min_samples }

@@ -5,7 +5,8 @@ import server/http { Created, Reply, Request, Response }
 import server/verbs { Verbs }
 import ./access { Owner, Viewer }
 import ./render { Order }
-import ./state { Render, database }
+import ./state { Render, State, database }
+import ./work { Progress }
 
 pub fn add_routes(edit router: http.Router<Text>) {
   router.write("POST /renders", post)
@@ -13,7 +14,17 @@ pub fn add_routes(edit router: http.Router<Text>) {
   router.read("GET /renders/:id", show)
 }
 
-data RenderView is Json { id: Text, order: Order }
+data RenderView is Json { id: Text, order: Order, status: Progress, samples_reserved: Int }
+
+fn view(state: State, id: Str) -> RenderView {
+  render = error.found(state.renders.get(id))
+  RenderView {
+    id,
+    order: render.order,
+    status: work.progress(state, id, render),
+    samples_reserved: render.reserved,
+  }
+}
 
 fn post(owner: Owner, request: Request, order: Order) -> Response {
   if order.budget < order.minimum_cost() {
@@ -25,8 +36,8 @@ fn post(owner: Owner, request: Request, order: Order) -> Response {
 
   database.write(request, owner, (state, tx) => {
     id = tx.new_id()
-    state.renders.insert(id, Render { order })
-    Created(RenderView { id, order }).respond()
+    work.post(edit state, id, order)
+    Created(view(state, id)).respond()
   })
 }
 
@@ -35,17 +46,11 @@ data RenderList is Json { renders: List<RenderView>, next: Text? }
 
 fn list(_: Viewer, request: Request, wanted: PageWanted) -> RenderList {
   database.read(request, state => {
-    page = state.renders.all()
-      .reversed()
-      .page(wanted.from, 50, (id, render) => { RenderView { id, order: render.order } })
-
+    page = state.renders.all().reversed().page(wanted.from, 50, (id, _) => view(state, id))
     RenderList { renders: page.items, next: page.next }
   })
 }
 
 fn show(_: Viewer, request: Request, id: Str) -> RenderView {
-  database.read(request, state => RenderView {
-    id,
-    order: error.found(state.renders.get(id)).order,
-  })
+  database.read(request, state => view(state, id))
 }

@@ -2,9 +2,41 @@
 import error
 import server/saved_state { Tx }
 import server/store
+import ./rect { Rect }
 import ./render { Order }
+import ./schedule { Plan }
+import ./tally { Batch }
 
-pub data Render { order: Order }
+pub data Render {
+  order: Order,
+  reserved: Int = 0,  // samples set aside for open claims
+}
+
+pub fn Render.unspent(self) -> Int { @order.budget - @reserved }
+
+pub data PlanIndexes {
+  queue: store.Index<(Text, Int)>,  // by render, and then by the rank of the tile's next area
+  unfinished: store.Index<Text>,    // by render
+}
+
+pub PlanIndexes is store.Indexes<(Text, Int), Plan> {
+  fn add_keys(edit self, key: (Text, Int), plan: Plan) {
+    if plan.next_area() is some(area) { @queue.add((key.0, schedule.rank(area))) }
+    if not plan.is_finished() { @unfinished.add(key.0) }
+  }
+}
+
+// A claim that hasn't been answered. It's open for as long as it has a hold.
+pub data Claim { render: Text, worker: Text, rect: Rect, batch: Batch, hold: Hold? }
+
+pub data Hold { until: Moment, reserved: Int }
+pub data ClaimIndexes { open_for: store.Index<Text> }
+
+pub ClaimIndexes is store.Indexes<Int, Claim> {
+  fn add_keys(edit self, _seed: Int, row: Claim) {
+    if row.hold is not none { @open_for.add(row.worker) }
+  }
+}
 
 const name_bytes = ascii_set_where(c => c is 'a'..='z' | '0'..='9' | '-' | '_')
 
@@ -23,6 +55,13 @@ pub WorkerIndexes is store.Indexes<Text, WorkerKey> {
 pub type State {
   pub workers: store.Table<Text, WorkerKey, store.InMemory, WorkerIndexes> = store.Table(),
   pub renders: store.Table<Text, Render> = store.Table(),
+
+  // By render and tile.
+  pub plans: store.Table<(Text, Int), Plan, store.InMemory, PlanIndexes> = store.Table(),
+
+  // By seed. All renders draw their seeds from one count.
+  pub claims: store.Table<Int, Claim, store.InMemory, ClaimIndexes> = store.Table(),
+  pub last_seed: Int = 0,
 }
 
 pub State is store.Tables
@@ -40,7 +79,8 @@ pub State is saved_state.Stored {
   }
 
   fn rules(before: State, after: State, edit tx: Tx) {
-    State { workers, renders } = after  // A new table won't compile until it's listed here.
+    // A new table won't compile until it's listed here.
+    State { workers, renders, plans: _, claims, last_seed } = after
 
     owner_invites = workers.all_changes(before.workers, (_, _, _) => tx.role == owner_role)
     tx.guard_rule("only the owner lets workers in or out", owner_invites)
@@ -51,5 +91,26 @@ pub State is saved_state.Stored {
     })
 
     tx.guard_rule("only the owner posts a render, and its order never changes", orders_are_fixed)
+
+    seeds_are_new = last_seed >= before.last_seed
+      and claims.all_changes(before.claims, (seed, was, now) => match (was, now) {
+        (_, none) => true
+        (none, some(_)) => before.last_seed < seed <= last_seed
+        (some(earlier), some(later)) => later == Claim { ..earlier, hold: later.hold }
+      })
+
+    kept_seeds_are_new =
+      tx.keeps_rule("a seed is handed out once, for one rectangle", seeds_are_new)
+    proved require kept_seeds_are_new
+
+    reserves_add_up = claims.totals_match(
+      before.claims,
+      key: row => row.render,
+      amount: row => row.hold?.reserved else 0,
+      totals: renders,
+      totals_before: before.renders,
+      total: render => render.reserved,
+    )
+    tx.guard_rule("what a render has set aside is what its claims hold", reserves_add_up)
   }
 }

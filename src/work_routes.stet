@@ -1,0 +1,41 @@
+// The routes by which workers take work.
+import json { Json }
+import server/http { Created, Reply, Request, Response }
+import server/verbs { Verbs }
+import ./access
+import ./rect { Rect }
+import ./state { database }
+import ./work
+
+pub fn add_routes(edit router: http.Router<Text>) {
+  router.write("POST /renders/:id/claims", take_claim)
+}
+
+data ClaimView is Json {
+  seed: Int,
+  rect: Rect,
+  samples: Int,
+  expires: Moment?,
+  scene: Text,
+  picture_width: Int,
+  picture_height: Int,
+  white: Int,
+}
+
+fn take_claim(caller: http.SignedIn<Text>, request: Request, id: Str) -> Response {
+  database.write(request, caller, (state, tx) => {
+    seed = work.hand_out(edit state, id, access.worker(tx), tx.now)
+    taken = state.claims.get(seed) else panic("it was just handed out")
+    order = state.renders.get(id)?.order else panic("a claim has a render")
+    Created(ClaimView {
+      seed,
+      rect: taken.rect,
+      samples: taken.batch,
+      expires: taken.hold?.until,
+      scene: order.scene,
+      picture_width: order.width,
+      picture_height: order.height,
+      white: order.white,
+    }).respond()
+  })
+}
