@@ -2,6 +2,9 @@
 import json
 import tasks
 import server/scenarios { Reply, TestClient, anonymous, as_user }
+import ./rect { Rect }
+import ./samples { tally_of }
+import ./work { Answer }
 
 with scenarios
 
@@ -127,5 +130,95 @@ test "one worker can't hold more than 256 claims" {
     for _ in 0..256 { expect take_claim(ann, render).status() == 201 }
     expect take_claim(ann, render).text_at("error") == "too_many_claims"
     expect take_claim(invite("bo"), render).status() == 201
+  })
+}
+
+// Answers a claim. `sample` is given a pixel's x and y, and which of its samples this is.
+fn answer_to(taken: Reply, sample: fn(Int, Int, Int) -> Int) -> Answer {
+  rect = json.decode<Rect>(taken.json_at("rect"))
+  count = taken.int_at("samples")
+  pixels = List.filled_by(rect.pixel_count(), at => {
+    tally_of(
+      List.filled_by(count, i => sample(rect.x + at % rect.width, rect.y + at / rect.width, i))
+    )
+  })
+
+  Answer { seed: taken.int_at("seed"), rect, pixels }
+}
+
+fn smooth(_x: Int, _y: Int, _i: Int) -> Int { 9000 }
+fn grainy(_x: Int, _y: Int, i: Int) -> Int { i % 2 * 9000 }
+
+fn submit(worker: TestClient, answer: Answer) -> Reply {
+  worker.post("/results", json.encode(answer))
+}
+
+test "a seed is counted once, even if its result is sent three times at once" {
+  with_server(() => {
+    ann = invite("ann")
+    render = post_render(3, 2, 600)
+    answer = answer_to(take_claim(ann, render), grainy)
+    replies = simulate(only: [], () => tasks.map_index(3, _ => submit(ann, answer)))
+    expect replies.map(reply => reply.status()).sorted() == [200, 409, 409]
+    expect submit(ann, answer).text_at("error") == "seed_used"
+    expect ann.get(render).int_at("samples_counted") == 24
+    expect ann.get(render).int_at("workers.0.samples") == 24
+  })
+}
+
+test "a result that doesn't fit its claim is refused, and can be sent again" {
+  with_server(() => {
+    (ann, bo) = (invite("ann"), invite("bo"))
+    render = post_render(2, 1, 600)
+    good = answer_to(take_claim(ann, render), grainy)
+    expect submit(bo, good).text_at("error") == "not_your_claim"
+    expect submit(ann, Answer { ..good, seed: 2 }).status() == 404
+    expect submit(ann, Answer { ..good, pixels: [good.pixels[0]] }).text_at("error") == "wrong_rect"
+    expect submit(ann, Answer { ..good, rect: Rect { ..good.rect, x: 1 } }).text_at("error")
+      == "wrong_rect"
+
+    too_many = submit(ann, Answer { ..good, pixels: [good.pixels[0], tally_of([1, 2, 3, 4, 5])] })
+    expect too_many.text_at("error") == "impossible_pixel" and too_many.contains("pixels[1]")
+    expect ann.get(render).int_at("samples_counted") == 0
+    expect submit(ann, good).int_at("samples") == 8
+  })
+}
+
+test "a smooth picture is finished when its last pixel has the minimum, and no sooner" {
+  with_server(() => {
+    ann = invite("ann")
+    render = post_render(2, 1, 8)
+    var partial = answer_to(take_claim(ann, render), smooth)
+    partial.pixels[1] = tally_of([9000, 9000, 9000])
+    expect submit(ann, partial).status() == 200
+    expect ann.get(render).text_at("status") == "rendering"
+
+    // This goes past the budget, which the minimum may.
+    expect submit(ann, answer_to(take_claim(ann, render), smooth)).int_at("samples") == 2
+    expect ann.get(render).text_at("status") == "finished"
+    expect take_claim(ann, render).text_at("error") == "finished"
+  })
+}
+
+test "further work goes to the noisy corner, until the budget is spent" {
+  with_server(() => {
+    ann = invite("ann")
+    render = post_render(16, 16, 256 * 4 + 16 * 20)
+    first = answer_to(take_claim(ann, render), (x, y, i) => if x >= 12 and y < 4 {
+      grainy(x, y, i)
+    } else {
+      7
+    })
+
+    expect submit(ann, first).status() == 200
+    for samples in [4, 8, 8] {
+      next = take_claim(ann, render)
+      expect next.json_at("rect") == `{"x":12,"y":0,"width":4,"height":4}`
+        and next.int_at("samples") == samples
+      expect submit(ann, answer_to(next, grainy)).status() == 200
+    }
+
+    expect take_claim(ann, render).text_at("error") == "out_of_budget"
+    expect ann.get(render).int_at("samples_counted") == ann.get(render).int_at("order.budget")
   })
 }

@@ -3,6 +3,7 @@ import json { Json }
 
 pub const max_side = 4096
 pub const tile_side = 32
+const tiles_across = max_side / tile_side
 
 pub type Side = Int where 1 <= it <= max_side
 
@@ -52,12 +53,21 @@ pub fn Rect.quarters(self) -> List<Rect> {
 
 // Tiles are numbered by rows, as if every picture had the greatest width. So a tile's number
 // depends only on where it is.
-pub fn tile_at(x: Coordinate, y: Coordinate) -> Int {
-  y / tile_side * (max_side / tile_side) + x / tile_side
-}
+pub fn tile_at(x: Coordinate, y: Coordinate) -> Int { y / tile_side * tiles_across + x / tile_side }
 
 // The tile that holds the rectangle's top left pixel.
 pub fn Rect.tile(self) -> Int { tile_at(@x, @y) }
+
+// The whole of the tile with this number, or as much of it as is in the picture.
+pub fn tile_rect(tile: Int, picture: Rect) -> Rect {
+  (x, y) = (tile % tiles_across * tile_side, tile / tiles_across * tile_side)
+  Rect {
+    x,
+    y,
+    width: min(tile_side, picture.width - x),
+    height: min(tile_side, picture.height - y),
+  }
+}
 
 // The parts into which the grid of tiles cuts this rectangle, by rows.
 pub fn Rect.cut_by_tiles(self) -> List<Rect> {
@@ -93,3 +103,8 @@ test "each pixel of a rectangle is in one part, and each part is in one tile" {
 }
 
 expect tile_at(4095, 0) == 127 and tile_at(0, 32) == 128
+
+test "a tile's number leads back to its rectangle" {
+  picture = Rect { x: 0, y: 0, width: each(1, 70, 4096), height: each(32, 33, 4096) }
+  for tile in picture.cut_by_tiles() { expect tile_rect(tile.tile(), picture) == tile }
+}

@@ -14,7 +14,16 @@ pub fn add_routes(edit router: http.Router<Text>) {
   router.read("GET /renders/:id", show)
 }
 
-data RenderView is Json { id: Text, order: Order, status: Progress, samples_reserved: Int }
+data ContributorView { name: Text, samples: Int }
+
+data RenderView is Json {
+  id: Text,
+  order: Order,
+  status: Progress,
+  samples_counted: Int,
+  samples_reserved: Int,
+  workers: List<ContributorView>,
+}
 
 fn view(state: State, id: Str) -> RenderView {
   render = error.found(state.renders.get(id))
@@ -22,7 +31,11 @@ fn view(state: State, id: Str) -> RenderView {
     id,
     order: render.order,
     status: work.progress(state, id, render),
+    samples_counted: render.counted,
     samples_reserved: render.reserved,
+    workers: state.contributors.all().under(id).map(row => {
+      ContributorView { name: row.key().1, samples: row.value().samples }
+    }),
   }
 }
 

@@ -2,17 +2,23 @@
 import error
 import server/saved_state { Tx }
 import server/store
+import ./area
 import ./rect { Rect }
 import ./render { Order }
 import ./schedule { Plan }
+import ./sheet { Sheet }
 import ./tally { Batch }
 
 pub data Render {
   order: Order,
+  counted: Int = 0,   // samples in the totals
   reserved: Int = 0,  // samples set aside for open claims
 }
 
-pub fn Render.unspent(self) -> Int { @order.budget - @reserved }
+pub fn Render.unspent(self) -> Int { @order.budget - @counted - @reserved }
+
+// A worker's part in one render, from its first claim on.
+pub data Contributor { samples: Int = 0 }
 
 pub data PlanIndexes {
   queue: store.Index<(Text, Int)>,  // by render, and then by the rank of the tile's next area
@@ -21,7 +27,7 @@ pub data PlanIndexes {
 
 pub PlanIndexes is store.Indexes<(Text, Int), Plan> {
   fn add_keys(edit self, key: (Text, Int), plan: Plan) {
-    if plan.next_area() is some(area) { @queue.add((key.0, schedule.rank(area))) }
+    if plan.next_area() is some(next) { @queue.add((key.0, schedule.rank(next))) }
     if not plan.is_finished() { @unfinished.add(key.0) }
   }
 }
@@ -62,9 +68,22 @@ pub type State {
   // By seed. All renders draw their seeds from one count.
   pub claims: store.Table<Int, Claim, store.InMemory, ClaimIndexes> = store.Table(),
   pub last_seed: Int = 0,
+
+  // By render and worker.
+  pub contributors: store.Table<(Text, Text), Contributor> = store.Table(),
+
+  // By render and tile. A tile with no samples has no row.
+  pub totals: store.Table<(Text, Int), Sheet, store.OnDisk> = store.Table(),
+
+  // What each worker has added to the totals, by render, worker and tile.
+  pub shares: store.Table<(Text, Text, Int), Sheet, store.OnDisk> = store.Table(),
 }
 
 pub State is store.Tables
+
+pub fn State.totals_of(self, id: Str, tile: Int) -> Sheet {
+  @totals.get((id, tile)) else Sheet.empty()
+}
 
 pub const database = saved_state.Database<State>.new()
 
@@ -80,7 +99,7 @@ pub State is saved_state.Stored {
 
   fn rules(before: State, after: State, edit tx: Tx) {
     // A new table won't compile until it's listed here.
-    State { workers, renders, plans: _, claims, last_seed } = after
+    State { workers, renders, plans, claims, last_seed, contributors: _, totals, shares } = after
 
     owner_invites = workers.all_changes(before.workers, (_, _, _) => tx.role == owner_role)
     tx.guard_rule("only the owner lets workers in or out", owner_invites)
@@ -112,5 +131,47 @@ pub State is saved_state.Stored {
       total: render => render.reserved,
     )
     tx.guard_rule("what a render has set aside is what its claims hold", reserves_add_up)
+
+    // A claim can be used up only once, since its seed never comes back.
+    shares_use_up_claims = shares.all_changes(before.shares, ((id, worker, tile), _, _) => {
+      worker == tx.user_id and uses_up_claim(before, after, id, worker, tile)
+    })
+
+    tx.guard_rule("samples are added only by using up one's own claim", shares_use_up_claims)
+
+    totals_add_up = totals.all_changes(before.totals, ((id, tile), _, _) => after.adds_up(id, tile))
+      and shares.all_changes(before.shares, ((id, _, tile), _, _) => after.adds_up(id, tile))
+    tx.guard_rule("a tile's totals are the sum of its workers' shares", totals_add_up)
+
+    minimum_is_met = plans.all_changes(
+      before.plans,
+      ((id, tile), _, _) => after.meets_minimum(id, tile),
+    ) and totals.all_changes(before.totals, ((id, tile), _, _) => after.meets_minimum(id, tile))
+    tx.guard_rule("a finished area has its minimum samples", minimum_is_met)
   }
+}
+
+fn uses_up_claim(before: State, after: State, id: Str, worker: Str, tile: Int) -> Bool {
+  not after.claims.all_changes(before.claims, (_, was, now) => {
+    used = was else return true
+    not (now is none and used.render == id and used.worker == worker and used.rect.tile() == tile)
+  })
+}
+
+fn State.adds_up(self, id: Str, tile: Int) -> Bool {
+  var shares = List<Sheet>()
+  for (_, worker) in @contributors.all().under(id).keys() {
+    if @shares.get((id, worker, tile)) is some(share) { shares.push(share) }
+  }
+
+  @totals_of(id, tile) == Sheet.total(shares)
+}
+
+fn State.meets_minimum(self, id: Str, tile: Int) -> Bool {
+  render = @renders.get(id) else return false
+  plan = @plans.get((id, tile)) else return false
+  finished = plan.areas.filter(each => each.status is :finished)
+  if finished.is_empty() { return true }  // This saves reading the disk.
+  totals = @totals_of(id, tile)
+  finished.all(each => area.fewest_samples(totals, each.rect) >= render.order.min_samples)
 }

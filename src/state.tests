@@ -1,5 +1,6 @@
 // These tests break each rule in `State.rules` on purpose. The routes never do, so nothing else
 // would notice if a rule were weakened or removed.
+import ./samples { tally_of }
 import ./work
 
 const order = Order { scene: "s", width: 2, height: 1, budget: 1000, min_samples: 4 }
@@ -45,4 +46,40 @@ test "a seed can't be handed out again, moved or given to someone else" {
 
 test "the budget that's set aside has to match the open claims" {
   expect broken_by(claimed(), state => state.claims.remove(1)).contains("set aside")
+}
+
+// Ann answers her claim with this many samples for each pixel.
+fn answer(edit state: State, count: Int) {
+  pixels = List.filled(2, tally_of(List.filled(count, 500)))
+  _ = work.merge(edit state, "ann", work.Answer { seed: 1, rect: order.whole(), pixels })
+}
+
+test "a result can't be counted again, though the totals would still add up" {
+  expect broken_by(claimed(), state => answer(edit state, 4)) == ""
+  var before = claimed()
+  answer(edit before, 4)
+  twice = before.totals_of("r", 0).plus(before.totals_of("r", 0))
+  expect broken_by(before, state => {
+    state.totals.put(("r", 0), twice)
+    state.shares.put(("r", "ann", 0), twice)
+  }).contains("using up")
+}
+
+test "totals can't part from the shares" {
+  expect broken_by(claimed(), state => {
+    answer(edit state, 3)
+    state.totals.remove(("r", 0))
+  }).contains("sum of its workers' shares")
+
+  stray = Sheet.of_result(order.whole(), [tally_of([1]), tally_of([2])])
+  expect broken_by(claimed(), state => state.totals.put(("r", 0), stray))
+    .contains("sum of its workers' shares")
+}
+
+test "an area that's one sample short can't be marked finished" {
+  var before = claimed()
+  answer(edit before, 3)
+  expect broken_by(before, state => {
+    _ = state.plans.update(("r", 0), plan => { plan.areas[0].status = :finished })
+  }).contains("minimum")
 }

@@ -1,12 +1,13 @@
-// The life of a render: it's posted, and its areas are claimed.
+// The life of a render: it's posted, its areas are claimed, and the results are merged.
 import error
 import json { Json }
 import ./area { Area }
 import ./rect { Rect }
 import ./render { Order }
 import ./schedule { Plan }
-import ./state { Claim, Hold, Render, State }
-import ./tally { Batch }
+import ./sheet { Sheet }
+import ./state { Claim, Contributor, Hold, Render, State }
+import ./tally { Batch, Tally }
 
 // This keeps a worker that claims and never answers from holding the whole picture.
 const max_open_claims = 256
@@ -51,10 +52,14 @@ pub fn hand_out(edit state: State, id: Str, worker: Str, now: Moment) -> Int {
     reserved: schedule.reserve_for(area, render.order, batch),
   }
 
+  if not state.contributors.has((id, worker)) {
+    state.contributors.insert((id, worker), Contributor {})
+  }
+
   seed = state.last_seed + 1
   state.last_seed = seed
   state.claims.insert(seed, Claim { render: id, worker, rect: area.rect, batch, hold })
-  edit_plan(edit state, id, area.rect, plan => plan.claimed.push(area.rect))
+  edit_plan(edit state, id, area.rect.tile(), plan => plan.claimed.push(area.rect))
   render.reserved += hold.reserved
   state.renders.put(id, render)
   seed
@@ -68,6 +73,83 @@ fn no_work(progress: Progress) -> error.Error {
   }
 }
 
-fn edit_plan(edit state: State, id: Str, rect: Rect, change: fn(edit Plan)) {
-  if not state.plans.update((id, rect.tile()), change) { panic("every tile has a plan") }
+// A worker's answer to a claim. It repeats the rectangle, so that a worker that mixes up its claims
+// is refused. The pixels go by rows.
+pub data Answer is Json { seed: Int, rect: Rect, pixels: List<Tally> }
+
+// Adds a result to the totals, and returns its number of samples.
+//
+// Whether a result is accepted mustn't depend on what other results have done, or the totals would
+// depend on their order. So this doesn't look at the budget, or at what has become of the area.
+pub fn merge(edit state: State, worker: Str, answer: Answer) -> Int {
+  answered = claim_for(state, worker, answer)
+  (id, tile) = (answered.render, answered.rect.tile())
+  release(edit state, answered)
+  state.claims.remove(answer.seed)
+
+  added = Sheet.of_result(answer.rect, answer.pixels)
+  share = state.shares.get((id, worker, tile)) else Sheet.empty()
+  state.shares.put((id, worker, tile), share.plus(added))
+  set_totals(edit state, id, tile, state.totals_of(id, tile).plus(added))
+  count_samples(edit state, id, worker, added.sample_count())
+  added.sample_count()
+}
+
+// Returns the claim that the result answers, or fails if it doesn't fit one.
+fn claim_for(state: State, worker: Str, answer: Answer) -> Claim {
+  if not (1 <= answer.seed <= state.last_seed) { fail error.not_found() }
+  found = state.claims.get(answer.seed)
+    else fail error.conflict("That seed has been used.", code: "seed_used")
+
+  if found.worker != worker {
+    fail error.new(403, "Another worker claimed that seed.", code: "not_your_claim")
+  }
+
+  if answer.rect != found.rect or answer.pixels.size != found.rect.pixel_count() {
+    fail error.bad_request("Send each pixel of the claim's rectangle.", code: "wrong_rect")
+  }
+
+  if answer.pixels.find_where(pixel => not pixel.is_plausible(found.batch)) is some(at) {
+    fail error.bad_request(
+      "pixels[{at}] can't be the totals of 1 to {found.batch} samples.",
+      code: "impossible_pixel",
+    )
+  }
+
+  found
+}
+
+// Frees the claim's rectangle and its part of the budget, if it still holds them.
+fn release(edit state: State, held: Claim) {
+  hold = held.hold else return
+  edit_plan(
+    edit state,
+    held.render,
+    held.rect.tile(),
+    plan => plan.claimed.retain(rect => rect != held.rect),
+  )
+  edit_render(edit state, held.render, render => { render.reserved -= hold.reserved })
+}
+
+// Saves a tile's totals, and draws its areas afresh.
+fn set_totals(edit state: State, id: Str, tile: Int, take totals: Sheet) {
+  order = state.renders.get(id)?.order else panic("a tile has a render")
+  areas = area.divide(totals, rect.tile_rect(tile, order.whole()), order)
+  edit_plan(edit state, id, tile, plan => { plan.areas = areas })
+  state.totals.put((id, tile), totals)
+}
+
+fn count_samples(edit state: State, id: Str, worker: Str, samples: Int) {
+  edit_render(edit state, id, render => { render.counted += samples })
+  if not state.contributors.update((id, worker), row => { row.samples += samples }) {
+    panic("a worker is a contributor from its first claim")
+  }
+}
+
+fn edit_render(edit state: State, id: Str, change: fn(edit Render)) {
+  if not state.renders.update(id, change) { panic("a render is never removed") }
+}
+
+fn edit_plan(edit state: State, id: Str, tile: Int, change: fn(edit Plan)) {
+  if not state.plans.update((id, tile), change) { panic("every tile has a plan") }
 }

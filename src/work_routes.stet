@@ -1,4 +1,4 @@
-// The routes by which workers take work.
+// The routes by which workers take work and return results.
 import json { Json }
 import server/http { Created, Reply, Request, Response }
 import server/verbs { Verbs }
@@ -9,6 +9,9 @@ import ./work
 
 pub fn add_routes(edit router: http.Router<Text>) {
   router.write("POST /renders/:id/claims", take_claim)
+
+  // A whole tile's result takes about 100 KB, or a few times that if it's indented.
+  router.with(http.Options { max_body: 1_000_000 }, group => group.write("POST /results", submit))
 }
 
 data ClaimView is Json {
@@ -37,5 +40,14 @@ fn take_claim(caller: http.SignedIn<Text>, request: Request, id: Str) -> Respons
       picture_height: order.height,
       white: order.white,
     }).respond()
+  })
+}
+
+data Receipt is Json { seed: Int, samples: Int }
+
+fn submit(caller: http.SignedIn<Text>, request: Request, answer: work.Answer) -> Response {
+  database.write(request, caller, (state, tx) => {
+    samples = work.merge(edit state, access.worker(tx), answer)
+    http.json_of(200, Receipt { seed: answer.seed, samples })
   })
 }
