@@ -9,6 +9,7 @@ import server/http
 import server/saved_state
 import server/saved_state_disk
 import ./access
+import ./picture_routes
 import ./render_routes
 import ./state { database, owner_role }
 import ./work_routes
@@ -18,6 +19,7 @@ fn add_routes(edit router: http.Router<Text>) {
   worker_routes.add_routes(edit router)
   render_routes.add_routes(edit router)
   work_routes.add_routes(edit router)
+  picture_routes.add_routes(edit router)
   router.health("/healthz", () => true)
 }
 

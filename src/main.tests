@@ -222,3 +222,61 @@ test "further work goes to the noisy corner, until the budget is spent" {
     expect ann.get(render).int_at("samples_counted") == ann.get(render).int_at("order.budget")
   })
 }
+
+// Claims and answers the next area.
+fn work_once(worker: TestClient, render: Str, sample: fn(Int, Int, Int) -> Int) {
+  expect submit(worker, answer_to(take_claim(worker, render), sample)).status() == 200
+}
+
+test "a window shows its pixels' totals, means and noise, across tiles" {
+  with_server(() => {
+    ann = invite("ann")
+    render = post_render(33, 33, 100_000)
+    for _ in 0..3 { work_once(ann, render, (x, y, _) => 100 * y + x) }
+
+    shown = ann.get("{render}/pixels?x=31&y=31")
+    expect shown.json_at("rect") == `{"x":31,"y":31,"width":2,"height":2}`
+    expect [0, 1, 2].map(i => shown.int_at("pixels.{i}.mean.0")) == [3131, 3132, 3231]
+    expect shown.int_at("pixels.0.count") == 4 and shown.int_at("pixels.0.sum.1") == 4 * 3131
+    expect shown.int_at("pixels.0.squares.2") == 4 * 3131 * 3131
+      and shown.int_at("pixels.0.noise") == 0
+    expect shown.json_at("pixels.3")
+      == `{"count":0,"sum":[0,0,0],"squares":[0,0,0],"mean":null,"noise":null}`
+  })
+}
+
+test "a window has to be inside the picture, and not too large" {
+  with_server(() => {
+    render = post_render(300, 300, 1_000_000)
+    for query in ["x=300", "y=299&height=2", "x=1&width=300&height=1"] {
+      expect owner().get("{render}/pixels?{query}").text_at("error") == "bad_window"
+    }
+
+    expect owner().get("{render}/pixels").text_at("error") == "window_too_large"
+  })
+}
+
+test "the map of the noise lists each area" {
+  with_server(() => {
+    ann = invite("ann")
+    render = post_render(33, 4, 100_000)
+    work_once(ann, render, (x, y, i) => if x < 16 { smooth(x, y, i) } else { grainy(x, y, i) })
+
+    map = ann.get("{render}/areas")
+    expect map.int_at("areas.size") == 3
+    expect [0, 1, 2].map(i => map.text_at("areas.{i}.status")) == ["finished", "noisy", "short"]
+    expect map.json_at("areas.1.rect") == `{"x":16,"y":0,"width":16,"height":4}`
+    expect map.json_at("areas.1.noise").starts_with("20.2")
+      and map.json_at("areas.2.noise") == "null"
+  })
+}
+
+test "a large map comes in pages" {
+  with_server(() => {
+    render = post_render(4096, 65, 2_000_000)
+    first = owner().get("{render}/areas")
+    second = owner().get("{render}/areas?from={first.text_at("next")}")
+    expect first.int_at("areas.size") == 256 and second.int_at("areas.size") == 128
+    expect second.int_at("areas.0.rect.y") == 64 and not second.contains("next")
+  })
+}
