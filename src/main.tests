@@ -1,7 +1,7 @@
 // These tests run the real server on a simulated network, disk and clock.
 import json
 import tasks
-import server/scenarios { Reply, TestClient, anonymous, as_user }
+import server/scenarios { Reply, TestClient, anonymous, as_user, kill, start, wait }
 import ./rect { Rect }
 import ./samples { tally_of }
 import ./work { Answer }
@@ -278,5 +278,45 @@ test "a large map comes in pages" {
     second = owner().get("{render}/areas?from={first.text_at("next")}")
     expect first.int_at("areas.size") == 256 and second.int_at("areas.size") == 128
     expect second.int_at("areas.0.rect.y") == 64 and not second.contains("next")
+  })
+}
+
+test "an abandoned area goes to another worker, and the late result still counts" {
+  with_server(() => {
+    (ann, bo) = (invite("ann"), invite("bo"))
+    render = post_render(2, 2, 16)
+    slow = take_claim(ann, render)
+    wait(9m)
+    kill()
+    start([])
+    expect take_claim(bo, render).text_at("error") == "wait"
+
+    wait(2m)
+    expect bo.get(render).int_at("samples_reserved") == 0
+    again = take_claim(bo, render)
+    expect again.json_at("rect") == slow.json_at("rect")
+      and again.int_at("seed") != slow.int_at("seed")
+
+    // Ann's result doesn't free the rectangle that Bo now holds.
+    expect submit(ann, answer_to(slow, grainy)).status() == 200
+    expect bo.get(render).int_at("samples_reserved") == 16
+    expect submit(bo, answer_to(again, grainy)).status() == 200
+    expect bo.get("{render}/pixels").int_at("pixels.0.count") == 8
+    expect bo.get(render).text_at("status") == "out_of_budget"
+  })
+}
+
+test "the others leave an abandoned area its even share of the budget" {
+  with_server(() => {
+    (ann, bo) = (invite("ann"), invite("bo"))
+    render = post_render(64, 1, 64 * 16)
+    _ = take_claim(ann, render)
+    for _ in 0..3 { work_once(bo, render, grainy) }
+    expect take_claim(bo, render).text_at("error") == "wait"
+
+    wait(11m)
+    for _ in 0..3 { work_once(bo, render, grainy) }
+    pixels = bo.get("{render}/pixels")
+    expect pixels.int_at("pixels.0.count") == 16 and pixels.int_at("pixels.63.count") == 16
   })
 }

@@ -32,15 +32,17 @@ pub PlanIndexes is store.Indexes<(Text, Int), Plan> {
   }
 }
 
-// A claim that hasn't been answered. It's open for as long as it has a hold.
+// A claim that hasn't been answered. It's open for as long as it has a hold. After that it's late:
+// its area may go to someone else, but its result still counts.
 pub data Claim { render: Text, worker: Text, rect: Rect, batch: Batch, hold: Hold? }
 
 pub data Hold { until: Moment, reserved: Int }
-pub data ClaimIndexes { open_for: store.Index<Text> }
+pub data ClaimIndexes { open_for: store.Index<Text>, expires: store.Due }
 
 pub ClaimIndexes is store.Indexes<Int, Claim> {
   fn add_keys(edit self, _seed: Int, row: Claim) {
     if row.hold is not none { @open_for.add(row.worker) }
+    @expires.add(row.hold?.until)
   }
 }
 

@@ -73,6 +73,13 @@ fn no_work(progress: Progress) -> error.Error {
   }
 }
 
+// Makes a claim late. Whoever takes its area next gets a new seed, so both results can count.
+pub fn expire(edit state: State, seed: Int) {
+  held = state.claims.get(seed) else panic("a claim that's due is there")
+  release(edit state, held)
+  state.claims.put(seed, Claim { ..held, hold: none })
+}
+
 // A worker's answer to a claim. It repeats the rectangle, so that a worker that mixes up its claims
 // is refused. The pixels go by rows.
 pub data Answer is Json { seed: Int, rect: Rect, pixels: List<Tally> }

@@ -1,6 +1,7 @@
 // The routes by which workers take work and return results.
 import json { Json }
 import server/http { Created, Reply, Request, Response }
+import server/jobs
 import server/verbs { Verbs }
 import ./access
 import ./rect { Rect }
@@ -12,6 +13,14 @@ pub fn add_routes(edit router: http.Router<Text>) {
 
   // A whole tile's result takes about 100 KB, or a few times that if it's indented.
   router.with(http.Options { max_body: 1_000_000 }, group => group.write("POST /results", submit))
+
+  router.background(
+    () => jobs.when_due(
+      database,
+      state => state.claims.times(it => it.expires),
+      (state, _, seed) => work.expire(edit state, seed),
+    )
+  )
 }
 
 data ClaimView is Json {
