@@ -1,7 +1,7 @@
 // These tests run the real server on a simulated network, disk and clock.
 import json
 import tasks
-import server/scenarios { Reply, TestClient, anonymous, as_user, kill, start, wait }
+import server/scenarios { Reply, TestClient, anonymous, as_user, becomes_true, kill, start, wait }
 import ./rect { Rect }
 import ./samples { tally_of }
 import ./work { Answer }
@@ -318,5 +318,68 @@ test "the others leave an abandoned area its even share of the budget" {
     for _ in 0..3 { work_once(bo, render, grainy) }
     pixels = bo.get("{render}/pixels")
     expect pixels.int_at("pixels.0.count") == 16 and pixels.int_at("pixels.63.count") == 16
+  })
+}
+
+fn remove(name: Str, render: Str) {
+  expect owner().delete("{render}/workers/{name}").status() == 202
+  expect becomes_true(1m, () => not owner().get(render).contains("removing"))
+}
+
+test "removing a worker puts back exactly the pixels and the areas that were there before it" {
+  with_server(() => {
+    (ann, bo) = (invite("ann"), invite("bo"))
+    render = post_render(8, 4, 10_000)
+    work_once(ann, render, grainy)
+    (pixels, areas) = (ann.get("{render}/pixels").body, ann.get("{render}/areas").body)
+
+    for _ in 0..2 {
+      work_once(bo, render, (x, _, i) => if x < 4 { 65_535 * (i % 2) } else { 4500 })
+    }
+
+    held = take_claim(bo, render)
+    expect ann.get("{render}/areas").int_at("areas.size") == 2
+    expect ann.delete("{render}/workers/bo").status() == 403
+    expect owner().delete("{render}/workers/cy").status() == 404
+
+    for _ in 0..2 { remove("bo", render) }
+    expect ann.get("{render}/pixels").body == pixels and ann.get("{render}/areas").body == areas
+    shown = ann.get(render)
+    expect shown.int_at("samples_counted") == 128 and shown.int_at("samples_reserved") == 0
+    expect shown.json_at("workers.1") == `{"name":"bo","samples":0,"status":"removed"}`
+    expect submit(bo, answer_to(held, grainy)).text_at("error") == "seed_used"
+    expect take_claim(bo, render).text_at("error") == "removed"
+  })
+}
+
+test "a removal reopens what the worker had finished, in that render alone" {
+  with_server(() => {
+    (ann, bo) = (invite("ann"), invite("bo"))
+    (render, other) = (post_render(32 * 17, 1, 32 * 17 * 4), post_render(1, 1, 4))
+    for _ in 0..17 { work_once(bo, render, smooth) }
+    work_once(bo, other, smooth)
+    expect ann.get(render).text_at("status") == "finished"
+
+    // The results outlast the token, and can still be removed.
+    expect owner().delete("/workers/bo").status() == 204
+    expect owner().delete("{render}/workers/bo").text_at("status") == "rendering"
+    remove("bo", render)
+    expect ann.get(render).int_at("samples_counted") == 0
+    expect not ann.get("{render}/areas").contains("finished")
+    expect take_claim(ann, render).int_at("samples") == 4
+    expect ann.get(other).text_at("status") == "finished"
+  })
+}
+
+test "a result that races with its worker's removal is refused or subtracted" {
+  with_server(() => {
+    bo = invite("bo")
+    render = post_render(1, 1, 4)
+    answer = answer_to(take_claim(bo, render), smooth)
+    simulate(only: [], () => {
+      _ = tasks.all(() => submit(bo, answer), () => remove("bo", render))
+    })
+
+    expect bo.get("{render}/pixels").int_at("pixels.0.count") == 0
   })
 }

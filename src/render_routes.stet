@@ -1,20 +1,36 @@
-// The routes for posting renders and following their progress.
+// The routes for posting renders, following their progress and removing a worker's results.
 import error
 import json { Json }
-import server/http { Created, Reply, Request, Response }
+import server/http { Accepted, Created, Reply, Request, Response }
+import server/jobs
 import server/verbs { Verbs }
 import ./access { Owner, Viewer }
 import ./render { Order }
-import ./state { Render, State, database }
+import ./state { Standing, State, database }
 import ./work { Progress }
 
 pub fn add_routes(edit router: http.Router<Text>) {
   router.write("POST /renders", post)
   router.read("GET /renders", list)
   router.read("GET /renders/:id", show)
+  router.write("DELETE /renders/:id/workers/:name", remove_results)
+
+  router.background(
+    () => jobs.when_due(
+      database,
+      state => state.contributors.times(it => it.removal),
+      (state, tx, (id, worker)) => work.continue_removal(edit state, id, worker, tx.now),
+    )
+  )
 }
 
-data ContributorView { name: Text, samples: Int }
+data ContributorView { name: Text, samples: Int, status: Text }
+
+table status_of(standing: Standing) -> Str {
+  :active      => "active"
+  :removing(_) => "removing"
+  :removed     => "removed"
+}
 
 data RenderView is Json {
   id: Text,
@@ -34,7 +50,8 @@ fn view(state: State, id: Str) -> RenderView {
     samples_counted: render.counted,
     samples_reserved: render.reserved,
     workers: state.contributors.all().under(id).map(row => {
-      ContributorView { name: row.key().1, samples: row.value().samples }
+      ((_, name), part) = (row.key(), row.value())
+      ContributorView { name, samples: part.samples, status: status_of(part.standing) }
     }),
   }
 }
@@ -66,4 +83,11 @@ fn list(_: Viewer, request: Request, wanted: PageWanted) -> RenderList {
 
 fn show(_: Viewer, request: Request, id: Str) -> RenderView {
   database.read(request, state => view(state, id))
+}
+
+fn remove_results(owner: Owner, request: Request, id: Str, name: Str) -> Response {
+  database.write(request, owner, (state, tx) => {
+    work.start_removal(edit state, id, name, tx.now)
+    Accepted(view(state, id)).respond()
+  })
 }

@@ -18,7 +18,18 @@ pub data Render {
 pub fn Render.unspent(self) -> Int { @order.budget - @counted - @reserved }
 
 // A worker's part in one render, from its first claim on.
-pub data Contributor { samples: Int = 0 }
+pub data Contributor { samples: Int = 0, standing: Standing = :active }
+
+// A removal may take many changes, so `removing` has the time of the next.
+pub type Standing = active | removing(Moment) | removed
+
+pub data ContributorIndexes { removal: store.Due }
+
+pub ContributorIndexes is store.Indexes<(Text, Text), Contributor> {
+  fn add_keys(edit self, _key: (Text, Text), row: Contributor) {
+    if row.standing is :removing(due) { @removal.add(due) }
+  }
+}
 
 pub data PlanIndexes {
   queue: store.Index<(Text, Int)>,  // by render, and then by the rank of the tile's next area
@@ -37,11 +48,17 @@ pub PlanIndexes is store.Indexes<(Text, Int), Plan> {
 pub data Claim { render: Text, worker: Text, rect: Rect, batch: Batch, hold: Hold? }
 
 pub data Hold { until: Moment, reserved: Int }
-pub data ClaimIndexes { open_for: store.Index<Text>, expires: store.Due }
+
+pub data ClaimIndexes {
+  open_for: store.Index<Text>,  // by worker
+  contributor: store.Index<(Text, Text)>,
+  expires: store.Due,
+}
 
 pub ClaimIndexes is store.Indexes<Int, Claim> {
   fn add_keys(edit self, _seed: Int, row: Claim) {
     if row.hold is not none { @open_for.add(row.worker) }
+    @contributor.add((row.render, row.worker))
     @expires.add(row.hold?.until)
   }
 }
@@ -72,9 +89,10 @@ pub type State {
   pub last_seed: Int = 0,
 
   // By render and worker.
-  pub contributors: store.Table<(Text, Text), Contributor> = store.Table(),
+  pub contributors: store.Table<(Text, Text), Contributor, store.InMemory, ContributorIndexes> =
+    store.Table(),
 
-  // By render and tile. A tile with no samples has no row.
+  // By render and tile. A tile has no row until its first result.
   pub totals: store.Table<(Text, Int), Sheet, store.OnDisk> = store.Table(),
 
   // What each worker has added to the totals, by render, worker and tile.
@@ -101,7 +119,7 @@ pub State is saved_state.Stored {
 
   fn rules(before: State, after: State, edit tx: Tx) {
     // A new table won't compile until it's listed here.
-    State { workers, renders, plans, claims, last_seed, contributors: _, totals, shares } = after
+    State { workers, renders, plans, claims, last_seed, contributors, totals, shares } = after
 
     owner_invites = workers.all_changes(before.workers, (_, _, _) => tx.role == owner_role)
     tx.guard_rule("only the owner lets workers in or out", owner_invites)
@@ -135,11 +153,31 @@ pub State is saved_state.Stored {
     tx.guard_rule("what a render has set aside is what its claims hold", reserves_add_up)
 
     // A claim can be used up only once, since its seed never comes back.
-    shares_use_up_claims = shares.all_changes(before.shares, ((id, worker, tile), _, _) => {
-      worker == tx.user_id and uses_up_claim(before, after, id, worker, tile)
+    shares_use_up_claims = shares.all_changes(before.shares, ((id, worker, tile), _, now) => {
+      now is none or (worker == tx.user_id and uses_up_claim(before, after, id, worker, tile))
     })
 
     tx.guard_rule("samples are added only by using up one's own claim", shares_use_up_claims)
+
+    owner_removes = contributors.all_changes(before.contributors, (_, was, now) => {
+      match (was?.standing else :active, now?.standing) {
+        (:active, some(:active)) | (:removing(_), some(:removing(_) | :removed)) => true
+        (:active, some(:removing(_))) => tx.role == owner_role
+        _ => false
+      }
+    })
+
+    tx.guard_rule("only the owner starts a removal, and it's final", owner_removes)
+
+    removal_is_exact = shares.all_changes(before.shares, ((id, worker, _), _, now) => {
+      standing = before.contributors.get((id, worker))?.standing
+      if now is none { standing is some(:removing(_)) } else { standing == :active }
+    })
+      and contributors.all_changes(before.contributors, ((id, worker), _, now) => {
+        now?.standing != :removed or shares.count_under((id, worker)) == 0
+      })
+
+    tx.guard_rule("a removal takes all of one worker's shares, and no others", removal_is_exact)
 
     totals_add_up = totals.all_changes(before.totals, ((id, tile), _, _) => after.adds_up(id, tile))
       and shares.all_changes(before.shares, ((id, _, tile), _, _) => after.adds_up(id, tile))

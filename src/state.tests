@@ -83,3 +83,35 @@ test "an area that's one sample short can't be marked finished" {
     _ = state.plans.update(("r", 0), plan => { plan.areas[0].status = :finished })
   }).contains("minimum")
 }
+
+test "a worker can't start a removal, and nobody can undo one" {
+  expect broken_by(claimed(), state => work.start_removal(edit state, "r", "ann", Moment.epoch()))
+    .contains("starts a removal")
+
+  var before = claimed()
+  work.start_removal(edit before, "r", "ann", Moment.epoch())
+  expect broken_by(before, state => state.contributors.put(("r", "ann"), Contributor {}))
+    .contains("final")
+}
+
+test "shares go only in a removal, which can't end while any are left" {
+  var before = claimed()
+  answer(edit before, 3)
+  expect broken_by(before, state => {
+    state.shares.remove(("r", "ann", 0))
+    state.totals.remove(("r", 0))
+  }).contains("a removal takes")
+
+  work.start_removal(edit before, "r", "ann", Moment.epoch())
+  expect broken_by(before, state => work.continue_removal(edit state, "r", "ann", Moment.epoch()))
+    == ""
+  expect broken_by(before, state => state.contributors.put(("r", "ann"), Contributor {
+    standing: :removed,
+  })).contains("a removal takes")
+}
+
+test "a worker who's being removed gets no result in, even before its claims are withdrawn" {
+  var state = claimed()
+  work.start_removal(edit state, "r", "ann", Moment.epoch())
+  expect answer(edit state, 4) fails error.Error { status: 403, .. }
+}

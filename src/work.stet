@@ -1,4 +1,5 @@
-// The life of a render: it's posted, its areas are claimed, and the results are merged.
+// The life of a render: it's posted, its areas are claimed, the results are merged, and a worker's
+// may be removed again.
 import error
 import json { Json }
 import ./area { Area }
@@ -23,6 +24,11 @@ pub type Progress = rendering | finished | out_of_budget
 pub Progress is Json
 
 pub fn progress(state: State, id: Str, render: Render) -> Progress {
+  // What's finished now may not be once the rest of a worker's results have gone.
+  if state.contributors.all().under(id).any(row => row.value().standing is :removing(_)) {
+    return :rendering
+  }
+
   if state.plans.count_by(it => it.unfinished, id) == 0 { return :finished }
   if render.reserved > 0 or next_job(state, id, render) is not none {
     :rendering
@@ -42,6 +48,7 @@ fn next_job(state: State, id: Str, render: Render) -> Job? {
 // Gives the worker the area that most needs work, under a new seed. Returns the seed.
 pub fn hand_out(edit state: State, id: Str, worker: Str, now: Moment) -> Int {
   var render = error.found(state.renders.get(id))
+  refuse_if_removed(state, id, worker)
   if state.claims.count_by(it => it.open_for, worker) >= max_open_claims {
     fail error.conflict("Answer some of your claims first.", code: "too_many_claims")
   }
@@ -112,6 +119,7 @@ fn claim_for(state: State, worker: Str, answer: Answer) -> Claim {
     fail error.new(403, "Another worker claimed that seed.", code: "not_your_claim")
   }
 
+  refuse_if_removed(state, found.render, worker)
   if answer.rect != found.rect or answer.pixels.size != found.rect.pixel_count() {
     fail error.bad_request("Send each pixel of the claim's rectangle.", code: "wrong_rect")
   }
@@ -124,6 +132,49 @@ fn claim_for(state: State, worker: Str, answer: Answer) -> Claim {
   }
 
   found
+}
+
+fn refuse_if_removed(state: State, id: Str, worker: Str) {
+  if state.contributors.get((id, worker)) is some(row) and row.standing is not :active {
+    fail error.new(403, "The owner has removed you from this render.", code: "removed")
+  }
+}
+
+// Bars the worker from the render at once. `continue_removal` then takes its results away.
+pub fn start_removal(edit state: State, id: Str, worker: Str, now: Moment) {
+  row = error.found(state.contributors.get((id, worker)))
+  if row.standing is :active {
+    state.contributors.put((id, worker), Contributor { ..row, standing: :removing(now) })
+  }
+}
+
+// Other changes wait for each step of a removal, so it handles only this many tiles and claims.
+const removal_step = 16
+
+// Withdraws some of the worker's claims, and subtracts some of its shares. Each tile goes from
+// having all of the worker's samples to having none in one change.
+pub fn continue_removal(edit state: State, id: Str, worker: Str, now: Moment) {
+  claims =
+    state.claims.all_with_key(it => it.contributor, (id, worker)).limit(removal_step).to_list()
+  for (seed, held) in claims {
+    release(edit state, held)
+    state.claims.remove(seed)
+  }
+
+  shares = state.shares.all().under((id, worker)).limit(removal_step).keys()
+  for (_, _, tile) in shares { subtract_share(edit state, id, worker, tile) }
+
+  is_done = claims.size < removal_step and shares.size < removal_step
+  edit_contributor(edit state, id, worker, row => {
+    row.standing = if is_done { :removed } else { :removing(now + 1ms) }
+  })
+}
+
+fn subtract_share(edit state: State, id: Str, worker: Str, tile: Int) {
+  share = state.shares.get((id, worker, tile)) else panic("the share was just listed")
+  state.shares.remove((id, worker, tile))
+  set_totals(edit state, id, tile, state.totals_of(id, tile).minus(share))
+  count_samples(edit state, id, worker, -share.sample_count())
 }
 
 // Frees the claim's rectangle and its part of the budget, if it still holds them.
@@ -148,7 +199,11 @@ fn set_totals(edit state: State, id: Str, tile: Int, take totals: Sheet) {
 
 fn count_samples(edit state: State, id: Str, worker: Str, samples: Int) {
   edit_render(edit state, id, render => { render.counted += samples })
-  if not state.contributors.update((id, worker), row => { row.samples += samples }) {
+  edit_contributor(edit state, id, worker, row => { row.samples += samples })
+}
+
+fn edit_contributor(edit state: State, id: Str, worker: Str, change: fn(edit Contributor)) {
+  if not state.contributors.update((id, worker), change) {
     panic("a worker is a contributor from its first claim")
   }
 }
