@@ -2,6 +2,7 @@
 import json
 import tasks
 import server/scenarios { Reply, TestClient, anonymous, as_user, becomes_true, kill, start, wait }
+import ./png { Canvas }
 import ./rect { Rect }
 import ./samples { tally_of }
 import ./work { Answer }
@@ -381,5 +382,31 @@ test "a result that races with its worker's removal is refused or subtracted" {
     })
 
     expect bo.get("{render}/pixels").int_at("pixels.0.count") == 0
+  })
+}
+
+test "the picture and the map of its noise are drawn as PNG files" {
+  with_server(() => {
+    ann = invite("ann")
+    render = post_render(34, 2, 1000)
+    work_once(ann, render, (x, y, _) => if (x, y) == (3, 1) { 16_384 } else { 0 })
+
+    var picture = Canvas.new(34, 2), map = Canvas.new(34, 2)
+    picture.paint(3, 1, [128, 128, 128])  // A quarter of white is half as bright.
+    for y in 0..2 {
+      for x in 0..34 {
+        is_line = y == 0 or x % 32 == 0
+        map.paint(x, y, match (x < 32, is_line) {
+          (true, false) => [30, 110, 70]
+          (true, true) => [20, 74, 47]
+          (false, false) => [90, 100, 130]
+          (false, true) => [60, 67, 87]
+        })
+      }
+    }
+
+    expect ann.get("{render}/picture.png").header("content-type") == "image/png"
+    expect ann.get("{render}/picture.png").bytes() == picture.encode()
+    expect ann.get("{render}/noise.png").bytes() == map.encode()
   })
 }

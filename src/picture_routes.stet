@@ -5,6 +5,7 @@ import server/http { Request }
 import server/verbs { Verbs }
 import ./access { Viewer }
 import ./area { Status }
+import ./drawing
 import ./noise
 import ./rect { Coordinate, Rect, Side }
 import ./state { State, database }
@@ -13,6 +14,12 @@ import ./tally { Rgb, Tally, no_samples }
 pub fn add_routes(edit router: http.Router<Text>) {
   router.read("GET /renders/:id/pixels", pixels)
   router.read("GET /renders/:id/areas", areas)
+
+  // The largest picture is 50 MB, and is drawn from every tile on the disk.
+  router.with(http.Options { time_limit: 2m }, group => {
+    group.read("GET /renders/:id/picture.png", picture)
+    group.read("GET /renders/:id/noise.png", noise_map)
+  })
 }
 
 // A reply of this many pixels is about 10 MB.
@@ -93,5 +100,19 @@ fn areas(_: Viewer, request: Request, id: Str, wanted: PageWanted) -> AreasView 
     })
 
     AreasView { areas: views, next: page.next }
+  })
+}
+
+fn picture(_: Viewer, request: Request, id: Str) -> http.Response {
+  database.read(request, state => {
+    order = error.found(state.renders.get(id)).order
+    http.bytes(200, "image/png", drawing.picture(state, id, order).encode())
+  })
+}
+
+fn noise_map(_: Viewer, request: Request, id: Str) -> http.Response {
+  database.read(request, state => {
+    order = error.found(state.renders.get(id)).order
+    http.bytes(200, "image/png", drawing.noise_map(state, id, order).encode())
   })
 }
