@@ -1,0 +1,206 @@
+// Random histories of a render, checked against a plain list of the results that should count.
+import random
+import ./samples { tally_of }
+
+// Two tiles, of which the first can be divided twice.
+const order = Order { scene: "s", width: 35, height: 8, budget: 35 * 8 * 24, min_samples: 4 }
+
+type Friend = ann | bo | cy
+
+// A number picks one of the claims made so far, whether or not it has been answered.
+type Step = work(Friend) | hold(Friend) | answer(u8) | expire(u8) | remove(Friend) | go_on_removing
+
+data Sent { worker: Text, answer: Answer }
+
+type World {
+  state: State,
+  made: List<Sent> = [],  // the answer to each claim, sent or not
+  accepted: List<Sent> = [],
+  barred: Set<Text> = Set(),
+}
+
+fn World.new() -> World {
+  var state = State {}
+  post(edit state, "r", order)
+  World { state }
+}
+
+// Some parts are smooth and some are noisy, and now and then a pixel drops a sample.
+fn trace(seed: Int, taken: Claim) -> Answer {
+  var rng = random.new(u64(seed))
+  pixels = List.filled_by(taken.rect.pixel_count(), at => {
+    x = taken.rect.x + at % taken.rect.width
+    spread = if x < 16 { 1 } else if x < 24 { 500 } else { 60_000 }
+    count = if taken.batch > 1 and rng.below(400) == 0 { taken.batch - 1 } else { taken.batch }
+    tally_of(List.filled_by(count, _ => 1000 + rng.below(spread)))
+  })
+
+  Answer { seed, rect: taken.rect, pixels }
+}
+
+// Returns whether the worker got a claim.
+fn World.hold(edit self, worker: Str) -> Bool {
+  seed = hand_out(edit @state, "r", worker, Moment.epoch()) catch e {
+    expect e.status == if @barred.has(worker) { 403 } else { 409 }
+    return false
+  }
+
+  taken = @state.claims.get(seed) else panic("it was just handed out")
+  expect not @barred.has(worker) and not @made.any(sent => sent.answer.seed == seed)
+  @made.push(Sent { worker, answer: trace(seed, taken) })
+
+  // Work on an area that has its minimum has to fit in the budget, beside all that's still out.
+  if @counts_in(taken.rect).all(count => count >= order.min_samples) {
+    open = @state.claims.all().values().filter(each => each.hold is not none)
+    out = open.sum(each => each.batch * each.rect.pixel_count())
+    expect @counts_in(order.whole()).sum() + out <= order.budget
+  }
+
+  true
+}
+
+fn World.send(edit self, sent: Sent) {
+  is_repeat = @accepted.any(each => each.answer.seed == sent.answer.seed)
+  if is_repeat or @barred.has(sent.worker) {
+    expect merge(edit @state, sent.worker, sent.answer) fails _
+  } else {
+    _ = merge(edit @state, sent.worker, sent.answer)
+    @accepted.push(sent)
+  }
+}
+
+fn World.work(edit self, worker: Str) -> Bool {
+  if not @hold(worker) { return false }
+  @send(@made[@made.size - 1])
+  true
+}
+
+fn World.expire_all(edit self) {
+  for seed in @state.claims.all().keys() { expire(edit @state, seed) }
+}
+
+fn World.finish_removals(edit self) {
+  for worker in copy @barred {
+    while @state.contributors.get(("r", worker))?.standing is some(:removing(_)) {
+      continue_removal(edit @state, "r", worker, Moment.epoch())
+    }
+
+    @accepted.retain(sent => sent.worker != worker)
+  }
+}
+
+fn World.step(edit self, step: Step) {
+  match step {
+    :work(friend) => _ = @work(friend.name)
+    :hold(friend) => _ = @hold(friend.name)
+    :answer(pick) => if not @made.is_empty() { @send(@made[Int(pick) % @made.size]) }
+    :expire(pick) => if not @made.is_empty() {
+      seed = @made[Int(pick) % @made.size].answer.seed
+      if @state.claims.has(seed) { expire(edit @state, seed) }
+    }
+    :remove(friend) => if @made.any(sent => sent.worker == friend.name) {
+      start_removal(edit @state, "r", friend.name, Moment.epoch())
+      @barred.add(friend.name)
+    }
+    :go_on_removing => @finish_removals()
+  }
+}
+
+// What the pixel's totals should be.
+fn World.expected(self, x: Int, y: Int) -> Tally {
+  var count = 0, sum = 0, squares = 0
+  for sent in @accepted {
+    rect = sent.answer.rect
+    if x < rect.x or x >= rect.x + rect.width or y < rect.y or y >= rect.y + rect.height {
+      continue
+    }
+
+    pixel = sent.answer.pixels[(y - rect.y) * rect.width + x - rect.x]
+    count += pixel.count
+    sum += pixel.sum[0]
+    squares += pixel.squares[0]
+  }
+
+  Tally { count, sum: [sum; 3], squares: [squares; 3] }
+}
+
+fn World.counts_in(self, rect: Rect) -> List<Int> {
+  List.filled_by(
+    rect.pixel_count(),
+    at => @expected(rect.x + at % rect.width, rect.y + at / rect.width).count,
+  )
+}
+
+fn World.areas(self) -> List<Area> { @state.plans.all().values().flat_map(plan => plan.areas) }
+fn World.sheets(self) -> List<Sheet> { [@state.totals_of("r", 0), @state.totals_of("r", 1)] }
+fn World.render(self) -> Render { @state.renders.get("r") else panic("it was posted") }
+
+fn World.check(self) {
+  sheets = @sheets()
+  for y in 0..order.height {
+    for x in 0..order.width { expect sheets[x / 32].at(x, y) == @expected(x, y) }
+  }
+
+  expect @render().counted == @counts_in(order.whole()).sum()
+  for each in @areas() {
+    has_minimum = @counts_in(each.rect).all(count => count >= order.min_samples)
+    expect has_minimum == (each.status is not :short)
+  }
+
+  open = @state.claims.all().values().filter(each => each.hold is not none)
+  expect open.all(a => open.count(b => a.rect.overlaps(b.rect)) == 1)
+}
+
+type Steps = List<Step> where it.size <= 40
+
+test "the totals are just the results that should count, and one good worker can always finish" (
+  steps: Steps,
+) {
+  set_time_limit(120s)
+  var world = World.new()
+  for step in steps {
+    world.step(step)
+    world.check()
+  }
+
+  world.finish_removals()
+  world.expire_all()
+  while world.work("dee") {}
+  world.check()
+  expect progress(world.state, "r", world.render()) is :out_of_budget
+  expect world.areas().all(each => each.status is not :short)
+  expect world.render().counted > order.budget - 32 * 8
+}
+
+test "results give the same totals and areas in any order, however late they are" (
+  steps: Steps,
+  seed: u64,
+) {
+  set_time_limit(120s)
+  var world = World.new()
+  for step in steps { world.step(step) }
+
+  // These claims overlap, and may add up to more than the budget.
+  for _ in 0..3 {
+    while world.hold("dee") {}
+    world.expire_all()
+  }
+
+  var shuffled = copy world.made, rng = random.new(seed), other = copy world
+  rng.shuffle(edit shuffled)
+  for sent in copy world.made { world.send(sent) }
+  for sent in shuffled { other.send(sent) }
+  expect world.sheets() == other.sheets() and world.areas() == other.areas()
+}
+
+test "a removal withdraws more claims than fit in one step" {
+  var world = World.new()
+  for _ in 0..40 {
+    expect world.hold("ann")
+    world.expire_all()
+  }
+
+  world.step(:remove(:ann))
+  world.finish_removals()
+  expect world.state.claims.size() == 0
+}
