@@ -1,7 +1,11 @@
 // These tests run the real server on a simulated network, disk and clock.
 import json
 import tasks
-import server/scenarios { Reply, TestClient, anonymous, as_user, becomes_true, kill, start, wait }
+import server/access_test { Customer }
+import server/request_search
+import server/scenarios {
+  Reply, TestClient, anonymous, as_user, becomes_true, kill, power_loss, start, wait,
+}
 import ./png { Canvas }
 import ./rect { Rect }
 import ./samples { tally_of }
@@ -409,4 +413,84 @@ test "the picture and the map of its noise are drawn as PNG files" {
     expect ann.get("{render}/picture.png").bytes() == picture.encode()
     expect ann.get("{render}/noise.png").bytes() == map.encode()
   })
+}
+
+// These two run many times, each with a different crash, power loss or disk fault.
+test "whatever fails, an acknowledged result is kept, and a retry isn't counted twice" {
+  set_time_limit(120s)
+  with_server(() => {
+    ann = invite("ann")
+    render = post_render(33, 1, 33 * 4)
+    answers = [0, 1].map(_ => answer_to(take_claim(ann, render), smooth))
+    replies = simulate(() => tasks.map_index(2, i => submit(ann, answers[i])))
+
+    for i, reply in replies {
+      count = ann.get("{render}/pixels").int_at("pixels.{32 * i}.count")
+      if reply.end is :status(200) { expect count == 4 }
+      expect submit(ann, answers[i]).status() == if count == 0 { 200 } else { 409 }
+      expect ann.get("{render}/pixels").int_at("pixels.{32 * i}.sum.0") == 4 * 9000
+    }
+
+    expect ann.get(render).int_at("samples_counted") == 33 * 4
+  })
+}
+
+test "whatever fails, a removal that was acknowledged runs to its end, and subtracts once" {
+  set_time_limit(120s)
+  with_server(() => {
+    (ann, bo) = (invite("ann"), invite("bo"))
+    render = post_render(2, 1, 100)
+    work_once(ann, render, grainy)
+    before = ann.get("{render}/pixels").body
+    work_once(bo, render, smooth)
+
+    reply = simulate(() => {
+      sent = owner().delete("{render}/workers/bo")
+      wait(1s)
+      sent
+    })
+
+    if reply.end is not :status(202) { remove("bo", render) }
+    expect becomes_true(2m, () => ann.get(render).text_at("workers.1.status") == "removed")
+    expect ann.get("{render}/pixels").body == before
+  })
+}
+
+test "a seed that was handed out before a power loss isn't handed out again" {
+  with_server(() => {
+    ann = invite("ann")
+    render = post_render(33, 1, 1000)
+    first = take_claim(ann, render)
+    power_loss()
+    start([])
+    expect take_claim(ann, render).int_at("seed") > first.int_at("seed")
+    expect submit(ann, answer_to(first, smooth)).status() == 200
+  })
+}
+
+// A worker with a result in, a claim still out, and a neighbor who has been removed.
+fn set_up_friend(name: Str) -> Customer {
+  (worker, spare) = (invite(name), invite("{name}-spare"))
+  render = post_render(2, 1, 1000)
+  work_once(spare, render, grainy)
+  work_once(worker, render, grainy)
+  remove("{name}-spare", render)
+  _ = take_claim(worker, render)
+  Customer {
+    people: [worker],
+    staff: [owner()],
+    staff_only: ["/workers/*", "POST /renders", "/renders/:id/workers/:name"],
+  }
+}
+
+// All workers share the renders, so this tests the owner's routes and made-up tokens.
+test "each route refuses those who may not use it" {
+  set_time_limit(5m)
+  access_test.run(with_server, set_up_friend, [:shared("/*")])
+}
+
+// The search can't make up a result that fits a claim. work.tests tries those against the rules.
+test "no sequence of requests breaks a rule" (seed: request_search.Seed) {
+  set_time_limit(5m)
+  request_search.run(with_server, seed, set_up_friend)
 }

@@ -1,5 +1,6 @@
 // Random histories of a render, checked against a plain list of the results that should count.
 import random
+import server/saved_state
 import ./samples { tally_of }
 
 // Two tiles, of which the first can be divided twice.
@@ -38,13 +39,22 @@ fn trace(seed: Int, taken: Claim) -> Answer {
   Answer { seed, rect: taken.rect, pixels }
 }
 
+// The store's rules have to allow each change. A job's changes have "" as their user.
+fn World.expect_allowed(self, before: State, user: Str) {
+  var tx = saved_state.fake_tx(user, Moment.epoch())
+  saved_state.run_rules(before, @state, edit tx)
+  expect tx.broken_rule is none
+}
+
 // Returns whether the worker got a claim.
 fn World.hold(edit self, worker: Str) -> Bool {
+  before = copy @state
   seed = hand_out(edit @state, "r", worker, Moment.epoch()) catch e {
     expect e.status == if @barred.has(worker) { 403 } else { 409 }
     return false
   }
 
+  @expect_allowed(before, worker)
   taken = @state.claims.get(seed) else panic("it was just handed out")
   expect not @barred.has(worker) and not @made.any(sent => sent.answer.seed == seed)
   @made.push(Sent { worker, answer: trace(seed, taken) })
@@ -64,7 +74,9 @@ fn World.send(edit self, sent: Sent) {
   if is_repeat or @barred.has(sent.worker) {
     expect merge(edit @state, sent.worker, sent.answer) fails _
   } else {
+    before = copy @state
     _ = merge(edit @state, sent.worker, sent.answer)
+    @expect_allowed(before, sent.worker)
     @accepted.push(sent)
   }
 }
@@ -82,7 +94,9 @@ fn World.expire_all(edit self) {
 fn World.finish_removals(edit self) {
   for worker in copy @barred {
     while @state.contributors.get(("r", worker))?.standing is some(:removing(_)) {
+      before = copy @state
       continue_removal(edit @state, "r", worker, Moment.epoch())
+      @expect_allowed(before, "")
     }
 
     @accepted.retain(sent => sent.worker != worker)
