@@ -45,6 +45,8 @@ pub fn divide(totals: Sheet, rect: Rect, order: Order) -> List<Area> {
   if whole.status is :short or quarters.size == 1 { return [whole] }
 
   var parts = List<Area>()
+
+  // allow(may-not-terminate): each call halves a side, so a tile is divided three times at most.
   for quarter in quarters { parts.append(divide(totals, quarter, order)) }
 
   is_finished = whole.status is :finished and parts.all(part => part.status is :finished)

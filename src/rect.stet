@@ -58,6 +58,13 @@ pub fn tile_at(x: Coordinate, y: Coordinate) -> Int { y / tile_side * tiles_acro
 // The tile that holds the rectangle's top left pixel.
 pub fn Rect.tile(self) -> Int { tile_at(@x, @y) }
 
+pub fn Rect.is_in_one_tile(self) -> Bool {
+  @x % tile_side + @width <= tile_side and @y % tile_side + @height <= tile_side
+}
+
+// Where a pixel comes in a list of the rectangle's pixels by rows.
+pub spec fn Rect.index_of(self, x: Int, y: Int) -> Int { (y - @y) * @width + x - @x }
+
 // The whole of the tile with this number, or as much of it as is in the picture.
 pub fn tile_rect(tile: Int, picture: Rect) -> Rect {
   (x, y) = (tile % tiles_across * tile_side, tile / tiles_across * tile_side)

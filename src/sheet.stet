@@ -1,5 +1,5 @@
 // The tallies of one tile's pixels. A sheet may hold one result, one worker's share or the totals.
-import ./rect { Coordinate, Rect, tile_side }
+import ./rect { Coordinate, Rect, tile_at, tile_side }
 import ./tally { Column, Tally, no_samples }
 
 pub const sheet_size = tile_side * tile_side
@@ -22,6 +22,12 @@ pub fn Sheet.empty() -> Sheet {
 // Lays out a result, whose pixels come by rows, on an otherwise empty sheet.
 pub fn Sheet.of_result(rect: Rect, pixels: [Tally]) -> Sheet {
   require pixels.size == rect.pixel_count()
+  require rect.is_in_one_tile()
+  claim every x: Coordinate, y: Coordinate {
+    if tile_at(x, y) == rect.tile() {
+      result.at(x, y) == if rect.has(x, y) { pixels[rect.index_of(x, y)] } else { no_samples }
+    }
+  }
 
   (left, top) = (rect.x % tile_side, rect.y % tile_side)
   tallies = List.filled_by(sheet_size, slot => {

@@ -6,9 +6,9 @@ import ./area { Area }
 import ./rect { Rect }
 import ./render { Order }
 import ./schedule { Plan }
-import ./sheet { Sheet }
+import ./sheet { Sheet, Slot }
 import ./state { Claim, Contributor, Hold, Render, State }
-import ./tally { Batch, Tally }
+import ./tally { Batch, Column, Tally }
 
 // This keeps a worker that claims and never answers from holding the whole picture.
 const max_open_claims = 256
@@ -40,6 +40,11 @@ pub fn progress(state: State, id: Str, render: Render) -> Progress {
 data Job { area: Area, batch: Batch }
 
 fn next_job(state: State, id: Str, render: Render) -> Job? {
+  claim if result is some(job) and job.area.status is not :short {
+    render.counted + render.reserved + job.batch * job.area.rect.pixel_count()
+      <= render.order.budget
+  }
+
   plan = try state.plans.all_by(it => it.queue).under(id).limit(1).values().first()
   area = plan.next_area() else panic("a plan is only queued if it has work")
   Job { area, batch: try schedule.batch_for(area, render.order, render.unspent()) }
@@ -47,6 +52,8 @@ fn next_job(state: State, id: Str, render: Render) -> Job? {
 
 // Gives the worker the area that most needs work, under a new seed. Returns the seed.
 pub fn hand_out(edit state: State, id: Str, worker: Str, now: Moment) -> Int {
+  claim if succeeds { old state.last_seed < result <= state.last_seed }
+
   var render = error.found(state.renders.get(id))
   refuse_if_removed(state, id, worker)
   if state.claims.count_by(it => it.open_for, worker) >= max_open_claims {
@@ -96,6 +103,27 @@ pub data Answer is Json { seed: Int, rect: Rect, pixels: List<Tally> }
 // Whether a result is accepted mustn't depend on what other results have done, or the totals would
 // depend on their order. So this doesn't look at the budget, or at what has become of the area.
 pub fn merge(edit state: State, worker: Str, answer: Answer) -> Int {
+  // Only a seed that's still out is counted, and then it's gone.
+  claim if succeeds {
+    old state.claims.row(answer.seed) is some(used)
+      and used.worker == worker
+      and used.rect == answer.rect
+      and state.claims.row(answer.seed) is none
+  }
+
+  // The tile's totals and the worker's share both grow by just what was sent.
+  claim if succeeds and old state.claims.row(answer.seed) is some(used) {
+    every slot: Slot, column: Column {
+      (tile, share) =
+        ((used.render, used.rect.tile()), (used.render, used.worker, used.rect.tile()))
+      sent = Sheet.of_result(answer.rect, answer.pixels).number(slot, column)
+      number_in(state.totals.row(tile), slot, column)
+          == number_in(old state.totals.row(tile), slot, column) + sent
+        and number_in(state.shares.row(share), slot, column)
+          == number_in(old state.shares.row(share), slot, column) + sent
+    }
+  }
+
   answered = claim_for(state, worker, answer)
   (id, tile) = (answered.render, answered.rect.tile())
   release(edit state, answered)
@@ -107,6 +135,10 @@ pub fn merge(edit state: State, worker: Str, answer: Answer) -> Int {
   set_totals(edit state, id, tile, state.totals_of(id, tile).plus(added))
   count_samples(edit state, id, worker, added.sample_count())
   added.sample_count()
+}
+
+spec fn number_in(row: Sheet?, slot: Slot, column: Column) -> Int {
+  if row is some(sheet) { sheet.number(slot, column) } else { 0 }
 }
 
 // Returns the claim that the result answers, or fails if it doesn't fit one.
@@ -171,6 +203,16 @@ pub fn continue_removal(edit state: State, id: Str, worker: Str, now: Moment) {
 }
 
 fn subtract_share(edit state: State, id: Str, worker: Str, tile: Int) {
+  claim every slot: Slot, column: Column {
+    number_in(state.totals.row((id, tile)), slot, column)
+      == number_in(old state.totals.row((id, tile)), slot, column)
+        - number_in(old state.shares.row((id, worker, tile)), slot, column)
+  }
+
+  claim state.shares.row((id, worker, tile)) is none
+  claim state.shares.differs_only_at(old state.shares, (id, worker, tile))
+  claim state.totals.differs_only_at(old state.totals, (id, tile))
+
   share = state.shares.get((id, worker, tile)) else panic("the share was just listed")
   state.shares.remove((id, worker, tile))
   set_totals(edit state, id, tile, state.totals_of(id, tile).minus(share))
