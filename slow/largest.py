@@ -1,0 +1,63 @@
+#!/usr/bin/env python3
+"""Fills the largest picture, reads it, restarts and removes its worker, and times each step.
+
+Run it in an empty folder, with the built program's path in PROGRAM and a free port in PORT.
+"""
+import json
+import os
+import sys
+import time
+from concurrent.futures import ThreadPoolExecutor
+
+sys.dont_write_bytecode = True
+sys.path.insert(0, os.path.join(os.path.dirname(os.path.abspath(__file__)), "..", "test"))
+from harness import OWNER, Server, call, invite, post_render, read_png
+
+SIDE = 4096
+
+
+def pixel(x, y):
+    """Noise in a checkerboard of the smallest areas, so that every tile is fully divided."""
+    low, high = (1000, 60000) if (x // 4 + y // 4) % 2 else (30500, 30500)
+    return {"count": 16, "sum": [8 * (low + high)] * 3, "squares": [8 * (low**2 + high**2)] * 3}
+
+
+TILE = json.dumps([pixel(x, y) for y in range(32) for x in range(32)])
+
+
+def timed(name, step):
+    began = time.monotonic()
+    outcome = step()
+    print(f"{name}: {time.monotonic() - began:.1f} s", flush=True)
+    return outcome
+
+
+def work(_):
+    claim = call(ann, "POST", render + "/claims")
+    head = json.dumps({"seed": claim["seed"], "rect": claim["rect"]})
+    call(ann, "POST", "/results", f'{head[:-1]}, "pixels": {TILE}}}')
+
+
+def remove():
+    call(OWNER, "DELETE", render + "/workers/ann")
+    while call(OWNER, "GET", render)["workers"][0]["status"] != "removed":
+        time.sleep(0.5)
+
+
+with Server() as server, ThreadPoolExecutor(8) as pool:
+    ann = invite("ann")
+    render = timed("post", lambda: post_render(width=SIDE, height=SIDE, budget=SIDE**2 * 16))
+    timed("fill", lambda: list(pool.map(work, range((SIDE // 32) ** 2))))
+    assert call(ann, "GET", render)["status"] == "out_of_budget"
+
+    picture = timed("picture", lambda: call(ann, "GET", render + "/picture.png"))
+    assert set(read_png(picture)) == {bytes([174]) * 3 * SIDE}
+    read_png(timed("noise map", lambda: call(ann, "GET", render + "/noise.png")))
+    timed("pixels", lambda: call(ann, "GET", render + "/pixels?x=1&y=1&width=256&height=256"))
+    assert timed("areas", lambda: call(ann, "GET", render + "/areas"))["next"]
+
+    server.kill()
+    timed("restart", server.start)
+    timed("removal", remove)
+    assert call(OWNER, "GET", render)["samples_counted"] == 0
+    assert set(read_png(call(OWNER, "GET", render + "/picture.png"))) == {bytes(3 * SIDE)}

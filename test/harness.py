@@ -1,0 +1,67 @@
+"""Starts the built server in the current folder, and calls it."""
+import http.client
+import json
+import os
+import struct
+import subprocess
+import zlib
+
+OWNER = "the-owner-token-for-scripts"
+
+
+class Server:
+    def __enter__(self):
+        self.start()
+        return self
+
+    def __exit__(self, *_):
+        self.kill()
+
+    def start(self):
+        self.process = subprocess.Popen(
+            [os.environ["PROGRAM"]],
+            env={**os.environ, "OWNER_TOKEN": OWNER},
+            stdout=subprocess.PIPE,
+            stderr=open("server.log", "a"),
+        )
+        assert self.process.stdout.readline(), open("server.log").read()
+
+    def kill(self):
+        self.process.kill()
+        self.process.wait()
+
+
+def call(token, method, path, body=None):
+    """Returns the reply's JSON, or its bytes if it isn't JSON."""
+    connection = http.client.HTTPConnection("127.0.0.1", int(os.environ["PORT"]), timeout=150)
+    text = body if body is None or isinstance(body, str) else json.dumps(body)
+    headers = {"Authorization": "Bearer " + token, "Content-Type": "application/json"}
+    connection.request(method, path, text, headers)
+    reply = connection.getresponse()
+    contents = reply.read()
+    connection.close()
+    assert reply.status < 300, (method, path, reply.status, contents)
+    return json.loads(contents) if "json" in reply.getheader("content-type", "") else contents
+
+
+def invite(name):
+    return call(OWNER, "POST", "/workers", {"name": name})["token"]
+
+
+def post_render(**order):
+    return "/renders/" + call(OWNER, "POST", "/renders", {"scene": "balls", **order})["id"]
+
+
+def read_png(file):
+    """Checks a PNG file's checksums, and returns its rows of red, green and blue bytes."""
+    assert file[:8] == b"\x89PNG\r\n\x1a\n"
+    chunks, at = {}, 8
+    while at < len(file):
+        end = at + 8 + int.from_bytes(file[at : at + 4], "big")
+        assert zlib.crc32(file[at + 4 : end]) == int.from_bytes(file[end : end + 4], "big")
+        chunks[file[at + 4 : at + 8]] = file[at + 8 : end]
+        at = end + 4
+    width, height = struct.unpack(">II", chunks[b"IHDR"][:8])
+    rows, stride = zlib.decompress(chunks[b"IDAT"]), 1 + 3 * width
+    assert len(rows) == stride * height
+    return [rows[y * stride + 1 : (y + 1) * stride] for y in range(height)]

@@ -1,0 +1,73 @@
+#!/usr/bin/env python3
+"""Runs the built server with the demo's workers, and then with the largest requests."""
+import json
+import os
+import subprocess
+import sys
+import time
+
+sys.dont_write_bytecode = True
+from harness import OWNER, Server, call, invite, post_render, read_png
+
+WORKER = os.path.join(os.path.dirname(os.path.abspath(__file__)), "..", "demo", "worker.py")
+
+
+def run_workers(render, tokens):
+    command = [sys.executable, WORKER, os.environ["URL"].rstrip("/") + render]
+    workers = [subprocess.Popen(command, env={**os.environ, "TOKEN": token}) for token in tokens]
+    try:
+        assert all(worker.wait(timeout=100) == 0 for worker in workers)
+    finally:
+        for worker in workers:
+            worker.kill()
+
+
+def counts(render):
+    return [pixel["count"] for pixel in call(OWNER, "GET", render + "/pixels")["pixels"]]
+
+
+def a_real_render(server, ann, bo):
+    budget = 64 * 40 * 24
+    render = post_render(width=64, height=40, budget=budget, min_samples=8)
+    run_workers(render, [ann, bo])
+    before = counts(render)
+    assert budget - 1024 < sum(before) <= budget
+
+    # The top row is plain sky, and the bottom row is lit by random bounces.
+    assert max(before[:64]) == 8 and min(before[-64:]) >= 16
+
+    server.kill()
+    server.start()
+    assert counts(render) == before
+
+    busiest = max(call(OWNER, "GET", render)["workers"], key=lambda worker: worker["samples"])
+    call(OWNER, "DELETE", f"{render}/workers/{busiest['name']}")
+    while any(w["status"] == "removing" for w in call(OWNER, "GET", render)["workers"]):
+        time.sleep(0.05)
+    assert sum(counts(render)) == sum(before) - busiest["samples"]
+
+    run_workers(render, [invite("cy")])
+    assert min(counts(render)) >= 8
+
+
+def the_largest_requests(ann):
+    render = post_render(width=4096, height=4096, budget=4096**2 * 10**6, min_samples=10**6)
+    brightest = {"count": 1024, "sum": [1024 * 65535] * 3, "squares": [1024 * 65535**2] * 3}
+    for _ in range(2):
+        claim = call(ann, "POST", render + "/claims")
+        result = {"seed": claim["seed"], "rect": claim["rect"], "pixels": [brightest] * 1024}
+        assert call(ann, "POST", "/results", json.dumps(result, indent=4))["samples"] == 1024**2
+
+    pixels = call(ann, "GET", render + "/pixels?width=256&height=256")["pixels"]
+    assert len(pixels) == 65536 and pixels[0]["squares"] == [2048 * 65535**2] * 3
+    rows = read_png(call(ann, "GET", render + "/picture.png"))
+    assert rows[31] == b"\xff" * 96 + bytes(3 * 4096 - 96) and rows[32] == bytes(3 * 4096)
+    assert len(read_png(call(ann, "GET", render + "/noise.png"))) == 4096
+
+
+with Server() as server:
+    ann, bo = invite("ann"), invite("bo")
+    a_real_render(server, ann, bo)
+    the_largest_requests(ann)
+    server.process.terminate()
+    assert server.process.wait(timeout=30) == 0
