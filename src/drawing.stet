@@ -1,5 +1,4 @@
 // Draws a render's picture, and the map of its noise.
-import arrays
 import ./area { Area }
 import ./noise
 import ./png { Canvas, Color }
@@ -22,8 +21,12 @@ pub fn picture(state: State, id: Str, order: Order) -> Canvas {
 }
 
 fn color_of(tally: Tally, white: White) -> Color {
-  mean = noise.mean(tally) else return [0, 0, 0]
-  arrays.map(mean, light => to_byte(noise.level(light, white)))
+  var color: Color = [0, 0, 0]
+  if noise.mean(tally) is some(mean) {
+    for channel, light in mean { color[channel] = to_byte(noise.level(light, white)) }
+  }
+
+  color
 }
 
 // Each area is filled with one color, and has a darker line along its top and its left.
@@ -32,7 +35,7 @@ pub fn noise_map(state: State, id: Str, order: Order) -> Canvas {
   for row in state.plans.all().under(id) {
     for each in row.value().areas {
       (rect, fill) = (each.rect, fill_of(each))
-      line = arrays.map(fill, byte => byte - byte / 3)
+      line = darker(fill)
       for y in rect.y..rect.y + rect.height {
         for x in rect.x..rect.x + rect.width {
           canvas.paint(x, y, if x == rect.x or y == rect.y { line } else { fill })
@@ -42,6 +45,10 @@ pub fn noise_map(state: State, id: Str, order: Order) -> Canvas {
   }
 
   canvas
+}
+
+fn darker(color: Color) -> Color {
+  [color[0] - color[0] / 3, color[1] - color[1] / 3, color[2] - color[2] / 3]
 }
 
 fn fill_of(area: Area) -> Color {

@@ -1,5 +1,4 @@
 // How bright a pixel looks, and how noisy. Both are in a screen's levels, from 0 to 255.
-import arrays
 import ./render { White }
 import ./tally { Tally }
 
@@ -10,7 +9,8 @@ pub fn level(light: F64, white: White) -> F64 {
 
 pub fn mean(tally: Tally) -> [F64; 3]? {
   if tally.count == 0 { return none }
-  arrays.map(tally.sum, sum => F64(sum) / F64(tally.count))
+  count = F64(tally.count)
+  [F64(tally.sum[0]) / count, F64(tally.sum[1]) / count, F64(tally.sum[2]) / count]
 }
 
 // How far one standard error moves the pixel's level, as a root mean square over its channels.

@@ -1,5 +1,5 @@
-// The life of a render: it's posted, its areas are claimed, the results are merged, and a worker's
-// may be removed again.
+// The changes that a render goes through: posting it, handing out its areas, merging the results,
+// and removing one worker's results again.
 import error
 import json { Json }
 import ./area { Area }
