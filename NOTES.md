@@ -24,3 +24,21 @@
 6. A result that was acknowledged is never lost, even in a crash.
 7. Only the owner posts renders, lets workers in and removes results, and a worker can only answer
    its own claims.
+
+## Other rules
+- A picture is cut into tiles of 32 by 32, and no area crosses a tile's edge.
+- An area is divided in quarters if one is over twice as noisy as another, or is uneven itself. A
+  side under 8 pixels isn't halved. Quarters join again once their noise is even, or all is finished.
+- Short areas are handed out first, and then the noisiest. A noisy one is asked for as many samples
+  as its poorest pixel already has. No claim asks for more than 1,024 a pixel.
+- An area whose pixels all have a million samples is finished, however noisy.
+- Open claims never overlap. A worker may have 256 open, and then gets 409 `too_many_claims`.
+- An open claim reserves at least the rest of its area's even share of the budget, so others may be
+  told to `wait` until it's answered or expires.
+- The budget is spent when it can't pay for one more sample in each pixel of the noisiest area.
+- An expired claim's area is handed out under a new seed, and both results count.
+- A late result or a removal can make a finished area or render unfinished again.
+- A removal withdraws the worker's claims and gives its samples back to the budget. It goes tile by
+  tile, and the render is `rendering` until it ends. It can't be undone.
+- A revoked name can be given a new token, and is then the same worker as before.
+- Every worker may see every render. The owner's token can't claim work.
