@@ -124,6 +124,14 @@ pub fn merge(edit state: State, worker: Str, answer: Answer) -> Int {
     }
   }
 
+  claim if succeeds and old state.claims.row(answer.seed) is some(used) {
+    state.totals.differs_only_at(old state.totals, (used.render, used.rect.tile()))
+      and state.shares.differs_only_at(
+        old state.shares,
+        (used.render, used.worker, used.rect.tile()),
+      )
+  }
+
   answered = claim_for(state, worker, answer)
   (id, tile) = (answered.render, answered.rect.tile())
   release(edit state, answered)
