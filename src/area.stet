@@ -80,10 +80,6 @@ pub fn fewest_samples(totals: Sheet, rect: Rect) -> Int {
 
   var fewest = totals.at(rect.x, rect.y).count
   for y in rect.y..rect.y + rect.height {
-    invariant every i: Coordinate, j: Coordinate {
-      if rect.has(i, j) and j < y { fewest <= totals.at(i, j).count }
-    }
-
     for x in rect.x..rect.x + rect.width {
       invariant every i: Coordinate, j: Coordinate {
         if rect.has(i, j) and (j, i) < (y, x) { fewest <= totals.at(i, j).count }

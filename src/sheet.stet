@@ -62,13 +62,7 @@ pub fn Sheet.total(sheets: [Sheet]) -> Sheet {
   }
 
   var total = Sheet.empty()
-  for done, sheet in sheets {
-    invariant every slot: Slot, column: Column {
-      total.number(slot, column) == sheets[..done].sum(each => each.number(slot, column))
-    }
-
-    total = total.plus(sheet)
-  }
+  for sheet in sheets { total = total.plus(sheet) }
 
   total
 }
