@@ -415,6 +415,38 @@ test "the picture and the map of its noise are drawn as PNG files" {
   })
 }
 
+// Every 16th sample finds the lamp, except that the top left corner misses it the first time.
+fn lamp_lit(x: Int, y: Int, number: Int) -> Int {
+  is_missed = x < 4 and y < 4 and number == 16
+  if number % 16 == 0 and not is_missed { 65_535 } else { 0 }
+}
+
+test "a corner whose first samples miss the lamp doesn't stay black" {
+  with_server(() => {
+    ann = invite("ann")
+    posted = owner().post("/renders", `{"scene":"lamp","width":8,"height":8,"budget":64000}`)
+    render = "/renders/{posted.text_at("id")}"
+    while ann.get(render).text_at("status") == "rendering" {
+      pixels = ann.get("{render}/pixels")
+      counts = List.filled_by(64, at => pixels.int_at("pixels.{at}.count"))
+      work_once(ann, render, (x, y, i) => lamp_lit(x, y, counts[8 * y + x] + i + 1))
+    }
+
+    corner = ann.get("{render}/pixels?width=4&height=4")
+    for at in 0..16 { expect corner.int_at("pixels.{at}.count") == 984 }
+    expect ann.get(render).int_at("samples_counted") == 64_000
+
+    var picture = Canvas.new(8, 8)
+    for y in 0..8 {
+      for x in 0..8 {
+        picture.paint(x, y, if x < 4 and y < 4 { [63; 3] } else { [64; 3] })
+      }
+    }
+
+    expect ann.get("{render}/picture.png").bytes() == picture.encode()
+  })
+}
+
 // These two run many times, each with a different crash, power loss or disk fault.
 test "whatever fails, an acknowledged result is kept, and a retry isn't counted twice" {
   set_time_limit(120s)
