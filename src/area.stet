@@ -28,9 +28,25 @@ pub spec fn has_minimum(totals: Sheet, rect: Rect, order: Order) -> Bool {
   }
 }
 
+// Each pixel has at least a quarter of its tile's average count, or else they all have a million.
+spec fn keeps_up(totals: Sheet, tile: Rect, rect: Rect) -> Bool {
+  in_tile = totals.tallies.sum(tally => tally.count)
+  has_quarter = every x: Coordinate, y: Coordinate {
+    if rect.has(x, y) { 4 * totals.at(x, y).count * tile.pixel_count() >= in_tile }
+  }
+
+  has_quarter or every x: Coordinate, y: Coordinate {
+    if rect.has(x, y) { totals.at(x, y).count >= 1_000_000 }
+  }
+}
+
 pub fn divide(totals: Sheet, rect: Rect, order: Order) -> List<Area> {
   claim every area in result {
     if area.status is :finished { has_minimum(totals, area.rect, order) }
+  }
+
+  claim every area in result {
+    if area.status is :finished { keeps_up(totals, rect, area.rect) }
   }
 
   // No pixel is left out, so none can be forgotten when all of the areas are finished.

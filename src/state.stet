@@ -4,7 +4,7 @@ import server/saved_state { Tx }
 import server/store
 import ./area
 import ./rect { Rect }
-import ./render { Order }
+import ./render { Order, max_samples_per_pixel }
 import ./schedule { Plan }
 import ./sheet { Sheet }
 import ./tally { Batch }
@@ -188,6 +188,14 @@ pub State is saved_state.Stored {
       ((id, tile), _, _) => after.meets_minimum(id, tile),
     ) and totals.all_changes(before.totals, ((id, tile), _, _) => after.meets_minimum(id, tile))
     tx.guard_rule("a finished area has its minimum samples", minimum_is_met)
+
+    // A tile that was saved before this rule keeps its areas until its totals change. Claiming from
+    // it has to work meanwhile, so a plan is only tested if its areas change.
+    none_left_behind = plans.all_changes(
+      before.plans,
+      ((id, tile), was, now) => was?.areas == now?.areas or after.keeps_up(id, tile),
+    ) and totals.all_changes(before.totals, ((id, tile), _, _) => after.keeps_up(id, tile))
+    tx.guard_rule("a finished area has a quarter of its tile's average count", none_left_behind)
   }
 }
 
@@ -214,4 +222,15 @@ fn State.meets_minimum(self, id: Str, tile: Int) -> Bool {
   if finished.is_empty() { return true }  // This saves reading the disk.
   totals = @totals_of(id, tile)
   finished.all(each => area.fewest_samples(totals, each.rect) >= render.order.min_samples)
+}
+
+fn State.keeps_up(self, id: Str, tile: Int) -> Bool {
+  render = @renders.get(id) else return false
+  plan = @plans.get((id, tile)) else return false
+  finished = plan.areas.filter(each => each.status is :finished)
+  if finished.is_empty() { return true }  // This saves reading the disk.
+  totals = @totals_of(id, tile)
+  pixels = rect.tile_rect(tile, render.order.whole()).pixel_count()
+  needed = min(totals.sample_count().ceil_div(4 * pixels), max_samples_per_pixel)
+  finished.all(each => area.fewest_samples(totals, each.rect) >= needed)
 }

@@ -1,5 +1,6 @@
 // These tests break each rule in `State.rules` on purpose. The routes never do, so nothing else
 // would notice if a rule were weakened or removed.
+import ./area { Area }
 import ./samples { tally_of }
 import ./work
 
@@ -82,6 +83,37 @@ test "an area that's one sample short can't be marked finished" {
   expect broken_by(before, state => {
     _ = state.plans.update(("r", 0), plan => { plan.areas[0].status = :finished })
   }).contains("minimum")
+}
+
+// One tile as an earlier release left it: all finished, although its pixels have 4 and 40 samples.
+fn left_behind() -> State {
+  var state = claimed()
+  totals = Sheet.of_result(order.whole(), [4, 40].map(count => tally_of(List.filled(count, 500))))
+  state.totals.put(("r", 0), totals)
+  state.shares.put(("r", "ann", 0), totals)
+  _ = state.plans.update(("r", 0), plan => {
+    plan.areas = [Area { rect: order.whole(), status: :finished, fewest: 4, noise: 0.0 }]
+  })
+
+  state
+}
+
+test "an area under a quarter of its tile's average can't be marked finished" {
+  var before = left_behind()
+  _ = before.plans.update(("r", 0), plan => { plan.areas[0].status = :noisy })
+  expect broken_by(before, state => {
+    _ = state.plans.update(("r", 0), plan => { plan.areas[0].status = :finished })
+  }).contains("a quarter")
+}
+
+test "a tile may keep the areas that an earlier release gave it, until its totals change" {
+  expect broken_by(left_behind(), state => work.expire(edit state, 1)) == ""
+  expect broken_by(left_behind(), state => {
+    stale = state.plans.get(("r", 0))?.areas else panic("the tile has a plan")
+    pixels = [tally_of([500]), tally_of([500, 500, 500, 500])]
+    _ = work.merge(edit state, "ann", work.Answer { seed: 1, rect: order.whole(), pixels })
+    _ = state.plans.update(("r", 0), plan => { plan.areas = stale })
+  }).contains("a quarter")
 }
 
 test "a worker can't start a removal, and nobody can undo one" {

@@ -145,6 +145,14 @@ fn World.counts_in(self, rect: Rect) -> List<Int> {
   )
 }
 
+// Whether some pixel has less than a quarter of its tile's average count.
+fn World.lags(self, rect: Rect) -> Bool {
+  (x, width) = if rect.x < 32 { (0, 32) } else { (32, order.width - 32) }
+  in_tile = @counts_in(Rect { x, y: 0, width, height: order.height })
+  average = F64(in_tile.sum()) / F64(in_tile.size)
+  @counts_in(rect).any(count => F64(count) < average / 4.0)
+}
+
 fn World.areas(self) -> List<Area> { @state.plans.all().values().flat_map(plan => plan.areas) }
 fn World.sheets(self) -> List<Sheet> { [@state.totals_of("r", 0), @state.totals_of("r", 1)] }
 fn World.render(self) -> Render { @state.renders.get("r") else panic("it was posted") }
@@ -159,6 +167,7 @@ fn World.check(self) {
   for each in @areas() {
     has_minimum = @counts_in(each.rect).all(count => count >= order.min_samples)
     expect has_minimum == (each.status is not :short)
+    if each.status is :finished { expect not @lags(each.rect) }
   }
 
   open = @state.claims.all().values().filter(each => each.hold is not none)
