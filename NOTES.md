@@ -17,27 +17,36 @@
 
 ## Rules that must always hold
 1. No seed is counted twice for the same pixel.
-2. The totals are identical whatever order the same results arrive in.
-3. Removing a worker's results subtracts them exactly, and touches nobody else's.
+2. The totals, areas and statuses are identical whatever order the same results arrive in.
+3. Removing a worker's results subtracts them exactly, touches nobody else's, and leaves no mark on
+   the areas or their statuses.
 4. No area is declared finished before each of its pixels has the minimum number of samples.
-5. No work beyond the minimum is handed out past the budget.
-6. A result that was acknowledged is never lost, even in a crash.
-7. Only the owner posts renders, lets workers in and removes results, and a worker can only answer
+5. No area under a million samples is finished while one of its pixels has less than a quarter of
+   its tile's average count. A tile that an earlier release stored may keep its areas until its
+   totals next change.
+6. No work beyond the minimum is handed out past the budget, even to catch up.
+7. A result that was acknowledged is never lost, even in a crash.
+8. Only the owner posts renders, lets workers in and removes results, and a worker can only answer
    its own claims.
 
 ## Other rules
 - A picture is cut into tiles of 32 by 32, and no area crosses a tile's edge.
 - An area is divided in quarters if one is over twice as noisy as another, or is uneven itself. A
   side under 8 pixels isn't halved. Quarters join again once their noise is even, or all is finished.
-- Short areas are handed out first, and then the noisiest. A noisy one is asked for as many samples
-  as its poorest pixel already has. No claim asks for more than 1,024 a pixel.
-- An area whose pixels all have a million samples is finished, however noisy.
+- An area that has its minimum is `behind`, whatever its noise, while its poorest pixel has less than
+  a quarter of its tile's average count. Exactly a quarter is enough. The average is over the tile's
+  pixels that are in the picture, and counts merged results only.
+- Short areas are handed out first, then behind ones, fewest samples first, and then the noisiest.
+  A behind or noisy one is asked for as many samples as its poorest pixel already has. No claim asks
+  for more than 1,024 a pixel.
+- An area whose pixels all have a million samples is finished, however noisy or far behind.
 - Open claims never overlap. A worker may have 256 open, and then gets 409 `too_many_claims`.
 - An open claim reserves at least the rest of its area's even share of the budget, so others may be
   told to `wait` until it's answered or expires.
-- The budget is spent when it can't pay for one more sample in each pixel of the noisiest area.
+- The budget is spent when it can't pay for one more sample in each pixel of the next area.
 - An expired claim's area is handed out under a new seed, and both results count.
-- A late result or a removal can make a finished area or render unfinished again.
+- A late result or a removal can make a finished area or render unfinished again. Any result for
+  another part of its tile can put a finished area behind.
 - A removal withdraws the worker's claims and gives its samples back to the budget. It goes tile by
   tile, and the render is `rendering` until it ends. It can't be undone.
 - A revoked name can be given a new token, and is then the same worker as before.

@@ -10,8 +10,10 @@ import ./sheet { Sheet }
 // An area is divided if one of its quarters is more than this many times as noisy as another.
 const uneven_ratio = 2.0
 
-// An area is `short` while any of its pixels has fewer than the minimum samples.
-pub type Status = short | noisy | finished
+// An area is `short` while any of its pixels has fewer than the minimum samples. After that it's
+// `behind` while any has less than a quarter of the tile's average count, whatever its noise:
+// samples that all missed a small lamp agree just as well as those of a patch that's really dark.
+pub type Status = short | behind | noisy | finished
 
 pub data Area {
   rect: Rect,
@@ -40,30 +42,49 @@ spec fn keeps_up(totals: Sheet, tile: Rect, rect: Rect) -> Bool {
   }
 }
 
-pub fn divide(totals: Sheet, rect: Rect, order: Order) -> List<Area> {
+pub fn divide(totals: Sheet, tile: Rect, order: Order) -> List<Area> {
   claim every area in result {
     if area.status is :finished { has_minimum(totals, area.rect, order) }
   }
 
   claim every area in result {
-    if area.status is :finished { keeps_up(totals, rect, area.rect) }
+    if area.status is :finished { keeps_up(totals, tile, area.rect) }
+  }
+
+  claim every area in result {
+    (area.status is :behind)
+      == (has_minimum(totals, area.rect, order) and not keeps_up(totals, tile, area.rect))
   }
 
   // No pixel is left out, so none can be forgotten when all of the areas are finished.
+  claim every x: Coordinate, y: Coordinate {
+    if tile.has(x, y) {
+      any area in result { area.rect.has(x, y) }
+    }
+  }
+
+  // Counts are whole numbers, so rounding up makes exactly a quarter enough, and nothing less.
+  quota = totals.sample_count().ceil_div(4 * tile.pixel_count())
+  divide_part(totals, tile, order, quota)
+}
+
+// `quota` is the count that each pixel needs to keep up with the whole tile.
+fn divide_part(totals: Sheet, rect: Rect, order: Order, quota: Int) -> List<Area> {
+  claim every area in result { area == measure(totals, area.rect, order, quota) }
   claim every x: Coordinate, y: Coordinate {
     if rect.has(x, y) {
       any area in result { area.rect.has(x, y) }
     }
   }
 
-  whole = measure(totals, rect, order)
+  whole = measure(totals, rect, order, quota)
   quarters = rect.quarters()
   if whole.status is :short or quarters.size == 1 { return [whole] }
 
   var parts = List<Area>()
 
   // allow(may-not-terminate): each call halves a side, so a tile is divided three times at most.
-  for quarter in quarters { parts.append(divide(totals, quarter, order)) }
+  for quarter in quarters { parts.append(divide_part(totals, quarter, order, quota)) }
 
   is_finished = whole.status is :finished and parts.all(part => part.status is :finished)
   has_uneven_quarter = parts.size > quarters.size
@@ -75,7 +96,7 @@ fn is_uneven(areas: [Area]) -> Bool {
   noises.any(high => noises.any(low => high > low * uneven_ratio))
 }
 
-fn measure(totals: Sheet, rect: Rect, order: Order) -> Area {
+fn measure(totals: Sheet, rect: Rect, order: Order, quota: Int) -> Area {
   claim result.rect == rect
   claim (result.status is not :short) == has_minimum(totals, rect, order)
 
@@ -83,8 +104,17 @@ fn measure(totals: Sheet, rect: Rect, order: Order) -> Area {
   if fewest < order.min_samples { return Area { rect, status: :short, fewest, noise: none } }
 
   amount = noise_in(totals, rect, order)
-  is_finished = amount <= order.target_noise or fewest >= max_samples_per_pixel
-  Area { rect, status: if is_finished { :finished } else { :noisy }, fewest, noise: amount }
+  status: Status = if fewest >= max_samples_per_pixel {
+    :finished
+  } else if fewest < quota {
+    :behind
+  } else if amount <= order.target_noise {
+    :finished
+  } else {
+    :noisy
+  }
+
+  Area { rect, status, fewest, noise: amount }
 }
 
 pub fn fewest_samples(totals: Sheet, rect: Rect) -> Int {

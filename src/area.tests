@@ -1,4 +1,5 @@
 import ./samples { tally_of }
+import ./tally { Tally }
 
 const tile = Rect { x: 32, y: 64, width: 32, height: 32 }
 const order = Order { scene: "s", width: 64, height: 96, budget: 1_000_000, min_samples: 4 }
@@ -58,6 +59,45 @@ test "an area is finished at a million samples, however noisy" {
   totals = painted(dot, (_, _) => List.filled_by(1_000_000, i => i % 2 * 65_535))
   expect divide(totals, dot, order) is [Area { status: :finished, noise: some(amount), .. }]
     and amount > 0.0
+}
+
+// Smooth samples, of which the top left pixel has `poorest` and the others have `rest`.
+fn lopsided(rect: Rect, poorest: Int, rest: Int) -> Sheet {
+  Sheet.of_result(rect, List.filled_by(rect.pixel_count(), at => {
+    count = if at == 0 { poorest } else { rest }
+    Tally { count, sum: [count; 3], squares: [count; 3] }
+  }))
+}
+
+// The status of a tile that has only two pixels in the picture.
+fn status_of_pair(poorest: Int, other: Int) -> Status {
+  pair = Rect { ..tile, width: 2, height: 1 }
+  divide(lopsided(pair, poorest, other), pair, order)[0].status
+}
+
+test status_of_pair {
+  4, 28                => :finished  // That's exactly a quarter of the average.
+  4, 29                => :behind
+  3, 1000              => :short
+  999_999, 9_000_000   => :behind
+  1_000_000, 9_000_000 => :finished
+}
+
+test "one poor pixel keeps a smooth tile behind, and doesn't divide it" {
+  expect divide(lopsided(tile, 4, 17), tile, order)
+    == [Area { rect: tile, status: :behind, fewest: 4, noise: 0.0 }]
+}
+
+test "an area is compared with its whole tile, however noisy it is" {
+  totals = painted(tile, (x, y) => {
+    if x < 48 and y < 80 {
+      if x < 40 { wild } else { flat }
+    } else {
+      List.filled(40, 9000)
+    }
+  })
+
+  expect statuses(totals, order) == List.filled(4, Status.behind) + List.filled(3, Status.finished)
 }
 
 test "areas never overlap, in a tile of any shape" {

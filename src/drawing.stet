@@ -54,6 +54,7 @@ fn darker(color: Color) -> Color {
 fn fill_of(area: Area) -> Color {
   match area.status {
     :short => [90, 100, 130]
+    :behind => [150, 70, 210]
     :finished => [30, 110, 70]
     :noisy => heat(area.noise else panic("only a short area's noise is unknown"))
   }

@@ -436,10 +436,11 @@ test "a corner whose first samples miss the lamp doesn't stay black" {
     for at in 0..16 { expect corner.int_at("pixels.{at}.count") == 984 }
     expect ann.get(render).int_at("samples_counted") == 64_000
 
+    // The top right has 65 bright samples in 1,048, and the bottom 61 in 984.
     var picture = Canvas.new(8, 8)
     for y in 0..8 {
       for x in 0..8 {
-        picture.paint(x, y, if x < 4 and y < 4 { [63; 3] } else { [64; 3] })
+        picture.paint(x, y, if x >= 4 and y < 4 { [64; 3] } else { [63; 3] })
       }
     }
 

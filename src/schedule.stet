@@ -30,16 +30,19 @@ fn Plan.wants_work(self, area: Area) -> Bool {
   area.status is not :finished and not @claimed.any(rect => rect.overlaps(area.rect))
 }
 
-// The lowest rank goes first: short areas, and then the noisiest. It's an Int to suit an index.
-pub fn rank(area: Area) -> Int {
-  amount = area.noise else return Int.min_value()
-  (amount * -1e9).to_int() else panic("noise is a number of levels")
+// The lowest rank goes first: short areas, then behind ones with the fewest samples, and then the
+// noisiest. It's made of Ints to suit an index.
+pub fn rank(area: Area) -> (Int, Int) {
+  if area.status is :short { return (0, 0) }
+  if area.status is :behind { return (1, area.fewest) }
+  amount = area.noise else panic("only a short area's noise is unknown")
+  (2, (amount * -1e9).to_int() else panic("noise is a number of levels"))
 }
 
 // How many samples to ask of each of the area's pixels. Returns none if the budget can't pay.
 //
 // A noisy area has its samples doubled, which cuts its noise by about 30%. Less would take more
-// requests, and more would overshoot while other areas wait.
+// requests, and more would overshoot while other areas wait. A behind area is treated the same.
 pub fn batch_for(area: Area, order: Order, unspent: Int) -> Batch? {
   require area.status is not :finished
   require (area.status is :short) == (area.fewest < order.min_samples)

@@ -12,6 +12,19 @@ test "a short area goes first, and then the noisiest" {
   expect Plan { areas: [noisy(0, 0.01), noisy(4, 0.02)] }.next_area() == noisy(4, 0.02)
 }
 
+fn behind(x: Int, noise: F64, fewest: Int) -> Area {
+  Area { ..noisy(x, noise, fewest), status: :behind }
+}
+
+test "behind areas go between the short and the noisy, with the fewest samples first" {
+  (poorest, poor) = (behind(8, 0.0, 16), behind(4, 90.0, 999_999))
+  expect Plan { areas: [noisy(0, 127.5), poor] }.next_area() == poor
+  expect Plan { areas: [noisy(0, 127.5), poor, poorest] }.next_area() == poorest
+
+  short = Area { ..Area.untouched(square(0)), fewest: 15 }
+  expect Plan { areas: [poorest, short] }.next_area() == short
+}
+
 test "of two areas that tie, one is still chosen" {
   expect Plan { areas: [noisy(0, 3.0), noisy(4, 3.0)] }.next_area() == noisy(0, 3.0)
 }
@@ -39,4 +52,11 @@ test "a noisy area is doubled, as far as the budget and the largest batch allow"
 test "a claim sets aside the area's even share, or its own cost if that's more" {
   expect reserve_for(noisy(0, 1.0, fewest: 16), order, 16) == 16 * 84
   expect reserve_for(noisy(0, 1.0, fewest: 128), order, 128) == 16 * 128
+}
+
+test "a behind area's batch and reserve are a noisy one's" {
+  (fewest, unspent) = (each(16, 128, 4096), each(-100, 15, 16, 63, 999_999))
+  (lagging, grainy) = (behind(0, 0.0, fewest), noisy(0, 1.0, fewest))
+  expect batch_for(lagging, order, unspent) == batch_for(grainy, order, unspent)
+  expect reserve_for(lagging, order, 16) == reserve_for(grainy, order, 16)
 }

@@ -32,8 +32,9 @@ pub ContributorIndexes is store.Indexes<(Text, Text), Contributor> {
 }
 
 pub data PlanIndexes {
-  queue: store.Index<(Text, Int)>,  // by render, and then by the rank of the tile's next area
-  unfinished: store.Index<Text>,    // by render
+  // by render, and then by the rank of the tile's next area
+  queue: store.Index<(Text, (Int, Int))>,
+  unfinished: store.Index<Text>,  // by render
 }
 
 pub PlanIndexes is store.Indexes<(Text, Int), Plan> {
