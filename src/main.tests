@@ -8,6 +8,7 @@ import server/scenarios {
 }
 import ./png { Canvas }
 import ./rect { Rect }
+import ./render { Order }
 import ./samples { tally_of }
 import ./work { Answer }
 
@@ -445,6 +446,136 @@ test "a corner whose first samples miss the lamp doesn't stay black" {
     }
 
     expect ann.get("{render}/picture.png").bytes() == picture.encode()
+  })
+}
+
+// The left half of an 8 by 4 picture is dark, and so is the first tile of a wider one.
+fn half_lit(x: Int, _y: Int, i: Int) -> Int {
+  if x >= 4 and i % 2 == 0 { 60_000 } else { 0 }
+}
+
+fn edge_lit(x: Int, y: Int, i: Int) -> Int { half_lit(x - 28, y, i) }
+
+const left_half = Rect { x: 0, y: 0, width: 4, height: 4 }
+const right_half = Rect { ..left_half, x: 4 }
+const both_halves = Rect { ..left_half, width: 8 }
+
+fn post_strip(width: Int, budget: Int, target_noise: F64 = 0.0) -> Text {
+  wanted = Order { scene: "lamp", width, height: 4, budget, min_samples: 2, target_noise }
+  "/renders/{owner().post("/renders", json.encode(wanted)).text_at("id")}"
+}
+
+// Takes a claim, which has to be for this rectangle and this many samples, and traces it.
+fn trace_half_lit(worker: TestClient, render: Str, rect: Rect, samples: Int) -> Answer {
+  taken = take_claim(worker, render)
+  expect taken.json_at("rect") == json.encode(rect) and taken.int_at("samples") == samples
+  answer_to(taken, half_lit)
+}
+
+// Ann brings the halves to 2 and 8 samples. Bo is asked for 8 more on the right, and sends `count`.
+fn favor_the_right(render: Str, count: Int) {
+  (ann, bo) = (invite("ann"), invite("bo"))
+  for (rect, samples) in [(both_halves, 2), (right_half, 2), (right_half, 4)] {
+    expect submit(ann, trace_half_lit(ann, render, rect, samples)).status() == 200
+  }
+
+  pixels = List.filled(16, tally_of(List.filled_by(count, i => half_lit(4, 0, i))))
+  expect submit(bo, Answer { ..trace_half_lit(bo, render, right_half, 8), pixels }).status() == 200
+}
+
+fn catch_up_the_left(render: Str) {
+  cy = invite("cy")
+  expect submit(cy, trace_half_lit(cy, render, left_half, 2)).status() == 200
+}
+
+// Each area's status and fewest samples, as in "finished 2, noisy 14".
+fn areas_of(render: Str) -> Text {
+  map = owner().get("{render}/areas")
+  List
+    .filled_by(map.int_at("areas.size"), i => {
+      "{map.text_at("areas.{i}.status")} {map.int_at("areas.{i}.fewest_samples")}"
+    })
+    .join(", ")
+}
+
+test "exactly a quarter of the tile's average is enough" {
+  with_server(() => {
+    render = post_strip(8, 10_000)
+    favor_the_right(render, 6)
+    expect areas_of(render) == "finished 2, noisy 14"
+  })
+}
+
+test "an area with any less is behind, though it has no noise" {
+  with_server(() => {
+    render = post_strip(8, 10_000)
+    favor_the_right(render, 7)
+    expect areas_of(render) == "behind 2, noisy 15"
+    expect owner().get("{render}/areas").json_at("areas.0.noise") == "0"
+  })
+}
+
+test "a behind area goes before a noisy one, and removals leave no mark on either" {
+  with_server(() => {
+    render = post_strip(8, 10_000)
+    favor_the_right(render, 8)
+    catch_up_the_left(render)
+    expect areas_of(render) == "finished 4, noisy 16"
+
+    remove("cy", render)
+    expect areas_of(render) == "behind 2, noisy 16"
+    remove("bo", render)
+    expect areas_of(render) == "finished 2, noisy 8"
+  })
+}
+
+test "catching up stops at the budget" {
+  with_server(() => {
+    render = post_strip(8, 288)
+    favor_the_right(render, 8)
+    expect areas_of(render) == "behind 2, noisy 16"
+    expect owner().get(render).text_at("status") == "out_of_budget"
+
+    refused = take_claim(invite("cy"), render)
+    expect refused.status() == 409 and refused.text_at("error") == "out_of_budget"
+  })
+}
+
+test "a render isn't finished until its last area has caught up" {
+  with_server(() => {
+    render = post_strip(8, 10_000, target_noise: 25.0)
+    favor_the_right(render, 8)
+    expect areas_of(render) == "behind 2, finished 16"
+    expect owner().get(render).text_at("status") == "rendering"
+
+    var map = Canvas.new(8, 4)
+    for y in 0..4 {
+      for x in 0..8 {
+        map.paint(x, y, match (x < 4, y == 0 or x % 4 == 0) {
+          (true, false) => [150, 70, 210]
+          (true, true) => [100, 47, 140]
+          (false, false) => [30, 110, 70]
+          (false, true) => [20, 74, 47]
+        })
+      }
+    }
+
+    expect owner().get("{render}/noise.png").bytes() == map.encode()
+
+    catch_up_the_left(render)
+    expect areas_of(render) == "finished 4"
+    expect owner().get("{render}/areas").json_at("areas.0.rect") == json.encode(both_halves)
+    shown = owner().get(render)
+    expect shown.text_at("status") == "finished" and shown.int_at("samples_counted") == 320
+  })
+}
+
+test "a tile isn't behind because of another tile" {
+  with_server(() => {
+    ann = invite("ann")
+    render = post_strip(36, 10_000)
+    while ann.get(render).text_at("status") == "rendering" { work_once(ann, render, edge_lit) }
+    expect areas_of(render) == "finished 2, noisy 609"
   })
 }
 
