@@ -46,6 +46,15 @@ fn World.expect_allowed(self, before: State, user: Str) {
   expect tx.broken_rule is none
 }
 
+fn goes_before(a: Area, b: Area) -> Bool {
+  match (a.status, b.status) {
+    (:short, :behind | :noisy) | (:behind, :noisy) => true
+    (:behind, :behind) => a.fewest < b.fewest
+    (:noisy, :noisy) => (a.noise else 0.0) > (b.noise else 0.0) + 1e-9  // Ranks are this fine.
+    _ => false
+  }
+}
+
 // Returns whether the worker got a claim.
 fn World.hold(edit self, worker: Str) -> Bool {
   before = copy @state
@@ -58,6 +67,12 @@ fn World.hold(edit self, worker: Str) -> Bool {
   taken = @state.claims.get(seed) else panic("it was just handed out")
   expect not @barred.has(worker) and not @made.any(sent => sent.answer.seed == seed)
   @made.push(Sent { worker, answer: trace(seed, taken) })
+
+  // No other area that was free, in either tile, should have gone first.
+  held = before.claims.all().values().filter(each => each.hold is not none)
+  free = @areas().filter(each => not held.any(other => other.rect.overlaps(each.rect)))
+  chosen = free.first_where(each => each.rect == taken.rect) else panic("a claim is for an area")
+  expect chosen.status is not :finished and not free.any(each => goes_before(each, chosen))
 
   // Work on an area that has its minimum has to fit in the budget, beside all that's still out.
   if @counts_in(taken.rect).all(count => count >= order.min_samples) {
@@ -167,8 +182,12 @@ fn World.check(self) {
   for each in @areas() {
     has_minimum = @counts_in(each.rect).all(count => count >= order.min_samples)
     expect has_minimum == (each.status is not :short)
-    if each.status is :finished { expect not @lags(each.rect) }
+    expect (each.status is :behind) == (has_minimum and @lags(each.rect))
   }
+
+  // The areas keep no mark of how the totals came about, or of anyone who has been removed.
+  tiles = order.whole().cut_by_tiles()
+  expect @areas() == tiles.flat_map(tile => area.divide(sheets[tile.tile()], tile, order))
 
   open = @state.claims.all().values().filter(each => each.hold is not none)
   expect open.all(a => open.count(b => a.rect.overlaps(b.rect)) == 1)
@@ -214,6 +233,25 @@ test "results give the same totals and areas in any order, however late they are
   for sent in copy world.made { world.send(sent) }
   for sent in shuffled { other.send(sent) }
   expect world.sheets() == other.sheets() and world.areas() == other.areas()
+}
+
+test "short, behind and noisy areas keep their order across tiles" {
+  var state = State {}
+  wide = Order { ..order, width: 5 * 32, budget: 1_000_000 }
+  post(edit state, "r", wide)
+  kinds: List<(area.Status, Int, F64)> = [
+    (:noisy, 4, 127.5),
+    (:behind, 9, 50.0),
+    (:finished, 4, 0.0),
+    (:behind, 8, 0.0),
+  ]
+  for tile, (status, fewest, noise) in kinds {
+    areas: List<Area> = [Area { rect: rect.tile_rect(tile, wide.whole()), status, fewest, noise }]
+    state.plans.put(("r", tile), Plan { areas })
+  }
+
+  for _ in 0..4 { _ = hand_out(edit state, "r", "ann", Moment.epoch()) }
+  expect state.claims.all().values().map(each => each.rect.tile()) == [4, 3, 1, 0]
 }
 
 test "a removal withdraws more claims than fit in one step" {
