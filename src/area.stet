@@ -68,9 +68,22 @@ pub fn divide(totals: Sheet, tile: Rect, order: Order) -> List<Area> {
   divide_part(totals, tile, order, quota)
 }
 
+// The area is short or behind just when its pixels' counts say so.
+spec fn fits_counts(area: Area, totals: Sheet, order: Order, quota: Int) -> Bool {
+  has_quota = every x: Coordinate, y: Coordinate {
+    if area.rect.has(x, y) { totals.at(x, y).count >= min(quota, max_samples_per_pixel) }
+  }
+
+  if has_minimum(totals, area.rect, order) {
+    area.status is not :short and (area.status is :behind) == not has_quota
+  } else {
+    area.status is :short
+  }
+}
+
 // `quota` is the count that each pixel needs to keep up with the whole tile.
 fn divide_part(totals: Sheet, rect: Rect, order: Order, quota: Int) -> List<Area> {
-  claim every area in result { area == measure(totals, area.rect, order, quota) }
+  claim every area in result { fits_counts(area, totals, order, quota) }
   claim every x: Coordinate, y: Coordinate {
     if rect.has(x, y) {
       any area in result { area.rect.has(x, y) }
@@ -99,6 +112,7 @@ fn is_uneven(areas: [Area]) -> Bool {
 fn measure(totals: Sheet, rect: Rect, order: Order, quota: Int) -> Area {
   claim result.rect == rect
   claim (result.status is not :short) == has_minimum(totals, rect, order)
+  claim fits_counts(result, totals, order, quota)
 
   fewest = fewest_samples(totals, rect)
   if fewest < order.min_samples { return Area { rect, status: :short, fewest, noise: none } }

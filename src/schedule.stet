@@ -23,6 +23,18 @@ pub fn Plan.next_area(self) -> Area? {
     }
   }
 
+  // However noisy other areas are, they never keep a short or a behind one waiting.
+  claim if result is some(chosen) {
+    every area in @areas {
+      if @wants_work(area) and chosen.status is not :short {
+        area.status is not :short
+          and if area.status is :behind {
+            chosen.status is :behind and chosen.fewest <= area.fewest
+          }
+      }
+    }
+  }
+
   @areas.filter(area => @wants_work(area)).min_by(area => rank(area))
 }
 
