@@ -33,8 +33,13 @@ def a_real_render(server, ann, bo):
     before = counts(render)
     assert budget - 1024 < sum(before) <= budget
 
-    # The top row is plain sky, and the bottom row is lit by random bounces.
-    assert max(before[:64]) == 8 and min(before[-64:]) >= 16
+    # The top row is plain sky, which only gets more than its minimum if it falls behind its tile,
+    # and is then doubled. The bottom row is lit by random bounces.
+    for left in (0, 32):
+        average = sum(before[64 * y + left + x] for y in range(32) for x in range(32)) / 1024
+        sky = max(before[left : left + 32])
+        assert sky == 8 or 8 < average / 4 and 8 < sky < average / 2
+    assert min(before[-64:]) >= 16
 
     server.kill()
     server.start()
