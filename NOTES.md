@@ -1,19 +1,7 @@
 # Notes
 
 ## Open questions about the spec
-- **Is the budget for the picture or for each pixel?** Here it's the number of samples in the whole
-  picture, so that it can move to where the noise is.
-- **Which gives way, the budget or the minimum?** The budget does. A budget that can't cover the
-  minimum is refused, but late or partial results can use it up early. The minimum is then still
-  handed out, since a picture with holes is of no use.
-- **Does a late result count?** Yes, even past the budget. Refusing it would make the totals depend
-  on the order in which results arrive.
-- **What is a sample?** A red, a green and a blue value, each a whole number from 0 to 65,535.
-- **What does a seed cover?** One claim. The worker draws all of a pixel's samples for that claim
-  from the seed and the pixel's position.
-- **May a worker go on after its results are removed?** Not on that render. Its other renders are
-  left alone.
-- **Can a render be deleted?** The spec doesn't ask for that, so no.
+None.
 
 ## Rules that must always hold
 1. No seed is counted twice for the same pixel.
@@ -44,10 +32,14 @@
 - An open claim reserves at least the rest of its area's even share of the budget, so others may be
   told to `wait` until it's answered or expires.
 - The budget is spent when it can't pay for one more sample in each pixel of the next area.
-- An expired claim's area is handed out under a new seed, and both results count.
+- The minimum is still handed out if late or partial results have used up the budget.
+- An expired claim's area is handed out under a new seed, and both results count, even past the
+  budget.
 - A late result or a removal can make a finished area or render unfinished again. Any result for
   another part of its tile can put a finished area behind.
 - A removal withdraws the worker's claims and gives its samples back to the budget. It goes tile by
   tile, and the render is `rendering` until it ends. It can't be undone.
+- A removed worker can't go on with that render. Its other renders are left alone.
+- A render can't be deleted.
 - A revoked name can be given a new token, and is then the same worker as before.
 - Every worker may see every render. The owner's token can't claim work.
