@@ -52,6 +52,9 @@ pub type Batch = Int where 1 <= it <= max_batch
 pub fn Tally.is_plausible(self, batch: Batch) -> Bool {
   claim never panics
   claim if result { 1 <= @count <= batch }
+  claim result
+    == (1 <= @count <= batch
+      and every channel in 0..3 { is_in_bounds(@count, @sum[channel], @squares[channel]) })
 
   if not (1 <= @count <= batch) { return false }
   for channel in 0..3 {
@@ -62,4 +65,61 @@ pub fn Tally.is_plausible(self, batch: Batch) -> Bool {
   }
 
   true
+}
+
+spec fn is_in_bounds(count: Int, sum: Int, squares: Int) -> Bool {
+  0 <= sum <= count * 65_535
+    and 0 <= squares <= sum * 65_535
+    and squares <= sum * sum <= count * squares
+}
+
+spec fn sum_of_squares(values: [u16]) -> Int { values.sum(value => value * value) }
+
+spec fn Tally.has_channel(self, channel: Int, values: [u16]) -> Bool {
+  0 <= channel < 3
+    and @count == values.size
+    and @sum[channel] == values.sum()
+    and @squares[channel] == sum_of_squares(values)
+}
+
+// The bounds never refuse a pixel that was really traced, whatever its samples were.
+pub proof fn real_samples_are_plausible(
+  tally: Tally,
+  batch: Batch,
+  red: [u16],
+  green: [u16],
+  blue: [u16],
+) {
+  require tally.has_channel(0, red) and tally.has_channel(1, green) and tally.has_channel(2, blue)
+  require 1 <= tally.count <= batch
+  claim tally.is_plausible(batch)
+
+  samples_are_in_bounds(red)
+  samples_are_in_bounds(green)
+  samples_are_in_bounds(blue)
+}
+
+proof fn samples_are_in_bounds(values: [u16]) {
+  claim is_in_bounds(values.size, values.sum(), sum_of_squares(values))
+
+  if values.last() is some(last) {
+    rest = values[..values.size - 1]
+    samples_are_in_bounds(rest)
+    spread_is_not_negative(rest, last)
+    prove values.sum() == rest.sum() + last
+    prove sum_of_squares(values) == sum_of_squares(rest) + last * last
+  }
+}
+
+// The sum of each `(value - center)²`, multiplied out.
+proof fn spread_is_not_negative(values: [u16], center: u16) {
+  claim sum_of_squares(values) - 2 * center * values.sum() + values.size * center * center >= 0
+
+  if values.last() is some(last) {
+    rest = values[..values.size - 1]
+    spread_is_not_negative(rest, center)
+    prove values.sum() == rest.sum() + last
+    prove sum_of_squares(values) == sum_of_squares(rest) + last * last
+    prove (last - center) * (last - center) >= 0
+  }
 }

@@ -103,6 +103,10 @@ pub data Answer is Json { seed: Int, rect: Rect, pixels: List<Tally> }
 // Whether a result is accepted mustn't depend on what other results have done, or the totals would
 // depend on their order. So this doesn't look at the budget, or at what has become of the area.
 pub fn merge(edit state: State, worker: Str, answer: Answer) -> Int {
+  // A result that fits its claim is never refused, and one that's refused changes nothing.
+  claim succeeds == fits_claim(old state, worker, answer)
+  claim if fails { identical(state, old state) }
+
   // Only a seed that's still out is counted, and then it's gone.
   claim if succeeds {
     old state.claims.row(answer.seed) is some(used)
@@ -143,6 +147,17 @@ pub fn merge(edit state: State, worker: Str, answer: Answer) -> Int {
   set_totals(edit state, id, tile, state.totals_of(id, tile).plus(added))
   count_samples(edit state, id, worker, added.sample_count())
   added.sample_count()
+}
+
+// This reads neither the claim's hold, nor the budget, the areas or the totals.
+spec fn fits_claim(state: State, worker: Str, answer: Answer) -> Bool {
+  1 <= answer.seed <= state.last_seed
+    and state.claims.row(answer.seed) is some(asked)
+    and asked.worker == worker
+    and (state.contributors.row((asked.render, asked.worker))?.standing else :active) is :active
+    and answer.rect == asked.rect
+    and answer.pixels.size == asked.rect.width * asked.rect.height
+    and every pixel in answer.pixels { pixel.is_plausible(asked.batch) }
 }
 
 spec fn number_in(row: Sheet?, slot: Slot, column: Column) -> Int {
