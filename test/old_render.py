@@ -1,0 +1,64 @@
+"""The renders in before-behind/, which is the data of the last release that had no `behind`.
+
+To write it again, build commit 41be298 and run this file in an empty folder, with that program's
+path in PROGRAM and a free port in PORT.
+"""
+import gzip
+import json
+import pathlib
+import sys
+
+sys.dont_write_bytecode = True
+from harness import OWNER, Server, call, invite, post_render
+
+SAVED = pathlib.Path(__file__).resolve().parent / "before-behind"
+
+
+def answer(claim):
+    """The left half of the picture is dark. On the right, every other sample finds a lamp."""
+    rect, count = claim["rect"], claim["samples"]
+    hits = [(count + 1) // 2 if rect["x"] + x >= 4 else 0 for x in range(rect["width"])]
+    row = [{"count": count, "sum": [n * 60000] * 3, "squares": [n * 60000**2] * 3} for n in hits]
+    return {"seed": claim["seed"], "rect": rect, "pixels": row * rect["height"]}
+
+
+def work_once(token, render):
+    claim = call(token, "POST", render + "/claims")
+    call(token, "POST", "/results", answer(claim))
+    return claim
+
+
+def shown(render):
+    return {part: call(OWNER, "GET", f"{render}/{part}")[part] for part in ("pixels", "areas")}
+
+
+def write():
+    with Server() as server:
+        ann, bo = invite("ann"), invite("bo")
+        strip = dict(width=8, height=4, budget=2000, min_samples=2, claim_seconds=10)
+        renders = {name: post_render(**strip) for name in ("idle", "claimed", "spoiled")}
+        renders["ended"] = post_render(**strip, target_noise=25)
+
+        # This leaves 2 samples on the left and 16 on the right, of which Bo sent 8.
+        for render in renders.values():
+            for token in (ann, ann, ann, bo):
+                work_once(token, render)
+
+        # Stop once cleanly and once by a kill, so that there's a journal to recover too.
+        server.process.terminate()
+        server.process.wait()
+        server.start()
+        claim = call(ann, "POST", renders["claimed"] + "/claims")
+        replies = {name: shown(render) for name, render in renders.items()}
+
+    record = {"renders": renders, "claim": claim, "shown": replies}
+    pathlib.Path("replies.json").write_text(json.dumps(record))
+    for file in [pathlib.Path("replies.json"), *pathlib.Path("data").rglob("*")]:
+        if file.is_file() and not file.name.endswith("room"):  # Those only reserve disk space.
+            packed = SAVED / f"{file}.gz"
+            packed.parent.mkdir(parents=True, exist_ok=True)
+            packed.write_bytes(gzip.compress(file.read_bytes(), mtime=0))
+
+
+if __name__ == "__main__":
+    write()

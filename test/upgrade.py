@@ -1,0 +1,71 @@
+#!/usr/bin/env python3
+"""Starts the built server on data from the release before `behind`, and goes on with its renders."""
+import gzip
+import json
+import sys
+import time
+
+sys.dont_write_bytecode = True
+from harness import OWNER, Server, call, invite
+from old_render import SAVED, answer, shown, work_once
+
+
+def unpack():
+    for packed in SAVED.rglob("*.gz"):
+        file = packed.relative_to(SAVED).with_suffix("")
+        file.parent.mkdir(parents=True, exist_ok=True)
+        file.write_bytes(gzip.decompress(packed.read_bytes()))
+    return json.load(open("replies.json"))
+
+
+def wait_until(render, is_ready):
+    deadline = time.monotonic() + 30
+    while not is_ready(call(OWNER, "GET", render)):
+        assert time.monotonic() < deadline
+        time.sleep(0.05)
+
+
+def areas(render):
+    return [(area["status"], area["fewest_samples"]) for area in shown(render)["areas"]]
+
+
+old = unpack()
+idle, claimed, spoiled, ended = (old["renders"][n] for n in ("idle", "claimed", "spoiled", "ended"))
+
+with Server() as server:
+    # Nothing is lost, and a tile keeps its areas although today its left half would be behind.
+    assert call(OWNER, "GET", "/workers")["workers"] == ["ann", "bo"]
+    for name, render in old["renders"].items():
+        assert shown(render) == old["shown"][name]
+    assert areas(idle) == [("finished", 2), ("noisy", 16)]
+    assert call(OWNER, "GET", ended)["status"] == "finished"
+
+    call(OWNER, "DELETE", "/workers/ann")
+    ann = invite("ann")
+
+    # Such a tile can be claimed from, and the result redraws it.
+    assert work_once(ann, idle)["seed"] == old["claim"]["seed"] + 1
+    assert areas(idle) == [("behind", 2), ("noisy", 32)]
+
+    # An old claim expires, and its late result counts.
+    wait_until(claimed, lambda render: render["samples_reserved"] == 0)
+    assert call(ann, "POST", "/results", answer(old["claim"]))["samples"] == 16 * 16
+    assert shown(claimed) == shown(idle)
+
+    # Old shares can be removed, even from a render that had ended.
+    for render in (spoiled, ended):
+        call(OWNER, "DELETE", render + "/workers/bo")
+        wait_until(render, lambda view: view["workers"][1]["status"] == "removed")
+        assert [pixel["count"] for pixel in shown(render)["pixels"]] == ([2] * 4 + [8] * 4) * 4
+    assert areas(spoiled) == [("finished", 2), ("noisy", 8)]
+
+    for render in (idle, claimed, spoiled):
+        while call(OWNER, "GET", render)["status"] == "rendering":
+            work_once(ann, render)
+        assert areas(render) == [("finished", 16), ("noisy", 109)]
+        assert call(OWNER, "GET", render)["samples_counted"] == 2000
+
+    before = shown(idle)
+    server.kill()
+    server.start()
+    assert shown(idle) == before
