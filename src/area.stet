@@ -42,6 +42,14 @@ spec fn keeps_up(totals: Sheet, tile: Rect, rect: Rect) -> Bool {
   }
 }
 
+pub spec fn covers(areas: [Area], rect: Rect) -> Bool {
+  every x: Coordinate, y: Coordinate {
+    if rect.has(x, y) {
+      any area in areas { area.rect.has(x, y) }
+    }
+  }
+}
+
 pub fn divide(totals: Sheet, tile: Rect, order: Order) -> List<Area> {
   claim every area in result {
     if area.status is :finished { has_minimum(totals, area.rect, order) }
@@ -56,12 +64,14 @@ pub fn divide(totals: Sheet, tile: Rect, order: Order) -> List<Area> {
       == (has_minimum(totals, area.rect, order) and not keeps_up(totals, tile, area.rect))
   }
 
-  // No pixel is left out, so none can be forgotten when all of the areas are finished.
-  claim every x: Coordinate, y: Coordinate {
-    if tile.has(x, y) {
-      any area in result { area.rect.has(x, y) }
-    }
+  claim every area in result {
+    (area.status is :short) == not has_minimum(totals, area.rect, order)
   }
+
+  claim every area in result { area.rect.is_within(tile) }
+
+  // No pixel is left out, so none can be forgotten when all of the areas are finished.
+  claim covers(result, tile)
 
   // Counts are whole numbers, so rounding up makes exactly a quarter enough, and nothing less.
   quota = totals.sample_count().ceil_div(4 * tile.pixel_count())
@@ -84,20 +94,20 @@ spec fn fits_counts(area: Area, totals: Sheet, order: Order, quota: Int) -> Bool
 // `quota` is the count that each pixel needs to keep up with the whole tile.
 fn divide_part(totals: Sheet, rect: Rect, order: Order, quota: Int) -> List<Area> {
   claim every area in result { fits_counts(area, totals, order, quota) }
-  claim every x: Coordinate, y: Coordinate {
-    if rect.has(x, y) {
-      any area in result { area.rect.has(x, y) }
-    }
-  }
+  claim every area in result { area.rect.is_within(rect) }
+  claim covers(result, rect)
 
   whole = measure(totals, rect, order, quota)
   quarters = rect.quarters()
   if whole.status is :short or quarters.size == 1 { return [whole] }
 
   var parts = List<Area>()
+  for done, quarter in quarters {
+    invariant every i in 0..done { covers(parts, quarters[i]) }
 
-  // allow(may-not-terminate): each call halves a side, so a tile is divided three times at most.
-  for quarter in quarters { parts.append(divide_part(totals, quarter, order, quota)) }
+    // allow(may-not-terminate): each call halves a side, so a tile is divided three times at most.
+    parts.append(divide_part(totals, quarter, order, quota))
+  }
 
   is_finished = whole.status is :finished and parts.all(part => part.status is :finished)
   has_uneven_quarter = parts.size > quarters.size

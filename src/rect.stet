@@ -23,6 +23,13 @@ pub fn Rect.overlaps(self, other: Rect) -> Bool {
     and other.y < @y + @height
 }
 
+pub spec fn Rect.is_within(self, outer: Rect) -> Bool {
+  outer.x <= @x
+    and outer.y <= @y
+    and @x + @width <= outer.x + outer.width
+    and @y + @height <= outer.y + outer.height
+}
+
 // Anything smaller has too few pixels to judge its noise by, and isn't worth a request.
 const smallest_side = 4
 
@@ -31,6 +38,8 @@ pub fn Rect.quarters(self) -> List<Rect> {
   claim every x: Coordinate, y: Coordinate {
     @has(x, y) == any part in result { part.has(x, y) }
   }
+
+  claim every part in result { part.is_within(self) }
 
   left = if @width >= 2 * smallest_side { @width / 2 } else { @width }
   top = if @height >= 2 * smallest_side { @height / 2 } else { @height }
@@ -65,8 +74,26 @@ pub fn Rect.is_in_one_tile(self) -> Bool {
 // Where a pixel comes in a list of the rectangle's pixels by rows.
 pub spec fn Rect.index_of(self, x: Int, y: Int) -> Int { (y - @y) * @width + x - @x }
 
+// The rectangle has just those pixels of the picture that are in the tile.
+pub spec fn Rect.is_tile_of(self, picture: Rect, tile: Int) -> Bool {
+  @x % tile_side == 0
+    and @y % tile_side == 0
+    and @tile() == tile
+    and @x + @width == min(@x + tile_side, picture.width)
+    and @y + @height == min(@y + tile_side, picture.height)
+}
+
+pub proof fn tile_has_its_pixels(part: Rect, picture: Rect, tile: Int) {
+  require part.is_tile_of(picture, tile)
+  claim every x: Coordinate, y: Coordinate {
+    part.has(x, y) == (x < picture.width and y < picture.height and tile_at(x, y) == tile)
+  }
+}
+
 // The whole of the tile with this number, or as much of it as is in the picture.
 pub fn tile_rect(tile: Int, picture: Rect) -> Rect {
+  claim result.is_tile_of(picture, tile)
+
   (x, y) = (tile % tiles_across * tile_side, tile / tiles_across * tile_side)
   Rect {
     x,
@@ -78,16 +105,54 @@ pub fn tile_rect(tile: Int, picture: Rect) -> Rect {
 
 // The parts into which the grid of tiles cuts this rectangle, by rows.
 pub fn Rect.cut_by_tiles(self) -> List<Rect> {
+  claim if @x == 0 and @y == 0 {
+    every part in result { part.is_tile_of(self, part.tile()) }
+  }
+
+  claim every x: Coordinate, y: Coordinate {
+    if @has(x, y) {
+      any part in result { part.tile() == tile_at(x, y) }
+    }
+  }
+
   var parts = List<Rect>()
-  for (y, height) in cut_span(@y, @height) {
-    for (x, width) in cut_span(@x, @width) { parts.push(Rect { x, y, width, height }) }
+  (columns, rows) = (cut_span(@x, @width), cut_span(@y, @height))
+  for down, (y, height) in rows {
+    invariant every j in 0..down {
+      every column in columns { has_corner(parts, column.0, rows[j].0) }
+    }
+
+    for across, (x, width) in columns {
+      invariant every j in 0..down {
+        every column in columns { has_corner(parts, column.0, rows[j].0) }
+      }
+
+      invariant every i in 0..across { has_corner(parts, columns[i].0, y) }
+
+      parts.push(Rect { x, y, width, height })
+    }
   }
 
   parts
 }
 
+spec fn has_corner(parts: [Rect], x: Int, y: Int) -> Bool {
+  any part in parts { part.x == x and part.y == y }
+}
+
 // Cuts a span at each tile's edge, and returns the start and the length of each part.
 fn cut_span(start: Coordinate, length: Side) -> List<(Int, Int)> {
+  claim every (from, size) in result {
+    (from == start or from % tile_side == 0)
+      and from + size == min((from / tile_side + 1) * tile_side, start + length)
+  }
+
+  claim every point: Coordinate {
+    if start <= point < start + length {
+      any (from, _) in result { from / tile_side == point / tile_side }
+    }
+  }
+
   var parts = List<(Int, Int)>(), at: Int = start
   while at < start + length {
     end = min((at / tile_side + 1) * tile_side, start + length)
