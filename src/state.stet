@@ -8,6 +8,7 @@ import ./render { Order, max_samples_per_pixel }
 import ./schedule { Plan }
 import ./sheet { Sheet }
 import ./tally { Batch }
+import ./valid { is_valid }
 
 pub data Render {
   order: Order,
@@ -197,6 +198,10 @@ pub State is saved_state.Stored {
       ((id, tile), was, now) => was?.areas == now?.areas or after.keeps_up(id, tile),
     ) and totals.all_changes(before.totals, ((id, tile), _, _) => after.keeps_up(id, tile))
     tx.guard_rule("a finished area has a quarter of its tile's average count", none_left_behind)
+
+    if not tx.skips_proof {
+      proved require if is_valid(before) { is_valid(after) }
+    }
   }
 }
 

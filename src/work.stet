@@ -9,13 +9,25 @@ import ./schedule { Plan }
 import ./sheet { Sheet, Slot }
 import ./state { Claim, Contributor, Hold, Render, State }
 import ./tally { Batch, Column, Tally }
+import ./valid { areas_fit, is_valid }
 
 // This keeps a worker that claims and never answers from holding the whole picture.
 const max_open_claims = 256
 
 pub fn post(edit state: State, id: Str, order: Order) {
+  claim if is_valid(old state) { is_valid(state) }
+
   state.renders.insert(id, Render { order })
-  for tile in order.whole().cut_by_tiles() {
+  tiles = order.whole().cut_by_tiles()
+  for done, tile in tiles {
+    invariant every i in 0..done { state.plans.row((id, tiles[i].tile())) is not none }
+    invariant every key: (Text, Int) {
+      if old state.plans.row(key) is some(plan) { identical(state.plans.row(key), some(plan)) }
+    }
+
+    invariant if is_valid(old state) { areas_fit(state) }
+
+    proof valid.covering_fits([Area.untouched(tile)], none, tile, tile.tile(), order)
     state.plans.insert((id, tile.tile()), Plan { areas: [Area.untouched(tile)] })
   }
 }
@@ -53,6 +65,7 @@ fn next_job(state: State, id: Str, render: Render) -> Job? {
 // Gives the worker the area that most needs work, under a new seed. Returns the seed.
 pub fn hand_out(edit state: State, id: Str, worker: Str, now: Moment) -> Int {
   claim if succeeds { old state.last_seed < result <= state.last_seed }
+  claim if is_valid(old state) { is_valid(state) }
 
   var render = error.found(state.renders.get(id))
   refuse_if_removed(state, id, worker)
@@ -89,6 +102,8 @@ fn no_work(progress: Progress) -> error.Error {
 
 // Makes a claim late. Whoever takes its area next gets a new seed, so both results can count.
 pub fn expire(edit state: State, seed: Int) {
+  claim if is_valid(old state) { is_valid(state) }
+
   held = state.claims.get(seed) else panic("a claim that's due is there")
   release(edit state, held)
   state.claims.put(seed, Claim { ..held, hold: none })
@@ -135,6 +150,8 @@ pub fn merge(edit state: State, worker: Str, answer: Answer) -> Int {
         (used.render, used.worker, used.rect.tile()),
       )
   }
+
+  claim if is_valid(old state) { is_valid(state) }
 
   answered = claim_for(state, worker, answer)
   (id, tile) = (answered.render, answered.rect.tile())
@@ -197,6 +214,8 @@ fn refuse_if_removed(state: State, id: Str, worker: Str) {
 
 // Bars the worker from the render at once. `continue_removal` then takes its results away.
 pub fn start_removal(edit state: State, id: Str, worker: Str, now: Moment) {
+  claim if is_valid(old state) { is_valid(state) }
+
   row = error.found(state.contributors.get((id, worker)))
   if row.standing is :active {
     state.contributors.put((id, worker), Contributor { ..row, standing: :removing(now) })
@@ -209,15 +228,23 @@ const removal_step = 16
 // Withdraws some of the worker's claims, and subtracts some of its shares. Each tile goes from
 // having all of the worker's samples to having none in one change.
 pub fn continue_removal(edit state: State, id: Str, worker: Str, now: Moment) {
+  claim if is_valid(old state) { is_valid(state) }
+
   claims =
     state.claims.all_with_key(it => it.contributor, (id, worker)).limit(removal_step).to_list()
   for (seed, held) in claims {
+    invariant if is_valid(old state) { is_valid(state) }
+
     release(edit state, held)
     state.claims.remove(seed)
   }
 
   shares = state.shares.all().under((id, worker)).limit(removal_step).keys()
-  for (_, _, tile) in shares { subtract_share(edit state, id, worker, tile) }
+  for (_, _, tile) in shares {
+    invariant if is_valid(old state) { is_valid(state) }
+
+    subtract_share(edit state, id, worker, tile)
+  }
 
   is_done = claims.size < removal_step and shares.size < removal_step
   edit_contributor(edit state, id, worker, row => {
@@ -235,6 +262,7 @@ fn subtract_share(edit state: State, id: Str, worker: Str, tile: Int) {
   claim state.shares.row((id, worker, tile)) is none
   claim state.shares.differs_only_at(old state.shares, (id, worker, tile))
   claim state.totals.differs_only_at(old state.totals, (id, tile))
+  claim if is_valid(old state) { is_valid(state) }
 
   share = state.shares.get((id, worker, tile)) else panic("the share was just listed")
   state.shares.remove((id, worker, tile))
@@ -257,7 +285,9 @@ fn release(edit state: State, held: Claim) {
 // Saves a tile's totals, and draws its areas afresh.
 fn set_totals(edit state: State, id: Str, tile: Int, take totals: Sheet) {
   order = state.renders.get(id)?.order else panic("a tile has a render")
-  areas = area.divide(totals, rect.tile_rect(tile, order.whole()), order)
+  whole = rect.tile_rect(tile, order.whole())
+  areas = area.divide(totals, whole, order)
+  proof valid.covering_fits(areas, totals, whole, tile, order)
   edit_plan(edit state, id, tile, plan => { plan.areas = areas })
   state.totals.put((id, tile), totals)
 }

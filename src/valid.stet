@@ -1,0 +1,62 @@
+// What's true of the stored data between changes. `State.rules` has the prover show that every
+// route and job keeps it so. None of this runs.
+import ./area { Area }
+import ./rect { Coordinate, Rect, tile_at }
+import ./render { Order }
+import ./sheet { Sheet }
+import ./state { State }
+
+pub spec fn is_valid(state: State) -> Bool { has_every_plan(state) and areas_fit(state) }
+
+pub proof fn new_state_is_valid() { claim is_valid(State {}) }
+
+pub spec fn has_every_plan(state: State) -> Bool {
+  every id: Text, x: Coordinate, y: Coordinate {
+    if state.renders.row(id) is some(render)
+        and x < render.order.width
+        and y < render.order.height {
+      state.plans.row((id, tile_at(x, y))) is not none
+    }
+  }
+}
+
+pub spec fn areas_fit(state: State) -> Bool {
+  every id: Text, tile: Int {
+    if state.plans.row((id, tile)) is some(plan) {
+      state.renders.row(id) is some(render)
+        and fit_tile(plan.areas, state.totals.row((id, tile)), tile, render.order)
+    } else {
+      state.totals.row((id, tile)) is none
+    }
+  }
+}
+
+// The areas have just the tile's part of the picture, and are short just where its totals are.
+pub spec fn fit_tile(areas: [Area], totals: Sheet?, tile: Int, order: Order) -> Bool {
+  opaque
+  is_covered = every x: Coordinate, y: Coordinate {
+    (x < order.width and y < order.height and tile_at(x, y) == tile)
+      == any each in areas { each.rect.has(x, y) }
+  }
+
+  is_covered and every each in areas {
+    each.rect.is_in_one_tile()
+      and (each.status is :short) == not has_minimum(totals, each.rect, order)
+  }
+}
+
+pub spec fn has_minimum(totals: Sheet?, rect: Rect, order: Order) -> Bool {
+  totals is some(sheet) and area.has_minimum(sheet, rect, order)
+}
+
+pub proof fn covering_fits(areas: [Area], totals: Sheet?, whole: Rect, tile: Int, order: Order) {
+  require whole.is_tile_of(order.whole(), tile) and area.covers(areas, whole)
+  require every each in areas { each.rect.is_within(whole) }
+  require every each in areas {
+    (each.status is :short) == not has_minimum(totals, each.rect, order)
+  }
+
+  claim fit_tile(areas, totals, tile, order)
+
+  rect.tile_has_its_pixels(whole, order.whole(), tile)
+}
