@@ -60,3 +60,42 @@ pub proof fn covering_fits(areas: [Area], totals: Sheet?, whole: Rect, tile: Int
 
   rect.tile_has_its_pixels(whole, order.whole(), tile)
 }
+
+pub spec fn is_all_finished(state: State, id: Str) -> Bool {
+  every tile: Int {
+    if state.plans.row((id, tile)) is some(plan) {
+      every each in plan.areas { each.status is :finished }
+    }
+  }
+}
+
+// The number of samples that are stored for a pixel of the picture.
+spec fn count_at(state: State, id: Str, x: Coordinate, y: Coordinate) -> Int {
+  if state.totals.row((id, rect.tile_at(x, y))) is some(sheet) { sheet.at(x, y).count } else { 0 }
+}
+
+pub spec fn lacks_minimum(state: State, id: Str, x: Coordinate, y: Coordinate) -> Bool {
+  state.renders.row(id)?.order is some(order)
+    and x < order.width
+    and y < order.height
+    and count_at(state, id, x, y) < order.min_samples
+}
+
+pub proof fn finished_areas_leave_no_pixel_short(
+  state: State,
+  id: Str,
+  x: Coordinate,
+  y: Coordinate,
+) {
+  require is_valid(state) and is_all_finished(state, id)
+  claim not lacks_minimum(state, id, x, y)
+
+  tile = rect.tile_at(x, y)
+  if state.renders.row(id)?.order is some(order) and x < order.width and y < order.height {
+    prove state.plans.row((id, tile)) is not none
+    if state.plans.row((id, tile)) is some(plan) {
+      prove fit_tile(plan.areas, state.totals.row((id, tile)), tile, order)
+      prove any each in plan.areas { each.rect.has(x, y) }
+    }
+  }
+}

@@ -3,13 +3,13 @@
 import error
 import json { Json }
 import ./area { Area }
-import ./rect { Rect }
+import ./rect { Coordinate, Rect }
 import ./render { Order }
 import ./schedule { Plan }
 import ./sheet { Sheet, Slot }
 import ./state { Claim, Contributor, Hold, Render, State }
 import ./tally { Batch, Column, Tally }
-import ./valid { areas_fit, is_valid }
+import ./valid { areas_fit, is_all_finished, is_valid, lacks_minimum }
 
 // This keeps a worker that claims and never answers from holding the whole picture.
 const max_open_claims = 256
@@ -36,16 +36,42 @@ pub type Progress = rendering | finished | out_of_budget
 pub Progress is Json
 
 pub fn progress(state: State, id: Str, render: Render) -> Progress {
-  // What's finished now may not be once the rest of a worker's results have gone.
-  if state.contributors.all().under(id).any(row => row.value().standing is :removing(_)) {
-    return :rendering
+  claim (result is :finished) == (is_all_finished(state, id) and not is_removing_any(state, id))
+
+  // A finished render has its minimum in every pixel of the picture.
+  claim every x: Coordinate, y: Coordinate {
+    if result is :finished and is_valid(state) { not lacks_minimum(state, id, x, y) }
+  } by {
+    valid.finished_areas_leave_no_pixel_short(state, id, x, y)
   }
 
-  if state.plans.count_by(it => it.unfinished, id) == 0 { return :finished }
+  // What's finished now may not be once the rest of a worker's results have gone.
+  if has_removal(state, id) { return :rendering }
+  if has_only_finished_tiles(state, id) { return :finished }
   if render.reserved > 0 or next_job(state, id, render) is not none {
     :rendering
   } else {
     :out_of_budget
+  }
+}
+
+fn has_removal(state: State, id: Str) -> Bool {
+  claim result == is_removing_any(state, id)
+
+  rows = state.contributors.all().under(id).to_list()
+  prove every (key, row) in rows { state.contributors.row((id, key.1)) == row }
+  rows.any(((_, row)) => row.standing is :removing(_))
+}
+
+fn has_only_finished_tiles(state: State, id: Str) -> Bool {
+  claim result == is_all_finished(state, id)
+
+  state.plans.count_by(it => it.unfinished, id) == 0
+}
+
+spec fn is_removing_any(state: State, id: Str) -> Bool {
+  any worker: Text {
+    state.contributors.row((id, worker))?.standing is some(:removing(_))
   }
 }
 
