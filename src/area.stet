@@ -72,6 +72,7 @@ pub fn divide(totals: Sheet, tile: Rect, order: Order) -> List<Area> {
 
   // No pixel is left out, so none can be forgotten when all of the areas are finished.
   claim covers(result, tile)
+  claim if totals.is_blank() { identical(result, [Area.untouched(tile)]) }
 
   // Counts are whole numbers, so rounding up makes exactly a quarter enough, and nothing less.
   quota = totals.sample_count().ceil_div(4 * tile.pixel_count())
@@ -96,6 +97,7 @@ fn divide_part(totals: Sheet, rect: Rect, order: Order, quota: Int) -> List<Area
   claim every area in result { fits_counts(area, totals, order, quota) }
   claim every area in result { area.rect.is_within(rect) }
   claim covers(result, rect)
+  claim if totals.is_blank() { identical(result, [Area.untouched(rect)]) }
 
   whole = measure(totals, rect, order, quota)
   quarters = rect.quarters()

@@ -69,6 +69,10 @@ pub fn Sheet.total(sheets: [Sheet]) -> Sheet {
 
 pub fn Sheet.sample_count(self) -> Int { @tallies.sum(tally => tally.count) }
 
+pub spec fn Sheet.is_blank(self) -> Bool {
+  every slot: Slot { @tallies[slot].count == 0 }
+}
+
 pub spec fn Sheet.number(self, slot: Slot, column: Column) -> Int { @tallies[slot].number(column) }
 
 pub proof fn order_makes_no_difference(a: [Sheet], b: [Sheet], slot: Slot, column: Column) {

@@ -4,6 +4,7 @@ import server/saved_state { Tx }
 import server/store
 import ./area
 import ./rect { Rect }
+import ./redrawn { keeps_areas_up_to_date }
 import ./render { Order, max_samples_per_pixel }
 import ./schedule { Plan }
 import ./sheet { Sheet }
@@ -201,6 +202,7 @@ pub State is saved_state.Stored {
 
     if not tx.skips_proof {
       proved require if is_valid(before) { is_valid(after) }
+      proved require if is_valid(before) { keeps_areas_up_to_date(before, after) }
     }
   }
 }

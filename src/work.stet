@@ -4,6 +4,7 @@ import error
 import json { Json }
 import ./area { Area }
 import ./rect { Coordinate, Rect }
+import ./redrawn { keeps_areas_up_to_date }
 import ./render { Order }
 import ./schedule { Plan }
 import ./sheet { Sheet, Slot }
@@ -16,6 +17,7 @@ const max_open_claims = 256
 
 pub fn post(edit state: State, id: Str, order: Order) {
   claim if is_valid(old state) { is_valid(state) }
+  claim if is_valid(old state) { keeps_areas_up_to_date(old state, state) }
 
   state.renders.insert(id, Render { order })
   tiles = order.whole().cut_by_tiles()
@@ -26,8 +28,10 @@ pub fn post(edit state: State, id: Str, order: Order) {
     }
 
     invariant if is_valid(old state) { areas_fit(state) }
+    invariant if is_valid(old state) { keeps_areas_up_to_date(old state, state) }
 
     proof valid.covering_fits([Area.untouched(tile)], none, tile, tile.tile(), order)
+    prove redrawn.are_drawn_from([Area.untouched(tile)], none, tile.tile(), order)
     state.plans.insert((id, tile.tile()), Plan { areas: [Area.untouched(tile)] })
   }
 }
@@ -92,6 +96,7 @@ fn next_job(state: State, id: Str, render: Render) -> Job? {
 pub fn hand_out(edit state: State, id: Str, worker: Str, now: Moment) -> Int {
   claim if succeeds { old state.last_seed < result <= state.last_seed }
   claim if is_valid(old state) { is_valid(state) }
+  claim if is_valid(old state) { keeps_areas_up_to_date(old state, state) }
 
   var render = error.found(state.renders.get(id))
   refuse_if_removed(state, id, worker)
@@ -129,6 +134,7 @@ fn no_work(progress: Progress) -> error.Error {
 // Makes a claim late. Whoever takes its area next gets a new seed, so both results can count.
 pub fn expire(edit state: State, seed: Int) {
   claim if is_valid(old state) { is_valid(state) }
+  claim if is_valid(old state) { keeps_areas_up_to_date(old state, state) }
 
   held = state.claims.get(seed) else panic("a claim that's due is there")
   release(edit state, held)
@@ -178,6 +184,7 @@ pub fn merge(edit state: State, worker: Str, answer: Answer) -> Int {
   }
 
   claim if is_valid(old state) { is_valid(state) }
+  claim if is_valid(old state) { keeps_areas_up_to_date(old state, state) }
 
   answered = claim_for(state, worker, answer)
   (id, tile) = (answered.render, answered.rect.tile())
@@ -241,6 +248,7 @@ fn refuse_if_removed(state: State, id: Str, worker: Str) {
 // Bars the worker from the render at once. `continue_removal` then takes its results away.
 pub fn start_removal(edit state: State, id: Str, worker: Str, now: Moment) {
   claim if is_valid(old state) { is_valid(state) }
+  claim if is_valid(old state) { keeps_areas_up_to_date(old state, state) }
 
   row = error.found(state.contributors.get((id, worker)))
   if row.standing is :active {
@@ -255,11 +263,13 @@ const removal_step = 16
 // having all of the worker's samples to having none in one change.
 pub fn continue_removal(edit state: State, id: Str, worker: Str, now: Moment) {
   claim if is_valid(old state) { is_valid(state) }
+  claim if is_valid(old state) { keeps_areas_up_to_date(old state, state) }
 
   claims =
     state.claims.all_with_key(it => it.contributor, (id, worker)).limit(removal_step).to_list()
   for (seed, held) in claims {
     invariant if is_valid(old state) { is_valid(state) }
+    invariant if is_valid(old state) { keeps_areas_up_to_date(old state, state) }
 
     release(edit state, held)
     state.claims.remove(seed)
@@ -268,6 +278,7 @@ pub fn continue_removal(edit state: State, id: Str, worker: Str, now: Moment) {
   shares = state.shares.all().under((id, worker)).limit(removal_step).keys()
   for (_, _, tile) in shares {
     invariant if is_valid(old state) { is_valid(state) }
+    invariant if is_valid(old state) { keeps_areas_up_to_date(old state, state) }
 
     subtract_share(edit state, id, worker, tile)
   }
@@ -289,6 +300,7 @@ fn subtract_share(edit state: State, id: Str, worker: Str, tile: Int) {
   claim state.shares.differs_only_at(old state.shares, (id, worker, tile))
   claim state.totals.differs_only_at(old state.totals, (id, tile))
   claim if is_valid(old state) { is_valid(state) }
+  claim if is_valid(old state) { keeps_areas_up_to_date(old state, state) }
 
   share = state.shares.get((id, worker, tile)) else panic("the share was just listed")
   state.shares.remove((id, worker, tile))
@@ -310,10 +322,14 @@ fn release(edit state: State, held: Claim) {
 
 // Saves a tile's totals, and draws its areas afresh.
 fn set_totals(edit state: State, id: Str, tile: Int, take totals: Sheet) {
+  claim keeps_areas_up_to_date(old state, state)
+  claim if areas_fit(old state) { areas_fit(state) }
+
   order = state.renders.get(id)?.order else panic("a tile has a render")
   whole = rect.tile_rect(tile, order.whole())
   areas = area.divide(totals, whole, order)
   proof valid.covering_fits(areas, totals, whole, tile, order)
+  prove redrawn.are_drawn_from(areas, totals, tile, order)
   edit_plan(edit state, id, tile, plan => { plan.areas = areas })
   state.totals.put((id, tile), totals)
 }
