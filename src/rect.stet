@@ -17,6 +17,13 @@ pub fn Rect.pixel_count(self) -> Int { @width * @height }
 pub fn Rect.has(self, x: Int, y: Int) -> Bool { @x <= x < @x + @width and @y <= y < @y + @height }
 
 pub fn Rect.overlaps(self, other: Rect) -> Bool {
+  // They overlap just when they have a pixel in common.
+  claim every x: Int, y: Int { result or not (@has(x, y) and other.has(x, y)) }
+  claim if result {
+    (x, y) = (max(@x, other.x), max(@y, other.y))
+    @has(x, y) and other.has(x, y)
+  }
+
   @x < other.x + other.width
     and other.x < @x + @width
     and @y < other.y + other.height
@@ -69,6 +76,10 @@ pub fn Rect.tile(self) -> Int { tile_at(@x, @y) }
 
 pub fn Rect.is_in_one_tile(self) -> Bool {
   @x % tile_side + @width <= tile_side and @y % tile_side + @height <= tile_side
+}
+
+pub proof fn tiles_are_apart(a: Rect, b: Rect) {
+  claim if a.is_in_one_tile() and b.is_in_one_tile() and a.overlaps(b) { a.tile() == b.tile() }
 }
 
 // Where a pixel comes in a list of the rectangle's pixels by rows.

@@ -14,6 +14,10 @@ pub fn Plan.is_finished(self) -> Bool { @areas.all(area => area.status is :finis
 pub fn Plan.next_area(self) -> Area? {
   claim (result is not none) == @areas.any(area => @wants_work(area))
   claim if result is some(chosen) {
+    any area in @areas { identical(area, chosen) }
+  }
+
+  claim if result is some(chosen) {
     chosen.status is not :finished and not @claimed.any(rect => rect.overlaps(chosen.rect))
   }
 

@@ -1,12 +1,15 @@
 // What's true of the stored data between changes. `State.rules` has the prover show that every
 // route and job keeps it so. None of this runs.
 import ./area { Area }
+import ./holds { holds_fit }
 import ./rect { Coordinate, Rect, tile_at }
 import ./render { Order }
 import ./sheet { Sheet }
 import ./state { State }
 
-pub spec fn is_valid(state: State) -> Bool { has_every_plan(state) and areas_fit(state) }
+pub spec fn is_valid(state: State) -> Bool {
+  state.last_seed >= 0 and has_every_plan(state) and areas_fit(state) and holds_fit(state)
+}
 
 pub proof fn new_state_is_valid() { claim is_valid(State {}) }
 
@@ -59,6 +62,13 @@ pub proof fn covering_fits(areas: [Area], totals: Sheet?, whole: Rect, tile: Int
   claim fit_tile(areas, totals, tile, order)
 
   rect.tile_has_its_pixels(whole, order.whole(), tile)
+}
+
+pub proof fn area_is_in_its_tile(areas: [Area], totals: Sheet?, tile: Int, order: Order) {
+  require fit_tile(areas, totals, tile, order)
+  claim every each in areas { each.rect.tile() == tile and each.rect.is_in_one_tile() }
+
+  prove every each in areas { each.rect.has(each.rect.x, each.rect.y) }
 }
 
 pub spec fn is_all_finished(state: State, id: Str) -> Bool {

@@ -3,6 +3,7 @@
 import error
 import json { Json }
 import ./area { Area }
+import ./holds { holds_fit }
 import ./rect { Coordinate, Rect }
 import ./redrawn { keeps_areas_up_to_date }
 import ./render { Order }
@@ -27,7 +28,7 @@ pub fn post(edit state: State, id: Str, order: Order) {
       if old state.plans.row(key) is some(plan) { identical(state.plans.row(key), some(plan)) }
     }
 
-    invariant if is_valid(old state) { areas_fit(state) }
+    invariant if is_valid(old state) { areas_fit(state) and holds_fit(state) }
     invariant if is_valid(old state) { keeps_areas_up_to_date(old state, state) }
 
     proof valid.covering_fits([Area.untouched(tile)], none, tile, tile.tile(), order)
@@ -87,7 +88,21 @@ fn next_job(state: State, id: Str, render: Render) -> Job? {
       <= render.order.budget
   }
 
-  plan = try state.plans.all_by(it => it.queue).under(id).limit(1).values().first()
+  claim if result is some(job) and areas_fit(state) {
+    job.area.rect.is_in_one_tile()
+      and state.plans.row((id, job.area.rect.tile())) is some(stored)
+      and not stored.claimed.any(rect => rect.overlaps(job.area.rect))
+      and any each in stored.areas { identical(each, job.area) }
+  }
+
+  ((_, tile), plan) = try state.plans.all_by(it => it.queue).under(id).limit(1).to_list().first()
+  prove identical(state.plans.row((id, tile)), some(plan))
+  proof {
+    if areas_fit(state) and state.renders.row(id) is some(posted) {
+      valid.area_is_in_its_tile(plan.areas, state.totals.row((id, tile)), tile, posted.order)
+    }
+  }
+
   area = plan.next_area() else panic("a plan is only queued if it has work")
   Job { area, batch: try schedule.batch_for(area, render.order, render.unspent()) }
 }
@@ -120,6 +135,20 @@ pub fn hand_out(edit state: State, id: Str, worker: Str, now: Moment) -> Int {
   edit_plan(edit state, id, area.rect.tile(), plan => plan.claimed.push(area.rect))
   render.reserved += hold.reserved
   state.renders.put(id, render)
+  prove every other: Int {
+    if is_valid(old state)
+        and old state.claims.row(other) is some(held)
+        and held.render == id
+        and held.hold is not none {
+      not held.rect.overlaps(area.rect)
+    }
+  } by {
+    if old state.claims.row(other) is some(found) { rect.tiles_are_apart(found.rect, area.rect) }
+  }
+
+  prove if is_valid(old state) { holds.claims_are_listed(state) }
+  prove if is_valid(old state) { holds.listed_are_open(state) }
+  prove if is_valid(old state) { holds.open_claims_are_apart(state) }
   seed
 }
 
@@ -139,6 +168,9 @@ pub fn expire(edit state: State, seed: Int) {
   held = state.claims.get(seed) else panic("a claim that's due is there")
   release(edit state, held)
   state.claims.put(seed, Claim { ..held, hold: none })
+  prove if holds_fit(old state) { holds.claims_are_listed(state) }
+  prove if holds_fit(old state) { holds.listed_are_open(state) }
+  prove if holds_fit(old state) { holds.open_claims_are_apart(state) }
 }
 
 // A worker's answer to a claim. It repeats the rectangle, so that a worker that mixes up its claims
@@ -188,8 +220,7 @@ pub fn merge(edit state: State, worker: Str, answer: Answer) -> Int {
 
   answered = claim_for(state, worker, answer)
   (id, tile) = (answered.render, answered.rect.tile())
-  release(edit state, answered)
-  state.claims.remove(answer.seed)
+  withdraw(edit state, answer.seed)
 
   added = Sheet.of_result(answer.rect, answer.pixels)
   share = state.shares.get((id, worker, tile)) else Sheet.empty()
@@ -265,14 +296,12 @@ pub fn continue_removal(edit state: State, id: Str, worker: Str, now: Moment) {
   claim if is_valid(old state) { is_valid(state) }
   claim if is_valid(old state) { keeps_areas_up_to_date(old state, state) }
 
-  claims =
-    state.claims.all_with_key(it => it.contributor, (id, worker)).limit(removal_step).to_list()
-  for (seed, held) in claims {
+  seeds = state.claims.all_with_key(it => it.contributor, (id, worker)).limit(removal_step).keys()
+  for seed in seeds {
     invariant if is_valid(old state) { is_valid(state) }
     invariant if is_valid(old state) { keeps_areas_up_to_date(old state, state) }
 
-    release(edit state, held)
-    state.claims.remove(seed)
+    withdraw(edit state, seed)
   }
 
   shares = state.shares.all().under((id, worker)).limit(removal_step).keys()
@@ -283,7 +312,7 @@ pub fn continue_removal(edit state: State, id: Str, worker: Str, now: Moment) {
     subtract_share(edit state, id, worker, tile)
   }
 
-  is_done = claims.size < removal_step and shares.size < removal_step
+  is_done = seeds.size < removal_step and shares.size < removal_step
   edit_contributor(edit state, id, worker, row => {
     row.standing = if is_done { :removed } else { :removing(now + 1ms) }
   })
@@ -308,6 +337,18 @@ fn subtract_share(edit state: State, id: Str, worker: Str, tile: Int) {
   count_samples(edit state, id, worker, -share.sample_count())
 }
 
+// Takes a claim away for good.
+fn withdraw(edit state: State, seed: Int) {
+  claim if is_valid(old state) { is_valid(state) }
+  claim keeps_areas_up_to_date(old state, state)
+
+  release(edit state, state.claims.get(seed) else panic("the claim was just found"))
+  state.claims.remove(seed)
+  prove if holds_fit(old state) { holds.claims_are_listed(state) }
+  prove if holds_fit(old state) { holds.listed_are_open(state) }
+  prove if holds_fit(old state) { holds.open_claims_are_apart(state) }
+}
+
 // Frees the claim's rectangle and its part of the budget, if it still holds them.
 fn release(edit state: State, held: Claim) {
   hold = held.hold else return
@@ -324,6 +365,7 @@ fn release(edit state: State, held: Claim) {
 fn set_totals(edit state: State, id: Str, tile: Int, take totals: Sheet) {
   claim keeps_areas_up_to_date(old state, state)
   claim if areas_fit(old state) { areas_fit(state) }
+  claim if holds_fit(old state) { holds_fit(state) }
 
   order = state.renders.get(id)?.order else panic("a tile has a render")
   whole = rect.tile_rect(tile, order.whole())

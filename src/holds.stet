@@ -1,0 +1,48 @@
+// What's true of the stored claims between changes. It's part of `valid.is_valid`.
+import ./rect { Rect }
+import ./state { Claim, State }
+
+pub spec fn holds_fit(state: State) -> Bool {
+  opaque
+  claims_are_listed(state) and listed_are_open(state) and open_claims_are_apart(state)
+}
+
+// Each claim is for part of one tile, whose plan lists it for as long as it's open.
+pub spec fn claims_are_listed(state: State) -> Bool {
+  every seed: Int {
+    if state.claims.row(seed) is some(held) {
+      1 <= seed <= state.last_seed
+        and held.rect.is_in_one_tile()
+        and state.plans.row((held.render, held.rect.tile())) is some(plan)
+        and (held.hold is none or plan.claimed.has(held.rect))
+    }
+  }
+}
+
+// A plan keeps no rectangle from the workers unless one of them has an open claim on it.
+pub spec fn listed_are_open(state: State) -> Bool {
+  every id: Text, tile: Int, rect: Rect {
+    if state.plans.row((id, tile)) is some(plan) and plan.claimed.has(rect) {
+      rect.tile() == tile and any seed: Int { is_open_on(state.claims.row(seed), id, rect) }
+    }
+  }
+}
+
+pub spec fn is_open_on(row: Claim?, id: Str, rect: Rect) -> Bool {
+  row is some(held) and held.hold is not none and held.render == id and held.rect == rect
+}
+
+pub spec fn open_claims_are_apart(state: State) -> Bool {
+  every seed: Int, other: Int {
+    seed == other or not clash(state.claims.row(seed), state.claims.row(other))
+  }
+}
+
+spec fn clash(first: Claim?, second: Claim?) -> Bool {
+  first is some(a)
+    and second is some(b)
+    and a.hold is not none
+    and b.hold is not none
+    and a.render == b.render
+    and a.rect.overlaps(b.rect)
+}
