@@ -15,6 +15,7 @@ pub fn Sheet.at(self, x: Coordinate, y: Coordinate) -> Tally { @tallies[slot_of(
 
 pub fn Sheet.empty() -> Sheet {
   claim every slot: Slot { result.tallies[slot] == no_samples }
+  claim result.samples() == 0
 
   Sheet { tallies: List.filled(sheet_size, no_samples) }
 }
@@ -44,6 +45,8 @@ pub fn Sheet.plus(self, other: Sheet) -> Sheet {
     result.number(slot, column) == @number(slot, column) + other.number(slot, column)
   }
 
+  claim result.samples() == @samples() + other.samples()
+
   Sheet { tallies: List.filled_by(sheet_size, slot => @tallies[slot].plus(other.tallies[slot])) }
 }
 
@@ -51,6 +54,8 @@ pub fn Sheet.minus(self, other: Sheet) -> Sheet {
   claim every slot: Slot, column: Column {
     result.number(slot, column) == @number(slot, column) - other.number(slot, column)
   }
+
+  claim result.samples() == @samples() - other.samples()
 
   Sheet { tallies: List.filled_by(sheet_size, slot => @tallies[slot].minus(other.tallies[slot])) }
 }
@@ -67,7 +72,16 @@ pub fn Sheet.total(sheets: [Sheet]) -> Sheet {
   total
 }
 
-pub fn Sheet.sample_count(self) -> Int { @tallies.sum(tally => tally.count) }
+pub fn Sheet.sample_count(self) -> Int {
+  claim result == @samples()
+
+  @tallies.sum(tally => tally.count)
+}
+
+pub spec fn Sheet.samples(self) -> Int {
+  opaque
+  range_list(0, sheet_size).sum(slot => @tallies[slot].count)
+}
 
 pub spec fn Sheet.is_blank(self) -> Bool {
   every slot: Slot { @tallies[slot].count == 0 }

@@ -1,13 +1,16 @@
 // What's true of the stored data between changes. `State.rules` has the prover show that every
 // route and job keeps it so. None of this runs.
 import ./area { Area }
+import ./books { counts_add_up }
 import ./holds { holds_fit }
 import ./rect { Coordinate, Rect, tile_at }
 import ./render { Order }
 import ./sheet { Sheet }
 import ./state { State }
 
-pub spec fn is_valid(state: State) -> Bool {
+pub spec fn is_valid(state: State) -> Bool { plans_fit(state) and counts_add_up(state) }
+
+pub spec fn plans_fit(state: State) -> Bool {
   state.last_seed >= 0 and has_every_plan(state) and areas_fit(state) and holds_fit(state)
 }
 

@@ -3,6 +3,7 @@
 import error
 import json { Json }
 import ./area { Area }
+import ./books { counts_add_up }
 import ./holds { holds_fit }
 import ./rect { Coordinate, Rect }
 import ./redrawn { keeps_areas_up_to_date }
@@ -11,7 +12,7 @@ import ./schedule { Plan }
 import ./sheet { Sheet, Slot }
 import ./state { Claim, Contributor, Hold, Render, State }
 import ./tally { Batch, Column, Tally }
-import ./valid { areas_fit, is_all_finished, is_valid, lacks_minimum }
+import ./valid { areas_fit, is_all_finished, is_valid, lacks_minimum, plans_fit }
 
 // This keeps a worker that claims and never answers from holding the whole picture.
 const max_open_claims = 256
@@ -28,7 +29,10 @@ pub fn post(edit state: State, id: Str, order: Order) {
       if old state.plans.row(key) is some(plan) { identical(state.plans.row(key), some(plan)) }
     }
 
-    invariant if is_valid(old state) { areas_fit(state) and holds_fit(state) }
+    invariant if is_valid(old state) {
+      areas_fit(state) and holds_fit(state) and counts_add_up(state)
+    }
+
     invariant if is_valid(old state) { keeps_areas_up_to_date(old state, state) }
 
     proof valid.covering_fits([Area.untouched(tile)], none, tile, tile.tile(), order)
@@ -223,11 +227,29 @@ pub fn merge(edit state: State, worker: Str, answer: Answer) -> Int {
   withdraw(edit state, answer.seed)
 
   added = Sheet.of_result(answer.rect, answer.pixels)
+  add_to_share(edit state, id, worker, tile, added)
+  added.sample_count()
+}
+
+fn add_to_share(edit state: State, id: Str, worker: Str, tile: Int, added: Sheet) {
+  claim every slot: Slot, column: Column {
+    number_in(state.totals.row((id, tile)), slot, column)
+        == number_in(old state.totals.row((id, tile)), slot, column) + added.number(slot, column)
+      and number_in(state.shares.row((id, worker, tile)), slot, column)
+        == number_in(old state.shares.row((id, worker, tile)), slot, column)
+          + added.number(slot, column)
+  }
+
+  claim state.shares.differs_only_at(old state.shares, (id, worker, tile))
+  claim state.totals.differs_only_at(old state.totals, (id, tile))
+  claim if is_valid(old state) { is_valid(state) }
+  claim if is_valid(old state) { keeps_areas_up_to_date(old state, state) }
+
   share = state.shares.get((id, worker, tile)) else Sheet.empty()
   state.shares.put((id, worker, tile), share.plus(added))
   set_totals(edit state, id, tile, state.totals_of(id, tile).plus(added))
   count_samples(edit state, id, worker, added.sample_count())
-  added.sample_count()
+  proof books.share_change_keeps_counts(old state, state, id, worker, tile, added.samples())
 }
 
 // This reads neither the claim's hold, nor the budget, the areas or the totals.
@@ -335,6 +357,7 @@ fn subtract_share(edit state: State, id: Str, worker: Str, tile: Int) {
   state.shares.remove((id, worker, tile))
   set_totals(edit state, id, tile, state.totals_of(id, tile).minus(share))
   count_samples(edit state, id, worker, -share.sample_count())
+  proof books.share_change_keeps_counts(old state, state, id, worker, tile, -share.samples())
 }
 
 // Takes a claim away for good.
@@ -364,8 +387,9 @@ fn release(edit state: State, held: Claim) {
 // Saves a tile's totals, and draws its areas afresh.
 fn set_totals(edit state: State, id: Str, tile: Int, take totals: Sheet) {
   claim keeps_areas_up_to_date(old state, state)
-  claim if areas_fit(old state) { areas_fit(state) }
-  claim if holds_fit(old state) { holds_fit(state) }
+  claim if plans_fit(old state) { plans_fit(state) }
+  claim identical(state.totals.row((id, tile)), some(old totals))
+  claim state.totals.differs_only_at(old state.totals, (id, tile))
 
   order = state.renders.get(id)?.order else panic("a tile has a render")
   whole = rect.tile_rect(tile, order.whole())
@@ -377,6 +401,10 @@ fn set_totals(edit state: State, id: Str, tile: Int, take totals: Sheet) {
 }
 
 fn count_samples(edit state: State, id: Str, worker: Str, samples: Int) {
+  claim books.counts_move(old state, state, id, worker, samples)
+  claim keeps_areas_up_to_date(old state, state)
+  claim if plans_fit(old state) { plans_fit(state) }
+
   edit_render(edit state, id, render => { render.counted += samples })
   edit_contributor(edit state, id, worker, row => { row.samples += samples })
 }

@@ -179,6 +179,11 @@ fn World.check(self) {
   }
 
   expect @render().counted == @counts_in(order.whole()).sum()
+  for ((_, worker), row) in @state.contributors.all().to_list() {
+    theirs = @accepted.filter(sent => sent.worker == worker)
+    expect row.samples == theirs.sum(sent => sent.answer.pixels.sum(pixel => pixel.count))
+  }
+
   for each in @areas() {
     has_minimum = @counts_in(each.rect).all(count => count >= order.min_samples)
     expect has_minimum == (each.status is not :short)
