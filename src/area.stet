@@ -30,6 +30,11 @@ pub spec fn has_minimum(totals: Sheet, rect: Rect, order: Order) -> Bool {
   }
 }
 
+// One of the area's pixels has just `fewest` samples.
+pub spec fn has_its_fewest(area: Area, totals: Sheet) -> Bool {
+  any x: Coordinate, y: Coordinate { area.rect.has(x, y) and totals.at(x, y).count == area.fewest }
+}
+
 // Each pixel has at least a quarter of its tile's average count, or else they all have a million.
 spec fn keeps_up(totals: Sheet, tile: Rect, rect: Rect) -> Bool {
   in_tile = totals.tallies.sum(tally => tally.count)
@@ -69,6 +74,7 @@ pub fn divide(totals: Sheet, tile: Rect, order: Order) -> List<Area> {
   }
 
   claim every area in result { area.rect.is_within(tile) }
+  claim every area in result { has_its_fewest(area, totals) }
 
   // No pixel is left out, so none can be forgotten when all of the areas are finished.
   claim covers(result, tile)
@@ -96,6 +102,7 @@ spec fn fits_counts(area: Area, totals: Sheet, order: Order, quota: Int) -> Bool
 fn divide_part(totals: Sheet, rect: Rect, order: Order, quota: Int) -> List<Area> {
   claim every area in result { fits_counts(area, totals, order, quota) }
   claim every area in result { area.rect.is_within(rect) }
+  claim every area in result { has_its_fewest(area, totals) }
   claim covers(result, rect)
   claim if totals.is_blank() { identical(result, [Area.untouched(rect)]) }
 
@@ -125,6 +132,7 @@ fn measure(totals: Sheet, rect: Rect, order: Order, quota: Int) -> Area {
   claim result.rect == rect
   claim (result.status is not :short) == has_minimum(totals, rect, order)
   claim fits_counts(result, totals, order, quota)
+  claim has_its_fewest(result, totals)
 
   fewest = fewest_samples(totals, rect)
   if fewest < order.min_samples { return Area { rect, status: :short, fewest, noise: none } }

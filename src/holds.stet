@@ -46,3 +46,21 @@ spec fn clash(first: Claim?, second: Claim?) -> Bool {
     and a.render == b.render
     and a.rect.overlaps(b.rect)
 }
+
+// The rectangle is part of one tile, and overlaps none that its plan lists.
+pub spec fn is_free(state: State, id: Str, rect: Rect) -> Bool {
+  rect.is_in_one_tile()
+    and state.plans.row((id, rect.tile())) is some(plan)
+    and not plan.claimed.any(listed => listed.overlaps(rect))
+}
+
+pub proof fn free_rect_meets_no_claim(state: State, id: Str, free: Rect) {
+  require holds_fit(state) and is_free(state, id, free)
+  claim every seed: Int {
+    if state.claims.row(seed) is some(held) and held.render == id and held.hold is not none {
+      not held.rect.overlaps(free)
+    }
+  } by {
+    if state.claims.row(seed) is some(found) { rect.tiles_are_apart(found.rect, free) }
+  }
+}

@@ -2,13 +2,16 @@
 // route and job keeps it so. None of this runs.
 import ./area { Area }
 import ./books { counts_add_up }
+import ./budget { reserves_add_up }
 import ./holds { holds_fit }
 import ./rect { Coordinate, Rect, tile_at }
 import ./render { Order }
 import ./sheet { Sheet }
 import ./state { State }
 
-pub spec fn is_valid(state: State) -> Bool { plans_fit(state) and counts_add_up(state) }
+pub spec fn is_valid(state: State) -> Bool {
+  plans_fit(state) and counts_add_up(state) and reserves_add_up(state)
+}
 
 pub spec fn plans_fit(state: State) -> Bool {
   state.last_seed >= 0 and has_every_plan(state) and areas_fit(state) and holds_fit(state)
@@ -47,6 +50,7 @@ pub spec fn fit_tile(areas: [Area], totals: Sheet?, tile: Int, order: Order) -> 
 
   is_covered and every each in areas {
     each.rect.is_in_one_tile()
+      and has_its_fewest(each, totals)
       and (each.status is :short) == not has_minimum(totals, each.rect, order)
   }
 }
@@ -55,9 +59,13 @@ pub spec fn has_minimum(totals: Sheet?, rect: Rect, order: Order) -> Bool {
   totals is some(sheet) and area.has_minimum(sheet, rect, order)
 }
 
+pub spec fn has_its_fewest(each: Area, totals: Sheet?) -> Bool {
+  if totals is some(sheet) { area.has_its_fewest(each, sheet) } else { each.fewest == 0 }
+}
+
 pub proof fn covering_fits(areas: [Area], totals: Sheet?, whole: Rect, tile: Int, order: Order) {
   require whole.is_tile_of(order.whole(), tile) and area.covers(areas, whole)
-  require every each in areas { each.rect.is_within(whole) }
+  require every each in areas { each.rect.is_within(whole) and has_its_fewest(each, totals) }
   require every each in areas {
     (each.status is :short) == not has_minimum(totals, each.rect, order)
   }
@@ -69,7 +77,9 @@ pub proof fn covering_fits(areas: [Area], totals: Sheet?, whole: Rect, tile: Int
 
 pub proof fn area_is_in_its_tile(areas: [Area], totals: Sheet?, tile: Int, order: Order) {
   require fit_tile(areas, totals, tile, order)
-  claim every each in areas { each.rect.tile() == tile and each.rect.is_in_one_tile() }
+  claim every each in areas {
+    each.rect.tile() == tile and each.rect.is_in_one_tile() and has_its_fewest(each, totals)
+  }
 
   prove every each in areas { each.rect.has(each.rect.x, each.rect.y) }
 }
@@ -83,7 +93,7 @@ pub spec fn is_all_finished(state: State, id: Str) -> Bool {
 }
 
 // The number of samples that are stored for a pixel of the picture.
-spec fn count_at(state: State, id: Str, x: Coordinate, y: Coordinate) -> Int {
+pub spec fn count_at(state: State, id: Str, x: Coordinate, y: Coordinate) -> Int {
   if state.totals.row((id, rect.tile_at(x, y))) is some(sheet) { sheet.at(x, y).count } else { 0 }
 }
 

@@ -4,6 +4,7 @@ import error
 import json { Json }
 import ./area { Area }
 import ./books { counts_add_up }
+import ./budget { is_for_minimum, is_within_budget, reserves_add_up }
 import ./holds { holds_fit }
 import ./rect { Coordinate, Rect }
 import ./redrawn { keeps_areas_up_to_date }
@@ -30,7 +31,7 @@ pub fn post(edit state: State, id: Str, order: Order) {
     }
 
     invariant if is_valid(old state) {
-      areas_fit(state) and holds_fit(state) and counts_add_up(state)
+      areas_fit(state) and holds_fit(state) and counts_add_up(state) and reserves_add_up(state)
     }
 
     invariant if is_valid(old state) { keeps_areas_up_to_date(old state, state) }
@@ -92,12 +93,18 @@ fn next_job(state: State, id: Str, render: Render) -> Job? {
       <= render.order.budget
   }
 
-  claim if result is some(job) and areas_fit(state) {
-    job.area.rect.is_in_one_tile()
-      and state.plans.row((id, job.area.rect.tile())) is some(stored)
-      and not stored.claimed.any(rect => rect.overlaps(job.area.rect))
-      and any each in stored.areas { identical(each, job.area) }
+  claim if result is some(job)
+      and job.area.status is :short
+      and areas_fit(state)
+      and state.renders.row(id) == render {
+    is_for_minimum(state, id, job.area.rect, job.batch)
+  } by {
+    if result is some(found) and state.plans.row((id, found.area.rect.tile())) is some(stored) {
+      budget.top_up_is_for_minimum(state, id, found.area, found.batch)
+    }
   }
+
+  claim if result is some(job) and areas_fit(state) { holds.is_free(state, id, job.area.rect) }
 
   ((_, tile), plan) = try state.plans.all_by(it => it.queue).under(id).limit(1).to_list().first()
   prove identical(state.plans.row((id, tile)), some(plan))
@@ -114,10 +121,20 @@ fn next_job(state: State, id: Str, render: Render) -> Job? {
 // Gives the worker the area that most needs work, under a new seed. Returns the seed.
 pub fn hand_out(edit state: State, id: Str, worker: Str, now: Moment) -> Int {
   claim if succeeds { old state.last_seed < result <= state.last_seed }
+
+  // Only work toward the minimum is handed out past the budget.
+  claim if succeeds and is_valid(old state) {
+    state.claims.row(result) is some(taken)
+      and taken.render == id
+      and taken.worker == worker
+      and taken.hold is not none
+      and (is_within_budget(state, id) or is_for_minimum(state, id, taken.rect, taken.batch))
+  }
+
   claim if is_valid(old state) { is_valid(state) }
   claim if is_valid(old state) { keeps_areas_up_to_date(old state, state) }
 
-  var render = error.found(state.renders.get(id))
+  render = error.found(state.renders.get(id))
   refuse_if_removed(state, id, worker)
   if state.claims.count_by(it => it.open_for, worker) >= max_open_claims {
     fail error.conflict("Answer some of your claims first.", code: "too_many_claims")
@@ -133,27 +150,42 @@ pub fn hand_out(edit state: State, id: Str, worker: Str, now: Moment) -> Int {
     state.contributors.insert((id, worker), Contributor {})
   }
 
-  seed = state.last_seed + 1
-  state.last_seed = seed
-  state.claims.insert(seed, Claim { render: id, worker, rect: area.rect, batch, hold })
-  edit_plan(edit state, id, area.rect.tile(), plan => plan.claimed.push(area.rect))
-  render.reserved += hold.reserved
-  state.renders.put(id, render)
-  prove every other: Int {
-    if is_valid(old state)
-        and old state.claims.row(other) is some(held)
-        and held.render == id
-        and held.hold is not none {
-      not held.rect.overlaps(area.rect)
-    }
-  } by {
-    if old state.claims.row(other) is some(found) { rect.tiles_are_apart(found.rect, area.rect) }
+  proof {
+    if is_valid(old state) { budget.asked_is_reserved(old state, id) }
   }
 
-  prove if is_valid(old state) { holds.claims_are_listed(state) }
-  prove if is_valid(old state) { holds.listed_are_open(state) }
-  prove if is_valid(old state) { holds.open_claims_are_apart(state) }
+  open_claim(edit state, Claim { render: id, worker, rect: area.rect, batch, hold })
+}
+
+// Stores a claim under a new seed, and sets aside its rectangle and its part of the budget.
+fn open_claim(edit state: State, taken: Claim) -> Int {
+  claim if is_valid(old state) and may_open(old state, taken) { is_valid(state) }
+  claim keeps_areas_up_to_date(old state, state)
+
+  seed = state.last_seed + 1
+  state.last_seed = seed
+  state.claims.insert(seed, taken)
+  edit_plan(edit state, taken.render, taken.rect.tile(), plan => plan.claimed.push(taken.rect))
+  reserved = taken.hold?.reserved else 0
+  edit_render(edit state, taken.render, render => { render.reserved += reserved })
+  proof {
+    if is_valid(old state) and may_open(old state, taken) {
+      holds.free_rect_meets_no_claim(old state, taken.render, taken.rect)
+      prove holds.claims_are_listed(state)
+      prove holds.listed_are_open(state)
+      prove holds.open_claims_are_apart(state)
+      prove reserves_add_up(state)
+      prove counts_add_up(state)
+    }
+  }
+
   seed
+}
+
+spec fn may_open(state: State, taken: Claim) -> Bool {
+  taken.hold is not none
+    and holds.is_free(state, taken.render, taken.rect)
+    and budget.asked_by(taken) <= budget.held_by(taken)
 }
 
 fn no_work(progress: Progress) -> error.Error {
@@ -389,6 +421,7 @@ fn set_totals(edit state: State, id: Str, tile: Int, take totals: Sheet) {
   claim keeps_areas_up_to_date(old state, state)
   claim if plans_fit(old state) { plans_fit(state) }
   claim identical(state.totals.row((id, tile)), some(old totals))
+  claim if reserves_add_up(old state) { reserves_add_up(state) }
   claim state.totals.differs_only_at(old state.totals, (id, tile))
 
   order = state.renders.get(id)?.order else panic("a tile has a render")
@@ -402,6 +435,7 @@ fn set_totals(edit state: State, id: Str, tile: Int, take totals: Sheet) {
 
 fn count_samples(edit state: State, id: Str, worker: Str, samples: Int) {
   claim books.counts_move(old state, state, id, worker, samples)
+  claim if reserves_add_up(old state) { reserves_add_up(state) }
   claim keeps_areas_up_to_date(old state, state)
   claim if plans_fit(old state) { plans_fit(state) }
 

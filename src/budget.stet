@@ -1,0 +1,66 @@
+// Terms for claiming that the budget holds. They go by the stored samples and claims themselves,
+// whereas the code goes by a render's running totals.
+import ./area { Area }
+import ./books { samples_in_totals }
+import ./rect { Coordinate, Rect }
+import ./state { Claim, State }
+import ./tally { Batch }
+import ./valid { count_at }
+
+// A render's `reserved` is what its open claims hold, and each holds at least what it asks for.
+pub spec fn reserves_add_up(state: State) -> Bool {
+  opaque
+  each_holds_enough = every seed: Int {
+    if state.claims.row(seed) is some(row) { asked_by(row) <= held_by(row) }
+  }
+
+  each_holds_enough and every id: Text {
+    (state.renders.row(id)?.reserved else 0) == held_by_claims(state, id)
+  }
+}
+
+pub spec fn asked_by(row: Claim) -> Int {
+  if row.hold is none { 0 } else { row.batch * row.rect.pixel_count() }
+}
+
+pub spec fn held_by(row: Claim) -> Int { row.hold?.reserved else 0 }
+
+pub spec fn held_by_claims(state: State, id: Str) -> Int {
+  state.claims.entries().sum(((_, row)) => if row.render == id { held_by(row) } else { 0 })
+}
+
+pub spec fn asked_by_claims(state: State, id: Str) -> Int {
+  state.claims.entries().sum(((_, row)) => if row.render == id { asked_by(row) } else { 0 })
+}
+
+// The render would be within its budget even if every open claim were answered in full.
+pub spec fn is_within_budget(state: State, id: Str) -> Bool {
+  state.renders.row(id) is some(render)
+    and samples_in_totals(state, id) + asked_by_claims(state, id) <= render.order.budget
+}
+
+// The batch is no more than one of the rectangle's pixels needs to reach the minimum.
+pub spec fn is_for_minimum(state: State, id: Str, rect: Rect, batch: Batch) -> Bool {
+  state.renders.row(id) is some(render) and any x: Coordinate, y: Coordinate {
+    rect.has(x, y) and count_at(state, id, x, y) + batch <= render.order.min_samples
+  }
+}
+
+pub proof fn top_up_is_for_minimum(state: State, id: Str, area: Area, batch: Batch) {
+  claim if area.rect.is_in_one_tile()
+      and valid.has_its_fewest(area, state.totals.row((id, area.rect.tile())))
+      and state.renders.row(id) is some(render)
+      and area.fewest + batch <= render.order.min_samples {
+    is_for_minimum(state, id, area.rect, batch)
+  }
+
+  prove area.rect.has(area.rect.x, area.rect.y)
+  prove every x: Coordinate, y: Coordinate {
+    if area.rect.is_in_one_tile() and area.rect.has(x, y) { rect.tile_at(x, y) == area.rect.tile() }
+  }
+}
+
+pub proof fn asked_is_reserved(state: State, id: Str) {
+  require reserves_add_up(state)
+  claim asked_by_claims(state, id) <= (state.renders.row(id)?.reserved else 0)
+}
