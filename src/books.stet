@@ -1,6 +1,45 @@
 // What ties each running total to the rows that it adds up. It's part of `valid.is_valid`.
-import ./sheet { Sheet }
+import ./sheet { Sheet, Slot }
 import ./state { State }
+import ./tally { Column }
+
+// Each number in a tile's totals is the sum of that number in the workers' shares of the tile.
+pub spec fn totals_add_up(state: State) -> Bool {
+  opaque
+  every id: Text, tile: Int, slot: Slot, column: Column {
+    number_in(state.totals.row((id, tile)), slot, column)
+      == sum_of_shares(state, id, tile, slot, column)
+  }
+}
+
+pub spec fn sum_of_shares(state: State, id: Str, tile: Int, slot: Slot, column: Column) -> Int {
+  state.shares.entries().sum(((key, sheet)) => {
+    if key.0 == id and key.2 == tile { sheet.number(slot, column) } else { 0 }
+  })
+}
+
+pub spec fn number_in(row: Sheet?, slot: Slot, column: Column) -> Int {
+  if row is some(sheet) { sheet.number(slot, column) } else { 0 }
+}
+
+pub proof fn share_change_keeps_totals(
+  before: State,
+  after: State,
+  id: Str,
+  worker: Str,
+  tile: Int,
+) {
+  require after.totals.differs_only_at(before.totals, (id, tile))
+  require after.shares.differs_only_at(before.shares, (id, worker, tile))
+  require every slot: Slot, column: Column {
+    number_in(after.totals.row((id, tile)), slot, column)
+        - number_in(before.totals.row((id, tile)), slot, column)
+      == number_in(after.shares.row((id, worker, tile)), slot, column)
+        - number_in(before.shares.row((id, worker, tile)), slot, column)
+  }
+
+  claim if totals_add_up(before) { totals_add_up(after) }
+}
 
 // A render's `counted` is the samples in its totals, and a worker's `samples` those in its shares.
 pub spec fn counts_add_up(state: State) -> Bool {

@@ -1,7 +1,7 @@
 // What's true of the stored data between changes. `State.rules` has the prover show that every
 // route and job keeps it so. None of this runs.
 import ./area { Area }
-import ./books { counts_add_up }
+import ./books { counts_add_up, totals_add_up }
 import ./budget { reserves_add_up }
 import ./holds { holds_fit }
 import ./rect { Coordinate, Rect, tile_at }
@@ -10,7 +10,7 @@ import ./sheet { Sheet }
 import ./state { State }
 
 pub spec fn is_valid(state: State) -> Bool {
-  plans_fit(state) and counts_add_up(state) and reserves_add_up(state)
+  plans_fit(state) and totals_add_up(state) and counts_add_up(state) and reserves_add_up(state)
 }
 
 pub spec fn plans_fit(state: State) -> Bool {

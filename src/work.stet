@@ -3,7 +3,7 @@
 import error
 import json { Json }
 import ./area { Area }
-import ./books { counts_add_up }
+import ./books { counts_add_up, number_in, totals_add_up }
 import ./budget { is_for_minimum, is_within_budget, reserves_add_up }
 import ./holds { holds_fit }
 import ./rect { Coordinate, Rect }
@@ -31,7 +31,11 @@ pub fn post(edit state: State, id: Str, order: Order) {
     }
 
     invariant if is_valid(old state) {
-      areas_fit(state) and holds_fit(state) and counts_add_up(state) and reserves_add_up(state)
+      areas_fit(state)
+        and holds_fit(state)
+        and totals_add_up(state)
+        and counts_add_up(state)
+        and reserves_add_up(state)
     }
 
     invariant if is_valid(old state) { keeps_areas_up_to_date(old state, state) }
@@ -281,6 +285,7 @@ fn add_to_share(edit state: State, id: Str, worker: Str, tile: Int, added: Sheet
   state.shares.put((id, worker, tile), share.plus(added))
   set_totals(edit state, id, tile, state.totals_of(id, tile).plus(added))
   count_samples(edit state, id, worker, added.sample_count())
+  proof books.share_change_keeps_totals(old state, state, id, worker, tile)
   proof books.share_change_keeps_counts(old state, state, id, worker, tile, added.samples())
 }
 
@@ -293,10 +298,6 @@ spec fn fits_claim(state: State, worker: Str, answer: Answer) -> Bool {
     and answer.rect == asked.rect
     and answer.pixels.size == asked.rect.width * asked.rect.height
     and every pixel in answer.pixels { pixel.is_plausible(asked.batch) }
-}
-
-spec fn number_in(row: Sheet?, slot: Slot, column: Column) -> Int {
-  if row is some(sheet) { sheet.number(slot, column) } else { 0 }
 }
 
 // Returns the claim that the result answers, or fails if it doesn't fit one.
@@ -389,6 +390,7 @@ fn subtract_share(edit state: State, id: Str, worker: Str, tile: Int) {
   state.shares.remove((id, worker, tile))
   set_totals(edit state, id, tile, state.totals_of(id, tile).minus(share))
   count_samples(edit state, id, worker, -share.sample_count())
+  proof books.share_change_keeps_totals(old state, state, id, worker, tile)
   proof books.share_change_keeps_counts(old state, state, id, worker, tile, -share.samples())
 }
 
