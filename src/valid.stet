@@ -5,12 +5,17 @@ import ./books { counts_add_up, totals_add_up }
 import ./budget { reserves_add_up }
 import ./holds { holds_fit }
 import ./rect { Coordinate, Rect, tile_at }
+import ./removal { removed_are_gone }
 import ./render { Order }
 import ./sheet { Sheet }
 import ./state { State }
 
 pub spec fn is_valid(state: State) -> Bool {
-  plans_fit(state) and totals_add_up(state) and counts_add_up(state) and reserves_add_up(state)
+  plans_fit(state)
+    and totals_add_up(state)
+    and counts_add_up(state)
+    and reserves_add_up(state)
+    and removed_are_gone(state)
 }
 
 pub spec fn plans_fit(state: State) -> Bool {

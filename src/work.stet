@@ -8,6 +8,7 @@ import ./budget { is_for_minimum, is_within_budget, reserves_add_up }
 import ./holds { holds_fit }
 import ./rect { Coordinate, Rect }
 import ./redrawn { keeps_areas_up_to_date }
+import ./removal { is_removed, removed_are_gone, subtracts_shares, withdraws_claims }
 import ./render { Order }
 import ./schedule { Plan }
 import ./sheet { Sheet, Slot }
@@ -36,6 +37,7 @@ pub fn post(edit state: State, id: Str, order: Order) {
         and totals_add_up(state)
         and counts_add_up(state)
         and reserves_add_up(state)
+        and removed_are_gone(state)
     }
 
     invariant if is_valid(old state) { keeps_areas_up_to_date(old state, state) }
@@ -188,6 +190,7 @@ fn open_claim(edit state: State, taken: Claim) -> Int {
 
 spec fn may_open(state: State, taken: Claim) -> Bool {
   taken.hold is not none
+    and not is_removed(state, taken.render, taken.worker)
     and holds.is_free(state, taken.render, taken.rect)
     and budget.asked_by(taken) <= budget.held_by(taken)
 }
@@ -278,7 +281,7 @@ fn add_to_share(edit state: State, id: Str, worker: Str, tile: Int, added: Sheet
 
   claim state.shares.differs_only_at(old state.shares, (id, worker, tile))
   claim state.totals.differs_only_at(old state.totals, (id, tile))
-  claim if is_valid(old state) { is_valid(state) }
+  claim if is_valid(old state) and not is_removed(old state, id, worker) { is_valid(state) }
   claim if is_valid(old state) { keeps_areas_up_to_date(old state, state) }
 
   share = state.shares.get((id, worker, tile)) else Sheet.empty()
@@ -333,6 +336,11 @@ fn refuse_if_removed(state: State, id: Str, worker: Str) {
 
 // Bars the worker from the render at once. `continue_removal` then takes its results away.
 pub fn start_removal(edit state: State, id: Str, worker: Str, now: Moment) {
+  claim succeeds == (old state.contributors.row((id, worker)) is not none)
+  claim if succeeds {
+    state.contributors.row((id, worker))?.standing is some(:removing(_) | :removed)
+  }
+
   claim if is_valid(old state) { is_valid(state) }
   claim if is_valid(old state) { keeps_areas_up_to_date(old state, state) }
 
@@ -348,29 +356,78 @@ const removal_step = 16
 // Withdraws some of the worker's claims, and subtracts some of its shares. Each tile goes from
 // having all of the worker's samples to having none in one change.
 pub fn continue_removal(edit state: State, id: Str, worker: Str, now: Moment) {
+  claim subtracts_shares(old state, state, id, worker)
+  claim withdraws_claims(old state, state, id, worker)
+
+  // Each step ends the removal, or else brings its end nearer.
+  claim is_removed(state, id, worker)
+    or state.claims.count_in(:all) + state.shares.count_in(:all)
+      < old state.claims.count_in(:all) + old state.shares.count_in(:all)
+  claim if is_valid(old state) { is_valid(state) }
+  claim if is_valid(old state) { keeps_areas_up_to_date(old state, state) }
+
+  has_no_claims = withdraw_some(edit state, id, worker)
+  has_no_shares = subtract_some(edit state, id, worker)
+  edit_contributor(edit state, id, worker, row => {
+    row.standing = if has_no_claims and has_no_shares { :removed } else { :removing(now + 1ms) }
+  })
+}
+
+// Returns true only if the worker has no more claims.
+fn withdraw_some(edit state: State, id: Str, worker: Str) -> Bool {
+  claim withdraws_claims(old state, state, id, worker)
+  claim if result {
+    every seed: Int { not removal.is_claim_of(state, seed, id, worker) }
+  }
+
+  claim state.claims.count_in(:all) <= old state.claims.count_in(:all) - if result { 0 } else { 1 }
   claim if is_valid(old state) { is_valid(state) }
   claim if is_valid(old state) { keeps_areas_up_to_date(old state, state) }
 
   seeds = state.claims.all_with_key(it => it.contributor, (id, worker)).limit(removal_step).keys()
-  for seed in seeds {
+  for done, seed in seeds {
+    invariant withdraws_claims(old state, state, id, worker)
+    invariant every i in 0..done { state.claims.row(seeds[i]) is none }
+    invariant state.claims.count_in(:all) == old state.claims.count_in(:all) - done
     invariant if is_valid(old state) { is_valid(state) }
     invariant if is_valid(old state) { keeps_areas_up_to_date(old state, state) }
 
     withdraw(edit state, seed)
   }
 
+  seeds.size < removal_step
+}
+
+// Returns true only if the worker has no more shares.
+fn subtract_some(edit state: State, id: Str, worker: Str) -> Bool {
+  claim subtracts_shares(old state, state, id, worker)
+  claim if result {
+    every tile: Int { state.shares.row((id, worker, tile)) is none }
+  }
+
+  claim state.shares.count_in(:all) <= old state.shares.count_in(:all) - if result { 0 } else { 1 }
+  claim if is_valid(old state) { is_valid(state) }
+  claim if is_valid(old state) { keeps_areas_up_to_date(old state, state) }
+
   shares = state.shares.all().under((id, worker)).limit(removal_step).keys()
-  for (_, _, tile) in shares {
+  prove every key in shares { key.0 == id and key.1 == worker }
+  prove every tile: Int {
+    if shares.size < removal_step and state.shares.row((id, worker, tile)) is not none {
+      any key in shares { key.2 == tile }
+    }
+  }
+
+  for done, (_, _, tile) in shares {
+    invariant subtracts_shares(old state, state, id, worker)
+    invariant every i in 0..done { state.shares.row((id, worker, shares[i].2)) is none }
+    invariant state.shares.count_in(:all) == old state.shares.count_in(:all) - done
     invariant if is_valid(old state) { is_valid(state) }
     invariant if is_valid(old state) { keeps_areas_up_to_date(old state, state) }
 
     subtract_share(edit state, id, worker, tile)
   }
 
-  is_done = seeds.size < removal_step and shares.size < removal_step
-  edit_contributor(edit state, id, worker, row => {
-    row.standing = if is_done { :removed } else { :removing(now + 1ms) }
-  })
+  shares.size < removal_step
 }
 
 fn subtract_share(edit state: State, id: Str, worker: Str, tile: Int) {
@@ -380,7 +437,8 @@ fn subtract_share(edit state: State, id: Str, worker: Str, tile: Int) {
         - number_in(old state.shares.row((id, worker, tile)), slot, column)
   }
 
-  claim state.shares.row((id, worker, tile)) is none
+  claim old state.shares.row((id, worker, tile)) is not none
+    and state.shares.row((id, worker, tile)) is none
   claim state.shares.differs_only_at(old state.shares, (id, worker, tile))
   claim state.totals.differs_only_at(old state.totals, (id, tile))
   claim if is_valid(old state) { is_valid(state) }
@@ -396,6 +454,8 @@ fn subtract_share(edit state: State, id: Str, worker: Str, tile: Int) {
 
 // Takes a claim away for good.
 fn withdraw(edit state: State, seed: Int) {
+  claim old state.claims.row(seed) is not none and state.claims.row(seed) is none
+  claim state.claims.differs_only_at(old state.claims, seed)
   claim if is_valid(old state) { is_valid(state) }
   claim keeps_areas_up_to_date(old state, state)
 
@@ -437,6 +497,10 @@ fn set_totals(edit state: State, id: Str, tile: Int, take totals: Sheet) {
 
 fn count_samples(edit state: State, id: Str, worker: Str, samples: Int) {
   claim books.counts_move(old state, state, id, worker, samples)
+  claim every render: Text, name: Text {
+    is_removed(state, render, name) == is_removed(old state, render, name)
+  }
+
   claim if reserves_add_up(old state) { reserves_add_up(state) }
   claim keeps_areas_up_to_date(old state, state)
   claim if plans_fit(old state) { plans_fit(state) }
