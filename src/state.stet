@@ -153,14 +153,18 @@ pub State is saved_state.Stored {
       totals_before: before.renders,
       total: render => render.reserved,
     )
-    tx.guard_rule("what a render has set aside is what its claims hold", reserves_add_up)
+    kept_reserves_add_up =
+      tx.keeps_rule("what a render has set aside is what its claims hold", reserves_add_up)
+    proved require kept_reserves_add_up
 
     // A claim can be used up only once, since its seed never comes back.
     shares_use_up_claims = shares.all_changes(before.shares, ((id, worker, tile), _, now) => {
       now is none or (worker == tx.user_id and uses_up_claim(before, after, id, worker, tile))
     })
 
-    tx.guard_rule("samples are added only by using up one's own claim", shares_use_up_claims)
+    kept_shares_use_up_claims =
+      tx.keeps_rule("samples are added only by using up one's own claim", shares_use_up_claims)
+    proved require kept_shares_use_up_claims
 
     owner_removes = contributors.all_changes(before.contributors, (_, was, now) => {
       match (was?.standing else :active, now?.standing) {
