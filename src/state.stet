@@ -166,6 +166,14 @@ pub State is saved_state.Stored {
       tx.keeps_rule("samples are added only by using up one's own claim", shares_use_up_claims)
     proved require kept_shares_use_up_claims
 
+    // If a claim could be dropped, as when its area is finished, the order of results would matter.
+    claims_last = claims.all_changes(before.claims, (_, was, now) => match (was, now) {
+      (some(gone), none) => is_counted_or_removed(before, after, gone)
+      _ => true
+    })
+
+    tx.guard_rule("a claim lasts until its result counts or its worker is removed", claims_last)
+
     owner_removes = contributors.all_changes(before.contributors, (_, was, now) => {
       match (was?.standing else :active, now?.standing) {
         (:active, some(:active)) | (:removing(_), some(:removing(_) | :removed)) => true
@@ -216,6 +224,13 @@ fn uses_up_claim(before: State, after: State, id: Str, worker: Str, tile: Int) -
     used = was else return true
     not (now is none and used.render == id and used.worker == worker and used.rect.tile() == tile)
   })
+}
+
+// Every result has some samples, so counting one raises its worker's count.
+fn is_counted_or_removed(before: State, after: State, gone: Claim) -> Bool {
+  was = before.contributors.get((gone.render, gone.worker)) else return false
+  now = after.contributors.get((gone.render, gone.worker)) else return false
+  now.samples > was.samples or was.standing is :removing(_)
 }
 
 fn State.adds_up(self, id: Str, tile: Int) -> Bool {

@@ -66,6 +66,16 @@ test "a result can't be counted again, though the totals would still add up" {
   }).contains("using up")
 }
 
+test "a late claim can't be dropped, unless it's answered or its worker is being removed" {
+  var late = claimed()
+  work.expire(edit late, 1)
+  expect broken_by(late, state => state.claims.remove(1)).contains("a claim lasts")
+  expect broken_by(late, state => answer(edit state, 1)) == ""
+
+  work.start_removal(edit late, "r", "ann", Moment.epoch())
+  expect broken_by(late, state => state.claims.remove(1)) == ""
+}
+
 test "totals can't part from the shares" {
   expect broken_by(claimed(), state => {
     answer(edit state, 3)

@@ -205,6 +205,15 @@ fn no_work(progress: Progress) -> error.Error {
 
 // Makes a claim late. Whoever takes its area next gets a new seed, so both results can count.
 pub fn expire(edit state: State, seed: Int) {
+  claim old state.claims.row(seed) is some(was)
+    and state.claims.row(seed) == Claim { ..was, hold: none }
+  claim state.claims.differs_only_at(old state.claims, seed)
+
+  // No result that would have been accepted is refused for being late.
+  claim every worker: Text, answer: Answer {
+    fits_claim(state, worker, answer) == fits_claim(old state, worker, answer)
+  }
+
   claim if is_valid(old state) { is_valid(state) }
   claim if is_valid(old state) { keeps_areas_up_to_date(old state, state) }
 
