@@ -20,7 +20,7 @@ pub spec fn reserves_add_up(state: State) -> Bool {
 }
 
 pub spec fn asked_by(row: Claim) -> Int {
-  if row.hold is none { 0 } else { row.batch * row.rect.pixel_count() }
+  if row.hold is none { 0 } else { row.batch * (row.rect.width * row.rect.height) }
 }
 
 pub spec fn held_by(row: Claim) -> Int { row.hold?.reserved else 0 }
