@@ -82,6 +82,14 @@ pub fn divide(totals: Sheet, tile: Rect, order: Order) -> List<Area> {
 
   // Counts are whole numbers, so rounding up makes exactly a quarter enough, and nothing less.
   quota = totals.sample_count().ceil_div(4 * tile.pixel_count())
+
+  // Without this step the search for a proof about `behind` runs too long.
+  prove every x: Coordinate, y: Coordinate {
+    (totals.at(x, y).count >= quota)
+      == (4 * totals.at(x, y).count * tile.pixel_count()
+        >= totals.tallies.sum(tally => tally.count))
+  }
+
   divide_part(totals, tile, order, quota)
 }
 
