@@ -53,11 +53,6 @@ pub proof fn top_up_is_for_minimum(state: State, id: Str, area: Area, batch: Bat
       and area.fewest + batch <= render.order.min_samples {
     is_for_minimum(state, id, area.rect, batch)
   }
-
-  prove area.rect.has(area.rect.x, area.rect.y)
-  prove every x: Coordinate, y: Coordinate {
-    if area.rect.is_in_one_tile() and area.rect.has(x, y) { rect.tile_at(x, y) == area.rect.tile() }
-  }
 }
 
 pub proof fn asked_is_reserved(state: State, id: Str) {

@@ -61,6 +61,7 @@ pub proof fn free_rect_meets_no_claim(state: State, id: Str, free: Rect) {
       not held.rect.overlaps(free)
     }
   } by {
+    // A claim that overlapped it would be in the same tile, and so in the same plan's list.
     if state.claims.row(seed) is some(found) { rect.tiles_are_apart(found.rect, free) }
   }
 }

@@ -134,10 +134,6 @@ pub fn Rect.cut_by_tiles(self) -> List<Rect> {
     }
 
     for across, (x, width) in columns {
-      invariant every j in 0..down {
-        every column in columns { has_corner(parts, column.0, rows[j].0) }
-      }
-
       invariant every i in 0..across { has_corner(parts, columns[i].0, y) }
 
       parts.push(Rect { x, y, width, height })

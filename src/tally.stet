@@ -106,8 +106,6 @@ proof fn samples_are_in_bounds(values: [u16]) {
     rest = values[..values.size - 1]
     samples_are_in_bounds(rest)
     spread_is_not_negative(rest, last)
-    prove values.sum() == rest.sum() + last
-    prove sum_of_squares(values) == sum_of_squares(rest) + last * last
   }
 }
 
@@ -118,8 +116,6 @@ proof fn spread_is_not_negative(values: [u16], center: u16) {
   if values.last() is some(last) {
     rest = values[..values.size - 1]
     spread_is_not_negative(rest, center)
-    prove values.sum() == rest.sum() + last
-    prove sum_of_squares(values) == sum_of_squares(rest) + last * last
-    prove (last - center) * (last - center) >= 0
+    prove (last - center) * (last - center) >= 0  // This is what the last value adds.
   }
 }

@@ -77,6 +77,7 @@ pub proof fn covering_fits(areas: [Area], totals: Sheet?, whole: Rect, tile: Int
 
   claim fit_tile(areas, totals, tile, order)
 
+  // So covering `whole` is covering the tile's part of the picture.
   rect.tile_has_its_pixels(whole, order.whole(), tile)
 }
 
@@ -85,8 +86,6 @@ pub proof fn area_is_in_its_tile(areas: [Area], totals: Sheet?, tile: Int, order
   claim every each in areas {
     each.rect.tile() == tile and each.rect.is_in_one_tile() and has_its_fewest(each, totals)
   }
-
-  prove every each in areas { each.rect.has(each.rect.x, each.rect.y) }
 }
 
 pub spec fn is_all_finished(state: State, id: Str) -> Bool {
@@ -120,10 +119,8 @@ pub proof fn finished_areas_leave_no_pixel_short(
 
   tile = rect.tile_at(x, y)
   if state.renders.row(id)?.order is some(order) and x < order.width and y < order.height {
-    prove state.plans.row((id, tile)) is not none
     if state.plans.row((id, tile)) is some(plan) {
       prove fit_tile(plan.areas, state.totals.row((id, tile)), tile, order)
-      prove any each in plan.areas { each.rect.has(x, y) }
     }
   }
 }

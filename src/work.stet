@@ -419,7 +419,6 @@ fn subtract_some(edit state: State, id: Str, worker: Str) -> Bool {
   claim if is_valid(old state) { keeps_areas_up_to_date(old state, state) }
 
   shares = state.shares.all().under((id, worker)).limit(removal_step).keys()
-  prove every key in shares { key.0 == id and key.1 == worker }
   prove every tile: Int {
     if shares.size < removal_step and state.shares.row((id, worker, tile)) is not none {
       any key in shares { key.2 == tile }
