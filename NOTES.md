@@ -16,6 +16,11 @@ None.
 7. A result that was acknowledged is never lost, even in a crash.
 8. Only the owner posts renders, lets workers in and removes results, and a worker can only answer
    its own claims.
+9. A result that fits its claim is accepted however late it comes, even past the budget or for a
+   finished area. A claim lasts until its result counts or its worker is removed.
+10. A render's areas cover its picture, and it's `finished` only when every pixel has its minimum.
+11. A render's and each worker's count of samples match the stored totals and shares.
+12. Open claims never overlap, and only an open claim keeps an area from other workers.
 
 ## Other rules
 - A picture is cut into tiles of 32 by 32, and no area crosses a tile's edge.
@@ -28,7 +33,7 @@ None.
   A behind or noisy one is asked for as many samples as its poorest pixel already has. No claim asks
   for more than 1,024 a pixel.
 - An area whose pixels all have a million samples is finished, however noisy or far behind.
-- Open claims never overlap. A worker may have 256 open, and then gets 409 `too_many_claims`.
+- A worker may have 256 open claims, and then gets 409 `too_many_claims`.
 - An open claim reserves at least the rest of its area's even share of the budget, so others may be
   told to `wait` until it's answered or expires.
 - The budget is spent when it can't pay for one more sample in each pixel of the next area.

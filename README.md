@@ -80,33 +80,55 @@ A pixel's `count` may be anything from 1 to `samples`. If a reply is lost, send 
 
 ## What's proved, and what isn't
 
-The proofs trust the store's library, and are about calls that return.
+The proofs trust the store's library. They're about calls that return, so they don't rule out a
+panic, which fails that request or job and saves nothing. They end at the stored data: reading a
+request and writing its reply are only tested.
 
-- **No seed is counted twice.** It's proved that no route or job hands a seed out again, and that a
-  merge succeeds only for a seed that's still out, and uses it up. That samples get in by no other
-  way is checked on every change.
+Most of them rest on `is_valid` in src/valid.stet. It's proved that an empty store is valid, and
+that every route and job keeps it so. Nothing checks that as the server runs, so it's assumed of data
+that an earlier release wrote. test/upgrade.py opens data from the release before `behind`, and goes
+on with its renders.
+
+- **No seed is counted twice.** It's proved that no route or job hands a seed out again, or adds to
+  a worker's share of a tile without using up a claim of that worker's on the tile. It's also proved
+  that a merge succeeds only for a seed that's still out, and uses it up.
+- **A valid result is always accepted.** It's proved that a merge succeeds exactly when the result
+  fits a stored claim of a worker that the owner hasn't removed, whatever the time, the budget or the
+  areas. Totals of real samples always pass its bounds, and a claim's expiry changes nothing about
+  which results fit. That a claim stays until it's answered or its worker is removed is checked on
+  every change. That the checks on each change let a valid result through is only tested.
 - **Order makes no difference.** It's proved that a merge adds just what was sent to the totals and
-  to the worker's share, and that such sums are the same in any order. That a valid result is
-  accepted whenever it comes, and that the areas and statuses come out the same, are only tested.
-- **Removal is exact.** It's proved that removing a share subtracts it from its tile and changes no
-  other, and that this leaves what the other results alone would give. It's checked on every change
-  that the totals equal the sum of the shares, and that a removal ends with none of its worker's left.
-  That it leaves no mark on the areas is only tested.
-- **Nothing is finished early.** It's proved that dividing a tile leaves no pixel out, and calls an
-  area finished only if each of its pixels has the minimum. The stored areas are checked against
-  the minimum on every change. Working out a whole render's status from them is only tested.
+  to the worker's share, and that such sums are the same in any order. It's proved that every route
+  and job keeps a tile's areas and their statuses just those that its stored totals give. A tile that
+  an earlier release stored keeps its old areas until its totals change.
+- **Removal is exact.** It's proved that a tile's totals are always the sum of its workers' shares,
+  and that a worker that's listed as `removed` has no shares or claims, so the totals are then the
+  others' alone. Each step of a removal subtracts whole shares of that worker, and touches no other
+  share, total or claim. It ends the removal or leaves less to do, and the areas are redrawn as above.
+  That shares go only in a removal that the owner started is checked on every change. That the steps
+  keep being run, even after a crash, is only tested.
+- **Nothing is finished early.** It's proved that the stored areas always cover just the picture's
+  pixels, and that an area is `short` exactly when one of its pixels lacks the minimum. A render is
+  `finished` exactly when all of its areas are and no removal is under way, and then every pixel has
+  its minimum. Finished areas are also checked against the minimum on every change.
 - **Nothing is finished while it's behind.** It's proved that dividing a tile calls an area `behind`,
   and so not finished, exactly when it has its minimum and one of its pixels has less than a quarter
-  of the tile's average count, unless they all have a million samples. Finished areas are checked for
-  that whenever a tile's areas or totals change. A tile that an earlier release stored keeps its old
-  areas until then. It's also proved that, of a tile's free areas, short ones go first, and then
-  behind ones, fewest samples first. Working out which of a tile's pixels are in the picture is only
-  tested.
-- **The budget holds.** It's proved that the batch chosen for a behind or noisy area fits in the
-  budget, beside the samples that are recorded as counted or reserved. Turning that choice into a
-  claim, and keeping those two records right, are only tested.
-- **Only tested:** the noise figures, where areas are divided, the choice of the next tile, the PNG
-  files, who may call what, and surviving crashes, races and a failing disk.
+  of the tile's average count, unless they all have a million samples. The stored areas are those
+  that dividing gives, as above, and finished ones are checked for this whenever a tile's areas or
+  totals change. It's also proved that, of a tile's free areas, short ones go first, and then behind
+  ones, fewest samples first.
+- **The budget holds.** It's proved that whenever a claim is handed out, the stored samples and all
+  that the open claims ask for fit in the budget, or else the claim asks for no more than one of its
+  pixels needs to reach the minimum. Late results can still go past the budget. It's proved that a
+  render's and each worker's counts are the samples that are stored, and that a render's reserve is
+  what its open claims hold.
+- **Open claims never overlap.** That's proved for every route and job, and so is that the
+  rectangles kept from other workers are just those of the open claims.
+- **Checked on every change, and not proved:** that only the owner lets workers in, posts a render
+  or starts a removal, that an order never changes, and that a removal is final.
+- **Only tested:** that a worker gets a claim whenever there's work and budget for it, when a render
+  is `out_of_budget`, the noise figures, where areas are divided, the choice of the next tile, the
+  PNG files, signing in and who may read what, and surviving crashes, races and a failing disk.
 
 The server refuses totals that are out of bounds, but it can't tell whether a worker really traced
 the scene with the seed that it was given. That's what removal is for.
