@@ -206,6 +206,21 @@ test "a smooth picture is finished when its last pixel has the minimum, and no s
   })
 }
 
+test "a pixel that drops its samples doesn't take its whole tile past the budget" {
+  with_server(() => {
+    ann = invite("ann")
+    render = post_render(8, 8, 64 * 4)
+    while ann.get(render).text_at("status") == "rendering" {
+      var answer = answer_to(take_claim(ann, render), smooth)
+      if answer.rect.has(0, 0) { answer.pixels[0] = tally_of([9000]) }
+      expect submit(ann, answer).status() == 200
+    }
+
+    expect ann.get(render).text_at("status") == "finished"
+    expect ann.get(render).int_at("samples_counted") == 64 * 4
+  })
+}
+
 test "further work goes to the noisy corner, until the budget is spent" {
   with_server(() => {
     ann = invite("ann")
