@@ -39,10 +39,10 @@ pub spec fn is_within_budget(state: State, id: Str) -> Bool {
     and samples_in_totals(state, id) + asked_by_claims(state, id) <= render.order.budget
 }
 
-// The batch is no more than one of the rectangle's pixels needs to reach the minimum.
+// The batch takes none of the rectangle's pixels beyond the minimum.
 pub spec fn is_for_minimum(state: State, id: Str, rect: Rect, batch: Batch) -> Bool {
-  state.renders.row(id) is some(render) and any x: Coordinate, y: Coordinate {
-    rect.has(x, y) and count_at(state, id, x, y) + batch <= render.order.min_samples
+  state.renders.row(id) is some(render) and every x: Coordinate, y: Coordinate {
+    if rect.has(x, y) { count_at(state, id, x, y) + batch <= render.order.min_samples }
   }
 }
 

@@ -74,8 +74,8 @@ fn World.hold(edit self, worker: Str) -> Bool {
   chosen = free.first_where(each => each.rect == taken.rect) else panic("a claim is for an area")
   expect chosen.status is not :finished and not free.any(each => goes_before(each, chosen))
 
-  // Work on an area that has its minimum has to fit in the budget, beside all that's still out.
-  if @counts_in(taken.rect).all(count => count >= order.min_samples) {
+  // Work that takes any pixel beyond the minimum has to fit in the budget, beside all that's out.
+  if @counts_in(taken.rect).any(count => count + taken.batch > order.min_samples) {
     open = @state.claims.all().values().filter(each => each.hold is not none)
     out = open.sum(each => each.batch * each.rect.pixel_count())
     expect @counts_in(order.whole()).sum() + out <= order.budget
@@ -238,6 +238,47 @@ test "results give the same totals and areas in any order, however late they are
   for sent in copy world.made { world.send(sent) }
   for sent in shuffled { other.send(sent) }
   expect world.sheets() == other.sheets() and world.areas() == other.areas()
+}
+
+// A number picks a pixel that keeps just one sample of each claim.
+type Drops = List<u16> where it.size <= 12
+
+test "whichever pixels drop their samples, each gets its minimum and no more is overspent" (
+  drops: Drops,
+  spare: u8,
+) {
+  set_time_limit(120s)
+  tight = Order { ..order, budget: order.minimum_cost() + Int(spare) }
+  faulty = drops.map(pick => (Int(pick) % order.width, Int(pick) / order.width % order.height))
+  var state = State {}
+  post(edit state, "r", tight)
+
+  // Samples that took a pixel beyond its minimum while the render went over its budget.
+  var overspent = 0
+  loop {
+    seed = hand_out(edit state, "r", "ann", Moment.epoch()) catch error.Error { status: 409, .. } {
+      break
+    }
+
+    Claim { rect, batch, .. } = state.claims.get(seed) else panic("it was just handed out")
+    totals = state.totals_of("r", rect.tile())
+    is_over = (state.renders.get("r")?.counted else 0) + batch * rect.pixel_count() > tight.budget
+    var pixels = List<Tally>()
+    for y in rect.y..rect.y + rect.height {
+      for x in rect.x..rect.x + rect.width {
+        if is_over {
+          overspent += max(totals.at(x, y).count + batch - order.min_samples, 0)
+        }
+
+        pixels.push(tally_of(List.filled(if faulty.has((x, y)) { 1 } else { batch }, 9000)))
+      }
+    }
+
+    _ = merge(edit state, "ann", Answer { seed, rect, pixels })
+  }
+
+  expect overspent == 0
+  expect state.plans.all().values().all(plan => plan.is_finished())
 }
 
 test "short, behind and noisy areas keep their order across tiles" {
