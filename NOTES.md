@@ -37,7 +37,9 @@ None.
 - An open claim reserves at least the rest of its area's even share of the budget, so others may be
   told to `wait` until it's answered or expires.
 - The budget is spent when it can't pay for one more sample in each pixel of the next area.
-- The minimum is still handed out if late or partial results have used up the budget.
+- The minimum is still handed out if late or partial results have used up the budget. A short area
+  is handed out whole while the budget can pay. After that a claim has only pixels that need all of
+  its samples, so scattered short pixels take a claim each.
 - An expired claim's area is handed out under a new seed, and both results count, even past the
   budget.
 - A late result or a removal can make a finished area or render unfinished again. Any result for

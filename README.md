@@ -118,8 +118,8 @@ on with its renders.
   totals change. It's also proved that, of a tile's free areas, short ones go first, and then behind
   ones, fewest samples first.
 - **The budget holds.** It's proved that whenever a claim is handed out, the stored samples and all
-  that the open claims ask for fit in the budget, or else the claim asks for no more than one of its
-  pixels needs to reach the minimum. Late results can still go past the budget. It's proved that a
+  that the open claims ask for fit in the budget, or else the claim takes none of its pixels beyond
+  the minimum. So the minimum and late results can still go past the budget. It's proved that a
   render's and each worker's counts are the samples that are stored, and that a render's reserve is
   what its open claims hold.
 - **Open claims never overlap.** That's proved for every route and job, and so is that the

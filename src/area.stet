@@ -180,6 +180,58 @@ pub fn fewest_samples(totals: Sheet, rect: Rect) -> Int {
   fewest
 }
 
+// A part of the rectangle in which no pixel has more than `most` samples. It starts at the first
+// such pixel, of which there has to be one, and runs as far right and then as far down as it can.
+pub fn poor_part(totals: Sheet, rect: Rect, most: Int) -> Rect {
+  claim result.is_within(rect)
+  claim every x: Coordinate, y: Coordinate {
+    if result.has(x, y) { totals.at(x, y).count <= most }
+  }
+
+  var part = first_poor_pixel(totals, rect, most) else panic("some pixel has that few samples")
+  while part.x + part.width < rect.x + rect.width {
+    wider = Rect { ..part, width: part.width + 1 }
+    if not has_at_most(totals, wider, most) { break }
+    part = wider
+  }
+
+  while part.y + part.height < rect.y + rect.height {
+    taller = Rect { ..part, height: part.height + 1 }
+    if not has_at_most(totals, taller, most) { break }
+    part = taller
+  }
+
+  part
+}
+
+fn first_poor_pixel(totals: Sheet, rect: Rect, most: Int) -> Rect? {
+  for y in rect.y..rect.y + rect.height {
+    for x in rect.x..rect.x + rect.width {
+      if totals.at(x, y).count <= most { return Rect { x, y, width: 1, height: 1 } }
+    }
+  }
+
+  none
+}
+
+fn has_at_most(totals: Sheet, rect: Rect, most: Int) -> Bool {
+  claim result == every x: Coordinate, y: Coordinate {
+    if rect.has(x, y) { totals.at(x, y).count <= most }
+  }
+
+  for y in rect.y..rect.y + rect.height {
+    for x in rect.x..rect.x + rect.width {
+      invariant every i: Coordinate, j: Coordinate {
+        if rect.has(i, j) and (j, i) < (y, x) { totals.at(i, j).count <= most }
+      }
+
+      if totals.at(x, y).count > most { return false }
+    }
+  }
+
+  true
+}
+
 fn noise_in(totals: Sheet, rect: Rect, order: Order) -> F64 {
   var total = 0.0
   for y in rect.y..rect.y + rect.height {

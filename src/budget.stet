@@ -1,6 +1,5 @@
 // Terms for claiming that the budget holds. They go by the stored samples and claims themselves,
 // whereas the code goes by a render's running totals.
-import ./area { Area }
 import ./books { samples_in_totals }
 import ./rect { Coordinate, Rect }
 import ./state { Claim, State }
@@ -42,16 +41,9 @@ pub spec fn is_within_budget(state: State, id: Str) -> Bool {
 // The batch takes none of the rectangle's pixels beyond the minimum.
 pub spec fn is_for_minimum(state: State, id: Str, rect: Rect, batch: Batch) -> Bool {
   state.renders.row(id) is some(render) and every x: Coordinate, y: Coordinate {
-    if rect.has(x, y) { count_at(state, id, x, y) + batch <= render.order.min_samples }
-  }
-}
-
-pub proof fn top_up_is_for_minimum(state: State, id: Str, area: Area, batch: Batch) {
-  claim if area.rect.is_in_one_tile()
-      and valid.has_its_fewest(area, state.totals.row((id, area.rect.tile())))
-      and state.renders.row(id) is some(render)
-      and area.fewest + batch <= render.order.min_samples {
-    is_for_minimum(state, id, area.rect, batch)
+    if rect.has(x, y) {
+      count_at(state, id, x, y) + batch <= render.order.min_samples
+    }
   }
 }
 

@@ -199,8 +199,8 @@ test "a smooth picture is finished when its last pixel has the minimum, and no s
     expect submit(ann, partial).status() == 200
     expect ann.get(render).text_at("status") == "rendering"
 
-    // This goes past the budget, which the minimum may.
-    expect submit(ann, answer_to(take_claim(ann, render), smooth)).int_at("samples") == 2
+    // The budget can't pay for both pixels, so only the short one is traced again.
+    expect submit(ann, answer_to(take_claim(ann, render), smooth)).int_at("samples") == 1
     expect ann.get(render).text_at("status") == "finished"
     expect take_claim(ann, render).text_at("error") == "finished"
   })
@@ -218,6 +218,37 @@ test "a pixel that drops its samples doesn't take its whole tile past the budget
 
     expect ann.get(render).text_at("status") == "finished"
     expect ann.get(render).int_at("samples_counted") == 64 * 4
+  })
+}
+
+test "a short area is handed out whole if the budget can pay, and else just where it's short" {
+  with_server(() => {
+    ann = invite("ann")
+    (roomy, tight) = (post_render(4, 1, 22), post_render(4, 1, 21))
+    for render in [roomy, tight] {
+      var partial = answer_to(take_claim(ann, render), smooth)
+      for at in [1, 2] { partial.pixels[at] = tally_of([9000]) }
+      expect submit(ann, partial).status() == 200
+    }
+
+    expect take_claim(ann, roomy).json_at("rect") == `{"x":0,"y":0,"width":4,"height":1}`
+    taken = take_claim(ann, tight)
+    expect taken.json_at("rect") == `{"x":1,"y":0,"width":2,"height":1}`
+    expect submit(ann, answer_to(taken, smooth)).int_at("samples") == 6
+    expect ann.get(tight).text_at("status") == "finished"
+  })
+}
+
+test "the minimum is still handed out when partial results have used up the budget" {
+  with_server(() => {
+    ann = invite("ann")
+    render = post_render(33, 1, 33 * 4 + 28)
+    var partial = answer_to(take_claim(ann, render), smooth)
+    partial.pixels[0] = tally_of([9000, 9000, 9000])
+    expect submit(ann, partial).status() == 200
+    for _ in 0..2 { work_once(ann, render, smooth) }
+    expect ann.get(render).text_at("status") == "finished"
+    expect ann.get(render).int_at("samples_counted") == 33 * 4 + 31
   })
 }
 

@@ -91,6 +91,7 @@ spec fn is_removing_any(state: State, id: Str) -> Bool {
   }
 }
 
+// The area may be just part of a stored one, if it's short and the budget can't pay for all of it.
 data Job { area: Area, batch: Batch }
 
 fn next_job(state: State, id: Str, render: Render) -> Job? {
@@ -99,15 +100,10 @@ fn next_job(state: State, id: Str, render: Render) -> Job? {
       <= render.order.budget
   }
 
-  claim if result is some(job)
-      and job.area.status is :short
-      and areas_fit(state)
-      and state.renders.row(id) == render {
-    is_for_minimum(state, id, job.area.rect, job.batch)
-  } by {
-    if result is some(found) and state.plans.row((id, found.area.rect.tile())) is some(stored) {
-      budget.top_up_is_for_minimum(state, id, found.area, found.batch)
-    }
+  claim if result is some(job) and areas_fit(state) and state.renders.row(id) == render {
+    render.counted + render.reserved + job.batch * job.area.rect.pixel_count()
+        <= render.order.budget
+      or is_for_minimum(state, id, job.area.rect, job.batch)
   }
 
   claim if result is some(job) and areas_fit(state) { holds.is_free(state, id, job.area.rect) }
@@ -120,8 +116,13 @@ fn next_job(state: State, id: Str, render: Render) -> Job? {
     }
   }
 
-  area = plan.next_area() else panic("a plan is only queued if it has work")
-  Job { area, batch: try schedule.batch_for(area, render.order, render.unspent()) }
+  next = plan.next_area() else panic("a plan is only queued if it has work")
+  batch = try schedule.batch_for(next, render.order, render.unspent())
+  if batch * next.rect.pixel_count() <= render.unspent() { return Job { area: next, batch } }
+
+  // Only a short area gets work that the budget can't pay for, and only where its pixels need it.
+  part = area.poor_part(state.totals_of(id, tile), next.rect, render.order.min_samples - batch)
+  Job { area: Area { ..next, rect: part }, batch }
 }
 
 // Gives the worker the area that most needs work, under a new seed. Returns the seed.

@@ -71,8 +71,13 @@ fn World.hold(edit self, worker: Str) -> Bool {
   // No other area that was free, in either tile, should have gone first.
   held = before.claims.all().values().filter(each => each.hold is not none)
   free = @areas().filter(each => not held.any(other => other.rect.overlaps(each.rect)))
-  chosen = free.first_where(each => each.rect == taken.rect) else panic("a claim is for an area")
+  chosen = free.first_where(each => each.rect.overlaps(taken.rect)) else panic("its area was free")
   expect chosen.status is not :finished and not free.any(each => goes_before(each, chosen))
+
+  // A claim is for a whole area, unless that's short and the budget can't pay for all of it.
+  unspent = before.renders.get("r")?.unspent() else panic("it was posted")
+  expect taken.rect == chosen.rect
+    or (chosen.status is :short and taken.batch * chosen.rect.pixel_count() > unspent)
 
   // Work that takes any pixel beyond the minimum has to fit in the budget, beside all that's out.
   if @counts_in(taken.rect).any(count => count + taken.batch > order.min_samples) {
