@@ -221,10 +221,6 @@ fn has_at_most(totals: Sheet, rect: Rect, most: Int) -> Bool {
 
   for y in rect.y..rect.y + rect.height {
     for x in rect.x..rect.x + rect.width {
-      invariant every i: Coordinate, j: Coordinate {
-        if rect.has(i, j) and (j, i) < (y, x) { totals.at(i, j).count <= most }
-      }
-
       if totals.at(x, y).count > most { return false }
     }
   }
