@@ -1,7 +1,19 @@
 # Notes
 
 ## Open questions about the spec
-None.
+- **Should a behind area be traced only where it's behind?** Today all of it is. If a tracer keeps
+  under a quarter of one pixel's samples, that pixel never catches up, and its area takes the whole
+  budget ahead of every noisy one. Claiming just the lagging pixels would stop that, but would
+  change the rule that a behind area is treated as a noisy one.
+- **Should a small tile at the picture's edge be compared with its neighbor?** Today it stands alone.
+  A picture of 36 or 100 pixels a side has a corner tile of 4 by 4, which misses a small lamp as
+  easily as any such patch, and is then finished black. Comparing tiles would stop that, but would
+  change the rule that no tile is behind because of another.
+- **Should revoking a token free its worker's open claims?** Today they keep their areas until they
+  expire, which can take a day, or until the owner removes that worker's results too.
+- **Should unanswered claims be limited?** Today a worker that claims and never answers can keep 256
+  tiles from the others for as long as it goes on, and each of its late claims stays in memory until
+  it's removed. A limit on late claims would stop that, but could lock out a worker that lost some.
 
 ## Rules that must always hold
 1. No seed is counted twice for the same pixel.

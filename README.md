@@ -7,7 +7,8 @@ merges them, divides rectangles where the noise is uneven, and sends further wor
 A patch whose first samples all miss a small lamp looks black and free of noise. So an area with
 less than a quarter of the average count of its tile, a square of 32 by 32, is `behind`, and catches
 up before noisy areas get more. That has a limit: **light that a whole tile's first samples miss can
-stay missed.** The remedy is a higher `min_samples`.
+stay missed.** That's likelier at the right and bottom edges, where a tile may have only a few
+pixels. The remedy is a higher `min_samples`.
 
 ## Try it
 
@@ -75,7 +76,8 @@ whole number from 0 to 65,535. **The result** lists the pixels by rows, from the
     {"seed": 7, "rect": {"x": 32, "y": 0, "width": 1, "height": 1},
      "pixels": [{"count": 2, "sum": [30, 8, 0], "squares": [500, 32, 0]}]}
 
-A pixel's `count` may be anything from 1 to `samples`. If a reply is lost, send the result again:
+A pixel's `count` may be anything from 1 to `samples`, but one that always gets less than a quarter
+keeps its area behind, which can use up the budget. If a reply is lost, send the result again:
 409 `seed_used` means that there's nothing more to do for that claim.
 
 ## What's proved, and what isn't
@@ -127,8 +129,9 @@ on with its renders.
 - **Checked on every change, and not proved:** that only the owner lets workers in, posts a render
   or starts a removal, that an order never changes, and that a removal is final.
 - **Only tested:** that a worker gets a claim whenever there's work and budget for it, when a render
-  is `out_of_budget`, the noise figures, where areas are divided, the choice of the next tile, the
-  PNG files, signing in and who may read what, and surviving crashes, races and a failing disk.
+  is `out_of_budget`, the noise figures, that an area above the target noise isn't finished, where
+  areas are divided, the choice of the next tile, the PNG files, signing in and who may read what,
+  and surviving crashes, races and a failing disk.
 
 The server refuses totals that are out of bounds, but it can't tell whether a worker really traced
 the scene with the seed that it was given. That's what removal is for.

@@ -16,7 +16,7 @@ import ./state { Claim, Contributor, Hold, Render, State }
 import ./tally { Batch, Column, Tally }
 import ./valid { areas_fit, is_all_finished, is_valid, lacks_minimum, plans_fit }
 
-// This keeps a worker that claims and never answers from holding the whole picture.
+// This keeps a worker that claims and never answers from holding all of a large picture.
 const max_open_claims = 256
 
 pub fn post(edit state: State, id: Str, order: Order) {
