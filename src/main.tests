@@ -10,6 +10,7 @@ import ./png { Canvas }
 import ./rect { Rect }
 import ./render { Order }
 import ./samples { tally_of }
+import ./tally { Tally }
 import ./work { Answer }
 
 with scenarios
@@ -507,8 +508,7 @@ const right_half = Rect { ..left_half, x: 4 }
 const both_halves = Rect { ..left_half, width: 8 }
 
 fn post_strip(width: Int, budget: Int, target_noise: F64 = 0.0) -> Text {
-  wanted = Order { scene: "lamp", width, height: 4, budget, min_samples: 2, target_noise }
-  "/renders/{owner().post("/renders", json.encode(wanted)).text_at("id")}"
+  post_order(Order { scene: "lamp", width, height: 4, budget, min_samples: 2, target_noise })
 }
 
 // Takes a claim, which has to be for this rectangle and this many samples, and traces it.
@@ -622,6 +622,64 @@ test "a tile isn't behind because of another tile" {
     render = post_strip(36, 10_000)
     while ann.get(render).text_at("status") == "rendering" { work_once(ann, render, edge_lit) }
     expect areas_of(render) == "finished 2, noisy 609"
+  })
+}
+
+fn post_order(wanted: Order) -> Text {
+  "/renders/{owner().post("/renders", json.encode(wanted)).text_at("id")}"
+}
+
+const two_tiles = Order { scene: "s", width: 64, height: 32, budget: 2_048_000 }
+const left_tile = Rect { x: 0, y: 0, width: 32, height: 32 }
+const right_tile = Rect { ..left_tile, x: 32 }
+const first_pixel = Rect { x: 0, y: 0, width: 1, height: 1 }
+
+// The picture's left half is smooth, and its right half is rough.
+fn trace_half_rough(taken: Reply) -> Answer {
+  middle = taken.int_at("picture_width") / 2
+  answer_to(taken, (x, _, i) => if x < middle { 9000 } else { i % 2 * 60_000 })
+}
+
+fn asked_for(taken: Reply) -> (Rect, Int) {
+  (json.decode<Rect>(taken.json_at("rect")), taken.int_at("samples"))
+}
+
+// Answers the next claim, keeping just one sample of the first pixel. Returns what it asked for.
+fn work_with_bad_pixel(worker: TestClient, render: Str) -> (Rect, Int) {
+  taken = take_claim(worker, render)
+  var answer = trace_half_rough(taken)
+  if answer.rect.has(0, 0) { answer.pixels[0] = tally_of([9000]) }
+  expect submit(worker, answer).status() == 200
+  asked_for(taken)
+}
+
+fn counts_in(render: Str, rect: Rect) -> List<Int> {
+  window = "x={rect.x}&y={rect.y}&width={rect.width}&height={rect.height}"
+  pixels = json.decode<List<Tally>>(owner().get("{render}/pixels?{window}").json_at("pixels"))
+  pixels.map(pixel => pixel.count)
+}
+
+test "a pixel that drops its samples catches up alone, and the noisy tile gets the budget" {
+  set_time_limit(120s)
+  with_server(() => {
+    ann = invite("ann")
+    render = post_order(two_tiles)
+    for _ in 0..17 { _ = work_with_bad_pixel(ann, render) }
+    expect counts_in(render, left_tile) == [16] + List.filled(1023, 136)
+    expect areas_of(render) == "behind 16, noisy 16"
+
+    var asked = List<(Rect, Int)>()
+    while ann.get(render).text_at("status") == "rendering" {
+      asked.push(work_with_bad_pixel(ann, render))
+    }
+
+    expect areas_of(render) == "finished 34, noisy 1864"
+    expect asked[..18] == List.filled_by(18, i => (first_pixel, 16 + i))
+    expect asked[18..].all(((rect, _)) => rect == right_tile)
+    expect counts_in(render, right_tile) == List.filled(1024, 1864)
+    shown = ann.get(render)
+    expect shown.text_at("status") == "out_of_budget"
+    expect shown.int_at("samples_counted") == 2_047_898
   })
 }
 
