@@ -5,6 +5,7 @@ import json { Json }
 import ./area { Area }
 import ./books { counts_add_up, number_in, totals_add_up }
 import ./budget { is_for_minimum, is_within_budget, reserves_add_up }
+import ./catch_up
 import ./holds { holds_fit }
 import ./rect { Coordinate, Rect }
 import ./redrawn { keeps_areas_up_to_date }
@@ -107,6 +108,9 @@ fn next_job(state: State, id: Str, render: Render) -> Job? {
   }
 
   claim if result is some(job) and areas_fit(state) { holds.is_free(state, id, job.area.rect) }
+  claim if result is some(job) and areas_fit(state) and state.renders.row(id) == render {
+    needs_work(state, id, job.area.rect)
+  }
 
   ((_, tile), plan) = try state.plans.all_by(it => it.queue).under(id).limit(1).to_list().first()
   prove identical(state.plans.row((id, tile)), some(plan))
@@ -125,6 +129,23 @@ fn next_job(state: State, id: Str, render: Render) -> Job? {
   Job { area: Area { ..next, rect: part }, batch }
 }
 
+// The rectangle is in an area that isn't finished. If that area is behind, the rectangle's average
+// count is less than half of its tile's.
+spec fn needs_work(state: State, id: Str, part: Rect) -> Bool {
+  state.renders.row(id) is some(render)
+    and state.plans.row((id, part.tile())) is some(plan)
+    and any each in plan.areas {
+      part.is_within(each.rect)
+        and each.status is not :finished
+        and if each.status is :behind {
+          state.totals.row((id, part.tile())) is some(totals) and any whole: Rect {
+            whole.is_tile_of(render.order.whole(), part.tile())
+              and catch_up.is_under_half(totals, whole, part)
+          }
+        }
+    }
+}
+
 // Gives the worker the area that most needs work, under a new seed. Returns the seed.
 pub fn hand_out(edit state: State, id: Str, worker: Str, now: Moment) -> Int {
   claim if succeeds { old state.last_seed < result <= state.last_seed }
@@ -136,6 +157,11 @@ pub fn hand_out(edit state: State, id: Str, worker: Str, now: Moment) -> Int {
       and taken.worker == worker
       and taken.hold is not none
       and (is_within_budget(state, id) or is_for_minimum(state, id, taken.rect, taken.batch))
+  }
+
+  // Catching up spends nothing on pixels that already average half of their tile's count.
+  claim if succeeds and is_valid(old state) {
+    state.claims.row(result) is some(taken) and needs_work(old state, id, taken.rect)
   }
 
   claim if is_valid(old state) { is_valid(state) }

@@ -20,9 +20,9 @@ type World {
   barred: Set<Text> = Set(),
 }
 
-fn World.new() -> World {
+fn World.new(min_samples: Int = order.min_samples, budget: Int = order.budget) -> World {
   var state = State {}
-  post(edit state, "r", order)
+  post(edit state, "r", Order { ..order, min_samples, budget })
   World { state }
 }
 
@@ -74,16 +74,23 @@ fn World.hold(edit self, worker: Str) -> Bool {
   chosen = free.first_where(each => each.rect.overlaps(taken.rect)) else panic("its area was free")
   expect chosen.status is not :finished and not free.any(each => goes_before(each, chosen))
 
-  // A claim is for a whole area, unless that's short and the budget can't pay for all of it.
   unspent = before.renders.get("r")?.unspent() else panic("it was posted")
-  expect taken.rect == chosen.rect
-    or (chosen.status is :short and taken.batch * chosen.rect.pixel_count() > unspent)
+  if chosen.status is :behind {
+    expect @average_in(taken.rect) < @average_in(tile_of(taken.rect)) / 2.0
+    expect taken.rect == @part_to_catch_up(chosen.rect)
+    expect taken.batch == min(min(chosen.fewest, 1024), unspent / taken.rect.pixel_count())
+  } else {
+    // Any other claim is for a whole area, unless that's short and the budget can't pay for it all.
+    expect taken.rect == chosen.rect
+      or (chosen.status is :short and taken.batch * chosen.rect.pixel_count() > unspent)
+  }
 
   // Work that takes any pixel beyond the minimum has to fit in the budget, beside all that's out.
-  if @counts_in(taken.rect).any(count => count + taken.batch > order.min_samples) {
+  wanted = @render().order
+  if @counts_in(taken.rect).any(count => count + taken.batch > wanted.min_samples) {
     open = @state.claims.all().values().filter(each => each.hold is not none)
     out = open.sum(each => each.batch * each.rect.pixel_count())
-    expect @counts_in(order.whole()).sum() + out <= order.budget
+    expect @counts_in(order.whole()).sum() + out <= wanted.budget
   }
 
   true
@@ -165,11 +172,14 @@ fn World.counts_in(self, rect: Rect) -> List<Int> {
   )
 }
 
+fn tile_of(rect: Rect) -> Rect {
+  (x, width) = if rect.x < 32 { (0, 32) } else { (32, order.width - 32) }
+  Rect { x, y: 0, width, height: order.height }
+}
+
 // Whether some pixel has less than a quarter of its tile's average count.
 fn World.lags(self, rect: Rect) -> Bool {
-  (x, width) = if rect.x < 32 { (0, 32) } else { (32, order.width - 32) }
-  in_tile = @counts_in(Rect { x, y: 0, width, height: order.height })
-  average = F64(in_tile.sum()) / F64(in_tile.size)
+  average = @average_in(tile_of(rect))
   @counts_in(rect).any(count => F64(count) < average / 4.0)
 }
 
@@ -189,15 +199,16 @@ fn World.check(self) {
     expect row.samples == theirs.sum(sent => sent.answer.pixels.sum(pixel => pixel.count))
   }
 
+  wanted = @render().order
   for each in @areas() {
-    has_minimum = @counts_in(each.rect).all(count => count >= order.min_samples)
+    has_minimum = @counts_in(each.rect).all(count => count >= wanted.min_samples)
     expect has_minimum == (each.status is not :short)
     expect (each.status is :behind) == (has_minimum and @lags(each.rect))
   }
 
   // The areas keep no mark of how the totals came about, or of anyone who has been removed.
   tiles = order.whole().cut_by_tiles()
-  expect @areas() == tiles.flat_map(tile => area.divide(sheets[tile.tile()], tile, order))
+  expect @areas() == tiles.flat_map(tile => area.divide(sheets[tile.tile()], tile, wanted))
 
   open = @state.claims.all().values().filter(each => each.hold is not none)
   expect open.all(a => open.count(b => a.rect.overlaps(b.rect)) == 1)
@@ -284,6 +295,69 @@ test "whichever pixels drop their samples, each gets its minimum and no more is 
 
   expect overspent == 0
   expect state.plans.all().values().all(plan => plan.is_finished())
+}
+
+fn World.average_in(self, rect: Rect) -> F64 {
+  F64(@counts_in(rect).sum()) / F64(rect.pixel_count())
+}
+
+// What a claim on this behind area should cover, worked out a pixel at a time.
+fn World.part_to_catch_up(self, behind: Rect) -> Rect {
+  average = @average_in(tile_of(behind))
+  if @average_in(behind) < average / 2.0 { return behind }
+
+  var lagging = List<(Int, Int)>()
+  for at, count in @counts_in(behind) {
+    if F64(count) < average / 4.0 {
+      lagging.push((behind.x + at % behind.width, behind.y + at / behind.width))
+    }
+  }
+
+  (x, y) = lagging[0]
+  var width = 1, height = 1
+  while lagging.has((x + width, y)) { width += 1 }
+  while lagging.count(((i, j)) => j == y + height and x <= i < x + width) == width { height += 1 }
+  Rect { x, y, width, height }
+}
+
+// Up to 6 by 6 pixels that keep at most 1 to 3 samples of each claim.
+data Patch { x: u8, y: u8, width: u8, height: u8, keeps: u8 }
+type Patches = List<Patch> where it.size <= 4
+
+fn Patch.rect(self) -> Rect {
+  Rect {
+    x: Int(@x) % order.width,
+    y: Int(@y) % order.height,
+    width: 1 + Int(@width) % 6,
+    height: 1 + Int(@height) % 6,
+  }
+}
+
+fn Patch.drop_samples(self, edit answer: Answer) {
+  (rect, keeps) = (answer.rect, 1 + Int(@keeps) % 3)
+  for at, edit pixel in answer.pixels {
+    if @rect().has(rect.x + at % rect.width, rect.y + at / rect.width) and pixel.count > keeps {
+      pixel = tally_of(List.filled(keeps, 1000))
+    }
+  }
+}
+
+test "whichever pixels drop their samples, catching up is only for those far below their tile" (
+  patches: Patches,
+) {
+  set_time_limit(120s)
+
+  // By the time that a bad pixel has this minimum, the rest of its tile may be far ahead of it.
+  var world = World.new(min_samples: 8, budget: 35 * 8 * 100)
+
+  // `hold` checks each claim.
+  while world.hold("ann") {
+    var sent = copy world.made[world.made.size - 1]
+    for patch in patches { patch.drop_samples(edit sent.answer) }
+    world.send(sent)
+  }
+
+  world.check()
 }
 
 test "short, behind and noisy areas keep their order across tiles" {
