@@ -1,10 +1,6 @@
 # Notes
 
 ## Open questions about the spec
-- **Should a behind area be traced only where it's behind?** Today all of it is. If a tracer keeps
-  under a quarter of one pixel's samples, that pixel never catches up, and its area takes the whole
-  budget ahead of every noisy one. Claiming just the lagging pixels would stop that, but would
-  change the rule that a behind area is treated as a noisy one.
 - **Should a small tile at the picture's edge be compared with its neighbor?** Today it stands alone.
   A picture of 36 or 100 pixels a side has a corner tile of 4 by 4, which misses a small lamp as
   easily as any such patch, and is then finished black. Comparing tiles would stop that, but would
@@ -33,22 +29,28 @@
 10. A render's areas cover its picture, and it's `finished` only when every pixel has its minimum.
 11. A render's and each worker's count of samples match the stored totals and shares.
 12. Open claims never overlap, and only an open claim keeps an area from other workers.
+13. A claim to catch up never covers pixels whose average count is already half of their tile's
+    average or more.
 
 ## Other rules
 - A picture is cut into tiles of 32 by 32, and no area crosses a tile's edge.
 - An area is divided in quarters if one is over twice as noisy as another, or is uneven itself. A
   side under 8 pixels isn't halved. Quarters join again once their noise is even, or all is finished.
-- An area that has its minimum is `behind`, whatever its noise, while its poorest pixel has less than
-  a quarter of its tile's average count. Exactly a quarter is enough. The average is over the tile's
-  pixels that are in the picture, and counts merged results only.
+- A pixel lags if it has less than a quarter of its tile's average count. Exactly a quarter is enough.
+  The average is over the tile's pixels that are in the picture, and counts merged results only. An
+  area that has its minimum is `behind`, whatever its noise, while one of its pixels lags.
+- A behind area is handed out whole while its own average count is less than half of its tile's. At
+  exactly half or more, the claim starts at the area's first lagging pixel, by rows from the top left.
+  It runs right as far as the area's pixels lag, and then down as far as whole rows of that width do.
+  The rest of the area waits until that claim is no longer open.
 - Short areas are handed out first, then behind ones, fewest samples first, and then the noisiest.
   A behind or noisy one is asked for as many samples as its poorest pixel already has. No claim asks
   for more than 1,024 a pixel.
 - An area whose pixels all have a million samples is finished, however noisy or far behind.
 - A worker may have 256 open claims, and then gets 409 `too_many_claims`.
-- An open claim reserves at least the rest of its area's even share of the budget, so others may be
-  told to `wait` until it's answered or expires.
-- The budget is spent when it can't pay for one more sample in each pixel of the next area.
+- An open claim reserves at least the rest of its rectangle's even share of the budget, so others may
+  be told to `wait` until it's answered or expires.
+- The budget is spent when it can't pay for one more sample in each pixel of the next claim.
 - The minimum is still handed out if late or partial results have used up the budget. A short area
   is handed out whole while the budget can pay. After that a claim has only pixels that need all of
   its samples, so scattered short pixels take a claim each.

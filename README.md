@@ -76,9 +76,10 @@ whole number from 0 to 65,535. **The result** lists the pixels by rows, from the
     {"seed": 7, "rect": {"x": 32, "y": 0, "width": 1, "height": 1},
      "pixels": [{"count": 2, "sum": [30, 8, 0], "squares": [500, 32, 0]}]}
 
-A pixel's `count` may be anything from 1 to `samples`, but one that always gets less than a quarter
-keeps its area behind, which can use up the budget. If a reply is lost, send the result again:
-409 `seed_used` means that there's nothing more to do for that claim.
+A pixel's `count` may be anything from 1 to `samples`. Pixels that keep too few put their area behind.
+Once the area averages half of its tile's count, they're claimed without the rest of it, which may
+take many small claims. If a reply is lost, send the result again: 409 `seed_used` means that there's
+nothing more to do for that claim.
 
 ## What's proved, and what isn't
 
@@ -119,6 +120,11 @@ on with its renders.
   that dividing gives, as above, and finished ones are checked for this whenever a tile's areas or
   totals change. It's also proved that, of a tile's free areas, short ones go first, and then behind
   ones, fewest samples first.
+- **Catching up is only for pixels that are far behind.** It's proved that every claim is within an
+  unfinished area, and that if the area is behind, the claim's pixels average less than half of their
+  tile's count as it's handed out. It's also proved that the part that's chosen is the whole area
+  while that's under half, and otherwise has only pixels under a quarter. Which of those it has, and
+  how many samples it asks for, are only tested.
 - **The budget holds.** It's proved that whenever a claim is handed out, the stored samples and all
   that the open claims ask for fit in the budget, or else the claim takes none of its pixels beyond
   the minimum. So the minimum and late results can still go past the budget. It's proved that a

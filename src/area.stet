@@ -80,8 +80,7 @@ pub fn divide(totals: Sheet, tile: Rect, order: Order) -> List<Area> {
   claim covers(result, tile)
   claim if totals.is_blank() { identical(result, [Area.untouched(tile)]) }
 
-  // Counts are whole numbers, so rounding up makes exactly a quarter enough, and nothing less.
-  quota = totals.sample_count().ceil_div(4 * tile.pixel_count())
+  quota = quota_of(totals, tile)
 
   // Without this step the search for a proof about `behind` runs too long.
   prove every x: Coordinate, y: Coordinate {
@@ -91,6 +90,12 @@ pub fn divide(totals: Sheet, tile: Rect, order: Order) -> List<Area> {
   }
 
   divide_part(totals, tile, order, quota)
+}
+
+// A pixel lags if it has fewer samples than this, which is a quarter of its tile's average count.
+// Counts are whole numbers, so rounding up makes exactly a quarter enough, and nothing less.
+pub fn quota_of(totals: Sheet, tile: Rect) -> Int {
+  totals.sample_count().ceil_div(4 * tile.pixel_count())
 }
 
 // The area is short or behind just when its pixels' counts say so.

@@ -683,6 +683,94 @@ test "a pixel that drops its samples catches up alone, and the noisy tile gets t
   })
 }
 
+// On 8 by 4, the left half falls behind. Its first pixel keeps 1 sample of the fifth claim and
+// `kept` of the sixth, of which the others keep 37.
+fn fall_behind_unevenly(ann: TestClient, kept: Int) -> Text {
+  render = post_order(Order { scene: "s", width: 8, height: 4, budget: 1_000_000, min_samples: 48 })
+  for _ in 0..4 {
+    expect submit(ann, trace_half_rough(take_claim(ann, render))).status() == 200
+  }
+
+  expect areas_of(render) == "behind 48, noisy 384"
+  expect work_with_bad_pixel(ann, render) == (left_half, 48)
+
+  sixth = take_claim(ann, render)
+  expect asked_for(sixth) == (left_half, 49)
+  pixels = List.filled_by(16, at => tally_of(List.filled(if at == 0 { kept } else { 37 }, 9000)))
+  expect submit(ann, Answer { seed: sixth.int_at("seed"), rect: left_half, pixels }).status() == 200
+  render
+}
+
+test "at exactly half of the tile's average, only lagging pixels are claimed and reserved for" {
+  with_server(() => {
+    ann = invite("ann")
+    render = fall_behind_unevenly(ann, kept: 4)
+    expect counts_in(render, left_half).sum() == 16 * 128
+    expect counts_in(render, both_halves).sum() == 32 * 256
+    expect asked_for(take_claim(ann, render)) == (first_pixel, 53)
+    expect ann.get(render).int_at("samples_reserved") == 31_197
+  })
+}
+
+test "a behind area with any less than half of the tile's average is claimed whole" {
+  with_server(() => {
+    ann = invite("ann")
+    render = fall_behind_unevenly(ann, kept: 3)
+    expect asked_for(take_claim(ann, render)) == (left_half, 52)
+  })
+}
+
+const bad_block = Rect { x: 1, y: 1, width: 2, height: 2 }
+const bad_speck = Rect { x: 1, y: 3, width: 1, height: 1 }
+
+// Gives a smooth picture of 4 by 4 its minimum, while the bad pixels keep 1 sample of each claim.
+fn leave_five_lagging(ann: TestClient, budget: Int) -> Text {
+  render = post_order(Order { scene: "s", width: 4, height: 4, budget })
+  for _ in 0..16 {
+    var answer = answer_to(take_claim(ann, render), smooth)
+    for at, edit pixel in answer.pixels {
+      (x, y) = (at % 4, at / 4)
+      if bad_block.has(x, y) or bad_speck.has(x, y) { pixel = tally_of([9000]) }
+    }
+
+    expect submit(ann, answer).int_at("seed") == answer.seed
+  }
+
+  render
+}
+
+// Answers the next claim in full. Returns what it asked for.
+fn work_smoothly(worker: TestClient, render: Str) -> (Rect, Int) {
+  taken = take_claim(worker, render)
+  expect submit(worker, answer_to(taken, smooth)).status() == 200
+  asked_for(taken)
+}
+
+test "a claim on lagging pixels runs right, and then down as far as whole rows lag" {
+  with_server(() => {
+    ann = invite("ann")
+    render = leave_five_lagging(ann, budget: 10_000)
+    expect work_smoothly(ann, render) == (bad_block, 16)
+    expect work_smoothly(ann, render) == (bad_speck, 16)
+    shown = ann.get(render)
+    expect shown.text_at("status") == "finished" and shown.int_at("samples_counted") == 1656
+  })
+}
+
+test "the budget only has to pay for the lagging pixels" {
+  with_server(() => {
+    ann = invite("ann")
+    render = leave_five_lagging(ann, budget: 1585)
+    before = ann.get(render)
+    expect before.text_at("status") == "rendering" and before.int_at("samples_counted") == 1576
+
+    expect work_smoothly(ann, render) == (bad_block, 2)
+    after = ann.get(render)
+    expect after.text_at("status") == "out_of_budget" and after.int_at("samples_counted") == 1584
+    expect areas_of(render) == "behind 16"
+  })
+}
+
 // These two run many times, each with a different crash, power loss or disk fault.
 test "whatever fails, an acknowledged result is kept, and a retry isn't counted twice" {
   set_time_limit(120s)

@@ -58,7 +58,8 @@ pub fn rank(area: Area) -> (Int, Int) {
 // How many samples to ask of each of the area's pixels. Returns none if the budget can't pay.
 //
 // A noisy area has its samples doubled, which cuts its noise by about 30%. Less would take more
-// requests, and more would overshoot while other areas wait. A behind area is treated the same.
+// requests, and more would overshoot while other areas wait. The part of a behind area that's
+// traced is treated the same.
 pub fn batch_for(area: Area, order: Order, unspent: Int) -> Batch? {
   require area.status is not :finished
   require (area.status is :short) == (area.fewest < order.min_samples)

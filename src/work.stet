@@ -92,7 +92,8 @@ spec fn is_removing_any(state: State, id: Str) -> Bool {
   }
 }
 
-// The area may be just part of a stored one, if it's short and the budget can't pay for all of it.
+// The area may be just part of a stored one, if it's behind, or if it's short and the budget can't
+// pay for all of it.
 data Job { area: Area, batch: Batch }
 
 fn next_job(state: State, id: Str, render: Render) -> Job? {
@@ -121,6 +122,26 @@ fn next_job(state: State, id: Str, render: Render) -> Job? {
   }
 
   next = plan.next_area() else panic("a plan is only queued if it has work")
+  if next.status is :behind {
+    (totals, whole) = (state.totals_of(id, tile), rect.tile_rect(tile, render.order.whole()))
+    traced = Area { ..next, rect: catch_up.part_to_trace(totals, whole, next.rect) }
+    proof {
+      if areas_fit(state) and state.renders.row(id) == render {
+        prove valid.has_minimum(state.totals.row((id, tile)), next.rect, render.order)
+        prove identical(state.totals.row((id, tile)), some(totals))
+        prove catch_up.has_samples(totals, next.rect)
+        prove traced.rect.tile() == tile
+        prove catch_up.is_under_half(totals, whole, traced.rect)
+        prove needs_work(state, id, traced.rect)
+      }
+    }
+
+    return Job {
+      area: traced,
+      batch: try schedule.batch_for(traced, render.order, render.unspent()),
+    }
+  }
+
   batch = try schedule.batch_for(next, render.order, render.unspent())
   if batch * next.rect.pixel_count() <= render.unspent() { return Job { area: next, batch } }
 

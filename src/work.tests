@@ -371,8 +371,13 @@ test "short, behind and noisy areas keep their order across tiles" {
     (:behind, 8, 0.0),
   ]
   for tile, (status, fewest, noise) in kinds {
-    areas: List<Area> = [Area { rect: rect.tile_rect(tile, wide.whole()), status, fewest, noise }]
-    state.plans.put(("r", tile), Plan { areas })
+    whole = rect.tile_rect(tile, wide.whole())
+    state.plans.put(("r", tile), Plan { areas: [Area { rect: whole, status, fewest, noise }] })
+    if status is :behind {
+      counts = [fewest] + List.filled(whole.pixel_count() - 1, 100)
+      pixels = counts.map(count => tally_of(List.filled(count, 1000)))
+      state.totals.put(("r", tile), Sheet.of_result(whole, pixels))
+    }
   }
 
   for _ in 0..4 { _ = hand_out(edit state, "r", "ann", Moment.epoch()) }
