@@ -771,6 +771,42 @@ test "the budget only has to pay for the lagging pixels" {
   })
 }
 
+fn reserved_in(renders: [Text]) -> List<Int> {
+  renders.map(render => owner().get(render).int_at("samples_reserved"))
+}
+
+test "a revoked worker's claims are late at once, in every render, and can still be answered" {
+  with_server(() => {
+    (ann, bo) = (invite("ann"), invite("bo"))
+    all_day = Order { ..two_tiles, claim_seconds: 86_400 }
+    (a, b) = (post_order(all_day), post_order(all_day))
+    anns = [take_claim(ann, a), take_claim(ann, a), take_claim(ann, b)]
+    expect asked_for(take_claim(bo, b)) == (right_tile, 16)
+
+    expect owner().delete("/workers/ann").status() == 204
+    expect reserved_in([a, b]) == [0, 1_024_000]
+    power_loss()
+    start([])
+    expect reserved_in([a, b]) == [0, 1_024_000]
+
+    bos = [take_claim(bo, a), take_claim(bo, a), take_claim(bo, b)]
+    expect bos.map(taken => asked_for(taken).0) == [left_tile, right_tile, left_tile]
+    expect bos.map(taken => taken.int_at("seed")) == [5, 6, 7]
+    expect take_claim(bo, a).text_at("error") == "wait"
+    expect take_claim(bo, b).text_at("error") == "wait"
+
+    late = answer_to(anns[0], smooth)
+    expect submit(ann, late).status() == 401
+    ann_again = invite("ann")
+    expect reserved_in([a, b]) == [2_048_000, 2_048_000]
+    expect submit(ann_again, late).status() == 200
+    expect submit(bo, answer_to(bos[0], smooth)).status() == 200
+    expect counts_in(a, left_tile) == List.filled(1024, 32)
+    repeated = submit(ann_again, late)
+    expect repeated.status() == 409 and repeated.text_at("error") == "seed_used"
+  })
+}
+
 // These two run many times, each with a different crash, power loss or disk fault.
 test "whatever fails, an acknowledged result is kept, and a retry isn't counted twice" {
   set_time_limit(120s)
