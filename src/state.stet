@@ -174,6 +174,23 @@ pub State is saved_state.Stored {
 
     tx.guard_rule("a claim lasts until its result counts or its worker is removed", claims_last)
 
+    // These look only at what changes, since an earlier release left a revoked worker's claims
+    // open.
+    revoked_hold_nothing = workers.all_changes(before.workers, (name, _, now) => {
+      now is not none or claims.count_by(it => it.open_for, name) == 0
+    })
+
+    kept_revoked_hold_nothing =
+      tx.keeps_rule("a revoked worker is left with no open claim", revoked_hold_nothing)
+    proved require kept_revoked_hold_nothing
+
+    holders_have_tokens = claims.all_changes(before.claims, (_, _, now) => {
+      held = now else return true
+      held.hold is none or workers.has(held.worker)
+    })
+
+    tx.guard_rule("only a worker with a token gets an open claim", holders_have_tokens)
+
     owner_removes = contributors.all_changes(before.contributors, (_, was, now) => {
       match (was?.standing else :active, now?.standing) {
         (:active, some(:active)) | (:removing(_), some(:removing(_) | :removed)) => true

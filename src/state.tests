@@ -9,14 +9,15 @@ const order = Order { scene: "s", width: 2, height: 1, budget: 1000, min_samples
 // Ann holds the claim with seed 1, on the render "r".
 fn claimed() -> State {
   var state = State {}
+  state.workers.insert("ann", WorkerKey { hash: "ann's" })
   work.post(edit state, "r", order)
   _ = work.hand_out(edit state, "r", "ann", Moment.epoch())
   state
 }
 
 // Returns the name of the first rule that Ann would break by this edit, or "" if there's none.
-fn broken_by(before: State, make_edit: fn(edit State)) -> Text {
-  var after = copy before, tx = saved_state.fake_tx("ann", Moment.epoch())
+fn broken_by(before: State, make_edit: fn(edit State), role: Int = worker_role) -> Text {
+  var after = copy before, tx = saved_state.fake_tx("ann", Moment.epoch(), role)
   make_edit(edit after)
   saved_state.run_rules(before, after, edit tx)
   tx.broken_rule?.text() else ""
@@ -74,6 +75,25 @@ test "a late claim can't be dropped, unless it's answered or its worker is being
 
   work.start_removal(edit late, "r", "ann", Moment.epoch())
   expect broken_by(late, state => state.claims.remove(1)) == ""
+}
+
+test "a token can't be revoked while its worker keeps an open claim" {
+  expect broken_by(claimed(), state => state.workers.remove("ann"), owner_role)
+    .contains("no open claim")
+
+  var late = claimed()
+  work.expire(edit late, 1)
+  expect broken_by(late, state => state.workers.remove("ann"), owner_role) == ""
+}
+
+test "a worker with no token gets no claim, but one that an earlier release left it can expire" {
+  var before = claimed()
+  before.workers.remove("ann")
+  expect broken_by(before, state => work.expire(edit state, 1)) == ""
+
+  work.expire(edit before, 1)
+  expect broken_by(before, state => { _ = work.hand_out(edit state, "r", "ann", Moment.epoch()) })
+    .contains("with a token")
 }
 
 test "totals can't part from the shares" {

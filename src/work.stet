@@ -1,5 +1,5 @@
 // The changes that a render goes through: posting it, handing out its areas, merging the results,
-// and removing one worker's results again.
+// and revoking a worker or removing its results again.
 import error
 import json { Json }
 import ./area { Area }
@@ -271,6 +271,31 @@ pub fn expire(edit state: State, seed: Int) {
   prove if holds_fit(old state) { holds.claims_are_listed(state) }
   prove if holds_fit(old state) { holds.listed_are_open(state) }
   prove if holds_fit(old state) { holds.open_claims_are_apart(state) }
+}
+
+// Takes a worker's token away. Its results stay, since removing those is a separate decision, for
+// each render.
+pub fn revoke(edit state: State, worker: Str) {
+  claim succeeds == (old state.workers.row(worker) is not none)
+  claim state.workers.row(worker) is none
+
+  // The worker's claims are all late, and everyone else's are as they were.
+  claim if succeeds {
+    every seed: Int {
+      if old state.claims.row(seed) is some(was) and was.worker == worker {
+        state.claims.row(seed) == Claim { ..was, hold: none }
+      } else {
+        state.claims.row(seed) == old state.claims.row(seed)
+      }
+    }
+  }
+
+  claim identical(state.totals, old state.totals) and identical(state.shares, old state.shares)
+  claim if is_valid(old state) { is_valid(state) }
+  claim if is_valid(old state) { keeps_areas_up_to_date(old state, state) }
+
+  _ = error.found(state.workers.get(worker))
+  state.workers.remove(worker)
 }
 
 // A worker's answer to a claim. It repeats the rectangle, so that a worker that mixes up its claims

@@ -2,6 +2,7 @@
 import random
 import server/saved_state
 import ./samples { tally_of }
+import ./state { WorkerKey, owner_role }
 
 // Two tiles, of which the first can be divided twice.
 const order = Order { scene: "s", width: 35, height: 8, budget: 35 * 8 * 24, min_samples: 4 }
@@ -9,7 +10,14 @@ const order = Order { scene: "s", width: 35, height: 8, budget: 35 * 8 * 24, min
 type Friend = ann | bo | cy
 
 // A number picks one of the claims made so far, whether or not it has been answered.
-type Step = work(Friend) | hold(Friend) | answer(u8) | expire(u8) | remove(Friend) | go_on_removing
+type Step =
+  | work(Friend)
+  | hold(Friend)
+  | answer(u8)
+  | expire(u8)
+  | remove(Friend)
+  | go_on_removing
+  | replace_token(Friend)
 
 data Sent { worker: Text, answer: Answer }
 
@@ -23,6 +31,7 @@ type World {
 fn World.new(min_samples: Int = order.min_samples, budget: Int = order.budget) -> World {
   var state = State {}
   post(edit state, "r", Order { ..order, min_samples, budget })
+  for name in ["ann", "bo", "cy", "dee"] { state.workers.insert(name, WorkerKey { hash: name }) }
   World { state }
 }
 
@@ -40,8 +49,8 @@ fn trace(seed: Int, taken: Claim) -> Answer {
 }
 
 // The store's rules have to allow each change. A job's changes have "" as their user.
-fn World.expect_allowed(self, before: State, user: Str) {
-  var tx = saved_state.fake_tx(user, Moment.epoch())
+fn World.expect_allowed(self, before: State, user: Str, role: Int = 0) {
+  var tx = saved_state.fake_tx(user, Moment.epoch(), role)
   saved_state.run_rules(before, @state, edit tx)
   expect tx.broken_rule is none
 }
@@ -118,6 +127,23 @@ fn World.expire_all(edit self) {
   for seed in @state.claims.all().keys() { expire(edit @state, seed) }
 }
 
+// Revokes the worker, and lets it in again so that it can answer its late claims.
+fn World.replace_token(edit self, worker: Str) {
+  before = copy @state
+  revoke(edit @state, worker)
+
+  // Only the others' open claims keep any area or budget, and all of those still do.
+  others = before.claims.all().values().filter(each => each.worker != worker)
+  open = others.filter(each => each.hold is not none)
+  kept = @state.plans.all().values().flat_map(plan => plan.claimed)
+  expect kept.size == open.size and open.all(each => kept.has(each.rect))
+  expect @render().reserved == open.sum(each => each.hold?.reserved else 0)
+  expect @state.claims.all().values().filter(each => each.worker != worker) == others
+
+  @expect_allowed(before, "OWNER_TOKEN", owner_role)
+  @state.workers.insert(worker, WorkerKey { hash: worker })
+}
+
 fn World.finish_removals(edit self) {
   for worker in copy @barred {
     while @state.contributors.get(("r", worker))?.standing is some(:removing(_)) {
@@ -144,6 +170,7 @@ fn World.step(edit self, step: Step) {
       @barred.add(friend.name)
     }
     :go_on_removing => @finish_removals()
+    :replace_token(friend) => @replace_token(friend.name)
   }
 }
 
@@ -233,6 +260,23 @@ test "the totals are just the results that should count, and one good worker can
   expect progress(world.state, "r", world.render()) is :out_of_budget
   expect world.areas().all(each => each.status is not :short)
   expect world.render().counted > order.budget - 32 * 8
+}
+
+test "once the others are revoked, one good worker can finish without waiting for an expiry" (
+  steps: Steps,
+  last: Friend,
+) {
+  set_time_limit(120s)
+  var world = World.new()
+  for step in steps { world.step(step) }
+  world.finish_removals()
+  _ = world.hold(last.name)
+  for friend in Friend.all { world.replace_token(friend.name) }
+  world.check()
+
+  while world.work("dee") {}
+  expect progress(world.state, "r", world.render()) is :out_of_budget
+  expect world.areas().all(each => each.status is not :short)
 }
 
 test "results give the same totals and areas in any order, however late they are" (

@@ -7,6 +7,7 @@ import server/http { Request, Response }
 import server/verbs { Verbs }
 import ./access { Owner }
 import ./state { WorkerKey, WorkerName, database }
+import ./work
 
 pub fn add_routes(edit router: http.Router<Text>) {
   router.read("GET /workers", list)
@@ -34,11 +35,9 @@ fn invite(owner: Owner, request: Request, new: NewWorker) -> Response {
   })
 }
 
-// The worker's results stay. Removing those is a separate decision, for each render.
 fn revoke(owner: Owner, request: Request, name: Str) -> Response {
   database.write(request, owner, (state, _) => {
-    _ = error.found(state.workers.get(name))
-    state.workers.remove(name)
+    work.revoke(edit state, name)
     http.empty(204)
   })
 }
