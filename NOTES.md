@@ -5,8 +5,6 @@
   A picture of 36 or 100 pixels a side has a corner tile of 4 by 4, which misses a small lamp as
   easily as any such patch, and is then finished black. Comparing tiles would stop that, but would
   change the rule that no tile is behind because of another.
-- **Should revoking a token free its worker's open claims?** Today they keep their areas until they
-  expire, which can take a day, or until the owner removes that worker's results too.
 - **Should unanswered claims be limited?** Today a worker that claims and never answers can keep 256
   tiles from the others for as long as it goes on, and each of its late claims stays in memory until
   it's removed. A limit on late claims would stop that, but could lock out a worker that lost some.
@@ -31,6 +29,9 @@
 12. Open claims never overlap, and only an open claim keeps an area from other workers.
 13. A claim to catch up never covers pixels whose average count is already half of their tile's
     average or more.
+14. A revoked worker keeps no area and no budget from the others, even after a crash. Claims of a
+    worker that an earlier release revoked simply expire.
+15. Revoking changes no totals and nobody else's claims.
 
 ## Other rules
 - A picture is cut into tiles of 32 by 32, and no area crosses a tile's edge.
@@ -49,7 +50,7 @@
 - An area whose pixels all have a million samples is finished, however noisy or far behind.
 - A worker may have 256 open claims, and then gets 409 `too_many_claims`.
 - An open claim reserves at least the rest of its rectangle's even share of the budget, so others may
-  be told to `wait` until it's answered or expires.
+  be told to `wait` until it's answered or late.
 - The budget is spent when it can't pay for one more sample in each pixel of the next claim.
 - The minimum is still handed out if late or partial results have used up the budget. A short area
   is handed out whole while the budget can pay. After that a claim has only pixels that need all of
@@ -62,5 +63,6 @@
   tile, and the render is `rendering` until it ends. It can't be undone.
 - A removed worker can't go on with that render. Its other renders are left alone.
 - A render can't be deleted.
-- A revoked name can be given a new token, and is then the same worker as before.
+- A revoked name can be given a new token, and is then the same worker as before. Its late claims
+  stay late, and it can answer them.
 - Every worker may see every render. The owner's token can't claim work.

@@ -44,7 +44,7 @@ that has a `next` goes on at `?from=NEXT`. `GET /healthz` needs no token.
 |-|-|-|
 | Owner | `POST /workers` | Takes a `name`, and returns its `token`, once |
 | Owner | `GET /workers` | Lists the names |
-| Owner | `DELETE /workers/:name` | Revokes the token. The worker's results stay |
+| Owner | `DELETE /workers/:name` | Revokes the token, and makes the worker's open claims late at once, as if they had expired. Its results stay |
 | Owner | `POST /renders` | Takes an order, and returns the render with its `id` |
 | Owner | `DELETE /renders/:id/workers/:name` | Starts removing that worker's results. They're gone when the render lists the worker as `removed` |
 | Worker | `POST /renders/:id/claims` | Returns a claim, or 409 with `wait`, `finished` or `out_of_budget` |
@@ -132,6 +132,11 @@ on with its renders.
   what its open claims hold.
 - **Open claims never overlap.** That's proved for every route and job, and so is that the
   rectangles kept from other workers are just those of the open claims.
+- **A revoked worker holds nothing.** It's proved that revoking makes all of the worker's claims late,
+  in every render, and changes no other claim, no total and no share. As above, a late claim keeps no
+  area and no budget. It's proved that no route or job takes a token away and leaves its worker an
+  open claim. That a worker with no token gets no new one is checked on every change. Claims of a
+  worker that an earlier release revoked stay open until they expire.
 - **Checked on every change, and not proved:** that only the owner lets workers in, posts a render
   or starts a removal, that an order never changes, and that a removal is final.
 - **Only tested:** that a worker gets a claim whenever there's work and budget for it, when a render

@@ -807,7 +807,44 @@ test "a revoked worker's claims are late at once, in every render, and can still
   })
 }
 
-// These two run many times, each with a different crash, power loss or disk fault.
+test "revoking a worker keeps its results, and another's claim on the same tile" {
+  with_server(() => {
+    (ann, bo) = (invite("ann"), invite("bo"))
+    render = post_render(8, 4, 10_000)
+    work_once(ann, render, (x, _, i) => i % 2 * if x < 4 { 60_000 } else { 600 })
+    (anns, bos) = (take_claim(ann, render), take_claim(bo, render))
+    expect asked_for(anns).0 == left_half and asked_for(bos).0 == right_half
+    (pixels, areas) = (bo.get("{render}/pixels").body, bo.get("{render}/areas").body)
+
+    expect owner().delete("/workers/ann").status() == 204
+    expect bo.get("{render}/pixels").body == pixels and bo.get("{render}/areas").body == areas
+    expect bo.get(render).json_at("workers.0") == `{"name":"ann","samples":128,"status":"active"}`
+    expect asked_for(take_claim(bo, render)) == asked_for(anns)
+    expect take_claim(bo, render).text_at("error") == "wait"
+  })
+}
+
+test "a claim or a result that races with its worker's revoking leaves nothing held" {
+  with_server(() => {
+    ann = invite("ann")
+    render = post_render(33, 1, 33 * 4)
+    answer = answer_to(take_claim(ann, render), smooth)
+    (_, sent, revoked) = simulate(
+      only: [],
+      () => tasks.all(
+        () => take_claim(ann, render),
+        () => submit(ann, answer),
+        () => owner().delete("/workers/ann"),
+      ),
+    )
+
+    expect revoked.status() == 204 and reserved_in([render]) == [0]
+    counted = owner().get(render).int_at("samples_counted")
+    expect (sent.status(), counted) is (200, 128) | (401, 0)
+  })
+}
+
+// These three run many times, each with a different crash, power loss or disk fault.
 test "whatever fails, an acknowledged result is kept, and a retry isn't counted twice" {
   set_time_limit(120s)
   with_server(() => {
@@ -845,6 +882,20 @@ test "whatever fails, a removal that was acknowledged runs to its end, and subtr
     if reply.end is not :status(202) { remove("bo", render) }
     expect becomes_true(2m, () => ann.get(render).text_at("workers.1.status") == "removed")
     expect ann.get("{render}/pixels").body == before
+  })
+}
+
+test "whatever fails, a worker loses its token and all of its holds together" {
+  set_time_limit(120s)
+  with_server(() => {
+    ann = invite("ann")
+    renders = [post_render(1, 1, 4), post_render(1, 1, 4)]
+    for render in renders { _ = take_claim(ann, render) }
+    reply = simulate(() => owner().delete("/workers/ann"))
+
+    is_revoked = owner().get("/workers").int_at("workers.size") == 0
+    if reply.end is :status(204) { expect is_revoked }
+    expect reserved_in(renders) == List.filled(2, if is_revoked { 0 } else { 4 })
   })
 }
 

@@ -265,7 +265,7 @@ pub fn expire(edit state: State, seed: Int) {
   claim if is_valid(old state) { is_valid(state) }
   claim if is_valid(old state) { keeps_areas_up_to_date(old state, state) }
 
-  held = state.claims.get(seed) else panic("a claim that's due is there")
+  held = state.claims.get(seed) else panic("the claim was just listed")
   release(edit state, held)
   state.claims.put(seed, Claim { ..held, hold: none })
   prove if holds_fit(old state) { holds.claims_are_listed(state) }
@@ -273,8 +273,8 @@ pub fn expire(edit state: State, seed: Int) {
   prove if holds_fit(old state) { holds.open_claims_are_apart(state) }
 }
 
-// Takes a worker's token away. Its results stay, since removing those is a separate decision, for
-// each render.
+// Takes a worker's token away, and makes its open claims late. It has at most `max_open_claims`, so
+// they fit in one change. Its results stay: removing those is a separate decision, for each render.
 pub fn revoke(edit state: State, worker: Str) {
   claim succeeds == (old state.workers.row(worker) is not none)
   claim state.workers.row(worker) is none
@@ -295,6 +295,22 @@ pub fn revoke(edit state: State, worker: Str) {
   claim if is_valid(old state) { keeps_areas_up_to_date(old state, state) }
 
   _ = error.found(state.workers.get(worker))
+  seeds = state.claims.all_with_key(it => it.open_for, worker).keys()
+  for done, seed in seeds {
+    invariant every i in 0..done { state.claims.row(seeds[i])?.hold is none }
+    invariant every other: Int {
+      state.claims.row(other) == old state.claims.row(other)
+        or (old state.claims.row(other) is some(was)
+          and was.worker == worker
+          and state.claims.row(other) == Claim { ..was, hold: none })
+    }
+
+    invariant if is_valid(old state) { is_valid(state) }
+    invariant if is_valid(old state) { keeps_areas_up_to_date(old state, state) }
+
+    expire(edit state, seed)
+  }
+
   state.workers.remove(worker)
 }
 

@@ -40,6 +40,8 @@ with Server() as server:
     assert areas(idle) == [("finished", 2), ("noisy", 16)]
     assert call(OWNER, "GET", ended)["status"] == "finished"
 
+    # An old claim expires. That has to come first, since revoking would make it late too.
+    wait_until(claimed, lambda render: render["samples_reserved"] == 0)
     call(OWNER, "DELETE", "/workers/ann")
     ann = invite("ann")
 
@@ -47,8 +49,7 @@ with Server() as server:
     assert work_once(ann, idle)["seed"] == old["claim"]["seed"] + 1
     assert areas(idle) == [("behind", 2), ("noisy", 32)]
 
-    # An old claim expires, and its late result counts.
-    wait_until(claimed, lambda render: render["samples_reserved"] == 0)
+    # The old claim's late result counts.
     assert call(ann, "POST", "/results", answer(old["claim"]))["samples"] == 16 * 16
     assert shown(claimed) == shown(idle)
 
