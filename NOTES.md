@@ -1,13 +1,7 @@
 # Notes
 
 ## Open questions about the spec
-- **Should a small tile at the picture's edge be compared with its neighbor?** Today it stands alone.
-  A picture of 36 or 100 pixels a side has a corner tile of 4 by 4, which misses a small lamp as
-  easily as any such patch, and is then finished black. Comparing tiles would stop that, but would
-  change the rule that no tile is behind because of another.
-- **Should unanswered claims be limited?** Today a worker that claims and never answers can keep 256
-  tiles from the others for as long as it goes on, and each of its late claims stays in memory until
-  it's removed. A limit on late claims would stop that, but could lock out a worker that lost some.
+None.
 
 ## Rules that must always hold
 1. No seed is counted twice for the same pixel.
@@ -39,7 +33,8 @@
   side under 8 pixels isn't halved. Quarters join again once their noise is even, or all is finished.
 - A pixel lags if it has less than a quarter of its tile's average count. Exactly a quarter is enough.
   The average is over the tile's pixels that are in the picture, and counts merged results only. An
-  area that has its minimum is `behind`, whatever its noise, while one of its pixels lags.
+  area that has its minimum is `behind`, whatever its noise, while one of its pixels lags. So no tile
+  is behind because of another, even a small one at the picture's edge.
 - A behind area is handed out whole while its own average count is less than half of its tile's. At
   exactly half or more, the claim starts at the area's first lagging pixel, by rows from the top left.
   It runs right as far as the area's pixels lag, and then down as far as whole rows of that width do.
@@ -48,7 +43,7 @@
   A behind or noisy one is asked for as many samples as its poorest pixel already has. No claim asks
   for more than 1,024 a pixel.
 - An area whose pixels all have a million samples is finished, however noisy or far behind.
-- A worker may have 256 open claims, and then gets 409 `too_many_claims`.
+- A worker may have 256 open claims, and then gets 409 `too_many_claims`. Late claims have no limit.
 - An open claim reserves at least the rest of its rectangle's even share of the budget, so others may
   be told to `wait` until it's answered or late.
 - The budget is spent when it can't pay for one more sample in each pixel of the next claim.

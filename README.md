@@ -81,6 +81,11 @@ Once the area averages half of its tile's count, they're claimed without the res
 take many small claims. If a reply is lost, send the result again: 409 `seed_used` means that there's
 nothing more to do for that claim.
 
+**A worker that claims and never answers can stall a render.** Others are told to `wait` for its areas
+and its part of the budget, and it can claim them again as they expire. The remedy is to revoke it,
+which frees them at once and keeps its results. If its name gets a new token, it can still answer
+those claims, as it can any late one.
+
 ## What's proved, and what isn't
 
 The proofs trust the store's library. They're about calls that return, so they don't rule out a
