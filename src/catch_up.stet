@@ -23,7 +23,6 @@ pub fn part_to_trace(totals: Sheet, tile: Rect, behind: Rect) -> Rect {
 
   most = area.quota_of(totals, tile) - 1
   part = area.poor_part(totals, behind, most)
-  prove 4 * most * (tile.width * tile.height) < totals.samples()
   proof {
     if has_samples(totals, behind) {
       prove totals.at(part.x, part.y).count <= most

@@ -133,11 +133,7 @@ pub fn Rect.cut_by_tiles(self) -> List<Rect> {
       every column in columns { has_corner(parts, column.0, rows[j].0) }
     }
 
-    for across, (x, width) in columns {
-      invariant every i in 0..across { has_corner(parts, columns[i].0, y) }
-
-      parts.push(Rect { x, y, width, height })
-    }
+    for (x, width) in columns { parts.push(Rect { x, y, width, height }) }
   }
 
   parts

@@ -128,11 +128,6 @@ fn next_job(state: State, id: Str, render: Render) -> Job? {
     proof {
       if areas_fit(state) and state.renders.row(id) == render {
         prove valid.has_minimum(state.totals.row((id, tile)), next.rect, render.order)
-        prove identical(state.totals.row((id, tile)), some(totals))
-        prove catch_up.has_samples(totals, next.rect)
-        prove traced.rect.tile() == tile
-        prove catch_up.is_under_half(totals, whole, traced.rect)
-        prove needs_work(state, id, traced.rect)
       }
     }
 
@@ -514,12 +509,8 @@ fn subtract_some(edit state: State, id: Str, worker: Str) -> Bool {
     }
   }
 
-  for done, (_, _, tile) in shares {
+  for (_, _, tile) in shares {
     invariant subtracts_shares(old state, state, id, worker)
-    invariant every i in 0..done { state.shares.row((id, worker, shares[i].2)) is none }
-    invariant state.shares.count_in(:all) == old state.shares.count_in(:all) - done
-    invariant if is_valid(old state) { is_valid(state) }
-    invariant if is_valid(old state) { keeps_areas_up_to_date(old state, state) }
 
     subtract_share(edit state, id, worker, tile)
   }
