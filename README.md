@@ -127,9 +127,9 @@ on with its renders.
   ones, fewest samples first.
 - **Catching up is only for pixels that are far behind.** It's proved that every claim is within an
   unfinished area, and that if the area is behind, the claim's pixels average less than half of their
-  tile's count as it's handed out. It's also proved that the part that's chosen is the whole area
-  while that's under half, and otherwise has only pixels under a quarter. Which of those it has, and
-  how many samples it asks for, are only tested.
+  tile's count as it's handed out. It's also proved that choosing a part of such an area gives all
+  of it while it's under half, and otherwise only pixels under a quarter. Which of those it gives,
+  that the claim is for just that part, and how many samples it asks for, are only tested.
 - **The budget holds.** It's proved that whenever a claim is handed out, the stored samples and all
   that the open claims ask for fit in the budget, or else the claim takes none of its pixels beyond
   the minimum. So the minimum and late results can still go past the budget. It's proved that a
