@@ -1,7 +1,9 @@
 # Notes
 
 ## Open questions about the spec
-None.
+- Should a new budget also redraw tiles that were stored before there was a `behind`? After a change
+  the areas are to be those of a fresh order, but only a new `min_samples` or `target_noise` may turn
+  `updating` on. For now, such a tile keeps its areas until one of those two or its totals change.
 
 ## Rules that must always hold
 1. No seed is counted twice for the same pixel.
@@ -11,7 +13,7 @@ None.
 4. No area is declared finished before each of its pixels has the minimum number of samples.
 5. No area under a million samples is finished while one of its pixels has less than a quarter of
    its tile's average count. A tile that an earlier release stored may keep its areas until its
-   totals next change.
+   totals, the minimum or the target noise next change.
 6. No work beyond the minimum is handed out past the budget, even to catch up.
 7. A result that was acknowledged is never lost, even in a crash.
 8. Only the owner posts renders, lets workers in and removes results, and a worker can only answer
@@ -26,6 +28,14 @@ None.
 14. A revoked worker keeps no area and no budget from the others, even after a crash. Claims of a
     worker that an earlier release revoked simply expire.
 15. Revoking changes no totals and nobody else's claims.
+16. Whenever a render's areas are shown, or that it's finished, that goes by the order that it has
+    now. After a change, the areas are those that the same totals would give had that order been
+    posted at first. Areas that are waiting to be redrawn are never shown or handed out, so rules 4
+    and 5 go by the present order too.
+17. Changing an order changes no totals, no worker's samples and no claim, and every result that
+    would have been accepted still is.
+18. Only the owner changes an order, and its scene, size and white never change.
+19. A change of order that was acknowledged survives a crash, and its redrawing runs to the end.
 
 ## Other rules
 - A picture is cut into tiles of 32 by 32, and no area crosses a tile's edge.
@@ -47,9 +57,9 @@ None.
 - An open claim reserves at least the rest of its rectangle's even share of the budget, so others may
   be told to `wait` until it's answered or late.
 - The budget is spent when it can't pay for one more sample in each pixel of the next claim.
-- The minimum is still handed out if late or partial results have used up the budget. A short area
-  is handed out whole while the budget can pay. After that a claim has only pixels that need all of
-  its samples, so scattered short pixels take a claim each.
+- The minimum is still handed out if the budget is used up, as by late or partial results or before
+  the order was changed. A short area is handed out whole while the budget can pay. After that a claim
+  has only pixels that need all of its samples, so scattered short pixels take a claim each.
 - An expired claim's area is handed out under a new seed, and both results count, even past the
   budget.
 - A late result or a removal can make a finished area or render unfinished again. Any result for
@@ -57,6 +67,10 @@ None.
 - A removal withdraws the worker's claims and gives its samples back to the budget. It goes tile by
   tile, and the render is `rendering` until it ends. It can't be undone.
 - A removed worker can't go on with that render. Its other renders are left alone.
+- A new `min_samples` or `target_noise` starts the redrawing again from the first tile, even if it
+  puts back the value from before. Any other change leaves a redrawing to go on.
+- In a change, any other `scene`, `width`, `height` or `white` gets `cannot_change`, even one that no
+  order could have. That comes before `budget_too_small`.
 - A render can't be deleted.
 - A revoked name can be given a new token, and is then the same worker as before. Its late claims
   stay late, and it can answer them.
