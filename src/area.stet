@@ -1,10 +1,10 @@
 // Divides a tile into areas of even noise, and says which of them are finished.
 //
-// The areas depend on nothing but the tile's totals. So they too are the same whatever order the
-// results came in, and removing a worker leaves no mark on them.
+// The areas depend on nothing but the tile's totals and the quality that's wanted. So they too are
+// the same whatever order the results came in, and removing a worker leaves no mark on them.
 import ./noise
 import ./rect { Coordinate, Rect }
-import ./render { Order, max_samples_per_pixel }
+import ./render { Quality, max_samples_per_pixel }
 import ./sheet { Sheet }
 
 // An area is divided if one of its quarters is more than this many times as noisy as another.
@@ -24,9 +24,9 @@ pub data Area {
 
 pub fn Area.untouched(rect: Rect) -> Area { Area { rect, status: :short, fewest: 0, noise: none } }
 
-pub spec fn has_minimum(totals: Sheet, rect: Rect, order: Order) -> Bool {
+pub spec fn has_minimum(totals: Sheet, rect: Rect, quality: Quality) -> Bool {
   every x: Coordinate, y: Coordinate {
-    if rect.has(x, y) { totals.at(x, y).count >= order.min_samples }
+    if rect.has(x, y) { totals.at(x, y).count >= quality.min_samples }
   }
 }
 
@@ -55,9 +55,9 @@ pub spec fn covers(areas: [Area], rect: Rect) -> Bool {
   }
 }
 
-pub fn divide(totals: Sheet, tile: Rect, order: Order) -> List<Area> {
+pub fn divide(totals: Sheet, tile: Rect, quality: Quality) -> List<Area> {
   claim every area in result {
-    if area.status is :finished { has_minimum(totals, area.rect, order) }
+    if area.status is :finished { has_minimum(totals, area.rect, quality) }
   }
 
   claim every area in result {
@@ -66,11 +66,11 @@ pub fn divide(totals: Sheet, tile: Rect, order: Order) -> List<Area> {
 
   claim every area in result {
     (area.status is :behind)
-      == (has_minimum(totals, area.rect, order) and not keeps_up(totals, tile, area.rect))
+      == (has_minimum(totals, area.rect, quality) and not keeps_up(totals, tile, area.rect))
   }
 
   claim every area in result {
-    (area.status is :short) == not has_minimum(totals, area.rect, order)
+    (area.status is :short) == not has_minimum(totals, area.rect, quality)
   }
 
   claim every area in result { area.rect.is_within(tile) }
@@ -89,7 +89,7 @@ pub fn divide(totals: Sheet, tile: Rect, order: Order) -> List<Area> {
         >= totals.tallies.sum(tally => tally.count))
   }
 
-  divide_part(totals, tile, order, quota)
+  divide_part(totals, tile, quality, quota)
 }
 
 // A pixel lags if it has fewer samples than this, which is a quarter of its tile's average count.
@@ -99,12 +99,12 @@ pub fn quota_of(totals: Sheet, tile: Rect) -> Int {
 }
 
 // The area is short or behind just when its pixels' counts say so.
-spec fn fits_counts(area: Area, totals: Sheet, order: Order, quota: Int) -> Bool {
+spec fn fits_counts(area: Area, totals: Sheet, quality: Quality, quota: Int) -> Bool {
   has_quota = every x: Coordinate, y: Coordinate {
     if area.rect.has(x, y) { totals.at(x, y).count >= min(quota, max_samples_per_pixel) }
   }
 
-  if has_minimum(totals, area.rect, order) {
+  if has_minimum(totals, area.rect, quality) {
     area.status is not :short and (area.status is :behind) == not has_quota
   } else {
     area.status is :short
@@ -112,14 +112,14 @@ spec fn fits_counts(area: Area, totals: Sheet, order: Order, quota: Int) -> Bool
 }
 
 // `quota` is the count that each pixel needs to keep up with the whole tile.
-fn divide_part(totals: Sheet, rect: Rect, order: Order, quota: Int) -> List<Area> {
-  claim every area in result { fits_counts(area, totals, order, quota) }
+fn divide_part(totals: Sheet, rect: Rect, quality: Quality, quota: Int) -> List<Area> {
+  claim every area in result { fits_counts(area, totals, quality, quota) }
   claim every area in result { area.rect.is_within(rect) }
   claim every area in result { has_its_fewest(area, totals) }
   claim covers(result, rect)
   claim if totals.is_blank() { identical(result, [Area.untouched(rect)]) }
 
-  whole = measure(totals, rect, order, quota)
+  whole = measure(totals, rect, quality, quota)
   quarters = rect.quarters()
   if whole.status is :short or quarters.size == 1 { return [whole] }
 
@@ -128,7 +128,7 @@ fn divide_part(totals: Sheet, rect: Rect, order: Order, quota: Int) -> List<Area
     invariant every i in 0..done { covers(parts, quarters[i]) }
 
     // allow(may-not-terminate): each call halves a side, so a tile is divided three times at most.
-    parts.append(divide_part(totals, quarter, order, quota))
+    parts.append(divide_part(totals, quarter, quality, quota))
   }
 
   is_finished = whole.status is :finished and parts.all(part => part.status is :finished)
@@ -141,21 +141,21 @@ fn is_uneven(areas: [Area]) -> Bool {
   noises.any(high => noises.any(low => high > low * uneven_ratio))
 }
 
-fn measure(totals: Sheet, rect: Rect, order: Order, quota: Int) -> Area {
+fn measure(totals: Sheet, rect: Rect, quality: Quality, quota: Int) -> Area {
   claim result.rect == rect
-  claim (result.status is not :short) == has_minimum(totals, rect, order)
-  claim fits_counts(result, totals, order, quota)
+  claim (result.status is not :short) == has_minimum(totals, rect, quality)
+  claim fits_counts(result, totals, quality, quota)
   claim has_its_fewest(result, totals)
 
   fewest = fewest_samples(totals, rect)
-  if fewest < order.min_samples { return Area { rect, status: :short, fewest, noise: none } }
+  if fewest < quality.min_samples { return Area { rect, status: :short, fewest, noise: none } }
 
-  amount = noise_in(totals, rect, order)
+  amount = noise_in(totals, rect, quality)
   status: Status = if fewest >= max_samples_per_pixel {
     :finished
   } else if fewest < quota {
     :behind
-  } else if amount <= order.target_noise {
+  } else if amount <= quality.target_noise {
     :finished
   } else {
     :noisy
@@ -233,11 +233,11 @@ fn has_at_most(totals: Sheet, rect: Rect, most: Int) -> Bool {
   true
 }
 
-fn noise_in(totals: Sheet, rect: Rect, order: Order) -> F64 {
+fn noise_in(totals: Sheet, rect: Rect, quality: Quality) -> F64 {
   var total = 0.0
   for y in rect.y..rect.y + rect.height {
     for x in rect.x..rect.x + rect.width {
-      amount = noise.of_pixel(totals.at(x, y), order.white) else panic("the area isn't short")
+      amount = noise.of_pixel(totals.at(x, y), quality.white) else panic("the area isn't short")
       total += amount * amount
     }
   }

@@ -7,7 +7,7 @@ import ./sheet { Sheet }
 import ./state { State }
 
 fn areas_of(totals: Sheet?, tile: Int, order: Order) -> List<Area> {
-  area.divide(totals else Sheet.empty(), rect.tile_rect(tile, order.whole()), order)
+  area.divide(totals else Sheet.empty(), rect.tile_rect(tile, order.whole()), order.quality())
 }
 
 pub spec fn are_drawn_from(areas: List<Area>, totals: Sheet?, tile: Int, order: Order) -> Bool {

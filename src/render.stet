@@ -33,3 +33,10 @@ pub fn Order.whole(self) -> Rect { Rect { x: 0, y: 0, width: @width, height: @he
 
 // The number of samples that it takes to give every pixel its minimum.
 pub fn Order.minimum_cost(self) -> Int { @width * @height * @min_samples }
+
+// All that a tile's areas depend on, besides its totals and its place in the picture.
+pub data Quality { min_samples: MinSamples, target_noise: Levels, white: White }
+
+pub fn Order.quality(self) -> Quality {
+  Quality { min_samples: @min_samples, target_noise: @target_noise, white: @white }
+}

@@ -61,7 +61,7 @@ pub spec fn fit_tile(areas: [Area], totals: Sheet?, tile: Int, order: Order) -> 
 }
 
 pub spec fn has_minimum(totals: Sheet?, rect: Rect, order: Order) -> Bool {
-  totals is some(sheet) and area.has_minimum(sheet, rect, order)
+  totals is some(sheet) and area.has_minimum(sheet, rect, order.quality())
 }
 
 pub spec fn has_its_fewest(each: Area, totals: Sheet?) -> Bool {

@@ -576,7 +576,7 @@ fn set_totals(edit state: State, id: Str, tile: Int, take totals: Sheet) {
 
   order = state.renders.get(id)?.order else panic("a tile has a render")
   whole = rect.tile_rect(tile, order.whole())
-  areas = area.divide(totals, whole, order)
+  areas = area.divide(totals, whole, order.quality())
   proof valid.covering_fits(areas, totals, whole, tile, order)
   prove redrawn.are_drawn_from(areas, totals, tile, order)
   edit_plan(edit state, id, tile, plan => { plan.areas = areas })

@@ -235,7 +235,8 @@ fn World.check(self) {
 
   // The areas keep no mark of how the totals came about, or of anyone who has been removed.
   tiles = order.whole().cut_by_tiles()
-  expect @areas() == tiles.flat_map(tile => area.divide(sheets[tile.tile()], tile, wanted))
+  expect @areas()
+    == tiles.flat_map(tile => area.divide(sheets[tile.tile()], tile, wanted.quality()))
 
   open = @state.claims.all().values().filter(each => each.hold is not none)
   expect open.all(a => open.count(b => a.rect.overlaps(b.rect)) == 1)
