@@ -844,6 +844,119 @@ test "a claim or a result that races with its worker's revoking leaves nothing h
   })
 }
 
+// Changes the order, which has to be accepted.
+fn change(render: Str, changes: Str) { expect owner().patch(render, changes).status() == 200 }
+
+// The render's status and its samples counted, as in "finished 768".
+fn standing_of(render: Str) -> Text {
+  shown = owner().get(render)
+  "{shown.text_at("status")} {shown.int_at("samples_counted")}"
+}
+
+// Answers the next claim in full. Returns what it asked for.
+fn work_half_rough(worker: TestClient, render: Str) -> (Rect, Int) {
+  taken = take_claim(worker, render)
+  expect submit(worker, trace_half_rough(taken)).status() == 200
+  asked_for(taken)
+}
+
+test "a render that's out of budget goes on with more" {
+  with_server(() => {
+    ann = invite("ann")
+    render = post_order(Order { ..two_tiles, budget: 65_536 })
+    while ann.get(render).text_at("status") == "rendering" { _ = work_half_rough(ann, render) }
+    expect standing_of(render) == "out_of_budget 65536"
+    expect areas_of(render) == "finished 16, noisy 48"
+
+    raised = owner().patch(render, `{"budget": 131072}`)
+    expect raised.status() == 200 and raised.text_at("status") == "rendering"
+    expect raised.json_at("order") == json.encode(Order { ..two_tiles, budget: 131_072 })
+    expect raised.int_at("samples_counted") == 65_536
+    for samples in [48, 16] { expect work_half_rough(ann, render) == (right_tile, samples) }
+    expect standing_of(render) == "out_of_budget 131072"
+  })
+}
+
+const small_strip = Order { scene: "s", width: 8, height: 4, budget: 3200 }
+
+// Answers the first claim on a `small_strip`, and returns the second, which is left open.
+fn hold_the_right(worker: TestClient, render: Str) -> Reply {
+  expect work_half_rough(worker, render) == (both_halves, 16)
+  held = take_claim(worker, render)
+  expect asked_for(held) == (right_half, 16) and reserved_in([render]) == [1344]
+  held
+}
+
+test "an open claim keeps its reserve and its expiry, and counts past a lowered budget" {
+  with_server(() => {
+    ann = invite("ann")
+    render = post_order(small_strip)
+    held = hold_the_right(ann, render)
+    change(render, `{"budget": 512, "claim_seconds": 10}`)
+    wait(11s)
+    expect reserved_in([render]) == [1344] and take_claim(ann, render).text_at("error") == "wait"
+    expect submit(ann, trace_half_rough(held)).status() == 200
+    expect standing_of(render) == "out_of_budget 768"
+
+    // A budget may be below what's counted. A new claim has the new reserve and the new expiry.
+    change(render, `{"budget": 600}`)
+    change(render, `{"budget": 6400}`)
+    expect take_claim(ann, render).status() == 201 and reserved_in([render]) == [16 * (200 - 32)]
+    wait(11s)
+    expect reserved_in([render]) == [0]
+  })
+}
+
+test "a change that's refused leaves the render as it was" {
+  with_server(() => {
+    ann = invite("ann")
+    render = post_order(small_strip)
+    before = owner().get(render).body
+    for fixed in [
+      `"white": 4096`,
+      `"scene": "t"`,
+      `"width": 4`,
+      `"height": 8`,
+      `"width": 0`,
+      `"scene": ""`,
+      `"white": null`,
+      `"height": "4"`,
+    ] {
+      refused = owner().patch(render, "\{\"budget\": {each(6400, 1)}, {fixed}}")
+      expect refused.status() == 400 and refused.text_at("error") == "cannot_change"
+    }
+
+    for bad in [`{"budget": 6400, "min_samples": 1}`, `{"budget": null}`, `{"min_sample": 4}`] {
+      expect owner().patch(render, bad).status() == 400
+    }
+
+    expect owner().patch(render, `{"budget": 511}`).text_at("error") == "budget_too_small"
+    expect ann.patch(render, `{"budget": 6400}`).status() == 403
+    expect anonymous().patch(render, `{"budget": 6400}`).status() == 401
+    expect owner().patch("/renders/unknown", `{"budget": 6400}`).status() == 404
+    expect owner().get(render).body == before
+  })
+}
+
+test "a bad value gets the same error in a change as in a new order" {
+  with_server(() => {
+    render = post_order(small_strip)
+    for fields in [
+      `"budget": 0`,
+      `"budget": 511`,
+      `"budget": 16777216000001`,
+      `"budget": null`,
+      `"budget": 3200, "claim_seconds": 9`,
+      `"budget": 3200, "claim_seconds": 86401`,
+      `"budget": 3200, "min_sample": 4`,
+    ] {
+      whole = `{"scene": "s", "width": 8, "height": 4, ` + fields + "}"
+      (changed, posted) = (owner().patch(render, whole), owner().post("/renders", whole))
+      expect changed.status() == 400 and changed.body == posted.body
+    }
+  })
+}
+
 // These three run many times, each with a different crash, power loss or disk fault.
 test "whatever fails, an acknowledged result is kept, and a retry isn't counted twice" {
   set_time_limit(120s)
@@ -922,7 +1035,7 @@ fn set_up_friend(name: Str) -> Customer {
   Customer {
     people: [worker],
     staff: [owner()],
-    staff_only: ["/workers/*", "POST /renders", "/renders/:id/workers/:name"],
+    staff_only: ["/workers/*", "POST /renders", "PATCH /renders/:id", "/renders/:id/workers/:name"],
   }
 }
 

@@ -1,4 +1,4 @@
-// What the owner asks for when they post a render.
+// What the owner asks for when they post a render, and what they may change later.
 import json { Json }
 import ./rect { Rect, Side, max_side }
 
@@ -39,4 +39,20 @@ pub data Quality { min_samples: MinSamples, target_noise: Levels, white: White }
 
 pub fn Order.quality(self) -> Quality {
   Quality { min_samples: @min_samples, target_noise: @target_noise, white: @white }
+}
+
+// The new values for an order. A field that's none keeps its value.
+pub data Changes { budget: Budget? = none, claim_seconds: ClaimSeconds? = none }
+pub Changes is Json { null_is_none = false }
+
+pub fn Order.changed_by(self, changes: Changes) -> Order {
+  Order {
+    ..self,
+    budget: changes.budget else @budget,
+    claim_seconds: changes.claim_seconds else @claim_seconds,
+  }
+}
+
+pub fn Order.is_same_picture(self, other: Order) -> Bool {
+  @scene == other.scene and @whole() == other.whole() and @white == other.white
 }

@@ -1,11 +1,13 @@
-// The routes for posting renders, following their progress and removing a worker's results.
+// The routes for posting and changing renders, following their progress and removing a worker's
+// results.
 import error
-import json { Json }
+import format
+import json { Json, RawJson }
 import server/http { Accepted, Created, Reply, Request, Response }
 import server/jobs
 import server/verbs { Verbs }
 import ./access { Owner, Viewer }
-import ./render { Order }
+import ./render { Changes, Order }
 import ./state { Standing, State, database }
 import ./work { Progress }
 
@@ -13,6 +15,7 @@ pub fn add_routes(edit router: http.Router<Text>) {
   router.write("POST /renders", post)
   router.read("GET /renders", list)
   router.read("GET /renders/:id", show)
+  router.write("PATCH /renders/:id", change_order)
   router.write("DELETE /renders/:id/workers/:name", remove_results)
 
   router.background(
@@ -56,18 +59,56 @@ fn view(state: State, id: Str) -> RenderView {
   }
 }
 
-fn post(owner: Owner, request: Request, order: Order) -> Response {
+fn check_budget(order: Order) {
   if order.budget < order.minimum_cost() {
     fail error.bad_request(
       "The minimum alone takes {order.minimum_cost()} samples.",
       code: "budget_too_small",
     )
   }
+}
 
+fn post(owner: Owner, request: Request, order: Order) -> Response {
+  check_budget(order)
   database.write(request, owner, (state, tx) => {
     id = tx.new_id()
     work.post(edit state, id, order)
     Created(view(state, id)).respond()
+  })
+}
+
+// The fields that can't change may be sent too, so that a whole order can be sent back. They take
+// any JSON, since every other value gets the same refusal.
+data OrderPatch is Json {
+  changes: format.Flat<Changes>,
+  scene: RawJson?,
+  width: RawJson?,
+  height: RawJson?,
+  white: RawJson?,
+}
+
+fn OrderPatch.keeps_picture(self, order: Order) -> Bool {
+  keeps<Text>(@scene, order.scene)
+    and keeps<Int>(@width, order.width)
+    and keeps<Int>(@height, order.height)
+    and keeps<Int>(@white, order.white)
+}
+
+fn keeps<T: Json + Owned + Equal>(sent: RawJson?, current: T) -> Bool {
+  value = sent else return true
+  json.try_decode<T>(value.text()) is some(given) and given == current
+}
+
+fn change_order(owner: Owner, request: Request, id: Str, patch: OrderPatch) -> Response {
+  database.write(request, owner, (state, _) => {
+    order = error.found(state.renders.get(id)).order
+    if not patch.keeps_picture(order) {
+      fail error.bad_request("The scene, the size and white can't change.", code: "cannot_change")
+    }
+
+    check_budget(order.changed_by(patch.changes.value))
+    work.change_order(edit state, id, patch.changes.value)
+    http.json_of(200, view(state, id))
   })
 }
 

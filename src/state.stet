@@ -127,12 +127,18 @@ pub State is saved_state.Stored {
     owner_invites = workers.all_changes(before.workers, (_, _, _) => tx.role == owner_role)
     tx.guard_rule("only the owner lets workers in or out", owner_invites)
 
-    orders_are_fixed = renders.all_changes(before.renders, (_, was, now) => match was {
-      none => tx.role == owner_role
-      some(earlier) => now?.order == earlier.order
+    owner_orders = renders.all_changes(before.renders, (_, was, now) => {
+      now?.order == was?.order or tx.role == owner_role
     })
 
-    tx.guard_rule("only the owner posts a render, and its order never changes", orders_are_fixed)
+    tx.guard_rule("only the owner posts a render or changes its order", owner_orders)
+
+    pictures_are_fixed = renders.all_changes(before.renders, (_, was, now) => {
+      earlier = was else return true
+      now is some(later) and later.order.is_same_picture(earlier.order)
+    })
+
+    tx.guard_rule("a render's scene, size and white never change", pictures_are_fixed)
 
     seeds_are_new = last_seed >= before.last_seed
       and claims.all_changes(before.claims, (seed, was, now) => match (was, now) {

@@ -31,7 +31,30 @@ test "a worker can't let workers in, post a render or change an order" {
     .contains("posts a render")
   expect broken_by(claimed(), state => {
     _ = state.renders.update("r", render => { render.order.min_samples = 2 })
-  }).contains("order never changes")
+  }).contains("changes its order")
+}
+
+test "the owner can change a budget, but not the scene, the size or white, or delete the render" {
+  expect broken_by(
+    claimed(),
+    state => reorder(edit state, Order { ..order, budget: 8 }),
+    owner_role,
+  ) == ""
+
+  other = each(
+    Order { ..order, scene: "t" },
+    Order { ..order, width: 1 },
+    Order { ..order, height: 2 },
+    Order { ..order, white: 4096 },
+  )
+  expect broken_by(claimed(), state => reorder(edit state, other), owner_role)
+    .contains("never change")
+  expect broken_by(claimed(), state => state.renders.remove("r"), owner_role)
+    .contains("never change")
+}
+
+fn reorder(edit state: State, wanted: Order) {
+  _ = state.renders.update("r", render => { render.order = wanted })
 }
 
 test "a seed can't be handed out again, moved or given to someone else" {

@@ -1,5 +1,5 @@
-// The changes that a render goes through: posting it, handing out its areas, merging the results,
-// and revoking a worker or removing its results again.
+// The changes that a render goes through: posting it, changing its order, handing out its areas,
+// merging the results, and revoking a worker or removing its results again.
 import error
 import json { Json }
 import ./area { Area }
@@ -10,7 +10,7 @@ import ./holds { holds_fit }
 import ./rect { Coordinate, Rect }
 import ./redrawn { keeps_areas_up_to_date }
 import ./removal { is_removed, removed_are_gone, subtracts_shares, withdraws_claims }
-import ./render { Order }
+import ./render { Changes, Order }
 import ./schedule { Plan }
 import ./sheet { Sheet, Slot }
 import ./state { Claim, Contributor, Hold, Render, State }
@@ -47,6 +47,11 @@ pub fn post(edit state: State, id: Str, order: Order) {
     prove redrawn.are_drawn_from([Area.untouched(tile)], none, tile.tile(), order)
     state.plans.insert((id, tile.tile()), Plan { areas: [Area.untouched(tile)] })
   }
+}
+
+// Claims that are out keep all that they were given, so only later ones go by the new order.
+pub fn change_order(edit state: State, id: Str, changes: Changes) {
+  edit_render(edit state, id, render => { render.order = render.order.changed_by(changes) })
 }
 
 pub type Progress = rendering | finished | out_of_budget
