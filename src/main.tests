@@ -844,8 +844,13 @@ test "a claim or a result that races with its worker's revoking leaves nothing h
   })
 }
 
-// Changes the order, which has to be accepted.
-fn change(render: Str, changes: Str) { expect owner().patch(render, changes).status() == 200 }
+fn is_updating(shown: Reply) -> Bool { json.decode<Bool>(shown.json_at("updating")) }
+
+// Changes the order, which has to be accepted, and waits until the areas are redrawn.
+fn change(render: Str, changes: Str) {
+  expect owner().patch(render, changes).status() == 200
+  expect becomes_true(1m, () => not is_updating(owner().get(render)))
+}
 
 // The render's status and its samples counted, as in "finished 768".
 fn standing_of(render: Str) -> Text {
@@ -860,7 +865,7 @@ fn work_half_rough(worker: TestClient, render: Str) -> (Rect, Int) {
   asked_for(taken)
 }
 
-test "a render that's out of budget goes on with more" {
+test "a render that's out of budget goes on with more, and a raised minimum goes past that" {
   with_server(() => {
     ann = invite("ann")
     render = post_order(Order { ..two_tiles, budget: 65_536 })
@@ -871,9 +876,17 @@ test "a render that's out of budget goes on with more" {
     raised = owner().patch(render, `{"budget": 131072}`)
     expect raised.status() == 200 and raised.text_at("status") == "rendering"
     expect raised.json_at("order") == json.encode(Order { ..two_tiles, budget: 131_072 })
-    expect raised.int_at("samples_counted") == 65_536
+    expect raised.int_at("samples_counted") == 65_536 and not is_updating(raised)
     for samples in [48, 16] { expect work_half_rough(ann, render) == (right_tile, samples) }
     expect standing_of(render) == "out_of_budget 131072"
+
+    refused = owner().patch(render, `{"min_samples": 65}`)
+    expect refused.status() == 400 and refused.text_at("error") == "budget_too_small"
+    change(render, `{"min_samples": 64}`)
+    expect areas_of(render) == "short 16, noisy 112" and standing_of(render) == "rendering 131072"
+    expect work_half_rough(ann, render) == (left_tile, 48)
+    expect areas_of(render) == "finished 64, noisy 112"
+    expect standing_of(render) == "out_of_budget 180224"
   })
 }
 
@@ -904,6 +917,77 @@ test "an open claim keeps its reserve and its expiry, and counts past a lowered 
     expect take_claim(ann, render).status() == 201 and reserved_in([render]) == [16 * (200 - 32)]
     wait(11s)
     expect reserved_in([render]) == [0]
+  })
+}
+
+test "a higher target noise joins and finishes the areas, and a lower one reopens them" {
+  with_server(() => {
+    ann = invite("ann")
+    render = post_order(Order { ..small_strip, budget: 10_000 })
+    _ = work_half_rough(ann, render)
+    halves = ann.get("{render}/areas")
+    expect areas_of(render) == "finished 16, noisy 16"
+    expect json.decode<F64>(halves.json_at("areas.1.noise")).to_fixed(2) == "22.46"
+
+    change(render, `{"target_noise": 23}`)
+    joined = ann.get("{render}/areas")
+    expect areas_of(render) == "finished 16"
+    expect joined.json_at("areas.0.rect") == json.encode(both_halves)
+    expect json.decode<F64>(joined.json_at("areas.0.noise")).to_fixed(2) == "15.88"
+    refused = take_claim(ann, render)
+    expect refused.status() == 409 and refused.text_at("error") == "finished"
+
+    change(render, `{"target_noise": 22}`)
+    expect ann.get("{render}/areas").body == halves.body
+    expect work_half_rough(ann, render) == (right_half, 16)
+    expect standing_of(render) == "finished 768"
+  })
+}
+
+test "an open claim keeps others from a redrawn area that it overlaps" {
+  with_server(() => {
+    ann = invite("ann")
+    render = post_order(small_strip)
+    held = hold_the_right(ann, render)
+    change(render, `{"min_samples": 64, "budget": 6400}`)
+    expect areas_of(render) == "short 16" and reserved_in([render]) == [1344]
+    expect take_claim(ann, render).text_at("error") == "wait"
+    expect submit(ann, trace_half_rough(held)).status() == 200
+
+    next = take_claim(ann, render)
+    expect asked_for(next) == (both_halves, 48) and reserved_in([render]) == [5888]
+    expect submit(ann, trace_half_rough(next)).status() == 200
+    expect areas_of(render) == "finished 64, noisy 80"
+    expect counts_in(render, left_half) == List.filled(16, 64)
+    expect counts_in(render, right_half) == List.filled(16, 80)
+  })
+}
+
+test "a lowered minimum finishes a render, and its open claim still counts" {
+  with_server(() => {
+    ann = invite("ann")
+    render = post_order(Order { ..small_strip, width: 4, budget: 32_000, min_samples: 2000 })
+    expect work_smoothly(ann, render).1 == 1024
+    held = take_claim(ann, render)
+    expect held.int_at("samples") == 976
+
+    change(render, `{"min_samples": 1025}`)
+    expect areas_of(render) == "short 1024"
+    change(render, `{"min_samples": 1024}`)
+    expect standing_of(render) == "finished 16384"
+    expect submit(ann, answer_to(held, smooth)).status() == 200
+    expect standing_of(render) == "finished 32000"
+  })
+}
+
+test "a change to the values that an order already has does nothing" {
+  with_server(() => {
+    render = post_order(Order { ..small_strip, target_noise: each(0.0, 0.1) })
+    before = owner().get(render)
+    for same in ["\{}", before.json_at("order")] {
+      reply = owner().patch(render, same)
+      expect reply.status() == 200 and reply.body == before.body and not is_updating(reply)
+    }
   })
 }
 
@@ -949,6 +1033,11 @@ test "a bad value gets the same error in a change as in a new order" {
       `"budget": 3200, "claim_seconds": 9`,
       `"budget": 3200, "claim_seconds": 86401`,
       `"budget": 3200, "min_sample": 4`,
+      `"budget": 3200, "min_samples": 1`,
+      `"budget": 3200, "min_samples": 101`,
+      `"budget": 3200, "min_samples": 1000001`,
+      `"budget": 3200, "target_noise": -1`,
+      `"budget": 3200, "target_noise": 255.5`,
     ] {
       whole = `{"scene": "s", "width": 8, "height": 4, ` + fields + "}"
       (changed, posted) = (owner().patch(render, whole), owner().post("/renders", whole))
@@ -1032,6 +1121,7 @@ fn set_up_friend(name: Str) -> Customer {
   work_once(worker, render, grainy)
   remove("{name}-spare", render)
   _ = take_claim(worker, render)
+  change(render, owner().get(render).json_at("order"))
   Customer {
     people: [worker],
     staff: [owner()],

@@ -8,6 +8,7 @@ import ./area { Status }
 import ./drawing
 import ./noise
 import ./rect { Coordinate, Rect, Side }
+import ./render { Order }
 import ./state { State, database }
 import ./tally { Rgb, Tally, no_samples }
 
@@ -80,6 +81,16 @@ fn tallies_in(state: State, id: Str, window: Rect) -> List<Tally> {
   tallies
 }
 
+// Returns the order that the render's areas go by. It fails while some may go by an earlier one.
+fn order_of_areas(state: State, id: Str) -> Order {
+  render = error.found(state.renders.get(id))
+  if render.is_updating() {
+    fail error.conflict("The areas are being redrawn for the new order.", code: "updating")
+  }
+
+  render.order
+}
+
 data AreaView { rect: Rect, status: Status, fewest_samples: Int, noise: F64? }
 AreaView is Json { writes_null = true }
 
@@ -90,7 +101,7 @@ const tiles_per_page = 256
 
 fn areas(_: Viewer, request: Request, id: Str, wanted: PageWanted) -> AreasView {
   database.read(request, state => {
-    _ = error.found(state.renders.get(id))
+    _ = order_of_areas(state, id)
     page = state.plans.all().under(id).page(wanted.from, tiles_per_page, (_, plan) => copy plan)
     views = page.items.flat_map(plan => plan.areas).map(each => AreaView {
       rect: each.rect,
@@ -112,7 +123,7 @@ fn picture(_: Viewer, request: Request, id: Str) -> http.Response {
 
 fn noise_map(_: Viewer, request: Request, id: Str) -> http.Response {
   database.read(request, state => {
-    order = error.found(state.renders.get(id)).order
+    order = order_of_areas(state, id)
     http.bytes(200, "image/png", drawing.noise_map(state, id, order).encode())
   })
 }

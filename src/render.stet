@@ -42,13 +42,21 @@ pub fn Order.quality(self) -> Quality {
 }
 
 // The new values for an order. A field that's none keeps its value.
-pub data Changes { budget: Budget? = none, claim_seconds: ClaimSeconds? = none }
+pub data Changes {
+  budget: Budget? = none,
+  min_samples: MinSamples? = none,
+  target_noise: Levels? = none,
+  claim_seconds: ClaimSeconds? = none,
+}
+
 pub Changes is Json { null_is_none = false }
 
 pub fn Order.changed_by(self, changes: Changes) -> Order {
   Order {
     ..self,
     budget: changes.budget else @budget,
+    min_samples: changes.min_samples else @min_samples,
+    target_noise: changes.target_noise else @target_noise,
     claim_seconds: changes.claim_seconds else @claim_seconds,
   }
 }

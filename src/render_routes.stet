@@ -25,6 +25,14 @@ pub fn add_routes(edit router: http.Router<Text>) {
       (state, tx, (id, worker)) => work.continue_removal(edit state, id, worker, tx.now),
     )
   )
+
+  router.background(
+    () => jobs.when_due(
+      database,
+      state => state.renders.times(it => it.redraw),
+      (state, tx, id) => work.continue_redraw(edit state, id, tx.now),
+    )
+  )
 }
 
 data ContributorView { name: Text, samples: Int, status: Text }
@@ -39,6 +47,7 @@ data RenderView is Json {
   id: Text,
   order: Order,
   status: Progress,
+  updating: Bool,
   samples_counted: Int,
   samples_reserved: Int,
   workers: List<ContributorView>,
@@ -50,6 +59,7 @@ fn view(state: State, id: Str) -> RenderView {
     id,
     order: render.order,
     status: work.progress(state, id, render),
+    updating: render.is_updating(),
     samples_counted: render.counted,
     samples_reserved: render.reserved,
     workers: state.contributors.all().under(id).map(row => {
@@ -100,14 +110,14 @@ fn keeps<T: Json + Owned + Equal>(sent: RawJson?, current: T) -> Bool {
 }
 
 fn change_order(owner: Owner, request: Request, id: Str, patch: OrderPatch) -> Response {
-  database.write(request, owner, (state, _) => {
+  database.write(request, owner, (state, tx) => {
     order = error.found(state.renders.get(id)).order
     if not patch.keeps_picture(order) {
       fail error.bad_request("The scene, the size and white can't change.", code: "cannot_change")
     }
 
     check_budget(order.changed_by(patch.changes.value))
-    work.change_order(edit state, id, patch.changes.value)
+    work.change_order(edit state, id, patch.changes.value, tx.now)
     http.json_of(200, view(state, id))
   })
 }

@@ -15,9 +15,26 @@ pub data Render {
   order: Order,
   counted: Int = 0,   // samples in the totals
   reserved: Int = 0,  // samples set aside for open claims
+  redraw: Redraw? = none,
+}
+
+// After a new minimum or target noise, the tiles are redrawn in order, which may take many changes.
+// Those from `next_tile` on may still have an earlier order's areas.
+pub data Redraw { next_tile: Int = 0, due: Moment }
+
+pub fn Render.is_updating(self) -> Bool { @redraw is not none }
+
+pub fn Render.awaits_redraw(self, tile: Int) -> Bool {
+  @redraw is some(redraw) and tile >= redraw.next_tile
 }
 
 pub fn Render.unspent(self) -> Int { @order.budget - @counted - @reserved }
+
+pub data RenderIndexes { redraw: store.Due }
+
+pub RenderIndexes is store.Indexes<Text, Render> {
+  fn add_keys(edit self, _id: Text, render: Render) { @redraw.add(render.redraw?.due) }
+}
 
 // A worker's part in one render, from its first claim on.
 pub data Contributor { samples: Int = 0, standing: Standing = :active }
@@ -82,7 +99,7 @@ pub WorkerIndexes is store.Indexes<Text, WorkerKey> {
 
 pub type State {
   pub workers: store.Table<Text, WorkerKey, store.InMemory, WorkerIndexes> = store.Table(),
-  pub renders: store.Table<Text, Render> = store.Table(),
+  pub renders: store.Table<Text, Render, store.InMemory, RenderIndexes> = store.Table(),
 
   // By render and tile.
   pub plans: store.Table<(Text, Int), Plan, store.InMemory, PlanIndexes> = store.Table(),
@@ -106,6 +123,10 @@ pub State is store.Tables
 
 pub fn State.totals_of(self, id: Str, tile: Int) -> Sheet {
   @totals.get((id, tile)) else Sheet.empty()
+}
+
+pub fn State.awaits_redraw(self, id: Str, tile: Int) -> Bool {
+  @renders.get(id) is some(render) and render.awaits_redraw(tile)
 }
 
 pub const database = saved_state.Database<State>.new()
@@ -139,6 +160,14 @@ pub State is saved_state.Stored {
     })
 
     tx.guard_rule("a render's scene, size and white never change", pictures_are_fixed)
+
+    new_quality_is_drawn = renders.all_changes(before.renders, (_, was, now) => match (was, now) {
+      (some(earlier), some(later)) =>
+        later.order.quality() == earlier.order.quality() or later.awaits_redraw(0)
+      _ => true
+    })
+
+    tx.guard_rule("a new minimum or target noise has every tile redrawn", new_quality_is_drawn)
 
     seeds_are_new = last_seed >= before.last_seed
       and claims.all_changes(before.claims, (seed, was, now) => match (was, now) {
@@ -221,10 +250,12 @@ pub State is saved_state.Stored {
       and shares.all_changes(before.shares, ((id, _, tile), _, _) => after.adds_up(id, tile))
     tx.guard_rule("a tile's totals are the sum of its workers' shares", totals_add_up)
 
-    minimum_is_met = plans.all_changes(
-      before.plans,
-      ((id, tile), _, _) => after.meets_minimum(id, tile),
-    ) and totals.all_changes(before.totals, ((id, tile), _, _) => after.meets_minimum(id, tile))
+    // A claim on a tile that awaits its redrawing may expire meanwhile, which leaves the areas
+    // alone.
+    minimum_is_met = plans.all_changes(before.plans, ((id, tile), was, now) => {
+      (after.awaits_redraw(id, tile) and was?.areas == now?.areas) or after.meets_minimum(id, tile)
+    }) and totals.all_changes(before.totals, ((id, tile), _, _) => after.meets_minimum(id, tile))
+
     tx.guard_rule("a finished area has its minimum samples", minimum_is_met)
 
     // A tile that was saved before this rule keeps its areas until its totals change. Claiming from
@@ -234,6 +265,14 @@ pub State is saved_state.Stored {
       ((id, tile), was, now) => was?.areas == now?.areas or after.keeps_up(id, tile),
     ) and totals.all_changes(before.totals, ((id, tile), _, _) => after.keeps_up(id, tile))
     tx.guard_rule("a finished area has a quarter of its tile's average count", none_left_behind)
+
+    // The two rules above miss a tile that a redrawing passes over without changing it.
+    redrawn_are_sound = renders.all_changes(before.renders, (id, was, _) => {
+      from = was?.redraw?.next_tile else return true
+      after.redrawn_are_sound(id, from)
+    })
+
+    tx.guard_rule("a redrawing leaves no area finished too early", redrawn_are_sound)
 
     if not tx.skips_proof {
       proved require if is_valid(before) { is_valid(after) }
@@ -283,4 +322,15 @@ fn State.keeps_up(self, id: Str, tile: Int) -> Bool {
   pixels = rect.tile_rect(tile, render.order.whole()).pixel_count()
   needed = min(totals.sample_count().ceil_div(4 * pixels), max_samples_per_pixel)
   finished.all(each => area.fewest_samples(totals, each.rect) >= needed)
+}
+
+// Looks at the tiles from `from` up to the first that still awaits its redrawing.
+fn State.redrawn_are_sound(self, id: Str, from: Int) -> Bool {
+  for row in @plans.all().under(id).from((id, from)) {
+    (_, tile) = row.key()
+    if @awaits_redraw(id, tile) { break }
+    if not (@meets_minimum(id, tile) and @keeps_up(id, tile)) { return false }
+  }
+
+  true
 }

@@ -1,6 +1,7 @@
 // These tests break each rule in `State.rules` on purpose. The routes never do, so nothing else
 // would notice if a rule were weakened or removed.
 import ./area { Area }
+import ./render { Changes }
 import ./samples { tally_of }
 import ./work
 
@@ -133,6 +134,41 @@ test "totals can't part from the shares" {
 test "an area that's one sample short can't be marked finished" {
   var before = claimed()
   answer(edit before, 3)
+  expect broken_by(before, state => {
+    _ = state.plans.update(("r", 0), plan => { plan.areas[0].status = :finished })
+  }).contains("minimum")
+}
+
+test "a new minimum or target can't be saved without having every tile redrawn" {
+  wanted = each(Order { ..order, min_samples: 5 }, Order { ..order, target_noise: 1.0 })
+  var before = claimed()
+  redraw = each(none, some(Redraw { next_tile: 1, due: Moment.epoch() }))
+  _ = before.renders.update("r", render => { render.redraw = redraw })
+  expect broken_by(before, state => reorder(edit state, wanted), owner_role)
+    .contains("every tile redrawn")
+}
+
+fn end_redraw(edit state: State) {
+  _ = state.renders.update("r", render => { render.redraw = none })
+}
+
+test "a redrawing can't pass over a finished area that lacks the new minimum, or lags" {
+  var raised = claimed(), lagging = left_behind()
+  answer(edit raised, 4)
+  work.change_order(edit raised, "r", Changes { min_samples: 5 }, Moment.epoch())
+  work.change_order(edit lagging, "r", Changes { min_samples: 3 }, Moment.epoch())
+  for before in [raised, lagging] {
+    expect broken_by(before, state => work.continue_redraw(edit state, "r", Moment.epoch())) == ""
+    expect broken_by(before, end_redraw).contains("finished too early")
+  }
+}
+
+test "a tile that awaits its redrawing may keep a finished area, but can't be given one" {
+  var before = left_behind()
+  work.change_order(edit before, "r", Changes { min_samples: 5 }, Moment.epoch())
+  expect broken_by(before, state => work.expire(edit state, 1)) == ""
+
+  _ = before.plans.update(("r", 0), plan => { plan.areas[0].status = :noisy })
   expect broken_by(before, state => {
     _ = state.plans.update(("r", 0), plan => { plan.areas[0].status = :finished })
   }).contains("minimum")

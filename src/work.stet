@@ -13,7 +13,7 @@ import ./removal { is_removed, removed_are_gone, subtracts_shares, withdraws_cla
 import ./render { Changes, Order }
 import ./schedule { Plan }
 import ./sheet { Sheet, Slot }
-import ./state { Claim, Contributor, Hold, Render, State }
+import ./state { Claim, Contributor, Hold, Redraw, Render, State }
 import ./tally { Batch, Column, Tally }
 import ./valid { areas_fit, is_all_finished, is_valid, lacks_minimum, plans_fit }
 
@@ -50,15 +50,37 @@ pub fn post(edit state: State, id: Str, order: Order) {
 }
 
 // Claims that are out keep all that they were given, so only later ones go by the new order.
-pub fn change_order(edit state: State, id: Str, changes: Changes) {
-  edit_render(edit state, id, render => { render.order = render.order.changed_by(changes) })
+pub fn change_order(edit state: State, id: Str, changes: Changes, now: Moment) {
+  edit_render(edit state, id, render => {
+    wanted = render.order.changed_by(changes)
+
+    // A redrawing that's under way starts again, since the tiles that it has done are out of date.
+    if wanted.quality() != render.order.quality() { render.redraw = Redraw { due: now } }
+    render.order = wanted
+  })
+}
+
+// Other changes wait for each step of a redrawing, so it handles only this many tiles.
+const redraw_step = 16
+
+pub fn continue_redraw(edit state: State, id: Str, now: Moment) {
+  for _ in 0..redraw_step {
+    tile = state.renders.get(id)?.redraw?.next_tile else return
+    draw_areas(edit state, id, tile, state.totals_of(id, tile))
+    next = state.plans.all().under(id).after((id, tile)).limit(1).keys().first()
+    edit_render(edit state, id, render => {
+      render.redraw = next.map(((_, next_tile)) => Redraw { next_tile, due: now + 1ms })
+    })
+  }
 }
 
 pub type Progress = rendering | finished | out_of_budget
 pub Progress is Json
 
 pub fn progress(state: State, id: Str, render: Render) -> Progress {
-  claim (result is :finished) == (is_all_finished(state, id) and not is_removing_any(state, id))
+  claim (result is :finished)
+    == (is_all_finished(state, id) and not is_removing_any(state, id) and not render.is_updating())
+  claim if render.is_updating() { result is :rendering }
 
   // A finished render has its minimum in every pixel of the picture.
   claim every x: Coordinate, y: Coordinate {
@@ -67,8 +89,8 @@ pub fn progress(state: State, id: Str, render: Render) -> Progress {
     valid.finished_areas_leave_no_pixel_short(state, id, x, y)
   }
 
-  // What's finished now may not be once the rest of a worker's results have gone.
-  if has_removal(state, id) { return :rendering }
+  // What's finished now may not be once it's redrawn, or the rest of a worker's results have gone.
+  if render.is_updating() or has_removal(state, id) { return :rendering }
   if has_only_finished_tiles(state, id) { return :finished }
   if render.reserved > 0 or next_job(state, id, render) is not none {
     :rendering
@@ -118,6 +140,7 @@ fn next_job(state: State, id: Str, render: Render) -> Job? {
     needs_work(state, id, job.area.rect)
   }
 
+  if render.is_updating() { return none }
   ((_, tile), plan) = try state.plans.all_by(it => it.queue).under(id).limit(1).to_list().first()
   prove identical(state.plans.row((id, tile)), some(plan))
   proof {
@@ -579,13 +602,17 @@ fn set_totals(edit state: State, id: Str, tile: Int, take totals: Sheet) {
   claim if reserves_add_up(old state) { reserves_add_up(state) }
   claim state.totals.differs_only_at(old state.totals, (id, tile))
 
+  draw_areas(edit state, id, tile, totals)
+  state.totals.put((id, tile), totals)
+}
+
+fn draw_areas(edit state: State, id: Str, tile: Int, totals: Sheet) {
   order = state.renders.get(id)?.order else panic("a tile has a render")
   whole = rect.tile_rect(tile, order.whole())
   areas = area.divide(totals, whole, order.quality())
   proof valid.covering_fits(areas, totals, whole, tile, order)
   prove redrawn.are_drawn_from(areas, totals, tile, order)
   edit_plan(edit state, id, tile, plan => { plan.areas = areas })
-  state.totals.put((id, tile), totals)
 }
 
 fn count_samples(edit state: State, id: Str, worker: Str, samples: Int) {
