@@ -1046,7 +1046,76 @@ test "a bad value gets the same error in a change as in a new order" {
   })
 }
 
-// These three run many times, each with a different crash, power loss or disk fault.
+// This has enough tiles that its redrawing outlasts the requests that a test makes meanwhile.
+const many_tiles = Order { scene: "s", width: 4096, height: 257, budget: 4096 * 257 * 64 }
+
+test "while a render is updating, its areas aren't shown or handed out, and all else goes on" {
+  set_time_limit(120s)
+  with_server(() => {
+    (ann, bo, cy) = (invite("ann"), invite("bo"), invite("cy"))
+    (render, other) = (post_order(many_tiles), post_order(small_strip))
+    work_once(bo, render, smooth)
+    (held, _) = (take_claim(ann, render), take_claim(cy, render))
+
+    changed = owner().patch(render, `{"min_samples": 32}`)
+    expect is_updating(changed) and changed.text_at("status") == "rendering"
+    expect ann.get("/renders").json_at("renders.1.updating") == "true"
+    for part in ["areas", "noise.png"] {
+      refused = ann.get("{render}/{part}")
+      expect refused.status() == 409 and refused.text_at("error") == "updating"
+    }
+
+    waiting = take_claim(ann, render)
+    expect waiting.status() == 409 and waiting.text_at("error") == "wait"
+    expect is_updating(owner().delete("{render}/workers/bo"))
+    expect take_claim(bo, render).text_at("error") == "removed"
+    expect submit(ann, answer_to(held, smooth)).status() == 200
+    expect owner().delete("/workers/cy").status() == 204 and reserved_in([render]) == [0]
+    expect counts_in(render, right_tile) == List.filled(1024, 16)
+    expect ann.get("{render}/picture.png").status() == 200
+    expect work_smoothly(ann, other) == (both_halves, 16) and areas_of(other) == "finished 16"
+
+    // A change that needs no redrawing doesn't end the one that's under way.
+    expect is_updating(owner().patch(render, `{"claim_seconds": 20}`))
+    expect becomes_true(1m, () => not is_updating(ann.get(render)))
+    expect areas_of(render).starts_with("short 0, short 16, short 0")
+    expect ann.get("{render}/noise.png").status() == 200
+  })
+}
+
+test "changes and a result that race all count, and the areas go by the final order" {
+  with_server(() => {
+    ann = invite("ann")
+    render = post_order(small_strip)
+    answer = trace_half_rough(hold_the_right(ann, render))
+    (first, second, sent) = simulate(
+      only: [],
+      () => tasks.all(
+        () => owner().patch(render, `{"min_samples": 32}`),
+        () => owner().patch(render, `{"min_samples": 8, "target_noise": 20}`),
+        () => submit(ann, answer),
+      ),
+    )
+
+    expect [first, second, sent].all(reply => reply.status() == 200)
+    expect becomes_true(1m, () => not is_updating(ann.get(render)))
+    shown = ann.get(render)
+    expect shown.int_at("order.target_noise") == 20 and shown.int_at("samples_counted") == 768
+    expect (shown.int_at("order.min_samples"), areas_of(render)[..]) is (32, "short 16")
+      | (8, "finished 16")
+  })
+}
+
+test "two changes that race can't leave the budget under the minimum" {
+  with_server(() => {
+    render = post_order(small_strip)
+    patches = [`{"min_samples": 100}`, `{"budget": 512}`]
+    replies = simulate(only: [], () => tasks.map_index(2, i => owner().patch(render, patches[i])))
+    expect replies.map(reply => reply.status()).sorted() == [200, 400]
+  })
+}
+
+// These four run many times, each with a different crash, power loss or disk fault.
 test "whatever fails, an acknowledged result is kept, and a retry isn't counted twice" {
   set_time_limit(120s)
   with_server(() => {
@@ -1098,6 +1167,29 @@ test "whatever fails, a worker loses its token and all of its holds together" {
     is_revoked = owner().get("/workers").int_at("workers.size") == 0
     if reply.end is :status(204) { expect is_revoked }
     expect reserved_in(renders) == List.filled(2, if is_revoked { 0 } else { 4 })
+  })
+}
+
+test "whatever fails, a change that was acknowledged is kept, and its redrawing runs to the end" {
+  set_time_limit(120s)
+  with_server(() => {
+    ann = invite("ann")
+
+    // It takes two steps to redraw 17 tiles.
+    render = post_render(32 * 17, 1, 32 * 17 * 8)
+    for _ in 0..17 { work_once(ann, render, smooth) }
+    reply = simulate(() => {
+      sent = owner().patch(render, `{"min_samples": 8}`)
+      wait(1s)
+      sent
+    })
+
+    is_raised = ann.get(render).int_at("order.min_samples") == 8
+    if reply.end is :status(200) { expect is_raised }
+    expect standing_of(render) == if is_raised { "rendering 2176" } else { "finished 2176" }
+    expect becomes_true(2m, () => not is_updating(ann.get(render)))
+    expect areas_of(render)
+      == List.filled(17, if is_raised { "short 4" } else { "finished 4" }).join(", ")
   })
 }
 

@@ -64,14 +64,17 @@ pub fn change_order(edit state: State, id: Str, changes: Changes, now: Moment) {
 const redraw_step = 16
 
 pub fn continue_redraw(edit state: State, id: Str, now: Moment) {
-  for _ in 0..redraw_step {
-    tile = state.renders.get(id)?.redraw?.next_tile else return
-    draw_areas(edit state, id, tile, state.totals_of(id, tile))
-    next = state.plans.all().under(id).after((id, tile)).limit(1).keys().first()
-    edit_render(edit state, id, render => {
-      render.redraw = next.map(((_, next_tile)) => Redraw { next_tile, due: now + 1ms })
-    })
-  }
+  for _ in 0..redraw_step { redraw_next_tile(edit state, id, now) }
+}
+
+// Does nothing once the redrawing has ended.
+fn redraw_next_tile(edit state: State, id: Str, now: Moment) {
+  tile = state.renders.get(id)?.redraw?.next_tile else return
+  draw_areas(edit state, id, tile, state.totals_of(id, tile))
+  next = state.plans.all().under(id).after((id, tile)).limit(1).keys().first()
+  edit_render(edit state, id, render => {
+    render.redraw = next.map(((_, next_tile)) => Redraw { next_tile, due: now + 1ms })
+  })
 }
 
 pub type Progress = rendering | finished | out_of_budget

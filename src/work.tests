@@ -19,6 +19,10 @@ type Step =
   | go_on_removing
   | replace_token(Friend)
 
+// The same steps, mixed with changes of the order, whose redrawing goes a tile at a time.
+type Turn = step(Step) | change(Wish) | redraw_a_tile
+data Wish { budget: u8?, min_samples: u8?, target_noise: u8? }
+
 data Sent { worker: Text, answer: Answer }
 
 type World {
@@ -73,6 +77,7 @@ fn World.hold(edit self, worker: Str) -> Bool {
   }
 
   @expect_allowed(before, worker)
+  expect not @render().is_updating()
   taken = @state.claims.get(seed) else panic("it was just handed out")
   expect not @barred.has(worker) and not @made.any(sent => sent.answer.seed == seed)
   @made.push(Sent { worker, answer: trace(seed, taken) })
@@ -163,7 +168,11 @@ fn World.step(edit self, step: Step) {
     :answer(pick) => if not @made.is_empty() { @send(@made[Int(pick) % @made.size]) }
     :expire(pick) => if not @made.is_empty() {
       seed = @made[Int(pick) % @made.size].answer.seed
-      if @state.claims.has(seed) { expire(edit @state, seed) }
+      if @state.claims.has(seed) {
+        before = copy @state
+        expire(edit @state, seed)
+        @expect_allowed(before, "")
+      }
     }
     :remove(friend) => if @made.any(sent => sent.worker == friend.name) {
       start_removal(edit @state, "r", friend.name, Moment.epoch())
@@ -226,7 +235,18 @@ fn World.check(self) {
     expect row.samples == theirs.sum(sent => sent.answer.pixels.sum(pixel => pixel.count))
   }
 
-  wanted = @render().order
+  open = @state.claims.all().values().filter(each => each.hold is not none)
+  expect open.all(a => open.count(b => a.rect.overlaps(b.rect)) == 1)
+
+  if @render().is_updating() {
+    expect progress(@state, "r", @render()) is :rendering
+  } else {
+    @check_areas()
+  }
+}
+
+fn World.check_areas(self) {
+  (sheets, wanted) = (@sheets(), @render().order)
   for each in @areas() {
     has_minimum = @counts_in(each.rect).all(count => count >= wanted.min_samples)
     expect has_minimum == (each.status is not :short)
@@ -237,9 +257,6 @@ fn World.check(self) {
   tiles = order.whole().cut_by_tiles()
   expect @areas()
     == tiles.flat_map(tile => area.divide(sheets[tile.tile()], tile, wanted.quality()))
-
-  open = @state.claims.all().values().filter(each => each.hold is not none)
-  expect open.all(a => open.count(b => a.rect.overlaps(b.rect)) == 1)
 }
 
 type Steps = List<Step> where it.size <= 40
@@ -299,6 +316,84 @@ test "results give the same totals and areas in any order, however late they are
   for sent in copy world.made { world.send(sent) }
   for sent in shuffled { other.send(sent) }
   expect world.sheets() == other.sheets() and world.areas() == other.areas()
+}
+
+// The budgets cover any of the minimums. The targets finish none, some or all of what's noisy.
+fn Wish.changes(self) -> Changes {
+  Changes {
+    budget: @budget.map(n => 35 * 8 * (8 + Int(n) % 24)),
+    min_samples: @min_samples.map(n => 2 + Int(n) % 7),
+    target_noise: @target_noise.map(n => [0.0, 1.0, 5.0, 255.0][Int(n) % 4]),
+  }
+}
+
+fn World.change(edit self, changes: Changes) {
+  (before, was) = (copy @state, @render())
+  change_order(edit @state, "r", changes, Moment.epoch())
+  @expect_allowed(before, "OWNER_TOKEN", owner_role)
+  expect @state.claims.all().to_list() == before.claims.all().to_list()
+
+  now = @render()
+  is_redrawn = now.order.min_samples != was.order.min_samples
+    or now.order.target_noise != was.order.target_noise
+  expect now.is_updating() == (was.is_updating() or is_redrawn) and now.reserved == was.reserved
+}
+
+fn World.redraw_a_tile(edit self) {
+  before = copy @state
+  redraw_next_tile(edit @state, "r", Moment.epoch())
+  @expect_allowed(before, "")
+}
+
+type Turns = List<Turn> where it.size <= 40
+
+test "however the order changes, no result is lost, and the areas end as the latest gives them" (
+  first: Wish,
+  turns: Turns,
+) {
+  set_time_limit(120s)
+  var world = World.new()
+
+  // So that there are finished areas and open claims for a change to disturb.
+  for _ in 0..2 { expect world.work("ann") }
+  for worker in ["bo", "cy"] { expect world.hold(worker) }
+  for turn in [Turn.change(first)] + turns {
+    match turn {
+      :step(step) => world.step(step)
+      :change(wish) => world.change(wish.changes())
+      :redraw_a_tile => world.redraw_a_tile()
+    }
+
+    world.check()
+  }
+
+  for sent in copy world.made { world.send(sent) }
+  world.finish_removals()
+  for _ in 0..2 { world.redraw_a_tile() }
+  expect not world.render().is_updating()
+  world.check()
+
+  while world.work("dee") {}
+  world.check()
+  expect progress(world.state, "r", world.render()) is not :rendering
+  expect world.counts_in(order.whole()).all(count => count >= world.render().order.min_samples)
+}
+
+test "a claim on a tile that isn't redrawn yet can expire, be answered, be revoked or be removed" {
+  var world = World.new()
+  world.change(Changes { target_noise: 5.0 })
+  for _ in 0..2 { world.redraw_a_tile() }
+  for _ in 0..2 { expect world.work("ann") }
+  while world.hold("bo") {}
+  held = world.made.find_last_where(sent => sent.answer.rect.tile() == 0) else panic("Bo has it")
+  expect held >= 2 and world.areas().any(each => each.status is :finished)
+
+  world.change(Changes { min_samples: 8 })
+  world.step(each(Step.expire(u8(held)), :answer(u8(held)), :replace_token(:bo), :remove(:bo)))
+  world.finish_removals()
+  expect world.render().is_updating()
+  for _ in 0..2 { world.redraw_a_tile() }
+  world.check_areas()
 }
 
 // A number picks a pixel that keeps just one sample of each claim.
