@@ -1,5 +1,5 @@
 #!/usr/bin/env python3
-"""Fills the largest picture, reads it, restarts and removes its worker, and times each step.
+"""Fills the largest picture, reads it, restarts, redraws it and removes its worker, and times each.
 
 Run it in an empty folder, with the built program's path in PROGRAM and a free port in PORT.
 """
@@ -11,7 +11,7 @@ from concurrent.futures import ThreadPoolExecutor
 
 sys.dont_write_bytecode = True
 sys.path.insert(0, os.path.join(os.path.dirname(os.path.abspath(__file__)), "..", "test"))
-from harness import OWNER, Server, call, invite, post_render, read_png
+from harness import OWNER, Server, call, invite, post_render, read_png, wait_for_redraw
 
 SIDE = 4096
 
@@ -38,6 +38,21 @@ def work(_):
     call(ann, "POST", "/results", f'{head[:-1]}, "pixels": {TILE}}}')
 
 
+def redraw():
+    """Keeps writing meanwhile, since it's writes that wait for a step of the redrawing."""
+    waits = []
+
+    def change(order):
+        began = time.monotonic()
+        call(OWNER, "PATCH", render, order)
+        waits.append(time.monotonic() - began)
+
+    change({"target_noise": 1, "min_samples": 8})
+    wait_for_redraw(render, lambda: change({"claim_seconds": 10 + len(waits)}))
+    print(f"longest wait while redrawing: {max(waits):.2f} s")
+    assert max(waits) < 1
+
+
 def remove():
     call(OWNER, "DELETE", render + "/workers/ann")
     while call(OWNER, "GET", render)["workers"][0]["status"] != "removed":
@@ -58,6 +73,7 @@ with Server() as server, ThreadPoolExecutor(8) as pool:
 
     server.kill()
     timed("restart", server.start)
+    timed("redraw", redraw)
     timed("removal", remove)
     assert call(OWNER, "GET", render)["samples_counted"] == 0
     assert set(read_png(call(OWNER, "GET", render + "/picture.png"))) == {bytes(3 * SIDE)}

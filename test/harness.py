@@ -4,6 +4,7 @@ import json
 import os
 import struct
 import subprocess
+import time
 import zlib
 
 OWNER = "the-owner-token-for-scripts"
@@ -50,6 +51,23 @@ def invite(name):
 
 def post_render(**order):
     return "/renders/" + call(OWNER, "POST", "/renders", {"scene": "balls", **order})["id"]
+
+
+def wait_for_redraw(render, meanwhile=lambda: time.sleep(0.05)):
+    """Returns the render as it's first shown with `updating` false."""
+    deadline = time.monotonic() + 120
+    while (shown := call(OWNER, "GET", render))["updating"]:
+        assert shown["status"] == "rendering" and time.monotonic() < deadline
+        meanwhile()
+    return shown
+
+
+def all_areas(render):
+    areas, page = [], {"next": ""}
+    while "next" in page:
+        page = call(OWNER, "GET", f"{render}/areas?from={page['next']}")
+        areas += page["areas"]
+    return areas
 
 
 def read_png(file):

@@ -7,7 +7,7 @@ import sys
 import time
 
 sys.dont_write_bytecode = True
-from harness import OWNER, Server, call, invite, post_render, read_png
+from harness import OWNER, Server, all_areas, call, invite, post_render, read_png, wait_for_redraw
 
 WORKER = os.path.join(os.path.dirname(os.path.abspath(__file__)), "..", "demo", "worker.py")
 
@@ -55,7 +55,7 @@ def a_real_render(server, ann, bo):
     assert min(counts(render)) >= 8
 
 
-def the_largest_requests(ann):
+def the_largest_requests(server, ann):
     render = post_render(width=4096, height=4096, budget=4096**2 * 10**6, min_samples=10**6)
     brightest = {"count": 1024, "sum": [1024 * 65535] * 3, "squares": [1024 * 65535**2] * 3}
     for _ in range(2):
@@ -69,10 +69,16 @@ def the_largest_requests(ann):
     assert rows[31] == b"\xff" * 96 + bytes(3 * 4096 - 96) and rows[32] == bytes(3 * 4096)
     assert len(read_png(call(ann, "GET", render + "/noise.png"))) == 4096
 
+    assert call(OWNER, "PATCH", render, {"min_samples": 2048})["updating"]
+    server.kill()
+    server.start()
+    assert wait_for_redraw(render)["order"]["min_samples"] == 2048
+    assert [area["status"] for area in all_areas(render)] == ["finished"] + ["short"] * 16383
+
 
 with Server() as server:
     ann, bo = invite("ann"), invite("bo")
     a_real_render(server, ann, bo)
-    the_largest_requests(ann)
+    the_largest_requests(server, ann)
     server.process.terminate()
     assert server.process.wait(timeout=30) == 0

@@ -2,11 +2,12 @@
 """Starts the built server on data from the release before `behind`, and goes on with its renders."""
 import gzip
 import json
+import shutil
 import sys
 import time
 
 sys.dont_write_bytecode = True
-from harness import OWNER, Server, call, invite
+from harness import OWNER, Server, call, invite, wait_for_redraw
 from old_render import SAVED, answer, shown, work_once
 
 
@@ -70,3 +71,15 @@ with Server() as server:
     server.kill()
     server.start()
     assert shown(idle) == before
+
+# The same data again, as it was written.
+shutil.rmtree("data")
+unpack()
+with Server():
+    # An old order can be changed. Only a new minimum or target redraws, and then by today's rules.
+    assert not call(OWNER, "PATCH", ended, {"budget": 4000})["updating"]
+    assert shown(ended) == old["shown"]["ended"]
+    call(OWNER, "PATCH", ended, {"target_noise": 24})
+    assert wait_for_redraw(ended)["status"] == "rendering"
+    assert areas(ended) == [("behind", 2), ("finished", 16)]
+    assert shown(ended)["pixels"] == old["shown"]["ended"]["pixels"]
