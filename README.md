@@ -8,7 +8,7 @@ A patch whose first samples all miss a small lamp looks black and free of noise.
 less than a quarter of the average count of its tile, a square of 32 by 32, is `behind`, and catches
 up before noisy areas get more. That has a limit: **light that a whole tile's first samples miss can
 stay missed.** That's likelier at the right and bottom edges, where a tile may have only a few
-pixels. The remedy is a higher `min_samples`.
+pixels. The remedy is a higher `min_samples`, which you can set later without losing any samples.
 
 ## Try it
 
@@ -16,7 +16,7 @@ pixels. The remedy is a higher `min_samples`.
     export OWNER_TOKEN=$(python3 -c 'import secrets; print(secrets.token_hex(16))')
     tmp/main &
 
-Once it's listening, let a worker in, post a render, and run the small ray tracer in demo/:
+Once it's listening, let a worker in, post a cheap preview, and run the small ray tracer in demo/:
 
     URL=http://127.0.0.1:8080
     owner() { curl -s -H "Authorization: Bearer $OWNER_TOKEN" "$@"; }
@@ -24,9 +24,20 @@ Once it's listening, let a worker in, post a render, and run the small ray trace
 
     export TOKEN=$(owner $URL/workers --json '{"name": "ann"}' | field token)
     ID=$(owner $URL/renders --json '{"scene": "balls", "width": 160, "height": 100,
-      "budget": 800000, "target_noise": 0.5}' | field id)
-    python3 demo/worker.py $URL/renders/$ID     # about half a minute
+      "budget": 64000, "min_samples": 4, "target_noise": 0.5}' | field id)
+    python3 demo/worker.py --stay $URL/renders/$ID &
 
+    while [ $(owner $URL/renders/$ID | field status) = rendering ]; do sleep 1; done
+    owner $URL/renders/$ID/picture.png -o preview.png
+
+The preview is grainy, so continue it with more budget and a higher minimum. Its samples all still
+count. Without `--stay`, the worker would have quit when it was told `finished` or `out_of_budget`.
+With it, it asks again every five seconds until you stop it.
+
+    owner -X PATCH $URL/renders/$ID --json '{"budget": 800000, "min_samples": 16}'
+
+    # about half a minute
+    while [ $(owner $URL/renders/$ID | field status) = rendering ]; do sleep 1; done
     owner $URL/renders/$ID/picture.png -o picture.png
     owner $URL/renders/$ID/noise.png -o noise.png
     owner "$URL/renders/$ID/pixels?x=40&y=60&width=2&height=1"
@@ -46,10 +57,11 @@ that has a `next` goes on at `?from=NEXT`. `GET /healthz` needs no token.
 | Owner | `GET /workers` | Lists the names |
 | Owner | `DELETE /workers/:name` | Revokes the token, and makes the worker's open claims late at once, as if they had expired. Its results stay |
 | Owner | `POST /renders` | Takes an order, and returns the render with its `id` |
+| Owner | `PATCH /renders/:id` | Takes changes to the order, and returns the render |
 | Owner | `DELETE /renders/:id/workers/:name` | Starts removing that worker's results. They're gone when the render lists the worker as `removed` |
 | Worker | `POST /renders/:id/claims` | Returns a claim, or 409 with `wait`, `finished` or `out_of_budget` |
 | Worker | `POST /results` | Takes the result for a claim |
-| Both | `GET /renders`, `GET /renders/:id` | The order, each worker's samples, and a `status` of `rendering`, `finished` or `out_of_budget` |
+| Both | `GET /renders`, `GET /renders/:id` | The order, each worker's samples, whether it's `updating`, and a `status` of `rendering`, `finished` or `out_of_budget` |
 | Both | `GET /renders/:id/pixels` | Each pixel's totals, `mean` and `noise`, by rows. Choose up to 65,536 with `x`, `y`, `width` and `height` |
 | Both | `GET /renders/:id/areas` | The map of the noise: each area's `rect`, `noise`, `fewest_samples`, and a `status` of `short`, `behind`, `noisy` or `finished` |
 | Both | `GET /renders/:id/picture.png` | The picture so far |
@@ -67,6 +79,18 @@ levels from 0 to 255, with a gamma of 2.
 | `target_noise` | 0 | An area with its minimum and no more noise than this is finished, unless it's behind |
 | `white` | 65535 | The sample value that's full brightness. Lower it to leave room for brighter light |
 | `claim_seconds` | 600 | How long a claim keeps its area from other workers, from 10 to 86,400 |
+
+**A change** has any of `budget`, `min_samples`, `target_noise` and `claim_seconds`, and the rest keep
+their values. Each may go up or down at any time, within the same limits. The budget includes what's
+already counted, and may be below that, but has to cover the minimum. A raised minimum is handed out
+even past the budget. `scene`, `width`, `height` and `white` may be sent as they are, and any other
+value gets 400 `cannot_change`. Claims that are out keep their expiry and their part of the budget,
+and their results count in full.
+
+A new `min_samples` or `target_noise` has every tile's areas redrawn, so a render may reopen or
+finish. That goes on after the reply, and after a crash. Until it ends, the render is `updating` and
+`rendering`, a claim gets 409 `wait`, and `areas` and `noise.png` get 409 `updating`. Everything else
+works meanwhile, including a further change.
 
 **A claim** has a `seed`, a `rect`, a number of `samples` and the time that it `expires`, along with
 the `scene`, `picture_width`, `picture_height` and `white`. For each pixel, seed the tracer from the

@@ -1,8 +1,9 @@
 #!/usr/bin/env python3
 """A small worker to start from. It traces one built-in scene, whatever the render's is called.
 
-    TOKEN=... python3 demo/worker.py http://127.0.0.1:8080/renders/ID
+    TOKEN=... python3 demo/worker.py [--stay] http://127.0.0.1:8080/renders/ID
 """
+import argparse
 import json
 import math
 import os
@@ -98,14 +99,17 @@ def post(url, body):
         time.sleep(5)
 
 
-def main(render):
+def main(render, stay):
     while True:
         claim = post(render + "/claims", "")
         if claim.get("error") == "wait":
             time.sleep(1)
             continue
         if claim.get("error") in ("finished", "out_of_budget"):
-            return print(claim["message"])
+            if not stay:
+                return print(claim["message"])
+            time.sleep(5)
+            continue
         if "error" in claim:
             sys.exit(claim["message"])
 
@@ -124,4 +128,12 @@ def main(render):
 
 
 if __name__ == "__main__":
-    main(sys.argv[1])
+    parser = argparse.ArgumentParser()
+    parser.add_argument("render", help="the render's URL")
+    parser.add_argument(
+        "--stay",
+        action="store_true",
+        help="when it's finished or out of budget, ask again every five seconds instead of quitting",
+    )
+    options = parser.parse_args()
+    main(options.render, options.stay)

@@ -12,9 +12,13 @@ from harness import OWNER, Server, all_areas, call, invite, post_render, read_pn
 WORKER = os.path.join(os.path.dirname(os.path.abspath(__file__)), "..", "demo", "worker.py")
 
 
+def start_worker(render, token, *options):
+    command = [sys.executable, WORKER, *options, os.environ["URL"].rstrip("/") + render]
+    return subprocess.Popen(command, env={**os.environ, "TOKEN": token})
+
+
 def run_workers(render, tokens):
-    command = [sys.executable, WORKER, os.environ["URL"].rstrip("/") + render]
-    workers = [subprocess.Popen(command, env={**os.environ, "TOKEN": token}) for token in tokens]
+    workers = [start_worker(render, token) for token in tokens]
     try:
         assert all(worker.wait(timeout=100) == 0 for worker in workers)
     finally:
@@ -55,6 +59,30 @@ def a_real_render(server, ann, bo):
     assert min(counts(render)) >= 8
 
 
+def wait_for_end(render, status, samples):
+    deadline = time.monotonic() + 60
+    while (shown := call(OWNER, "GET", render))["status"] == "rendering":
+        assert time.monotonic() < deadline
+        time.sleep(0.05)
+    assert (shown["status"], shown["samples_counted"]) == (status, samples)
+
+
+def a_worker_that_stays(ann):
+    render = post_render(width=4, height=4, budget=16 * 16)
+    worker = start_worker(render, ann, "--stay")
+    try:
+        wait_for_end(render, "out_of_budget", 16 * 16)
+        time.sleep(1)  # so that the worker has been told
+        call(OWNER, "PATCH", render, {"budget": 16 * 64, "min_samples": 32, "target_noise": 255})
+        wait_for_end(render, "finished", 16 * 32)
+        time.sleep(1)
+        call(OWNER, "PATCH", render, {"target_noise": 0})
+        wait_for_end(render, "out_of_budget", 16 * 64)
+        assert worker.poll() is None
+    finally:
+        worker.kill()
+
+
 def the_largest_requests(server, ann):
     render = post_render(width=4096, height=4096, budget=4096**2 * 10**6, min_samples=10**6)
     brightest = {"count": 1024, "sum": [1024 * 65535] * 3, "squares": [1024 * 65535**2] * 3}
@@ -79,6 +107,7 @@ def the_largest_requests(server, ann):
 with Server() as server:
     ann, bo = invite("ann"), invite("bo")
     a_real_render(server, ann, bo)
+    a_worker_that_stays(ann)
     the_largest_requests(server, ann)
     server.process.terminate()
     assert server.process.wait(timeout=30) == 0
