@@ -8,6 +8,7 @@ import ./area { Status }
 import ./drawing
 import ./noise
 import ./rect { Coordinate, Rect, Side }
+import ./redrawn { is_drawn, is_up_to_date }
 import ./render { Order }
 import ./state { State, database }
 import ./tally { Rgb, Tally, no_samples }
@@ -83,6 +84,11 @@ fn tallies_in(state: State, id: Str, window: Rect) -> List<Tally> {
 
 // Returns the order that the render's areas go by. It fails while some may go by an earlier one.
 fn order_of_areas(state: State, id: Str) -> Order {
+  claim succeeds == (state.renders.row(id) is not none and not state.is_updating(id))
+  claim every tile: Int {
+    if succeeds and is_up_to_date(state, id, tile) { is_drawn(state, id, tile) }
+  }
+
   render = error.found(state.renders.get(id))
   if render.is_updating() {
     fail error.conflict("The areas are being redrawn for the new order.", code: "updating")

@@ -52,6 +52,9 @@ pub data Changes {
 pub Changes is Json { null_is_none = false }
 
 pub fn Order.changed_by(self, changes: Changes) -> Order {
+  claim (result.scene, result.width, result.height, result.white)
+    == (@scene, @width, @height, @white)
+
   Order {
     ..self,
     budget: changes.budget else @budget,

@@ -125,7 +125,11 @@ pub fn State.totals_of(self, id: Str, tile: Int) -> Sheet {
   @totals.get((id, tile)) else Sheet.empty()
 }
 
-pub fn State.awaits_redraw(self, id: Str, tile: Int) -> Bool {
+pub fn State.is_updating(self, id: Str) -> Bool {
+  @renders.get(id) is some(render) and render.is_updating()
+}
+
+fn State.awaits_redraw(self, id: Str, tile: Int) -> Bool {
   @renders.get(id) is some(render) and render.awaits_redraw(tile)
 }
 

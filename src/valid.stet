@@ -6,7 +6,7 @@ import ./budget { reserves_add_up }
 import ./holds { holds_fit }
 import ./rect { Coordinate, Rect, tile_at }
 import ./removal { removed_are_gone }
-import ./render { Order }
+import ./render { Order, Quality }
 import ./sheet { Sheet }
 import ./state { State }
 
@@ -37,31 +37,38 @@ pub spec fn has_every_plan(state: State) -> Bool {
 pub spec fn areas_fit(state: State) -> Bool {
   every id: Text, tile: Int {
     if state.plans.row((id, tile)) is some(plan) {
-      state.renders.row(id) is some(render)
-        and fit_tile(plan.areas, state.totals.row((id, tile)), tile, render.order)
+      totals = state.totals.row((id, tile))
+      tile >= 0
+        and state.renders.row(id) is some(render)
+        and fit_tile(plan.areas, totals, tile, render.order.whole())
+        and (render.awaits_redraw(tile) or fit_minimum(plan.areas, totals, render.order.quality()))
     } else {
       state.totals.row((id, tile)) is none
     }
   }
 }
 
-// The areas have just the tile's part of the picture, and are short just where its totals are.
-pub spec fn fit_tile(areas: [Area], totals: Sheet?, tile: Int, order: Order) -> Bool {
+// The areas have just the tile's part of the picture.
+pub spec fn fit_tile(areas: [Area], totals: Sheet?, tile: Int, picture: Rect) -> Bool {
   opaque
   is_covered = every x: Coordinate, y: Coordinate {
-    (x < order.width and y < order.height and tile_at(x, y) == tile)
+    (x < picture.width and y < picture.height and tile_at(x, y) == tile)
       == any each in areas { each.rect.has(x, y) }
   }
 
-  is_covered and every each in areas {
-    each.rect.is_in_one_tile()
-      and has_its_fewest(each, totals)
-      and (each.status is :short) == not has_minimum(totals, each.rect, order)
+  is_covered and every each in areas { each.rect.is_in_one_tile() and has_its_fewest(each, totals) }
+}
+
+// The areas are short just where the totals are.
+pub spec fn fit_minimum(areas: [Area], totals: Sheet?, quality: Quality) -> Bool {
+  opaque
+  every each in areas {
+    (each.status is :short) == not has_minimum(totals, each.rect, quality)
   }
 }
 
-pub spec fn has_minimum(totals: Sheet?, rect: Rect, order: Order) -> Bool {
-  totals is some(sheet) and area.has_minimum(sheet, rect, order.quality())
+pub spec fn has_minimum(totals: Sheet?, rect: Rect, quality: Quality) -> Bool {
+  totals is some(sheet) and area.has_minimum(sheet, rect, quality)
 }
 
 pub spec fn has_its_fewest(each: Area, totals: Sheet?) -> Bool {
@@ -72,17 +79,17 @@ pub proof fn covering_fits(areas: [Area], totals: Sheet?, whole: Rect, tile: Int
   require whole.is_tile_of(order.whole(), tile) and area.covers(areas, whole)
   require every each in areas { each.rect.is_within(whole) and has_its_fewest(each, totals) }
   require every each in areas {
-    (each.status is :short) == not has_minimum(totals, each.rect, order)
+    (each.status is :short) == not has_minimum(totals, each.rect, order.quality())
   }
 
-  claim fit_tile(areas, totals, tile, order)
+  claim fit_tile(areas, totals, tile, order.whole()) and fit_minimum(areas, totals, order.quality())
 
   // So covering `whole` is covering the tile's part of the picture.
   rect.tile_has_its_pixels(whole, order.whole(), tile)
 }
 
 pub proof fn area_is_in_its_tile(areas: [Area], totals: Sheet?, tile: Int, order: Order) {
-  require fit_tile(areas, totals, tile, order)
+  require fit_tile(areas, totals, tile, order.whole())
   claim every each in areas {
     each.rect.tile() == tile and each.rect.is_in_one_tile() and has_its_fewest(each, totals)
   }
@@ -114,13 +121,14 @@ pub proof fn finished_areas_leave_no_pixel_short(
   x: Coordinate,
   y: Coordinate,
 ) {
-  require is_valid(state) and is_all_finished(state, id)
+  require is_valid(state) and is_all_finished(state, id) and not state.is_updating(id)
   claim not lacks_minimum(state, id, x, y)
 
   tile = rect.tile_at(x, y)
   if state.renders.row(id)?.order is some(order) and x < order.width and y < order.height {
     if state.plans.row((id, tile)) is some(plan) {
-      prove fit_tile(plan.areas, state.totals.row((id, tile)), tile, order)
+      prove fit_tile(plan.areas, state.totals.row((id, tile)), tile, order.whole())
+      prove fit_minimum(plan.areas, state.totals.row((id, tile)), order.quality())
     }
   }
 }

@@ -44,19 +44,49 @@ pub fn post(edit state: State, id: Str, order: Order) {
     invariant if is_valid(old state) { keeps_areas_up_to_date(old state, state) }
 
     proof valid.covering_fits([Area.untouched(tile)], none, tile, tile.tile(), order)
-    prove redrawn.are_drawn_from([Area.untouched(tile)], none, tile.tile(), order)
+    prove redrawn.are_drawn_from(
+      [Area.untouched(tile)],
+      none,
+      tile.tile(),
+      order.whole(),
+      order.quality(),
+    )
     state.plans.insert((id, tile.tile()), Plan { areas: [Area.untouched(tile)] })
   }
 }
 
 // Claims that are out keep all that they were given, so only later ones go by the new order.
 pub fn change_order(edit state: State, id: Str, changes: Changes, now: Moment) {
+  // Nothing is lost: the totals, the shares, the workers' counts and the claims are as they were.
+  claim identical(state, State { ..old state, renders: state.renders })
+  claim state.renders.differs_only_at(old state.renders, id)
+  claim every worker: Text, answer: Answer {
+    fits_claim(state, worker, answer) == fits_claim(old state, worker, answer)
+  }
+
+  claim old state.renders.row(id) is some(was)
+    and state.renders.row(id) is some(changed)
+    and changed.order == was.order.changed_by(changes)
+    and (changed.counted, changed.reserved) == (was.counted, was.reserved)
+    and changed.is_updating()
+      == (was.is_updating()
+        or changed.order.min_samples != was.order.min_samples
+        or changed.order.target_noise != was.order.target_noise)
+
+  claim if is_valid(old state) { is_valid(state) }
+  claim if is_valid(old state) { keeps_areas_up_to_date(old state, state) }
+
   edit_render(edit state, id, render => {
     wanted = render.order.changed_by(changes)
-
-    // A redrawing that's under way starts again, since the tiles that it has done are out of date.
-    if wanted.quality() != render.order.quality() { render.redraw = Redraw { due: now } }
-    render.order = wanted
+    if wanted.quality() == render.order.quality() {
+      // The areas stay, so keep the very target that they were drawn for, though -0 equals 0.
+      render.order = Order { ..wanted, target_noise: render.order.target_noise }
+    } else {
+      // A redrawing that's under way starts again, since the tiles that it has done are out of
+      // date.
+      render.order = wanted
+      render.redraw = Redraw { due: now }
+    }
   })
 }
 
@@ -64,17 +94,75 @@ pub fn change_order(edit state: State, id: Str, changes: Changes, now: Moment) {
 const redraw_step = 16
 
 pub fn continue_redraw(edit state: State, id: Str, now: Moment) {
-  for _ in 0..redraw_step { redraw_next_tile(edit state, id, now) }
+  claim only_redraws(old state, state, id)
+
+  // Each step ends the redrawing, or else moves it on.
+  claim if state.is_updating(id) { next_to_redraw(state, id) > next_to_redraw(old state, id) }
+  claim if is_valid(old state) { is_valid(state) }
+  claim if is_valid(old state) { keeps_areas_up_to_date(old state, state) }
+
+  for done in 0..redraw_step {
+    invariant only_redraws(old state, state, id)
+    invariant if state.is_updating(id) {
+      next_to_redraw(state, id) >= next_to_redraw(old state, id) + done
+    }
+
+    invariant if is_valid(old state) { is_valid(state) }
+    invariant if is_valid(old state) { keeps_areas_up_to_date(old state, state) }
+
+    redraw_next_tile(edit state, id, now)
+  }
 }
 
 // Does nothing once the redrawing has ended.
 fn redraw_next_tile(edit state: State, id: Str, now: Moment) {
+  claim only_redraws(old state, state, id)
+  claim if state.is_updating(id) {
+    old state.is_updating(id) and next_to_redraw(state, id) > next_to_redraw(old state, id)
+  }
+
+  claim if is_valid(old state) { is_valid(state) }
+  claim if is_valid(old state) { keeps_areas_up_to_date(old state, state) }
+
   tile = state.renders.get(id)?.redraw?.next_tile else return
   draw_areas(edit state, id, tile, state.totals_of(id, tile))
-  next = state.plans.all().under(id).after((id, tile)).limit(1).keys().first()
+  next = tile_after(state, id, tile)
   edit_render(edit state, id, render => {
-    render.redraw = next.map(((_, next_tile)) => Redraw { next_tile, due: now + 1ms })
+    render.redraw = next.map(next_tile => Redraw { next_tile, due: now + 1ms })
   })
+
+  prove if areas_fit(old state) { areas_fit(state) }
+  prove if holds_fit(old state) { holds.claims_are_listed(state) }
+  prove if holds_fit(old state) { holds.listed_are_open(state) }
+  prove if holds_fit(old state) { holds.open_claims_are_apart(state) }
+}
+
+fn tile_after(state: State, id: Str, tile: Int) -> Int? {
+  claim if result is some(next) { next > tile }
+
+  // No tile is skipped.
+  claim every other: Int {
+    if other > tile and state.plans.row((id, other)) is not none {
+      result is some(next) and next <= other
+    }
+  }
+
+  (_, next) = try state.plans.all().under(id).after((id, tile)).limit(1).keys().first()
+  next
+}
+
+spec fn next_to_redraw(state: State, id: Str) -> Int {
+  state.renders.row(id)?.redraw?.next_tile else 0
+}
+
+// Nothing has changed but the plans, and how far this render's redrawing has got.
+spec fn only_redraws(before: State, after: State, id: Str) -> Bool {
+  identical(after, State { ..before, renders: after.renders, plans: after.plans })
+    and after.renders.differs_only_at(before.renders, id)
+    and identical(
+      after.renders.row(id).map(render => Render { ..render, redraw: none }),
+      before.renders.row(id).map(render => Render { ..render, redraw: none }),
+    )
 }
 
 pub type Progress = rendering | finished | out_of_budget
@@ -82,8 +170,8 @@ pub Progress is Json
 
 pub fn progress(state: State, id: Str, render: Render) -> Progress {
   claim (result is :finished)
-    == (is_all_finished(state, id) and not is_removing_any(state, id) and not render.is_updating())
-  claim if render.is_updating() { result is :rendering }
+    == (is_all_finished(state, id) and not is_removing_any(state, id) and not state.is_updating(id))
+  claim if state.is_updating(id) { result is :rendering }
 
   // A finished render has its minimum in every pixel of the picture.
   claim every x: Coordinate, y: Coordinate {
@@ -93,7 +181,7 @@ pub fn progress(state: State, id: Str, render: Render) -> Progress {
   }
 
   // What's finished now may not be once it's redrawn, or the rest of a worker's results have gone.
-  if render.is_updating() or has_removal(state, id) { return :rendering }
+  if state.is_updating(id) or has_removal(state, id) { return :rendering }
   if has_only_finished_tiles(state, id) { return :finished }
   if render.reserved > 0 or next_job(state, id, render) is not none {
     :rendering
@@ -127,6 +215,7 @@ spec fn is_removing_any(state: State, id: Str) -> Bool {
 data Job { area: Area, batch: Batch }
 
 fn next_job(state: State, id: Str, render: Render) -> Job? {
+  claim if state.is_updating(id) { result is none }
   claim if result is some(job) and job.area.status is not :short {
     render.counted + render.reserved + job.batch * job.area.rect.pixel_count()
       <= render.order.budget
@@ -143,7 +232,7 @@ fn next_job(state: State, id: Str, render: Render) -> Job? {
     needs_work(state, id, job.area.rect)
   }
 
-  if render.is_updating() { return none }
+  if state.is_updating(id) { return none }
   ((_, tile), plan) = try state.plans.all_by(it => it.queue).under(id).limit(1).to_list().first()
   prove identical(state.plans.row((id, tile)), some(plan))
   proof {
@@ -158,7 +247,7 @@ fn next_job(state: State, id: Str, render: Render) -> Job? {
     traced = Area { ..next, rect: catch_up.part_to_trace(totals, whole, next.rect) }
     proof {
       if areas_fit(state) and state.renders.row(id) == render {
-        prove valid.has_minimum(state.totals.row((id, tile)), next.rect, render.order)
+        prove valid.has_minimum(state.totals.row((id, tile)), next.rect, render.order.quality())
       }
     }
 
@@ -197,6 +286,9 @@ spec fn needs_work(state: State, id: Str, part: Rect) -> Bool {
 pub fn hand_out(edit state: State, id: Str, worker: Str, now: Moment) -> Int {
   claim if succeeds { old state.last_seed < result <= state.last_seed }
 
+  // No claim goes by an earlier order's areas.
+  claim if old state.is_updating(id) { fails }
+
   // Only work toward the minimum is handed out past the budget.
   claim if succeeds and is_valid(old state) {
     state.claims.row(result) is some(taken)
@@ -221,6 +313,7 @@ pub fn hand_out(edit state: State, id: Str, worker: Str, now: Moment) -> Int {
   }
 
   Job { area, batch } = next_job(state, id, render) else fail no_work(progress(state, id, render))
+  prove if is_valid(state) { needs_work(state, id, area.rect) }
   hold = Hold {
     until: now + Duration.from_seconds(render.order.claim_seconds),
     reserved: schedule.reserve_for(area, render.order, batch),
@@ -230,15 +323,30 @@ pub fn hand_out(edit state: State, id: Str, worker: Str, now: Moment) -> Int {
     state.contributors.insert((id, worker), Contributor {})
   }
 
+  given = Claim { render: id, worker, rect: area.rect, batch, hold }
   proof {
-    if is_valid(old state) { budget.asked_is_reserved(old state, id) }
+    if is_valid(old state) {
+      budget.asked_is_reserved(old state, id)
+      prove is_valid(state)
+      prove may_open(state, given)
+      prove render.counted == books.samples_in_totals(state, id)
+      prove is_for_minimum(state, id, given.rect, given.batch)
+        or books.samples_in_totals(state, id)
+            + budget.asked_by_claims(state, id)
+            + budget.asked_by(given)
+          <= render.order.budget
+    }
   }
 
-  open_claim(edit state, Claim { render: id, worker, rect: area.rect, batch, hold })
+  open_claim(edit state, given)
 }
 
 // Stores a claim under a new seed, and sets aside its rectangle and its part of the budget.
 fn open_claim(edit state: State, taken: Claim) -> Int {
+  claim state.claims.row(result) == taken
+  claim budget.asked_by_claims(state, taken.render)
+    == budget.asked_by_claims(old state, taken.render) + budget.asked_by(taken)
+  claim state.renders.row(taken.render)?.order == old state.renders.row(taken.render)?.order
   claim if is_valid(old state) and may_open(old state, taken) { is_valid(state) }
   claim keeps_areas_up_to_date(old state, state)
 
@@ -614,7 +722,7 @@ fn draw_areas(edit state: State, id: Str, tile: Int, totals: Sheet) {
   whole = rect.tile_rect(tile, order.whole())
   areas = area.divide(totals, whole, order.quality())
   proof valid.covering_fits(areas, totals, whole, tile, order)
-  prove redrawn.are_drawn_from(areas, totals, tile, order)
+  prove redrawn.are_drawn_from(areas, totals, tile, order.whole(), order.quality())
   edit_plan(edit state, id, tile, plan => { plan.areas = areas })
 }
 
