@@ -131,8 +131,9 @@ on with its renders.
   every change. That the checks on each change let a valid result through is only tested.
 - **Order makes no difference.** It's proved that a merge adds just what was sent to the totals and
   to the worker's share, and that such sums are the same in any order. It's proved that every route
-  and job keeps a tile's areas and their statuses just those that its stored totals give. A tile that
-  an earlier release stored keeps its old areas until its totals change.
+  and job keeps a tile's areas and their statuses just those that its stored totals give, unless
+  it awaits a redrawing. A tile that an earlier release stored keeps its old areas until its totals,
+  the minimum or the target noise change.
 - **Removal is exact.** It's proved that a tile's totals are always the sum of its workers' shares,
   and that a worker that's listed as `removed` has no shares or claims, so the totals are then the
   others' alone. Each step of a removal subtracts whole shares of that worker, and touches no other
@@ -140,9 +141,10 @@ on with its renders.
   That shares go only in a removal that the owner started is checked on every change. That the steps
   keep being run, even after a crash, is only tested.
 - **Nothing is finished early.** It's proved that the stored areas always cover just the picture's
-  pixels, and that an area is `short` exactly when one of its pixels lacks the minimum. A render is
-  `finished` exactly when all of its areas are and no removal is under way, and then every pixel has
-  its minimum. Finished areas are also checked against the minimum on every change.
+  pixels, and that an area is `short` exactly when one of its pixels lacks the minimum, unless its
+  tile awaits a redrawing. A render is `finished` exactly when all of its areas are and no removal or
+  redrawing is under way, and then every pixel has the present minimum. Finished areas are also
+  checked against the minimum on every change to their tile, and as it's redrawn.
 - **Nothing is finished while it's behind.** It's proved that dividing a tile calls an area `behind`,
   and so not finished, exactly when it has its minimum and one of its pixels has less than a quarter
   of the tile's average count, unless they all have a million samples. The stored areas are those
@@ -156,9 +158,9 @@ on with its renders.
   that the claim is for just that part, and how many samples it asks for, are only tested.
 - **The budget holds.** It's proved that whenever a claim is handed out, the stored samples and all
   that the open claims ask for fit in the budget, or else the claim takes none of its pixels beyond
-  the minimum. So the minimum and late results can still go past the budget. It's proved that a
-  render's and each worker's counts are the samples that are stored, and that a render's reserve is
-  what its open claims hold.
+  the minimum. So the minimum, late results and claims from before the budget was lowered can still
+  go past it. It's proved that a render's and each worker's counts are the samples that are stored,
+  and that a render's reserve is what its open claims hold.
 - **Open claims never overlap.** That's proved for every route and job, and so is that the
   rectangles kept from other workers are just those of the open claims.
 - **A revoked worker holds nothing.** It's proved that revoking makes all of the worker's claims late,
@@ -166,8 +168,17 @@ on with its renders.
   area and no budget. It's proved that no route or job takes a token away and leaves its worker an
   open claim. That a worker with no token gets no new one is checked on every change. Claims of a
   worker that an earlier release revoked stay open until they expire.
-- **Checked on every change, and not proved:** that only the owner lets workers in, posts a render
-  or starts a removal, that an order never changes, and that a removal is final.
+- **Changing an order loses nothing.** It's proved that a change, and each step of its redrawing,
+  leave all totals, shares, counts and claims as they were, so the same results are accepted.
+- **The areas go by the present order.** It's proved that, from a new minimum or target noise on, each
+  tile either awaits its redrawing or has just the areas that its totals give under the present order.
+  A change starts a redrawing exactly when one of those two values differs, and never ends one. While
+  any tile waits, the render is `rendering` and hands out no claim. Each step ends the redrawing or
+  moves it on. That `areas` and `noise.png` are refused meanwhile, that the steps keep being run, even
+  after a crash, and that they don't hold up other requests, are only tested.
+- **Checked on every change, and not proved:** that only the owner lets workers in, posts a render,
+  changes an order or starts a removal, that a render's scene, size and white never change, and that
+  a removal is final.
 - **Only tested:** that a worker gets a claim whenever there's work and budget for it, when a render
   is `out_of_budget`, the noise figures, that an area above the target noise isn't finished, where
   areas are divided, the choice of the next tile, the PNG files, signing in and who may read what,
@@ -177,4 +188,6 @@ The server refuses totals that are out of bounds, but it can't tell whether a wo
 the scene with the seed that it was given. That's what removal is for.
 
 slow/largest.py fills a picture of 4,096 by 4,096. On four cores, that took 23 s, drawing it 1 s and
-removing its worker 11 s, in 175 MB of memory.
+removing its worker 11 s, in 175 MB of memory. Redrawing its areas took 13 s with every tile fully
+divided, and held up no request for more than 0.02 s. slow/largest_change.py changes a finished
+picture of that size, and kills the server as it replies.
