@@ -285,6 +285,7 @@ spec fn needs_work(state: State, id: Str, part: Rect) -> Bool {
 // Gives the worker the area that most needs work, under a new seed. Returns the seed.
 pub fn hand_out(edit state: State, id: Str, worker: Str, now: Moment) -> Int {
   claim if succeeds { old state.last_seed < result <= state.last_seed }
+  claim if succeeds { adds_claim(old state, state, id, result) }
 
   // No claim goes by an earlier order's areas.
   claim if old state.is_updating(id) { fails }
@@ -343,7 +344,7 @@ pub fn hand_out(edit state: State, id: Str, worker: Str, now: Moment) -> Int {
 
 // Stores a claim under a new seed, and sets aside its rectangle and its part of the budget.
 fn open_claim(edit state: State, taken: Claim) -> Int {
-  claim state.claims.row(result) == taken
+  claim state.claims.row(result) == taken and adds_claim(old state, state, taken.render, result)
   claim budget.asked_by_claims(state, taken.render)
     == budget.asked_by_claims(old state, taken.render) + budget.asked_by(taken)
   claim state.renders.row(taken.render)?.order == old state.renders.row(taken.render)?.order
@@ -368,6 +369,17 @@ fn open_claim(edit state: State, taken: Claim) -> Int {
   }
 
   seed
+}
+
+// The claim is new, no other has changed, and its render alone has set aside what it holds.
+spec fn adds_claim(before: State, after: State, id: Str, seed: Int) -> Bool {
+  before.claims.row(seed) is none
+    and after.claims.differs_only_at(before.claims, seed)
+    and after.renders.differs_only_at(before.renders, id)
+    and after.claims.row(seed) is some(added)
+    and added.render == id
+    and before.renders.row(id) is some(was)
+    and after.renders.row(id)?.reserved == was.reserved + budget.held_by(added)
 }
 
 spec fn may_open(state: State, taken: Claim) -> Bool {
