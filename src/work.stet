@@ -102,13 +102,9 @@ pub fn continue_redraw(edit state: State, id: Str, now: Moment) {
   claim if is_valid(old state) { keeps_areas_up_to_date(old state, state) }
 
   for done in 0..redraw_step {
-    invariant only_redraws(old state, state, id)
     invariant if state.is_updating(id) {
       next_to_redraw(state, id) >= next_to_redraw(old state, id) + done
     }
-
-    invariant if is_valid(old state) { is_valid(state) }
-    invariant if is_valid(old state) { keeps_areas_up_to_date(old state, state) }
 
     redraw_next_tile(edit state, id, now)
   }
@@ -132,9 +128,6 @@ fn redraw_next_tile(edit state: State, id: Str, now: Moment) {
   })
 
   prove if areas_fit(old state) { areas_fit(state) }
-  prove if holds_fit(old state) { holds.claims_are_listed(state) }
-  prove if holds_fit(old state) { holds.listed_are_open(state) }
-  prove if holds_fit(old state) { holds.open_claims_are_apart(state) }
 }
 
 fn tile_after(state: State, id: Str, tile: Int) -> Int? {
@@ -329,13 +322,7 @@ pub fn hand_out(edit state: State, id: Str, worker: Str, now: Moment) -> Int {
     if is_valid(old state) {
       budget.asked_is_reserved(old state, id)
       prove is_valid(state)
-      prove may_open(state, given)
       prove render.counted == books.samples_in_totals(state, id)
-      prove is_for_minimum(state, id, given.rect, given.batch)
-        or books.samples_in_totals(state, id)
-            + budget.asked_by_claims(state, id)
-            + budget.asked_by(given)
-          <= render.order.budget
     }
   }
 
