@@ -1,9 +1,9 @@
 # Notes
 
 ## Open questions about the spec
-- Should a new budget also redraw tiles that were stored before there was a `behind`? After a change
-  the areas are to be those of a fresh order, but only a new `min_samples` or `target_noise` may turn
-  `updating` on. For now, such a tile keeps its areas until one of those two or its totals change.
+- Should a late claim be renewed when the budget can't pay for it? The ticket says that a late claim
+  can be renewed, but that takes its samples from the budget again, which rule 6 limits. For now it's
+  refused unless it's all for the minimum. Its result counts either way.
 
 ## Rules that must always hold
 1. No seed is counted twice for the same pixel.
@@ -14,7 +14,8 @@
 5. No area under a million samples is finished while one of its pixels has less than a quarter of
    its tile's average count. A tile that an earlier release stored may keep its areas until its
    totals, the minimum or the target noise next change.
-6. No work beyond the minimum is handed out past the budget, even to catch up.
+6. No work beyond the minimum is handed out past the budget, even to catch up. Nor is a late claim
+   for such work opened again.
 7. A result that was acknowledged is never lost, even in a crash.
 8. Only the owner posts renders, lets workers in and removes results, and a worker can only answer
    its own claims.
@@ -22,7 +23,8 @@
    finished area. A claim lasts until its result counts or its worker is removed.
 10. A render's areas cover its picture, and it's `finished` only when every pixel has its minimum.
 11. A render's and each worker's count of samples match the stored totals and shares.
-12. Open claims never overlap, and only an open claim keeps an area from other workers.
+12. Open claims never overlap, and only an open claim keeps an area from other workers. So a late
+    claim isn't renewed while an open one overlaps it.
 13. A claim to catch up never covers pixels whose average count is already half of their tile's
     average or more.
 14. A revoked worker keeps no area and no budget from the others, even after a crash. Claims of a
@@ -36,6 +38,10 @@
     would have been accepted still is.
 18. Only the owner changes an order, and its scene, size and white never change.
 19. A change of order that was acknowledged survives a crash, and its redrawing runs to the end.
+20. Only the worker that took a claim can renew it, and renewing never brings its expiry nearer.
+21. Renewing changes no totals and no other claim, and every result that would have been accepted
+    still is. A refused renewal changes nothing.
+22. A renewal that was acknowledged survives a crash.
 
 ## Other rules
 - A picture is cut into tiles of 32 by 32, and no area crosses a tile's edge.
@@ -55,7 +61,14 @@
 - An area whose pixels all have a million samples is finished, however noisy or far behind.
 - A worker may have 256 open claims, and then gets 409 `too_many_claims`. Late claims have no limit.
 - An open claim reserves at least the rest of its rectangle's even share of the budget, so others may
-  be told to `wait` until it's answered or late.
+  be told to `wait` until it's answered or late. One that's renewed after it was late reserves just
+  its samples times its pixels.
+- Renewing doesn't look at the areas, since the claim's work was chosen when it was handed out. So a
+  late claim can be renewed while its render is `updating`, or after its area has caught up or
+  finished. A finished render stays `finished`.
+- The budget can pay for a late claim if it fits beside what's counted and all that's reserved.
+- A late claim's refusals come in this order: the token and the seed, `too_many_claims`,
+  `area_taken`, `over_budget`.
 - The budget is spent when it can't pay for one more sample in each pixel of the next claim.
 - The minimum is still handed out if the budget is used up, as by late or partial results or before
   the order was changed. A short area is handed out whole while the budget can pay. After that a claim
@@ -68,10 +81,12 @@
   tile, and the render is `rendering` until it ends. It can't be undone.
 - A removed worker can't go on with that render. Its other renders are left alone.
 - A new `min_samples` or `target_noise` starts the redrawing again from the first tile, even if it
-  puts back the value from before. Any other change leaves a redrawing to go on.
+  puts back the value from before. Any other change leaves a redrawing to go on, and starts none,
+  even for a tile that was stored before there was a `behind`.
 - In a change, any other `scene`, `width`, `height` or `white` gets `cannot_change`, even one that no
   order could have. That comes before `budget_too_small`.
 - A render can't be deleted.
 - A revoked name can be given a new token, and is then the same worker as before. Its late claims
-  stay late, and it can answer them.
+  stay late until it renews them, and it can answer them. They count as having expired when it was
+  revoked, so a renewal gives them just the present `claim_seconds`.
 - Every worker may see every render. The owner's token can't claim work.
