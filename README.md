@@ -60,6 +60,7 @@ that has a `next` goes on at `?from=NEXT`. `GET /healthz` needs no token.
 | Owner | `PATCH /renders/:id` | Takes changes to the order, and returns the render |
 | Owner | `DELETE /renders/:id/workers/:name` | Starts removing that worker's results. They're gone when the render lists the worker as `removed` |
 | Worker | `POST /renders/:id/claims` | Returns a claim, or 409 with `wait`, `finished` or `out_of_budget` |
+| Worker | `POST /claims/:seed/renew` | Asks for more time, and returns the claim |
 | Worker | `POST /results` | Takes the result for a claim |
 | Both | `GET /renders`, `GET /renders/:id` | The order, each worker's samples, whether it's `updating`, and a `status` of `rendering`, `finished` or `out_of_budget` |
 | Both | `GET /renders/:id/pixels` | Each pixel's totals, `mean` and `noise`, by rows. Choose up to 65,536 with `x`, `y`, `width` and `height` |
@@ -105,10 +106,16 @@ Once the area averages half of its tile's count, they're claimed without the res
 take many small claims. If a reply is lost, send the result again: 409 `seed_used` means that there's
 nothing more to do for that claim.
 
+**A renewal** says that a worker is still tracing, so that `claim_seconds` can be short. It has no
+body. The claim then `expires` the render's present `claim_seconds` from now, or when it would have,
+if that's later, and its seed, rectangle and samples stay the same. An open claim keeps its part of
+the budget, and can be renewed any number of times, whatever the render's status. The token and the
+seed are refused as they are for a result.
+
 **A worker that claims and never answers can stall a render.** Others are told to `wait` for its areas
-and its part of the budget, and it can claim them again as they expire. The remedy is to revoke it,
-which frees them at once and keeps its results. If its name gets a new token, it can still answer
-those claims, as it can any late one.
+and its part of the budget, and it can renew them, or claim them again as they expire. The remedy is
+to revoke it, which frees them at once and keeps its results. If its name gets a new token, it can
+still answer those claims, as it can any late one.
 
 ## What's proved, and what isn't
 

@@ -401,6 +401,7 @@ test "removing a worker puts back exactly the pixels and the areas that were the
     expect shown.int_at("samples_counted") == 128 and shown.int_at("samples_reserved") == 0
     expect shown.json_at("workers.1") == `{"name":"bo","samples":0,"status":"removed"}`
     expect submit(bo, answer_to(held, grainy)).text_at("error") == "seed_used"
+    expect refusal(ask_to_renew(bo, held)) == "409 seed_used"
     expect take_claim(bo, render).text_at("error") == "removed"
   })
 }
@@ -1069,6 +1070,7 @@ test "while a render is updating, its areas aren't shown or handed out, and all 
     expect waiting.status() == 409 and waiting.text_at("error") == "wait"
     expect is_updating(owner().delete("{render}/workers/bo"))
     expect take_claim(bo, render).text_at("error") == "removed"
+    expect_renewed(ann, held, 10m)
     expect submit(ann, answer_to(held, smooth)).status() == 200
     expect owner().delete("/workers/cy").status() == 204 and reserved_in([render]) == [0]
     expect counts_in(render, right_tile) == List.filled(1024, 16)
@@ -1112,6 +1114,125 @@ test "two changes that race can't leave the budget under the minimum" {
     patches = [`{"min_samples": 100}`, `{"budget": 512}`]
     replies = simulate(only: [], () => tasks.map_index(2, i => owner().patch(render, patches[i])))
     expect replies.map(reply => reply.status()).sorted() == [200, 400]
+  })
+}
+
+const brief_strip = Order { ..small_strip, claim_seconds: 10 }
+
+fn ask_to_renew(worker: TestClient, taken: Reply) -> Reply {
+  worker.post("/claims/{taken.int_at("seed")}/renew", "")
+}
+
+fn expiry_of(taken: Reply) -> Moment { json.decode<Moment>(taken.json_at("expires")) }
+
+// Renews the claim, which has to come back the same but that it expires this long from now.
+fn expect_renewed(worker: TestClient, taken: Reply, lasts: Duration) {
+  asked_at = Clock.now()
+  renewed = ask_to_renew(worker, taken)
+  expect renewed.status() == 200
+  expect asked_at + lasts <= expiry_of(renewed) <= Clock.now() + lasts
+  expect renewed.body == taken.body.replace(taken.text_at("expires"), renewed.text_at("expires"))
+}
+
+// The reply's status and code, as in "409 wait".
+fn refusal(reply: Reply) -> Text { "{reply.status()} {reply.text_at("error")}" }
+
+test "a renewed claim keeps its area and its reserve past its first expiry" {
+  with_server(() => {
+    (ann, bo) = (invite("ann"), invite("bo"))
+    render = post_order(brief_strip)
+    taken = take_claim(ann, render)
+    expect asked_for(taken) == (both_halves, 16)
+    for _ in 0..each(1, 5) {
+      wait(6s)
+      expect_renewed(ann, taken, 10s)
+    }
+
+    wait(6s)
+    expect reserved_in([render]) == [3200] and refusal(take_claim(bo, render)) == "409 wait"
+    expect submit(ann, answer_to(taken, smooth)).status() == 200
+    expect standing_of(render) == "finished 512" and reserved_in([render]) == [0]
+  })
+}
+
+test "a renewal outlasts a kill, and the claim goes late at its new time" {
+  with_server(() => {
+    (ann, bo) = (invite("ann"), invite("bo"))
+    render = post_order(brief_strip)
+    taken = take_claim(ann, render)
+    wait(6s)
+    expect_renewed(ann, taken, 10s)
+    kill()
+    start([])
+
+    wait(expiry_of(taken) + 2s - Clock.now())
+    expect refusal(take_claim(bo, render)) == "409 wait"
+    wait(5s)
+    expect reserved_in([render]) == [0]
+    again = take_claim(bo, render)
+    expect asked_for(again) == (both_halves, 16) and again.int_at("seed") != taken.int_at("seed")
+    expect submit(ann, answer_to(taken, smooth)).status() == 200
+    expect submit(bo, answer_to(again, smooth)).status() == 200
+    expect standing_of(render) == "finished 1024"
+  })
+}
+
+test "a renewal goes by the present claim_seconds, but never brings the expiry nearer" {
+  with_server(() => {
+    ann = invite("ann")
+    render = post_order(small_strip)
+    taken = take_claim(ann, render)
+    change(render, `{"claim_seconds": 10}`)
+    renewed = ask_to_renew(ann, taken)
+    expect renewed.status() == 200 and renewed.body == taken.body
+    wait(11s)
+    expect reserved_in([render]) == [3200]
+
+    change(render, `{"claim_seconds": 3600}`)
+    expect_renewed(ann, taken, 1h)
+    wait(59m)
+    expect reserved_in([render]) == [3200]
+  })
+}
+
+test "a renewal's token and seed are refused as a result's are, and the expiry stays" {
+  with_server(() => {
+    (ann, bo) = (invite("ann"), invite("bo"))
+    render = post_order(brief_strip)
+    taken = take_claim(ann, render)
+    answer = answer_to(taken, smooth)
+    wait(6s)
+    expect refusal(ask_to_renew(bo, taken)) == "403 not_your_claim"
+    expect refusal(ask_to_renew(owner(), taken)) == "403 not_a_worker"
+    expect ask_to_renew(anonymous(), taken).status() == 401
+    for seed in [-1, 0, 2, Int.max_value()] {
+      expect ann.post("/claims/{seed}/renew", "").status() == 404
+      for caller in [ann, bo, owner(), anonymous()] {
+        expect refusal(caller.post("/claims/{seed}/renew", ""))
+          == refusal(submit(caller, Answer { ..answer, seed }))
+      }
+    }
+
+    expect ann.post("/claims/first/renew", "").status() == 404
+    wait(5s)
+    expect reserved_in([render]) == [0]
+    expect submit(ann, answer).status() == 200
+    for worker in [ann, bo] {
+      expect refusal(ask_to_renew(worker, taken)) == "409 seed_used"
+    }
+  })
+}
+
+test "an open claim can be renewed past a lowered budget, and in a finished render" {
+  with_server(() => {
+    ann = invite("ann")
+    render = post_order(brief_strip)
+    held = hold_the_right(ann, render)
+    change(render, `{"budget": 512}`)
+    expect_renewed(ann, held, 10s)
+    change(render, `{"target_noise": 255}`)
+    expect_renewed(ann, held, 10s)
+    expect standing_of(render) == "finished 512" and reserved_in([render]) == [1344]
   })
 }
 
@@ -1212,7 +1333,7 @@ fn set_up_friend(name: Str) -> Customer {
   work_once(spare, render, grainy)
   work_once(worker, render, grainy)
   remove("{name}-spare", render)
-  _ = take_claim(worker, render)
+  expect ask_to_renew(worker, take_claim(worker, render)).status() == 200
   change(render, owner().get(render).json_at("order"))
   Customer {
     people: [worker],

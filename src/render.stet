@@ -34,6 +34,11 @@ pub fn Order.whole(self) -> Rect { Rect { x: 0, y: 0, width: @width, height: @he
 // The number of samples that it takes to give every pixel its minimum.
 pub fn Order.minimum_cost(self) -> Int { @width * @height * @min_samples }
 
+// When a claim that's handed out or renewed now goes late.
+pub fn Order.expiry_from(self, now: Moment) -> Moment {
+  now + Duration.from_seconds(@claim_seconds)
+}
+
 // All that a tile's areas depend on, besides its totals and its place in the picture.
 pub data Quality { min_samples: MinSamples, target_noise: Levels, white: White }
 

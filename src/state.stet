@@ -230,6 +230,14 @@ pub State is saved_state.Stored {
 
     tx.guard_rule("only a worker with a token gets an open claim", holders_have_tokens)
 
+    // Going late takes a hold away, so any other change to one is a renewal.
+    renewals_are_own = claims.all_changes(before.claims, (_, was, now) => {
+      (earlier, hold) = (was else return true, now?.hold else return true)
+      earlier.worker == tx.user_id and (earlier.hold?.until else hold.until) <= hold.until
+    })
+
+    tx.guard_rule("only its worker renews a claim, and never for less time", renewals_are_own)
+
     owner_removes = contributors.all_changes(before.contributors, (_, was, now) => {
       match (was?.standing else :active, now?.standing) {
         (:active, some(:active)) | (:removing(_), some(:removing(_) | :removed)) => true

@@ -120,6 +120,23 @@ test "a worker with no token gets no claim, but one that an earlier release left
     .contains("with a token")
 }
 
+test "a worker can't renew another's claim, or bring its own expiry nearer" {
+  var before = claimed()
+  later = Moment.epoch() + 1s
+  expect broken_by(before, state => work.renew(edit state, "ann", 1, later)) == ""
+  expect broken_by(before, state => {
+    _ = state.claims.update(1, row => {
+      row.hold = row.hold.map(hold => Hold { ..hold, until: later })
+    })
+  }).contains("renews a claim")
+
+  before.workers.insert("bo", WorkerKey { hash: "bo's" })
+  work.expire(edit before, 1)
+  bos = work.hand_out(edit before, "r", "bo", Moment.epoch())
+  expect broken_by(before, state => work.renew(edit state, "bo", bos, later))
+    .contains("renews a claim")
+}
+
 test "totals can't part from the shares" {
   expect broken_by(claimed(), state => {
     answer(edit state, 3)
@@ -231,8 +248,9 @@ test "shares go only in a removal, which can't end while any are left" {
   })).contains("a removal takes")
 }
 
-test "a worker who's being removed gets no result in, even before its claims are withdrawn" {
+test "a worker who's being removed can't answer or renew, even before its claims are withdrawn" {
   var state = claimed()
   work.start_removal(edit state, "r", "ann", Moment.epoch())
   expect answer(edit state, 4) fails error.Error { status: 403, .. }
+  expect work.renew(edit state, "ann", 1, Moment.epoch()) fails error.Error { status: 403, .. }
 }

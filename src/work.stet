@@ -1,5 +1,5 @@
 // The changes that a render goes through: posting it, changing its order, handing out its areas,
-// merging the results, and revoking a worker or removing its results again.
+// renewing the claims, merging the results, and revoking a worker or removing its results again.
 import error
 import json { Json }
 import ./area { Area }
@@ -309,7 +309,7 @@ pub fn hand_out(edit state: State, id: Str, worker: Str, now: Moment) -> Int {
   Job { area, batch } = next_job(state, id, render) else fail no_work(progress(state, id, render))
   prove if is_valid(state) { needs_work(state, id, area.rect) }
   hold = Hold {
-    until: now + Duration.from_seconds(render.order.claim_seconds),
+    until: render.order.expiry_from(now),
     reserved: schedule.reserve_for(area, render.order, batch),
   }
 
@@ -382,6 +382,15 @@ fn no_work(progress: Progress) -> error.Error {
     :finished => error.conflict("Every area is finished.", code: "finished")
     :out_of_budget => error.conflict("The budget is spent.", code: "out_of_budget")
   }
+}
+
+// Gives a claim the render's present `claim_seconds` from now, unless it already has longer.
+pub fn renew(edit state: State, worker: Str, seed: Int, now: Moment) {
+  held = own_claim(state, worker, seed)
+  render = state.renders.get(held.render) else panic("a claim has a render")
+  until = render.order.expiry_from(now)
+  hold = held.hold else fail error.conflict("That claim is late.", code: "late")
+  state.claims.put(seed, Claim { ..held, hold: Hold { ..hold, until: max(hold.until, until) } })
 }
 
 // Makes a claim late. Whoever takes its area next gets a new seed, so both results can count.
@@ -536,15 +545,7 @@ spec fn fits_claim(state: State, worker: Str, answer: Answer) -> Bool {
 
 // Returns the claim that the result answers, or fails if it doesn't fit one.
 fn claim_for(state: State, worker: Str, answer: Answer) -> Claim {
-  if not (1 <= answer.seed <= state.last_seed) { fail error.not_found() }
-  found = state.claims.get(answer.seed)
-    else fail error.conflict("That seed has been used.", code: "seed_used")
-
-  if found.worker != worker {
-    fail error.new(403, "Another worker claimed that seed.", code: "not_your_claim")
-  }
-
-  refuse_if_removed(state, found.render, worker)
+  found = own_claim(state, worker, answer.seed)
   if answer.rect != found.rect or answer.pixels.size != found.rect.pixel_count() {
     fail error.bad_request("Send each pixel of the claim's rectangle.", code: "wrong_rect")
   }
@@ -556,6 +557,20 @@ fn claim_for(state: State, worker: Str, answer: Answer) -> Claim {
     )
   }
 
+  found
+}
+
+// Returns the claim with this seed, or fails if the worker may not answer or renew it.
+fn own_claim(state: State, worker: Str, seed: Int) -> Claim {
+  if not (1 <= seed <= state.last_seed) { fail error.not_found() }
+  found =
+    state.claims.get(seed) else fail error.conflict("That seed has been used.", code: "seed_used")
+
+  if found.worker != worker {
+    fail error.new(403, "Another worker claimed that seed.", code: "not_your_claim")
+  }
+
+  refuse_if_removed(state, found.render, worker)
   found
 }
 

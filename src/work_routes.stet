@@ -1,15 +1,16 @@
-// The routes by which workers take work and return results.
+// The routes by which workers take work, ask for more time and return results.
 import json { Json }
 import server/http { Created, Reply, Request, Response }
 import server/jobs
 import server/verbs { Verbs }
 import ./access
 import ./rect { Rect }
-import ./state { database }
+import ./state { State, database }
 import ./work
 
 pub fn add_routes(edit router: http.Router<Text>) {
   router.write("POST /renders/:id/claims", take_claim)
+  router.write("POST /claims/:seed/renew", renew)
 
   // A whole tile's result takes about 100 KB, or a few times that if it's indented.
   router.with(http.Options { max_body: 1_000_000 }, group => group.write("POST /results", submit))
@@ -34,21 +35,32 @@ data ClaimView is Json {
   white: Int,
 }
 
+fn view(state: State, seed: Int) -> ClaimView {
+  taken = state.claims.get(seed) else panic("it was just handed out or renewed")
+  order = state.renders.get(taken.render)?.order else panic("a claim has a render")
+  ClaimView {
+    seed,
+    rect: taken.rect,
+    samples: taken.batch,
+    expires: taken.hold?.until,
+    scene: order.scene,
+    picture_width: order.width,
+    picture_height: order.height,
+    white: order.white,
+  }
+}
+
 fn take_claim(caller: http.SignedIn<Text>, request: Request, id: Str) -> Response {
   database.write(request, caller, (state, tx) => {
     seed = work.hand_out(edit state, id, access.worker(tx), tx.now)
-    taken = state.claims.get(seed) else panic("it was just handed out")
-    order = state.renders.get(id)?.order else panic("a claim has a render")
-    Created(ClaimView {
-      seed,
-      rect: taken.rect,
-      samples: taken.batch,
-      expires: taken.hold?.until,
-      scene: order.scene,
-      picture_width: order.width,
-      picture_height: order.height,
-      white: order.white,
-    }).respond()
+    Created(view(state, seed)).respond()
+  })
+}
+
+fn renew(caller: http.SignedIn<Text>, request: Request, seed: Int) -> Response {
+  database.write(request, caller, (state, tx) => {
+    work.renew(edit state, access.worker(tx), seed, tx.now)
+    http.json_of(200, view(state, seed))
   })
 }
 
