@@ -112,10 +112,20 @@ if that's later, and its seed, rectangle and samples stay the same. An open clai
 the budget, and can be renewed any number of times, whatever the render's status. The token and the
 seed are refused as they are for a result.
 
+A late claim can be renewed too. It's then open again, and reserves its samples times its pixels. It
+may get one of these 409s instead. A refusal changes nothing, so carry on tracing: the result still
+counts.
+
+| Code | Why the late claim isn't renewed |
+|-|-|
+| `too_many_claims` | The worker already has 256 open claims |
+| `area_taken` | An open claim overlaps it, even one of the worker's own |
+| `over_budget` | The budget can't pay for it, and it would take a pixel beyond the minimum |
+
 **A worker that claims and never answers can stall a render.** Others are told to `wait` for its areas
 and its part of the budget, and it can renew them, or claim them again as they expire. The remedy is
 to revoke it, which frees them at once and keeps its results. If its name gets a new token, it can
-still answer those claims, as it can any late one.
+still answer or renew those claims, as it can any late one.
 
 ## What's proved, and what isn't
 

@@ -219,7 +219,7 @@ fn first_poor_pixel(totals: Sheet, rect: Rect, most: Int) -> Rect? {
   none
 }
 
-fn has_at_most(totals: Sheet, rect: Rect, most: Int) -> Bool {
+pub fn has_at_most(totals: Sheet, rect: Rect, most: Int) -> Bool {
   claim result == every x: Coordinate, y: Coordinate {
     if rect.has(x, y) { totals.at(x, y).count <= most }
   }

@@ -1236,6 +1236,163 @@ test "an open claim can be renewed past a lowered budget, and in a finished rend
   })
 }
 
+test "a late claim that's renewed is open again, and reserves just its own samples" {
+  with_server(() => {
+    (ann, bo) = (invite("ann"), invite("bo"))
+    render = post_order(brief_strip)
+    taken = take_claim(ann, render)
+    wait(11s)
+    expect reserved_in([render]) == [0]
+    for _ in 0..2 {
+      expect_renewed(ann, taken, 10s)
+      expect reserved_in([render]) == [512] and refusal(take_claim(bo, render)) == "409 wait"
+    }
+
+    if each(false, true) {
+      wait(11s)
+      expect reserved_in([render]) == [0]
+    }
+
+    expect submit(ann, answer_to(taken, smooth)).status() == 200
+    expect standing_of(render) == "finished 512" and reserved_in([render]) == [0]
+  })
+}
+
+test "a revoked worker can renew only with a new token, and revoking that frees the claim again" {
+  with_server(() => {
+    (ann, bo) = (invite("ann"), invite("bo"))
+    render = post_order(brief_strip)
+    taken = take_claim(ann, render)
+    expect owner().delete("/workers/ann").status() == 204 and reserved_in([render]) == [0]
+    expect ask_to_renew(ann, taken).status() == 401
+
+    expect_renewed(invite("ann"), taken, 10s)
+    expect reserved_in([render]) == [512]
+    expect owner().delete("/workers/ann").status() == 204 and reserved_in([render]) == [0]
+    expect asked_for(take_claim(bo, render)) == (both_halves, 16)
+  })
+}
+
+test "a worker with 256 open claims can renew those, but not a late one" {
+  with_server(() => {
+    ann = invite("ann")
+    render = post_order(brief_strip)
+    late = take_claim(ann, render)
+    wait(11s)
+    large = post_order(Order { scene: "s", width: 512, height: 512, budget: 4_194_304 })
+    open = List.filled_by(256, _ => take_claim(ann, large))
+    expect_renewed(ann, open[255], 10m)
+    expect refusal(ask_to_renew(ann, late)) == "409 too_many_claims"
+      and reserved_in([render]) == [0]
+
+    expect submit(ann, answer_to(open[0], smooth)).status() == 200
+    expect_renewed(ann, late, 10s)
+    expect reserved_in([render]) == [512]
+  })
+}
+
+test "a late claim isn't renewed while its area is claimed again, even by its own worker" {
+  with_server(() => {
+    (ann, bo) = (invite("ann"), invite("bo"))
+    render = post_order(brief_strip)
+    late = take_claim(ann, render)
+    wait(11s)
+    taker = if each(false, true) { ann } else { bo }
+    again = take_claim(taker, render)
+    expect refusal(ask_to_renew(ann, late)) == "409 area_taken" and reserved_in([render]) == [3200]
+
+    // Whichever is renewed first has the area.
+    wait(11s)
+    expect_renewed(ann, late, 10s)
+    expect refusal(ask_to_renew(taker, again)) == "409 area_taken"
+      and reserved_in([render]) == [512]
+    expect submit(taker, answer_to(again, smooth)).status() == 200
+    expect submit(ann, answer_to(late, smooth)).status() == 200
+    expect standing_of(render) == "finished 1024" and reserved_in([render]) == [0]
+  })
+}
+
+test "an open claim on part of a late one stops its renewal, and one beside it doesn't" {
+  with_server(() => {
+    (ann, bo) = (invite("ann"), invite("bo"))
+    render = post_order(brief_strip)
+    whole = take_claim(ann, render)
+    wait(11s)
+    work_once(bo, render, (x, _, i) => i % 2 * if x < 4 { 60_000 } else { 600 })
+    (left, right) = (take_claim(ann, render), take_claim(bo, render))
+    expect asked_for(left).0 == left_half and asked_for(right).0 == right_half
+    wait(6s)
+    expect_renewed(bo, right, 10s)
+    wait(6s)
+
+    expect refusal(ask_to_renew(ann, whole)) == "409 area_taken"
+    expect_renewed(ann, left, 10s)
+    expect reserved_in([render]) == [1344 + 256]
+  })
+}
+
+test "a late claim beyond the minimum is renewed only if it fits beside all that's counted and reserved" {
+  with_server(() => {
+    (ann, bo) = (invite("ann"), invite("bo"))
+    render = post_order(Order { ..brief_strip, budget: 1024 })
+    work_once(bo, render, (x, _, i) => i % 2 * if x < 4 { 60_000 } else { 600 })
+    late = take_claim(ann, render)
+    change(render, `{"claim_seconds": 600, "budget": 3200}`)
+    expect asked_for(late) == (left_half, 16) and take_claim(bo, render).status() == 201
+    wait(11s)
+
+    change(render, "\{\"budget\": {512 + 1344 + 255}}")
+    expect refusal(ask_to_renew(ann, late)) == "409 over_budget" and reserved_in([render]) == [1344]
+    if each(false, true) {
+      change(render, "\{\"budget\": {512 + 1344 + 256}}")
+      expect_renewed(ann, late, 10m)
+      expect reserved_in([render]) == [1344 + 256]
+    }
+
+    expect submit(ann, answer_to(late, smooth)).int_at("samples") == 256
+  })
+}
+
+test "past the budget, a late claim is renewed only if each pixel needs all of it for the minimum" {
+  with_server(() => {
+    (ann, bo) = (invite("ann"), invite("bo"))
+    render = post_order(Order { ..brief_strip, width: 33, height: 1, budget: 33 * 1000 })
+    (late, _) = (take_claim(ann, render), take_claim(ann, render))
+    wait(11s)
+
+    // Bo keeps two samples of the late claim's last pixel, and then holds 1,000 for the edge.
+    change(render, `{"claim_seconds": 600}`)
+    partial = answer_to(take_claim(bo, render), smooth)
+    expect asked_for(take_claim(bo, render)).0.x == 32
+    pixels = List.filled(31, tally_of([9000])) + [tally_of([9000, 9000])]
+    expect submit(bo, Answer { ..partial, pixels }).status() == 200
+
+    change(render, `{"min_samples": 17, "budget": 600}`)
+    expect refusal(ask_to_renew(ann, late)) == "409 over_budget"
+    change(render, `{"min_samples": 18}`)
+    expect_renewed(ann, late, 10m)
+    expect reserved_in([render]) == [1000 + 512]
+  })
+}
+
+test "a late claim can be renewed in a render that's finished or updating" {
+  with_server(() => {
+    (ann, bo) = (invite("ann"), invite("bo"))
+    (small, large) =
+      (post_order(brief_strip), post_order(Order { ..many_tiles, claim_seconds: 10 }))
+    late = [take_claim(ann, small), take_claim(ann, large)]
+    wait(11s)
+    work_once(bo, small, smooth)
+    expect is_updating(owner().patch(large, `{"min_samples": 32}`))
+    for taken in late { expect_renewed(ann, taken, 10s) }
+
+    expect is_updating(ann.get(large)) and standing_of(small) == "finished 512"
+    expect becomes_true(5s, () => not is_updating(ann.get(large)))
+    expect reserved_in([small, large]) == [512, 16 * 1024]
+    expect asked_for(take_claim(bo, large)) == (right_tile, 32)
+  })
+}
+
 // These four run many times, each with a different crash, power loss or disk fault.
 test "whatever fails, an acknowledged result is kept, and a retry isn't counted twice" {
   set_time_limit(120s)

@@ -64,7 +64,7 @@ pub PlanIndexes is store.Indexes<(Text, Int), Plan> {
 }
 
 // A claim that hasn't been answered. It's open for as long as it has a hold. After that it's late:
-// its area may go to someone else, but its result still counts.
+// its area may go to someone else, but its result still counts, and a renewal may open it again.
 pub data Claim { render: Text, worker: Text, rect: Rect, batch: Batch, hold: Hold? }
 
 pub data Hold { until: Moment, reserved: Int }

@@ -118,6 +118,8 @@ test "a worker with no token gets no claim, but one that an earlier release left
   work.expire(edit before, 1)
   expect broken_by(before, state => { _ = work.hand_out(edit state, "r", "ann", Moment.epoch()) })
     .contains("with a token")
+  expect broken_by(before, state => work.renew(edit state, "ann", 1, Moment.epoch()))
+    .contains("with a token")
 }
 
 test "a worker can't renew another's claim, or bring its own expiry nearer" {
@@ -133,8 +135,11 @@ test "a worker can't renew another's claim, or bring its own expiry nearer" {
   before.workers.insert("bo", WorkerKey { hash: "bo's" })
   work.expire(edit before, 1)
   bos = work.hand_out(edit before, "r", "bo", Moment.epoch())
-  expect broken_by(before, state => work.renew(edit state, "bo", bos, later))
-    .contains("renews a claim")
+  for _ in 0..2 {
+    expect broken_by(before, state => work.renew(edit state, "bo", bos, later))
+      .contains("renews a claim")
+    work.expire(edit before, bos)
+  }
 }
 
 test "totals can't part from the shares" {

@@ -302,10 +302,7 @@ pub fn hand_out(edit state: State, id: Str, worker: Str, now: Moment) -> Int {
 
   render = error.found(state.renders.get(id))
   refuse_if_removed(state, id, worker)
-  if state.claims.count_by(it => it.open_for, worker) >= max_open_claims {
-    fail error.conflict("Answer some of your claims first.", code: "too_many_claims")
-  }
-
+  refuse_if_full(state, worker)
   Job { area, batch } = next_job(state, id, render) else fail no_work(progress(state, id, render))
   prove if is_valid(state) { needs_work(state, id, area.rect) }
   hold = Hold {
@@ -341,9 +338,7 @@ fn open_claim(edit state: State, taken: Claim) -> Int {
   seed = state.last_seed + 1
   state.last_seed = seed
   state.claims.insert(seed, taken)
-  edit_plan(edit state, taken.render, taken.rect.tile(), plan => plan.claimed.push(taken.rect))
-  reserved = taken.hold?.reserved else 0
-  edit_render(edit state, taken.render, render => { render.reserved += reserved })
+  set_aside(edit state, taken)
   proof {
     if is_valid(old state) and may_open(old state, taken) {
       holds.free_rect_meets_no_claim(old state, taken.render, taken.rect)
@@ -376,6 +371,12 @@ spec fn may_open(state: State, taken: Claim) -> Bool {
     and budget.asked_by(taken) <= budget.held_by(taken)
 }
 
+fn refuse_if_full(state: State, worker: Str) {
+  if state.claims.count_by(it => it.open_for, worker) >= max_open_claims {
+    fail error.conflict("Answer some of your claims first.", code: "too_many_claims")
+  }
+}
+
 fn no_work(progress: Progress) -> error.Error {
   match progress {
     :rendering => error.conflict("Ask again when other results are in.", code: "wait")
@@ -389,8 +390,39 @@ pub fn renew(edit state: State, worker: Str, seed: Int, now: Moment) {
   held = own_claim(state, worker, seed)
   render = state.renders.get(held.render) else panic("a claim has a render")
   until = render.order.expiry_from(now)
-  hold = held.hold else fail error.conflict("That claim is late.", code: "late")
-  state.claims.put(seed, Claim { ..held, hold: Hold { ..hold, until: max(hold.until, until) } })
+  if held.hold is some(hold) {
+    state.claims.put(seed, Claim { ..held, hold: Hold { ..hold, until: max(hold.until, until) } })
+  } else {
+    reopen(edit state, seed, held, render, until)
+  }
+}
+
+// A late claim gave up its rectangle and its part of the budget, and either may have gone since.
+fn reopen(edit state: State, seed: Int, late: Claim, render: Render, until: Moment) {
+  refuse_if_full(state, late.worker)
+  tile = late.rect.tile()
+  plan = state.plans.get((late.render, tile)) else panic("every tile has a plan")
+  if plan.claimed.any(rect => rect.overlaps(late.rect)) {
+    fail error.conflict(
+      "An open claim overlaps this one. Its result still counts.",
+      code: "area_taken",
+    )
+  }
+
+  // As in handing out, only work toward the minimum goes past the budget.
+  reserved = late.batch * late.rect.pixel_count()
+  most = render.order.min_samples - late.batch
+  if reserved > render.unspent()
+      and not area.has_at_most(state.totals_of(late.render, tile), late.rect, most) {
+    fail error.conflict(
+      "The budget can't pay for this claim. Its result still counts.",
+      code: "over_budget",
+    )
+  }
+
+  reopened = Claim { ..late, hold: Hold { until, reserved } }
+  state.claims.put(seed, reopened)
+  set_aside(edit state, reopened)
 }
 
 // Makes a claim late. Whoever takes its area next gets a new seed, so both results can count.
@@ -705,6 +737,13 @@ fn withdraw(edit state: State, seed: Int) {
   prove if holds_fit(old state) { holds.claims_are_listed(state) }
   prove if holds_fit(old state) { holds.listed_are_open(state) }
   prove if holds_fit(old state) { holds.open_claims_are_apart(state) }
+}
+
+// Keeps an open claim's rectangle and its part of the budget from the other workers.
+fn set_aside(edit state: State, taken: Claim) {
+  edit_plan(edit state, taken.render, taken.rect.tile(), plan => plan.claimed.push(taken.rect))
+  reserved = taken.hold?.reserved else 0
+  edit_render(edit state, taken.render, render => { render.reserved += reserved })
 }
 
 // Frees the claim's rectangle and its part of the budget, if it still holds them.
