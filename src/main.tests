@@ -1393,7 +1393,71 @@ test "a late claim can be renewed in a render that's finished or updating" {
   })
 }
 
-// These four run many times, each with a different crash, power loss or disk fault.
+test "of two renewals and a new claim that race for one area, just one gets it" {
+  with_server(() => {
+    (ann, bo, cy) = (invite("ann"), invite("bo"), invite("cy"))
+    render = post_order(brief_strip)
+    anns = take_claim(ann, render)
+    wait(11s)
+    bos = take_claim(bo, render)
+    wait(11s)
+    (first, second, third) = simulate(
+      only: [],
+      () => tasks.all(
+        () => ask_to_renew(ann, anns),
+        () => ask_to_renew(bo, bos),
+        () => take_claim(cy, render),
+      ),
+    )
+
+    outcome = (first.status(), second.status(), third.status(), reserved_in([render])[0])
+    expect outcome is (200, 409, 409, 512) | (409, 200, 409, 512) | (409, 409, 201, 3200)
+  })
+}
+
+test "a renewal that races with its claim's expiry leaves the claim open" {
+  with_server(() => {
+    (ann, bo) = (invite("ann"), invite("bo"))
+    render = post_order(brief_strip)
+    taken = take_claim(ann, render)
+    wait(expiry_of(taken) - each(2ms, 1ms, 0ms) - Clock.now())
+    simulate(only: [], () => expect_renewed(ann, taken, 10s))
+    wait(5s)
+
+    // It has the smaller reserve if it went late first.
+    expect reserved_in([render])[0] is 512 | 3200
+    expect refusal(take_claim(bo, render)) == "409 wait"
+  })
+}
+
+test "a renewal that races with its result, a revoking or a removal leaves nothing held" {
+  with_server(() => {
+    ann = invite("ann")
+    render = post_order(brief_strip)
+    taken = take_claim(ann, render)
+    wait(each(1s, 11s))
+    rival = each(0..3)
+    (renewed, ended) = simulate(
+      only: [],
+      () => tasks.all(
+        () => ask_to_renew(ann, taken),
+        () => match rival {
+          0 => submit(ann, answer_to(taken, smooth))
+          1 => owner().delete("/workers/ann")
+          else => owner().delete("{render}/workers/ann")
+        },
+      ),
+    )
+
+    expect (rival, ended.status(), renewed.status()) is (0, 200, 200 | 409)
+      | (1, 204, 200 | 401)
+      | (2, 202, 200 | 403 | 409)
+    wait(1s)
+    expect reserved_in([render]) == [0]
+  })
+}
+
+// These five run many times, each with a different crash, power loss or disk fault.
 test "whatever fails, an acknowledged result is kept, and a retry isn't counted twice" {
   set_time_limit(120s)
   with_server(() => {
@@ -1468,6 +1532,26 @@ test "whatever fails, a change that was acknowledged is kept, and its redrawing 
     expect becomes_true(2m, () => not is_updating(ann.get(render)))
     expect areas_of(render)
       == List.filled(17, if is_raised { "short 4" } else { "finished 4" }).join(", ")
+  })
+}
+
+test "whatever fails, a renewal that was acknowledged is kept" {
+  set_time_limit(120s)
+  with_server(() => {
+    (ann, bo) = (invite("ann"), invite("bo"))
+    render = post_order(brief_strip)
+    taken = take_claim(ann, render)
+    change(render, `{"claim_seconds": 3600}`)
+    is_late = each(false, true)
+    if is_late { wait(11s) }
+    reply = simulate(() => ask_to_renew(ann, taken))
+
+    wait(2m)
+    reserved = reserved_in([render])[0]
+    is_held = take_claim(bo, render).status() == 409
+    if reply.end is :status(200) { expect is_held }
+    expect reserved == if not is_held { 0 } else if is_late { 512 } else { 3200 }
+    expect submit(ann, answer_to(taken, smooth)).status() == 200
   })
 }
 

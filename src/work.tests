@@ -15,6 +15,7 @@ type Step =
   | hold(Friend)
   | answer(u8)
   | expire(u8)
+  | renew(u8)
   | remove(Friend)
   | go_on_removing
   | replace_token(Friend)
@@ -128,6 +129,44 @@ fn World.work(edit self, worker: Str) -> Bool {
   true
 }
 
+// The claim's own worker asks, at a time that may be before or after its last renewal.
+fn World.renew(edit self, sent: Sent, now: Moment) {
+  (before, was, seed) = (copy @state, @render(), sent.answer.seed)
+  is_allowed = @may_renew(sent)
+  renew(edit @state, sent.worker, seed, now) catch _ {
+    expect not is_allowed and @render() == was
+    expect @state.claims.all().to_list() == before.claims.all().to_list()
+    return
+  }
+
+  expect is_allowed
+  @expect_allowed(before, sent.worker)
+  earlier = before.claims.get(seed) else panic("it was renewed")
+  (until, cost) = (now + 10m, earlier.batch * earlier.rect.pixel_count())
+  hold = Hold {
+    until: max(until, earlier.hold?.until else until),
+    reserved: earlier.hold?.reserved else cost,
+  }
+
+  var expected = copy before.claims
+  expected.put(seed, Claim { ..earlier, hold })
+  expect @state.claims.all().to_list() == expected.all().to_list()
+  expect @render().reserved == was.reserved + if earlier.hold is none { cost } else { 0 }
+}
+
+fn World.may_renew(self, sent: Sent) -> Bool {
+  asked = @state.claims.get(sent.answer.seed) else return false
+  if @barred.has(sent.worker) { return false }
+  if asked.hold is not none { return true }
+
+  open = @state.claims.all().values().filter(each => each.hold is not none)
+  spent = @counts_in(order.whole()).sum() + open.sum(each => each.hold?.reserved else 0)
+  wanted = @render().order
+  not open.any(each => each.rect.overlaps(asked.rect))
+    and (spent + asked.batch * asked.rect.pixel_count() <= wanted.budget
+      or @counts_in(asked.rect).all(count => count + asked.batch <= wanted.min_samples))
+}
+
 fn World.expire_all(edit self) {
   for seed in @state.claims.all().keys() { expire(edit @state, seed) }
 }
@@ -173,6 +212,9 @@ fn World.step(edit self, step: Step) {
         expire(edit @state, seed)
         @expect_allowed(before, "")
       }
+    }
+    :renew(pick) => if not @made.is_empty() {
+      @renew(@made[Int(pick) % @made.size], Moment.epoch() + 1s * (Int(pick) - 128))
     }
     :remove(friend) => if @made.any(sent => sent.worker == friend.name) {
       start_removal(edit @state, "r", friend.name, Moment.epoch())
@@ -318,6 +360,31 @@ test "results give the same totals and areas in any order, however late they are
   expect world.sheets() == other.sheets() and world.areas() == other.areas()
 }
 
+test "whichever late claims are renewed, open ones stay apart, and every result still counts" (
+  steps: Steps,
+  seed: u64,
+) {
+  set_time_limit(120s)
+  var world = World.new(), rng = random.new(seed)
+  for step in steps { world.step(step) }
+  world.finish_removals()
+
+  // Some of these claims overlap, and the budget is spent while they're late.
+  while world.hold("dee") {}
+  world.expire_all()
+  for _ in 0..rng.below(30) {
+    _ = if rng.below(4) == 0 { world.hold("dee") } else { world.work("dee") }
+  }
+
+  var shuffled = copy world.made
+  rng.shuffle(edit shuffled)
+  for sent in shuffled { world.renew(sent, Moment.epoch()) }
+  world.check()
+  for sent in shuffled { world.send(sent) }
+  world.check()
+  expect world.render().reserved == 0
+}
+
 // The budgets cover any of the minimums. The targets finish none, some or all of what's noisy.
 fn Wish.changes(self) -> Changes {
   Changes {
@@ -379,7 +446,7 @@ test "however the order changes, no result is lost, and the areas end as the lat
   expect world.counts_in(order.whole()).all(count => count >= world.render().order.min_samples)
 }
 
-test "a claim on a tile that isn't redrawn yet can expire, be answered, be revoked or be removed" {
+test "a claim on a tile that isn't redrawn yet can expire, or be renewed, answered, revoked or removed" {
   var world = World.new()
   world.change(Changes { target_noise: 5.0 })
   for _ in 0..2 { world.redraw_a_tile() }
@@ -389,7 +456,15 @@ test "a claim on a tile that isn't redrawn yet can expire, be answered, be revok
   expect held >= 2 and world.areas().any(each => each.status is :finished)
 
   world.change(Changes { min_samples: 8 })
-  world.step(each(Step.expire(u8(held)), :answer(u8(held)), :replace_token(:bo), :remove(:bo)))
+  world.step(
+    each(
+      Step.expire(u8(held)),
+      :renew(u8(held)),
+      :answer(u8(held)),
+      :replace_token(:bo),
+      :remove(:bo),
+    )
+  )
   world.finish_removals()
   expect world.render().is_updating()
   for _ in 0..2 { world.redraw_a_tile() }
