@@ -168,16 +168,17 @@ on with its renders.
   that dividing gives, as above, and finished ones are checked for this whenever a tile's areas or
   totals change. It's also proved that, of a tile's free areas, short ones go first, and then behind
   ones, fewest samples first.
-- **Catching up is only for pixels that are far behind.** It's proved that every claim is within an
-  unfinished area, and that if the area is behind, the claim's pixels average less than half of their
-  tile's count as it's handed out. It's also proved that choosing a part of such an area gives all
-  of it while it's under half, and otherwise only pixels under a quarter. Which of those it gives,
-  that the claim is for just that part, and how many samples it asks for, are only tested.
-- **The budget holds.** It's proved that whenever a claim is handed out, the stored samples and all
-  that the open claims ask for fit in the budget, or else the claim takes none of its pixels beyond
-  the minimum. So the minimum, late results and claims from before the budget was lowered can still
-  go past it. It's proved that a render's and each worker's counts are the samples that are stored,
-  and that a render's reserve is what its open claims hold.
+- **Catching up is only for pixels that are far behind.** It's proved that every claim is handed out
+  within an unfinished area, and that if the area is behind, the claim's pixels then average less than
+  half of their tile's count. A renewal doesn't look at the areas again. It's also proved that
+  choosing a part of such an area gives all of it while it's under half, and otherwise only pixels
+  under a quarter. Which of those it gives, that the claim is for just that part, and how many samples
+  it asks for, are only tested.
+- **The budget holds.** It's proved that whenever a claim is handed out, or a late one is renewed,
+  the stored samples and all that the open claims ask for fit in the budget, or else the claim takes
+  none of its pixels beyond the minimum. So the minimum, late results and claims from before the
+  budget was lowered can still go past it. It's proved that a render's and each worker's counts are
+  the samples that are stored, and that a render's reserve is what its open claims hold.
 - **Open claims never overlap.** That's proved for every route and job, and so is that the
   rectangles kept from other workers are just those of the open claims.
 - **A revoked worker holds nothing.** It's proved that revoking makes all of the worker's claims late,
@@ -185,6 +186,14 @@ on with its renders.
   area and no budget. It's proved that no route or job takes a token away and leaves its worker an
   open claim. That a worker with no token gets no new one is checked on every change. Claims of a
   worker that an earlier release revoked stay open until they expire.
+- **Renewing only gives a claim more time.** It's proved that a renewal succeeds exactly when the claim
+  is the worker's own, the worker isn't removed from that render, and the claim is open or none of the
+  three 409s applies. It's proved that the expiry and the reserve are then as described above, so the
+  expiry never comes nearer. The totals, shares and other claims stay as they were, the same results
+  are accepted, and a refusal changes nothing. That no other route or job renews someone else's claim,
+  or brings an open one's expiry nearer while leaving it open, is checked on every change. Counting a
+  worker's open claims, which code a refusal gets, and that a claim goes late at its new time, even
+  after a crash, are only tested.
 - **Changing an order loses nothing.** It's proved that a change, and each step of its redrawing,
   leave all totals, shares, counts and claims as they were, so the same results are accepted.
 - **The areas go by the present order.** It's proved that, from a new minimum or target noise on, each
