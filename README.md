@@ -129,86 +129,86 @@ still answer or renew those claims, as it can any late one.
 
 ## What's proved, and what isn't
 
-The proofs trust the store's library. They're about calls that return, so they don't rule out a
-panic, which fails that request or job and saves nothing. They end at the stored data: reading a
-request and writing its reply are only tested.
+A rule is *proved* for every input, *checked* by the server before it saves any change, or *only
+tested*. A worker's *share* is what its results have added to a tile. These limits apply to every rule:
 
-Most of them rest on `is_valid` in src/valid.stet. It's proved that an empty store is valid, and
-that every route and job keeps it so. Nothing checks that as the server runs, so it's assumed of data
-that an earlier release wrote. test/upgrade.py opens data from the release before `behind`, and goes
-on with its renders.
+- The proofs are about the stored data, and trust the library that stores it. Reading a request and
+  writing its reply, including its error code, are only tested.
+- They don't rule out a panic, which fails that request or background job and saves nothing.
+- Surviving crashes, races and a failing disk is only tested. So is that the background jobs keep
+  running: those that make claims late, remove a worker's results and redraw areas.
+- Most proofs need the stored data to be consistent, as `is_valid` in src/valid.stet defines it. It's
+  proved that a new store is, and stays so. Data from an earlier release is assumed to be, and
+  test/upgrade.py tries some from before `behind`. An old tile keeps its areas until its totals, the
+  minimum or the target noise change. A worker that an old release revoked keeps its claims until
+  they expire.
 
-- **No seed is counted twice.** It's proved that no route or job hands a seed out again, or adds to
-  a worker's share of a tile without using up a claim of that worker's on the tile. It's also proved
-  that a merge succeeds only for a seed that's still out, and uses it up.
-- **A valid result is always accepted.** It's proved that a merge succeeds exactly when the result
-  fits a stored claim of a worker that the owner hasn't removed, whatever the time, the budget or the
-  areas. Totals of real samples always pass its bounds, and a claim's expiry changes nothing about
-  which results fit. That a claim stays until it's answered or its worker is removed is checked on
-  every change. That the checks on each change let a valid result through is only tested.
-- **Order makes no difference.** It's proved that a merge adds just what was sent to the totals and
-  to the worker's share, and that such sums are the same in any order. It's proved that every route
-  and job keeps a tile's areas and their statuses just those that its stored totals give, unless
-  it awaits a redrawing. A tile that an earlier release stored keeps its old areas until its totals,
-  the minimum or the target noise change.
-- **Removal is exact.** It's proved that a tile's totals are always the sum of its workers' shares,
-  and that a worker that's listed as `removed` has no shares or claims, so the totals are then the
-  others' alone. Each step of a removal subtracts whole shares of that worker, and touches no other
-  share, total or claim. It ends the removal or leaves less to do, and the areas are redrawn as above.
-  That shares go only in a removal that the owner started is checked on every change. That the steps
-  keep being run, even after a crash, is only tested.
-- **Nothing is finished early.** It's proved that the stored areas always cover just the picture's
-  pixels, and that an area is `short` exactly when one of its pixels lacks the minimum, unless its
-  tile awaits a redrawing. A render is `finished` exactly when all of its areas are and no removal or
-  redrawing is under way, and then every pixel has the present minimum. Finished areas are also
-  checked against the minimum on every change to their tile, and as it's redrawn.
-- **Nothing is finished while it's behind.** It's proved that dividing a tile calls an area `behind`,
-  and so not finished, exactly when it has its minimum and one of its pixels has less than a quarter
-  of the tile's average count, unless they all have a million samples. The stored areas are those
-  that dividing gives, as above, and finished ones are checked for this whenever a tile's areas or
-  totals change. It's also proved that, of a tile's free areas, short ones go first, and then behind
-  ones, fewest samples first.
-- **Catching up is only for pixels that are far behind.** It's proved that every claim is handed out
-  within an unfinished area, and that if the area is behind, the claim's pixels then average less than
-  half of their tile's count. A renewal doesn't look at the areas again. It's also proved that
-  choosing a part of such an area gives all of it while it's under half, and otherwise only pixels
-  under a quarter. Which of those it gives, that the claim is for just that part, and how many samples
-  it asks for, are only tested.
-- **The budget holds.** It's proved that whenever a claim is handed out, or a late one is renewed,
-  the stored samples and all that the open claims ask for fit in the budget, or else the claim takes
-  none of its pixels beyond the minimum. So the minimum, late results and claims from before the
-  budget was lowered can still go past it. It's proved that a render's and each worker's counts are
-  the samples that are stored, and that a render's reserve is what its open claims hold.
-- **Open claims never overlap.** That's proved for every route and job, and so is that the
-  rectangles kept from other workers are just those of the open claims.
-- **A revoked worker holds nothing.** It's proved that revoking makes all of the worker's claims late,
-  in every render, and changes no other claim, no total and no share. As above, a late claim keeps no
-  area and no budget. It's proved that no route or job takes a token away and leaves its worker an
-  open claim. That a worker with no token gets no new one is checked on every change. Claims of a
-  worker that an earlier release revoked stay open until they expire.
-- **Renewing only gives a claim more time.** It's proved that a renewal succeeds exactly when the claim
-  is the worker's own, the worker isn't removed from that render, and the claim is open or none of the
-  three 409s applies. It's proved that the expiry and the reserve are then as described above, so the
-  expiry never comes nearer. The totals, shares and other claims stay as they were, the same results
-  are accepted, and a refusal changes nothing. That no other route or job renews someone else's claim,
-  or brings an open one's expiry nearer while leaving it open, is checked on every change. Counting a
-  worker's open claims, which code a refusal gets, and that a claim goes late at its new time, even
-  after a crash, are only tested.
-- **Changing an order loses nothing.** It's proved that a change, and each step of its redrawing,
-  leave all totals, shares, counts and claims as they were, so the same results are accepted.
-- **The areas go by the present order.** It's proved that, from a new minimum or target noise on, each
-  tile either awaits its redrawing or has just the areas that its totals give under the present order.
-  A change starts a redrawing exactly when one of those two values differs, and never ends one. While
-  any tile waits, the render is `rendering` and hands out no claim. Each step ends the redrawing or
-  moves it on. That `areas` and `noise.png` are refused meanwhile, that the steps keep being run, even
-  after a crash, and that they don't hold up other requests, are only tested.
-- **Checked on every change, and not proved:** that only the owner lets workers in, posts a render,
-  changes an order or starts a removal, that a render's scene, size and white never change, and that
-  a removal is final.
-- **Only tested:** that a worker gets a claim whenever there's work and budget for it, when a render
-  is `out_of_budget`, the noise figures, that an area above the target noise isn't finished, where
-  areas are divided, the choice of the next tile, the PNG files, signing in and who may read what,
-  and surviving crashes, races and a failing disk.
+Each rule below is proved, except where it says otherwise.
+
+- **No seed is counted twice.** A seed is handed out once. A result counts only if its seed is still
+  out, and uses it up. A worker's share of a tile grows only by using up its own claim on that tile.
+- **A valid result is always accepted.** A result is merged exactly when it fits the worker's own
+  claim and the worker isn't removed, whatever the time, the budget or the areas. Totals of real
+  samples are never out of bounds. That a claim stays until it's answered or its worker is removed is
+  checked. That the server's checks then let a valid result be saved is only tested.
+- **Order makes no difference.** A result adds just what was sent to the totals and to the worker's
+  share, and such sums are the same in any order. A tile's areas and their statuses depend only on its
+  totals and the render's order, unless it's waiting to be redrawn.
+- **Removal is exact.** A tile's totals are always the sum of its workers' shares. A worker that's
+  listed as `removed` has no shares or claims, so the totals are then the others' alone. Each step of
+  a removal brings its end nearer, and touches nobody else's shares or claims. That shares go only in
+  a removal that the owner started is checked.
+- **Nothing is finished early.** The areas cover just the picture's pixels. An area is `short` exactly
+  when one of its pixels lacks the minimum, unless it's waiting to be redrawn. A render is `finished`
+  exactly when all of its areas are, and no removal or redrawing is under way. Every pixel then has
+  the present minimum. That an area above the target noise isn't finished is only tested.
+- **Nothing is finished while it's behind.** An area that has its minimum is `behind` exactly when one
+  of its pixels has less than a quarter of the tile's average count, unless they all have a million
+  samples.
+- **Catching up is only for pixels that are far behind.** Every new claim is within an unfinished
+  area. If that area is behind, the claim's pixels average less than half of their tile's count.
+  Just which pixels it has, and how many samples it asks for, are only tested. A renewal doesn't look
+  at the areas again.
+- **Only the minimum is handed out past the budget.** When a claim is handed out, or a late one is
+  renewed, the samples that are counted and all that the open claims ask for fit in the budget, or
+  else the claim takes none of its pixels beyond the minimum. A render's and each worker's counts
+  match the stored samples, and a render's reserve is what its open claims hold.
+
+  **That doesn't cap a render's total.** Late results count, and so do claims from before the budget
+  was lowered. Also, a short area is traced whole while the budget can pay, with nothing kept back for
+  other areas' minimum. So dropped samples or a raised minimum can overspend a budget that would have
+  been enough. In REVIEWS.md, one bad pixel nearly doubles a render's cost.
+- **Open claims never overlap,** and only an open claim holds a rectangle or any of the budget.
+- **A revoked worker holds nothing.** A token is never taken away without all of its worker's claims
+  going late, in every render. Revoking changes no other claim, no total and no share. That a worker
+  without a token gets no new claim is checked.
+- **Renewing only gives a claim more time.** A renewal succeeds exactly when the claim is the worker's
+  own, the worker isn't removed, and the claim is open or none of the three 409s applies. Counting to
+  256 for `too_many_claims` is only tested. The expiry and the reserve are then as described above,
+  so an open claim's expiry never comes nearer. A claim that went late by revoking gets just the
+  present `claim_seconds`, which may end sooner than it first would have. The totals, shares and other
+  claims stay as they were, the same results are accepted, and a refusal changes nothing. That nothing
+  else renews another worker's claim, or shortens one that stays open, is checked.
+- **Changing an order loses nothing.** A change and its redrawing leave all totals, shares, counts and
+  claims as they were, so the same results are accepted. That the order then has the values that you
+  sent, and that its budget covers the minimum, are only tested.
+- **The areas go by the present order.** A redrawing starts exactly when the minimum or the target
+  noise changes, and each step brings its end nearer. Until it ends, the render is `rendering` and
+  hands out no claim. After that, every tile has the areas that its totals give under the present
+  order. That `areas` and `noise.png` are refused meanwhile, and that other requests aren't held up,
+  are only tested.
+
+**Checked, and not proved:** that only the owner lets workers in, posts a render, changes an order or
+starts a removal, that a render's scene, size and white never change, and that a removal is final.
+
+**Only tested:**
+- Which area is handed out next: short ones, then behind ones, and then the noisiest. The ranking
+  within a tile is proved, but not which areas count as free, or that a claim follows the ranking.
+- That a worker gets a claim whenever there's work and budget for it, and when a render is
+  `out_of_budget`.
+- The noise figures, each area's `fewest_samples`, where areas are divided, and that they don't
+  overlap.
+- The PNG files, signing in, and who may read what.
 
 The server refuses totals that are out of bounds, but it can't tell whether a worker really traced
 the scene with the seed that it was given. That's what removal is for.
