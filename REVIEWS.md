@@ -54,3 +54,62 @@ counted 1,536 against a budget of 512. A picture whose first samples are all bla
 - README.md's "Try it", with the demo worker.
 
 I didn't try a full disk, a power failure or a clock that's set back.
+
+## 2027-01-07, a second review, at 0fe70eb
+**No bug was found.** The code is the same as in the review above, and this one looked where that
+didn't. Its five gaps are still open.
+
+### For the owner to decide
+The worst is first. The third was seen on the tests' simulated clock, and the rest in the built program.
+
+1. **With several workers, the budget can be spread evenly instead of going to the noise.** Post 160
+   by 100 with a budget of 3,200,000. Let the samples be 9,000 ± 9,000 in the top left tile, and
+   9,000 ± 90 elsewhere. Each worker holds one claim, for a time in proportion to its samples.
+
+   | Workers | Samples a pixel in the noisy tile | Its noise |
+   |-|-|-|
+   | 1 | 2,891 | 0.88 |
+   | 4 of equal speed | 1,024 | 1.48 |
+   | 16 of equal speed | **200, just its even share** | 3.35 |
+   | 4 that take 10, 3, 1 and 1 times as long, and first ask in that order | **200** | 3.35 |
+
+   - That follows NOTES.md: while one worker holds the noisy tile, only its even share is kept back,
+     and the others are given tiles with a hundredth of its noise. But it's the case that SPEC.md is
+     about, and nothing tells you that more friends can mean a grainier picture for the same budget.
+   - It matters less when the noise is widespread. In the demo's scene, at the same size and budget,
+     32 workers left 9% more noise than one.
+   - A `target_noise` of 0.5 gave the noisy tile 2,891 even with 32 workers, though most of them then
+     wait. Should workers wait when all that's free is far smoother than what's held, or should
+     README.md advise setting a target?
+2. **After a copy of the data is put back, a result can count in the wrong render.** Post `red` and
+   `blue`, each 8 by 4 with a budget of 512. Stop the server, copy its data folder, and start it. A
+   claims `red`, and gets seed 1. Put the copy back, and have A claim `blue`, which gets seed 1 again.
+   A's result for `red` then gets 200 and **finishes `blue`**, and its real one gets `seed_used`.
+   It takes the same worker, seed and rectangle, as when two processes share a token. The server's
+   log asks for backups, and README.md doesn't say to stop the workers before restoring one.
+3. **Setting the clock back pauses a removal or a redrawing for as long.** I set it back an hour just
+   after starting both. After 50 minutes one render was still `updating` and refused claims, and the
+   other still had three quarters of the removed worker's samples. A restart didn't help, nor did
+   repeating the removal. Both had ended by 75 minutes. Open claims last that much longer too.
+4. **The demo worker quits if a reply is cut off inside its body,** even with `--stay`. I dropped the
+   last five bytes of a receipt, and it ended with `IncompleteRead`. The result had counted. It
+   retried after the refused and reset connections that I tried.
+
+### What was tried
+- A full disk, 11 power losses during a removal or a redrawing, and a clock set back and forward, all
+  simulated. With the disk full, writes got 507 and reads went on. Nothing acknowledged was lost.
+- 18 upgrades from builds of three earlier commits, each killed just after a revoking and the start
+  of a removal. The renders then ran to their end, with exact totals.
+- 123,475 results from eight workers at 1,920 by 1,080, then a kill and the removal of seven. The
+  totals were exact. Memory stayed near 120 MB and the data under 100 MB, but each result wrote about
+  220 KB to the disk, 27 GB in all.
+- The demo's scene in a faster tracer, up to 1,920 by 1,080 at 200 samples a pixel, and four demo
+  workers through eight kills. None went over its budget.
+- One flipped bit in the journal or a table's file, 40 times. The server refused to start, replied
+  500 or gave the right pixels, and never gave wrong ones.
+- A million samples a pixel at nearly full brightness, a `white` of 1, and the largest PNG files with
+  a memory limit of 256 MB.
+- Misspelled, repeated and null fields, indented and chunked results, one idempotency key from two
+  workers, 3,000 wrong tokens, and README.md's proxy settings. No token was in the data or the log.
+
+I didn't try a real proxy with TLS, or a slow network. I didn't check again what README.md calls proved.
