@@ -9,7 +9,7 @@ import server/scenarios {
 import ./png { Canvas }
 import ./rect { Rect }
 import ./render { Order }
-import ./samples { tally_of }
+import ./samples { tally_around_9000, tally_of }
 import ./tally { Tally }
 import ./work { Answer }
 
@@ -1454,6 +1454,105 @@ test "a renewal that races with its result, a revoking or a removal leaves nothi
       | (2, 202, 200 | 403 | 409)
     wait(1s)
     expect reserved_in([render]) == [0]
+  })
+}
+
+// Answers a claim in full. `spread` says how far a pixel's samples are from 9,000.
+fn answer_with_spread(taken: Reply, spread: fn(Int, Int) -> Int) -> Answer {
+  (rect, count) = asked_for(taken)
+  pixels = List.filled_by(rect.pixel_count(), at => {
+    tally_around_9000(count, spread(rect.x + at % rect.width, rect.y + at / rect.width))
+  })
+
+  Answer { seed: taken.int_at("seed"), rect, pixels }
+}
+
+// Answers claims until the render ends, and returns what they asked for.
+fn work_to_the_end(
+  worker: TestClient,
+  render: Str,
+  has_bad_pixel: Bool,
+  spread: fn(Int, Int) -> Int,
+) -> List<(Rect, Int)> {
+  var asked = List<(Rect, Int)>()
+  while worker.get(render).text_at("status") == "rendering" {
+    taken = take_claim(worker, render)
+    var answer = answer_with_spread(taken, spread)
+    if has_bad_pixel and answer.rect.has(0, 0) { answer.pixels[0] = tally_of([9000]) }
+    expect submit(worker, answer).status() == 200
+    asked.push(asked_for(taken))
+  }
+
+  asked
+}
+
+// The claims that give the bad pixel the rest of its minimum, one sample at a time.
+fn first_pixel_alone(lacking: Int) -> List<(Rect, Int)> {
+  List.filled_by(lacking, i => (first_pixel, lacking - i))
+}
+
+test "a budget of just the minimum is enough, though a pixel in the first tile drops its samples" {
+  set_time_limit(120s)
+  with_server(() => {
+    render =
+      post_order(Order { scene: "s", width: 160, height: 100, budget: 1_024_000, min_samples: 64 })
+    asked = work_to_the_end(invite("ann"), render, has_bad_pixel: true, (_, _) => 0)
+    expect standing_of(render) == "finished 1024000"
+    expect asked.size == 83 and asked[..64] == [(left_tile, 64)] + first_pixel_alone(63)
+  })
+}
+
+test "a short tile goes out whole only until it averages twice the minimum" {
+  set_time_limit(120s)
+  with_server(() => {
+    render = post_order(Order { ..two_tiles, min_samples: 64 })
+    asked = work_to_the_end(invite("ann"), render, has_bad_pixel: true, (x, _) => if x < 32 {
+      0
+    } else {
+      9000
+    })
+
+    expect counts_in(render, right_tile) == List.filled(1024, 1811)
+    expect counts_in(render, left_tile) == [64] + List.filled(1023, 189)
+    expect standing_of(render) == "out_of_budget 2047875"
+    expect asked[..64]
+      == [(left_tile, 64), (left_tile, 63), (left_tile, 62)] + first_pixel_alone(61)
+    expect asked[64..].all(((rect, _)) => rect == right_tile)
+  })
+}
+
+fn noisy_right_halves(x: Int, _y: Int) -> Int {
+  if x % 32 < 16 { 0 } else { 9000 }
+}
+
+test "a raised minimum stays within a budget that can just pay for it" {
+  set_time_limit(120s)
+  with_server(() => {
+    ann = invite("ann")
+    wanted = Order { scene: "s", width: 128, height: 128, budget: 655_360 }
+    render = post_order(wanted)
+    _ = work_to_the_end(ann, render, has_bad_pixel: false, noisy_right_halves)
+    expect areas_of(render).starts_with("finished 16, noisy 64, finished 16, noisy 64")
+
+    change(render, `{"min_samples": 64, "budget": 1048576}`)
+    asked = work_to_the_end(ann, render, has_bad_pixel: false, noisy_right_halves)
+    expect standing_of(render) == "out_of_budget 1048576"
+    expect asked == wanted.whole().cut_by_tiles().map(tile => (Rect { ..tile, width: 16 }, 48))
+    expect counts_in(render, wanted.whole()) == List.filled(128 * 128, 64)
+  })
+}
+
+test "the budget keeps back what the pixels of another worker's open claim still lack" {
+  with_server(() => {
+    (ann, bo) = (invite("ann"), invite("bo"))
+    render = post_order(Order { ..two_tiles, budget: 40_960 })
+    left = take_claim(ann, render)
+    expect asked_for(left) == (left_tile, 16) and reserved_in([render]) == [20_480]
+    expect submit(bo, answer_with_spread(take_claim(bo, render), (_, _) => 9000)).status() == 200
+    expect refusal(take_claim(bo, render)) == "409 wait"
+
+    expect submit(ann, answer_with_spread(left, (_, _) => 0)).status() == 200
+    expect asked_for(take_claim(bo, render)) == (right_tile, 8)
   })
 }
 
