@@ -575,6 +575,94 @@ test "whichever pixels drop their samples, catching up is only for those far bel
   world.check()
 }
 
+// Everything that can happen to a render without making a claim late or changing its order.
+type Move = hold(Friend) | answer(u8) | renew(u8) | remove(Friend) | go_on_removing
+type Moves = List<Move> where it.size <= 40
+
+fn open_claims(state: State) -> List<(Int, Claim)> {
+  state.claims.all().to_list().filter(((_, each)) => each.hold is not none)
+}
+
+fn answer_with_drops(edit state: State, seed: Int, patches: [Patch]) {
+  taken = state.claims.get(seed) else panic("the claim is out")
+  var answer = trace(seed, taken)
+  for patch in patches { patch.drop_samples(edit answer) }
+  _ = merge(edit state, taken.worker, answer)
+}
+
+fn work_until_refused(edit state: State, patches: [Patch]) {
+  loop {
+    seed = hand_out(edit state, "r", "dee", Moment.epoch()) catch error.Error { status: 409, .. } {
+      return
+    }
+
+    answer_with_drops(edit state, seed, patches)
+  }
+}
+
+fn go_on_removing(edit state: State) {
+  for ((_, worker), row) in state.contributors.all().to_list() {
+    if row.standing is :removing(_) { continue_removal(edit state, "r", worker, Moment.epoch()) }
+  }
+}
+
+// A move that's refused, as for a removed worker, does nothing.
+fn Move.make(self, edit state: State, patches: [Patch]) {
+  open = open_claims(state)
+  {
+    match self {
+      :hold(friend) => _ = hand_out(edit state, "r", friend.name, Moment.epoch())
+      :answer(pick) => if not open.is_empty() {
+        answer_with_drops(edit state, open[Int(pick) % open.size].0, patches)
+      }
+      :renew(pick) => if not open.is_empty() {
+        (seed, held) = open[Int(pick) % open.size]
+        renew(edit state, held.worker, seed, Moment.epoch())
+      }
+      :remove(friend) => start_removal(edit state, "r", friend.name, Moment.epoch())
+      :go_on_removing => go_on_removing(edit state)
+    }
+  } catch error.Error { status: 403 | 404 | 409, .. } {}
+}
+
+fn stored_counts(state: State) -> List<Int> {
+  sheets = [state.totals_of("r", 0), state.totals_of("r", 1)]
+  List.filled_by(order.whole().pixel_count(), at => {
+    (x, y) = (at % order.width, at / order.width)
+    sheets[x / 32].at(x, y).count
+  })
+}
+
+// The render is new, or else has ended once and been given a higher minimum.
+test "a budget that can pay for the minimum is never overspent, unless a claim goes late" (
+  raise: u8?,
+  spare: u16,
+  patches: Patches,
+  moves: Moves,
+) {
+  set_time_limit(120s)
+  var state = State {}, min_samples = order.min_samples
+  post(edit state, "r", Order { ..order, budget: 35 * 8 * 8 })
+  if raise is some(by) {
+    work_until_refused(edit state, [])
+    min_samples += 1 + Int(by) % 8
+  }
+
+  budget = stored_counts(state).sum(count => max(count, min_samples)) + Int(spare) % 3000
+  change_order(edit state, "r", Changes { budget, min_samples }, Moment.epoch())
+  continue_redraw(edit state, "r", Moment.epoch())
+  for move in moves {
+    move.make(edit state, patches)
+    expect stored_counts(state).sum() <= budget
+  }
+
+  go_on_removing(edit state)
+  for (seed, _) in open_claims(state) { answer_with_drops(edit state, seed, patches) }
+  work_until_refused(edit state, patches)
+  expect stored_counts(state).all(count => count >= min_samples)
+  expect stored_counts(state).sum() <= budget
+}
+
 test "short, behind and noisy areas keep their order across tiles" {
   var state = State {}
   wide = Order { ..order, width: 5 * 32, budget: 1_000_000 }
