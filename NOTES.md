@@ -1,9 +1,7 @@
 # Notes
 
 ## Open questions about the spec
-- Should a late claim be renewed when the budget can't pay for it? The ticket says that a late claim
-  can be renewed, but that takes its samples from the budget again, which rule 6 limits. For now it's
-  refused unless it's all for the minimum. Its result counts either way.
+None.
 
 ## Rules that must always hold
 1. No seed is counted twice for the same pixel.
@@ -14,8 +12,8 @@
 5. No area under a million samples is finished while one of its pixels has less than a quarter of
    its tile's average count. A tile that an earlier release stored may keep its areas until its
    totals, the minimum or the target noise next change.
-6. No work beyond the minimum is handed out past the budget, even to catch up. Nor is a late claim
-   for such work opened again.
+6. No work beyond the minimum is handed out unless the budget can pay for it, even to catch up. Nor is
+   a late claim for such work opened again past the budget.
 7. A result that was acknowledged is never lost, even in a crash.
 8. Only the owner posts renders, lets workers in and removes results, and a worker can only answer
    its own claims.
@@ -42,6 +40,7 @@
 21. Renewing changes no totals and no other claim, and every result that would have been accepted
     still is. A refused renewal changes nothing.
 22. A renewal that was acknowledged survives a crash.
+23. Unless a claim goes late or its order changes, a new render never counts more than its budget.
 
 ## Other rules
 - A picture is cut into tiles of 32 by 32, and no area crosses a tile's edge.
@@ -55,6 +54,9 @@
   exactly half or more, the claim starts at the area's first lagging pixel, by rows from the top left.
   It runs right as far as the area's pixels lag, and then down as far as whole rows of that width do.
   The rest of the area waits until that claim is no longer open.
+- A short area is handed out whole while its average count is under twice the minimum. At exactly
+  twice or more, the claim runs over its short pixels as a behind area's does over lagging ones. It
+  asks for what the claim's own poorest pixel lacks, though the area may have a poorer one elsewhere.
 - Short areas are handed out first, then behind ones, fewest samples first, and then the noisiest.
   A behind or noisy one is asked for as many samples as its poorest pixel already has. No claim asks
   for more than 1,024 a pixel.
@@ -66,13 +68,17 @@
 - Renewing doesn't look at the areas, since the claim's work was chosen when it was handed out. So a
   late claim can be renewed while its render is `updating`, or after its area has caught up or
   finished. A finished render stays `finished`.
+- The budget can pay for a new claim if it fits beside what's counted, all that's reserved, and what
+  the picture's pixels would still lack of the minimum after it. That includes pixels in other open
+  claims, and renders that an earlier release stored.
 - The budget can pay for a late claim if it fits beside what's counted and all that's reserved.
 - A late claim's refusals come in this order: the token and the seed, `too_many_claims`,
   `area_taken`, `over_budget`.
 - The budget is spent when it can't pay for one more sample in each pixel of the next claim.
-- The minimum is still handed out if the budget is used up, as by late or partial results or before
-  the order was changed. A short area is handed out whole while the budget can pay. After that a claim
-  has only pixels that need all of its samples, so scattered short pixels take a claim each.
+- The minimum is still handed out if the budget is used up, as by late results or before
+  the order was changed. If the budget can't pay for a short area's claim, it asks instead for what
+  the area's poorest pixel lacks, and has only pixels that need all of that. So scattered short pixels
+  take a claim each.
 - An expired claim's area is handed out under a new seed, and both results count, even past the
   budget.
 - A late result or a removal can make a finished area or render unfinished again. Any result for

@@ -81,6 +81,11 @@ levels from 0 to 255, with a gamma of 2.
 | `white` | 65535 | The sample value that's full brightness. Lower it to leave room for brighter light |
 | `claim_seconds` | 600 | How long a claim keeps its area from other workers, from 10 to 86,400 |
 
+**Leave room in the budget.** What the picture's pixels still lack of the minimum is kept back from
+all other work, even while they're claimed. A tile with a few short pixels is traced whole only while
+the budget can pay beside that, and the tile averages under twice the minimum. Otherwise they're
+claimed without the rest, so a tight budget and a tracer that drops samples mean many small claims.
+
 **A change** has any of `budget`, `min_samples`, `target_noise` and `claim_seconds`, and the rest keep
 their values. Each may go up or down at any time, within the same limits. The budget includes what's
 already counted, and may be below that, but has to cover the minimum. A raised minimum is handed out

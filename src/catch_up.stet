@@ -33,7 +33,7 @@ pub fn part_to_trace(totals: Sheet, tile: Rect, behind: Rect) -> Rect {
   part
 }
 
-fn samples_in(totals: Sheet, rect: Rect) -> Int {
+pub fn samples_in(totals: Sheet, rect: Rect) -> Int {
   claim result == samples_in_rows(totals, rect, rect.height)
 
   var samples = 0

@@ -240,7 +240,7 @@ test "a short area is handed out whole if the budget can pay, and else just wher
   })
 }
 
-test "the minimum is still handed out when partial results have used up the budget" {
+test "a short tile isn't traced whole with samples that another needs for its minimum" {
   with_server(() => {
     ann = invite("ann")
     render = post_render(33, 1, 33 * 4 + 28)
@@ -249,7 +249,20 @@ test "the minimum is still handed out when partial results have used up the budg
     expect submit(ann, partial).status() == 200
     for _ in 0..2 { work_once(ann, render, smooth) }
     expect ann.get(render).text_at("status") == "finished"
-    expect ann.get(render).int_at("samples_counted") == 33 * 4 + 31
+    expect ann.get(render).int_at("samples_counted") == 33 * 4
+  })
+}
+
+test "the minimum is still handed out when late results have used up the budget" {
+  with_server(() => {
+    ann = invite("ann")
+    render = post_render(33, 1, 33 * 4)
+    late = take_claim(ann, render)
+    wait(11m)
+    work_once(ann, render, smooth)
+    expect submit(ann, answer_to(late, smooth)).status() == 200
+    expect work_smoothly(ann, render) == (Rect { x: 32, y: 0, width: 1, height: 1 }, 4)
+    expect standing_of(render) == "finished {32 * 8 + 4}"
   })
 }
 
@@ -367,8 +380,11 @@ test "the others leave an abandoned area its even share of the budget" {
     for _ in 0..3 { work_once(bo, render, grainy) }
     expect take_claim(bo, render).text_at("error") == "wait"
 
+    // Bo stops 4 short of the share on the right, since the left's minimum is kept back too.
+    expect bo.get("{render}/pixels").int_at("pixels.63.count") == 12
+
     wait(11m)
-    for _ in 0..3 { work_once(bo, render, grainy) }
+    for _ in 0..4 { work_once(bo, render, grainy) }
     pixels = bo.get("{render}/pixels")
     expect pixels.int_at("pixels.0.count") == 16 and pixels.int_at("pixels.63.count") == 16
   })
@@ -660,12 +676,27 @@ fn counts_in(render: Str, rect: Rect) -> List<Int> {
   pixels.map(pixel => pixel.count)
 }
 
+// Posts a render whose first tile is smooth, with 16 samples in the bad pixels and 136 in the rest.
+// They get those under a higher minimum, which is then lowered to the order's.
+fn post_lopsided(ann: TestClient, wanted: Order, is_bad: fn(Int, Int) -> Bool) -> Text {
+  render = post_order(Order { ..wanted, budget: 1_000_000, min_samples: 136 })
+  var answer = answer_to(take_claim(ann, render), smooth)
+  width = answer.rect.width
+  for at, edit pixel in answer.pixels {
+    if is_bad(at % width, at / width) { pixel = tally_of(List.filled(16, 9000)) }
+  }
+
+  expect submit(ann, answer).int_at("seed") == answer.seed
+  change(render, json.encode(wanted))
+  render
+}
+
 test "a pixel that drops its samples catches up alone, and the noisy tile gets the budget" {
   set_time_limit(120s)
   with_server(() => {
     ann = invite("ann")
-    render = post_order(two_tiles)
-    for _ in 0..17 { _ = work_with_bad_pixel(ann, render) }
+    render = post_lopsided(ann, two_tiles, (x, y) => first_pixel.has(x, y))
+    expect work_with_bad_pixel(ann, render) == (right_tile, 16)
     expect counts_in(render, left_tile) == [16] + List.filled(1023, 136)
     expect areas_of(render) == "behind 16, noisy 16"
 
@@ -724,20 +755,10 @@ test "a behind area with any less than half of the tile's average is claimed who
 const bad_block = Rect { x: 1, y: 1, width: 2, height: 2 }
 const bad_speck = Rect { x: 1, y: 3, width: 1, height: 1 }
 
-// Gives a smooth picture of 4 by 4 its minimum, while the bad pixels keep 1 sample of each claim.
+// A smooth picture of 4 by 4, in which the bad pixels have only their minimum.
 fn leave_five_lagging(ann: TestClient, budget: Int) -> Text {
-  render = post_order(Order { scene: "s", width: 4, height: 4, budget })
-  for _ in 0..16 {
-    var answer = answer_to(take_claim(ann, render), smooth)
-    for at, edit pixel in answer.pixels {
-      (x, y) = (at % 4, at / 4)
-      if bad_block.has(x, y) or bad_speck.has(x, y) { pixel = tally_of([9000]) }
-    }
-
-    expect submit(ann, answer).int_at("seed") == answer.seed
-  }
-
-  render
+  wanted = Order { scene: "s", width: 4, height: 4, budget }
+  post_lopsided(ann, wanted, (x, y) => bad_block.has(x, y) or bad_speck.has(x, y))
 }
 
 // Answers the next claim in full. Returns what it asked for.
@@ -1518,6 +1539,52 @@ test "a short tile goes out whole only until it averages twice the minimum" {
     expect asked[..64]
       == [(left_tile, 64), (left_tile, 63), (left_tile, 62)] + first_pixel_alone(61)
     expect asked[64..].all(((rect, _)) => rect == right_tile)
+  })
+}
+
+// Posts a smooth row of pixels with these counts, and then gives it this minimum and budget.
+fn post_row(ann: TestClient, counts: [Int], min_samples: Int, budget: Int) -> Text {
+  wanted = Order { scene: "s", width: counts.size, height: 1, budget, min_samples }
+  render = post_order(Order { ..wanted, budget: 1_000_000, min_samples: 1024 })
+  answer = answer_with_spread(take_claim(ann, render), (_, _) => 0)
+  pixels = counts.map(count => tally_around_9000(count, 0))
+  expect submit(ann, Answer { ..answer, pixels }).status() == 200
+  change(render, json.encode(wanted))
+  render
+}
+
+fn in_row(x: Int, width: Int) -> Rect { Rect { x, y: 0, width, height: 1 } }
+
+test "at exactly twice the minimum, a claim has short pixels alone, and goes by its own poorest" {
+  with_server(() => {
+    ann = invite("ann")
+    under = post_row(ann, [40, 9, 7, 42, 1], min_samples: 10, budget: 500)
+    expect asked_for(take_claim(ann, under)) == (in_row(0, 5), 9)
+
+    twice = post_row(ann, [40, 9, 7, 43, 1], min_samples: 10, budget: 500)
+    taken = take_claim(ann, twice)
+    expect asked_for(taken) == (in_row(1, 2), 3) and reserved_in([twice]) == [2 * (100 - 7)]
+    expect refusal(take_claim(ann, twice)) == "409 wait"
+    expect submit(ann, answer_to(taken, smooth)).status() == 200
+    expect work_smoothly(ann, twice) == (in_row(4, 1), 9)
+  })
+}
+
+test "short pixels that the budget can't pay for together are claimed where they need it all" {
+  with_server(() => {
+    ann = invite("ann")
+    counts = [40, 9, 7, 43, 1]
+
+    // 100 are counted and 13 are lacking, and the pair's claim would waste 2.
+    paid = post_row(ann, counts, min_samples: 10, budget: 115)
+    expect work_smoothly(ann, paid) == (in_row(1, 2), 3)
+
+    tight = post_row(ann, counts, min_samples: 10, budget: 114)
+    for (x, samples) in [(4, 9), (2, 3), (1, 1)] {
+      expect work_smoothly(ann, tight) == (in_row(x, 1), samples)
+    }
+
+    expect standing_of(tight) == "finished 113"
   })
 }
 

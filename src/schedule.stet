@@ -6,7 +6,17 @@ import ./tally { Batch, max_batch }
 
 // What's known about one tile. `claimed` has the rectangle of each claim that's still open. Those
 // needn't match the areas, which a result for another part of the tile may have redrawn.
-pub data Plan { areas: List<Area>, claimed: List<Rect> = [] }
+pub data Plan {
+  areas: List<Area>,
+  claimed: List<Rect> = [],
+  // samples that its pixels lack of the minimum, as of when the areas were drawn
+  lacking: Size = 0,
+}
+
+// Whether an earlier release stored the plan, and its `lacking` has yet to be counted.
+pub fn Plan.is_uncounted(self) -> Bool {
+  @lacking == 0 and @areas.any(area => area.status is :short)
+}
 
 pub fn Plan.is_finished(self) -> Bool { @areas.all(area => area.status is :finished) }
 
@@ -55,28 +65,29 @@ pub fn rank(area: Area) -> (Int, Int) {
   (2, (amount * -1e9).to_int() else panic("noise is a number of levels"))
 }
 
-// How many samples to ask of each of the area's pixels. Returns none if the budget can't pay.
+// How many samples to ask of each pixel of an area that has its minimum. Returns none if the budget
+// can't spare one for each.
 //
 // A noisy area has its samples doubled, which cuts its noise by about 30%. Less would take more
 // requests, and more would overshoot while other areas wait. The part of a behind area that's
 // traced is treated the same.
-pub fn batch_for(area: Area, order: Order, unspent: Int) -> Batch? {
-  require area.status is not :finished
-  require (area.status is :short) == (area.fewest < order.min_samples)
-  claim if area.status is :short {
-    result is some(batch) and area.fewest + batch <= order.min_samples
-  } else {
-    (result is none) == (unspent < area.rect.pixel_count())
-  }
+pub fn batch_for(area: Area, order: Order, spare: Int) -> Batch? {
+  require area.status is :behind | :noisy
+  require area.fewest >= order.min_samples
+  claim (result is none) == (spare < area.rect.pixel_count())
+  claim if result is some(batch) { batch * area.rect.pixel_count() <= spare }
 
-  claim if area.status is not :short and result is some(batch) {
-    batch * area.rect.pixel_count() <= unspent
-  }
-
-  if area.status is :short { return min(order.min_samples - area.fewest, max_batch) }
-  affordable = unspent / area.rect.pixel_count()
+  affordable = spare / area.rect.pixel_count()
   if affordable < 1 { return none }
   min(min(area.fewest, max_batch), affordable)
+}
+
+// What a short area's poorest pixel lacks, as far as one claim can ask for it, whatever the budget.
+pub fn batch_for_short(area: Area, order: Order) -> Batch {
+  require area.fewest < order.min_samples
+  claim area.fewest + result <= order.min_samples
+
+  min(order.min_samples - area.fewest, max_batch)
 }
 
 // How much of the budget a claim sets aside while it's open. That's at least the rest of the area's

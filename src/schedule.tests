@@ -36,10 +36,10 @@ test "an area gets no work if it's finished, or someone holds any of it" {
   expect Plan { areas, claimed: [speck, square(4)] }.next_area() is none
 }
 
-test "a short area gets what it lacks, even when the budget is gone" {
+test "a short area gets what it lacks, up to the largest batch" {
   untouched = Area.untouched(square(0))
-  expect batch_for(Area { ..untouched, fewest: 5 }, order, each(-7, 0, 9999)) == 11
-  expect batch_for(untouched, Order { ..order, min_samples: 5000 }, 0) == 1024
+  expect batch_for_short(Area { ..untouched, fewest: 5 }, order) == 11
+  expect batch_for_short(untouched, Order { ..order, min_samples: 5000 }) == 1024
 }
 
 test "a noisy area is doubled, as far as the budget and the largest batch allow" {

@@ -54,12 +54,14 @@ pub data PlanIndexes {
   // by render, and then by the rank of the tile's next area
   queue: store.Index<(Text, (Int, Int))>,
   unfinished: store.Index<Text>,  // by render
+  lacking: store.Index<Text>,     // by render, with each tile's amount
 }
 
 pub PlanIndexes is store.Indexes<(Text, Int), Plan> {
   fn add_keys(edit self, key: (Text, Int), plan: Plan) {
     if plan.next_area() is some(next) { @queue.add((key.0, schedule.rank(next))) }
     if not plan.is_finished() { @unfinished.add(key.0) }
+    if plan.lacking > 0 { @lacking.add_amount(key.0, plan.lacking) }
   }
 }
 
@@ -124,6 +126,9 @@ pub State is store.Tables
 pub fn State.totals_of(self, id: Str, tile: Int) -> Sheet {
   @totals.get((id, tile)) else Sheet.empty()
 }
+
+// The samples that the picture's pixels lack of the minimum, whether or not they're claimed.
+pub fn State.lacking(self, id: Str) -> Size { @plans.sum_by(it => it.lacking, id) }
 
 pub fn State.is_updating(self, id: Str) -> Bool {
   @renders.get(id) is some(render) and render.is_updating()

@@ -7,6 +7,7 @@ import ./books { counts_add_up, number_in, totals_add_up }
 import ./budget { is_for_minimum, is_within_budget, reserves_add_up }
 import ./catch_up
 import ./holds { holds_fit }
+import ./minimum
 import ./rect { Coordinate, Rect }
 import ./redrawn { keeps_areas_up_to_date }
 import ./removal { is_removed, removed_are_gone, subtracts_shares, withdraws_claims }
@@ -51,7 +52,10 @@ pub fn post(edit state: State, id: Str, order: Order) {
       order.whole(),
       order.quality(),
     )
-    state.plans.insert((id, tile.tile()), Plan { areas: [Area.untouched(tile)] })
+    state.plans.insert((id, tile.tile()), Plan {
+      areas: [Area.untouched(tile)],
+      lacking: tile.pixel_count() * order.min_samples,
+    })
   }
 }
 
@@ -203,8 +207,7 @@ spec fn is_removing_any(state: State, id: Str) -> Bool {
   }
 }
 
-// The area may be just part of a stored one, if it's behind, or if it's short and the budget can't
-// pay for all of it.
+// The area may be just part of a stored one, if it's behind or short.
 data Job { area: Area, batch: Batch }
 
 fn next_job(state: State, id: Str, render: Render) -> Job? {
@@ -235,6 +238,13 @@ fn next_job(state: State, id: Str, render: Render) -> Job? {
   }
 
   next = plan.next_area() else panic("a plan is only queued if it has work")
+
+  // Only this much may go beyond the minimum. What open claims are tracing is still lacking.
+  spare = render.unspent() - state.lacking(id)
+  if next.status is :short {
+    return job_for_minimum(state.totals_of(id, tile), next, render.order, spare)
+  }
+
   if next.status is :behind {
     (totals, whole) = (state.totals_of(id, tile), rect.tile_rect(tile, render.order.whole()))
     traced = Area { ..next, rect: catch_up.part_to_trace(totals, whole, next.rect) }
@@ -244,18 +254,23 @@ fn next_job(state: State, id: Str, render: Render) -> Job? {
       }
     }
 
-    return Job {
-      area: traced,
-      batch: try schedule.batch_for(traced, render.order, render.unspent()),
-    }
+    return Job { area: traced, batch: try schedule.batch_for(traced, render.order, spare) }
   }
 
-  batch = try schedule.batch_for(next, render.order, render.unspent())
-  if batch * next.rect.pixel_count() <= render.unspent() { return Job { area: next, batch } }
+  Job { area: next, batch: try schedule.batch_for(next, render.order, spare) }
+}
+
+fn job_for_minimum(totals: Sheet, short: Area, order: Order, spare: Int) -> Job {
+  traced = minimum.part_to_trace(totals, short, order.min_samples)
+  wanted = schedule.batch_for_short(traced, order)
+  if minimum.excess(totals, traced.rect, order.min_samples, wanted) <= spare {
+    return Job { area: traced, batch: wanted }
+  }
 
   // Only a short area gets work that the budget can't pay for, and only where its pixels need it.
-  part = area.poor_part(state.totals_of(id, tile), next.rect, render.order.min_samples - batch)
-  Job { area: Area { ..next, rect: part }, batch }
+  batch = schedule.batch_for_short(short, order)
+  part = area.poor_part(totals, short.rect, order.min_samples - batch)
+  Job { area: Area { ..short, rect: part }, batch }
 }
 
 // The rectangle is in an area that isn't finished. If that area is behind, the rectangle's average
@@ -920,7 +935,19 @@ fn draw_areas(edit state: State, id: Str, tile: Int, totals: Sheet) {
   areas = area.divide(totals, whole, order.quality())
   proof valid.covering_fits(areas, totals, whole, tile, order)
   prove redrawn.are_drawn_from(areas, totals, tile, order.whole(), order.quality())
-  edit_plan(edit state, id, tile, plan => { plan.areas = areas })
+  lacking = minimum.lacking_in(totals, whole, order.min_samples)
+  edit_plan(edit state, id, tile, plan => {
+    plan.areas = areas
+    plan.lacking = lacking
+  })
+}
+
+// Counts what the pixels lack in a tile that an earlier release stored. Its areas stay as they are.
+pub fn count_lacking(edit state: State, id: Str, tile: Int) {
+  order = state.renders.get(id)?.order else panic("a tile has a render")
+  whole = rect.tile_rect(tile, order.whole())
+  lacking = minimum.lacking_in(state.totals_of(id, tile), whole, order.min_samples)
+  edit_plan(edit state, id, tile, plan => { plan.lacking = lacking })
 }
 
 fn count_samples(edit state: State, id: Str, worker: Str, samples: Int) {

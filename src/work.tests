@@ -90,25 +90,58 @@ fn World.hold(edit self, worker: Str) -> Bool {
   expect chosen.status is not :finished and not free.any(each => goes_before(each, chosen))
 
   unspent = before.renders.get("r")?.unspent() else panic("it was posted")
-  if chosen.status is :behind {
-    expect @average_in(taken.rect) < @average_in(tile_of(taken.rect)) / 2.0
-    expect taken.rect == @part_to_catch_up(chosen.rect)
-    expect taken.batch == min(min(chosen.fewest, 1024), unspent / taken.rect.pixel_count())
+  lacking = @lacking_after(taken.rect, taken.batch)
+  if chosen.status is :short {
+    expect (taken.rect, taken.batch) == @claim_for_minimum(chosen, unspent)
   } else {
-    // Any other claim is for a whole area, unless that's short and the budget can't pay for it all.
-    expect taken.rect == chosen.rect
-      or (chosen.status is :short and taken.batch * chosen.rect.pixel_count() > unspent)
+    if chosen.status is :behind {
+      expect @average_in(taken.rect) < @average_in(tile_of(taken.rect)) / 2.0
+      expect taken.rect == @part_to_catch_up(chosen.rect)
+    } else {
+      expect taken.rect == chosen.rect
+    }
+
+    affordable = (unspent - lacking) / taken.rect.pixel_count()
+    expect taken.batch == min(min(chosen.fewest, 1024), affordable)
   }
 
-  // Work that takes any pixel beyond the minimum has to fit in the budget, beside all that's out.
+  // Work that takes any pixel beyond the minimum has to fit in the budget, beside all that's out
+  // and all that the minimum still needs.
   wanted = @render().order
   if @counts_in(taken.rect).any(count => count + taken.batch > wanted.min_samples) {
     open = @state.claims.all().values().filter(each => each.hold is not none)
     out = open.sum(each => each.batch * each.rect.pixel_count())
-    expect @counts_in(order.whole()).sum() + out <= wanted.budget
+    expect @counts_in(order.whole()).sum() + out + lacking <= wanted.budget
   }
 
   true
+}
+
+// What the picture's pixels would lack of the minimum if just this claim were answered in full.
+fn World.lacking_after(self, rect: Rect, batch: Int) -> Int {
+  var lacking = 0
+  for at, count in @counts_in(order.whole()) {
+    added = if rect.has(at % order.width, at / order.width) { batch } else { 0 }
+    lacking += max(@render().order.min_samples - count - added, 0)
+  }
+
+  lacking
+}
+
+// The rectangle and the samples that a claim on this short area should have.
+fn World.claim_for_minimum(self, short: Area, unspent: Int) -> (Rect, Int) {
+  wanted = @render().order.min_samples
+  part = if @average_in(short.rect) < F64(2 * wanted) {
+    short.rect
+  } else {
+    @part_where(short.rect, count => count < wanted)
+  }
+
+  batch = min(wanted - (@counts_in(part).min() else panic("it has a pixel")), 1024)
+  if batch * part.pixel_count() + @lacking_after(part, batch) <= unspent { return (part, batch) }
+
+  needed = min(wanted - short.fewest, 1024)
+  (@part_where(short.rect, count => count + needed <= wanted), needed)
 }
 
 fn World.send(edit self, sent: Sent) {
@@ -289,6 +322,7 @@ fn World.check(self) {
 
 fn World.check_areas(self) {
   (sheets, wanted) = (@sheets(), @render().order)
+  expect @state.lacking("r") == @lacking_after(order.whole(), 0)
   for each in @areas() {
     has_minimum = @counts_in(each.rect).all(count => count >= wanted.min_samples)
     expect has_minimum == (each.status is not :short)
@@ -516,22 +550,26 @@ fn World.average_in(self, rect: Rect) -> F64 {
   F64(@counts_in(rect).sum()) / F64(rect.pixel_count())
 }
 
-// What a claim on this behind area should cover, worked out a pixel at a time.
+// What a claim on this behind area should cover.
 fn World.part_to_catch_up(self, behind: Rect) -> Rect {
   average = @average_in(tile_of(behind))
   if @average_in(behind) < average / 2.0 { return behind }
+  @part_where(behind, count => F64(count) < average / 4.0)
+}
 
-  var lagging = List<(Int, Int)>()
-  for at, count in @counts_in(behind) {
-    if F64(count) < average / 4.0 {
-      lagging.push((behind.x + at % behind.width, behind.y + at / behind.width))
+// Runs right and then down from the first poor pixel, worked out a pixel at a time.
+fn World.part_where(self, rect: Rect, is_poor: fn(Int) -> Bool) -> Rect {
+  var poor = List<(Int, Int)>()
+  for at, count in @counts_in(rect) {
+    if is_poor(count) {
+      poor.push((rect.x + at % rect.width, rect.y + at / rect.width))
     }
   }
 
-  (x, y) = lagging[0]
+  (x, y) = poor[0]
   var width = 1, height = 1
-  while lagging.has((x + width, y)) { width += 1 }
-  while lagging.count(((i, j)) => j == y + height and x <= i < x + width) == width { height += 1 }
+  while poor.has((x + width, y)) { width += 1 }
+  while poor.count(((i, j)) => j == y + height and x <= i < x + width) == width { height += 1 }
   Rect { x, y, width, height }
 }
 
@@ -557,21 +595,28 @@ fn Patch.drop_samples(self, edit answer: Answer) {
   }
 }
 
+fn World.work_with_drops(edit self, patches: [Patch]) -> Bool {
+  if not @hold("ann") { return false }
+  var sent = copy @made[@made.size - 1]
+  for patch in patches { patch.drop_samples(edit sent.answer) }
+  @send(sent)
+  true
+}
+
 test "whichever pixels drop their samples, catching up is only for those far below their tile" (
   patches: Patches,
+  starts_high: Bool,
 ) {
   set_time_limit(120s)
 
-  // By the time that a bad pixel has this minimum, the rest of its tile may be far ahead of it.
-  var world = World.new(min_samples: 8, budget: 35 * 8 * 100)
+  // A first claim under the higher minimum leaves the rest of a tile far ahead of its bad pixels.
+  var world = World.new(min_samples: if starts_high { 48 } else { 8 }, budget: 35 * 8 * 100)
+  expect world.work_with_drops(patches)
+  world.change(Changes { min_samples: 8 })
+  for _ in 0..2 { world.redraw_a_tile() }
 
   // `hold` checks each claim.
-  while world.hold("ann") {
-    var sent = copy world.made[world.made.size - 1]
-    for patch in patches { patch.drop_samples(edit sent.answer) }
-    world.send(sent)
-  }
-
+  while world.work_with_drops(patches) {}
   world.check()
 }
 

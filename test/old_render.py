@@ -3,13 +3,11 @@
 To write it again, build commit 41be298 and run this file in an empty folder, with that program's
 path in PROGRAM and a free port in PORT.
 """
-import gzip
-import json
 import pathlib
 import sys
 
 sys.dont_write_bytecode = True
-from harness import OWNER, Server, call, invite, post_render
+from harness import OWNER, Server, call, invite, pack, post_render
 
 SAVED = pathlib.Path(__file__).resolve().parent / "before-behind"
 
@@ -51,13 +49,7 @@ def write():
         claim = call(ann, "POST", renders["claimed"] + "/claims")
         replies = {name: shown(render) for name, render in renders.items()}
 
-    record = {"renders": renders, "claim": claim, "shown": replies}
-    pathlib.Path("replies.json").write_text(json.dumps(record))
-    for file in [pathlib.Path("replies.json"), *pathlib.Path("data").rglob("*")]:
-        if file.is_file() and not file.name.endswith("room"):  # Those only reserve disk space.
-            packed = SAVED / f"{file}.gz"
-            packed.parent.mkdir(parents=True, exist_ok=True)
-            packed.write_bytes(gzip.compress(file.read_bytes(), mtime=0))
+    pack(SAVED, {"renders": renders, "claim": claim, "shown": replies})
 
 
 if __name__ == "__main__":

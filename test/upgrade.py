@@ -1,22 +1,12 @@
 #!/usr/bin/env python3
 """Starts the built server on data from the release before `behind`, and goes on with its renders."""
-import gzip
-import json
 import shutil
 import sys
 import time
 
 sys.dont_write_bytecode = True
-from harness import OWNER, Server, call, invite, wait_for_redraw
+from harness import OWNER, Server, call, invite, unpack, wait_for_redraw
 from old_render import SAVED, answer, shown, work_once
-
-
-def unpack():
-    for packed in SAVED.rglob("*.gz"):
-        file = packed.relative_to(SAVED).with_suffix("")
-        file.parent.mkdir(parents=True, exist_ok=True)
-        file.write_bytes(gzip.decompress(packed.read_bytes()))
-    return json.load(open("replies.json"))
 
 
 def wait_until(render, is_ready):
@@ -30,7 +20,7 @@ def areas(render):
     return [(area["status"], area["fewest_samples"]) for area in shown(render)["areas"]]
 
 
-old = unpack()
+old = unpack(SAVED)
 idle, claimed, spoiled, ended = (old["renders"][n] for n in ("idle", "claimed", "spoiled", "ended"))
 
 with Server() as server:
@@ -74,7 +64,7 @@ with Server() as server:
 
 # The same data again, as it was written.
 shutil.rmtree("data")
-unpack()
+unpack(SAVED)
 with Server():
     # An old order can be changed. Only a new minimum or target redraws, and then by today's rules.
     assert not call(OWNER, "PATCH", ended, {"budget": 4000})["updating"]
