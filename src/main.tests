@@ -1623,6 +1623,79 @@ test "the budget keeps back what the pixels of another worker's open claim still
   })
 }
 
+// A worker that's tracing, and the time at which it will answer.
+data Busy { worker: Int, taken: Reply, until: Int }
+
+// Each worker holds one claim, for a time in proportion to its samples times its pixels. Those who
+// were refused ask again after each result.
+fn work_together(workers: [TestClient], render: Str, spread: fn(Int, Int) -> Int) {
+  var busy = List<Busy>(), now = 0
+  loop {
+    for at, worker in workers {
+      if busy.any(each => each.worker == at) { continue }
+      taken = take_claim(worker, render)
+      if taken.status() == 409 { continue }
+      (rect, samples) = asked_for(taken)
+      busy.push(Busy { worker: at, taken, until: now + samples * rect.pixel_count() })
+    }
+
+    done = busy.remove(busy.find_min_by(each => each.until) else return)
+    now = done.until
+    expect submit(workers[done.worker], answer_with_spread(done.taken, spread)).status() == 200
+  }
+}
+
+test "however many friends help, the budget goes to the one noisy tile" {
+  set_time_limit(120s)
+  with_server(() => {
+    workers = List.filled_by(each(1, 4, 16), i => invite("friend-{i}"))
+    wanted = Order { scene: "s", width: 160, height: 100, budget: 3_200_000 }
+    render = post_order(wanted)
+    work_together(workers, render, (x, y) => if left_tile.has(x, y) { 9000 } else { 90 })
+    expect counts_in(render, left_tile) == List.filled(1024, 2891)
+    expect areas_of(render) == (["noisy 2891"] + List.filled(19, "noisy 16")).join(", ")
+    expect standing_of(render) == "out_of_budget 3200000"
+  })
+}
+
+// Gives both tiles their minimum, and has Ann claim the left, which is noisy.
+fn hold_the_noisier(ann: TestClient, right_spread: Int, right_noise: Str) -> Text {
+  render = post_order(two_tiles)
+  for spread in [9000, right_spread] {
+    expect submit(ann, answer_with_spread(take_claim(ann, render), (_, _) => spread)).status()
+      == 200
+  }
+
+  map = ann.get("{render}/areas")
+  noises = [0, 1].map(i => json.decode<F64>(map.json_at("areas.{i}.noise")).to_fixed(2))
+  expect noises[0] == "12.30" and noises[1] == right_noise
+  expect asked_for(take_claim(ann, render)) == (left_tile, 16)
+  render
+}
+
+test "a noisy area waits while one with over four times its noise is held" {
+  with_server(() => {
+    (ann, bo) = (invite("ann"), invite("bo"))
+    render = hold_the_noisier(ann, 2000, "2.71")
+    expect refusal(take_claim(bo, render)) == "409 wait"
+    expect bo.get(render).text_at("status") == "rendering"
+
+    // Another render doesn't wait for it.
+    other = post_order(small_strip)
+    for _ in 0..2 { work_once(bo, other, (_, _, i) => 9000 + i % 2) }
+
+    expect owner().delete("/workers/ann").status() == 204
+    expect asked_for(take_claim(bo, render)) == (left_tile, 16)
+  })
+}
+
+test "a noisy area doesn't wait for one with less than four times its noise" {
+  with_server(() => {
+    render = hold_the_noisier(invite("ann"), 3000, "4.07")
+    expect asked_for(take_claim(invite("bo"), render)) == (right_tile, 16)
+  })
+}
+
 // These five run many times, each with a different crash, power loss or disk fault.
 test "whatever fails, an acknowledged result is kept, and a retry isn't counted twice" {
   set_time_limit(120s)
