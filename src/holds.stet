@@ -54,6 +54,23 @@ pub spec fn is_free(state: State, id: Str, rect: Rect) -> Bool {
     and not plan.claimed.any(listed => listed.overlaps(rect))
 }
 
+// An open claim overlaps a noisy area of the render that has more noise than this.
+pub spec fn has_noise_over(state: State, id: Str, limit: F64) -> Bool {
+  opaque
+  any seed: Int {
+    state.claims.row(seed) is some(held)
+      and held.render == id
+      and held.hold is not none
+      and state.plans.row((id, held.rect.tile())) is some(plan)
+      and any each in plan.areas {
+        each.status is :noisy
+          and held.rect.overlaps(each.rect)
+          and each.noise is some(noise)
+          and noise > limit
+      }
+  }
+}
+
 pub proof fn free_rect_meets_no_claim(state: State, id: Str, free: Rect) {
   require holds_fit(state) and is_free(state, id, free)
   claim every seed: Int {

@@ -290,6 +290,16 @@ spec fn needs_work(state: State, id: Str, part: Rect) -> Bool {
     }
 }
 
+// The rectangle is in an area that's short or behind, or else no open claim overlaps a noisy area
+// with more than four times its noise.
+spec fn needs_no_wait(state: State, id: Str, part: Rect) -> Bool {
+  state.plans.row((id, part.tile())) is some(plan) and any each in plan.areas {
+    part.is_within(each.rect)
+      and (each.status is :short | :behind
+        or (each.noise is some(noise) and not holds.has_noise_over(state, id, 4.0 * noise)))
+  }
+}
+
 // Gives the worker the area that most needs work, under a new seed. Returns the seed.
 pub fn hand_out(edit state: State, id: Str, worker: Str, now: Moment) -> Int {
   claim if succeeds { old state.last_seed < result <= state.last_seed }
@@ -310,6 +320,11 @@ pub fn hand_out(edit state: State, id: Str, worker: Str, now: Moment) -> Int {
   // Catching up spends nothing on pixels that already average half of their tile's count.
   claim if succeeds and is_valid(old state) {
     state.claims.row(result) is some(taken) and needs_work(old state, id, taken.rect)
+  }
+
+  // The budget isn't spent on mild noise just because someone else has the worst of it.
+  claim if succeeds and is_valid(old state) {
+    state.claims.row(result) is some(taken) and needs_no_wait(old state, id, taken.rect)
   }
 
   claim if is_valid(old state) { is_valid(state) }

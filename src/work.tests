@@ -69,11 +69,36 @@ fn goes_before(a: Area, b: Area) -> Bool {
   }
 }
 
+fn is_held(state: State, area: Area) -> Bool {
+  open_claims(state).any(((_, held)) => held.rect.overlaps(area.rect))
+}
+
+fn World.has_to_wait(self, state: State, next: Area) -> Bool {
+  next.status is :noisy and @areas().any(each => {
+    each.status is :noisy
+      and is_held(state, each)
+      and (each.noise else 0.0) > 4.0 * (next.noise else 0.0)
+  })
+}
+
+// No area is free, or one that could go next has to wait, or the budget can't pay for it.
+fn World.expect_no_work(self) {
+  free = @areas().filter(each => each.status is not :finished and not is_held(@state, each))
+  next = free.filter(each => not free.any(other => goes_before(other, each)))
+  spare = @render().unspent() - @lacking_after(order.whole(), 0)
+  expect next.is_empty() or next.any(each => match each.status {
+    :noisy => @has_to_wait(@state, each) or spare < each.rect.pixel_count()
+    :behind => spare < @part_to_catch_up(each.rect).pixel_count()
+    else => false
+  })
+}
+
 // Returns whether the worker got a claim.
 fn World.hold(edit self, worker: Str) -> Bool {
   before = copy @state
   seed = hand_out(edit @state, "r", worker, Moment.epoch()) catch e {
     expect e.status == if @barred.has(worker) { 403 } else { 409 }
+    if e.status == 409 and not @render().is_updating() { @expect_no_work() }
     return false
   }
 
@@ -84,10 +109,10 @@ fn World.hold(edit self, worker: Str) -> Bool {
   @made.push(Sent { worker, answer: trace(seed, taken) })
 
   // No other area that was free, in either tile, should have gone first.
-  held = before.claims.all().values().filter(each => each.hold is not none)
-  free = @areas().filter(each => not held.any(other => other.rect.overlaps(each.rect)))
+  free = @areas().filter(each => not is_held(before, each))
   chosen = free.first_where(each => each.rect.overlaps(taken.rect)) else panic("its area was free")
   expect chosen.status is not :finished and not free.any(each => goes_before(each, chosen))
+  expect not @has_to_wait(before, chosen)
 
   unspent = before.renders.get("r")?.unspent() else panic("it was posted")
   lacking = @lacking_after(taken.rect, taken.batch)
@@ -392,6 +417,22 @@ test "results give the same totals and areas in any order, however late they are
   for sent in copy world.made { world.send(sent) }
   for sent in shuffled { other.send(sent) }
   expect world.sheets() == other.sheets() and world.areas() == other.areas()
+}
+
+test "however many claims are out, none is for a noisy area while a far noisier one is held" (
+  steps: Steps,
+) {
+  set_time_limit(120s)
+  var world = World.new(budget: 35 * 8 * 1000)
+
+  // The first claim goes late, and its renewal or its result may then cut across the areas.
+  expect world.hold("ann")
+  world.expire_all()
+  for _ in 0..2 { expect world.work("dee") }
+  for step in steps { world.step(step) }
+
+  // `hold` checks each claim, and the refusal.
+  while world.hold("dee") {}
 }
 
 test "whichever late claims are renewed, open ones stay apart, and every result still counts" (
