@@ -41,6 +41,8 @@ None.
     still is. A refused renewal changes nothing.
 22. A renewal that was acknowledged survives a crash.
 23. Unless a claim goes late or its order changes, a new render never counts more than its budget.
+24. No noisy area is handed out while an open claim overlaps a noisy one of that render with more than
+    four times its noise.
 
 ## Other rules
 - A picture is cut into tiles of 32 by 32, and no area crosses a tile's edge.
@@ -60,6 +62,9 @@ None.
 - Short areas are handed out first, then behind ones, fewest samples first, and then the noisiest.
   A behind or noisy one is asked for as many samples as its poorest pixel already has. No claim asks
   for more than 1,024 a pixel.
+- If the next area has to wait under rule 24, the reply is 409 `wait`. Exactly four times is no reason
+  to wait. It goes by the areas as they are now, and by any open claim, even the worker's own. Short
+  and behind areas never wait for this, and nor does a renewal.
 - An area whose pixels all have a million samples is finished, however noisy or far behind.
 - A worker may have 256 open claims, and then gets 409 `too_many_claims`. Late claims have no limit.
 - An open claim reserves at least the rest of its rectangle's even share of the budget, so others may

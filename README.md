@@ -10,6 +10,11 @@ up before noisy areas get more. That has a limit: **light that a whole tile's fi
 stay missed.** That's likelier at the right and bottom edges, where a tile may have only a few
 pixels. The remedy is a higher `min_samples`, which you can set later without losing any samples.
 
+**Workers may stand idle.** A noisy area isn't handed out while someone is tracing a noisy one with
+more than four times its noise, so that the budget is still there for the worse one. They're told to
+`wait`. A short area's claim holds nobody up in this way, since its noise isn't known. It keeps back
+no more than before: its reserve, and what its pixels lack of the minimum.
+
 ## Try it
 
     stet build

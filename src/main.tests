@@ -833,7 +833,7 @@ test "revoking a worker keeps its results, and another's claim on the same tile"
   with_server(() => {
     (ann, bo) = (invite("ann"), invite("bo"))
     render = post_render(8, 4, 10_000)
-    work_once(ann, render, (x, _, i) => i % 2 * if x < 4 { 60_000 } else { 600 })
+    work_once(ann, render, (x, _, i) => i % 2 * if x < 4 { 60_000 } else { 6000 })
     (anns, bos) = (take_claim(ann, render), take_claim(bo, render))
     expect asked_for(anns).0 == left_half and asked_for(bos).0 == right_half
     (pixels, areas) = (bo.get("{render}/pixels").body, bo.get("{render}/areas").body)
@@ -1339,7 +1339,7 @@ test "an open claim on part of a late one stops its renewal, and one beside it d
     render = post_order(brief_strip)
     whole = take_claim(ann, render)
     wait(11s)
-    work_once(bo, render, (x, _, i) => i % 2 * if x < 4 { 60_000 } else { 600 })
+    work_once(bo, render, (x, _, i) => i % 2 * if x < 4 { 60_000 } else { 6000 })
     (left, right) = (take_claim(ann, render), take_claim(bo, render))
     expect asked_for(left).0 == left_half and asked_for(right).0 == right_half
     wait(6s)
@@ -1356,7 +1356,7 @@ test "a late claim beyond the minimum is renewed only if it fits beside all that
   with_server(() => {
     (ann, bo) = (invite("ann"), invite("bo"))
     render = post_order(Order { ..brief_strip, budget: 1024 })
-    work_once(bo, render, (x, _, i) => i % 2 * if x < 4 { 60_000 } else { 600 })
+    work_once(bo, render, (x, _, i) => i % 2 * if x < 4 { 60_000 } else { 6000 })
     late = take_claim(ann, render)
     change(render, `{"claim_seconds": 600, "budget": 3200}`)
     expect asked_for(late) == (left_half, 16) and take_claim(bo, render).status() == 201

@@ -52,8 +52,28 @@ pub fn Plan.next_area(self) -> Area? {
   @areas.filter(area => @wants_work(area)).min_by(area => rank(area))
 }
 
-fn Plan.wants_work(self, area: Area) -> Bool {
-  area.status is not :finished and not @claimed.any(rect => rect.overlaps(area.rect))
+fn Plan.wants_work(self, area: Area) -> Bool { area.status is not :finished and not @is_held(area) }
+
+fn Plan.is_held(self, area: Area) -> Bool { @claimed.any(rect => rect.overlaps(area.rect)) }
+
+// The most noise in any noisy area that an open claim overlaps, or 0 if there's no such area.
+pub fn Plan.held_noise(self) -> F64 {
+  claim every area in @areas {
+    if area.status is :noisy and @is_held(area) and area.noise is some(noise) {
+      not (noise > result)
+    }
+  }
+
+  claim result >= 0.0
+
+  var most = 0.0
+  for area in @areas {
+    if area.status is :noisy and area.noise is some(noise) and noise > most and @is_held(area) {
+      most = noise
+    }
+  }
+
+  most
 }
 
 // The lowest rank goes first: short areas, then behind ones with the fewest samples, and then the

@@ -55,6 +55,9 @@ pub data PlanIndexes {
   queue: store.Index<(Text, (Int, Int))>,
   unfinished: store.Index<Text>,  // by render
   lacking: store.Index<Text>,     // by render, with each tile's amount
+
+  // by render, and then by the bits of the tile's held noise, which sort as the noise does
+  held: store.Index<(Text, u64)>,
 }
 
 pub PlanIndexes is store.Indexes<(Text, Int), Plan> {
@@ -62,6 +65,8 @@ pub PlanIndexes is store.Indexes<(Text, Int), Plan> {
     if plan.next_area() is some(next) { @queue.add((key.0, schedule.rank(next))) }
     if not plan.is_finished() { @unfinished.add(key.0) }
     if plan.lacking > 0 { @lacking.add_amount(key.0, plan.lacking) }
+    held_noise = plan.held_noise()
+    if held_noise > 0.0 { @held.add((key.0, held_noise.bits())) }
   }
 }
 

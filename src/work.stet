@@ -257,7 +257,26 @@ fn next_job(state: State, id: Str, render: Render) -> Job? {
     return Job { area: traced, batch: try schedule.batch_for(traced, render.order, spare) }
   }
 
+  noise = next.noise else panic("only a short area's noise is unknown")
+  if holds_noise_over(state, id, wait_ratio * noise) { return none }
   Job { area: next, batch: try schedule.batch_for(next, render.order, spare) }
+}
+
+// A noisy area waits while one with more than this many times its noise is being traced. Otherwise
+// the other workers would spend the budget that the noisier one is going to need.
+const wait_ratio = 4.0
+
+// Whether an open claim overlaps a noisy area that has more noise than this.
+fn holds_noise_over(state: State, id: Str, limit: F64) -> Bool {
+  require limit > 0.0
+
+  not state.plans
+    .all_by(it => it.held)
+    .under(id)
+    .after((id, limit.bits()))
+    .limit(1)
+    .keys()
+    .is_empty()
 }
 
 fn job_for_minimum(totals: Sheet, short: Area, order: Order, spare: Int) -> Job {

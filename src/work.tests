@@ -773,6 +773,41 @@ test "short, behind and noisy areas keep their order across tiles" {
   expect state.claims.all().values().map(each => each.rect.tile()) == [4, 3, 1, 0]
 }
 
+// Whether Bo gets the second tile while Ann holds a corner of the first. Each is one area, whose
+// status and noise may have changed since she claimed it.
+fn goes_out_beside(held: area.Status, held_noise: F64, next: area.Status, next_noise: F64) -> Bool {
+  var state = State {}
+  post(edit state, "r", Order { ..order, budget: 1_000_000 })
+  corner = Rect { x: 0, y: 0, width: 1, height: 1 }
+  for tile, (status, noise) in [(held, held_noise), (next, next_noise)] {
+    whole = rect.tile_rect(tile, order.whole())
+    fewest = if status is :short { 3 } else { 4 }
+    counts = [fewest] + List.filled(whole.pixel_count() - 1, 100)
+    pixels = counts.map(count => tally_of(List.filled(count, 1000)))
+    state.totals.put(("r", tile), Sheet.of_result(whole, pixels))
+    state.plans.put(("r", tile), Plan {
+      areas: [Area { rect: whole, status, fewest, noise }],
+      claimed: if tile == 0 { [corner] } else { [] },
+    })
+  }
+
+  _ = hand_out(edit state, "r", "bo", Moment.epoch()) catch error.Error { status: 409, .. } {
+    return false
+  }
+
+  true
+}
+
+test goes_out_beside {
+  :noisy, 12.0, :noisy, 3.0            => true  // That's exactly four times.
+  :noisy, 12.000000000001, :noisy, 3.0 => false
+  :noisy, 5e-11, :noisy, 1e-11         => false
+  :noisy, 99.0, :behind, 1.0           => true
+  :noisy, 99.0, :short, 1.0            => true
+  :behind, 99.0, :noisy, 1.0           => true
+  :finished, 99.0, :noisy, 1.0         => true
+}
+
 test "a removal withdraws more claims than fit in one step" {
   var world = World.new()
   for _ in 0..40 {
