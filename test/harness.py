@@ -34,8 +34,8 @@ class Server:
         self.process.wait()
 
 
-def call(token, method, path, body=None):
-    """Returns the reply's JSON, or its bytes if it isn't JSON."""
+def send(token, method, path, body=None):
+    """Returns the reply's status, and its JSON, or its bytes if it isn't JSON."""
     connection = http.client.HTTPConnection("127.0.0.1", int(os.environ["PORT"]), timeout=150)
     text = body if body is None or isinstance(body, str) else json.dumps(body)
     headers = {"Authorization": "Bearer " + token, "Content-Type": "application/json"}
@@ -43,8 +43,15 @@ def call(token, method, path, body=None):
     reply = connection.getresponse()
     contents = reply.read()
     connection.close()
-    assert reply.status < 300, (method, path, reply.status, contents)
-    return json.loads(contents) if "json" in reply.getheader("content-type", "") else contents
+    is_json = "json" in reply.getheader("content-type", "")
+    return reply.status, json.loads(contents) if is_json else contents
+
+
+def call(token, method, path, body=None):
+    """Returns the contents of a reply that has to be a success."""
+    status, contents = send(token, method, path, body)
+    assert status < 300, (method, path, status, contents)
+    return contents
 
 
 def invite(name):

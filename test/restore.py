@@ -1,0 +1,52 @@
+#!/usr/bin/env python3
+"""Puts back a copy of the data while a result is on its way, so that its seed is handed out again."""
+import shutil
+import sys
+
+sys.dont_write_bytecode = True
+from harness import OWNER, Server, call, invite, post_render, send
+
+
+def result_for(claim, *fields):
+    """Sends back these fields of the claim."""
+    pixel = {"count": 16, "sum": [16 * 9000] * 3, "squares": [16 * 9000**2] * 3}
+    return {name: claim[name] for name in fields if name in claim} | {"pixels": [pixel] * 32}
+
+
+def standing(render):
+    shown = call(OWNER, "GET", render)
+    return shown["status"], shown["samples_counted"]
+
+
+def stop(server):
+    server.process.terminate()
+    assert server.process.wait(timeout=30) == 0
+
+
+def put_back(server):
+    stop(server)
+    shutil.rmtree("data")
+    shutil.copytree("copy", "data")
+    server.start()
+
+
+with Server() as server:
+    ann = invite("ann")
+    red, blue = (post_render(scene=scene, width=8, height=4, budget=512) for scene in ("red", "blue"))
+    stop(server)
+    shutil.copytree("data", "copy")
+    server.start()
+    for_red = call(ann, "POST", red + "/claims")
+
+    for fields in (["seed", "rect", "render"], ["seed", "rect"]):
+        put_back(server)
+        for_blue = call(ann, "POST", blue + "/claims")
+        assert for_blue["seed"] == for_red["seed"]
+
+        status, refusal = send(ann, "POST", "/results", result_for(for_red, "seed", "rect", "render"))
+        assert standing(red) == standing(blue) == ("rendering", 0), standing(blue)
+        assert (status, refusal["error"]) == (409, "wrong_render")
+        assert ["/renders/" + claim["render"] for claim in (for_red, for_blue)] == [red, blue]
+
+        call(ann, "POST", "/results", result_for(for_blue, *fields))
+        assert (standing(red), standing(blue)) == (("rendering", 0), ("finished", 512))
