@@ -682,8 +682,9 @@ pub fn revoke(edit state: State, worker: Str) {
 }
 
 // A worker's answer to a claim. It repeats the rectangle, so that a worker that mixes up its claims
-// is refused. The pixels go by rows.
-pub data Answer is Json { seed: Int, rect: Rect, pixels: List<Tally> }
+// is refused. It may repeat the render's id too, since seeds are handed out again if a copy of the
+// data is put back. The pixels go by rows.
+pub data Answer is Json { seed: Int, rect: Rect, pixels: List<Tally>, render: Text? = none }
 
 // Adds a result to the totals, and returns its number of samples.
 //
@@ -700,6 +701,13 @@ pub fn merge(edit state: State, worker: Str, answer: Answer) -> Int {
       and used.worker == worker
       and used.rect == answer.rect
       and state.claims.row(answer.seed) is none
+  }
+
+  // A result that names a render never counts in another, whatever claim now has its seed.
+  claim every id: Text, tile: Int {
+    if answer.render is some(named) and id != named {
+      identical(state.totals.row((id, tile)), old state.totals.row((id, tile)))
+    }
   }
 
   // The tile's totals and the worker's share both grow by just what was sent.
