@@ -43,6 +43,7 @@ None.
 23. Unless a claim goes late or its order changes, a new render never counts more than its budget.
 24. No noisy area is handed out while an open claim overlaps a noisy one of that render with more than
     four times its noise.
+25. A result that names a render never counts in another.
 
 ## Other rules
 - A picture is cut into tiles of 32 by 32, and no area crosses a tile's edge.
@@ -79,6 +80,8 @@ None.
 - The budget can pay for a late claim if it fits beside what's counted and all that's reserved.
 - A late claim's refusals come in this order: the token and the seed, `too_many_claims`,
   `area_taken`, `over_budget`.
+- A result's refusals come in this order: the token and the seed, `removed`, `wrong_render`,
+  `wrong_rect`, `impossible_pixel`. A `render` of null is the same as none.
 - The budget is spent when it can't pay for one more sample in each pixel of the next claim.
 - The minimum is still handed out if the budget is used up, as by late results or before
   the order was changed. If the budget can't pay for a short area's claim, it asks instead for what

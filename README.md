@@ -51,6 +51,10 @@ The settings are `OWNER_TOKEN` (16 bytes or more), `DATA` (the folder for its da
 (127.0.0.1) and `PORT` (8080). It speaks plain HTTP. To open it to friends, put it behind a proxy
 that does TLS, and set `STET_BEHIND_PROXY=https` and `HOSTS` to its public name.
 
+**Stop the workers before you put back a copy of the data.** The seeds since that copy are handed out
+again, so a result that's still on its way could count for a new claim. One that names its `render`,
+as the demo worker's do, can't count in another render, but one that doesn't can.
+
 ## The API
 
 Send `Authorization: Bearer TOKEN`. An error looks like `{"error": "wait", "message": "…"}`. A list
@@ -104,12 +108,16 @@ finish. That goes on after the reply, and after a crash. Until it ends, the rend
 works meanwhile, including a further change.
 
 **A claim** has a `seed`, a `rect`, a number of `samples` and the time that it `expires`, along with
-the `scene`, `picture_width`, `picture_height` and `white`. For each pixel, seed the tracer from the
-seed and the pixel's position, and take that many samples. A sample is red, green and blue, each a
-whole number from 0 to 65,535. **The result** lists the pixels by rows, from the top left:
+the id of its `render`, and the `scene`, `picture_width`, `picture_height` and `white`. For each pixel,
+seed the tracer from the seed and the pixel's position, and take that many samples. A sample is red,
+green and blue, each a whole number from 0 to 65,535. **The result** lists the pixels by rows, from
+the top left:
 
-    {"seed": 7, "rect": {"x": 32, "y": 0, "width": 1, "height": 1},
+    {"seed": 7, "render": "0668a13e…", "rect": {"x": 32, "y": 0, "width": 1, "height": 1},
      "pixels": [{"count": 2, "sum": [30, 8, 0], "squares": [500, 32, 0]}]}
+
+`render` is optional. If it isn't the render of that seed's claim, the result gets 409 `wrong_render`
+and changes nothing.
 
 A pixel's `count` may be anything from 1 to `samples`. Pixels that keep too few put their area behind.
 Once the area averages half of its tile's count, they're claimed without the rest of it, which may

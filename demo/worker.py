@@ -119,7 +119,9 @@ def main(render, stay):
             for down in range(rect["height"])
             for across in range(rect["width"])
         ]
-        result = json.dumps({"seed": claim["seed"], "rect": rect, "pixels": pixels})
+        result = json.dumps(
+            {"seed": claim["seed"], "render": claim["render"], "rect": rect, "pixels": pixels}
+        )
         receipt = post(urllib.parse.urljoin(render, "/results"), result)
 
         # A repeat gets seed_used if the first try was counted and only its reply was lost.

@@ -191,6 +191,28 @@ test "a result that doesn't fit its claim is refused, and can be sent again" {
   })
 }
 
+test "a result that names another render is refused after its token and seed, and before its rectangle" {
+  with_server(() => {
+    (ann, bo) = (invite("ann"), invite("bo"))
+    (red, blue) = (post_render(2, 1, 8), post_render(2, 1, 8))
+    taken = take_claim(ann, blue)
+    expect "/renders/{taken.text_at("render")}" == blue
+    good = Answer { ..answer_to(taken, smooth), render: taken.text_at("render") }
+    before = owner().get("/renders").body
+
+    stray = Answer { ..good, render: each(red.trim_prefix("/renders/"), "unknown", "") }
+    expect submit(anonymous(), stray).status() == 401
+    expect submit(ann, Answer { ..stray, seed: 2 }).status() == 404
+    expect refusal(submit(bo, stray)) == "403 not_your_claim"
+    expect refusal(submit(ann, stray)) == "409 wrong_render"
+    expect refusal(submit(ann, Answer { ..stray, pixels: [] })) == "409 wrong_render"
+    expect owner().get("/renders").body == before
+
+    expect submit(ann, good).status() == 200 and standing_of(blue) == "finished 8"
+    expect refusal(submit(ann, stray)) == "409 seed_used"
+  })
+}
+
 test "a smooth picture is finished when its last pixel has the minimum, and no sooner" {
   with_server(() => {
     ann = invite("ann")

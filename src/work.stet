@@ -771,6 +771,7 @@ spec fn fits_claim(state: State, worker: Str, answer: Answer) -> Bool {
     and state.claims.row(answer.seed) is some(asked)
     and asked.worker == worker
     and (state.contributors.row((asked.render, asked.worker))?.standing else :active) is :active
+    and (answer.render is none or answer.render == asked.render)
     and answer.rect == asked.rect
     and answer.pixels.size == asked.rect.width * asked.rect.height
     and every pixel in answer.pixels { pixel.is_plausible(asked.batch) }
@@ -779,6 +780,10 @@ spec fn fits_claim(state: State, worker: Str, answer: Answer) -> Bool {
 // Returns the claim that the result answers, or fails if it doesn't fit one.
 fn claim_for(state: State, worker: Str, answer: Answer) -> Claim {
   found = own_claim(state, worker, answer.seed)
+  if answer.render is some(named) and named != found.render {
+    fail error.conflict("That seed's claim is for another render.", code: "wrong_render")
+  }
+
   if answer.rect != found.rect or answer.pixels.size != found.rect.pixel_count() {
     fail error.bad_request("Send each pixel of the claim's rectangle.", code: "wrong_rect")
   }

@@ -26,6 +26,7 @@ pub fn add_routes(edit router: http.Router<Text>) {
 
 data ClaimView is Json {
   seed: Int,
+  render: Text,
   rect: Rect,
   samples: Int,
   expires: Moment?,
@@ -40,6 +41,7 @@ fn view(state: State, seed: Int) -> ClaimView {
   order = state.renders.get(taken.render)?.order else panic("a claim has a render")
   ClaimView {
     seed,
+    render: taken.render,
     rect: taken.rect,
     samples: taken.batch,
     expires: taken.hold?.until,
