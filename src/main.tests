@@ -4,7 +4,7 @@ import tasks
 import server/access_test { Customer }
 import server/request_search
 import server/scenarios {
-  Reply, TestClient, anonymous, as_user, becomes_true, kill, power_loss, start, wait,
+  Reply, TestClient, anonymous, as_user, becomes_true, kill, move_clock, power_loss, start, wait,
 }
 import ./png { Canvas }
 import ./rect { Rect }
@@ -1715,6 +1715,29 @@ test "a noisy area doesn't wait for one with less than four times its noise" {
   with_server(() => {
     render = hold_the_noisier(invite("ann"), 3000, "4.07")
     expect asked_for(take_claim(invite("bo"), render)) == (right_tile, 16)
+  })
+}
+
+test "a redrawing and a removal go on when the clock is set back, and a claim expires by the clock" {
+  set_time_limit(120s)
+  with_server(() => {
+    (ann, bo) = (invite("ann"), invite("bo"))
+    (redrawn, spoiled) = (post_order(many_tiles), post_render(32 * 80, 1, 32 * 80 * 4))
+    for _ in 0..80 { work_once(bo, spoiled, smooth) }
+    held = post_order(small_strip)
+    _ = take_claim(ann, held)
+
+    expect is_updating(owner().patch(redrawn, `{"min_samples": 32}`))
+    expect owner().delete("{spoiled}/workers/bo").text_at("workers.0.status") == "removing"
+    move_clock(-1h)
+    wait(1m)
+    expect not is_updating(ann.get(redrawn))
+    expect ann.get(spoiled).json_at("workers.0") == `{"name":"bo","samples":0,"status":"removed"}`
+
+    wait(68m)
+    expect reserved_in([held]) == [3200]
+    wait(2m)
+    expect reserved_in([held]) == [0]
   })
 }
 
