@@ -4,7 +4,8 @@ import tasks
 import server/access_test { Customer }
 import server/request_search
 import server/scenarios {
-  Reply, TestClient, anonymous, as_user, becomes_true, kill, move_clock, power_loss, start, wait,
+  Reply, TestClient, anonymous, as_user, becomes_true, kill, move_clock, power_loss, set_disk_fault,
+  start, wait,
 }
 import ./png { Canvas }
 import ./rect { Rect }
@@ -1738,6 +1739,35 @@ test "a redrawing and a removal go on when the clock is set back, and a claim ex
     expect reserved_in([held]) == [3200]
     wait(2m)
     expect reserved_in([held]) == [0]
+  })
+}
+
+const twenty_years = 20 * 365 * 24h
+
+test "whenever and however far the clock jumps, a redrawing and a removal end as soon" {
+  set_time_limit(120s)
+  with_server(() => {
+    bo = invite("bo")
+
+    // Each job takes three steps, and the slow disk leaves time for a jump between any two.
+    render = post_render(32 * 33, 1, 32 * 33 * 4)
+    for _ in 0..33 { _ = take_claim(bo, render) }
+    set_disk_fault(:slow(100ms))
+    move_clock(each(0s, twenty_years))
+    expect owner().patch(render, `{"min_samples": 2}`).status() == 200
+    expect owner().delete("{render}/workers/bo").status() == 202
+
+    wait(each(0ms, 100ms, 200ms))
+    move_clock(each(-1m, -twenty_years))
+    if each(false, true) {
+      kill()
+      start([])
+    }
+
+    expect becomes_true(10s, () => {
+      shown = owner().get(render)
+      not is_updating(shown) and shown.text_at("workers.0.status") == "removed"
+    })
   })
 }
 
