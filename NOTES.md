@@ -93,6 +93,8 @@ None.
   another part of its tile can put a finished area behind.
 - A removal withdraws the worker's claims and gives its samples back to the budget. It goes tile by
   tile, and the render is `rendering` until it ends. It can't be undone.
+- A removal or a redrawing goes on at its usual pace however the clock is set. Claims expire by the
+  clock, so setting it back makes the open ones last that much longer.
 - A removed worker can't go on with that render. Its other renders are left alone.
 - A new `min_samples` or `target_noise` starts the redrawing again from the first tile, even if it
   puts back the value from before. Any other change leaves a redrawing to go on, and starts none,

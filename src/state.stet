@@ -30,10 +30,20 @@ pub fn Render.awaits_redraw(self, tile: Int) -> Bool {
 
 pub fn Render.unspent(self) -> Int { @order.budget - @counted - @reserved }
 
+// Schedules the next step of a redrawing or a removal. It mustn't wait for a clock that has been
+// set back, so it's also due long ago. That alone would be slower to start, since `jobs.when_due`
+// may take a second to notice a time in the past.
+fn add_step(edit steps: store.Due, due: Moment) {
+  steps.add(due)
+  steps.add(due - 10_000 * 365 * 24h)
+}
+
 pub data RenderIndexes { redraw: store.Due }
 
 pub RenderIndexes is store.Indexes<Text, Render> {
-  fn add_keys(edit self, _id: Text, render: Render) { @redraw.add(render.redraw?.due) }
+  fn add_keys(edit self, _id: Text, render: Render) {
+    if render.redraw is some(redraw) { add_step(edit @redraw, redraw.due) }
+  }
 }
 
 // A worker's part in one render, from its first claim on.
@@ -46,7 +56,7 @@ pub data ContributorIndexes { removal: store.Due }
 
 pub ContributorIndexes is store.Indexes<(Text, Text), Contributor> {
   fn add_keys(edit self, _key: (Text, Text), row: Contributor) {
-    if row.standing is :removing(due) { @removal.add(due) }
+    if row.standing is :removing(due) { add_step(edit @removal, due) }
   }
 }
 

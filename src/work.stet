@@ -94,6 +94,9 @@ pub fn change_order(edit state: State, id: Str, changes: Changes, now: Moment) {
   })
 }
 
+// A job's step is only saved if it changes its time, and it may be taken before that has come.
+fn next_turn(last: Moment, now: Moment) -> Moment { max(last, now) + 1ms }
+
 // Other changes wait for each step of a redrawing, so it handles only this many tiles.
 const redraw_step = 16
 
@@ -105,17 +108,18 @@ pub fn continue_redraw(edit state: State, id: Str, now: Moment) {
   claim if is_valid(old state) { is_valid(state) }
   claim if is_valid(old state) { keeps_areas_up_to_date(old state, state) }
 
+  due = next_turn(state.renders.get(id)?.redraw?.due else return, now)
   for done in 0..redraw_step {
     invariant if state.is_updating(id) {
       next_to_redraw(state, id) >= next_to_redraw(old state, id) + done
     }
 
-    redraw_next_tile(edit state, id, now)
+    redraw_next_tile(edit state, id, due)
   }
 }
 
 // Does nothing once the redrawing has ended.
-fn redraw_next_tile(edit state: State, id: Str, now: Moment) {
+fn redraw_next_tile(edit state: State, id: Str, due: Moment) {
   claim only_redraws(old state, state, id)
   claim if state.is_updating(id) {
     old state.is_updating(id) and next_to_redraw(state, id) > next_to_redraw(old state, id)
@@ -128,7 +132,7 @@ fn redraw_next_tile(edit state: State, id: Str, now: Moment) {
   draw_areas(edit state, id, tile, state.totals_of(id, tile))
   next = tile_after(state, id, tile)
   edit_render(edit state, id, render => {
-    render.redraw = next.map(next_tile => Redraw { next_tile, due: now + 1ms })
+    render.redraw = next.map(next_tile => Redraw { next_tile, due })
   })
 
   prove if areas_fit(old state) { areas_fit(state) }
@@ -853,7 +857,12 @@ pub fn continue_removal(edit state: State, id: Str, worker: Str, now: Moment) {
   has_no_claims = withdraw_some(edit state, id, worker)
   has_no_shares = subtract_some(edit state, id, worker)
   edit_contributor(edit state, id, worker, row => {
-    row.standing = if has_no_claims and has_no_shares { :removed } else { :removing(now + 1ms) }
+    :removing(due) = row.standing else panic("the removal is under way")
+    row.standing = if has_no_claims and has_no_shares {
+      :removed
+    } else {
+      :removing(next_turn(due, now))
+    }
   })
 }
 
