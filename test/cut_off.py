@@ -1,17 +1,22 @@
 #!/usr/bin/env python3
-"""Runs the demo worker through a proxy that cuts off one of the server's replies."""
+"""Cuts off the replies that the demo worker gets."""
+import contextlib
 import http.server
+import io
 import json
 import os
 import subprocess
 import sys
 import threading
 from concurrent.futures import ThreadPoolExecutor
+from unittest import mock
 
 sys.dont_write_bytecode = True
 from harness import OWNER, Server, call, invite, post_render, send
 
 DEMO = os.path.join(os.path.dirname(os.path.abspath(__file__)), "..", "demo")
+sys.path.insert(0, DEMO)
+import worker
 
 
 def serve(respond):
@@ -29,6 +34,30 @@ def serve(respond):
 
 def with_length(status, body):
     return b"HTTP/1.1 %d Any\r\nContent-Length: %d\r\n\r\n%s" % (status, len(body), body)
+
+
+def in_chunks(status, body):
+    head = b"HTTP/1.1 %d Any\r\nTransfer-Encoding: chunked\r\n\r\n" % status
+    return head + b"%x\r\n%s\r\n0\r\n\r\n" % (len(body), body)
+
+
+def until_closed(status, body):
+    return b"HTTP/1.1 %d Any\r\nConnection: close\r\n\r\n%s" % (status, body)
+
+
+def a_cut_anywhere_is_tried_again():
+    """A proxy may frame a reply in any of these ways. The worker has to end up with all of it."""
+    contents, replies = {"message": "caf\u00e9"}, []
+    body = json.dumps(contents, ensure_ascii=False).encode()
+    url = serve(lambda _path, _body: replies.pop(0))
+    os.environ["TOKEN"] = "any"
+    with mock.patch("time.sleep"), contextlib.redirect_stderr(io.StringIO()):
+        for frame in (with_length, in_chunks, until_closed):
+            for status in (200, 409):
+                whole = frame(status, body)
+                for size in range(len(whole)):
+                    replies[:] = [whole[:size], whole]
+                    assert worker.post(url, "") == contents, whole[:size]
 
 
 def the_first_reply_is_cut_off(route):
@@ -52,5 +81,6 @@ def the_first_reply_is_cut_off(route):
     assert call(OWNER, "GET", render)["samples_counted"] == 640
 
 
+a_cut_anywhere_is_tried_again()
 with Server(), ThreadPoolExecutor() as pool:
     list(pool.map(the_first_reply_is_cut_off, ["results", "claims"]))
