@@ -105,4 +105,6 @@ None.
 - A revoked name can be given a new token, and is then the same worker as before. Its late claims
   stay late until it renews them, and it can answer them. They count as having expired when it was
   revoked, so a renewal gives them just the present `claim_seconds`.
+- The demo worker tries again five seconds after a reply that's cut off, as after a lost connection. If
+  that reply was a claim, its area stays held until it expires.
 - Every worker may see every render. The owner's token can't claim work.

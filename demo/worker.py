@@ -4,6 +4,7 @@
     TOKEN=... python3 demo/worker.py [--stay] http://127.0.0.1:8080/renders/ID
 """
 import argparse
+import http.client
 import json
 import math
 import os
@@ -79,22 +80,35 @@ def tally(claim, x, y):
     return {"count": claim["samples"], "sum": sums, "squares": squares}
 
 
+def post_once(request):
+    try:
+        reply = urllib.request.urlopen(request, timeout=60)
+    except urllib.error.HTTPError as refusal:
+        if refusal.code >= 500 or refusal.code == 429:
+            raise
+        reply = refusal
+
+    with reply:
+        has_known_end = reply.length is not None or reply.chunked
+        contents = reply.read()
+    try:
+        return json.loads(contents)
+    except ValueError:
+        if has_known_end:
+            raise
+        raise http.client.IncompleteRead(contents)  # Nothing else shows that it was cut off.
+
+
 def post(url, body):
-    """Returns the reply's JSON. It keeps trying while the server is down or busy."""
+    """Returns the reply's JSON. It keeps trying while the server is down, busy or cut off."""
     headers = {
         "Authorization": "Bearer " + os.environ["TOKEN"],
         "Content-Type": "application/json",
     }
     while True:
         try:
-            request = urllib.request.Request(url, body.encode(), headers)
-            with urllib.request.urlopen(request, timeout=60) as reply:
-                return json.load(reply)
-        except urllib.error.HTTPError as refusal:
-            if refusal.code < 500 and refusal.code != 429:
-                return json.load(refusal)
-            print(refusal, file=sys.stderr)
-        except OSError as failure:
+            return post_once(urllib.request.Request(url, body.encode(), headers))
+        except (OSError, http.client.IncompleteRead, http.client.BadStatusLine) as failure:
             print(failure, file=sys.stderr)
         time.sleep(5)
 
