@@ -1,7 +1,10 @@
 // Terms for claiming that the budget holds. They go by the stored samples and claims themselves,
 // whereas the code goes by a render's running totals.
 import ./books { samples_in_totals }
+import ./minimum
 import ./rect { Coordinate, Rect }
+import ./render { Order }
+import ./sheet { Sheet }
 import ./state { Claim, State }
 import ./tally { Batch }
 import ./valid { count_at }
@@ -36,6 +39,30 @@ pub spec fn asked_by_claims(state: State, id: Str) -> Int {
 pub spec fn is_within_budget(state: State, id: Str) -> Bool {
   state.renders.row(id) is some(render)
     and samples_in_totals(state, id) + asked_by_claims(state, id) <= render.order.budget
+}
+
+// A new claim would fit beside what's counted, what's reserved, and what the picture's pixels would
+// still lack of the minimum after it.
+pub spec fn can_pay(state: State, id: Str, rect: Rect, batch: Batch) -> Bool {
+  opaque
+  state.renders.row(id) is some(render)
+    and if supplied_by(
+      state.totals.row((id, rect.tile())),
+      rect,
+      render.order,
+      batch,
+    ) returns supplied {
+      render.counted
+          + render.reserved
+          + batch * (rect.width * rect.height)
+          + state.lacking(id)
+          - supplied
+        <= render.order.budget
+    }
+}
+
+fn supplied_by(totals: Sheet?, rect: Rect, order: Order, batch: Batch) -> Size {
+  minimum.lacking_in(totals else Sheet.empty(), rect, order.min_samples, most: batch)
 }
 
 // The batch takes none of the rectangle's pixels beyond the minimum.

@@ -2,6 +2,7 @@
 // That's not part of `is_valid`, since a tile that an earlier release stored keeps its areas until
 // its totals or the order's quality change.
 import ./area { Area }
+import ./minimum
 import ./rect { Rect }
 import ./render { Quality }
 import ./sheet { Sheet }
@@ -22,12 +23,29 @@ pub spec fn are_drawn_from(
   if areas_of(totals, tile, picture, quality) returns drawn { identical(drawn, areas) }
 }
 
-// The tile's areas are just those that its totals give under the order that the render has now.
+fn lacking_of(totals: Sheet?, tile: Int, picture: Rect, quality: Quality) -> Size {
+  minimum.lacking_in(totals else Sheet.empty(), rect.tile_rect(tile, picture), quality.min_samples)
+}
+
+pub spec fn is_lacking_from(
+  lacking: Int,
+  totals: Sheet?,
+  tile: Int,
+  picture: Rect,
+  quality: Quality,
+) -> Bool {
+  opaque
+  if lacking_of(totals, tile, picture, quality) returns counted { counted == lacking }
+}
+
+// The tile's areas, and what it lacks of the minimum, are just those that its totals give under the
+// order that the render has now.
 pub spec fn is_drawn(state: State, id: Str, tile: Int) -> Bool {
   plan = state.plans.row((id, tile)) else return true
   totals = state.totals.row((id, tile))
   state.renders.row(id)?.order is some(order)
     and are_drawn_from(plan.areas, totals, tile, order.whole(), order.quality())
+    and is_lacking_from(plan.lacking, totals, tile, order.whole(), order.quality())
 }
 
 // A tile that awaits its redrawing counts too, since nobody is shown its areas until that's done.

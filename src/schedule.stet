@@ -54,26 +54,19 @@ pub fn Plan.next_area(self) -> Area? {
 
 fn Plan.wants_work(self, area: Area) -> Bool { area.status is not :finished and not @is_held(area) }
 
-fn Plan.is_held(self, area: Area) -> Bool { @claimed.any(rect => rect.overlaps(area.rect)) }
+pub fn Plan.is_held(self, area: Area) -> Bool { @claimed.any(rect => rect.overlaps(area.rect)) }
 
-// The most noise in any noisy area that an open claim overlaps, or 0 if there's no such area.
-pub fn Plan.held_noise(self) -> F64 {
+// The most noise in any noisy area that an open claim overlaps. It's given as its bits to suit an
+// index, since those sort as positive numbers do.
+pub fn Plan.held_noise(self) -> u64? {
   claim every area in @areas {
     if area.status is :noisy and @is_held(area) and area.noise is some(noise) {
-      not (noise > result)
+      result is some(most) and noise.bits() <= most
     }
   }
 
-  claim result >= 0.0
-
-  var most = 0.0
-  for area in @areas {
-    if area.status is :noisy and area.noise is some(noise) and noise > most and @is_held(area) {
-      most = noise
-    }
-  }
-
-  most
+  held = @areas.filter(area => area.status is :noisy and @is_held(area))
+  held.filter_map(area => area.noise?.bits()).max_by(bits => bits)
 }
 
 // The lowest rank goes first: short areas, then behind ones with the fewest samples, and then the

@@ -66,17 +66,23 @@ pub data PlanIndexes {
   unfinished: store.Index<Text>,  // by render
   lacking: store.Index<Text>,     // by render, with each tile's amount
 
-  // by render, and then by the bits of the tile's held noise, which sort as the noise does
+  // by render, and then by the tile's held noise
   held: store.Index<(Text, u64)>,
 }
 
 pub PlanIndexes is store.Indexes<(Text, Int), Plan> {
   fn add_keys(edit self, key: (Text, Int), plan: Plan) {
+    // No noise that's held is missing from the index.
+    claim every each in plan.areas {
+      if each.status is :noisy and plan.is_held(each) and each.noise is some(noise) {
+        any most: u64 { noise.bits() <= most and @held.has((key.0, most)) }
+      }
+    }
+
     if plan.next_area() is some(next) { @queue.add((key.0, schedule.rank(next))) }
     if not plan.is_finished() { @unfinished.add(key.0) }
     if plan.lacking > 0 { @lacking.add_amount(key.0, plan.lacking) }
-    held_noise = plan.held_noise()
-    if held_noise > 0.0 { @held.add((key.0, held_noise.bits())) }
+    if plan.held_noise() is some(noise) { @held.add((key.0, noise)) }
   }
 }
 

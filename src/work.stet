@@ -52,6 +52,13 @@ pub fn post(edit state: State, id: Str, order: Order) {
       order.whole(),
       order.quality(),
     )
+    prove redrawn.is_lacking_from(
+      tile.pixel_count() * order.min_samples,
+      none,
+      tile.tile(),
+      order.whole(),
+      order.quality(),
+    )
     state.plans.insert((id, tile.tile()), Plan {
       areas: [Area.untouched(tile)],
       lacking: tile.pixel_count() * order.min_samples,
@@ -227,9 +234,18 @@ fn next_job(state: State, id: Str, render: Render) -> Job? {
       or is_for_minimum(state, id, job.area.rect, job.batch)
   }
 
+  claim if result is some(job) and areas_fit(state) and state.renders.row(id) == render {
+    budget.can_pay(state, id, job.area.rect, job.batch)
+      or is_for_minimum(state, id, job.area.rect, job.batch)
+  }
+
   claim if result is some(job) and areas_fit(state) { holds.is_free(state, id, job.area.rect) }
   claim if result is some(job) and areas_fit(state) and state.renders.row(id) == render {
     needs_work(state, id, job.area.rect)
+  }
+
+  claim if result is some(job) and areas_fit(state) and holds_fit(state) {
+    needs_no_wait(state, id, job.area.rect)
   }
 
   if state.is_updating(id) { return none }
@@ -243,12 +259,12 @@ fn next_job(state: State, id: Str, render: Render) -> Job? {
 
   next = plan.next_area() else panic("a plan is only queued if it has work")
 
-  // Only this much may go beyond the minimum. What open claims are tracing is still lacking.
-  spare = render.unspent() - state.lacking(id)
+  lacking = state.lacking(id)
   if next.status is :short {
-    return job_for_minimum(state.totals_of(id, tile), next, render.order, spare)
+    return job_for_minimum(state.totals_of(id, tile), next, render, lacking)
   }
 
+  spare = render.unspent() - lacking
   if next.status is :behind {
     (totals, whole) = (state.totals_of(id, tile), rect.tile_rect(tile, render.order.whole()))
     traced = Area { ..next, rect: catch_up.part_to_trace(totals, whole, next.rect) }
@@ -273,20 +289,42 @@ const wait_ratio = 4.0
 // Whether an open claim overlaps a noisy area that has more noise than this.
 fn holds_noise_over(state: State, id: Str, limit: F64) -> Bool {
   require limit > 0.0
+  claim if holds_fit(state) and not result { not holds.has_noise_over(state, id, limit) }
 
-  not state.plans
-    .all_by(it => it.held)
-    .under(id)
-    .after((id, limit.bits()))
-    .limit(1)
-    .keys()
-    .is_empty()
+  over = state.plans.all_by(it => it.held).under(id).after((id, limit.bits())).limit(1).to_list()
+  prove every noise: F64 {
+    if noise > limit { noise > 0.0 and noise.bits() > limit.bits() }
+  }
+
+  prove every tile: Int {
+    if over.is_empty() and state.plans.row((id, tile)) is some(plan) {
+      every each in plan.areas {
+        if each.status is :noisy and plan.is_held(each) and each.noise is some(noise) {
+          noise.bits() <= limit.bits()
+        }
+      }
+    }
+  }
+
+  not over.is_empty()
 }
 
-fn job_for_minimum(totals: Sheet, short: Area, order: Order, spare: Int) -> Job {
+// `lacking` is what the whole picture lacks of the minimum.
+fn job_for_minimum(totals: Sheet, short: Area, render: Render, lacking: Size) -> Job {
+  claim result.area.rect.is_within(short.rect) and result.area.status == short.status
+  claim result.batch * result.area.rect.pixel_count() <= render.unspent()
+    or every x: Coordinate, y: Coordinate {
+      if result.area.rect.has(x, y) {
+        totals.at(x, y).count + result.batch <= render.order.min_samples
+      }
+    }
+
+  order = render.order
   traced = minimum.part_to_trace(totals, short, order.min_samples)
   wanted = schedule.batch_for_short(traced, order)
-  if minimum.excess(totals, traced.rect, order.min_samples, wanted) <= spare {
+  supplied = minimum.lacking_in(totals, traced.rect, order.min_samples, most: wanted)
+  left = Size.of(lacking - supplied) else panic("the picture lacks whatever these pixels do")
+  if wanted * traced.rect.pixel_count() + left <= render.unspent() {
     return Job { area: traced, batch: wanted }
   }
 
@@ -338,6 +376,13 @@ pub fn hand_out(edit state: State, id: Str, worker: Str, now: Moment) -> Int {
       and taken.worker == worker
       and taken.hold is not none
       and (is_within_budget(state, id) or is_for_minimum(state, id, taken.rect, taken.batch))
+  }
+
+  // Nor is anything else handed out with samples that the minimum still needs.
+  claim if succeeds and is_valid(old state) {
+    state.claims.row(result) is some(taken)
+      and (budget.can_pay(old state, id, taken.rect, taken.batch)
+        or is_for_minimum(state, id, taken.rect, taken.batch))
   }
 
   // Catching up spends nothing on pixels that already average half of their tile's count.
@@ -992,6 +1037,7 @@ fn draw_areas(edit state: State, id: Str, tile: Int, totals: Sheet) {
   proof valid.covering_fits(areas, totals, whole, tile, order)
   prove redrawn.are_drawn_from(areas, totals, tile, order.whole(), order.quality())
   lacking = minimum.lacking_in(totals, whole, order.min_samples)
+  prove redrawn.is_lacking_from(lacking, totals, tile, order.whole(), order.quality())
   edit_plan(edit state, id, tile, plan => {
     plan.areas = areas
     plan.lacking = lacking
@@ -1000,9 +1046,19 @@ fn draw_areas(edit state: State, id: Str, tile: Int, totals: Sheet) {
 
 // Counts what the pixels lack in a tile that an earlier release stored. Its areas stay as they are.
 pub fn count_lacking(edit state: State, id: Str, tile: Int) {
+  claim if is_valid(old state) { is_valid(state) }
+  claim keeps_areas_up_to_date(old state, state)
+
   order = state.renders.get(id)?.order else panic("a tile has a render")
   whole = rect.tile_rect(tile, order.whole())
   lacking = minimum.lacking_in(state.totals_of(id, tile), whole, order.min_samples)
+  prove redrawn.is_lacking_from(
+    lacking,
+    state.totals.row((id, tile)),
+    tile,
+    order.whole(),
+    order.quality(),
+  )
   edit_plan(edit state, id, tile, plan => { plan.lacking = lacking })
 }
 

@@ -788,6 +788,7 @@ fn goes_out_beside(held: area.Status, held_noise: F64, next: area.Status, next_n
     state.plans.put(("r", tile), Plan {
       areas: [Area { rect: whole, status, fewest, noise }],
       claimed: if tile == 0 { [corner] } else { [] },
+      lacking: 4 - fewest,
     })
   }
 
