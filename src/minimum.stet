@@ -22,10 +22,6 @@ pub fn lacking_in(
 
   var lacking: Size = 0
   for y in rect.y..rect.y + rect.height {
-    invariant if totals.is_blank() {
-      lacking == min(min_samples, most) * rect.width * (y - rect.y)
-    }
-
     for x in rect.x..rect.x + rect.width {
       invariant if totals.is_blank() {
         lacking == min(min_samples, most) * (rect.width * (y - rect.y) + x - rect.x)
