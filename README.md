@@ -154,21 +154,24 @@ tested*. A worker's *share* is what its results have added to a tile. These limi
   writing its reply, including its error code, are only tested.
 - They don't rule out a panic, which fails that request or background job and saves nothing.
 - Surviving crashes, races and a failing disk is only tested. So is that the background jobs keep
-  running: those that make claims late, remove a worker's results and redraw areas.
+  running: those that make claims late, remove a worker's results and redraw areas. So is that the last
+  two go on when the clock is set back.
 - Most proofs need the stored data to be consistent, as `is_valid` in src/valid.stet defines it. It's
   proved that a new store is, and stays so. Data from an earlier release is assumed to be, and
-  test/upgrade.py tries some from before `behind`. An old tile keeps its areas until its totals, the
+  test/upgrade.py and test/upgrade_short.py try some. An old tile keeps its areas until its totals, the
   minimum or the target noise change. A worker that an old release revoked keeps its claims until
   they expire.
 
 Each rule below is proved, except where it says otherwise.
 
-- **No seed is counted twice.** A seed is handed out once. A result counts only if its seed is still
-  out, and uses it up. A worker's share of a tile grows only by using up its own claim on that tile.
+- **No seed is counted twice.** A seed is handed out once, unless a copy of the data is put back. A
+  result counts only if its seed is still out, and uses it up. A worker's share of a tile grows only
+  by using up its own claim on that tile.
 - **A valid result is always accepted.** A result is merged exactly when it fits the worker's own
-  claim and the worker isn't removed, whatever the time, the budget or the areas. Totals of real
-  samples are never out of bounds. That a claim stays until it's answered or its worker is removed is
-  checked. That the server's checks then let a valid result be saved is only tested.
+  claim, names no other render and the worker isn't removed, whatever the time, the budget or the
+  areas. Totals of real samples are never out of bounds. That a claim stays until it's answered or its
+  worker is removed is checked. That the server's checks then let a valid result be saved is only
+  tested.
 - **Order makes no difference.** A result adds just what was sent to the totals and to the worker's
   share, and such sums are the same in any order. A tile's areas and their statuses depend only on its
   totals and the render's order, unless it's waiting to be redrawn.
@@ -191,11 +194,19 @@ Each rule below is proved, except where it says otherwise.
   renewed, the samples that are counted and all that the open claims ask for fit in the budget, or
   else the claim takes none of its pixels beyond the minimum. A render's and each worker's counts
   match the stored samples, and a render's reserve is what its open claims hold.
+- **The budget keeps back what the minimum needs.** A new claim that takes any pixel beyond the minimum
+  also fits beside all that's reserved and what the picture would still lack after it. Each tile's
+  figure for what it lacks is counted afresh whenever its totals or the minimum change, and is 0 exactly
+  when no pixel is short. That the count is otherwise right, that the tiles' figures are added up, and
+  that an earlier release's tiles are counted as the server starts, are only tested.
 
-  **That doesn't cap a render's total.** Late results count, and so do claims from before the budget
-  was lowered. Also, a short area is traced whole while the budget can pay, with nothing kept back for
-  other areas' minimum. So dropped samples or a raised minimum can overspend a budget that would have
-  been enough. In REVIEWS.md, one bad pixel nearly doubles a render's cost.
+  So unless a claim goes late or its order changes, **a new render never counts more than its budget,
+  but that's only tested,** in random histories. Late results do count past it, and so do claims from
+  before the budget was lowered, and a minimum that was raised beyond what's left.
+- **Mild noise waits for the worst.** No noisy area is handed out while an open claim overlaps a noisy
+  one with more than four times its noise. That nothing else waits for this is only tested.
+- **A result that names a render never counts in another,** whichever claim has its seed. One that
+  names none has only its seed, worker and rectangle to go by.
 - **Open claims never overlap,** and only an open claim holds a rectangle or any of the budget.
 - **A revoked worker holds nothing.** A token is never taken away without all of its worker's claims
   going late, in every render. Revoking changes no other claim, no total and no share. That a worker
@@ -222,11 +233,12 @@ starts a removal, that a render's scene, size and white never change, and that a
 **Only tested:**
 - Which area is handed out next: short ones, then behind ones, and then the noisiest. The ranking
   within a tile is proved, but not which areas count as free, or that a claim follows the ranking.
-- That a worker gets a claim whenever there's work and budget for it, and when a render is
-  `out_of_budget`.
+- Which of a short area's pixels a claim has, and how many samples it asks for.
+- That a worker gets a claim whenever there's work and budget for it and no reason to wait, and when a
+  render is `out_of_budget`.
 - The noise figures, each area's `fewest_samples`, where areas are divided, and that they don't
   overlap.
-- The PNG files, signing in, and who may read what.
+- The PNG files, signing in, who may read what, and the demo worker.
 
 The server refuses totals that are out of bounds, but it can't tell whether a worker really traced
 the scene with the seed that it was given. That's what removal is for.

@@ -1,4 +1,5 @@
 # Reviews
+The owner has since decided all that these two reviews left open. NOTES.md has today's rules.
 
 ## 2027-01-07, at 3664fd3
 **No bug was found:** no lost or wrong totals, no panic, and no answer that SPEC.md, README.md or
