@@ -61,6 +61,30 @@ test "an order needs a size in range, and a budget that covers the minimum" {
   })
 }
 
+test "a scene has 1 to 2,000 bytes" {
+  with_server(() => {
+    longest = "é".repeat(1000)
+    for (scene, status) in [(longest, 201), ("{longest}x", 400), ("", 400)] {
+      sent = json.object().put("scene", scene).put("width", 1).put("height", 1).put("budget", 16)
+      expect owner().post("/renders", sent.finish()).status() == status
+    }
+  })
+}
+
+test "the renders are listed fifty to a page, newest first" {
+  with_server(() => {
+    posted = List.filled_by(51, _ => post_render(1, 1, 4))
+    first = owner().get("/renders")
+    expect first.int_at("renders.size") == 50
+    expect List.filled_by(50, i => "/renders/{first.text_at("renders.{i}.id")}")
+      == posted[1..].reversed()
+
+    last = owner().get("/renders?from={first.text_at("next")}")
+    expect last.int_at("renders.size") == 1 and not last.contains("next")
+    expect "/renders/{last.text_at("renders.0.id")}" == posted[0]
+  })
+}
+
 // Posts a render, and returns its path.
 fn post_render(width: Int, height: Int, budget: Int) -> Text {
   "/renders/{owner().post("/renders", order(width, height, budget)).text_at("id")}"
@@ -100,6 +124,14 @@ test "a worker's name is its own, and can't be the owner's" {
     _ = invite("ann")
     expect owner().post("/workers", `{"name":"ann"}`).text_at("error") == "name_taken"
     expect owner().post("/workers", `{"name":"OWNER_TOKEN"}`).status() == 400
+  })
+}
+
+test "a worker's name has 1 to 40 letters, and no space" {
+  with_server(() => {
+    for (name, status) in [("a".repeat(40), 201), ("a".repeat(41), 400), ("", 400), ("a b", 400)] {
+      expect owner().post("/workers", json.object().put("name", name).finish()).status() == status
+    }
   })
 }
 
@@ -499,6 +531,51 @@ test "the picture and the map of its noise are drawn as PNG files" {
 
     expect ann.get("{render}/picture.png").header("content-type") == "image/png"
     expect ann.get("{render}/picture.png").bytes() == picture.encode()
+    expect ann.get("{render}/noise.png").bytes() == map.encode()
+  })
+}
+
+test "a lower white sets the picture's brightness, and light above it has no noise" {
+  with_server(() => {
+    ann = invite("ann")
+    render = post_order(Order { scene: "s", width: 2, height: 1, budget: 32, white: 4096 })
+    taken = take_claim(ann, render)
+    expect taken.int_at("white") == 4096
+
+    // This result is spelled out, since a `render` that's none is otherwise left out.
+    pixels = json.encode([tally_of(List.filled(16, 1024)), tally_around_9000(16, 900)])
+    head = "\"seed\": {taken.int_at("seed")}, \"rect\": {taken.json_at("rect")}"
+    expect ann.post("/results", "\{{head}, \"render\": null, \"pixels\": {pixels}}").status() == 200
+
+    shown = ann.get("{render}/pixels")
+    expect shown.json_at("pixels.0.mean") == "[1024,1024,1024]"
+    expect shown.json_at("pixels.1.mean") == "[9000,9000,9000]"
+    expect [0, 1].all(i => shown.json_at("pixels.{i}.noise") == "0")
+    expect standing_of(render) == "finished 32"
+
+    var picture = Canvas.new(2, 1)
+    picture.paint(0, 0, [128; 3])
+    picture.paint(1, 0, [255; 3])
+    expect ann.get("{render}/picture.png").bytes() == picture.encode()
+  })
+}
+
+test "a noisy area is drawn in the color of its noise" {
+  with_server(() => {
+    ann = invite("ann")
+    render = post_order(Order { scene: "s", width: 4, height: 4, budget: 256 })
+    expect submit(ann, answer_with_spread(take_claim(ann, render), (_, _) => 9000)).status() == 200
+    expect areas_of(render) == "noisy 16"
+    noise = json.decode<F64>(ann.get("{render}/areas").json_at("areas.0.noise"))
+    expect noise.to_fixed(2) == "12.30"
+
+    var map = Canvas.new(4, 4)
+    for y in 0..4 {
+      for x in 0..4 {
+        map.paint(x, y, if x == 0 or y == 0 { [170, 162, 27] } else { [255, 243, 40] })
+      }
+    }
+
     expect ann.get("{render}/noise.png").bytes() == map.encode()
   })
 }
@@ -1397,6 +1474,29 @@ test "a late claim beyond the minimum is renewed only if it fits beside all that
   })
 }
 
+test "a late claim may be renewed with samples that the minimum still needs" {
+  with_server(() => {
+    (ann, bo) = (invite("ann"), invite("bo"))
+    render = post_order(Order { scene: "s", width: 33, height: 1, budget: 33_000 })
+    for spread in [9000, 0] {
+      answer = answer_with_spread(take_claim(ann, render), (_, _) => spread)
+      expect submit(ann, answer).status() == 200
+    }
+
+    late = take_claim(ann, render)
+    expect standing_of(render) == "rendering 528" and asked_for(late) == (in_row(0, 32), 16)
+    expect owner().delete("/workers/ann").status() == 204
+    ann_again = invite("ann")
+
+    change(render, `{"min_samples": 20, "budget": 1039}`)
+    expect refusal(ask_to_renew(ann_again, late)) == "409 over_budget"
+    change(render, `{"budget": 1040}`)
+    expect_renewed(ann_again, late, 10m)
+    expect reserved_in([render]) == [512]
+    expect asked_for(take_claim(bo, render)) == (in_row(32, 1), 4)
+  })
+}
+
 test "past the budget, a late claim is renewed only if each pixel needs all of it for the minimum" {
   with_server(() => {
     (ann, bo) = (invite("ann"), invite("bo"))
@@ -1608,6 +1708,24 @@ test "short pixels that the budget can't pay for together are claimed where they
     }
 
     expect standing_of(tight) == "finished 113"
+  })
+}
+
+test "a short claim that the budget can't pay for reserves by its area's poorest pixel" {
+  with_server(() => {
+    ann = invite("ann")
+
+    // The poorest has 10 samples, and the first has 400.
+    for (budget, width, reserved) in [(4500, 1, 1490), (5047, 1, 1672), (5048, 3, 5016)] {
+      render = post_order(Order { scene: "s", width: 3, height: 1, budget, min_samples: 1500 })
+      first = take_claim(ann, render)
+      expect asked_for(first) == (in_row(0, 3), 1024)
+      pixels = [400, 1024, 10].map(count => tally_around_9000(count, 0))
+      expect submit(ann, Answer { ..answer_to(first, smooth), pixels }).status() == 200
+
+      expect asked_for(take_claim(ann, render)) == (in_row(0, width), 1024)
+      expect reserved_in([render]) == [reserved]
+    }
   })
 }
 
