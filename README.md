@@ -156,7 +156,7 @@ tested*. A worker's *share* is what its results have added to a tile. These limi
 - Surviving crashes, races and a failing disk is only tested. So is that the background jobs keep
   running: those that make claims late, remove a worker's results and redraw areas. So is that the last
   two go on when the clock is set back.
-- Most proofs need the stored data to be consistent, as `is_valid` in src/valid.stet defines it. It's
+- Most proofs need the stored data to be consistent, as `is_valid` in src/terms/valid.stet defines it. It's
   proved that a new store is, and stays so. Data from an earlier release is assumed to be, and
   test/upgrade.py and test/upgrade_short.py try some. An old tile keeps its areas until its totals, the
   minimum or the target noise change. A worker that an old release revoked keeps its claims until

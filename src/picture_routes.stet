@@ -8,10 +8,10 @@ import ./area { Status }
 import ./drawing
 import ./noise
 import ./rect { Coordinate, Rect, Side }
-import ./redrawn { is_drawn, is_up_to_date }
 import ./render { Order }
 import ./state { State, database }
 import ./tally { Rgb, Tally, no_samples }
+import ./terms/redrawn { is_drawn, is_up_to_date }
 
 pub fn add_routes(edit router: http.Router<Text>) {
   router.read("GET /renders/:id/pixels", pixels)

@@ -4,12 +4,12 @@ import server/saved_state { Tx }
 import server/store
 import ./area
 import ./rect { Rect }
-import ./redrawn { keeps_areas_up_to_date }
 import ./render { Order, max_samples_per_pixel }
 import ./schedule { Plan }
 import ./sheet { Sheet }
 import ./tally { Batch }
-import ./valid { is_valid }
+import ./terms/redrawn { keeps_areas_up_to_date }
+import ./terms/valid { is_valid }
 
 pub data Render {
   order: Order,

@@ -3,20 +3,20 @@
 import error
 import json { Json }
 import ./area { Area }
-import ./books { counts_add_up, number_in, totals_add_up }
-import ./budget { is_for_minimum, is_within_budget, reserves_add_up }
 import ./catch_up
-import ./holds { holds_fit }
 import ./minimum
 import ./rect { Coordinate, Rect }
-import ./redrawn { keeps_areas_up_to_date }
-import ./removal { is_removed, removed_are_gone, subtracts_shares, withdraws_claims }
 import ./render { Changes, Order }
 import ./schedule { Plan }
 import ./sheet { Sheet, Slot }
 import ./state { Claim, Contributor, Hold, Redraw, Render, State }
 import ./tally { Batch, Column, Tally }
-import ./valid { areas_fit, is_all_finished, is_valid, lacks_minimum, plans_fit }
+import ./terms/books { counts_add_up, number_in, totals_add_up }
+import ./terms/holds { holds_fit }
+import ./terms/redrawn { keeps_areas_up_to_date }
+import ./terms/removed { is_removed, removed_are_gone, subtracts_shares, withdraws_claims }
+import ./terms/spending { is_for_minimum, is_within_budget, reserves_add_up }
+import ./terms/valid { areas_fit, is_all_finished, is_valid, lacks_minimum, plans_fit }
 
 // This keeps a worker that claims and never answers from holding all of a large picture.
 const max_open_claims = 256
@@ -235,7 +235,7 @@ fn next_job(state: State, id: Str, render: Render) -> Job? {
   }
 
   claim if result is some(job) and areas_fit(state) and state.renders.row(id) == render {
-    budget.can_pay(state, id, job.area.rect, job.batch)
+    spending.can_pay(state, id, job.area.rect, job.batch)
       or is_for_minimum(state, id, job.area.rect, job.batch)
   }
 
@@ -381,7 +381,7 @@ pub fn hand_out(edit state: State, id: Str, worker: Str, now: Moment) -> Int {
   // Nor is anything else handed out with samples that the minimum still needs.
   claim if succeeds and is_valid(old state) {
     state.claims.row(result) is some(taken)
-      and (budget.can_pay(old state, id, taken.rect, taken.batch)
+      and (spending.can_pay(old state, id, taken.rect, taken.batch)
         or is_for_minimum(state, id, taken.rect, taken.batch))
   }
 
@@ -415,7 +415,7 @@ pub fn hand_out(edit state: State, id: Str, worker: Str, now: Moment) -> Int {
   given = Claim { render: id, worker, rect: area.rect, batch, hold }
   proof {
     if is_valid(old state) {
-      budget.asked_is_reserved(old state, id)
+      spending.asked_is_reserved(old state, id)
       prove is_valid(state)
       prove render.counted == books.samples_in_totals(state, id)
     }
@@ -427,8 +427,8 @@ pub fn hand_out(edit state: State, id: Str, worker: Str, now: Moment) -> Int {
 // Stores a claim under a new seed, and sets aside its rectangle and its part of the budget.
 fn open_claim(edit state: State, taken: Claim) -> Int {
   claim state.claims.row(result) == taken and adds_claim(old state, state, taken.render, result)
-  claim budget.asked_by_claims(state, taken.render)
-    == budget.asked_by_claims(old state, taken.render) + budget.asked_by(taken)
+  claim spending.asked_by_claims(state, taken.render)
+    == spending.asked_by_claims(old state, taken.render) + spending.asked_by(taken)
   claim state.renders.row(taken.render)?.order == old state.renders.row(taken.render)?.order
   claim if is_valid(old state) and may_open(old state, taken) { is_valid(state) }
   claim keeps_areas_up_to_date(old state, state)
@@ -459,14 +459,14 @@ spec fn adds_claim(before: State, after: State, id: Str, seed: Int) -> Bool {
     and after.claims.row(seed) is some(added)
     and added.render == id
     and before.renders.row(id) is some(was)
-    and after.renders.row(id)?.reserved == was.reserved + budget.held_by(added)
+    and after.renders.row(id)?.reserved == was.reserved + spending.held_by(added)
 }
 
 spec fn may_open(state: State, taken: Claim) -> Bool {
   taken.hold is not none
     and not is_removed(state, taken.render, taken.worker)
     and holds.is_free(state, taken.render, taken.rect)
-    and budget.asked_by(taken) <= budget.held_by(taken)
+    and spending.asked_by(taken) <= spending.held_by(taken)
 }
 
 fn count_open(state: State, worker: Str) -> Int { state.claims.count_by(it => it.open_for, worker) }
@@ -545,7 +545,7 @@ pub fn renew(edit state: State, worker: Str, seed: Int, now: Moment) {
     check_room(state, held)
     proof {
       if is_valid(state) {
-        budget.asked_is_reserved(state, held.render)
+        spending.asked_is_reserved(state, held.render)
         prove render.counted == books.samples_in_totals(state, held.render)
       }
     }
@@ -639,8 +639,8 @@ fn reopen(edit state: State, seed: Int, hold: Hold) {
     and state.renders.row(was.render)?.order == posted.order
     and state.renders.row(was.render)?.reserved == posted.reserved + hold.reserved
   claim if state.claims.row(seed) is some(now) {
-    budget.asked_by_claims(state, now.render)
-      == budget.asked_by_claims(old state, now.render) + budget.asked_by(now)
+    spending.asked_by_claims(state, now.render)
+      == spending.asked_by_claims(old state, now.render) + spending.asked_by(now)
   }
 
   claim if is_valid(old state)
@@ -915,7 +915,7 @@ pub fn continue_removal(edit state: State, id: Str, worker: Str, now: Moment) {
 fn withdraw_some(edit state: State, id: Str, worker: Str) -> Bool {
   claim withdraws_claims(old state, state, id, worker)
   claim if result {
-    every seed: Int { not removal.is_claim_of(state, seed, id, worker) }
+    every seed: Int { not removed.is_claim_of(state, seed, id, worker) }
   }
 
   claim state.claims.count_in(:all) <= old state.claims.count_in(:all) - if result { 0 } else { 1 }

@@ -1,14 +1,14 @@
 // What's true of the stored data between changes. `State.rules` has the prover show that every
 // route and job keeps it so. None of this runs.
-import ./area { Area }
+import ../area { Area }
+import ../rect { Coordinate, Rect, tile_at }
+import ../render { Order, Quality }
+import ../sheet { Sheet }
+import ../state { State }
 import ./books { counts_add_up, totals_add_up }
-import ./budget { reserves_add_up }
 import ./holds { holds_fit }
-import ./rect { Coordinate, Rect, tile_at }
-import ./removal { removed_are_gone }
-import ./render { Order, Quality }
-import ./sheet { Sheet }
-import ./state { State }
+import ./removed { removed_are_gone }
+import ./spending { reserves_add_up }
 
 pub spec fn is_valid(state: State) -> Bool {
   plans_fit(state)

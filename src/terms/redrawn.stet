@@ -1,12 +1,12 @@
 // Terms for claiming that a tile's stored areas are those of its stored totals and its order.
 // That's not part of `is_valid`, since a tile that an earlier release stored keeps its areas until
 // its totals or the order's quality change.
-import ./area { Area }
-import ./minimum
-import ./rect { Rect }
-import ./render { Quality }
-import ./sheet { Sheet }
-import ./state { State }
+import ../area { Area }
+import ../minimum
+import ../rect { Rect }
+import ../render { Quality }
+import ../sheet { Sheet }
+import ../state { State }
 
 fn areas_of(totals: Sheet?, tile: Int, picture: Rect, quality: Quality) -> List<Area> {
   area.divide(totals else Sheet.empty(), rect.tile_rect(tile, picture), quality)

@@ -1,8 +1,8 @@
 // Terms for claiming that a removal is exact, however many steps it takes.
+import ../sheet { Slot }
+import ../state { State }
+import ../tally { Column }
 import ./books { number_in }
-import ./sheet { Slot }
-import ./state { State }
-import ./tally { Column }
 import ./valid
 
 pub spec fn is_removed(state: State, id: Str, worker: Str) -> Bool {

@@ -1,7 +1,7 @@
 // What ties each running total to the rows that it adds up. It's part of `valid.is_valid`.
-import ./sheet { Sheet, Slot }
-import ./state { State }
-import ./tally { Column }
+import ../sheet { Sheet, Slot }
+import ../state { State }
+import ../tally { Column }
 
 // Each number in a tile's totals is the sum of that number in the workers' shares of the tile.
 pub spec fn totals_add_up(state: State) -> Bool {

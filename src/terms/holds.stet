@@ -1,6 +1,6 @@
 // What's true of the stored claims between changes. It's part of `valid.is_valid`.
-import ./rect { Rect }
-import ./state { Claim, State }
+import ../rect { Rect }
+import ../state { Claim, State }
 
 pub spec fn holds_fit(state: State) -> Bool {
   opaque

@@ -1,12 +1,12 @@
 // Terms for claiming that the budget holds. They go by the stored samples and claims themselves,
 // whereas the code goes by a render's running totals.
+import ../minimum
+import ../rect { Coordinate, Rect }
+import ../render { Order }
+import ../sheet { Sheet }
+import ../state { Claim, State }
+import ../tally { Batch }
 import ./books { samples_in_totals }
-import ./minimum
-import ./rect { Coordinate, Rect }
-import ./render { Order }
-import ./sheet { Sheet }
-import ./state { Claim, State }
-import ./tally { Batch }
 import ./valid { count_at }
 
 // A render's `reserved` is what its open claims hold, and each holds at least what it asks for.
