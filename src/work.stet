@@ -16,10 +16,10 @@ import ./terms/holds { holds_fit }
 import ./terms/redrawn { keeps_areas_up_to_date }
 import ./terms/removed { is_removed, removed_are_gone, subtracts_shares, withdraws_claims }
 import ./terms/spending { is_for_minimum, is_within_budget, reserves_add_up }
-import ./terms/valid { areas_fit, is_all_finished, is_valid, lacks_minimum, plans_fit }
-
-// This keeps a worker that claims and never answers from holding all of a large picture.
-const max_open_claims = 256
+import ./terms/valid { areas_fit, is_all_finished, is_valid, lacks_minimum }
+import ./work/claims { adds_claim }
+import ./work/rows { edit_contributor, edit_plan, edit_render }
+import ./work/tiles
 
 pub fn post(edit state: State, id: Str, order: Order) {
   claim if is_valid(old state) { is_valid(state) }
@@ -136,7 +136,7 @@ fn redraw_next_tile(edit state: State, id: Str, due: Moment) {
   claim if is_valid(old state) { keeps_areas_up_to_date(old state, state) }
 
   tile = state.renders.get(id)?.redraw?.next_tile else return
-  draw_areas(edit state, id, tile, state.totals_of(id, tile))
+  tiles.draw_areas(edit state, id, tile, state.totals_of(id, tile))
   next = tile_after(state, id, tile)
   edit_render(edit state, id, render => {
     render.redraw = next.map(next_tile => Redraw { next_tile, due })
@@ -399,8 +399,8 @@ pub fn hand_out(edit state: State, id: Str, worker: Str, now: Moment) -> Int {
   claim if is_valid(old state) { keeps_areas_up_to_date(old state, state) }
 
   render = error.found(state.renders.get(id))
-  refuse_if_removed(state, id, worker)
-  refuse_if_full(state, worker)
+  claims.refuse_if_removed(state, id, worker)
+  claims.refuse_if_full(state, worker)
   Job { area, batch } = next_job(state, id, render) else fail no_work(progress(state, id, render))
   prove if is_valid(state) { needs_work(state, id, area.rect) }
   hold = Hold {
@@ -421,60 +421,7 @@ pub fn hand_out(edit state: State, id: Str, worker: Str, now: Moment) -> Int {
     }
   }
 
-  open_claim(edit state, given)
-}
-
-// Stores a claim under a new seed, and sets aside its rectangle and its part of the budget.
-fn open_claim(edit state: State, taken: Claim) -> Int {
-  claim state.claims.row(result) == taken and adds_claim(old state, state, taken.render, result)
-  claim spending.asked_by_claims(state, taken.render)
-    == spending.asked_by_claims(old state, taken.render) + spending.asked_by(taken)
-  claim state.renders.row(taken.render)?.order == old state.renders.row(taken.render)?.order
-  claim if is_valid(old state) and may_open(old state, taken) { is_valid(state) }
-  claim keeps_areas_up_to_date(old state, state)
-
-  seed = state.last_seed + 1
-  state.last_seed = seed
-  state.claims.insert(seed, taken)
-  set_aside(edit state, taken)
-  proof {
-    if is_valid(old state) and may_open(old state, taken) {
-      holds.free_rect_meets_no_claim(old state, taken.render, taken.rect)
-      prove holds.claims_are_listed(state)
-      prove holds.listed_are_open(state)
-      prove holds.open_claims_are_apart(state)
-      prove reserves_add_up(state)
-      prove counts_add_up(state)
-    }
-  }
-
-  seed
-}
-
-// The claim is new, no other has changed, and its render alone has set aside what it holds.
-spec fn adds_claim(before: State, after: State, id: Str, seed: Int) -> Bool {
-  before.claims.row(seed) is none
-    and after.claims.differs_only_at(before.claims, seed)
-    and after.renders.differs_only_at(before.renders, id)
-    and after.claims.row(seed) is some(added)
-    and added.render == id
-    and before.renders.row(id) is some(was)
-    and after.renders.row(id)?.reserved == was.reserved + spending.held_by(added)
-}
-
-spec fn may_open(state: State, taken: Claim) -> Bool {
-  taken.hold is not none
-    and not is_removed(state, taken.render, taken.worker)
-    and holds.is_free(state, taken.render, taken.rect)
-    and spending.asked_by(taken) <= spending.held_by(taken)
-}
-
-fn count_open(state: State, worker: Str) -> Int { state.claims.count_by(it => it.open_for, worker) }
-
-fn refuse_if_full(state: State, worker: Str) {
-  if count_open(state, worker) >= max_open_claims {
-    fail error.conflict("Answer some of your claims first.", code: "too_many_claims")
-  }
+  claims.open_claim(edit state, given)
 }
 
 fn no_work(progress: Progress) -> error.Error {
@@ -536,11 +483,11 @@ pub fn renew(edit state: State, worker: Str, seed: Int, now: Moment) {
   claim if is_valid(old state) { is_valid(state) }
   claim if is_valid(old state) { keeps_areas_up_to_date(old state, state) }
 
-  held = own_claim(state, worker, seed)
+  held = claims.own_claim(state, worker, seed)
   render = state.renders.get(held.render) else panic("a claim has a render")
   until = render.order.expiry_from(now)
   if held.hold is some(hold) {
-    postpone(edit state, seed, max(hold.until, until))
+    claims.postpone(edit state, seed, max(hold.until, until))
   } else {
     check_room(state, held)
     proof {
@@ -550,7 +497,7 @@ pub fn renew(edit state: State, worker: Str, seed: Int, now: Moment) {
       }
     }
 
-    reopen(edit state, seed, Hold { until, reserved: held.batch * held.rect.pixel_count() })
+    claims.reopen(edit state, seed, Hold { until, reserved: held.batch * held.rect.pixel_count() })
   }
 }
 
@@ -574,7 +521,7 @@ spec fn has_room(state: State, late: Claim) -> Bool {
     and render.counted + render.reserved + late.batch * (late.rect.width * late.rect.height)
       <= render.order.budget
 
-  count_open(state, late.worker) < 256
+  claims.count_open(state, late.worker) < 256
     and is_apart
     and (is_paid_for or is_for_minimum(state, late.render, late.rect, late.batch))
 }
@@ -584,7 +531,7 @@ fn check_room(state: State, late: Claim) {
   claim if is_valid(state) and late.rect.is_in_one_tile() { succeeds == has_room(state, late) }
   claim if succeeds and late.rect.is_in_one_tile() { holds.is_free(state, late.render, late.rect) }
 
-  refuse_if_full(state, late.worker)
+  claims.refuse_if_full(state, late.worker)
   tile = late.rect.tile()
   plan = state.plans.get((late.render, tile)) else panic("every tile has a plan")
   if plan.claimed.any(rect => rect.overlaps(late.rect)) {
@@ -613,60 +560,6 @@ fn check_room(state: State, late: Claim) {
   }
 }
 
-fn postpone(edit state: State, seed: Int, until: Moment) {
-  claim old state.claims.row(seed) is some(was)
-    and was.hold is some(earlier)
-    and state.claims.row(seed) == Claim { ..was, hold: Hold { ..earlier, until } }
-  claim state.claims.differs_only_at(old state.claims, seed)
-  claim if is_valid(old state) { is_valid(state) }
-
-  held = state.claims.get(seed) else panic("the claim was just found")
-  hold = held.hold else panic("the claim is open")
-  state.claims.put(seed, Claim { ..held, hold: Hold { ..hold, until } })
-  prove if holds_fit(old state) { holds.claims_are_listed(state) }
-  prove if holds_fit(old state) { holds.listed_are_open(state) }
-  prove if holds_fit(old state) { holds.open_claims_are_apart(state) }
-}
-
-// Gives a late claim a hold, and sets aside its rectangle and its part of the budget again.
-fn reopen(edit state: State, seed: Int, hold: Hold) {
-  require state.claims.get(seed)?.hold is none
-  claim state.claims.differs_only_at(old state.claims, seed)
-  claim old state.claims.row(seed) is some(was)
-    and state.claims.row(seed) == Claim { ..was, hold }
-    and state.renders.differs_only_at(old state.renders, was.render)
-    and old state.renders.row(was.render) is some(posted)
-    and state.renders.row(was.render)?.order == posted.order
-    and state.renders.row(was.render)?.reserved == posted.reserved + hold.reserved
-  claim if state.claims.row(seed) is some(now) {
-    spending.asked_by_claims(state, now.render)
-      == spending.asked_by_claims(old state, now.render) + spending.asked_by(now)
-  }
-
-  claim if is_valid(old state)
-      and state.claims.row(seed) is some(now)
-      and may_open(old state, now) {
-    is_valid(state)
-  }
-
-  claim keeps_areas_up_to_date(old state, state)
-
-  late = state.claims.get(seed) else panic("the claim was just found")
-  taken = Claim { ..late, hold }
-  state.claims.put(seed, taken)
-  set_aside(edit state, taken)
-  proof {
-    if is_valid(old state) and may_open(old state, taken) {
-      holds.free_rect_meets_no_claim(old state, taken.render, taken.rect)
-      prove holds.claims_are_listed(state)
-      prove holds.listed_are_open(state)
-      prove holds.open_claims_are_apart(state)
-      prove reserves_add_up(state)
-      prove counts_add_up(state)
-    }
-  }
-}
-
 // Makes a claim late. Whoever takes its area next gets a new seed, so both results can count.
 pub fn expire(edit state: State, seed: Int) {
   claim old state.claims.row(seed) is some(was)
@@ -682,7 +575,7 @@ pub fn expire(edit state: State, seed: Int) {
   claim if is_valid(old state) { keeps_areas_up_to_date(old state, state) }
 
   held = state.claims.get(seed) else panic("the claim was just listed")
-  release(edit state, held)
+  claims.release(edit state, held)
   state.claims.put(seed, Claim { ..held, hold: none })
   prove if holds_fit(old state) { holds.claims_are_listed(state) }
   prove if holds_fit(old state) { holds.listed_are_open(state) }
@@ -785,7 +678,7 @@ pub fn merge(edit state: State, worker: Str, answer: Answer) -> Int {
 
   answered = claim_for(state, worker, answer)
   (id, tile) = (answered.render, answered.rect.tile())
-  withdraw(edit state, answer.seed)
+  claims.withdraw(edit state, answer.seed)
 
   added = Sheet.of_result(answer.rect, answer.pixels)
   add_to_share(edit state, id, worker, tile, added)
@@ -808,8 +701,8 @@ fn add_to_share(edit state: State, id: Str, worker: Str, tile: Int, added: Sheet
 
   share = state.shares.get((id, worker, tile)) else Sheet.empty()
   state.shares.put((id, worker, tile), share.plus(added))
-  set_totals(edit state, id, tile, state.totals_of(id, tile).plus(added))
-  count_samples(edit state, id, worker, added.sample_count())
+  tiles.set_totals(edit state, id, tile, state.totals_of(id, tile).plus(added))
+  tiles.count_samples(edit state, id, worker, added.sample_count())
   proof books.share_change_keeps_totals(old state, state, id, worker, tile)
   proof books.share_change_keeps_counts(old state, state, id, worker, tile, added.samples())
 }
@@ -828,7 +721,7 @@ spec fn fits_claim(state: State, worker: Str, answer: Answer) -> Bool {
 
 // Returns the claim that the result answers, or fails if it doesn't fit one.
 fn claim_for(state: State, worker: Str, answer: Answer) -> Claim {
-  found = own_claim(state, worker, answer.seed)
+  found = claims.own_claim(state, worker, answer.seed)
   if answer.render is some(named) and named != found.render {
     fail error.conflict("That seed's claim is for another render.", code: "wrong_render")
   }
@@ -845,26 +738,6 @@ fn claim_for(state: State, worker: Str, answer: Answer) -> Claim {
   }
 
   found
-}
-
-// Returns the claim with this seed, or fails if the worker may not answer or renew it.
-fn own_claim(state: State, worker: Str, seed: Int) -> Claim {
-  if not (1 <= seed <= state.last_seed) { fail error.not_found() }
-  found =
-    state.claims.get(seed) else fail error.conflict("That seed has been used.", code: "seed_used")
-
-  if found.worker != worker {
-    fail error.new(403, "Another worker claimed that seed.", code: "not_your_claim")
-  }
-
-  refuse_if_removed(state, found.render, worker)
-  found
-}
-
-fn refuse_if_removed(state: State, id: Str, worker: Str) {
-  if state.contributors.get((id, worker)) is some(row) and row.standing is not :active {
-    fail error.new(403, "The owner has removed you from this render.", code: "removed")
-  }
 }
 
 // Bars the worker from the render at once. `continue_removal` then takes its results away.
@@ -930,7 +803,7 @@ fn withdraw_some(edit state: State, id: Str, worker: Str) -> Bool {
     invariant if is_valid(old state) { is_valid(state) }
     invariant if is_valid(old state) { keeps_areas_up_to_date(old state, state) }
 
-    withdraw(edit state, seed)
+    claims.withdraw(edit state, seed)
   }
 
   seeds.size < removal_step
@@ -979,69 +852,10 @@ fn subtract_share(edit state: State, id: Str, worker: Str, tile: Int) {
 
   share = state.shares.get((id, worker, tile)) else panic("the share was just listed")
   state.shares.remove((id, worker, tile))
-  set_totals(edit state, id, tile, state.totals_of(id, tile).minus(share))
-  count_samples(edit state, id, worker, -share.sample_count())
+  tiles.set_totals(edit state, id, tile, state.totals_of(id, tile).minus(share))
+  tiles.count_samples(edit state, id, worker, -share.sample_count())
   proof books.share_change_keeps_totals(old state, state, id, worker, tile)
   proof books.share_change_keeps_counts(old state, state, id, worker, tile, -share.samples())
-}
-
-// Takes a claim away for good.
-fn withdraw(edit state: State, seed: Int) {
-  claim old state.claims.row(seed) is not none and state.claims.row(seed) is none
-  claim state.claims.differs_only_at(old state.claims, seed)
-  claim if is_valid(old state) { is_valid(state) }
-  claim keeps_areas_up_to_date(old state, state)
-
-  release(edit state, state.claims.get(seed) else panic("the claim was just found"))
-  state.claims.remove(seed)
-  prove if holds_fit(old state) { holds.claims_are_listed(state) }
-  prove if holds_fit(old state) { holds.listed_are_open(state) }
-  prove if holds_fit(old state) { holds.open_claims_are_apart(state) }
-}
-
-// Keeps an open claim's rectangle and its part of the budget from the other workers.
-fn set_aside(edit state: State, taken: Claim) {
-  edit_plan(edit state, taken.render, taken.rect.tile(), plan => plan.claimed.push(taken.rect))
-  reserved = taken.hold?.reserved else 0
-  edit_render(edit state, taken.render, render => { render.reserved += reserved })
-}
-
-// Frees the claim's rectangle and its part of the budget, if it still holds them.
-fn release(edit state: State, held: Claim) {
-  hold = held.hold else return
-  edit_plan(
-    edit state,
-    held.render,
-    held.rect.tile(),
-    plan => plan.claimed.retain(rect => rect != held.rect),
-  )
-  edit_render(edit state, held.render, render => { render.reserved -= hold.reserved })
-}
-
-// Saves a tile's totals, and draws its areas afresh.
-fn set_totals(edit state: State, id: Str, tile: Int, take totals: Sheet) {
-  claim keeps_areas_up_to_date(old state, state)
-  claim if plans_fit(old state) { plans_fit(state) }
-  claim identical(state.totals.row((id, tile)), some(old totals))
-  claim if reserves_add_up(old state) { reserves_add_up(state) }
-  claim state.totals.differs_only_at(old state.totals, (id, tile))
-
-  draw_areas(edit state, id, tile, totals)
-  state.totals.put((id, tile), totals)
-}
-
-fn draw_areas(edit state: State, id: Str, tile: Int, totals: Sheet) {
-  order = state.renders.get(id)?.order else panic("a tile has a render")
-  whole = rect.tile_rect(tile, order.whole())
-  areas = area.divide(totals, whole, order.quality())
-  proof valid.covering_fits(areas, totals, whole, tile, order)
-  prove redrawn.are_drawn_from(areas, totals, tile, order.whole(), order.quality())
-  lacking = minimum.lacking_in(totals, whole, order.min_samples)
-  prove redrawn.is_lacking_from(lacking, totals, tile, order.whole(), order.quality())
-  edit_plan(edit state, id, tile, plan => {
-    plan.areas = areas
-    plan.lacking = lacking
-  })
 }
 
 // Counts what the pixels lack in a tile that an earlier release stored. Its areas stay as they are.
@@ -1060,32 +874,4 @@ pub fn count_lacking(edit state: State, id: Str, tile: Int) {
     order.quality(),
   )
   edit_plan(edit state, id, tile, plan => { plan.lacking = lacking })
-}
-
-fn count_samples(edit state: State, id: Str, worker: Str, samples: Int) {
-  claim books.counts_move(old state, state, id, worker, samples)
-  claim every render: Text, name: Text {
-    is_removed(state, render, name) == is_removed(old state, render, name)
-  }
-
-  claim if reserves_add_up(old state) { reserves_add_up(state) }
-  claim keeps_areas_up_to_date(old state, state)
-  claim if plans_fit(old state) { plans_fit(state) }
-
-  edit_render(edit state, id, render => { render.counted += samples })
-  edit_contributor(edit state, id, worker, row => { row.samples += samples })
-}
-
-fn edit_contributor(edit state: State, id: Str, worker: Str, change: fn(edit Contributor)) {
-  if not state.contributors.update((id, worker), change) {
-    panic("a worker is a contributor from its first claim")
-  }
-}
-
-fn edit_render(edit state: State, id: Str, change: fn(edit Render)) {
-  if not state.renders.update(id, change) { panic("a render is never removed") }
-}
-
-fn edit_plan(edit state: State, id: Str, tile: Int, change: fn(edit Plan)) {
-  if not state.plans.update((id, tile), change) { panic("every tile has a plan") }
 }
