@@ -12,7 +12,7 @@ import ./rect { Rect }
 import ./render { Order }
 import ./samples { tally_around_9000, tally_of }
 import ./tally { Tally }
-import ./work { Answer }
+import ./work/merging { Answer }
 
 with scenarios
 

@@ -10,6 +10,7 @@ import ./access { Owner, Viewer }
 import ./render { Changes, Order }
 import ./state { Standing, State, database }
 import ./work { Progress }
+import ./work/removal
 
 pub fn add_routes(edit router: http.Router<Text>) {
   router.write("POST /renders", post)
@@ -22,7 +23,7 @@ pub fn add_routes(edit router: http.Router<Text>) {
     () => jobs.when_due(
       database,
       state => state.contributors.times(it => it.removal),
-      (state, tx, (id, worker)) => work.continue_removal(edit state, id, worker, tx.now),
+      (state, tx, (id, worker)) => removal.continue_removal(edit state, id, worker, tx.now),
     )
   )
 
@@ -138,7 +139,7 @@ fn show(_: Viewer, request: Request, id: Str) -> RenderView {
 
 fn remove_results(owner: Owner, request: Request, id: Str, name: Str) -> Response {
   database.write(request, owner, (state, tx) => {
-    work.start_removal(edit state, id, name, tx.now)
+    removal.start_removal(edit state, id, name, tx.now)
     Accepted(view(state, id)).respond()
   })
 }

@@ -4,6 +4,8 @@ import ./area { Area }
 import ./render { Changes }
 import ./samples { tally_of }
 import ./work
+import ./work/merging { Answer }
+import ./work/removal
 
 const order = Order { scene: "s", width: 2, height: 1, budget: 1000, min_samples: 4 }
 
@@ -77,7 +79,7 @@ test "the budget that's set aside has to match the open claims" {
 // Ann answers her claim with this many samples for each pixel.
 fn answer(edit state: State, count: Int) {
   pixels = List.filled(2, tally_of(List.filled(count, 500)))
-  _ = work.merge(edit state, "ann", work.Answer { seed: 1, rect: order.whole(), pixels })
+  _ = merging.merge(edit state, "ann", Answer { seed: 1, rect: order.whole(), pixels })
 }
 
 test "a result can't be counted again, though the totals would still add up" {
@@ -97,7 +99,7 @@ test "a late claim can't be dropped, unless it's answered or its worker is being
   expect broken_by(late, state => state.claims.remove(1)).contains("a claim lasts")
   expect broken_by(late, state => answer(edit state, 1)) == ""
 
-  work.start_removal(edit late, "r", "ann", Moment.epoch())
+  removal.start_removal(edit late, "r", "ann", Moment.epoch())
   expect broken_by(late, state => state.claims.remove(1)) == ""
 }
 
@@ -222,17 +224,19 @@ test "a tile may keep the areas that an earlier release gave it, until its total
   expect broken_by(left_behind(), state => {
     stale = state.plans.get(("r", 0))?.areas else panic("the tile has a plan")
     pixels = [tally_of([500]), tally_of([500, 500, 500, 500])]
-    _ = work.merge(edit state, "ann", work.Answer { seed: 1, rect: order.whole(), pixels })
+    _ = merging.merge(edit state, "ann", Answer { seed: 1, rect: order.whole(), pixels })
     _ = state.plans.update(("r", 0), plan => { plan.areas = stale })
   }).contains("a quarter")
 }
 
 test "a worker can't start a removal, and nobody can undo one" {
-  expect broken_by(claimed(), state => work.start_removal(edit state, "r", "ann", Moment.epoch()))
-    .contains("starts a removal")
+  expect broken_by(
+    claimed(),
+    state => removal.start_removal(edit state, "r", "ann", Moment.epoch()),
+  ).contains("starts a removal")
 
   var before = claimed()
-  work.start_removal(edit before, "r", "ann", Moment.epoch())
+  removal.start_removal(edit before, "r", "ann", Moment.epoch())
   expect broken_by(before, state => state.contributors.put(("r", "ann"), Contributor {}))
     .contains("final")
 }
@@ -245,9 +249,11 @@ test "shares go only in a removal, which can't end while any are left" {
     state.totals.remove(("r", 0))
   }).contains("a removal takes")
 
-  work.start_removal(edit before, "r", "ann", Moment.epoch())
-  expect broken_by(before, state => work.continue_removal(edit state, "r", "ann", Moment.epoch()))
-    == ""
+  removal.start_removal(edit before, "r", "ann", Moment.epoch())
+  expect broken_by(
+    before,
+    state => removal.continue_removal(edit state, "r", "ann", Moment.epoch()),
+  ) == ""
   expect broken_by(before, state => state.contributors.put(("r", "ann"), Contributor {
     standing: :removed,
   })).contains("a removal takes")
@@ -255,7 +261,7 @@ test "shares go only in a removal, which can't end while any are left" {
 
 test "a worker who's being removed can't answer or renew, even before its claims are withdrawn" {
   var state = claimed()
-  work.start_removal(edit state, "r", "ann", Moment.epoch())
+  removal.start_removal(edit state, "r", "ann", Moment.epoch())
   expect answer(edit state, 4) fails error.Error { status: 403, .. }
   expect work.renew(edit state, "ann", 1, Moment.epoch()) fails error.Error { status: 403, .. }
 }

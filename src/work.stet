@@ -8,17 +8,18 @@ import ./minimum
 import ./rect { Coordinate, Rect }
 import ./render { Changes, Order }
 import ./schedule { Plan }
-import ./sheet { Sheet, Slot }
+import ./sheet { Sheet }
 import ./state { Claim, Contributor, Hold, Redraw, Render, State }
-import ./tally { Batch, Column, Tally }
-import ./terms/books { counts_add_up, number_in, totals_add_up }
+import ./tally { Batch }
+import ./terms/books { counts_add_up, totals_add_up }
 import ./terms/holds { holds_fit }
 import ./terms/redrawn { keeps_areas_up_to_date }
-import ./terms/removed { is_removed, removed_are_gone, subtracts_shares, withdraws_claims }
+import ./terms/removed { removed_are_gone }
 import ./terms/spending { is_for_minimum, is_within_budget, reserves_add_up }
 import ./terms/valid { areas_fit, is_all_finished, is_valid, lacks_minimum }
 import ./work/claims { adds_claim }
-import ./work/rows { edit_contributor, edit_plan, edit_render }
+import ./work/merging { Answer, fits_claim }
+import ./work/rows { edit_plan, edit_render }
 import ./work/tiles
 
 pub fn post(edit state: State, id: Str, order: Order) {
@@ -102,7 +103,7 @@ pub fn change_order(edit state: State, id: Str, changes: Changes, now: Moment) {
 }
 
 // A job's step is only saved if it changes its time, and it may be taken before that has come.
-fn next_turn(last: Moment, now: Moment) -> Moment { max(last, now) + 1ms }
+pub fn next_turn(last: Moment, now: Moment) -> Moment { max(last, now) + 1ms }
 
 // Other changes wait for each step of a redrawing, so it handles only this many tiles.
 const redraw_step = 16
@@ -621,241 +622,6 @@ pub fn revoke(edit state: State, worker: Str) {
   }
 
   state.workers.remove(worker)
-}
-
-// A worker's answer to a claim. It repeats the rectangle, so that a worker that mixes up its claims
-// is refused. It may repeat the render's id too, since seeds are handed out again if a copy of the
-// data is put back. The pixels go by rows.
-pub data Answer is Json { seed: Int, rect: Rect, pixels: List<Tally>, render: Text? = none }
-
-// Adds a result to the totals, and returns its number of samples.
-//
-// Whether a result is accepted mustn't depend on what other results have done, or the totals would
-// depend on their order. So this doesn't look at the budget, or at what has become of the area.
-pub fn merge(edit state: State, worker: Str, answer: Answer) -> Int {
-  // A result that fits its claim is never refused, and one that's refused changes nothing.
-  claim succeeds == fits_claim(old state, worker, answer)
-  claim if fails { identical(state, old state) }
-
-  // Only a seed that's still out is counted, and then it's gone.
-  claim if succeeds {
-    old state.claims.row(answer.seed) is some(used)
-      and used.worker == worker
-      and used.rect == answer.rect
-      and state.claims.row(answer.seed) is none
-  }
-
-  // A result that names a render never counts in another, whatever claim now has its seed.
-  claim every id: Text, tile: Int {
-    if answer.render is some(named) and id != named {
-      identical(state.totals.row((id, tile)), old state.totals.row((id, tile)))
-    }
-  }
-
-  // The tile's totals and the worker's share both grow by just what was sent.
-  claim if succeeds and old state.claims.row(answer.seed) is some(used) {
-    every slot: Slot, column: Column {
-      (tile, share) =
-        ((used.render, used.rect.tile()), (used.render, used.worker, used.rect.tile()))
-      sent = Sheet.of_result(answer.rect, answer.pixels).number(slot, column)
-      number_in(state.totals.row(tile), slot, column)
-          == number_in(old state.totals.row(tile), slot, column) + sent
-        and number_in(state.shares.row(share), slot, column)
-          == number_in(old state.shares.row(share), slot, column) + sent
-    }
-  }
-
-  claim if succeeds and old state.claims.row(answer.seed) is some(used) {
-    state.totals.differs_only_at(old state.totals, (used.render, used.rect.tile()))
-      and state.shares.differs_only_at(
-        old state.shares,
-        (used.render, used.worker, used.rect.tile()),
-      )
-  }
-
-  claim if is_valid(old state) { is_valid(state) }
-  claim if is_valid(old state) { keeps_areas_up_to_date(old state, state) }
-
-  answered = claim_for(state, worker, answer)
-  (id, tile) = (answered.render, answered.rect.tile())
-  claims.withdraw(edit state, answer.seed)
-
-  added = Sheet.of_result(answer.rect, answer.pixels)
-  add_to_share(edit state, id, worker, tile, added)
-  added.sample_count()
-}
-
-fn add_to_share(edit state: State, id: Str, worker: Str, tile: Int, added: Sheet) {
-  claim every slot: Slot, column: Column {
-    number_in(state.totals.row((id, tile)), slot, column)
-        == number_in(old state.totals.row((id, tile)), slot, column) + added.number(slot, column)
-      and number_in(state.shares.row((id, worker, tile)), slot, column)
-        == number_in(old state.shares.row((id, worker, tile)), slot, column)
-          + added.number(slot, column)
-  }
-
-  claim state.shares.differs_only_at(old state.shares, (id, worker, tile))
-  claim state.totals.differs_only_at(old state.totals, (id, tile))
-  claim if is_valid(old state) and not is_removed(old state, id, worker) { is_valid(state) }
-  claim if is_valid(old state) { keeps_areas_up_to_date(old state, state) }
-
-  share = state.shares.get((id, worker, tile)) else Sheet.empty()
-  state.shares.put((id, worker, tile), share.plus(added))
-  tiles.set_totals(edit state, id, tile, state.totals_of(id, tile).plus(added))
-  tiles.count_samples(edit state, id, worker, added.sample_count())
-  proof books.share_change_keeps_totals(old state, state, id, worker, tile)
-  proof books.share_change_keeps_counts(old state, state, id, worker, tile, added.samples())
-}
-
-// This reads neither the claim's hold, nor the budget, the areas or the totals.
-spec fn fits_claim(state: State, worker: Str, answer: Answer) -> Bool {
-  1 <= answer.seed <= state.last_seed
-    and state.claims.row(answer.seed) is some(asked)
-    and asked.worker == worker
-    and (state.contributors.row((asked.render, asked.worker))?.standing else :active) is :active
-    and (answer.render is none or answer.render == asked.render)
-    and answer.rect == asked.rect
-    and answer.pixels.size == asked.rect.width * asked.rect.height
-    and every pixel in answer.pixels { pixel.is_plausible(asked.batch) }
-}
-
-// Returns the claim that the result answers, or fails if it doesn't fit one.
-fn claim_for(state: State, worker: Str, answer: Answer) -> Claim {
-  found = claims.own_claim(state, worker, answer.seed)
-  if answer.render is some(named) and named != found.render {
-    fail error.conflict("That seed's claim is for another render.", code: "wrong_render")
-  }
-
-  if answer.rect != found.rect or answer.pixels.size != found.rect.pixel_count() {
-    fail error.bad_request("Send each pixel of the claim's rectangle.", code: "wrong_rect")
-  }
-
-  if answer.pixels.find_where(pixel => not pixel.is_plausible(found.batch)) is some(at) {
-    fail error.bad_request(
-      "pixels[{at}] can't be the totals of 1 to {found.batch} samples.",
-      code: "impossible_pixel",
-    )
-  }
-
-  found
-}
-
-// Bars the worker from the render at once. `continue_removal` then takes its results away.
-pub fn start_removal(edit state: State, id: Str, worker: Str, now: Moment) {
-  claim succeeds == (old state.contributors.row((id, worker)) is not none)
-  claim if succeeds {
-    state.contributors.row((id, worker))?.standing is some(:removing(_) | :removed)
-  }
-
-  claim if is_valid(old state) { is_valid(state) }
-  claim if is_valid(old state) { keeps_areas_up_to_date(old state, state) }
-
-  row = error.found(state.contributors.get((id, worker)))
-  if row.standing is :active {
-    state.contributors.put((id, worker), Contributor { ..row, standing: :removing(now) })
-  }
-}
-
-// Other changes wait for each step of a removal, so it handles only this many tiles and claims.
-const removal_step = 16
-
-// Withdraws some of the worker's claims, and subtracts some of its shares. Each tile goes from
-// having all of the worker's samples to having none in one change.
-pub fn continue_removal(edit state: State, id: Str, worker: Str, now: Moment) {
-  claim subtracts_shares(old state, state, id, worker)
-  claim withdraws_claims(old state, state, id, worker)
-
-  // Each step ends the removal, or else brings its end nearer.
-  claim is_removed(state, id, worker)
-    or state.claims.count_in(:all) + state.shares.count_in(:all)
-      < old state.claims.count_in(:all) + old state.shares.count_in(:all)
-  claim if is_valid(old state) { is_valid(state) }
-  claim if is_valid(old state) { keeps_areas_up_to_date(old state, state) }
-
-  has_no_claims = withdraw_some(edit state, id, worker)
-  has_no_shares = subtract_some(edit state, id, worker)
-  edit_contributor(edit state, id, worker, row => {
-    :removing(due) = row.standing else panic("the removal is under way")
-    row.standing = if has_no_claims and has_no_shares {
-      :removed
-    } else {
-      :removing(next_turn(due, now))
-    }
-  })
-}
-
-// Returns true only if the worker has no more claims.
-fn withdraw_some(edit state: State, id: Str, worker: Str) -> Bool {
-  claim withdraws_claims(old state, state, id, worker)
-  claim if result {
-    every seed: Int { not removed.is_claim_of(state, seed, id, worker) }
-  }
-
-  claim state.claims.count_in(:all) <= old state.claims.count_in(:all) - if result { 0 } else { 1 }
-  claim if is_valid(old state) { is_valid(state) }
-  claim if is_valid(old state) { keeps_areas_up_to_date(old state, state) }
-
-  seeds = state.claims.all_with_key(it => it.contributor, (id, worker)).limit(removal_step).keys()
-  for done, seed in seeds {
-    invariant withdraws_claims(old state, state, id, worker)
-    invariant every i in 0..done { state.claims.row(seeds[i]) is none }
-    invariant state.claims.count_in(:all) == old state.claims.count_in(:all) - done
-    invariant if is_valid(old state) { is_valid(state) }
-    invariant if is_valid(old state) { keeps_areas_up_to_date(old state, state) }
-
-    claims.withdraw(edit state, seed)
-  }
-
-  seeds.size < removal_step
-}
-
-// Returns true only if the worker has no more shares.
-fn subtract_some(edit state: State, id: Str, worker: Str) -> Bool {
-  claim subtracts_shares(old state, state, id, worker)
-  claim if result {
-    every tile: Int { state.shares.row((id, worker, tile)) is none }
-  }
-
-  claim state.shares.count_in(:all) <= old state.shares.count_in(:all) - if result { 0 } else { 1 }
-  claim if is_valid(old state) { is_valid(state) }
-  claim if is_valid(old state) { keeps_areas_up_to_date(old state, state) }
-
-  shares = state.shares.all().under((id, worker)).limit(removal_step).keys()
-  prove every tile: Int {
-    if shares.size < removal_step and state.shares.row((id, worker, tile)) is not none {
-      any key in shares { key.2 == tile }
-    }
-  }
-
-  for (_, _, tile) in shares {
-    invariant subtracts_shares(old state, state, id, worker)
-
-    subtract_share(edit state, id, worker, tile)
-  }
-
-  shares.size < removal_step
-}
-
-fn subtract_share(edit state: State, id: Str, worker: Str, tile: Int) {
-  claim every slot: Slot, column: Column {
-    number_in(state.totals.row((id, tile)), slot, column)
-      == number_in(old state.totals.row((id, tile)), slot, column)
-        - number_in(old state.shares.row((id, worker, tile)), slot, column)
-  }
-
-  claim old state.shares.row((id, worker, tile)) is not none
-    and state.shares.row((id, worker, tile)) is none
-  claim state.shares.differs_only_at(old state.shares, (id, worker, tile))
-  claim state.totals.differs_only_at(old state.totals, (id, tile))
-  claim if is_valid(old state) { is_valid(state) }
-  claim if is_valid(old state) { keeps_areas_up_to_date(old state, state) }
-
-  share = state.shares.get((id, worker, tile)) else panic("the share was just listed")
-  state.shares.remove((id, worker, tile))
-  tiles.set_totals(edit state, id, tile, state.totals_of(id, tile).minus(share))
-  tiles.count_samples(edit state, id, worker, -share.sample_count())
-  proof books.share_change_keeps_totals(old state, state, id, worker, tile)
-  proof books.share_change_keeps_counts(old state, state, id, worker, tile, -share.samples())
 }
 
 // Counts what the pixels lack in a tile that an earlier release stored. Its areas stay as they are.

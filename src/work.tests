@@ -3,6 +3,9 @@ import random
 import server/saved_state
 import ./samples { tally_of }
 import ./state { WorkerKey, owner_role }
+import ./tally { Tally }
+import ./work/merging { merge }
+import ./work/removal { continue_removal, start_removal }
 
 // Two tiles, of which the first can be divided twice.
 const order = Order { scene: "s", width: 35, height: 8, budget: 35 * 8 * 24, min_samples: 4 }

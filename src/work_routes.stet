@@ -7,6 +7,7 @@ import ./access
 import ./rect { Rect }
 import ./state { State, database }
 import ./work
+import ./work/merging { Answer }
 
 pub fn add_routes(edit router: http.Router<Text>) {
   router.write("POST /renders/:id/claims", take_claim)
@@ -68,9 +69,9 @@ fn renew(caller: http.SignedIn<Text>, request: Request, seed: Int) -> Response {
 
 data Receipt is Json { seed: Int, samples: Int }
 
-fn submit(caller: http.SignedIn<Text>, request: Request, answer: work.Answer) -> Response {
+fn submit(caller: http.SignedIn<Text>, request: Request, answer: Answer) -> Response {
   database.write(request, caller, (state, tx) => {
-    samples = work.merge(edit state, access.worker(tx), answer)
+    samples = merging.merge(edit state, access.worker(tx), answer)
     http.json_of(200, Receipt { seed: answer.seed, samples })
   })
 }
