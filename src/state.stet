@@ -19,7 +19,8 @@ pub data Render {
 }
 
 // After a new minimum or target noise, the tiles are redrawn in order, which may take many changes.
-// Those from `next_tile` on may still have an earlier order's areas.
+// Those from `next_tile` on may still have an earlier order's areas. `due` tells each step from the
+// last, and no step waits for it (see `add_step`).
 pub data Redraw { next_tile: Int = 0, due: Moment }
 
 pub fn Render.is_updating(self) -> Bool { @redraw is not none }
@@ -30,13 +31,21 @@ pub fn Render.awaits_redraw(self, tile: Int) -> Bool {
 
 pub fn Render.unspent(self) -> Int { @order.budget - @counted - @reserved }
 
-// Schedules the next step of a redrawing or a removal. It mustn't wait for a clock that has been
-// set back, so it's also due long ago. That alone would be slower to start, since `jobs.when_due`
-// may take a second to notice a time in the past.
+// A redrawing or a removal goes in steps, which mustn't wait for a clock that has been set back.
+// That rests on both this function and `next_turn` below.
+//
+// A step is indexed at its time and also long ago, so it's due whatever the clock says. Long ago
+// alone would be slower to start, since `jobs.when_due` may take a second to notice a time in the
+// past.
 fn add_step(edit steps: store.Due, due: Moment) {
   steps.add(due)
   steps.add(due - 10_000 * 365 * 24h)
 }
+
+// The time to give the step after this one. `jobs.when_due` only saves a step that changes its
+// time, and by `add_step` a step may be taken before its time has come. So this is later than
+// `last`, even if `now` isn't.
+pub fn next_turn(last: Moment, now: Moment) -> Moment { max(last, now) + 1ms }
 
 pub data RenderIndexes { redraw: store.Due }
 
@@ -49,7 +58,8 @@ pub RenderIndexes is store.Indexes<Text, Render> {
 // A worker's part in one render, from its first claim on.
 pub data Contributor { samples: Int = 0, standing: Standing = :active }
 
-// A removal may take many changes, so `removing` has the time of the next.
+// A removal may take many steps. The time in `removing` tells each step from the last, and no step
+// waits for it (see `add_step`).
 pub type Standing = active | removing(Moment) | removed
 
 pub data ContributorIndexes { removal: store.Due }

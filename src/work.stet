@@ -9,7 +9,7 @@ import ./rect { Coordinate, Rect }
 import ./render { Changes, Order }
 import ./schedule { Plan }
 import ./sheet { Sheet }
-import ./state { Claim, Contributor, Hold, Redraw, Render, State }
+import ./state { Claim, Contributor, Hold, Redraw, Render, State, next_turn }
 import ./tally { Batch }
 import ./terms/books { counts_add_up, totals_add_up }
 import ./terms/holds { holds_fit }
@@ -101,9 +101,6 @@ pub fn change_order(edit state: State, id: Str, changes: Changes, now: Moment) {
     }
   })
 }
-
-// A job's step is only saved if it changes its time, and it may be taken before that has come.
-pub fn next_turn(last: Moment, now: Moment) -> Moment { max(last, now) + 1ms }
 
 // Other changes wait for each step of a redrawing, so it handles only this many tiles.
 const redraw_step = 16

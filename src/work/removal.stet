@@ -1,13 +1,12 @@
 // Removes a worker's results from a render, a few tiles at a time.
 import error
 import ../sheet { Slot }
-import ../state { Contributor, State }
+import ../state { Contributor, State, next_turn }
 import ../tally { Column }
 import ../terms/books { number_in }
 import ../terms/redrawn { keeps_areas_up_to_date }
 import ../terms/removed { is_removed, subtracts_shares, withdraws_claims }
 import ../terms/valid { is_valid }
-import ../work { next_turn }
 import ./claims
 import ./rows { edit_contributor }
 import ./tiles
