@@ -6,14 +6,13 @@ import settings
 import system
 import server/config
 import server/http
-import server/rules
 import server/saved_state
 import server/saved_state_disk
 import ./access
 import ./picture_routes
 import ./render_routes
 import ./state { database, owner_role }
-import ./work
+import ./work/upgrading
 import ./work_routes
 import ./worker_routes
 
@@ -23,22 +22,6 @@ fn add_routes(edit router: http.Router<Text>) {
   work_routes.add_routes(edit router)
   picture_routes.add_routes(edit router)
   router.health("/healthz", () => true)
-}
-
-// An earlier release didn't store what a tile lacks of the minimum, which the budget now keeps
-// back.
-fn count_old_tiles() {
-  var uncounted = List<(Text, Int)>()
-  state = database.state()
-  for row in state.plans.all() {
-    if row.value().is_uncounted() { uncounted.push(row.key()) }
-  }
-
-  for keys in uncounted.chunks(256) {
-    database.change(rules.no_caller(), (draft, _) => {
-      for (id, tile) in keys { work.count_lacking(edit draft, id, tile) }
-    })
-  }
 }
 
 fn main() {
@@ -55,7 +38,7 @@ fn main() {
   // Check the settings first, since opening the data may upgrade it, and that can't be undone.
   http_config.validate(host)
   with saved_state.Store = saved_state_disk.open(database) {
-    count_old_tiles()
+    upgrading.count_old_tiles()
     cores.each(config.core_count(port), _ => {
       http.serve(
         host,

@@ -10,6 +10,8 @@ import ./access { Owner, Viewer }
 import ./render { Changes, Order }
 import ./state { Standing, State, database }
 import ./work { Progress }
+import ./work/orders
+import ./work/redrawing
 import ./work/removal
 
 pub fn add_routes(edit router: http.Router<Text>) {
@@ -31,7 +33,7 @@ pub fn add_routes(edit router: http.Router<Text>) {
     () => jobs.when_due(
       database,
       state => state.renders.times(it => it.redraw),
-      (state, tx, id) => work.continue_redraw(edit state, id, tx.now),
+      (state, tx, id) => redrawing.continue_redraw(edit state, id, tx.now),
     )
   )
 }
@@ -83,7 +85,7 @@ fn post(owner: Owner, request: Request, order: Order) -> Response {
   check_budget(order)
   database.write(request, owner, (state, tx) => {
     id = tx.new_id()
-    work.post(edit state, id, order)
+    orders.post(edit state, id, order)
     Created(view(state, id)).respond()
   })
 }
@@ -118,7 +120,7 @@ fn change_order(owner: Owner, request: Request, id: Str, patch: OrderPatch) -> R
     }
 
     check_budget(order.changed_by(patch.changes.value))
-    work.change_order(edit state, id, patch.changes.value, tx.now)
+    orders.change_order(edit state, id, patch.changes.value, tx.now)
     http.json_of(200, view(state, id))
   })
 }

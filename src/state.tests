@@ -5,6 +5,8 @@ import ./render { Changes }
 import ./samples { tally_of }
 import ./work
 import ./work/merging { Answer }
+import ./work/orders
+import ./work/redrawing
 import ./work/removal
 
 const order = Order { scene: "s", width: 2, height: 1, budget: 1000, min_samples: 4 }
@@ -13,7 +15,7 @@ const order = Order { scene: "s", width: 2, height: 1, budget: 1000, min_samples
 fn claimed() -> State {
   var state = State {}
   state.workers.insert("ann", WorkerKey { hash: "ann's" })
-  work.post(edit state, "r", order)
+  orders.post(edit state, "r", order)
   _ = work.hand_out(edit state, "r", "ann", Moment.epoch())
   state
 }
@@ -30,7 +32,7 @@ test "a worker can't let workers in, post a render or change an order" {
   expect broken_by(claimed(), _ => {}) == ""
   expect broken_by(claimed(), state => state.workers.put("bo", WorkerKey { hash: "h" }))
     .contains("lets workers in")
-  expect broken_by(claimed(), state => work.post(edit state, "other", order))
+  expect broken_by(claimed(), state => orders.post(edit state, "other", order))
     .contains("posts a render")
   expect broken_by(claimed(), state => {
     _ = state.renders.update("r", render => { render.order.min_samples = 2 })
@@ -179,17 +181,18 @@ fn end_redraw(edit state: State) {
 test "a redrawing can't pass over a finished area that lacks the new minimum, or lags" {
   var raised = claimed(), lagging = left_behind()
   answer(edit raised, 4)
-  work.change_order(edit raised, "r", Changes { min_samples: 5 }, Moment.epoch())
-  work.change_order(edit lagging, "r", Changes { min_samples: 3 }, Moment.epoch())
+  orders.change_order(edit raised, "r", Changes { min_samples: 5 }, Moment.epoch())
+  orders.change_order(edit lagging, "r", Changes { min_samples: 3 }, Moment.epoch())
   for before in [raised, lagging] {
-    expect broken_by(before, state => work.continue_redraw(edit state, "r", Moment.epoch())) == ""
+    expect broken_by(before, state => redrawing.continue_redraw(edit state, "r", Moment.epoch()))
+      == ""
     expect broken_by(before, end_redraw).contains("finished too early")
   }
 }
 
 test "a tile that awaits its redrawing may keep a finished area, but can't be given one" {
   var before = left_behind()
-  work.change_order(edit before, "r", Changes { min_samples: 5 }, Moment.epoch())
+  orders.change_order(edit before, "r", Changes { min_samples: 5 }, Moment.epoch())
   expect broken_by(before, state => work.expire(edit state, 1)) == ""
 
   _ = before.plans.update(("r", 0), plan => { plan.areas[0].status = :noisy })

@@ -6,170 +6,17 @@ import ./area { Area }
 import ./catch_up
 import ./minimum
 import ./rect { Coordinate, Rect }
-import ./render { Changes, Order }
-import ./schedule { Plan }
+import ./schedule
 import ./sheet { Sheet }
-import ./state { Claim, Contributor, Hold, Redraw, Render, State, next_turn }
+import ./state { Claim, Contributor, Hold, Render, State }
 import ./tally { Batch }
-import ./terms/books { counts_add_up, totals_add_up }
+import ./terms/books
 import ./terms/holds { holds_fit }
 import ./terms/redrawn { keeps_areas_up_to_date }
-import ./terms/removed { removed_are_gone }
-import ./terms/spending { is_for_minimum, is_within_budget, reserves_add_up }
+import ./terms/spending { is_for_minimum, is_within_budget }
 import ./terms/valid { areas_fit, is_all_finished, is_valid, lacks_minimum }
 import ./work/claims { adds_claim }
 import ./work/merging { Answer, fits_claim }
-import ./work/rows { edit_plan, edit_render }
-import ./work/tiles
-
-pub fn post(edit state: State, id: Str, order: Order) {
-  claim if is_valid(old state) { is_valid(state) }
-  claim if is_valid(old state) { keeps_areas_up_to_date(old state, state) }
-
-  state.renders.insert(id, Render { order })
-  tiles = order.whole().cut_by_tiles()
-  for done, tile in tiles {
-    invariant every i in 0..done { state.plans.row((id, tiles[i].tile())) is not none }
-    invariant every key: (Text, Int) {
-      if old state.plans.row(key) is some(plan) { identical(state.plans.row(key), some(plan)) }
-    }
-
-    invariant if is_valid(old state) {
-      areas_fit(state)
-        and holds_fit(state)
-        and totals_add_up(state)
-        and counts_add_up(state)
-        and reserves_add_up(state)
-        and removed_are_gone(state)
-    }
-
-    invariant if is_valid(old state) { keeps_areas_up_to_date(old state, state) }
-
-    proof valid.covering_fits([Area.untouched(tile)], none, tile, tile.tile(), order)
-    prove redrawn.are_drawn_from(
-      [Area.untouched(tile)],
-      none,
-      tile.tile(),
-      order.whole(),
-      order.quality(),
-    )
-    prove redrawn.is_lacking_from(
-      tile.pixel_count() * order.min_samples,
-      none,
-      tile.tile(),
-      order.whole(),
-      order.quality(),
-    )
-    state.plans.insert((id, tile.tile()), Plan {
-      areas: [Area.untouched(tile)],
-      lacking: tile.pixel_count() * order.min_samples,
-    })
-  }
-}
-
-// Claims that are out keep all that they were given, so only later ones go by the new order.
-pub fn change_order(edit state: State, id: Str, changes: Changes, now: Moment) {
-  // Nothing is lost: the totals, the shares, the workers' counts and the claims are as they were.
-  claim identical(state, State { ..old state, renders: state.renders })
-  claim state.renders.differs_only_at(old state.renders, id)
-  claim every worker: Text, answer: Answer {
-    fits_claim(state, worker, answer) == fits_claim(old state, worker, answer)
-  }
-
-  claim old state.renders.row(id) is some(was)
-    and state.renders.row(id) is some(changed)
-    and changed.order == was.order.changed_by(changes)
-    and (changed.counted, changed.reserved) == (was.counted, was.reserved)
-    and changed.is_updating()
-      == (was.is_updating()
-        or changed.order.min_samples != was.order.min_samples
-        or changed.order.target_noise != was.order.target_noise)
-
-  claim if is_valid(old state) { is_valid(state) }
-  claim if is_valid(old state) { keeps_areas_up_to_date(old state, state) }
-
-  edit_render(edit state, id, render => {
-    wanted = render.order.changed_by(changes)
-    if wanted.quality() == render.order.quality() {
-      // The areas stay, so keep the very target that they were drawn for, though -0 equals 0.
-      render.order = Order { ..wanted, target_noise: render.order.target_noise }
-    } else {
-      // A redrawing that's under way starts again, since the tiles that it has done are out of
-      // date.
-      render.order = wanted
-      render.redraw = Redraw { due: now }
-    }
-  })
-}
-
-// Other changes wait for each step of a redrawing, so it handles only this many tiles.
-const redraw_step = 16
-
-pub fn continue_redraw(edit state: State, id: Str, now: Moment) {
-  claim only_redraws(old state, state, id)
-
-  // Each step ends the redrawing, or else moves it on.
-  claim if state.is_updating(id) { next_to_redraw(state, id) > next_to_redraw(old state, id) }
-  claim if is_valid(old state) { is_valid(state) }
-  claim if is_valid(old state) { keeps_areas_up_to_date(old state, state) }
-
-  due = next_turn(state.renders.get(id)?.redraw?.due else return, now)
-  for done in 0..redraw_step {
-    invariant if state.is_updating(id) {
-      next_to_redraw(state, id) >= next_to_redraw(old state, id) + done
-    }
-
-    redraw_next_tile(edit state, id, due)
-  }
-}
-
-// Does nothing once the redrawing has ended.
-fn redraw_next_tile(edit state: State, id: Str, due: Moment) {
-  claim only_redraws(old state, state, id)
-  claim if state.is_updating(id) {
-    old state.is_updating(id) and next_to_redraw(state, id) > next_to_redraw(old state, id)
-  }
-
-  claim if is_valid(old state) { is_valid(state) }
-  claim if is_valid(old state) { keeps_areas_up_to_date(old state, state) }
-
-  tile = state.renders.get(id)?.redraw?.next_tile else return
-  tiles.draw_areas(edit state, id, tile, state.totals_of(id, tile))
-  next = tile_after(state, id, tile)
-  edit_render(edit state, id, render => {
-    render.redraw = next.map(next_tile => Redraw { next_tile, due })
-  })
-
-  prove if areas_fit(old state) { areas_fit(state) }
-}
-
-fn tile_after(state: State, id: Str, tile: Int) -> Int? {
-  claim if result is some(next) { next > tile }
-
-  // No tile is skipped.
-  claim every other: Int {
-    if other > tile and state.plans.row((id, other)) is not none {
-      result is some(next) and next <= other
-    }
-  }
-
-  (_, next) = try state.plans.all().under(id).after((id, tile)).limit(1).keys().first()
-  next
-}
-
-spec fn next_to_redraw(state: State, id: Str) -> Int {
-  state.renders.row(id)?.redraw?.next_tile else 0
-}
-
-// Nothing has changed but the plans, and how far this render's redrawing has got.
-spec fn only_redraws(before: State, after: State, id: Str) -> Bool {
-  identical(after, State { ..before, renders: after.renders, plans: after.plans })
-    and after.renders.differs_only_at(before.renders, id)
-    and identical(
-      after.renders.row(id).map(render => Render { ..render, redraw: none }),
-      before.renders.row(id).map(render => Render { ..render, redraw: none }),
-    )
-}
 
 pub type Progress = rendering | finished | out_of_budget
 pub Progress is Json
@@ -619,22 +466,4 @@ pub fn revoke(edit state: State, worker: Str) {
   }
 
   state.workers.remove(worker)
-}
-
-// Counts what the pixels lack in a tile that an earlier release stored. Its areas stay as they are.
-pub fn count_lacking(edit state: State, id: Str, tile: Int) {
-  claim if is_valid(old state) { is_valid(state) }
-  claim keeps_areas_up_to_date(old state, state)
-
-  order = state.renders.get(id)?.order else panic("a tile has a render")
-  whole = rect.tile_rect(tile, order.whole())
-  lacking = minimum.lacking_in(state.totals_of(id, tile), whole, order.min_samples)
-  prove redrawn.is_lacking_from(
-    lacking,
-    state.totals.row((id, tile)),
-    tile,
-    order.whole(),
-    order.quality(),
-  )
-  edit_plan(edit state, id, tile, plan => { plan.lacking = lacking })
 }

@@ -1,10 +1,14 @@
 // Random histories of a render, checked against a plain list of the results that should count.
 import random
 import server/saved_state
+import ./render { Changes, Order }
 import ./samples { tally_of }
+import ./schedule { Plan }
 import ./state { WorkerKey, owner_role }
 import ./tally { Tally }
 import ./work/merging { merge }
+import ./work/orders { change_order, post }
+import ./work/redrawing { continue_redraw, redraw_next_tile }
 import ./work/removal { continue_removal, start_removal }
 
 // Two tiles, of which the first can be divided twice.
