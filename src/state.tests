@@ -4,10 +4,12 @@ import ./area { Area }
 import ./render { Changes }
 import ./samples { tally_of }
 import ./work
+import ./work/expiry
 import ./work/merging { Answer }
 import ./work/orders
 import ./work/redrawing
 import ./work/removal
+import ./work/renewal
 
 const order = Order { scene: "s", width: 2, height: 1, budget: 1000, min_samples: 4 }
 
@@ -97,7 +99,7 @@ test "a result can't be counted again, though the totals would still add up" {
 
 test "a late claim can't be dropped, unless it's answered or its worker is being removed" {
   var late = claimed()
-  work.expire(edit late, 1)
+  expiry.expire(edit late, 1)
   expect broken_by(late, state => state.claims.remove(1)).contains("a claim lasts")
   expect broken_by(late, state => answer(edit state, 1)) == ""
 
@@ -110,26 +112,26 @@ test "a token can't be revoked while its worker keeps an open claim" {
     .contains("no open claim")
 
   var late = claimed()
-  work.expire(edit late, 1)
+  expiry.expire(edit late, 1)
   expect broken_by(late, state => state.workers.remove("ann"), owner_role) == ""
 }
 
 test "a worker with no token gets no claim, but one that an earlier release left it can expire" {
   var before = claimed()
   before.workers.remove("ann")
-  expect broken_by(before, state => work.expire(edit state, 1)) == ""
+  expect broken_by(before, state => expiry.expire(edit state, 1)) == ""
 
-  work.expire(edit before, 1)
+  expiry.expire(edit before, 1)
   expect broken_by(before, state => { _ = work.hand_out(edit state, "r", "ann", Moment.epoch()) })
     .contains("with a token")
-  expect broken_by(before, state => work.renew(edit state, "ann", 1, Moment.epoch()))
+  expect broken_by(before, state => renewal.renew(edit state, "ann", 1, Moment.epoch()))
     .contains("with a token")
 }
 
 test "a worker can't renew another's claim, or bring its own expiry nearer" {
   var before = claimed()
   later = Moment.epoch() + 1s
-  expect broken_by(before, state => work.renew(edit state, "ann", 1, later)) == ""
+  expect broken_by(before, state => renewal.renew(edit state, "ann", 1, later)) == ""
   expect broken_by(before, state => {
     _ = state.claims.update(1, row => {
       row.hold = row.hold.map(hold => Hold { ..hold, until: later })
@@ -137,12 +139,12 @@ test "a worker can't renew another's claim, or bring its own expiry nearer" {
   }).contains("renews a claim")
 
   before.workers.insert("bo", WorkerKey { hash: "bo's" })
-  work.expire(edit before, 1)
+  expiry.expire(edit before, 1)
   bos = work.hand_out(edit before, "r", "bo", Moment.epoch())
   for _ in 0..2 {
-    expect broken_by(before, state => work.renew(edit state, "bo", bos, later))
+    expect broken_by(before, state => renewal.renew(edit state, "bo", bos, later))
       .contains("renews a claim")
-    work.expire(edit before, bos)
+    expiry.expire(edit before, bos)
   }
 }
 
@@ -193,7 +195,7 @@ test "a redrawing can't pass over a finished area that lacks the new minimum, or
 test "a tile that awaits its redrawing may keep a finished area, but can't be given one" {
   var before = left_behind()
   orders.change_order(edit before, "r", Changes { min_samples: 5 }, Moment.epoch())
-  expect broken_by(before, state => work.expire(edit state, 1)) == ""
+  expect broken_by(before, state => expiry.expire(edit state, 1)) == ""
 
   _ = before.plans.update(("r", 0), plan => { plan.areas[0].status = :noisy })
   expect broken_by(before, state => {
@@ -223,7 +225,7 @@ test "an area under a quarter of its tile's average can't be marked finished" {
 }
 
 test "a tile may keep the areas that an earlier release gave it, until its totals change" {
-  expect broken_by(left_behind(), state => work.expire(edit state, 1)) == ""
+  expect broken_by(left_behind(), state => expiry.expire(edit state, 1)) == ""
   expect broken_by(left_behind(), state => {
     stale = state.plans.get(("r", 0))?.areas else panic("the tile has a plan")
     pixels = [tally_of([500]), tally_of([500, 500, 500, 500])]
@@ -266,5 +268,5 @@ test "a worker who's being removed can't answer or renew, even before its claims
   var state = claimed()
   removal.start_removal(edit state, "r", "ann", Moment.epoch())
   expect answer(edit state, 4) fails error.Error { status: 403, .. }
-  expect work.renew(edit state, "ann", 1, Moment.epoch()) fails error.Error { status: 403, .. }
+  expect renewal.renew(edit state, "ann", 1, Moment.epoch()) fails error.Error { status: 403, .. }
 }

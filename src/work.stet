@@ -16,7 +16,6 @@ import ./terms/redrawn { keeps_areas_up_to_date }
 import ./terms/spending { is_for_minimum, is_within_budget }
 import ./terms/valid { areas_fit, is_all_finished, is_valid, lacks_minimum }
 import ./work/claims { adds_claim }
-import ./work/merging { Answer, fits_claim }
 
 pub type Progress = rendering | finished | out_of_budget
 pub Progress is Json
@@ -275,195 +274,4 @@ fn no_work(progress: Progress) -> error.Error {
     :finished => error.conflict("Every area is finished.", code: "finished")
     :out_of_budget => error.conflict("The budget is spent.", code: "out_of_budget")
   }
-}
-
-// Gives a claim the render's present `claim_seconds` from now, unless it already has longer.
-pub fn renew(edit state: State, worker: Str, seed: Int, now: Moment) {
-  claim if succeeds { is_own_claim(old state, worker, seed) }
-  claim if fails { identical(state, old state) }
-
-  // An open claim can always be renewed, and a late one whenever there's room for it.
-  claim if is_valid(old state) and old state.claims.row(seed) is some(was) {
-    succeeds
-      == (is_own_claim(old state, worker, seed)
-        and (was.hold is not none or has_room(old state, was)))
-  }
-
-  // Only its hold changes. The expiry comes no nearer, and an open claim keeps its reserve.
-  claim if succeeds {
-    old state.claims.row(seed) is some(was)
-      and old state.renders.row(was.render) is some(posted)
-      and state.claims.row(seed)?.hold is some(given)
-      and state.claims.row(seed) == Claim { ..was, hold: given }
-      and if was.hold is some(earlier) {
-        given.until == max(earlier.until, now + Duration.from_seconds(posted.order.claim_seconds))
-          and given.reserved == earlier.reserved
-      } else {
-        given.until == now + Duration.from_seconds(posted.order.claim_seconds)
-          and given.reserved == was.batch * (was.rect.width * was.rect.height)
-      }
-  }
-
-  // Nothing is lost: the totals, the shares, the workers' counts and other claims are as they were.
-  claim identical(state, State {
-    ..old state,
-    claims: state.claims,
-    plans: state.plans,
-    renders: state.renders,
-  })
-
-  claim state.claims.differs_only_at(old state.claims, seed)
-  claim every name: Text, answer: Answer {
-    fits_claim(state, name, answer) == fits_claim(old state, name, answer)
-  }
-
-  // Only work toward the minimum is opened again past the budget.
-  claim if succeeds
-      and is_valid(old state)
-      and old state.claims.row(seed) is some(was)
-      and was.hold is none {
-    is_within_budget(state, was.render) or is_for_minimum(state, was.render, was.rect, was.batch)
-  }
-
-  claim if is_valid(old state) { is_valid(state) }
-  claim if is_valid(old state) { keeps_areas_up_to_date(old state, state) }
-
-  held = claims.own_claim(state, worker, seed)
-  render = state.renders.get(held.render) else panic("a claim has a render")
-  until = render.order.expiry_from(now)
-  if held.hold is some(hold) {
-    claims.postpone(edit state, seed, max(hold.until, until))
-  } else {
-    check_room(state, held)
-    proof {
-      if is_valid(state) {
-        spending.asked_is_reserved(state, held.render)
-        prove render.counted == books.samples_in_totals(state, held.render)
-      }
-    }
-
-    claims.reopen(edit state, seed, Hold { until, reserved: held.batch * held.rect.pixel_count() })
-  }
-}
-
-spec fn is_own_claim(state: State, worker: Str, seed: Int) -> Bool {
-  state.claims.row(seed) is some(held)
-    and held.worker == worker
-    and (state.contributors.row((held.render, held.worker))?.standing else :active) is :active
-}
-
-// The worker may have another open claim, none overlaps this one, and the budget allows it.
-spec fn has_room(state: State, late: Claim) -> Bool {
-  is_apart = every seed: Int {
-    if state.claims.row(seed) is some(other)
-        and other.render == late.render
-        and other.hold is not none {
-      not other.rect.overlaps(late.rect)
-    }
-  }
-
-  is_paid_for = state.renders.row(late.render) is some(render)
-    and render.counted + render.reserved + late.batch * (late.rect.width * late.rect.height)
-      <= render.order.budget
-
-  claims.count_open(state, late.worker) < 256
-    and is_apart
-    and (is_paid_for or is_for_minimum(state, late.render, late.rect, late.batch))
-}
-
-// A late claim gave up its rectangle and its part of the budget, and either may have gone since.
-fn check_room(state: State, late: Claim) {
-  claim if is_valid(state) and late.rect.is_in_one_tile() { succeeds == has_room(state, late) }
-  claim if succeeds and late.rect.is_in_one_tile() { holds.is_free(state, late.render, late.rect) }
-
-  claims.refuse_if_full(state, late.worker)
-  tile = late.rect.tile()
-  plan = state.plans.get((late.render, tile)) else panic("every tile has a plan")
-  if plan.claimed.any(rect => rect.overlaps(late.rect)) {
-    fail error.conflict(
-      "An open claim overlaps this one. Its result still counts.",
-      code: "area_taken",
-    )
-  }
-
-  proof {
-    if is_valid(state) and late.rect.is_in_one_tile() {
-      holds.free_rect_meets_no_claim(state, late.render, late.rect)
-    }
-  }
-
-  render = state.renders.get(late.render) else panic("a claim has a render")
-  if late.batch * late.rect.pixel_count() <= render.unspent() { return }
-
-  // As in handing out, only work toward the minimum goes past the budget.
-  most = render.order.min_samples - late.batch
-  if not area.has_at_most(state.totals_of(late.render, tile), late.rect, most) {
-    fail error.conflict(
-      "The budget can't pay for this claim. Its result still counts.",
-      code: "over_budget",
-    )
-  }
-}
-
-// Makes a claim late. Whoever takes its area next gets a new seed, so both results can count.
-pub fn expire(edit state: State, seed: Int) {
-  claim old state.claims.row(seed) is some(was)
-    and state.claims.row(seed) == Claim { ..was, hold: none }
-  claim state.claims.differs_only_at(old state.claims, seed)
-
-  // No result that would have been accepted is refused for being late.
-  claim every worker: Text, answer: Answer {
-    fits_claim(state, worker, answer) == fits_claim(old state, worker, answer)
-  }
-
-  claim if is_valid(old state) { is_valid(state) }
-  claim if is_valid(old state) { keeps_areas_up_to_date(old state, state) }
-
-  held = state.claims.get(seed) else panic("the claim was just listed")
-  claims.release(edit state, held)
-  state.claims.put(seed, Claim { ..held, hold: none })
-  prove if holds_fit(old state) { holds.claims_are_listed(state) }
-  prove if holds_fit(old state) { holds.listed_are_open(state) }
-  prove if holds_fit(old state) { holds.open_claims_are_apart(state) }
-}
-
-// Takes a worker's token away, and makes its open claims late. It has at most `max_open_claims`, so
-// they fit in one change. Its results stay: removing those is a separate decision, for each render.
-pub fn revoke(edit state: State, worker: Str) {
-  claim succeeds == (old state.workers.row(worker) is not none)
-  claim state.workers.row(worker) is none
-
-  // The worker's claims are all late, and everyone else's are as they were.
-  claim if succeeds {
-    every seed: Int {
-      if old state.claims.row(seed) is some(was) and was.worker == worker {
-        state.claims.row(seed) == Claim { ..was, hold: none }
-      } else {
-        state.claims.row(seed) == old state.claims.row(seed)
-      }
-    }
-  }
-
-  claim identical(state.totals, old state.totals) and identical(state.shares, old state.shares)
-  claim if is_valid(old state) { is_valid(state) }
-  claim if is_valid(old state) { keeps_areas_up_to_date(old state, state) }
-
-  _ = error.found(state.workers.get(worker))
-  seeds = state.claims.all_with_key(it => it.open_for, worker).keys()
-  for done, seed in seeds {
-    invariant every i in 0..done { state.claims.row(seeds[i])?.hold is none }
-    invariant every other: Int {
-      state.claims.row(other) == old state.claims.row(other)
-        or (old state.claims.row(other) is some(was)
-          and was.worker == worker
-          and state.claims.row(other) == Claim { ..was, hold: none })
-    }
-
-    invariant if is_valid(old state) { is_valid(state) }
-    invariant if is_valid(old state) { keeps_areas_up_to_date(old state, state) }
-
-    expire(edit state, seed)
-  }
-
-  state.workers.remove(worker)
 }

@@ -6,10 +6,13 @@ import ./samples { tally_of }
 import ./schedule { Plan }
 import ./state { WorkerKey, owner_role }
 import ./tally { Tally }
-import ./work/merging { merge }
+import ./work/expiry { expire }
+import ./work/merging { Answer, merge }
 import ./work/orders { change_order, post }
 import ./work/redrawing { continue_redraw, redraw_next_tile }
 import ./work/removal { continue_removal, start_removal }
+import ./work/renewal { renew }
+import ./work/revoking { revoke }
 
 // Two tiles, of which the first can be divided twice.
 const order = Order { scene: "s", width: 35, height: 8, budget: 35 * 8 * 24, min_samples: 4 }

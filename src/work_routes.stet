@@ -7,7 +7,9 @@ import ./access
 import ./rect { Rect }
 import ./state { State, database }
 import ./work
+import ./work/expiry
 import ./work/merging { Answer }
+import ./work/renewal
 
 pub fn add_routes(edit router: http.Router<Text>) {
   router.write("POST /renders/:id/claims", take_claim)
@@ -20,7 +22,7 @@ pub fn add_routes(edit router: http.Router<Text>) {
     () => jobs.when_due(
       database,
       state => state.claims.times(it => it.expires),
-      (state, _, seed) => work.expire(edit state, seed),
+      (state, _, seed) => expiry.expire(edit state, seed),
     )
   )
 }
@@ -62,7 +64,7 @@ fn take_claim(caller: http.SignedIn<Text>, request: Request, id: Str) -> Respons
 
 fn renew(caller: http.SignedIn<Text>, request: Request, seed: Int) -> Response {
   database.write(request, caller, (state, tx) => {
-    work.renew(edit state, access.worker(tx), seed, tx.now)
+    renewal.renew(edit state, access.worker(tx), seed, tx.now)
     http.json_of(200, view(state, seed))
   })
 }

@@ -7,7 +7,7 @@ import server/http { Request, Response }
 import server/verbs { Verbs }
 import ./access { Owner }
 import ./state { WorkerKey, WorkerName, database }
-import ./work
+import ./work/revoking
 
 pub fn add_routes(edit router: http.Router<Text>) {
   router.read("GET /workers", list)
@@ -37,7 +37,7 @@ fn invite(owner: Owner, request: Request, new: NewWorker) -> Response {
 
 fn revoke(owner: Owner, request: Request, name: Str) -> Response {
   database.write(request, owner, (state, _) => {
-    work.revoke(edit state, name)
+    revoking.revoke(edit state, name)
     http.empty(204)
   })
 }
