@@ -9,8 +9,8 @@ import server/verbs { Verbs }
 import ./access { Owner, Viewer }
 import ./render { Changes, Order }
 import ./state { Standing, State, database }
-import ./work { Progress }
 import ./work/orders
+import ./work/progress { Progress, progress }
 import ./work/redrawing
 import ./work/removal
 
@@ -61,7 +61,7 @@ fn view(state: State, id: Str) -> RenderView {
   RenderView {
     id,
     order: render.order,
-    status: work.progress(state, id, render),
+    status: progress(state, id, render),
     updating: render.is_updating(),
     samples_counted: render.counted,
     samples_reserved: render.reserved,

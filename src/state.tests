@@ -3,8 +3,8 @@
 import ./area { Area }
 import ./render { Changes }
 import ./samples { tally_of }
-import ./work
 import ./work/expiry
+import ./work/handing_out
 import ./work/merging { Answer }
 import ./work/orders
 import ./work/redrawing
@@ -18,7 +18,7 @@ fn claimed() -> State {
   var state = State {}
   state.workers.insert("ann", WorkerKey { hash: "ann's" })
   orders.post(edit state, "r", order)
-  _ = work.hand_out(edit state, "r", "ann", Moment.epoch())
+  _ = handing_out.hand_out(edit state, "r", "ann", Moment.epoch())
   state
 }
 
@@ -122,8 +122,10 @@ test "a worker with no token gets no claim, but one that an earlier release left
   expect broken_by(before, state => expiry.expire(edit state, 1)) == ""
 
   expiry.expire(edit before, 1)
-  expect broken_by(before, state => { _ = work.hand_out(edit state, "r", "ann", Moment.epoch()) })
-    .contains("with a token")
+  expect broken_by(before, state => {
+    _ = handing_out.hand_out(edit state, "r", "ann", Moment.epoch())
+  }).contains("with a token")
+
   expect broken_by(before, state => renewal.renew(edit state, "ann", 1, Moment.epoch()))
     .contains("with a token")
 }
@@ -140,7 +142,7 @@ test "a worker can't renew another's claim, or bring its own expiry nearer" {
 
   before.workers.insert("bo", WorkerKey { hash: "bo's" })
   expiry.expire(edit before, 1)
-  bos = work.hand_out(edit before, "r", "bo", Moment.epoch())
+  bos = handing_out.hand_out(edit before, "r", "bo", Moment.epoch())
   for _ in 0..2 {
     expect broken_by(before, state => renewal.renew(edit state, "bo", bos, later))
       .contains("renews a claim")

@@ -1,14 +1,20 @@
 // Random histories of a render, checked against a plain list of the results that should count.
+import error
 import random
 import server/saved_state
+import ./area { Area }
+import ./rect { Rect }
 import ./render { Changes, Order }
 import ./samples { tally_of }
 import ./schedule { Plan }
-import ./state { WorkerKey, owner_role }
+import ./sheet { Sheet }
+import ./state { Claim, Hold, Render, State, WorkerKey, owner_role }
 import ./tally { Tally }
 import ./work/expiry { expire }
+import ./work/handing_out { hand_out }
 import ./work/merging { Answer, merge }
 import ./work/orders { change_order, post }
+import ./work/progress { progress }
 import ./work/redrawing { continue_redraw, redraw_next_tile }
 import ./work/removal { continue_removal, start_removal }
 import ./work/renewal { renew }

@@ -6,8 +6,8 @@ import server/verbs { Verbs }
 import ./access
 import ./rect { Rect }
 import ./state { State, database }
-import ./work
 import ./work/expiry
+import ./work/handing_out
 import ./work/merging { Answer }
 import ./work/renewal
 
@@ -57,7 +57,7 @@ fn view(state: State, seed: Int) -> ClaimView {
 
 fn take_claim(caller: http.SignedIn<Text>, request: Request, id: Str) -> Response {
   database.write(request, caller, (state, tx) => {
-    seed = work.hand_out(edit state, id, access.worker(tx), tx.now)
+    seed = handing_out.hand_out(edit state, id, access.worker(tx), tx.now)
     Created(view(state, seed)).respond()
   })
 }

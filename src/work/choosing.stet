@@ -1,71 +1,20 @@
-// The changes that a render goes through: posting it, changing its order, handing out its areas,
-// renewing the claims, merging the results, and revoking a worker or removing its results again.
-import error
-import json { Json }
-import ./area { Area }
-import ./catch_up
-import ./minimum
-import ./rect { Coordinate, Rect }
-import ./schedule
-import ./sheet { Sheet }
-import ./state { Claim, Contributor, Hold, Render, State }
-import ./tally { Batch }
-import ./terms/books
-import ./terms/holds { holds_fit }
-import ./terms/redrawn { keeps_areas_up_to_date }
-import ./terms/spending { is_for_minimum, is_within_budget }
-import ./terms/valid { areas_fit, is_all_finished, is_valid, lacks_minimum }
-import ./work/claims { adds_claim }
-
-pub type Progress = rendering | finished | out_of_budget
-pub Progress is Json
-
-pub fn progress(state: State, id: Str, render: Render) -> Progress {
-  claim (result is :finished)
-    == (is_all_finished(state, id) and not is_removing_any(state, id) and not state.is_updating(id))
-  claim if state.is_updating(id) { result is :rendering }
-
-  // A finished render has its minimum in every pixel of the picture.
-  claim every x: Coordinate, y: Coordinate {
-    if result is :finished and is_valid(state) { not lacks_minimum(state, id, x, y) }
-  } by {
-    valid.finished_areas_leave_no_pixel_short(state, id, x, y)
-  }
-
-  // What's finished now may not be once it's redrawn, or the rest of a worker's results have gone.
-  if state.is_updating(id) or has_removal(state, id) { return :rendering }
-  if has_only_finished_tiles(state, id) { return :finished }
-  if render.reserved > 0 or next_job(state, id, render) is not none {
-    :rendering
-  } else {
-    :out_of_budget
-  }
-}
-
-fn has_removal(state: State, id: Str) -> Bool {
-  claim result == is_removing_any(state, id)
-
-  rows = state.contributors.all().under(id).to_list()
-  prove every (key, row) in rows { state.contributors.row((id, key.1)) == row }
-  rows.any(((_, row)) => row.standing is :removing(_))
-}
-
-fn has_only_finished_tiles(state: State, id: Str) -> Bool {
-  claim result == is_all_finished(state, id)
-
-  state.plans.count_by(it => it.unfinished, id) == 0
-}
-
-spec fn is_removing_any(state: State, id: Str) -> Bool {
-  any worker: Text {
-    state.contributors.row((id, worker))?.standing is some(:removing(_))
-  }
-}
+// Decides what the next claim is for.
+import ../area { Area }
+import ../catch_up
+import ../minimum
+import ../rect { Coordinate, Rect }
+import ../schedule
+import ../sheet { Sheet }
+import ../state { Render, State }
+import ../tally { Batch }
+import ../terms/holds { holds_fit }
+import ../terms/spending { is_for_minimum }
+import ../terms/valid { areas_fit }
 
 // The area may be just part of a stored one, if it's behind or short.
-data Job { area: Area, batch: Batch }
+pub data Job { area: Area, batch: Batch }
 
-fn next_job(state: State, id: Str, render: Render) -> Job? {
+pub fn next_job(state: State, id: Str, render: Render) -> Job? {
   claim if state.is_updating(id) { result is none }
   claim if result is some(job) and job.area.status is not :short {
     render.counted + render.reserved + job.batch * job.area.rect.pixel_count()
@@ -180,7 +129,7 @@ fn job_for_minimum(totals: Sheet, short: Area, render: Render, lacking: Size) ->
 
 // The rectangle is in an area that isn't finished. If that area is behind, the rectangle's average
 // count is less than half of its tile's.
-spec fn needs_work(state: State, id: Str, part: Rect) -> Bool {
+pub spec fn needs_work(state: State, id: Str, part: Rect) -> Bool {
   state.renders.row(id) is some(render)
     and state.plans.row((id, part.tile())) is some(plan)
     and any each in plan.areas {
@@ -197,81 +146,10 @@ spec fn needs_work(state: State, id: Str, part: Rect) -> Bool {
 
 // The rectangle is in an area that's short or behind, or else no open claim overlaps a noisy area
 // with more than four times its noise.
-spec fn needs_no_wait(state: State, id: Str, part: Rect) -> Bool {
+pub spec fn needs_no_wait(state: State, id: Str, part: Rect) -> Bool {
   state.plans.row((id, part.tile())) is some(plan) and any each in plan.areas {
     part.is_within(each.rect)
       and (each.status is :short | :behind
         or (each.noise is some(noise) and not holds.has_noise_over(state, id, 4.0 * noise)))
-  }
-}
-
-// Gives the worker the area that most needs work, under a new seed. Returns the seed.
-pub fn hand_out(edit state: State, id: Str, worker: Str, now: Moment) -> Int {
-  claim if succeeds { old state.last_seed < result <= state.last_seed }
-  claim if succeeds { adds_claim(old state, state, id, result) }
-
-  // No claim goes by an earlier order's areas.
-  claim if old state.is_updating(id) { fails }
-
-  // Only work toward the minimum is handed out past the budget.
-  claim if succeeds and is_valid(old state) {
-    state.claims.row(result) is some(taken)
-      and taken.render == id
-      and taken.worker == worker
-      and taken.hold is not none
-      and (is_within_budget(state, id) or is_for_minimum(state, id, taken.rect, taken.batch))
-  }
-
-  // Nor is anything else handed out with samples that the minimum still needs.
-  claim if succeeds and is_valid(old state) {
-    state.claims.row(result) is some(taken)
-      and (spending.can_pay(old state, id, taken.rect, taken.batch)
-        or is_for_minimum(state, id, taken.rect, taken.batch))
-  }
-
-  // Catching up spends nothing on pixels that already average half of their tile's count.
-  claim if succeeds and is_valid(old state) {
-    state.claims.row(result) is some(taken) and needs_work(old state, id, taken.rect)
-  }
-
-  // The budget isn't spent on mild noise just because someone else has the worst of it.
-  claim if succeeds and is_valid(old state) {
-    state.claims.row(result) is some(taken) and needs_no_wait(old state, id, taken.rect)
-  }
-
-  claim if is_valid(old state) { is_valid(state) }
-  claim if is_valid(old state) { keeps_areas_up_to_date(old state, state) }
-
-  render = error.found(state.renders.get(id))
-  claims.refuse_if_removed(state, id, worker)
-  claims.refuse_if_full(state, worker)
-  Job { area, batch } = next_job(state, id, render) else fail no_work(progress(state, id, render))
-  prove if is_valid(state) { needs_work(state, id, area.rect) }
-  hold = Hold {
-    until: render.order.expiry_from(now),
-    reserved: schedule.reserve_for(area, render.order, batch),
-  }
-
-  if not state.contributors.has((id, worker)) {
-    state.contributors.insert((id, worker), Contributor {})
-  }
-
-  given = Claim { render: id, worker, rect: area.rect, batch, hold }
-  proof {
-    if is_valid(old state) {
-      spending.asked_is_reserved(old state, id)
-      prove is_valid(state)
-      prove render.counted == books.samples_in_totals(state, id)
-    }
-  }
-
-  claims.open_claim(edit state, given)
-}
-
-fn no_work(progress: Progress) -> error.Error {
-  match progress {
-    :rendering => error.conflict("Ask again when other results are in.", code: "wait")
-    :finished => error.conflict("Every area is finished.", code: "finished")
-    :out_of_budget => error.conflict("The budget is spent.", code: "out_of_budget")
   }
 }
