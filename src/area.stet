@@ -2,6 +2,7 @@
 //
 // The areas depend on nothing but the tile's totals and the quality that's wanted. So they too are
 // the same whatever order the results came in, and removing a worker leaves no mark on them.
+import ./counts
 import ./noise
 import ./rect { Coordinate, Rect }
 import ./render { Quality, max_samples_per_pixel }
@@ -147,7 +148,7 @@ fn measure(totals: Sheet, rect: Rect, quality: Quality, quota: Int) -> Area {
   claim fits_counts(result, totals, quality, quota)
   claim has_its_fewest(result, totals)
 
-  fewest = fewest_samples(totals, rect)
+  fewest = counts.fewest_samples(totals, rect)
   if fewest < quality.min_samples { return Area { rect, status: :short, fewest, noise: none } }
 
   amount = noise_in(totals, rect, quality)
@@ -162,75 +163,6 @@ fn measure(totals: Sheet, rect: Rect, quality: Quality, quota: Int) -> Area {
   }
 
   Area { rect, status, fewest, noise: amount }
-}
-
-pub fn fewest_samples(totals: Sheet, rect: Rect) -> Int {
-  claim every x: Coordinate, y: Coordinate {
-    if rect.has(x, y) { result <= totals.at(x, y).count }
-  }
-
-  claim any x: Coordinate, y: Coordinate { rect.has(x, y) and result == totals.at(x, y).count }
-
-  var fewest = totals.at(rect.x, rect.y).count
-  for y in rect.y..rect.y + rect.height {
-    for x in rect.x..rect.x + rect.width {
-      invariant every i: Coordinate, j: Coordinate {
-        if rect.has(i, j) and (j, i) < (y, x) { fewest <= totals.at(i, j).count }
-      }
-
-      fewest = min(fewest, totals.at(x, y).count)
-    }
-  }
-
-  fewest
-}
-
-// A part of the rectangle in which no pixel has more than `most` samples. It starts at the first
-// such pixel, of which there has to be one, and runs as far right and then as far down as it can.
-pub fn poor_part(totals: Sheet, rect: Rect, most: Int) -> Rect {
-  claim result.is_within(rect)
-  claim every x: Coordinate, y: Coordinate {
-    if result.has(x, y) { totals.at(x, y).count <= most }
-  }
-
-  var part = first_poor_pixel(totals, rect, most) else panic("some pixel has that few samples")
-  while part.x + part.width < rect.x + rect.width {
-    wider = Rect { ..part, width: part.width + 1 }
-    if not has_at_most(totals, wider, most) { break }
-    part = wider
-  }
-
-  while part.y + part.height < rect.y + rect.height {
-    taller = Rect { ..part, height: part.height + 1 }
-    if not has_at_most(totals, taller, most) { break }
-    part = taller
-  }
-
-  part
-}
-
-fn first_poor_pixel(totals: Sheet, rect: Rect, most: Int) -> Rect? {
-  for y in rect.y..rect.y + rect.height {
-    for x in rect.x..rect.x + rect.width {
-      if totals.at(x, y).count <= most { return Rect { x, y, width: 1, height: 1 } }
-    }
-  }
-
-  none
-}
-
-pub fn has_at_most(totals: Sheet, rect: Rect, most: Int) -> Bool {
-  claim result == every x: Coordinate, y: Coordinate {
-    if rect.has(x, y) { totals.at(x, y).count <= most }
-  }
-
-  for y in rect.y..rect.y + rect.height {
-    for x in rect.x..rect.x + rect.width {
-      if totals.at(x, y).count > most { return false }
-    }
-  }
-
-  true
 }
 
 fn noise_in(totals: Sheet, rect: Rect, quality: Quality) -> F64 {

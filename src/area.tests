@@ -112,6 +112,6 @@ test "areas never overlap, in a tile of any shape" {
 test "the poor part runs right and then down from the first poor pixel" {
   patch = Rect { x: each(32, 61), y: each(64, 90), width: 3, height: each(1, 5) }
   totals = painted(tile, (x, y) => if patch.has(x, y) or (x, y) == (40, 95) { [7] } else { flat })
-  expect poor_part(totals, tile, each(1, 3)) == patch
-  expect poor_part(totals, tile, 4) == tile
+  expect counts.poor_part(totals, tile, each(1, 3)) == patch
+  expect counts.poor_part(totals, tile, 4) == tile
 }

@@ -1,6 +1,7 @@
 // Which pixels of a behind area are traced, so that it catches up with its tile.
 import ./area
-import ./rect { Coordinate, Rect, max_side }
+import ./counts { samples_in_rows, samples_in_run }
+import ./rect { Coordinate, Rect }
 import ./sheet { Sheet }
 
 // That's all of the area while it's far behind, since its lagging pixels may be scattered, and take
@@ -16,13 +17,13 @@ pub fn part_to_trace(totals: Sheet, tile: Rect, behind: Rect) -> Rect {
 
   claim if has_samples(totals, behind) { is_under_half(totals, tile, result) }
 
-  in_area = samples_in(totals, behind)
+  in_area = counts.samples_in(totals, behind)
   if 2 * in_area * tile.pixel_count() < totals.sample_count() * behind.pixel_count() {
     return behind
   }
 
   most = area.quota_of(totals, tile) - 1
-  part = area.poor_part(totals, behind, most)
+  part = counts.poor_part(totals, behind, most)
   proof {
     if has_samples(totals, behind) {
       prove totals.at(part.x, part.y).count <= most
@@ -31,24 +32,6 @@ pub fn part_to_trace(totals: Sheet, tile: Rect, behind: Rect) -> Rect {
   }
 
   part
-}
-
-pub fn samples_in(totals: Sheet, rect: Rect) -> Int {
-  claim result == samples_in_rows(totals, rect, rect.height)
-
-  var samples = 0
-  for y in rect.y..rect.y + rect.height {
-    invariant samples == samples_in_rows(totals, rect, y - rect.y)
-
-    for x in rect.x..rect.x + rect.width {
-      invariant samples
-        == samples_in_rows(totals, rect, y - rect.y) + samples_in_run(totals, rect.x, y, x - rect.x)
-
-      samples += totals.at(x, y).count
-    }
-  }
-
-  samples
 }
 
 // Each pixel has less than a quarter of its tile's average count.
@@ -71,17 +54,6 @@ pub spec fn is_under_half(totals: Sheet, tile: Rect, rect: Rect) -> Bool {
   opaque
   2 * samples_in_rows(totals, rect, rect.height) * (tile.width * tile.height)
     < totals.samples() * (rect.width * rect.height)
-}
-
-// The samples in the rectangle's first rows.
-spec fn samples_in_rows(totals: Sheet, rect: Rect, rows: Int) -> Int {
-  range_list(0, rows).sum(down => samples_in_run(totals, rect.x, rect.y + down, rect.width))
-}
-
-spec fn samples_in_run(totals: Sheet, left: Int, y: Int, width: Int) -> Int {
-  range_list(left, left + width).sum(x => {
-    if 0 <= x < max_side and 0 <= y < max_side { totals.at(x, y).count } else { 0 }
-  })
 }
 
 proof fn lagging_is_under_half(totals: Sheet, tile: Rect, rect: Rect, most: Int) {

@@ -2,7 +2,7 @@
 import error
 import server/saved_state { Tx }
 import server/store
-import ./area
+import ./counts
 import ./rect { Rect }
 import ./render { Order, max_samples_per_pixel }
 import ./schedule { Plan }
@@ -358,7 +358,7 @@ fn State.meets_minimum(self, id: Str, tile: Int) -> Bool {
   finished = plan.areas.filter(each => each.status is :finished)
   if finished.is_empty() { return true }  // This saves reading the disk.
   totals = @totals_of(id, tile)
-  finished.all(each => area.fewest_samples(totals, each.rect) >= render.order.min_samples)
+  finished.all(each => counts.fewest_samples(totals, each.rect) >= render.order.min_samples)
 }
 
 fn State.keeps_up(self, id: Str, tile: Int) -> Bool {
@@ -369,7 +369,7 @@ fn State.keeps_up(self, id: Str, tile: Int) -> Bool {
   totals = @totals_of(id, tile)
   pixels = rect.tile_rect(tile, render.order.whole()).pixel_count()
   needed = min(totals.sample_count().ceil_div(4 * pixels), max_samples_per_pixel)
-  finished.all(each => area.fewest_samples(totals, each.rect) >= needed)
+  finished.all(each => counts.fewest_samples(totals, each.rect) >= needed)
 }
 
 // Looks at the tiles from `from` up to the first that still awaits its redrawing.

@@ -2,7 +2,7 @@
 // That's not part of `is_valid`, since a tile that an earlier release stored keeps its areas until
 // its totals or the order's quality change.
 import ../area { Area }
-import ../minimum
+import ../counts
 import ../rect { Rect }
 import ../render { Quality }
 import ../sheet { Sheet }
@@ -24,7 +24,7 @@ pub spec fn are_drawn_from(
 }
 
 fn lacking_of(totals: Sheet?, tile: Int, picture: Rect, quality: Quality) -> Size {
-  minimum.lacking_in(totals else Sheet.empty(), rect.tile_rect(tile, picture), quality.min_samples)
+  counts.lacking_in(totals else Sheet.empty(), rect.tile_rect(tile, picture), quality.min_samples)
 }
 
 pub spec fn is_lacking_from(

@@ -1,6 +1,6 @@
 // Terms for claiming that the budget holds. They go by the stored samples and claims themselves,
 // whereas the code goes by a render's running totals.
-import ../minimum
+import ../counts
 import ../rect { Coordinate, Rect }
 import ../render { Order }
 import ../sheet { Sheet }
@@ -62,7 +62,7 @@ pub spec fn can_pay(state: State, id: Str, rect: Rect, batch: Batch) -> Bool {
 }
 
 fn supplied_by(totals: Sheet?, rect: Rect, order: Order, batch: Batch) -> Size {
-  minimum.lacking_in(totals else Sheet.empty(), rect, order.min_samples, most: batch)
+  counts.lacking_in(totals else Sheet.empty(), rect, order.min_samples, most: batch)
 }
 
 // The batch takes none of the rectangle's pixels beyond the minimum.

@@ -1,6 +1,7 @@
 // Decides what the next claim is for.
 import ../area { Area }
 import ../catch_up
+import ../counts
 import ../minimum
 import ../rect { Coordinate, Rect }
 import ../schedule
@@ -115,7 +116,7 @@ fn job_for_minimum(totals: Sheet, short: Area, render: Render, lacking: Size) ->
   order = render.order
   traced = minimum.part_to_trace(totals, short, order.min_samples)
   wanted = schedule.batch_for_short(traced, order)
-  supplied = minimum.lacking_in(totals, traced.rect, order.min_samples, most: wanted)
+  supplied = counts.lacking_in(totals, traced.rect, order.min_samples, most: wanted)
   left = Size.of(lacking - supplied) else panic("the picture lacks whatever these pixels do")
   if wanted * traced.rect.pixel_count() + left <= render.unspent() {
     return Job { area: traced, batch: wanted }
@@ -123,7 +124,7 @@ fn job_for_minimum(totals: Sheet, short: Area, render: Render, lacking: Size) ->
 
   // Only a short area gets work that the budget can't pay for, and only where its pixels need it.
   batch = schedule.batch_for_short(short, order)
-  part = area.poor_part(totals, short.rect, order.min_samples - batch)
+  part = counts.poor_part(totals, short.rect, order.min_samples - batch)
   Job { area: Area { ..short, rect: part }, batch }
 }
 

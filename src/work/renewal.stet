@@ -1,6 +1,6 @@
 // Gives a claim more time, and opens a late one again if there's still room for it.
 import error
-import ../area
+import ../counts
 import ../state { Claim, Hold, State }
 import ../terms/books
 import ../terms/holds
@@ -105,7 +105,7 @@ fn check_room(state: State, late: Claim) {
 
   // As in handing out, only work toward the minimum goes past the budget.
   most = render.order.min_samples - late.batch
-  if not area.has_at_most(state.totals_of(late.render, tile), late.rect, most) {
+  if not counts.has_at_most(state.totals_of(late.render, tile), late.rect, most) {
     fail error.conflict(
       "The budget can't pay for this claim. Its result still counts.",
       code: "over_budget",

@@ -1,6 +1,6 @@
 // Keeps a tile's areas, and the counts of samples, in step with its totals.
 import ../area
-import ../minimum
+import ../counts
 import ../rect
 import ../sheet { Sheet }
 import ../state { State }
@@ -29,7 +29,7 @@ pub fn draw_areas(edit state: State, id: Str, tile: Int, totals: Sheet) {
   areas = area.divide(totals, whole, order.quality())
   proof valid.covering_fits(areas, totals, whole, tile, order)
   prove redrawn.are_drawn_from(areas, totals, tile, order.whole(), order.quality())
-  lacking = minimum.lacking_in(totals, whole, order.min_samples)
+  lacking = counts.lacking_in(totals, whole, order.min_samples)
   prove redrawn.is_lacking_from(lacking, totals, tile, order.whole(), order.quality())
   edit_plan(edit state, id, tile, plan => {
     plan.areas = areas

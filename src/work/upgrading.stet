@@ -1,6 +1,6 @@
 // Brings data that an earlier release stored up to date, before the server listens.
 import server/rules
-import ../minimum
+import ../counts
 import ../rect
 import ../state { State, database }
 import ../terms/redrawn { keeps_areas_up_to_date }
@@ -30,7 +30,7 @@ fn count_lacking(edit state: State, id: Str, tile: Int) {
 
   order = state.renders.get(id)?.order else panic("a tile has a render")
   whole = rect.tile_rect(tile, order.whole())
-  lacking = minimum.lacking_in(state.totals_of(id, tile), whole, order.min_samples)
+  lacking = counts.lacking_in(state.totals_of(id, tile), whole, order.min_samples)
   prove redrawn.is_lacking_from(
     lacking,
     state.totals.row((id, tile)),
