@@ -1,8 +1,6 @@
-// Decides which area gets work next, and how much.
+// What's stored about each tile's areas, and the order in which they get work.
 import ./area { Area }
 import ./rect { Rect }
-import ./render { Order }
-import ./tally { Batch, max_batch }
 
 // What's known about one tile. `claimed` has the rectangle of each claim that's still open. Those
 // needn't match the areas, which a result for another part of the tile may have redrawn.
@@ -76,38 +74,4 @@ pub fn rank(area: Area) -> (Int, Int) {
   if area.status is :behind { return (1, area.fewest) }
   amount = area.noise else panic("only a short area's noise is unknown")
   (2, (amount * -1e9).to_int() else panic("noise is a number of levels"))
-}
-
-// How many samples to ask of each pixel of an area that has its minimum. Returns none if the budget
-// can't spare one for each.
-//
-// A noisy area has its samples doubled, which cuts its noise by about 30%. Less would take more
-// requests, and more would overshoot while other areas wait. The part of a behind area that's
-// traced is treated the same.
-pub fn batch_for(area: Area, order: Order, spare: Int) -> Batch? {
-  require area.status is :behind | :noisy
-  require area.fewest >= order.min_samples
-  claim (result is none) == (spare < area.rect.pixel_count())
-  claim if result is some(batch) { batch * area.rect.pixel_count() <= spare }
-
-  affordable = spare / area.rect.pixel_count()
-  if affordable < 1 { return none }
-  min(min(area.fewest, max_batch), affordable)
-}
-
-// What a short area's poorest pixel lacks, as far as one claim can ask for it, whatever the budget.
-pub fn batch_for_short(area: Area, order: Order) -> Batch {
-  require area.fewest < order.min_samples
-  claim area.fewest + result <= order.min_samples
-
-  min(order.min_samples - area.fewest, max_batch)
-}
-
-// How much of the budget a claim sets aside while it's open. That's at least the rest of the area's
-// even share, or the others could spend everything while one slow worker holds the noisiest area.
-pub fn reserve_for(area: Area, order: Order, batch: Batch) -> Int {
-  claim result >= batch * area.rect.pixel_count()
-
-  even_share = order.budget / (order.width * order.height)
-  max(batch, even_share - area.fewest) * area.rect.pixel_count()
 }

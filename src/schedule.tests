@@ -1,5 +1,3 @@
-const order = Order { scene: "s", width: 12, height: 4, budget: 48 * 100, min_samples: 16 }
-
 fn square(x: Int) -> Rect { Rect { x, y: 0, width: 4, height: 4 } }
 
 fn noisy(x: Int, noise: F64, fewest: Int = 16) -> Area {
@@ -34,29 +32,4 @@ test "an area gets no work if it's finished, or someone holds any of it" {
   speck = Rect { x: 3, y: 3, width: 1, height: 1 }
   expect Plan { areas, claimed: [speck] }.next_area() == noisy(4, 5.0)
   expect Plan { areas, claimed: [speck, square(4)] }.next_area() is none
-}
-
-test "a short area gets what it lacks, up to the largest batch" {
-  untouched = Area.untouched(square(0))
-  expect batch_for_short(Area { ..untouched, fewest: 5 }, order) == 11
-  expect batch_for_short(untouched, Order { ..order, min_samples: 5000 }) == 1024
-}
-
-test "a noisy area is doubled, as far as the budget and the largest batch allow" {
-  expect batch_for(noisy(0, 1.0, fewest: 32), order, 9999) == 32
-  expect batch_for(noisy(0, 1.0, fewest: 32), order, 16 * 3 + 15) == 3
-  expect batch_for(noisy(0, 1.0, fewest: 4096), order, 999_999) == 1024
-  expect batch_for(noisy(0, 1.0), order, each(-100, 15)) is none
-}
-
-test "a claim sets aside the area's even share, or its own cost if that's more" {
-  expect reserve_for(noisy(0, 1.0, fewest: 16), order, 16) == 16 * 84
-  expect reserve_for(noisy(0, 1.0, fewest: 128), order, 128) == 16 * 128
-}
-
-test "a behind area's batch and reserve are a noisy one's" {
-  (fewest, unspent) = (each(16, 128, 4096), each(-100, 15, 16, 63, 999_999))
-  (lagging, grainy) = (behind(0, 0.0, fewest), noisy(0, 1.0, fewest))
-  expect batch_for(lagging, order, unspent) == batch_for(grainy, order, unspent)
-  expect reserve_for(lagging, order, 16) == reserve_for(grainy, order, 16)
 }

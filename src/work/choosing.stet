@@ -1,45 +1,61 @@
 // Decides what the next claim is for.
+//
+// The area is the first that no open claim overlaps, by `schedule.rank`: short ones, then behind
+// ones, and then the noisiest. Its status decides the rest.
+//
+// - A short area gets what it lacks of the minimum, even past the budget (`job_for_minimum`).
+// - A behind area has its samples doubled, in all of it or where it lags (`part_to_catch_up`).
+// - A noisy area has its samples doubled, unless a far noisier one is being traced (`wait_ratio`).
 import ../area { Area }
-import ../catch_up
 import ../counts
-import ../minimum
 import ../rect { Coordinate, Rect }
-import ../schedule
+import ../render { MinSamples, Order }
 import ../sheet { Sheet }
 import ../state { Render, State }
-import ../tally { Batch }
+import ../tally { Batch, max_batch }
+import ../terms/choice { all_lag, has_samples, is_under_half, needs_no_wait, needs_work }
 import ../terms/holds { holds_fit }
 import ../terms/spending { is_for_minimum }
 import ../terms/valid { areas_fit }
+import ./budget
 
-// The area may be just part of a stored one, if it's behind or short.
-pub data Job { area: Area, batch: Batch }
+pub data Job {
+  area: Area,     // as it's stored
+  rect: Rect,     // the pixels to trace, which may be just part of a short or a behind area
+  batch: Batch,   // samples for each of them
+  reserved: Int,  // what the claim sets aside from the budget
+}
 
 pub fn next_job(state: State, id: Str, render: Render) -> Job? {
   claim if state.is_updating(id) { result is none }
+
+  // None of the three claims about the budget follows from the others. By this one, a behind or a
+  // noisy area never goes past it, even if the stored data isn't consistent.
   claim if result is some(job) and job.area.status is not :short {
-    render.counted + render.reserved + job.batch * job.area.rect.pixel_count()
-      <= render.order.budget
+    render.counted + render.reserved + job.batch * job.rect.pixel_count() <= render.order.budget
   }
 
+  // This adds short areas, which go past it only with samples that each pixel needs.
   claim if result is some(job) and areas_fit(state) and state.renders.row(id) == render {
-    render.counted + render.reserved + job.batch * job.area.rect.pixel_count()
-        <= render.order.budget
-      or is_for_minimum(state, id, job.area.rect, job.batch)
+    render.counted + render.reserved + job.batch * job.rect.pixel_count() <= render.order.budget
+      or is_for_minimum(state, id, job.rect, job.batch)
   }
 
+  // This also keeps back what the picture would still lack. It would cover the last claim if that
+  // figure were known never to be negative, but adding up the tiles' figures is only tested.
   claim if result is some(job) and areas_fit(state) and state.renders.row(id) == render {
-    spending.can_pay(state, id, job.area.rect, job.batch)
-      or is_for_minimum(state, id, job.area.rect, job.batch)
+    spending.can_pay(state, id, job.rect, job.batch)
+      or is_for_minimum(state, id, job.rect, job.batch)
   }
 
-  claim if result is some(job) and areas_fit(state) { holds.is_free(state, id, job.area.rect) }
+  claim if result is some(job) { job.reserved >= job.batch * job.rect.pixel_count() }
+  claim if result is some(job) and areas_fit(state) { holds.is_free(state, id, job.rect) }
   claim if result is some(job) and areas_fit(state) and state.renders.row(id) == render {
-    needs_work(state, id, job.area.rect)
+    needs_work(state, id, job.rect)
   }
 
   claim if result is some(job) and areas_fit(state) and holds_fit(state) {
-    needs_no_wait(state, id, job.area.rect)
+    needs_no_wait(state, id, job.rect)
   }
 
   if state.is_updating(id) { return none }
@@ -61,19 +77,118 @@ pub fn next_job(state: State, id: Str, render: Render) -> Job? {
   spare = render.unspent() - lacking
   if next.status is :behind {
     (totals, whole) = (state.totals_of(id, tile), rect.tile_rect(tile, render.order.whole()))
-    traced = Area { ..next, rect: catch_up.part_to_trace(totals, whole, next.rect) }
+    part = part_to_catch_up(totals, whole, next.rect)
     proof {
       if areas_fit(state) and state.renders.row(id) == render {
         prove valid.has_minimum(state.totals.row((id, tile)), next.rect, render.order.quality())
       }
     }
 
-    return Job { area: traced, batch: try schedule.batch_for(traced, render.order, spare) }
+    return job_to_double(next, part, render.order, spare)
   }
 
   noise = next.noise else panic("only a short area's noise is unknown")
   if holds_noise_over(state, id, wait_ratio * noise) { return none }
-  Job { area: next, batch: try schedule.batch_for(next, render.order, spare) }
+  job_to_double(next, next.rect, render.order, spare)
+}
+
+// `lacking` is what the whole picture lacks of the minimum.
+fn job_for_minimum(totals: Sheet, short: Area, render: Render, lacking: Size) -> Job {
+  claim result.rect.is_within(short.rect) and identical(result.area, short)
+  claim result.batch * result.rect.pixel_count() <= render.unspent()
+    or every x: Coordinate, y: Coordinate {
+      if result.rect.has(x, y) {
+        totals.at(x, y).count + result.batch <= render.order.min_samples
+      }
+    }
+
+  // At best, the samples and the reserve go by the poorest pixel in the claim itself.
+  order = render.order
+  part = part_for_minimum(totals, short.rect, order.min_samples)
+  fewest = counts.fewest_samples(totals, part)
+  wanted = batch_for_minimum(fewest, order)
+  supplied = counts.lacking_in(totals, part, order.min_samples, most: wanted)
+  left = Size.of(lacking - supplied) else panic("the picture lacks whatever these pixels do")
+  if wanted * part.pixel_count() + left <= render.unspent() {
+    reserved = budget.reserve_for(order, part, wanted, fewest)
+    return Job { area: short, rect: part, batch: wanted, reserved }
+  }
+
+  // The budget can't pay for that, so the claim has only pixels that need all of its samples. The
+  // samples and the reserve now go by the whole area's poorest pixel, which may not be among them.
+  batch = batch_for_minimum(short.fewest, order)
+  rect = counts.poor_part(totals, short.rect, order.min_samples - batch)
+  Job { area: short, rect, batch, reserved: budget.reserve_for(order, rect, batch, short.fewest) }
+}
+
+// The pixels of a short area that are traced. That's all of them at first, since its short pixels
+// may be scattered, and take a claim each. Once it averages twice the minimum, the others have had
+// enough on their account.
+fn part_for_minimum(totals: Sheet, short: Rect, min_samples: MinSamples) -> Rect {
+  claim result.is_within(short)
+  claim result == short or every x: Coordinate, y: Coordinate {
+    if result.has(x, y) { totals.at(x, y).count < min_samples }
+  }
+
+  if counts.samples_in(totals, short) < 2 * min_samples * short.pixel_count() { return short }
+  counts.poor_part(totals, short, min_samples - 1)
+}
+
+// What a pixel with `fewest` samples lacks, as far as one claim can ask for it.
+fn batch_for_minimum(fewest: Int, order: Order) -> Batch {
+  require fewest < order.min_samples
+  claim fewest + result <= order.min_samples
+
+  min(order.min_samples - fewest, max_batch)
+}
+
+// Work on part or all of an area that has its minimum. Returns none if the budget can't spare one
+// sample for each pixel.
+//
+// Doubling the samples cuts the noise by about 30%. Less would take more requests, and more would
+// overshoot while other areas wait. The samples and the reserve go by the whole area's poorest
+// pixel, which may not be in `part`.
+fn job_to_double(area: Area, part: Rect, order: Order, spare: Int) -> Job? {
+  require area.status is :behind | :noisy
+  require area.fewest >= order.min_samples
+  claim (result is none) == (spare < part.pixel_count())
+  claim if result is some(job) { job.batch * part.pixel_count() <= spare }
+
+  affordable = spare / part.pixel_count()
+  if affordable < 1 { return none }
+  batch: Batch = min(min(area.fewest, max_batch), affordable)
+  Job { area, rect: part, batch, reserved: budget.reserve_for(order, part, batch, area.fewest) }
+}
+
+// The pixels of a behind area that are traced. That's all of them while it's far behind, since its
+// lagging pixels may be scattered, and take a claim each. After that it's only lagging pixels:
+// tracing the others too would raise the tile's average faster than a pixel that drops its samples
+// could follow.
+fn part_to_catch_up(totals: Sheet, tile: Rect, behind: Rect) -> Rect {
+  claim result.is_within(behind)
+  claim if is_under_half(totals, tile, behind) {
+    result == behind
+  } else {
+    all_lag(totals, tile, result)
+  }
+
+  claim if has_samples(totals, behind) { is_under_half(totals, tile, result) }
+
+  in_area = counts.samples_in(totals, behind)
+  if 2 * in_area * tile.pixel_count() < totals.sample_count() * behind.pixel_count() {
+    return behind
+  }
+
+  most = area.quota_of(totals, tile) - 1
+  part = counts.poor_part(totals, behind, most)
+  proof {
+    if has_samples(totals, behind) {
+      prove totals.at(part.x, part.y).count <= most
+      choice.lagging_is_under_half(totals, tile, part, most)
+    }
+  }
+
+  part
 }
 
 // A noisy area waits while one with more than this many times its noise is being traced. Otherwise
@@ -101,56 +216,4 @@ fn holds_noise_over(state: State, id: Str, limit: F64) -> Bool {
   }
 
   not over.is_empty()
-}
-
-// `lacking` is what the whole picture lacks of the minimum.
-fn job_for_minimum(totals: Sheet, short: Area, render: Render, lacking: Size) -> Job {
-  claim result.area.rect.is_within(short.rect) and result.area.status == short.status
-  claim result.batch * result.area.rect.pixel_count() <= render.unspent()
-    or every x: Coordinate, y: Coordinate {
-      if result.area.rect.has(x, y) {
-        totals.at(x, y).count + result.batch <= render.order.min_samples
-      }
-    }
-
-  order = render.order
-  traced = minimum.part_to_trace(totals, short, order.min_samples)
-  wanted = schedule.batch_for_short(traced, order)
-  supplied = counts.lacking_in(totals, traced.rect, order.min_samples, most: wanted)
-  left = Size.of(lacking - supplied) else panic("the picture lacks whatever these pixels do")
-  if wanted * traced.rect.pixel_count() + left <= render.unspent() {
-    return Job { area: traced, batch: wanted }
-  }
-
-  // Only a short area gets work that the budget can't pay for, and only where its pixels need it.
-  batch = schedule.batch_for_short(short, order)
-  part = counts.poor_part(totals, short.rect, order.min_samples - batch)
-  Job { area: Area { ..short, rect: part }, batch }
-}
-
-// The rectangle is in an area that isn't finished. If that area is behind, the rectangle's average
-// count is less than half of its tile's.
-pub spec fn needs_work(state: State, id: Str, part: Rect) -> Bool {
-  state.renders.row(id) is some(render)
-    and state.plans.row((id, part.tile())) is some(plan)
-    and any each in plan.areas {
-      part.is_within(each.rect)
-        and each.status is not :finished
-        and if each.status is :behind {
-          state.totals.row((id, part.tile())) is some(totals) and any whole: Rect {
-            whole.is_tile_of(render.order.whole(), part.tile())
-              and catch_up.is_under_half(totals, whole, part)
-          }
-        }
-    }
-}
-
-// The rectangle is in an area that's short or behind, or else no open claim overlaps a noisy area
-// with more than four times its noise.
-pub spec fn needs_no_wait(state: State, id: Str, part: Rect) -> Bool {
-  state.plans.row((id, part.tile())) is some(plan) and any each in plan.areas {
-    part.is_within(each.rect)
-      and (each.status is :short | :behind
-        or (each.noise is some(noise) and not holds.has_noise_over(state, id, 4.0 * noise)))
-  }
 }

@@ -1,12 +1,12 @@
 // Gives a worker a new claim, or says why there's none. choosing.stet decides what it's for.
 import error
-import ../schedule
 import ../state { Claim, Contributor, Hold, State }
 import ../terms/books
+import ../terms/choice { needs_no_wait, needs_work }
 import ../terms/redrawn { keeps_areas_up_to_date }
 import ../terms/spending { is_for_minimum, is_within_budget }
 import ../terms/valid { is_valid }
-import ./choosing { Job, needs_no_wait, needs_work }
+import ./choosing
 import ./claims { adds_claim }
 import ./progress { Progress, progress }
 
@@ -50,19 +50,14 @@ pub fn hand_out(edit state: State, id: Str, worker: Str, now: Moment) -> Int {
   render = error.found(state.renders.get(id))
   claims.refuse_if_removed(state, id, worker)
   claims.refuse_if_full(state, worker)
-  Job { area, batch } =
-    choosing.next_job(state, id, render) else fail no_work(progress(state, id, render))
-  prove if is_valid(state) { needs_work(state, id, area.rect) }
-  hold = Hold {
-    until: render.order.expiry_from(now),
-    reserved: schedule.reserve_for(area, render.order, batch),
-  }
-
+  job = choosing.next_job(state, id, render) else fail no_work(progress(state, id, render))
+  prove if is_valid(state) { needs_work(state, id, job.rect) }
+  hold = Hold { until: render.order.expiry_from(now), reserved: job.reserved }
   if not state.contributors.has((id, worker)) {
     state.contributors.insert((id, worker), Contributor {})
   }
 
-  given = Claim { render: id, worker, rect: area.rect, batch, hold }
+  given = Claim { render: id, worker, rect: job.rect, batch: job.batch, hold }
   proof {
     if is_valid(old state) {
       spending.asked_is_reserved(old state, id)
