@@ -9,6 +9,7 @@ import server/verbs { Verbs }
 import ./access { Owner, Viewer }
 import ./render { Changes, Order }
 import ./state { Standing, State, database }
+import ./work/budget
 import ./work/orders
 import ./work/progress { Progress, progress }
 import ./work/redrawing
@@ -72,17 +73,8 @@ fn view(state: State, id: Str) -> RenderView {
   }
 }
 
-fn check_budget(order: Order) {
-  if order.budget < order.minimum_cost() {
-    fail error.bad_request(
-      "The minimum alone takes {order.minimum_cost()} samples.",
-      code: "budget_too_small",
-    )
-  }
-}
-
 fn post(owner: Owner, request: Request, order: Order) -> Response {
-  check_budget(order)
+  budget.check_covers_minimum(order)
   database.write(request, owner, (state, tx) => {
     id = tx.new_id()
     orders.post(edit state, id, order)
@@ -119,7 +111,7 @@ fn change_order(owner: Owner, request: Request, id: Str, patch: OrderPatch) -> R
       fail error.bad_request("The scene, the size and white can't change.", code: "cannot_change")
     }
 
-    check_budget(order.changed_by(patch.changes.value))
+    budget.check_covers_minimum(order.changed_by(patch.changes.value))
     orders.change_order(edit state, id, patch.changes.value, tx.now)
     http.json_of(200, view(state, id))
   })

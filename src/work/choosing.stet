@@ -41,8 +41,8 @@ pub fn next_job(state: State, id: Str, render: Render) -> Job? {
       or is_for_minimum(state, id, job.rect, job.batch)
   }
 
-  // This also keeps back what the picture would still lack. It would cover the last claim if that
-  // figure were known never to be negative, but adding up the tiles' figures is only tested.
+  // This also keeps back what the picture would still lack. It would cover the one above if that
+  // figure were proved never to be negative, but adding up the tiles' figures is only tested.
   claim if result is some(job) and areas_fit(state) and state.renders.row(id) == render {
     spending.can_pay(state, id, job.rect, job.batch)
       or is_for_minimum(state, id, job.rect, job.batch)
@@ -69,12 +69,11 @@ pub fn next_job(state: State, id: Str, render: Render) -> Job? {
 
   next = plan.next_area() else panic("a plan is only queued if it has work")
 
-  lacking = state.lacking(id)
   if next.status is :short {
-    return job_for_minimum(state.totals_of(id, tile), next, render, lacking)
+    return job_for_minimum(state.totals_of(id, tile), next, render, state.lacking(id))
   }
 
-  spare = render.unspent() - lacking
+  spare = budget.spare(state, id, render)
   if next.status is :behind {
     (totals, whole) = (state.totals_of(id, tile), rect.tile_rect(tile, render.order.whole()))
     part = part_to_catch_up(totals, whole, next.rect)
@@ -107,9 +106,7 @@ fn job_for_minimum(totals: Sheet, short: Area, render: Render, lacking: Size) ->
   part = part_for_minimum(totals, short.rect, order.min_samples)
   fewest = counts.fewest_samples(totals, part)
   wanted = batch_for_minimum(fewest, order)
-  supplied = counts.lacking_in(totals, part, order.min_samples, most: wanted)
-  left = Size.of(lacking - supplied) else panic("the picture lacks whatever these pixels do")
-  if wanted * part.pixel_count() + left <= render.unspent() {
+  if budget.can_pay_for_short(render, lacking, totals, part, wanted) {
     reserved = budget.reserve_for(order, part, wanted, fewest)
     return Job { area: short, rect: part, batch: wanted, reserved }
   }

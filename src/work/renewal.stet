@@ -1,12 +1,12 @@
 // Gives a claim more time, and opens a late one again if there's still room for it.
 import error
-import ../counts
 import ../state { Claim, Hold, State }
 import ../terms/books
 import ../terms/holds
 import ../terms/redrawn { keeps_areas_up_to_date }
 import ../terms/spending { is_for_minimum, is_within_budget }
 import ../terms/valid { is_valid }
+import ./budget
 import ./claims
 import ./merging { Answer, fits_claim }
 
@@ -85,8 +85,7 @@ fn check_room(state: State, late: Claim) {
   claim if succeeds and late.rect.is_in_one_tile() { holds.is_free(state, late.render, late.rect) }
 
   claims.refuse_if_full(state, late.worker)
-  tile = late.rect.tile()
-  plan = state.plans.get((late.render, tile)) else panic("every tile has a plan")
+  plan = state.plans.get((late.render, late.rect.tile())) else panic("every tile has a plan")
   if plan.claimed.any(rect => rect.overlaps(late.rect)) {
     fail error.conflict(
       "An open claim overlaps this one. Its result still counts.",
@@ -100,12 +99,7 @@ fn check_room(state: State, late: Claim) {
     }
   }
 
-  render = state.renders.get(late.render) else panic("a claim has a render")
-  if late.batch * late.rect.pixel_count() <= render.unspent() { return }
-
-  // As in handing out, only work toward the minimum goes past the budget.
-  most = render.order.min_samples - late.batch
-  if not counts.has_at_most(state.totals_of(late.render, tile), late.rect, most) {
+  if not budget.allows_late(state, late) {
     fail error.conflict(
       "The budget can't pay for this claim. Its result still counts.",
       code: "over_budget",
