@@ -7,6 +7,7 @@ import ./access { Viewer }
 import ./area { Status }
 import ./drawing
 import ./noise
+import ./paging { PageWanted }
 import ./rect { Coordinate, Rect, Side }
 import ./render { Order }
 import ./state { State, database }
@@ -100,7 +101,6 @@ fn order_of_areas(state: State, id: Str) -> Order {
 data AreaView { rect: Rect, status: Status, fewest_samples: Int, noise: F64? }
 AreaView is Json { writes_null = true }
 
-data PageWanted is http.Query { from: Text = "" }
 data AreasView is Json { areas: List<AreaView>, next: Text? }
 
 const tiles_per_page = 256

@@ -7,6 +7,7 @@ import server/http { Accepted, Created, Reply, Request, Response }
 import server/jobs
 import server/verbs { Verbs }
 import ./access { Owner, Viewer }
+import ./paging { PageWanted }
 import ./render { Changes, Order }
 import ./state { Standing, State, database }
 import ./work/budget
@@ -117,7 +118,6 @@ fn change_order(owner: Owner, request: Request, id: Str, patch: OrderPatch) -> R
   })
 }
 
-data PageWanted is http.Query { from: Text = "" }
 data RenderList is Json { renders: List<RenderView>, next: Text? }
 
 fn list(_: Viewer, request: Request, wanted: PageWanted) -> RenderList {

@@ -353,23 +353,25 @@ fn State.adds_up(self, id: Str, tile: Int) -> Bool {
 }
 
 fn State.meets_minimum(self, id: Str, tile: Int) -> Bool {
-  render = @renders.get(id) else return false
-  plan = @plans.get((id, tile)) else return false
-  finished = plan.areas.filter(each => each.status is :finished)
-  if finished.is_empty() { return true }  // This saves reading the disk.
-  totals = @totals_of(id, tile)
-  finished.all(each => counts.fewest_samples(totals, each.rect) >= render.order.min_samples)
+  @finished_areas_have(id, tile, (order, _) => order.min_samples)
 }
 
 fn State.keeps_up(self, id: Str, tile: Int) -> Bool {
+  @finished_areas_have(id, tile, (order, totals) => {
+    pixels = rect.tile_rect(tile, order.whole()).pixel_count()
+    min(totals.sample_count().ceil_div(4 * pixels), max_samples_per_pixel)
+  })
+}
+
+// Whether each pixel in the tile's finished areas has the number of samples that `needed` returns.
+fn State.finished_areas_have(self, id: Str, tile: Int, needed: fn(Order, Sheet) -> Int) -> Bool {
   render = @renders.get(id) else return false
   plan = @plans.get((id, tile)) else return false
   finished = plan.areas.filter(each => each.status is :finished)
   if finished.is_empty() { return true }  // This saves reading the disk.
   totals = @totals_of(id, tile)
-  pixels = rect.tile_rect(tile, render.order.whole()).pixel_count()
-  needed = min(totals.sample_count().ceil_div(4 * pixels), max_samples_per_pixel)
-  finished.all(each => counts.fewest_samples(totals, each.rect) >= needed)
+  least = needed(render.order, totals)
+  finished.all(each => counts.fewest_samples(totals, each.rect) >= least)
 }
 
 // Looks at the tiles from `from` up to the first that still awaits its redrawing.

@@ -1,6 +1,11 @@
-// Edits to rows that are known to exist.
+// Reads and edits rows that are known to exist.
+import ../render { Order }
 import ../schedule { Plan }
 import ../state { Contributor, Render, State }
+
+pub fn order_of(state: State, id: Str) -> Order {
+  state.renders.get(id)?.order else panic("a tile has a render")
+}
 
 pub fn edit_render(edit state: State, id: Str, change: fn(edit Render)) {
   if not state.renders.update(id, change) { panic("a render is never removed") }

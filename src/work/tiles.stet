@@ -2,6 +2,7 @@
 import ../area
 import ../counts
 import ../rect
+import ../render { Order }
 import ../sheet { Sheet }
 import ../state { State }
 import ../terms/books
@@ -9,7 +10,7 @@ import ../terms/redrawn { keeps_areas_up_to_date }
 import ../terms/removed { is_removed }
 import ../terms/spending { reserves_add_up }
 import ../terms/valid { plans_fit }
-import ./rows { edit_contributor, edit_plan, edit_render }
+import ./rows { edit_contributor, edit_plan, edit_render, order_of }
 
 // Saves a tile's totals, and draws its areas afresh.
 pub fn set_totals(edit state: State, id: Str, tile: Int, take totals: Sheet) {
@@ -24,17 +25,23 @@ pub fn set_totals(edit state: State, id: Str, tile: Int, take totals: Sheet) {
 }
 
 pub fn draw_areas(edit state: State, id: Str, tile: Int, totals: Sheet) {
-  order = state.renders.get(id)?.order else panic("a tile has a render")
+  order = order_of(state, id)
   whole = rect.tile_rect(tile, order.whole())
   areas = area.divide(totals, whole, order.quality())
   proof valid.covering_fits(areas, totals, whole, tile, order)
   prove redrawn.are_drawn_from(areas, totals, tile, order.whole(), order.quality())
-  lacking = counts.lacking_in(totals, whole, order.min_samples)
-  prove redrawn.is_lacking_from(lacking, totals, tile, order.whole(), order.quality())
+  lacking = lacking_in_tile(totals, tile, order)
   edit_plan(edit state, id, tile, plan => {
     plan.areas = areas
     plan.lacking = lacking
   })
+}
+
+// What the tile's pixels lack of the minimum.
+pub fn lacking_in_tile(totals: Sheet, tile: Int, order: Order) -> Size {
+  claim redrawn.is_lacking_from(result, totals, tile, order.whole(), order.quality())
+
+  counts.lacking_in(totals, rect.tile_rect(tile, order.whole()), order.min_samples)
 }
 
 pub fn count_samples(edit state: State, id: Str, worker: Str, samples: Int) {

@@ -1,11 +1,10 @@
 // Brings data that an earlier release stored up to date, before the server listens.
 import server/rules
-import ../counts
-import ../rect
 import ../state { State, database }
 import ../terms/redrawn { keeps_areas_up_to_date }
 import ../terms/valid { is_valid }
-import ./rows { edit_plan }
+import ./rows { edit_plan, order_of }
+import ./tiles
 
 // An earlier release didn't store what a tile lacks of the minimum, which the budget now keeps
 // back.
@@ -28,15 +27,6 @@ fn count_lacking(edit state: State, id: Str, tile: Int) {
   claim if is_valid(old state) { is_valid(state) }
   claim keeps_areas_up_to_date(old state, state)
 
-  order = state.renders.get(id)?.order else panic("a tile has a render")
-  whole = rect.tile_rect(tile, order.whole())
-  lacking = counts.lacking_in(state.totals_of(id, tile), whole, order.min_samples)
-  prove redrawn.is_lacking_from(
-    lacking,
-    state.totals.row((id, tile)),
-    tile,
-    order.whole(),
-    order.quality(),
-  )
+  lacking = tiles.lacking_in_tile(state.totals_of(id, tile), tile, order_of(state, id))
   edit_plan(edit state, id, tile, plan => { plan.lacking = lacking })
 }
