@@ -82,3 +82,36 @@ pub proof fn free_rect_meets_no_claim(state: State, id: Str, free: Rect) {
     if state.claims.row(seed) is some(found) { rect.tiles_are_apart(found.rect, free) }
   }
 }
+
+// One claim has been given more time, made late or taken away. If that ended its hold, its plan has
+// stopped listing its rectangle, and the plans are otherwise as they were.
+pub proof fn still_fit(before: State, after: State, seed: Int) {
+  require after.last_seed == before.last_seed and after.claims.differs_only_at(before.claims, seed)
+  require before.claims.row(seed) is some(was)
+    and if after.claims.row(seed) is some(now) {
+      now.render == was.render
+        and now.rect == was.rect
+        and (now.hold is none or was.hold is not none)
+    }
+
+  require every id: Text, tile: Int {
+    (after.plans.row((id, tile)) is none) == (before.plans.row((id, tile)) is none)
+  }
+
+  require every id: Text, tile: Int, rect: Rect {
+    is_freed = rect.tile() == tile
+      and is_open_on(before.claims.row(seed), id, rect)
+      and not is_open_on(after.claims.row(seed), id, rect)
+    is_listed(after, id, tile, rect) == (is_listed(before, id, tile, rect) and not is_freed)
+  }
+
+  claim if holds_fit(before) { holds_fit(after) }
+
+  prove if holds_fit(before) { claims_are_listed(after) }
+  prove if holds_fit(before) { listed_are_open(after) }
+  prove if holds_fit(before) { open_claims_are_apart(after) }
+}
+
+spec fn is_listed(state: State, id: Str, tile: Int, rect: Rect) -> Bool {
+  state.plans.row((id, tile)) is some(plan) and plan.claimed.has(rect)
+}

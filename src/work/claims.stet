@@ -3,7 +3,7 @@
 import error
 import ../state { Claim, Hold, State }
 import ../terms/books { counts_add_up }
-import ../terms/holds { holds_fit }
+import ../terms/holds
 import ../terms/redrawn { keeps_areas_up_to_date }
 import ../terms/removed { is_removed }
 import ../terms/spending { reserves_add_up }
@@ -53,20 +53,10 @@ pub fn open_claim(edit state: State, taken: Claim) -> Int {
   claim keeps_areas_up_to_date(old state, state)
 
   seed = state.last_seed + 1
+  if state.claims.has(seed) { panic("no claim has a seed beyond the last") }
   state.last_seed = seed
-  state.claims.insert(seed, taken)
-  set_aside(edit state, taken)
-  proof {
-    if is_valid(old state) and may_open(old state, taken) {
-      holds.free_rect_meets_no_claim(old state, taken.render, taken.rect)
-      prove holds.claims_are_listed(state)
-      prove holds.listed_are_open(state)
-      prove holds.open_claims_are_apart(state)
-      prove reserves_add_up(state)
-      prove counts_add_up(state)
-    }
-  }
-
+  prove if is_valid(old state) { is_valid(state) }
+  set_aside(edit state, seed, taken)
   seed
 }
 
@@ -90,7 +80,7 @@ spec fn may_open(state: State, taken: Claim) -> Bool {
 
 // Gives a late claim a hold, and sets aside its rectangle and its part of the budget again.
 pub fn reopen(edit state: State, seed: Int, hold: Hold) {
-  require state.claims.get(seed)?.hold is none
+  proved require state.claims.row(seed)?.hold is none
   claim state.claims.differs_only_at(old state.claims, seed)
   claim old state.claims.row(seed) is some(was)
     and state.claims.row(seed) == Claim { ..was, hold }
@@ -112,19 +102,7 @@ pub fn reopen(edit state: State, seed: Int, hold: Hold) {
   claim keeps_areas_up_to_date(old state, state)
 
   late = state.claims.get(seed) else panic("the claim was just found")
-  taken = Claim { ..late, hold }
-  state.claims.put(seed, taken)
-  set_aside(edit state, taken)
-  proof {
-    if is_valid(old state) and may_open(old state, taken) {
-      holds.free_rect_meets_no_claim(old state, taken.render, taken.rect)
-      prove holds.claims_are_listed(state)
-      prove holds.listed_are_open(state)
-      prove holds.open_claims_are_apart(state)
-      prove reserves_add_up(state)
-      prove counts_add_up(state)
-    }
-  }
+  set_aside(edit state, seed, Claim { ..late, hold })
 }
 
 pub fn postpone(edit state: State, seed: Int, until: Moment) {
@@ -137,9 +115,7 @@ pub fn postpone(edit state: State, seed: Int, until: Moment) {
   held = state.claims.get(seed) else panic("the claim was just found")
   hold = held.hold else panic("the claim is open")
   state.claims.put(seed, Claim { ..held, hold: Hold { ..hold, until } })
-  prove if holds_fit(old state) { holds.claims_are_listed(state) }
-  prove if holds_fit(old state) { holds.listed_are_open(state) }
-  prove if holds_fit(old state) { holds.open_claims_are_apart(state) }
+  proof holds.still_fit(old state, state, seed)
 }
 
 // Takes a claim away for good.
@@ -151,16 +127,30 @@ pub fn withdraw(edit state: State, seed: Int) {
 
   release(edit state, state.claims.get(seed) else panic("the claim was just found"))
   state.claims.remove(seed)
-  prove if holds_fit(old state) { holds.claims_are_listed(state) }
-  prove if holds_fit(old state) { holds.listed_are_open(state) }
-  prove if holds_fit(old state) { holds.open_claims_are_apart(state) }
+  proof holds.still_fit(old state, state, seed)
 }
 
-// Keeps an open claim's rectangle and its part of the budget from the other workers.
-fn set_aside(edit state: State, taken: Claim) {
+// Stores an open claim, and keeps its rectangle and its part of the budget from the other workers.
+fn set_aside(edit state: State, seed: Int, taken: Claim) {
+  proved require state.claims.row(seed)?.hold is none
+  claim if is_valid(old state) and may_open(old state, taken) and 1 <= seed <= state.last_seed {
+    is_valid(state)
+  }
+
+  state.claims.put(seed, taken)
   edit_plan(edit state, taken.render, taken.rect.tile(), plan => plan.claimed.push(taken.rect))
   reserved = taken.hold?.reserved else 0
   edit_render(edit state, taken.render, render => { render.reserved += reserved })
+  proof {
+    if is_valid(old state) and may_open(old state, taken) and 1 <= seed <= state.last_seed {
+      holds.free_rect_meets_no_claim(old state, taken.render, taken.rect)
+      prove holds.claims_are_listed(state)
+      prove holds.listed_are_open(state)
+      prove holds.open_claims_are_apart(state)
+      prove reserves_add_up(state)
+      prove counts_add_up(state)
+    }
+  }
 }
 
 // Frees the claim's rectangle and its part of the budget, if it still holds them.

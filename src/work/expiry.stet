@@ -1,6 +1,6 @@
 // Makes a claim late when its time is up.
 import ../state { Claim, State }
-import ../terms/holds { holds_fit }
+import ../terms/holds
 import ../terms/redrawn { keeps_areas_up_to_date }
 import ../terms/valid { is_valid }
 import ./claims
@@ -23,7 +23,5 @@ pub fn expire(edit state: State, seed: Int) {
   held = state.claims.get(seed) else panic("the claim was just listed")
   claims.release(edit state, held)
   state.claims.put(seed, Claim { ..held, hold: none })
-  prove if holds_fit(old state) { holds.claims_are_listed(state) }
-  prove if holds_fit(old state) { holds.listed_are_open(state) }
-  prove if holds_fit(old state) { holds.open_claims_are_apart(state) }
+  proof holds.still_fit(old state, state, seed)
 }
