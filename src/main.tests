@@ -32,32 +32,38 @@ fn invite(name: Str) -> TestClient {
 }
 
 // An order with a minimum of 4 samples.
-fn order(width: Int, height: Int, budget: Int) -> Text {
-  json.object()
-    .put("scene", "teapot.scene")
-    .put("width", width)
-    .put("height", height)
-    .put("budget", budget)
-    .put("min_samples", 4)
-    .finish()
+fn plain_order(width: Int, height: Int, budget: Int) -> Order {
+  Order { scene: "teapot.scene", width, height, budget, min_samples: 4 }
+}
+
+// Posts a render, and returns its path.
+fn post_render(order: Order) -> Text {
+  "/renders/{owner().post("/renders", json.encode(order)).text_at("id")}"
 }
 
 test "only the owner posts a render" {
   with_server(() => {
-    posted = owner().post("/renders", order(8, 8, 256))
+    order = json.encode(plain_order(8, 8, 256))
+    posted = owner().post("/renders", order)
     expect posted.status() == 201 and posted.text_at("order.scene") == "teapot.scene"
-    expect anonymous().post("/renders", order(8, 8, 256)).status() == 401
+    expect anonymous().post("/renders", order).status() == 401
 
     stranger = as_user("stranger").with_header("authorization", "Bearer [REDACTED]")
-    expect stranger.post("/renders", order(8, 8, 256)).status() == 401
+    expect stranger.post("/renders", order).status() == 401
   })
+}
+
+// Sends an order that may be out of range, with a minimum of 4 samples.
+fn try_order(scene: Str, width: Int, height: Int, budget: Int) -> Reply {
+  sized = json.object().put("scene", scene).put("width", width).put("height", height)
+  owner().post("/renders", sized.put("budget", budget).put("min_samples", 4).finish())
 }
 
 test "an order needs a size in range, and a budget that covers the minimum" {
   with_server(() => {
-    expect owner().post("/renders", order(0, 8, 256)).status() == 400
-    expect owner().post("/renders", order(4097, 1, 100_000)).status() == 400
-    expect owner().post("/renders", order(8, 8, 255)).text_at("error") == "budget_too_small"
+    expect try_order("s", 0, 8, 256).status() == 400
+    expect try_order("s", 4097, 1, 100_000).status() == 400
+    expect try_order("s", 8, 8, 255).text_at("error") == "budget_too_small"
   })
 }
 
@@ -65,15 +71,14 @@ test "a scene has 1 to 2,000 bytes" {
   with_server(() => {
     longest = "é".repeat(1000)
     for (scene, status) in [(longest, 201), ("{longest}x", 400), ("", 400)] {
-      sent = json.object().put("scene", scene).put("width", 1).put("height", 1).put("budget", 16)
-      expect owner().post("/renders", sent.finish()).status() == status
+      expect try_order(scene, 1, 1, 4).status() == status
     }
   })
 }
 
 test "the renders are listed fifty to a page, newest first" {
   with_server(() => {
-    posted = List.filled_by(51, _ => post_render(1, 1, 4))
+    posted = List.filled_by(51, _ => post_render(plain_order(1, 1, 4)))
     first = owner().get("/renders")
     expect first.int_at("renders.size") == 50
     expect List.filled_by(50, i => "/renders/{first.text_at("renders.{i}.id")}")
@@ -85,15 +90,10 @@ test "the renders are listed fifty to a page, newest first" {
   })
 }
 
-// Posts a render, and returns its path.
-fn post_render(width: Int, height: Int, budget: Int) -> Text {
-  "/renders/{owner().post("/renders", order(width, height, budget)).text_at("id")}"
-}
-
 test "a worker sees the renders, newest first, until its token is revoked" {
   with_server(() => {
     ann = invite("ann")
-    (first, _) = (post_render(8, 8, 256), post_render(9, 8, 1000))
+    (first, _) = (post_render(plain_order(8, 8, 256)), post_render(plain_order(9, 8, 1000)))
     expect ann.get(first).int_at("order.width") == 8
     expect ann.get("/renders").int_at("renders.0.order.width") == 9
     expect ann.get("/renders/unknown").status() == 404
@@ -111,7 +111,7 @@ test "a worker sees the renders, newest first, until its token is revoked" {
 test "a worker can't do the owner's jobs" {
   with_server(() => {
     ann = invite("ann")
-    expect ann.post("/renders", order(8, 8, 256)).status() == 403
+    expect ann.post("/renders", json.encode(plain_order(8, 8, 256))).status() == 403
     expect ann.post("/workers", `{"name":"bo"}`).status() == 403
     expect ann.delete("/workers/ann").status() == 403
     expect ann.get("/workers").status() == 403
@@ -140,7 +140,7 @@ fn take_claim(worker: TestClient, render: Str) -> Reply { worker.post("{render}/
 test "each tile is first claimed whole, for its minimum, and by one worker" {
   with_server(() => {
     (ann, bo) = (invite("ann"), invite("bo"))
-    render = post_render(40, 8, 3200)
+    render = post_render(plain_order(40, 8, 3200))
     (first, second) = (take_claim(ann, render), take_claim(bo, render))
     expect first.json_at("rect") == `{"x":0,"y":0,"width":32,"height":8}`
     expect second.json_at("rect") == `{"x":32,"y":0,"width":8,"height":8}`
@@ -155,7 +155,7 @@ test "each tile is first claimed whole, for its minimum, and by one worker" {
 test "workers who claim at the same time get different rectangles and seeds" {
   with_server(() => {
     workers = [invite("ann"), invite("bo"), invite("cy")]
-    render = post_render(64, 1, 256)
+    render = post_render(plain_order(64, 1, 256))
     replies = simulate(only: [], () => tasks.map_index(3, i => take_claim(workers[i], render)))
     won = replies.filter(reply => reply.status() == 201)
     expect won.map(reply => reply.int_at("seed")).sorted() == [1, 2]
@@ -166,7 +166,7 @@ test "workers who claim at the same time get different rectangles and seeds" {
 test "one worker can't hold more than 256 claims" {
   with_server(() => {
     ann = invite("ann")
-    render = post_render(4096, 65, 2_000_000)
+    render = post_render(plain_order(4096, 65, 2_000_000))
     for _ in 0..256 { expect take_claim(ann, render).status() == 201 }
     expect take_claim(ann, render).text_at("error") == "too_many_claims"
     expect take_claim(invite("bo"), render).status() == 201
@@ -196,7 +196,7 @@ fn submit(worker: TestClient, answer: Answer) -> Reply {
 test "a seed is counted once, even if its result is sent three times at once" {
   with_server(() => {
     ann = invite("ann")
-    render = post_render(3, 2, 600)
+    render = post_render(plain_order(3, 2, 600))
     answer = answer_to(take_claim(ann, render), grainy)
     replies = simulate(only: [], () => tasks.map_index(3, _ => submit(ann, answer)))
     expect replies.map(reply => reply.status()).sorted() == [200, 409, 409]
@@ -209,7 +209,7 @@ test "a seed is counted once, even if its result is sent three times at once" {
 test "a result that doesn't fit its claim is refused, and can be sent again" {
   with_server(() => {
     (ann, bo) = (invite("ann"), invite("bo"))
-    render = post_render(2, 1, 600)
+    render = post_render(plain_order(2, 1, 600))
     good = answer_to(take_claim(ann, render), grainy)
     expect submit(bo, good).text_at("error") == "not_your_claim"
     expect submit(ann, Answer { ..good, seed: 2 }).status() == 404
@@ -227,7 +227,7 @@ test "a result that doesn't fit its claim is refused, and can be sent again" {
 test "a result that names another render is refused after its token and seed, and before its rectangle" {
   with_server(() => {
     (ann, bo) = (invite("ann"), invite("bo"))
-    (red, blue) = (post_render(2, 1, 8), post_render(2, 1, 8))
+    (red, blue) = (post_render(plain_order(2, 1, 8)), post_render(plain_order(2, 1, 8)))
     taken = take_claim(ann, blue)
     expect "/renders/{taken.text_at("render")}" == blue
     good = Answer { ..answer_to(taken, smooth), render: taken.text_at("render") }
@@ -249,7 +249,7 @@ test "a result that names another render is refused after its token and seed, an
 test "a smooth picture is finished when its last pixel has the minimum, and no sooner" {
   with_server(() => {
     ann = invite("ann")
-    render = post_render(2, 1, 8)
+    render = post_render(plain_order(2, 1, 8))
     var partial = answer_to(take_claim(ann, render), smooth)
     partial.pixels[1] = tally_of([9000, 9000, 9000])
     expect submit(ann, partial).status() == 200
@@ -265,7 +265,7 @@ test "a smooth picture is finished when its last pixel has the minimum, and no s
 test "a pixel that drops its samples doesn't take its whole tile past the budget" {
   with_server(() => {
     ann = invite("ann")
-    render = post_render(8, 8, 64 * 4)
+    render = post_render(plain_order(8, 8, 64 * 4))
     while ann.get(render).text_at("status") == "rendering" {
       var answer = answer_to(take_claim(ann, render), smooth)
       if answer.rect.has(0, 0) { answer.pixels[0] = tally_of([9000]) }
@@ -280,7 +280,7 @@ test "a pixel that drops its samples doesn't take its whole tile past the budget
 test "a short area is handed out whole if the budget can pay, and else just where it's short" {
   with_server(() => {
     ann = invite("ann")
-    (roomy, tight) = (post_render(4, 1, 22), post_render(4, 1, 21))
+    (roomy, tight) = (post_render(plain_order(4, 1, 22)), post_render(plain_order(4, 1, 21)))
     for render in [roomy, tight] {
       var partial = answer_to(take_claim(ann, render), smooth)
       for at in [1, 2] { partial.pixels[at] = tally_of([9000]) }
@@ -298,7 +298,7 @@ test "a short area is handed out whole if the budget can pay, and else just wher
 test "a short tile isn't traced whole with samples that another needs for its minimum" {
   with_server(() => {
     ann = invite("ann")
-    render = post_render(33, 1, 33 * 4 + 28)
+    render = post_render(plain_order(33, 1, 33 * 4 + 28))
     var partial = answer_to(take_claim(ann, render), smooth)
     partial.pixels[0] = tally_of([9000, 9000, 9000])
     expect submit(ann, partial).status() == 200
@@ -311,7 +311,7 @@ test "a short tile isn't traced whole with samples that another needs for its mi
 test "the minimum is still handed out when late results have used up the budget" {
   with_server(() => {
     ann = invite("ann")
-    render = post_render(33, 1, 33 * 4)
+    render = post_render(plain_order(33, 1, 33 * 4))
     late = take_claim(ann, render)
     wait(11m)
     work_once(ann, render, smooth)
@@ -324,7 +324,7 @@ test "the minimum is still handed out when late results have used up the budget"
 test "further work goes to the noisy corner, until the budget is spent" {
   with_server(() => {
     ann = invite("ann")
-    render = post_render(16, 16, 256 * 4 + 16 * 20)
+    render = post_render(plain_order(16, 16, 256 * 4 + 16 * 20))
     first = answer_to(take_claim(ann, render), (x, y, i) => if x >= 12 and y < 4 {
       grainy(x, y, i)
     } else {
@@ -352,7 +352,7 @@ fn work_once(worker: TestClient, render: Str, sample: fn(Int, Int, Int) -> Int) 
 test "a window shows its pixels' totals, means and noise, across tiles" {
   with_server(() => {
     ann = invite("ann")
-    render = post_render(33, 33, 100_000)
+    render = post_render(plain_order(33, 33, 100_000))
     for _ in 0..3 { work_once(ann, render, (x, y, _) => 100 * y + x) }
 
     shown = ann.get("{render}/pixels?x=31&y=31")
@@ -368,7 +368,7 @@ test "a window shows its pixels' totals, means and noise, across tiles" {
 
 test "a window has to be inside the picture, and not too large" {
   with_server(() => {
-    render = post_render(300, 300, 1_000_000)
+    render = post_render(plain_order(300, 300, 1_000_000))
     for query in ["x=300", "y=299&height=2", "x=1&width=300&height=1"] {
       expect owner().get("{render}/pixels?{query}").text_at("error") == "bad_window"
     }
@@ -380,7 +380,7 @@ test "a window has to be inside the picture, and not too large" {
 test "the map of the noise lists each area" {
   with_server(() => {
     ann = invite("ann")
-    render = post_render(33, 4, 100_000)
+    render = post_render(plain_order(33, 4, 100_000))
     work_once(ann, render, (x, y, i) => if x < 16 { smooth(x, y, i) } else { grainy(x, y, i) })
 
     map = ann.get("{render}/areas")
@@ -394,7 +394,7 @@ test "the map of the noise lists each area" {
 
 test "a large map comes in pages" {
   with_server(() => {
-    render = post_render(4096, 65, 2_000_000)
+    render = post_render(plain_order(4096, 65, 2_000_000))
     first = owner().get("{render}/areas")
     second = owner().get("{render}/areas?from={first.text_at("next")}")
     expect first.int_at("areas.size") == 256 and second.int_at("areas.size") == 128
@@ -405,7 +405,7 @@ test "a large map comes in pages" {
 test "an abandoned area goes to another worker, and the late result still counts" {
   with_server(() => {
     (ann, bo) = (invite("ann"), invite("bo"))
-    render = post_render(2, 2, 16)
+    render = post_render(plain_order(2, 2, 16))
     slow = take_claim(ann, render)
     wait(9m)
     kill()
@@ -430,7 +430,7 @@ test "an abandoned area goes to another worker, and the late result still counts
 test "the others leave an abandoned area its even share of the budget" {
   with_server(() => {
     (ann, bo) = (invite("ann"), invite("bo"))
-    render = post_render(64, 1, 64 * 16)
+    render = post_render(plain_order(64, 1, 64 * 16))
     _ = take_claim(ann, render)
     for _ in 0..3 { work_once(bo, render, grainy) }
     expect take_claim(bo, render).text_at("error") == "wait"
@@ -453,7 +453,7 @@ fn remove(name: Str, render: Str) {
 test "removing a worker puts back exactly the pixels and the areas that were there before it" {
   with_server(() => {
     (ann, bo) = (invite("ann"), invite("bo"))
-    render = post_render(8, 4, 10_000)
+    render = post_render(plain_order(8, 4, 10_000))
     work_once(ann, render, grainy)
     (pixels, areas) = (ann.get("{render}/pixels").body, ann.get("{render}/areas").body)
 
@@ -480,7 +480,8 @@ test "removing a worker puts back exactly the pixels and the areas that were the
 test "a removal reopens what the worker had finished, in that render alone" {
   with_server(() => {
     (ann, bo) = (invite("ann"), invite("bo"))
-    (render, other) = (post_render(32 * 17, 1, 32 * 17 * 4), post_render(1, 1, 4))
+    (render, other) =
+      (post_render(plain_order(32 * 17, 1, 32 * 17 * 4)), post_render(plain_order(1, 1, 4)))
     for _ in 0..17 { work_once(bo, render, smooth) }
     work_once(bo, other, smooth)
     expect ann.get(render).text_at("status") == "finished"
@@ -499,7 +500,7 @@ test "a removal reopens what the worker had finished, in that render alone" {
 test "a result that races with its worker's removal is refused or subtracted" {
   with_server(() => {
     bo = invite("bo")
-    render = post_render(1, 1, 4)
+    render = post_render(plain_order(1, 1, 4))
     answer = answer_to(take_claim(bo, render), smooth)
     simulate(only: [], () => {
       _ = tasks.all(() => submit(bo, answer), () => remove("bo", render))
@@ -512,7 +513,7 @@ test "a result that races with its worker's removal is refused or subtracted" {
 test "the picture and the map of its noise are drawn as PNG files" {
   with_server(() => {
     ann = invite("ann")
-    render = post_render(34, 2, 1000)
+    render = post_render(plain_order(34, 2, 1000))
     work_once(ann, render, (x, y, _) => if (x, y) == (3, 1) { 16_384 } else { 0 })
 
     var picture = Canvas.new(34, 2), map = Canvas.new(34, 2)
@@ -538,7 +539,7 @@ test "the picture and the map of its noise are drawn as PNG files" {
 test "a lower white sets the picture's brightness, and light above it has no noise" {
   with_server(() => {
     ann = invite("ann")
-    render = post_order(Order { scene: "s", width: 2, height: 1, budget: 32, white: 4096 })
+    render = post_render(Order { scene: "s", width: 2, height: 1, budget: 32, white: 4096 })
     taken = take_claim(ann, render)
     expect taken.int_at("white") == 4096
 
@@ -563,7 +564,7 @@ test "a lower white sets the picture's brightness, and light above it has no noi
 test "a noisy area is drawn in the color of its noise" {
   with_server(() => {
     ann = invite("ann")
-    render = post_order(Order { scene: "s", width: 4, height: 4, budget: 256 })
+    render = post_render(Order { scene: "s", width: 4, height: 4, budget: 256 })
     expect submit(ann, answer_with_spread(take_claim(ann, render), (_, _) => 9000)).status() == 200
     expect areas_of(render) == "noisy 16"
     noise = json.decode<F64>(ann.get("{render}/areas").json_at("areas.0.noise"))
@@ -624,9 +625,7 @@ const left_half = Rect { x: 0, y: 0, width: 4, height: 4 }
 const right_half = Rect { ..left_half, x: 4 }
 const both_halves = Rect { ..left_half, width: 8 }
 
-fn post_strip(width: Int, budget: Int, target_noise: F64 = 0.0) -> Text {
-  post_order(Order { scene: "lamp", width, height: 4, budget, min_samples: 2, target_noise })
-}
+const lamp_strip = Order { scene: "lamp", width: 8, height: 4, budget: 10_000, min_samples: 2 }
 
 // Takes a claim, which has to be for this rectangle and this many samples, and traces it.
 fn trace_half_lit(worker: TestClient, render: Str, rect: Rect, samples: Int) -> Answer {
@@ -663,7 +662,7 @@ fn areas_of(render: Str) -> Text {
 
 test "exactly a quarter of the tile's average is enough" {
   with_server(() => {
-    render = post_strip(8, 10_000)
+    render = post_render(lamp_strip)
     favor_the_right(render, 6)
     expect areas_of(render) == "finished 2, noisy 14"
   })
@@ -671,7 +670,7 @@ test "exactly a quarter of the tile's average is enough" {
 
 test "an area with any less is behind, though it has no noise" {
   with_server(() => {
-    render = post_strip(8, 10_000)
+    render = post_render(lamp_strip)
     favor_the_right(render, 7)
     expect areas_of(render) == "behind 2, noisy 15"
     expect owner().get("{render}/areas").json_at("areas.0.noise") == "0"
@@ -680,7 +679,7 @@ test "an area with any less is behind, though it has no noise" {
 
 test "a behind area goes before a noisy one, and removals leave no mark on either" {
   with_server(() => {
-    render = post_strip(8, 10_000)
+    render = post_render(lamp_strip)
     favor_the_right(render, 8)
     catch_up_the_left(render)
     expect areas_of(render) == "finished 4, noisy 16"
@@ -694,7 +693,7 @@ test "a behind area goes before a noisy one, and removals leave no mark on eithe
 
 test "catching up stops at the budget" {
   with_server(() => {
-    render = post_strip(8, 288)
+    render = post_render(Order { ..lamp_strip, budget: 288 })
     favor_the_right(render, 8)
     expect areas_of(render) == "behind 2, noisy 16"
     expect owner().get(render).text_at("status") == "out_of_budget"
@@ -706,7 +705,7 @@ test "catching up stops at the budget" {
 
 test "a render isn't finished until its last area has caught up" {
   with_server(() => {
-    render = post_strip(8, 10_000, target_noise: 25.0)
+    render = post_render(Order { ..lamp_strip, target_noise: 25.0 })
     favor_the_right(render, 8)
     expect areas_of(render) == "behind 2, finished 16"
     expect owner().get(render).text_at("status") == "rendering"
@@ -736,14 +735,10 @@ test "a render isn't finished until its last area has caught up" {
 test "a tile isn't behind because of another tile" {
   with_server(() => {
     ann = invite("ann")
-    render = post_strip(36, 10_000)
+    render = post_render(Order { ..lamp_strip, width: 36 })
     while ann.get(render).text_at("status") == "rendering" { work_once(ann, render, edge_lit) }
     expect areas_of(render) == "finished 2, noisy 609"
   })
-}
-
-fn post_order(wanted: Order) -> Text {
-  "/renders/{owner().post("/renders", json.encode(wanted)).text_at("id")}"
 }
 
 const two_tiles = Order { scene: "s", width: 64, height: 32, budget: 2_048_000 }
@@ -779,7 +774,7 @@ fn counts_in(render: Str, rect: Rect) -> List<Int> {
 // Posts a render whose first tile is smooth, with 16 samples in the bad pixels and 136 in the rest.
 // They get those under a higher minimum, which is then lowered to the order's.
 fn post_lopsided(ann: TestClient, wanted: Order, is_bad: fn(Int, Int) -> Bool) -> Text {
-  render = post_order(Order { ..wanted, budget: 1_000_000, min_samples: 136 })
+  render = post_render(Order { ..wanted, budget: 1_000_000, min_samples: 136 })
   var answer = answer_to(take_claim(ann, render), smooth)
   width = answer.rect.width
   for at, edit pixel in answer.pixels {
@@ -818,7 +813,8 @@ test "a pixel that drops its samples catches up alone, and the noisy tile gets t
 // On 8 by 4, the left half falls behind. Its first pixel keeps 1 sample of the fifth claim and
 // `kept` of the sixth, of which the others keep 37.
 fn fall_behind_unevenly(ann: TestClient, kept: Int) -> Text {
-  render = post_order(Order { scene: "s", width: 8, height: 4, budget: 1_000_000, min_samples: 48 })
+  render =
+    post_render(Order { scene: "s", width: 8, height: 4, budget: 1_000_000, min_samples: 48 })
   for _ in 0..4 {
     expect submit(ann, trace_half_rough(take_claim(ann, render))).status() == 200
   }
@@ -901,7 +897,7 @@ test "a revoked worker's claims are late at once, in every render, and can still
   with_server(() => {
     (ann, bo) = (invite("ann"), invite("bo"))
     all_day = Order { ..two_tiles, claim_seconds: 86_400 }
-    (a, b) = (post_order(all_day), post_order(all_day))
+    (a, b) = (post_render(all_day), post_render(all_day))
     anns = [take_claim(ann, a), take_claim(ann, a), take_claim(ann, b)]
     expect asked_for(take_claim(bo, b)) == (right_tile, 16)
 
@@ -932,7 +928,7 @@ test "a revoked worker's claims are late at once, in every render, and can still
 test "revoking a worker keeps its results, and another's claim on the same tile" {
   with_server(() => {
     (ann, bo) = (invite("ann"), invite("bo"))
-    render = post_render(8, 4, 10_000)
+    render = post_render(plain_order(8, 4, 10_000))
     work_once(ann, render, (x, _, i) => i % 2 * if x < 4 { 60_000 } else { 6000 })
     (anns, bos) = (take_claim(ann, render), take_claim(bo, render))
     expect asked_for(anns).0 == left_half and asked_for(bos).0 == right_half
@@ -949,7 +945,7 @@ test "revoking a worker keeps its results, and another's claim on the same tile"
 test "a claim or a result that races with its worker's revoking leaves nothing held" {
   with_server(() => {
     ann = invite("ann")
-    render = post_render(33, 1, 33 * 4)
+    render = post_render(plain_order(33, 1, 33 * 4))
     answer = answer_to(take_claim(ann, render), smooth)
     (_, sent, revoked) = simulate(
       only: [],
@@ -990,7 +986,7 @@ fn work_half_rough(worker: TestClient, render: Str) -> (Rect, Int) {
 test "a render that's out of budget goes on with more, and a raised minimum goes past that" {
   with_server(() => {
     ann = invite("ann")
-    render = post_order(Order { ..two_tiles, budget: 65_536 })
+    render = post_render(Order { ..two_tiles, budget: 65_536 })
     while ann.get(render).text_at("status") == "rendering" { _ = work_half_rough(ann, render) }
     expect standing_of(render) == "out_of_budget 65536"
     expect areas_of(render) == "finished 16, noisy 48"
@@ -1025,7 +1021,7 @@ fn hold_the_right(worker: TestClient, render: Str) -> Reply {
 test "an open claim keeps its reserve and its expiry, and counts past a lowered budget" {
   with_server(() => {
     ann = invite("ann")
-    render = post_order(small_strip)
+    render = post_render(small_strip)
     held = hold_the_right(ann, render)
     change(render, `{"budget": 512, "claim_seconds": 10}`)
     wait(11s)
@@ -1045,7 +1041,7 @@ test "an open claim keeps its reserve and its expiry, and counts past a lowered 
 test "a higher target noise joins and finishes the areas, and a lower one reopens them" {
   with_server(() => {
     ann = invite("ann")
-    render = post_order(Order { ..small_strip, budget: 10_000 })
+    render = post_render(Order { ..small_strip, budget: 10_000 })
     _ = work_half_rough(ann, render)
     halves = ann.get("{render}/areas")
     expect areas_of(render) == "finished 16, noisy 16"
@@ -1069,7 +1065,7 @@ test "a higher target noise joins and finishes the areas, and a lower one reopen
 test "an open claim keeps others from a redrawn area that it overlaps" {
   with_server(() => {
     ann = invite("ann")
-    render = post_order(small_strip)
+    render = post_render(small_strip)
     held = hold_the_right(ann, render)
     change(render, `{"min_samples": 64, "budget": 6400}`)
     expect areas_of(render) == "short 16" and reserved_in([render]) == [1344]
@@ -1088,7 +1084,7 @@ test "an open claim keeps others from a redrawn area that it overlaps" {
 test "a lowered minimum finishes a render, and its open claim still counts" {
   with_server(() => {
     ann = invite("ann")
-    render = post_order(Order { ..small_strip, width: 4, budget: 32_000, min_samples: 2000 })
+    render = post_render(Order { ..small_strip, width: 4, budget: 32_000, min_samples: 2000 })
     expect work_smoothly(ann, render).1 == 1024
     held = take_claim(ann, render)
     expect held.int_at("samples") == 976
@@ -1104,7 +1100,7 @@ test "a lowered minimum finishes a render, and its open claim still counts" {
 
 test "a change to the values that an order already has does nothing" {
   with_server(() => {
-    render = post_order(Order { ..small_strip, target_noise: each(0.0, 0.1) })
+    render = post_render(Order { ..small_strip, target_noise: each(0.0, 0.1) })
     before = owner().get(render)
     for same in ["\{}", before.json_at("order")] {
       reply = owner().patch(render, same)
@@ -1116,7 +1112,7 @@ test "a change to the values that an order already has does nothing" {
 test "a change that's refused leaves the render as it was" {
   with_server(() => {
     ann = invite("ann")
-    render = post_order(small_strip)
+    render = post_render(small_strip)
     before = owner().get(render).body
     for fixed in [
       `"white": 4096`,
@@ -1146,7 +1142,7 @@ test "a change that's refused leaves the render as it was" {
 
 test "a bad value gets the same error in a change as in a new order" {
   with_server(() => {
-    render = post_order(small_strip)
+    render = post_render(small_strip)
     for fields in [
       `"budget": 0`,
       `"budget": 511`,
@@ -1175,7 +1171,7 @@ test "while a render is updating, its areas aren't shown or handed out, and all 
   set_time_limit(120s)
   with_server(() => {
     (ann, bo, cy) = (invite("ann"), invite("bo"), invite("cy"))
-    (render, other) = (post_order(many_tiles), post_order(small_strip))
+    (render, other) = (post_render(many_tiles), post_render(small_strip))
     work_once(bo, render, smooth)
     (held, _) = (take_claim(ann, render), take_claim(cy, render))
 
@@ -1209,7 +1205,7 @@ test "while a render is updating, its areas aren't shown or handed out, and all 
 test "changes and a result that race all count, and the areas go by the final order" {
   with_server(() => {
     ann = invite("ann")
-    render = post_order(small_strip)
+    render = post_render(small_strip)
     answer = trace_half_rough(hold_the_right(ann, render))
     (first, second, sent) = simulate(
       only: [],
@@ -1231,7 +1227,7 @@ test "changes and a result that race all count, and the areas go by the final or
 
 test "two changes that race can't leave the budget under the minimum" {
   with_server(() => {
-    render = post_order(small_strip)
+    render = post_render(small_strip)
     patches = [`{"min_samples": 100}`, `{"budget": 512}`]
     replies = simulate(only: [], () => tasks.map_index(2, i => owner().patch(render, patches[i])))
     expect replies.map(reply => reply.status()).sorted() == [200, 400]
@@ -1261,7 +1257,7 @@ fn refusal(reply: Reply) -> Text { "{reply.status()} {reply.text_at("error")}" }
 test "a renewed claim keeps its area and its reserve past its first expiry" {
   with_server(() => {
     (ann, bo) = (invite("ann"), invite("bo"))
-    render = post_order(brief_strip)
+    render = post_render(brief_strip)
     taken = take_claim(ann, render)
     expect asked_for(taken) == (both_halves, 16)
     for _ in 0..each(1, 5) {
@@ -1279,7 +1275,7 @@ test "a renewed claim keeps its area and its reserve past its first expiry" {
 test "a renewal outlasts a kill, and the claim goes late at its new time" {
   with_server(() => {
     (ann, bo) = (invite("ann"), invite("bo"))
-    render = post_order(brief_strip)
+    render = post_render(brief_strip)
     taken = take_claim(ann, render)
     wait(6s)
     expect_renewed(ann, taken, 10s)
@@ -1301,7 +1297,7 @@ test "a renewal outlasts a kill, and the claim goes late at its new time" {
 test "a renewal goes by the present claim_seconds, but never brings the expiry nearer" {
   with_server(() => {
     ann = invite("ann")
-    render = post_order(small_strip)
+    render = post_render(small_strip)
     taken = take_claim(ann, render)
     change(render, `{"claim_seconds": 10}`)
     renewed = ask_to_renew(ann, taken)
@@ -1319,7 +1315,7 @@ test "a renewal goes by the present claim_seconds, but never brings the expiry n
 test "a renewal's token and seed are refused as a result's are, and the expiry stays" {
   with_server(() => {
     (ann, bo) = (invite("ann"), invite("bo"))
-    render = post_order(brief_strip)
+    render = post_render(brief_strip)
     taken = take_claim(ann, render)
     answer = answer_to(taken, smooth)
     wait(6s)
@@ -1347,7 +1343,7 @@ test "a renewal's token and seed are refused as a result's are, and the expiry s
 test "an open claim can be renewed past a lowered budget, and in a finished render" {
   with_server(() => {
     ann = invite("ann")
-    render = post_order(brief_strip)
+    render = post_render(brief_strip)
     held = hold_the_right(ann, render)
     change(render, `{"budget": 512}`)
     expect_renewed(ann, held, 10s)
@@ -1360,7 +1356,7 @@ test "an open claim can be renewed past a lowered budget, and in a finished rend
 test "a late claim that's renewed is open again, and reserves just its own samples" {
   with_server(() => {
     (ann, bo) = (invite("ann"), invite("bo"))
-    render = post_order(brief_strip)
+    render = post_render(brief_strip)
     taken = take_claim(ann, render)
     wait(11s)
     expect reserved_in([render]) == [0]
@@ -1382,7 +1378,7 @@ test "a late claim that's renewed is open again, and reserves just its own sampl
 test "a revoked worker can renew only with a new token, and revoking that frees the claim again" {
   with_server(() => {
     (ann, bo) = (invite("ann"), invite("bo"))
-    render = post_order(brief_strip)
+    render = post_render(brief_strip)
     taken = take_claim(ann, render)
     expect owner().delete("/workers/ann").status() == 204 and reserved_in([render]) == [0]
     expect ask_to_renew(ann, taken).status() == 401
@@ -1397,10 +1393,10 @@ test "a revoked worker can renew only with a new token, and revoking that frees 
 test "a worker with 256 open claims can renew those, but not a late one" {
   with_server(() => {
     ann = invite("ann")
-    render = post_order(brief_strip)
+    render = post_render(brief_strip)
     late = take_claim(ann, render)
     wait(11s)
-    large = post_order(Order { scene: "s", width: 512, height: 512, budget: 4_194_304 })
+    large = post_render(Order { scene: "s", width: 512, height: 512, budget: 4_194_304 })
     open = List.filled_by(256, _ => take_claim(ann, large))
     expect_renewed(ann, open[255], 10m)
     expect refusal(ask_to_renew(ann, late)) == "409 too_many_claims"
@@ -1415,7 +1411,7 @@ test "a worker with 256 open claims can renew those, but not a late one" {
 test "a late claim isn't renewed while its area is claimed again, even by its own worker" {
   with_server(() => {
     (ann, bo) = (invite("ann"), invite("bo"))
-    render = post_order(brief_strip)
+    render = post_render(brief_strip)
     late = take_claim(ann, render)
     wait(11s)
     taker = if each(false, true) { ann } else { bo }
@@ -1436,7 +1432,7 @@ test "a late claim isn't renewed while its area is claimed again, even by its ow
 test "an open claim on part of a late one stops its renewal, and one beside it doesn't" {
   with_server(() => {
     (ann, bo) = (invite("ann"), invite("bo"))
-    render = post_order(brief_strip)
+    render = post_render(brief_strip)
     whole = take_claim(ann, render)
     wait(11s)
     work_once(bo, render, (x, _, i) => i % 2 * if x < 4 { 60_000 } else { 6000 })
@@ -1455,7 +1451,7 @@ test "an open claim on part of a late one stops its renewal, and one beside it d
 test "a late claim beyond the minimum is renewed only if it fits beside all that's counted and reserved" {
   with_server(() => {
     (ann, bo) = (invite("ann"), invite("bo"))
-    render = post_order(Order { ..brief_strip, budget: 1024 })
+    render = post_render(Order { ..brief_strip, budget: 1024 })
     work_once(bo, render, (x, _, i) => i % 2 * if x < 4 { 60_000 } else { 6000 })
     late = take_claim(ann, render)
     change(render, `{"claim_seconds": 600, "budget": 3200}`)
@@ -1477,7 +1473,7 @@ test "a late claim beyond the minimum is renewed only if it fits beside all that
 test "a late claim may be renewed with samples that the minimum still needs" {
   with_server(() => {
     (ann, bo) = (invite("ann"), invite("bo"))
-    render = post_order(Order { scene: "s", width: 33, height: 1, budget: 33_000 })
+    render = post_render(Order { scene: "s", width: 33, height: 1, budget: 33_000 })
     for spread in [9000, 0] {
       answer = answer_with_spread(take_claim(ann, render), (_, _) => spread)
       expect submit(ann, answer).status() == 200
@@ -1500,7 +1496,7 @@ test "a late claim may be renewed with samples that the minimum still needs" {
 test "past the budget, a late claim is renewed only if each pixel needs all of it for the minimum" {
   with_server(() => {
     (ann, bo) = (invite("ann"), invite("bo"))
-    render = post_order(Order { ..brief_strip, width: 33, height: 1, budget: 33 * 1000 })
+    render = post_render(Order { ..brief_strip, width: 33, height: 1, budget: 33 * 1000 })
     (late, _) = (take_claim(ann, render), take_claim(ann, render))
     wait(11s)
 
@@ -1523,7 +1519,7 @@ test "a late claim can be renewed in a render that's finished or updating" {
   with_server(() => {
     (ann, bo) = (invite("ann"), invite("bo"))
     (small, large) =
-      (post_order(brief_strip), post_order(Order { ..many_tiles, claim_seconds: 10 }))
+      (post_render(brief_strip), post_render(Order { ..many_tiles, claim_seconds: 10 }))
     late = [take_claim(ann, small), take_claim(ann, large)]
     wait(11s)
     work_once(bo, small, smooth)
@@ -1540,7 +1536,7 @@ test "a late claim can be renewed in a render that's finished or updating" {
 test "of two renewals and a new claim that race for one area, just one gets it" {
   with_server(() => {
     (ann, bo, cy) = (invite("ann"), invite("bo"), invite("cy"))
-    render = post_order(brief_strip)
+    render = post_render(brief_strip)
     anns = take_claim(ann, render)
     wait(11s)
     bos = take_claim(bo, render)
@@ -1562,7 +1558,7 @@ test "of two renewals and a new claim that race for one area, just one gets it" 
 test "a renewal that races with its claim's expiry leaves the claim open" {
   with_server(() => {
     (ann, bo) = (invite("ann"), invite("bo"))
-    render = post_order(brief_strip)
+    render = post_render(brief_strip)
     taken = take_claim(ann, render)
     wait(expiry_of(taken) - each(2ms, 1ms, 0ms) - Clock.now())
     simulate(only: [], () => expect_renewed(ann, taken, 10s))
@@ -1577,7 +1573,7 @@ test "a renewal that races with its claim's expiry leaves the claim open" {
 test "a renewal that races with its result, a revoking or a removal leaves nothing held" {
   with_server(() => {
     ann = invite("ann")
-    render = post_order(brief_strip)
+    render = post_render(brief_strip)
     taken = take_claim(ann, render)
     wait(each(1s, 11s))
     rival = each(0..3)
@@ -1639,7 +1635,7 @@ test "a budget of just the minimum is enough, though a pixel in the first tile d
   set_time_limit(120s)
   with_server(() => {
     render =
-      post_order(Order { scene: "s", width: 160, height: 100, budget: 1_024_000, min_samples: 64 })
+      post_render(Order { scene: "s", width: 160, height: 100, budget: 1_024_000, min_samples: 64 })
     asked = work_to_the_end(invite("ann"), render, has_bad_pixel: true, (_, _) => 0)
     expect standing_of(render) == "finished 1024000"
     expect asked.size == 83 and asked[..64] == [(left_tile, 64)] + first_pixel_alone(63)
@@ -1649,7 +1645,7 @@ test "a budget of just the minimum is enough, though a pixel in the first tile d
 test "a short tile goes out whole only until it averages twice the minimum" {
   set_time_limit(120s)
   with_server(() => {
-    render = post_order(Order { ..two_tiles, min_samples: 64 })
+    render = post_render(Order { ..two_tiles, min_samples: 64 })
     asked = work_to_the_end(invite("ann"), render, has_bad_pixel: true, (x, _) => if x < 32 {
       0
     } else {
@@ -1668,7 +1664,7 @@ test "a short tile goes out whole only until it averages twice the minimum" {
 // Posts a smooth row of pixels with these counts, and then gives it this minimum and budget.
 fn post_row(ann: TestClient, counts: [Int], min_samples: Int, budget: Int) -> Text {
   wanted = Order { scene: "s", width: counts.size, height: 1, budget, min_samples }
-  render = post_order(Order { ..wanted, budget: 1_000_000, min_samples: 1024 })
+  render = post_render(Order { ..wanted, budget: 1_000_000, min_samples: 1024 })
   answer = answer_with_spread(take_claim(ann, render), (_, _) => 0)
   pixels = counts.map(count => tally_around_9000(count, 0))
   expect submit(ann, Answer { ..answer, pixels }).status() == 200
@@ -1717,7 +1713,7 @@ test "a short claim that the budget can't pay for reserves by its area's poorest
 
     // The poorest has 10 samples, and the first has 400.
     for (budget, width, reserved) in [(4500, 1, 1490), (5047, 1, 1672), (5048, 3, 5016)] {
-      render = post_order(Order { scene: "s", width: 3, height: 1, budget, min_samples: 1500 })
+      render = post_render(Order { scene: "s", width: 3, height: 1, budget, min_samples: 1500 })
       first = take_claim(ann, render)
       expect asked_for(first) == (in_row(0, 3), 1024)
       pixels = [400, 1024, 10].map(count => tally_around_9000(count, 0))
@@ -1738,7 +1734,7 @@ test "a raised minimum stays within a budget that can just pay for it" {
   with_server(() => {
     ann = invite("ann")
     wanted = Order { scene: "s", width: 128, height: 128, budget: 655_360 }
-    render = post_order(wanted)
+    render = post_render(wanted)
     _ = work_to_the_end(ann, render, has_bad_pixel: false, noisy_right_halves)
     expect areas_of(render).starts_with("finished 16, noisy 64, finished 16, noisy 64")
 
@@ -1753,7 +1749,7 @@ test "a raised minimum stays within a budget that can just pay for it" {
 test "the budget keeps back what the pixels of another worker's open claim still lack" {
   with_server(() => {
     (ann, bo) = (invite("ann"), invite("bo"))
-    render = post_order(Order { ..two_tiles, budget: 40_960 })
+    render = post_render(Order { ..two_tiles, budget: 40_960 })
     left = take_claim(ann, render)
     expect asked_for(left) == (left_tile, 16) and reserved_in([render]) == [20_480]
     expect submit(bo, answer_with_spread(take_claim(bo, render), (_, _) => 9000)).status() == 200
@@ -1791,7 +1787,7 @@ test "however many friends help, the budget goes to the one noisy tile" {
   with_server(() => {
     workers = List.filled_by(each(1, 4, 16), i => invite("friend-{i}"))
     wanted = Order { scene: "s", width: 160, height: 100, budget: 3_200_000 }
-    render = post_order(wanted)
+    render = post_render(wanted)
     work_together(workers, render, (x, y) => if left_tile.has(x, y) { 9000 } else { 90 })
     expect counts_in(render, left_tile) == List.filled(1024, 2891)
     expect areas_of(render) == (["noisy 2891"] + List.filled(19, "noisy 16")).join(", ")
@@ -1801,7 +1797,7 @@ test "however many friends help, the budget goes to the one noisy tile" {
 
 // Gives both tiles their minimum, and has Ann claim the left, which is noisy.
 fn hold_the_noisier(ann: TestClient, right_spread: Int, right_noise: Str) -> Text {
-  render = post_order(two_tiles)
+  render = post_render(two_tiles)
   for spread in [9000, right_spread] {
     expect submit(ann, answer_with_spread(take_claim(ann, render), (_, _) => spread)).status()
       == 200
@@ -1822,7 +1818,7 @@ test "a noisy area waits while one with over four times its noise is held" {
     expect bo.get(render).text_at("status") == "rendering"
 
     // Another render doesn't wait for it.
-    other = post_order(small_strip)
+    other = post_render(small_strip)
     for _ in 0..2 { work_once(bo, other, (_, _, i) => 9000 + i % 2) }
 
     expect owner().delete("/workers/ann").status() == 204
@@ -1841,9 +1837,10 @@ test "a redrawing and a removal go on when the clock is set back, and a claim ex
   set_time_limit(120s)
   with_server(() => {
     (ann, bo) = (invite("ann"), invite("bo"))
-    (redrawn, spoiled) = (post_order(many_tiles), post_render(32 * 80, 1, 32 * 80 * 4))
+    (redrawn, spoiled) =
+      (post_render(many_tiles), post_render(plain_order(32 * 80, 1, 32 * 80 * 4)))
     for _ in 0..80 { work_once(bo, spoiled, smooth) }
-    held = post_order(small_strip)
+    held = post_render(small_strip)
     _ = take_claim(ann, held)
 
     expect is_updating(owner().patch(redrawn, `{"min_samples": 32}`))
@@ -1868,7 +1865,7 @@ test "whenever and however far the clock jumps, a redrawing and a removal end as
     bo = invite("bo")
 
     // Each job takes three steps, and the slow disk leaves time for a jump between any two.
-    render = post_render(32 * 33, 1, 32 * 33 * 4)
+    render = post_render(plain_order(32 * 33, 1, 32 * 33 * 4))
     for _ in 0..33 { _ = take_claim(bo, render) }
     set_disk_fault(:slow(100ms))
     move_clock(each(0s, twenty_years))
@@ -1894,7 +1891,7 @@ test "whatever fails, an acknowledged result is kept, and a retry isn't counted 
   set_time_limit(120s)
   with_server(() => {
     ann = invite("ann")
-    render = post_render(33, 1, 33 * 4)
+    render = post_render(plain_order(33, 1, 33 * 4))
     answers = [0, 1].map(_ => answer_to(take_claim(ann, render), smooth))
     replies = simulate(() => tasks.map_index(2, i => submit(ann, answers[i])))
 
@@ -1913,7 +1910,7 @@ test "whatever fails, a removal that was acknowledged runs to its end, and subtr
   set_time_limit(120s)
   with_server(() => {
     (ann, bo) = (invite("ann"), invite("bo"))
-    render = post_render(2, 1, 100)
+    render = post_render(plain_order(2, 1, 100))
     work_once(ann, render, grainy)
     before = ann.get("{render}/pixels").body
     work_once(bo, render, smooth)
@@ -1934,7 +1931,7 @@ test "whatever fails, a worker loses its token and all of its holds together" {
   set_time_limit(120s)
   with_server(() => {
     ann = invite("ann")
-    renders = [post_render(1, 1, 4), post_render(1, 1, 4)]
+    renders = [post_render(plain_order(1, 1, 4)), post_render(plain_order(1, 1, 4))]
     for render in renders { _ = take_claim(ann, render) }
     reply = simulate(() => owner().delete("/workers/ann"))
 
@@ -1950,7 +1947,7 @@ test "whatever fails, a change that was acknowledged is kept, and its redrawing 
     ann = invite("ann")
 
     // It takes two steps to redraw 17 tiles.
-    render = post_render(32 * 17, 1, 32 * 17 * 8)
+    render = post_render(plain_order(32 * 17, 1, 32 * 17 * 8))
     for _ in 0..17 { work_once(ann, render, smooth) }
     reply = simulate(() => {
       sent = owner().patch(render, `{"min_samples": 8}`)
@@ -1971,7 +1968,7 @@ test "whatever fails, a renewal that was acknowledged is kept" {
   set_time_limit(120s)
   with_server(() => {
     (ann, bo) = (invite("ann"), invite("bo"))
-    render = post_order(brief_strip)
+    render = post_render(brief_strip)
     taken = take_claim(ann, render)
     change(render, `{"claim_seconds": 3600}`)
     is_late = each(false, true)
@@ -1990,7 +1987,7 @@ test "whatever fails, a renewal that was acknowledged is kept" {
 test "a seed that was handed out before a power loss isn't handed out again" {
   with_server(() => {
     ann = invite("ann")
-    render = post_render(33, 1, 1000)
+    render = post_render(plain_order(33, 1, 1000))
     first = take_claim(ann, render)
     power_loss()
     start([])
@@ -2002,7 +1999,7 @@ test "a seed that was handed out before a power loss isn't handed out again" {
 // A worker with a result in, a claim still out, and a neighbor who has been removed.
 fn set_up_friend(name: Str) -> Customer {
   (worker, spare) = (invite(name), invite("{name}-spare"))
-  render = post_render(2, 1, 1000)
+  render = post_render(plain_order(2, 1, 1000))
   work_once(spare, render, grainy)
   work_once(worker, render, grainy)
   remove("{name}-spare", render)
