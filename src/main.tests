@@ -10,7 +10,7 @@ import server/scenarios {
 import ./png { Canvas }
 import ./rect { Rect }
 import ./render { Order }
-import ./samples { tally_around_9000, tally_of }
+import ./samples { tally_around_9000, tally_by_turns, tally_of }
 import ./tally { Tally }
 import ./work/merging { Answer }
 
@@ -173,21 +173,48 @@ test "one worker can't hold more than 256 claims" {
   })
 }
 
-// Answers a claim. `sample` is given a pixel's x and y, and which of its samples this is.
-fn answer_to(taken: Reply, sample: fn(Int, Int, Int) -> Int) -> Answer {
-  rect = json.decode<Rect>(taken.json_at("rect"))
-  count = taken.int_at("samples")
+// One pixel of a claim. A tracer is a function that returns its tally.
+data Pixel { x: Int, y: Int, samples: Int, picture_width: Int }
+
+fn Pixel.by_turns(self, first: Int, second: Int) -> Tally {
+  tally_by_turns(@samples, first, second)
+}
+
+fn Pixel.all(self, sample: Int) -> Tally { @by_turns(sample, sample) }
+fn Pixel.around_9000(self, spread: Int) -> Tally { tally_around_9000(@samples, spread) }
+
+fn smooth(pixel: Pixel) -> Tally { pixel.all(9000) }
+fn grainy(pixel: Pixel) -> Tally { pixel.by_turns(0, 9000) }
+fn noisy(pixel: Pixel) -> Tally { pixel.around_9000(9000) }
+
+// The picture's left half is smooth, and its right half is rough.
+fn half_rough(pixel: Pixel) -> Tally {
+  if pixel.x < pixel.picture_width / 2 { smooth(pixel) } else { pixel.by_turns(0, 60_000) }
+}
+
+// The halves of 8 by 4 are noisy enough to be two areas, and alike enough to be held at once.
+fn unevenly_rough(pixel: Pixel) -> Tally {
+  pixel.by_turns(0, if pixel.x < 4 { 60_000 } else { 6000 })
+}
+
+// The picture's first pixel keeps just one sample of each claim, and `rest` traces the others.
+fn with_bad_pixel(pixel: Pixel, rest: fn(Pixel) -> Tally) -> Tally {
+  if first_pixel.has(pixel.x, pixel.y) { tally_of([9000]) } else { rest(pixel) }
+}
+
+fn answer_to(taken: Reply, tracer: fn(Pixel) -> Tally) -> Answer {
+  ((rect, samples), picture_width) = (asked_for(taken), taken.int_at("picture_width"))
   pixels = List.filled_by(rect.pixel_count(), at => {
-    tally_of(
-      List.filled_by(count, i => sample(rect.x + at % rect.width, rect.y + at / rect.width, i))
-    )
+    tracer(Pixel {
+      x: rect.x + at % rect.width,
+      y: rect.y + at / rect.width,
+      samples,
+      picture_width,
+    })
   })
 
   Answer { seed: taken.int_at("seed"), rect, pixels }
 }
-
-fn smooth(_x: Int, _y: Int, _i: Int) -> Int { 9000 }
-fn grainy(_x: Int, _y: Int, i: Int) -> Int { i % 2 * 9000 }
 
 fn submit(worker: TestClient, answer: Answer) -> Reply {
   worker.post("/results", json.encode(answer))
@@ -266,12 +293,7 @@ test "a pixel that drops its samples doesn't take its whole tile past the budget
   with_server(() => {
     ann = invite("ann")
     render = post_render(plain_order(8, 8, 64 * 4))
-    while ann.get(render).text_at("status") == "rendering" {
-      var answer = answer_to(take_claim(ann, render), smooth)
-      if answer.rect.has(0, 0) { answer.pixels[0] = tally_of([9000]) }
-      expect submit(ann, answer).status() == 200
-    }
-
+    _ = work_to_the_end(ann, render, pixel => with_bad_pixel(pixel, smooth))
     expect ann.get(render).text_at("status") == "finished"
     expect ann.get(render).int_at("samples_counted") == 64 * 4
   })
@@ -302,7 +324,7 @@ test "a short tile isn't traced whole with samples that another needs for its mi
     var partial = answer_to(take_claim(ann, render), smooth)
     partial.pixels[0] = tally_of([9000, 9000, 9000])
     expect submit(ann, partial).status() == 200
-    for _ in 0..2 { work_once(ann, render, smooth) }
+    for _ in 0..2 { _ = work_once(ann, render, smooth) }
     expect ann.get(render).text_at("status") == "finished"
     expect ann.get(render).int_at("samples_counted") == 33 * 4
   })
@@ -314,9 +336,9 @@ test "the minimum is still handed out when late results have used up the budget"
     render = post_render(plain_order(33, 1, 33 * 4))
     late = take_claim(ann, render)
     wait(11m)
-    work_once(ann, render, smooth)
+    _ = work_once(ann, render, smooth)
     expect submit(ann, answer_to(late, smooth)).status() == 200
-    expect work_smoothly(ann, render) == (Rect { x: 32, y: 0, width: 1, height: 1 }, 4)
+    expect work_once(ann, render, smooth) == (Rect { x: 32, y: 0, width: 1, height: 1 }, 4)
     expect standing_of(render) == "finished {32 * 8 + 4}"
   })
 }
@@ -325,35 +347,46 @@ test "further work goes to the noisy corner, until the budget is spent" {
   with_server(() => {
     ann = invite("ann")
     render = post_render(plain_order(16, 16, 256 * 4 + 16 * 20))
-    first = answer_to(take_claim(ann, render), (x, y, i) => if x >= 12 and y < 4 {
-      grainy(x, y, i)
-    } else {
-      7
+    corner = Rect { x: 12, y: 0, width: 4, height: 4 }
+    _ = work_once(ann, render, pixel => {
+      if corner.has(pixel.x, pixel.y) { grainy(pixel) } else { pixel.all(7) }
     })
 
-    expect submit(ann, first).status() == 200
-    for samples in [4, 8, 8] {
-      next = take_claim(ann, render)
-      expect next.json_at("rect") == `{"x":12,"y":0,"width":4,"height":4}`
-        and next.int_at("samples") == samples
-      expect submit(ann, answer_to(next, grainy)).status() == 200
-    }
+    for samples in [4, 8, 8] { expect work_once(ann, render, grainy) == (corner, samples) }
 
     expect take_claim(ann, render).text_at("error") == "out_of_budget"
     expect ann.get(render).int_at("samples_counted") == ann.get(render).int_at("order.budget")
   })
 }
 
-// Claims and answers the next area.
-fn work_once(worker: TestClient, render: Str, sample: fn(Int, Int, Int) -> Int) {
-  expect submit(worker, answer_to(take_claim(worker, render), sample)).status() == 200
+// Takes the next claim and answers it. Returns what it asked for.
+fn work_once(worker: TestClient, render: Str, tracer: fn(Pixel) -> Tally) -> (Rect, Int) {
+  taken = take_claim(worker, render)
+  expect submit(worker, answer_to(taken, tracer)).status() == 200
+  asked_for(taken)
+}
+
+// Answers claims until the render ends. Returns what they asked for.
+fn work_to_the_end(
+  worker: TestClient,
+  render: Str,
+  tracer: fn(Pixel) -> Tally,
+) -> List<(Rect, Int)> {
+  var asked = List<(Rect, Int)>()
+  while worker.get(render).text_at("status") == "rendering" {
+    asked.push(work_once(worker, render, tracer))
+  }
+
+  asked
 }
 
 test "a window shows its pixels' totals, means and noise, across tiles" {
   with_server(() => {
     ann = invite("ann")
     render = post_render(plain_order(33, 33, 100_000))
-    for _ in 0..3 { work_once(ann, render, (x, y, _) => 100 * y + x) }
+    for _ in 0..3 {
+      _ = work_once(ann, render, pixel => pixel.all(100 * pixel.y + pixel.x))
+    }
 
     shown = ann.get("{render}/pixels?x=31&y=31")
     expect shown.json_at("rect") == `{"x":31,"y":31,"width":2,"height":2}`
@@ -381,7 +414,7 @@ test "the map of the noise lists each area" {
   with_server(() => {
     ann = invite("ann")
     render = post_render(plain_order(33, 4, 100_000))
-    work_once(ann, render, (x, y, i) => if x < 16 { smooth(x, y, i) } else { grainy(x, y, i) })
+    _ = work_once(ann, render, pixel => if pixel.x < 16 { smooth(pixel) } else { grainy(pixel) })
 
     map = ann.get("{render}/areas")
     expect map.int_at("areas.size") == 3
@@ -432,14 +465,14 @@ test "the others leave an abandoned area its even share of the budget" {
     (ann, bo) = (invite("ann"), invite("bo"))
     render = post_render(plain_order(64, 1, 64 * 16))
     _ = take_claim(ann, render)
-    for _ in 0..3 { work_once(bo, render, grainy) }
+    for _ in 0..3 { _ = work_once(bo, render, grainy) }
     expect take_claim(bo, render).text_at("error") == "wait"
 
     // Bo stops 4 short of the share on the right, since the left's minimum is kept back too.
     expect bo.get("{render}/pixels").int_at("pixels.63.count") == 12
 
     wait(11m)
-    for _ in 0..4 { work_once(bo, render, grainy) }
+    for _ in 0..4 { _ = work_once(bo, render, grainy) }
     pixels = bo.get("{render}/pixels")
     expect pixels.int_at("pixels.0.count") == 16 and pixels.int_at("pixels.63.count") == 16
   })
@@ -454,11 +487,15 @@ test "removing a worker puts back exactly the pixels and the areas that were the
   with_server(() => {
     (ann, bo) = (invite("ann"), invite("bo"))
     render = post_render(plain_order(8, 4, 10_000))
-    work_once(ann, render, grainy)
+    _ = work_once(ann, render, grainy)
     (pixels, areas) = (ann.get("{render}/pixels").body, ann.get("{render}/areas").body)
 
     for _ in 0..2 {
-      work_once(bo, render, (x, _, i) => if x < 4 { 65_535 * (i % 2) } else { 4500 })
+      _ = work_once(bo, render, pixel => if pixel.x < 4 {
+        pixel.by_turns(0, 65_535)
+      } else {
+        pixel.all(4500)
+      })
     }
 
     held = take_claim(bo, render)
@@ -482,8 +519,8 @@ test "a removal reopens what the worker had finished, in that render alone" {
     (ann, bo) = (invite("ann"), invite("bo"))
     (render, other) =
       (post_render(plain_order(32 * 17, 1, 32 * 17 * 4)), post_render(plain_order(1, 1, 4)))
-    for _ in 0..17 { work_once(bo, render, smooth) }
-    work_once(bo, other, smooth)
+    for _ in 0..17 { _ = work_once(bo, render, smooth) }
+    _ = work_once(bo, other, smooth)
     expect ann.get(render).text_at("status") == "finished"
 
     // The results outlast the token, and can still be removed.
@@ -514,7 +551,11 @@ test "the picture and the map of its noise are drawn as PNG files" {
   with_server(() => {
     ann = invite("ann")
     render = post_render(plain_order(34, 2, 1000))
-    work_once(ann, render, (x, y, _) => if (x, y) == (3, 1) { 16_384 } else { 0 })
+    _ = work_once(
+      ann,
+      render,
+      pixel => pixel.all(if (pixel.x, pixel.y) == (3, 1) { 16_384 } else { 0 }),
+    )
 
     var picture = Canvas.new(34, 2), map = Canvas.new(34, 2)
     picture.paint(3, 1, [128, 128, 128])  // A quarter of white is half as bright.
@@ -565,7 +606,7 @@ test "a noisy area is drawn in the color of its noise" {
   with_server(() => {
     ann = invite("ann")
     render = post_render(Order { scene: "s", width: 4, height: 4, budget: 256 })
-    expect submit(ann, answer_with_spread(take_claim(ann, render), (_, _) => 9000)).status() == 200
+    _ = work_once(ann, render, noisy)
     expect areas_of(render) == "noisy 16"
     noise = json.decode<F64>(ann.get("{render}/areas").json_at("areas.0.noise"))
     expect noise.to_fixed(2) == "12.30"
@@ -581,10 +622,16 @@ test "a noisy area is drawn in the color of its noise" {
   })
 }
 
-// Every 16th sample finds the lamp, except that the top left corner misses it the first time.
-fn lamp_lit(x: Int, y: Int, number: Int) -> Int {
-  is_missed = x < 4 and y < 4 and number == 16
-  if number % 16 == 0 and not is_missed { 65_535 } else { 0 }
+// Every 16th sample finds the lamp, except that the top left corner misses it the first time. The
+// pixel has already `taken` some.
+fn lamp_lit(pixel: Pixel, taken: Int) -> Tally {
+  samples = List.filled_by(pixel.samples, i => {
+    number = taken + i + 1
+    is_missed = pixel.x < 4 and pixel.y < 4 and number == 16
+    if number % 16 == 0 and not is_missed { 65_535 } else { 0 }
+  })
+
+  tally_of(samples)
 }
 
 test "a corner whose first samples miss the lamp doesn't stay black" {
@@ -593,9 +640,8 @@ test "a corner whose first samples miss the lamp doesn't stay black" {
     posted = owner().post("/renders", `{"scene":"lamp","width":8,"height":8,"budget":64000}`)
     render = "/renders/{posted.text_at("id")}"
     while ann.get(render).text_at("status") == "rendering" {
-      pixels = ann.get("{render}/pixels")
-      counts = List.filled_by(64, at => pixels.int_at("pixels.{at}.count"))
-      work_once(ann, render, (x, y, i) => lamp_lit(x, y, counts[8 * y + x] + i + 1))
+      counts = counts_in(render, Rect { x: 0, y: 0, width: 8, height: 8 })
+      _ = work_once(ann, render, pixel => lamp_lit(pixel, taken: counts[8 * pixel.y + pixel.x]))
     }
 
     corner = ann.get("{render}/pixels?width=4&height=4")
@@ -615,11 +661,11 @@ test "a corner whose first samples miss the lamp doesn't stay black" {
 }
 
 // The left half of an 8 by 4 picture is dark, and so is the first tile of a wider one.
-fn half_lit(x: Int, _y: Int, i: Int) -> Int {
-  if x >= 4 and i % 2 == 0 { 60_000 } else { 0 }
+fn half_lit(pixel: Pixel) -> Tally {
+  pixel.by_turns(if pixel.x >= 4 { 60_000 } else { 0 }, 0)
 }
 
-fn edge_lit(x: Int, y: Int, i: Int) -> Int { half_lit(x - 28, y, i) }
+fn edge_lit(pixel: Pixel) -> Tally { half_lit(Pixel { ..pixel, x: pixel.x - 28 }) }
 
 const left_half = Rect { x: 0, y: 0, width: 4, height: 4 }
 const right_half = Rect { ..left_half, x: 4 }
@@ -627,27 +673,19 @@ const both_halves = Rect { ..left_half, width: 8 }
 
 const lamp_strip = Order { scene: "lamp", width: 8, height: 4, budget: 10_000, min_samples: 2 }
 
-// Takes a claim, which has to be for this rectangle and this many samples, and traces it.
-fn trace_half_lit(worker: TestClient, render: Str, rect: Rect, samples: Int) -> Answer {
-  taken = take_claim(worker, render)
-  expect taken.json_at("rect") == json.encode(rect) and taken.int_at("samples") == samples
-  answer_to(taken, half_lit)
-}
-
 // Ann brings the halves to 2 and 8 samples. Bo is asked for 8 more on the right, and sends `count`.
 fn favor_the_right(render: Str, count: Int) {
   (ann, bo) = (invite("ann"), invite("bo"))
-  for (rect, samples) in [(both_halves, 2), (right_half, 2), (right_half, 4)] {
-    expect submit(ann, trace_half_lit(ann, render, rect, samples)).status() == 200
+  for asked in [(both_halves, 2), (right_half, 2), (right_half, 4)] {
+    expect work_once(ann, render, half_lit) == asked
   }
 
-  pixels = List.filled(16, tally_of(List.filled_by(count, i => half_lit(4, 0, i))))
-  expect submit(bo, Answer { ..trace_half_lit(bo, render, right_half, 8), pixels }).status() == 200
+  expect work_once(bo, render, pixel => half_lit(Pixel { ..pixel, samples: count }))
+    == (right_half, 8)
 }
 
 fn catch_up_the_left(render: Str) {
-  cy = invite("cy")
-  expect submit(cy, trace_half_lit(cy, render, left_half, 2)).status() == 200
+  expect work_once(invite("cy"), render, half_lit) == (left_half, 2)
 }
 
 // Each area's status and fewest samples, as in "finished 2, noisy 14".
@@ -736,7 +774,7 @@ test "a tile isn't behind because of another tile" {
   with_server(() => {
     ann = invite("ann")
     render = post_render(Order { ..lamp_strip, width: 36 })
-    while ann.get(render).text_at("status") == "rendering" { work_once(ann, render, edge_lit) }
+    _ = work_to_the_end(ann, render, edge_lit)
     expect areas_of(render) == "finished 2, noisy 609"
   })
 }
@@ -746,23 +784,10 @@ const left_tile = Rect { x: 0, y: 0, width: 32, height: 32 }
 const right_tile = Rect { ..left_tile, x: 32 }
 const first_pixel = Rect { x: 0, y: 0, width: 1, height: 1 }
 
-// The picture's left half is smooth, and its right half is rough.
-fn trace_half_rough(taken: Reply) -> Answer {
-  middle = taken.int_at("picture_width") / 2
-  answer_to(taken, (x, _, i) => if x < middle { 9000 } else { i % 2 * 60_000 })
-}
-
+// The claim's rectangle, and its samples for each pixel.
 fn asked_for(taken: Reply) -> (Rect, Int) {
-  (json.decode<Rect>(taken.json_at("rect")), taken.int_at("samples"))
-}
-
-// Answers the next claim, keeping just one sample of the first pixel. Returns what it asked for.
-fn work_with_bad_pixel(worker: TestClient, render: Str) -> (Rect, Int) {
-  taken = take_claim(worker, render)
-  var answer = trace_half_rough(taken)
-  if answer.rect.has(0, 0) { answer.pixels[0] = tally_of([9000]) }
-  expect submit(worker, answer).status() == 200
-  asked_for(taken)
+  rect = json.try_decode<Rect>(taken.json_at("rect")) else panic("a claim has a rectangle")
+  (rect, taken.int_at("samples"))
 }
 
 fn counts_in(render: Str, rect: Rect) -> List<Int> {
@@ -775,11 +800,9 @@ fn counts_in(render: Str, rect: Rect) -> List<Int> {
 // They get those under a higher minimum, which is then lowered to the order's.
 fn post_lopsided(ann: TestClient, wanted: Order, is_bad: fn(Int, Int) -> Bool) -> Text {
   render = post_render(Order { ..wanted, budget: 1_000_000, min_samples: 136 })
-  var answer = answer_to(take_claim(ann, render), smooth)
-  width = answer.rect.width
-  for at, edit pixel in answer.pixels {
-    if is_bad(at % width, at / width) { pixel = tally_of(List.filled(16, 9000)) }
-  }
+  answer = answer_to(take_claim(ann, render), pixel => {
+    smooth(if is_bad(pixel.x, pixel.y) { Pixel { ..pixel, samples: 16 } } else { pixel })
+  })
 
   expect submit(ann, answer).int_at("seed") == answer.seed
   change(render, json.encode(wanted))
@@ -791,15 +814,11 @@ test "a pixel that drops its samples catches up alone, and the noisy tile gets t
   with_server(() => {
     ann = invite("ann")
     render = post_lopsided(ann, two_tiles, (x, y) => first_pixel.has(x, y))
-    expect work_with_bad_pixel(ann, render) == (right_tile, 16)
+    expect work_once(ann, render, pixel => with_bad_pixel(pixel, half_rough)) == (right_tile, 16)
     expect counts_in(render, left_tile) == [16] + List.filled(1023, 136)
     expect areas_of(render) == "behind 16, noisy 16"
 
-    var asked = List<(Rect, Int)>()
-    while ann.get(render).text_at("status") == "rendering" {
-      asked.push(work_with_bad_pixel(ann, render))
-    }
-
+    asked = work_to_the_end(ann, render, pixel => with_bad_pixel(pixel, half_rough))
     expect areas_of(render) == "finished 34, noisy 1864"
     expect asked[..18] == List.filled_by(18, i => (first_pixel, 16 + i))
     expect asked[18..].all(((rect, _)) => rect == right_tile)
@@ -815,17 +834,15 @@ test "a pixel that drops its samples catches up alone, and the noisy tile gets t
 fn fall_behind_unevenly(ann: TestClient, kept: Int) -> Text {
   render =
     post_render(Order { scene: "s", width: 8, height: 4, budget: 1_000_000, min_samples: 48 })
-  for _ in 0..4 {
-    expect submit(ann, trace_half_rough(take_claim(ann, render))).status() == 200
-  }
-
+  for _ in 0..4 { _ = work_once(ann, render, half_rough) }
   expect areas_of(render) == "behind 48, noisy 384"
-  expect work_with_bad_pixel(ann, render) == (left_half, 48)
+  expect work_once(ann, render, pixel => with_bad_pixel(pixel, half_rough)) == (left_half, 48)
 
-  sixth = take_claim(ann, render)
-  expect asked_for(sixth) == (left_half, 49)
-  pixels = List.filled_by(16, at => tally_of(List.filled(if at == 0 { kept } else { 37 }, 9000)))
-  expect submit(ann, Answer { seed: sixth.int_at("seed"), rect: left_half, pixels }).status() == 200
+  sixth = work_once(ann, render, pixel => {
+    smooth(Pixel { ..pixel, samples: if first_pixel.has(pixel.x, pixel.y) { kept } else { 37 } })
+  })
+
+  expect sixth == (left_half, 49)
   render
 }
 
@@ -857,19 +874,12 @@ fn leave_five_lagging(ann: TestClient, budget: Int) -> Text {
   post_lopsided(ann, wanted, (x, y) => bad_block.has(x, y) or bad_speck.has(x, y))
 }
 
-// Answers the next claim in full. Returns what it asked for.
-fn work_smoothly(worker: TestClient, render: Str) -> (Rect, Int) {
-  taken = take_claim(worker, render)
-  expect submit(worker, answer_to(taken, smooth)).status() == 200
-  asked_for(taken)
-}
-
 test "a claim on lagging pixels runs right, and then down as far as whole rows lag" {
   with_server(() => {
     ann = invite("ann")
     render = leave_five_lagging(ann, budget: 10_000)
-    expect work_smoothly(ann, render) == (bad_block, 16)
-    expect work_smoothly(ann, render) == (bad_speck, 16)
+    expect work_once(ann, render, smooth) == (bad_block, 16)
+    expect work_once(ann, render, smooth) == (bad_speck, 16)
     shown = ann.get(render)
     expect shown.text_at("status") == "finished" and shown.int_at("samples_counted") == 1656
   })
@@ -882,7 +892,7 @@ test "the budget only has to pay for the lagging pixels" {
     before = ann.get(render)
     expect before.text_at("status") == "rendering" and before.int_at("samples_counted") == 1576
 
-    expect work_smoothly(ann, render) == (bad_block, 2)
+    expect work_once(ann, render, smooth) == (bad_block, 2)
     after = ann.get(render)
     expect after.text_at("status") == "out_of_budget" and after.int_at("samples_counted") == 1584
     expect areas_of(render) == "behind 16"
@@ -929,7 +939,7 @@ test "revoking a worker keeps its results, and another's claim on the same tile"
   with_server(() => {
     (ann, bo) = (invite("ann"), invite("bo"))
     render = post_render(plain_order(8, 4, 10_000))
-    work_once(ann, render, (x, _, i) => i % 2 * if x < 4 { 60_000 } else { 6000 })
+    _ = work_once(ann, render, unevenly_rough)
     (anns, bos) = (take_claim(ann, render), take_claim(bo, render))
     expect asked_for(anns).0 == left_half and asked_for(bos).0 == right_half
     (pixels, areas) = (bo.get("{render}/pixels").body, bo.get("{render}/areas").body)
@@ -976,18 +986,11 @@ fn standing_of(render: Str) -> Text {
   "{shown.text_at("status")} {shown.int_at("samples_counted")}"
 }
 
-// Answers the next claim in full. Returns what it asked for.
-fn work_half_rough(worker: TestClient, render: Str) -> (Rect, Int) {
-  taken = take_claim(worker, render)
-  expect submit(worker, trace_half_rough(taken)).status() == 200
-  asked_for(taken)
-}
-
 test "a render that's out of budget goes on with more, and a raised minimum goes past that" {
   with_server(() => {
     ann = invite("ann")
     render = post_render(Order { ..two_tiles, budget: 65_536 })
-    while ann.get(render).text_at("status") == "rendering" { _ = work_half_rough(ann, render) }
+    _ = work_to_the_end(ann, render, half_rough)
     expect standing_of(render) == "out_of_budget 65536"
     expect areas_of(render) == "finished 16, noisy 48"
 
@@ -995,14 +998,17 @@ test "a render that's out of budget goes on with more, and a raised minimum goes
     expect raised.status() == 200 and raised.text_at("status") == "rendering"
     expect raised.json_at("order") == json.encode(Order { ..two_tiles, budget: 131_072 })
     expect raised.int_at("samples_counted") == 65_536 and not is_updating(raised)
-    for samples in [48, 16] { expect work_half_rough(ann, render) == (right_tile, samples) }
+    for samples in [48, 16] {
+      expect work_once(ann, render, half_rough) == (right_tile, samples)
+    }
+
     expect standing_of(render) == "out_of_budget 131072"
 
     refused = owner().patch(render, `{"min_samples": 65}`)
     expect refused.status() == 400 and refused.text_at("error") == "budget_too_small"
     change(render, `{"min_samples": 64}`)
     expect areas_of(render) == "short 16, noisy 112" and standing_of(render) == "rendering 131072"
-    expect work_half_rough(ann, render) == (left_tile, 48)
+    expect work_once(ann, render, half_rough) == (left_tile, 48)
     expect areas_of(render) == "finished 64, noisy 112"
     expect standing_of(render) == "out_of_budget 180224"
   })
@@ -1012,7 +1018,7 @@ const small_strip = Order { scene: "s", width: 8, height: 4, budget: 3200 }
 
 // Answers the first claim on a `small_strip`, and returns the second, which is left open.
 fn hold_the_right(worker: TestClient, render: Str) -> Reply {
-  expect work_half_rough(worker, render) == (both_halves, 16)
+  expect work_once(worker, render, half_rough) == (both_halves, 16)
   held = take_claim(worker, render)
   expect asked_for(held) == (right_half, 16) and reserved_in([render]) == [1344]
   held
@@ -1026,7 +1032,7 @@ test "an open claim keeps its reserve and its expiry, and counts past a lowered 
     change(render, `{"budget": 512, "claim_seconds": 10}`)
     wait(11s)
     expect reserved_in([render]) == [1344] and take_claim(ann, render).text_at("error") == "wait"
-    expect submit(ann, trace_half_rough(held)).status() == 200
+    expect submit(ann, answer_to(held, half_rough)).status() == 200
     expect standing_of(render) == "out_of_budget 768"
 
     // A budget may be below what's counted. A new claim has the new reserve and the new expiry.
@@ -1042,7 +1048,7 @@ test "a higher target noise joins and finishes the areas, and a lower one reopen
   with_server(() => {
     ann = invite("ann")
     render = post_render(Order { ..small_strip, budget: 10_000 })
-    _ = work_half_rough(ann, render)
+    _ = work_once(ann, render, half_rough)
     halves = ann.get("{render}/areas")
     expect areas_of(render) == "finished 16, noisy 16"
     expect json.decode<F64>(halves.json_at("areas.1.noise")).to_fixed(2) == "22.46"
@@ -1057,7 +1063,7 @@ test "a higher target noise joins and finishes the areas, and a lower one reopen
 
     change(render, `{"target_noise": 22}`)
     expect ann.get("{render}/areas").body == halves.body
-    expect work_half_rough(ann, render) == (right_half, 16)
+    expect work_once(ann, render, half_rough) == (right_half, 16)
     expect standing_of(render) == "finished 768"
   })
 }
@@ -1070,11 +1076,11 @@ test "an open claim keeps others from a redrawn area that it overlaps" {
     change(render, `{"min_samples": 64, "budget": 6400}`)
     expect areas_of(render) == "short 16" and reserved_in([render]) == [1344]
     expect take_claim(ann, render).text_at("error") == "wait"
-    expect submit(ann, trace_half_rough(held)).status() == 200
+    expect submit(ann, answer_to(held, half_rough)).status() == 200
 
     next = take_claim(ann, render)
     expect asked_for(next) == (both_halves, 48) and reserved_in([render]) == [5888]
-    expect submit(ann, trace_half_rough(next)).status() == 200
+    expect submit(ann, answer_to(next, half_rough)).status() == 200
     expect areas_of(render) == "finished 64, noisy 80"
     expect counts_in(render, left_half) == List.filled(16, 64)
     expect counts_in(render, right_half) == List.filled(16, 80)
@@ -1085,7 +1091,7 @@ test "a lowered minimum finishes a render, and its open claim still counts" {
   with_server(() => {
     ann = invite("ann")
     render = post_render(Order { ..small_strip, width: 4, budget: 32_000, min_samples: 2000 })
-    expect work_smoothly(ann, render).1 == 1024
+    expect work_once(ann, render, smooth).1 == 1024
     held = take_claim(ann, render)
     expect held.int_at("samples") == 976
 
@@ -1172,7 +1178,7 @@ test "while a render is updating, its areas aren't shown or handed out, and all 
   with_server(() => {
     (ann, bo, cy) = (invite("ann"), invite("bo"), invite("cy"))
     (render, other) = (post_render(many_tiles), post_render(small_strip))
-    work_once(bo, render, smooth)
+    _ = work_once(bo, render, smooth)
     (held, _) = (take_claim(ann, render), take_claim(cy, render))
 
     changed = owner().patch(render, `{"min_samples": 32}`)
@@ -1192,7 +1198,7 @@ test "while a render is updating, its areas aren't shown or handed out, and all 
     expect owner().delete("/workers/cy").status() == 204 and reserved_in([render]) == [0]
     expect counts_in(render, right_tile) == List.filled(1024, 16)
     expect ann.get("{render}/picture.png").status() == 200
-    expect work_smoothly(ann, other) == (both_halves, 16) and areas_of(other) == "finished 16"
+    expect work_once(ann, other, smooth) == (both_halves, 16) and areas_of(other) == "finished 16"
 
     // A change that needs no redrawing doesn't end the one that's under way.
     expect is_updating(owner().patch(render, `{"claim_seconds": 20}`))
@@ -1206,7 +1212,7 @@ test "changes and a result that race all count, and the areas go by the final or
   with_server(() => {
     ann = invite("ann")
     render = post_render(small_strip)
-    answer = trace_half_rough(hold_the_right(ann, render))
+    answer = answer_to(hold_the_right(ann, render), half_rough)
     (first, second, sent) = simulate(
       only: [],
       () => tasks.all(
@@ -1435,7 +1441,7 @@ test "an open claim on part of a late one stops its renewal, and one beside it d
     render = post_render(brief_strip)
     whole = take_claim(ann, render)
     wait(11s)
-    work_once(bo, render, (x, _, i) => i % 2 * if x < 4 { 60_000 } else { 6000 })
+    _ = work_once(bo, render, unevenly_rough)
     (left, right) = (take_claim(ann, render), take_claim(bo, render))
     expect asked_for(left).0 == left_half and asked_for(right).0 == right_half
     wait(6s)
@@ -1452,7 +1458,7 @@ test "a late claim beyond the minimum is renewed only if it fits beside all that
   with_server(() => {
     (ann, bo) = (invite("ann"), invite("bo"))
     render = post_render(Order { ..brief_strip, budget: 1024 })
-    work_once(bo, render, (x, _, i) => i % 2 * if x < 4 { 60_000 } else { 6000 })
+    _ = work_once(bo, render, unevenly_rough)
     late = take_claim(ann, render)
     change(render, `{"claim_seconds": 600, "budget": 3200}`)
     expect asked_for(late) == (left_half, 16) and take_claim(bo, render).status() == 201
@@ -1474,11 +1480,8 @@ test "a late claim may be renewed with samples that the minimum still needs" {
   with_server(() => {
     (ann, bo) = (invite("ann"), invite("bo"))
     render = post_render(Order { scene: "s", width: 33, height: 1, budget: 33_000 })
-    for spread in [9000, 0] {
-      answer = answer_with_spread(take_claim(ann, render), (_, _) => spread)
-      expect submit(ann, answer).status() == 200
-    }
-
+    _ = work_once(ann, render, noisy)
+    _ = work_once(ann, render, smooth)
     late = take_claim(ann, render)
     expect standing_of(render) == "rendering 528" and asked_for(late) == (in_row(0, 32), 16)
     expect owner().delete("/workers/ann").status() == 204
@@ -1522,7 +1525,7 @@ test "a late claim can be renewed in a render that's finished or updating" {
       (post_render(brief_strip), post_render(Order { ..many_tiles, claim_seconds: 10 }))
     late = [take_claim(ann, small), take_claim(ann, large)]
     wait(11s)
-    work_once(bo, small, smooth)
+    _ = work_once(bo, small, smooth)
     expect is_updating(owner().patch(large, `{"min_samples": 32}`))
     for taken in late { expect_renewed(ann, taken, 10s) }
 
@@ -1597,35 +1600,6 @@ test "a renewal that races with its result, a revoking or a removal leaves nothi
   })
 }
 
-// Answers a claim in full. `spread` says how far a pixel's samples are from 9,000.
-fn answer_with_spread(taken: Reply, spread: fn(Int, Int) -> Int) -> Answer {
-  (rect, count) = asked_for(taken)
-  pixels = List.filled_by(rect.pixel_count(), at => {
-    tally_around_9000(count, spread(rect.x + at % rect.width, rect.y + at / rect.width))
-  })
-
-  Answer { seed: taken.int_at("seed"), rect, pixels }
-}
-
-// Answers claims until the render ends, and returns what they asked for.
-fn work_to_the_end(
-  worker: TestClient,
-  render: Str,
-  has_bad_pixel: Bool,
-  spread: fn(Int, Int) -> Int,
-) -> List<(Rect, Int)> {
-  var asked = List<(Rect, Int)>()
-  while worker.get(render).text_at("status") == "rendering" {
-    taken = take_claim(worker, render)
-    var answer = answer_with_spread(taken, spread)
-    if has_bad_pixel and answer.rect.has(0, 0) { answer.pixels[0] = tally_of([9000]) }
-    expect submit(worker, answer).status() == 200
-    asked.push(asked_for(taken))
-  }
-
-  asked
-}
-
 // The claims that give the bad pixel the rest of its minimum, one sample at a time.
 fn first_pixel_alone(lacking: Int) -> List<(Rect, Int)> {
   List.filled_by(lacking, i => (first_pixel, lacking - i))
@@ -1636,22 +1610,21 @@ test "a budget of just the minimum is enough, though a pixel in the first tile d
   with_server(() => {
     render =
       post_render(Order { scene: "s", width: 160, height: 100, budget: 1_024_000, min_samples: 64 })
-    asked = work_to_the_end(invite("ann"), render, has_bad_pixel: true, (_, _) => 0)
+    asked = work_to_the_end(invite("ann"), render, pixel => with_bad_pixel(pixel, smooth))
     expect standing_of(render) == "finished 1024000"
     expect asked.size == 83 and asked[..64] == [(left_tile, 64)] + first_pixel_alone(63)
   })
+}
+
+fn noisy_right_tile(pixel: Pixel) -> Tally {
+  if pixel.x < 32 { smooth(pixel) } else { noisy(pixel) }
 }
 
 test "a short tile goes out whole only until it averages twice the minimum" {
   set_time_limit(120s)
   with_server(() => {
     render = post_render(Order { ..two_tiles, min_samples: 64 })
-    asked = work_to_the_end(invite("ann"), render, has_bad_pixel: true, (x, _) => if x < 32 {
-      0
-    } else {
-      9000
-    })
-
+    asked = work_to_the_end(invite("ann"), render, pixel => with_bad_pixel(pixel, noisy_right_tile))
     expect counts_in(render, right_tile) == List.filled(1024, 1811)
     expect counts_in(render, left_tile) == [64] + List.filled(1023, 189)
     expect standing_of(render) == "out_of_budget 2047875"
@@ -1665,9 +1638,7 @@ test "a short tile goes out whole only until it averages twice the minimum" {
 fn post_row(ann: TestClient, counts: [Int], min_samples: Int, budget: Int) -> Text {
   wanted = Order { scene: "s", width: counts.size, height: 1, budget, min_samples }
   render = post_render(Order { ..wanted, budget: 1_000_000, min_samples: 1024 })
-  answer = answer_with_spread(take_claim(ann, render), (_, _) => 0)
-  pixels = counts.map(count => tally_around_9000(count, 0))
-  expect submit(ann, Answer { ..answer, pixels }).status() == 200
+  _ = work_once(ann, render, pixel => smooth(Pixel { ..pixel, samples: counts[pixel.x] }))
   change(render, json.encode(wanted))
   render
 }
@@ -1685,7 +1656,7 @@ test "at exactly twice the minimum, a claim has short pixels alone, and goes by 
     expect asked_for(taken) == (in_row(1, 2), 3) and reserved_in([twice]) == [2 * (100 - 7)]
     expect refusal(take_claim(ann, twice)) == "409 wait"
     expect submit(ann, answer_to(taken, smooth)).status() == 200
-    expect work_smoothly(ann, twice) == (in_row(4, 1), 9)
+    expect work_once(ann, twice, smooth) == (in_row(4, 1), 9)
   })
 }
 
@@ -1696,11 +1667,11 @@ test "short pixels that the budget can't pay for together are claimed where they
 
     // 100 are counted and 13 are lacking, and the pair's claim would waste 2.
     paid = post_row(ann, counts, min_samples: 10, budget: 115)
-    expect work_smoothly(ann, paid) == (in_row(1, 2), 3)
+    expect work_once(ann, paid, smooth) == (in_row(1, 2), 3)
 
     tight = post_row(ann, counts, min_samples: 10, budget: 114)
     for (x, samples) in [(4, 9), (2, 3), (1, 1)] {
-      expect work_smoothly(ann, tight) == (in_row(x, 1), samples)
+      expect work_once(ann, tight, smooth) == (in_row(x, 1), samples)
     }
 
     expect standing_of(tight) == "finished 113"
@@ -1710,23 +1681,19 @@ test "short pixels that the budget can't pay for together are claimed where they
 test "a short claim that the budget can't pay for reserves by its area's poorest pixel" {
   with_server(() => {
     ann = invite("ann")
-
-    // The poorest has 10 samples, and the first has 400.
+    counts = [400, 1024, 10]
     for (budget, width, reserved) in [(4500, 1, 1490), (5047, 1, 1672), (5048, 3, 5016)] {
       render = post_render(Order { scene: "s", width: 3, height: 1, budget, min_samples: 1500 })
-      first = take_claim(ann, render)
-      expect asked_for(first) == (in_row(0, 3), 1024)
-      pixels = [400, 1024, 10].map(count => tally_around_9000(count, 0))
-      expect submit(ann, Answer { ..answer_to(first, smooth), pixels }).status() == 200
-
+      first = work_once(ann, render, pixel => smooth(Pixel { ..pixel, samples: counts[pixel.x] }))
+      expect first == (in_row(0, 3), 1024)
       expect asked_for(take_claim(ann, render)) == (in_row(0, width), 1024)
       expect reserved_in([render]) == [reserved]
     }
   })
 }
 
-fn noisy_right_halves(x: Int, _y: Int) -> Int {
-  if x % 32 < 16 { 0 } else { 9000 }
+fn noisy_right_halves(pixel: Pixel) -> Tally {
+  if pixel.x % 32 < 16 { smooth(pixel) } else { noisy(pixel) }
 }
 
 test "a raised minimum stays within a budget that can just pay for it" {
@@ -1735,11 +1702,11 @@ test "a raised minimum stays within a budget that can just pay for it" {
     ann = invite("ann")
     wanted = Order { scene: "s", width: 128, height: 128, budget: 655_360 }
     render = post_render(wanted)
-    _ = work_to_the_end(ann, render, has_bad_pixel: false, noisy_right_halves)
+    _ = work_to_the_end(ann, render, noisy_right_halves)
     expect areas_of(render).starts_with("finished 16, noisy 64, finished 16, noisy 64")
 
     change(render, `{"min_samples": 64, "budget": 1048576}`)
-    asked = work_to_the_end(ann, render, has_bad_pixel: false, noisy_right_halves)
+    asked = work_to_the_end(ann, render, noisy_right_halves)
     expect standing_of(render) == "out_of_budget 1048576"
     expect asked == wanted.whole().cut_by_tiles().map(tile => (Rect { ..tile, width: 16 }, 48))
     expect counts_in(render, wanted.whole()) == List.filled(128 * 128, 64)
@@ -1752,10 +1719,10 @@ test "the budget keeps back what the pixels of another worker's open claim still
     render = post_render(Order { ..two_tiles, budget: 40_960 })
     left = take_claim(ann, render)
     expect asked_for(left) == (left_tile, 16) and reserved_in([render]) == [20_480]
-    expect submit(bo, answer_with_spread(take_claim(bo, render), (_, _) => 9000)).status() == 200
+    _ = work_once(bo, render, noisy)
     expect refusal(take_claim(bo, render)) == "409 wait"
 
-    expect submit(ann, answer_with_spread(left, (_, _) => 0)).status() == 200
+    expect submit(ann, answer_to(left, smooth)).status() == 200
     expect asked_for(take_claim(bo, render)) == (right_tile, 8)
   })
 }
@@ -1765,7 +1732,7 @@ data Busy { worker: Int, taken: Reply, until: Int }
 
 // Each worker holds one claim, for a time in proportion to its samples times its pixels. Those who
 // were refused ask again after each result.
-fn work_together(workers: [TestClient], render: Str, spread: fn(Int, Int) -> Int) {
+fn work_together(workers: [TestClient], render: Str, tracer: fn(Pixel) -> Tally) {
   var busy = List<Busy>(), now = 0
   loop {
     for at, worker in workers {
@@ -1778,7 +1745,7 @@ fn work_together(workers: [TestClient], render: Str, spread: fn(Int, Int) -> Int
 
     done = busy.remove(busy.find_min_by(each => each.until) else return)
     now = done.until
-    expect submit(workers[done.worker], answer_with_spread(done.taken, spread)).status() == 200
+    expect submit(workers[done.worker], answer_to(done.taken, tracer)).status() == 200
   }
 }
 
@@ -1788,7 +1755,10 @@ test "however many friends help, the budget goes to the one noisy tile" {
     workers = List.filled_by(each(1, 4, 16), i => invite("friend-{i}"))
     wanted = Order { scene: "s", width: 160, height: 100, budget: 3_200_000 }
     render = post_render(wanted)
-    work_together(workers, render, (x, y) => if left_tile.has(x, y) { 9000 } else { 90 })
+    work_together(workers, render, pixel => {
+      pixel.around_9000(if left_tile.has(pixel.x, pixel.y) { 9000 } else { 90 })
+    })
+
     expect counts_in(render, left_tile) == List.filled(1024, 2891)
     expect areas_of(render) == (["noisy 2891"] + List.filled(19, "noisy 16")).join(", ")
     expect standing_of(render) == "out_of_budget 3200000"
@@ -1798,11 +1768,8 @@ test "however many friends help, the budget goes to the one noisy tile" {
 // Gives both tiles their minimum, and has Ann claim the left, which is noisy.
 fn hold_the_noisier(ann: TestClient, right_spread: Int, right_noise: Str) -> Text {
   render = post_render(two_tiles)
-  for spread in [9000, right_spread] {
-    expect submit(ann, answer_with_spread(take_claim(ann, render), (_, _) => spread)).status()
-      == 200
-  }
-
+  _ = work_once(ann, render, noisy)
+  _ = work_once(ann, render, pixel => pixel.around_9000(right_spread))
   map = ann.get("{render}/areas")
   noises = [0, 1].map(i => json.decode<F64>(map.json_at("areas.{i}.noise")).to_fixed(2))
   expect noises[0] == "12.30" and noises[1] == right_noise
@@ -1819,7 +1786,9 @@ test "a noisy area waits while one with over four times its noise is held" {
 
     // Another render doesn't wait for it.
     other = post_render(small_strip)
-    for _ in 0..2 { work_once(bo, other, (_, _, i) => 9000 + i % 2) }
+    for _ in 0..2 {
+      _ = work_once(bo, other, pixel => pixel.by_turns(9000, 9001))
+    }
 
     expect owner().delete("/workers/ann").status() == 204
     expect asked_for(take_claim(bo, render)) == (left_tile, 16)
@@ -1839,7 +1808,7 @@ test "a redrawing and a removal go on when the clock is set back, and a claim ex
     (ann, bo) = (invite("ann"), invite("bo"))
     (redrawn, spoiled) =
       (post_render(many_tiles), post_render(plain_order(32 * 80, 1, 32 * 80 * 4)))
-    for _ in 0..80 { work_once(bo, spoiled, smooth) }
+    for _ in 0..80 { _ = work_once(bo, spoiled, smooth) }
     held = post_render(small_strip)
     _ = take_claim(ann, held)
 
@@ -1911,9 +1880,9 @@ test "whatever fails, a removal that was acknowledged runs to its end, and subtr
   with_server(() => {
     (ann, bo) = (invite("ann"), invite("bo"))
     render = post_render(plain_order(2, 1, 100))
-    work_once(ann, render, grainy)
+    _ = work_once(ann, render, grainy)
     before = ann.get("{render}/pixels").body
-    work_once(bo, render, smooth)
+    _ = work_once(bo, render, smooth)
 
     reply = simulate(() => {
       sent = owner().delete("{render}/workers/bo")
@@ -1948,7 +1917,7 @@ test "whatever fails, a change that was acknowledged is kept, and its redrawing 
 
     // It takes two steps to redraw 17 tiles.
     render = post_render(plain_order(32 * 17, 1, 32 * 17 * 8))
-    for _ in 0..17 { work_once(ann, render, smooth) }
+    for _ in 0..17 { _ = work_once(ann, render, smooth) }
     reply = simulate(() => {
       sent = owner().patch(render, `{"min_samples": 8}`)
       wait(1s)
@@ -2000,8 +1969,8 @@ test "a seed that was handed out before a power loss isn't handed out again" {
 fn set_up_friend(name: Str) -> Customer {
   (worker, spare) = (invite(name), invite("{name}-spare"))
   render = post_render(plain_order(2, 1, 1000))
-  work_once(spare, render, grainy)
-  work_once(worker, render, grainy)
+  _ = work_once(spare, render, grainy)
+  _ = work_once(worker, render, grainy)
   remove("{name}-spare", render)
   expect ask_to_renew(worker, take_claim(worker, render)).status() == 200
   change(render, owner().get(render).json_at("order"))
