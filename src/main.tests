@@ -7,7 +7,7 @@ import server/scenarios {
   Reply, TestClient, anonymous, as_user, becomes_true, kill, move_clock, power_loss, set_disk_fault,
   start, wait,
 }
-import ./png { Canvas }
+import ./png { Canvas, Color }
 import ./rect { Rect }
 import ./render { Order }
 import ./samples { tally_around_9000, tally_by_turns, tally_of }
@@ -63,7 +63,7 @@ test "an order needs a size in range, and a budget that covers the minimum" {
   with_server(() => {
     expect try_order("s", 0, 8, 256).status() == 400
     expect try_order("s", 4097, 1, 100_000).status() == 400
-    expect try_order("s", 8, 8, 255).text_at("error") == "budget_too_small"
+    expect refusal(try_order("s", 8, 8, 255)) == "400 budget_too_small"
   })
 }
 
@@ -122,7 +122,7 @@ test "a worker can't do the owner's jobs" {
 test "a worker's name is its own, and can't be the owner's" {
   with_server(() => {
     _ = invite("ann")
-    expect owner().post("/workers", `{"name":"ann"}`).text_at("error") == "name_taken"
+    expect refusal(owner().post("/workers", `{"name":"ann"}`)) == "409 name_taken"
     expect owner().post("/workers", `{"name":"OWNER_TOKEN"}`).status() == 400
   })
 }
@@ -145,8 +145,8 @@ test "each tile is first claimed whole, for its minimum, and by one worker" {
     expect first.json_at("rect") == `{"x":0,"y":0,"width":32,"height":8}`
     expect second.json_at("rect") == `{"x":32,"y":0,"width":8,"height":8}`
     expect first.int_at("samples") == 4 and first.text_at("scene") == "teapot.scene"
-    expect take_claim(ann, render).text_at("error") == "wait"
-    expect ann.get(render).text_at("status") == "rendering"
+    expect refusal(take_claim(ann, render)) == "409 wait"
+    expect standing_of(render) == "rendering 0"
     expect take_claim(ann, "/renders/unknown").status() == 404
     expect take_claim(owner(), render).status() == 403
   })
@@ -168,7 +168,7 @@ test "one worker can't hold more than 256 claims" {
     ann = invite("ann")
     render = post_render(plain_order(4096, 65, 2_000_000))
     for _ in 0..256 { expect take_claim(ann, render).status() == 201 }
-    expect take_claim(ann, render).text_at("error") == "too_many_claims"
+    expect refusal(take_claim(ann, render)) == "409 too_many_claims"
     expect take_claim(invite("bo"), render).status() == 201
   })
 }
@@ -227,8 +227,8 @@ test "a seed is counted once, even if its result is sent three times at once" {
     answer = answer_to(take_claim(ann, render), grainy)
     replies = simulate(only: [], () => tasks.map_index(3, _ => submit(ann, answer)))
     expect replies.map(reply => reply.status()).sorted() == [200, 409, 409]
-    expect submit(ann, answer).text_at("error") == "seed_used"
-    expect ann.get(render).int_at("samples_counted") == 24
+    expect refusal(submit(ann, answer)) == "409 seed_used"
+    expect standing_of(render) == "rendering 24"
     expect ann.get(render).int_at("workers.0.samples") == 24
   })
 }
@@ -238,15 +238,15 @@ test "a result that doesn't fit its claim is refused, and can be sent again" {
     (ann, bo) = (invite("ann"), invite("bo"))
     render = post_render(plain_order(2, 1, 600))
     good = answer_to(take_claim(ann, render), grainy)
-    expect submit(bo, good).text_at("error") == "not_your_claim"
+    expect refusal(submit(bo, good)) == "403 not_your_claim"
     expect submit(ann, Answer { ..good, seed: 2 }).status() == 404
-    expect submit(ann, Answer { ..good, pixels: [good.pixels[0]] }).text_at("error") == "wrong_rect"
-    expect submit(ann, Answer { ..good, rect: Rect { ..good.rect, x: 1 } }).text_at("error")
-      == "wrong_rect"
+    expect refusal(submit(ann, Answer { ..good, pixels: [good.pixels[0]] })) == "400 wrong_rect"
+    expect refusal(submit(ann, Answer { ..good, rect: Rect { ..good.rect, x: 1 } }))
+      == "400 wrong_rect"
 
     too_many = submit(ann, Answer { ..good, pixels: [good.pixels[0], tally_of([1, 2, 3, 4, 5])] })
-    expect too_many.text_at("error") == "impossible_pixel" and too_many.contains("pixels[1]")
-    expect ann.get(render).int_at("samples_counted") == 0
+    expect refusal(too_many) == "400 impossible_pixel" and too_many.contains("pixels[1]")
+    expect standing_of(render) == "rendering 0"
     expect submit(ann, good).int_at("samples") == 8
   })
 }
@@ -280,12 +280,12 @@ test "a smooth picture is finished when its last pixel has the minimum, and no s
     var partial = answer_to(take_claim(ann, render), smooth)
     partial.pixels[1] = tally_of([9000, 9000, 9000])
     expect submit(ann, partial).status() == 200
-    expect ann.get(render).text_at("status") == "rendering"
+    expect standing_of(render) == "rendering 7"
 
     // The budget can't pay for both pixels, so only the short one is traced again.
     expect submit(ann, answer_to(take_claim(ann, render), smooth)).int_at("samples") == 1
-    expect ann.get(render).text_at("status") == "finished"
-    expect take_claim(ann, render).text_at("error") == "finished"
+    expect standing_of(render) == "finished 8"
+    expect refusal(take_claim(ann, render)) == "409 finished"
   })
 }
 
@@ -294,8 +294,7 @@ test "a pixel that drops its samples doesn't take its whole tile past the budget
     ann = invite("ann")
     render = post_render(plain_order(8, 8, 64 * 4))
     _ = work_to_the_end(ann, render, pixel => with_bad_pixel(pixel, smooth))
-    expect ann.get(render).text_at("status") == "finished"
-    expect ann.get(render).int_at("samples_counted") == 64 * 4
+    expect standing_of(render) == "finished {64 * 4}"
   })
 }
 
@@ -309,11 +308,9 @@ test "a short area is handed out whole if the budget can pay, and else just wher
       expect submit(ann, partial).status() == 200
     }
 
-    expect take_claim(ann, roomy).json_at("rect") == `{"x":0,"y":0,"width":4,"height":1}`
-    taken = take_claim(ann, tight)
-    expect taken.json_at("rect") == `{"x":1,"y":0,"width":2,"height":1}`
-    expect submit(ann, answer_to(taken, smooth)).int_at("samples") == 6
-    expect ann.get(tight).text_at("status") == "finished"
+    expect asked_for(take_claim(ann, roomy)).0 == in_row(0, 4)
+    expect work_once(ann, tight, smooth) == (in_row(1, 2), 3)
+    expect standing_of(tight) == "finished 16"
   })
 }
 
@@ -325,8 +322,7 @@ test "a short tile isn't traced whole with samples that another needs for its mi
     partial.pixels[0] = tally_of([9000, 9000, 9000])
     expect submit(ann, partial).status() == 200
     for _ in 0..2 { _ = work_once(ann, render, smooth) }
-    expect ann.get(render).text_at("status") == "finished"
-    expect ann.get(render).int_at("samples_counted") == 33 * 4
+    expect standing_of(render) == "finished {33 * 4}"
   })
 }
 
@@ -354,8 +350,8 @@ test "further work goes to the noisy corner, until the budget is spent" {
 
     for samples in [4, 8, 8] { expect work_once(ann, render, grainy) == (corner, samples) }
 
-    expect take_claim(ann, render).text_at("error") == "out_of_budget"
-    expect ann.get(render).int_at("samples_counted") == ann.get(render).int_at("order.budget")
+    expect refusal(take_claim(ann, render)) == "409 out_of_budget"
+    expect standing_of(render) == "out_of_budget {256 * 4 + 16 * 20}"
   })
 }
 
@@ -403,10 +399,10 @@ test "a window has to be inside the picture, and not too large" {
   with_server(() => {
     render = post_render(plain_order(300, 300, 1_000_000))
     for query in ["x=300", "y=299&height=2", "x=1&width=300&height=1"] {
-      expect owner().get("{render}/pixels?{query}").text_at("error") == "bad_window"
+      expect refusal(owner().get("{render}/pixels?{query}")) == "400 bad_window"
     }
 
-    expect owner().get("{render}/pixels").text_at("error") == "window_too_large"
+    expect refusal(owner().get("{render}/pixels")) == "400 window_too_large"
   })
 }
 
@@ -443,20 +439,19 @@ test "an abandoned area goes to another worker, and the late result still counts
     wait(9m)
     kill()
     start([])
-    expect take_claim(bo, render).text_at("error") == "wait"
+    expect refusal(take_claim(bo, render)) == "409 wait"
 
     wait(2m)
-    expect bo.get(render).int_at("samples_reserved") == 0
+    expect reserved_in([render]) == [0]
     again = take_claim(bo, render)
-    expect again.json_at("rect") == slow.json_at("rect")
-      and again.int_at("seed") != slow.int_at("seed")
+    expect asked_for(again).0 == asked_for(slow).0 and again.int_at("seed") != slow.int_at("seed")
 
     // Ann's result doesn't free the rectangle that Bo now holds.
     expect submit(ann, answer_to(slow, grainy)).status() == 200
-    expect bo.get(render).int_at("samples_reserved") == 16
+    expect reserved_in([render]) == [16]
     expect submit(bo, answer_to(again, grainy)).status() == 200
     expect bo.get("{render}/pixels").int_at("pixels.0.count") == 8
-    expect bo.get(render).text_at("status") == "out_of_budget"
+    expect standing_of(render) == "out_of_budget 32"
   })
 }
 
@@ -466,7 +461,7 @@ test "the others leave an abandoned area its even share of the budget" {
     render = post_render(plain_order(64, 1, 64 * 16))
     _ = take_claim(ann, render)
     for _ in 0..3 { _ = work_once(bo, render, grainy) }
-    expect take_claim(bo, render).text_at("error") == "wait"
+    expect refusal(take_claim(bo, render)) == "409 wait"
 
     // Bo stops 4 short of the share on the right, since the left's minimum is kept back too.
     expect bo.get("{render}/pixels").int_at("pixels.63.count") == 12
@@ -505,12 +500,11 @@ test "removing a worker puts back exactly the pixels and the areas that were the
 
     for _ in 0..2 { remove("bo", render) }
     expect ann.get("{render}/pixels").body == pixels and ann.get("{render}/areas").body == areas
-    shown = ann.get(render)
-    expect shown.int_at("samples_counted") == 128 and shown.int_at("samples_reserved") == 0
-    expect shown.json_at("workers.1") == `{"name":"bo","samples":0,"status":"removed"}`
-    expect submit(bo, answer_to(held, grainy)).text_at("error") == "seed_used"
+    expect standing_of(render) == "rendering 128" and reserved_in([render]) == [0]
+    expect ann.get(render).json_at("workers.1") == `{"name":"bo","samples":0,"status":"removed"}`
+    expect refusal(submit(bo, answer_to(held, grainy))) == "409 seed_used"
     expect refusal(ask_to_renew(bo, held)) == "409 seed_used"
-    expect take_claim(bo, render).text_at("error") == "removed"
+    expect refusal(take_claim(bo, render)) == "403 removed"
   })
 }
 
@@ -521,16 +515,16 @@ test "a removal reopens what the worker had finished, in that render alone" {
       (post_render(plain_order(32 * 17, 1, 32 * 17 * 4)), post_render(plain_order(1, 1, 4)))
     for _ in 0..17 { _ = work_once(bo, render, smooth) }
     _ = work_once(bo, other, smooth)
-    expect ann.get(render).text_at("status") == "finished"
+    expect standing_of(render) == "finished {32 * 17 * 4}"
 
     // The results outlast the token, and can still be removed.
     expect owner().delete("/workers/bo").status() == 204
     expect owner().delete("{render}/workers/bo").text_at("status") == "rendering"
     remove("bo", render)
-    expect ann.get(render).int_at("samples_counted") == 0
+    expect standing_of(render) == "rendering 0"
     expect not ann.get("{render}/areas").contains("finished")
     expect take_claim(ann, render).int_at("samples") == 4
-    expect ann.get(other).text_at("status") == "finished"
+    expect standing_of(other) == "finished 4"
   })
 }
 
@@ -557,23 +551,18 @@ test "the picture and the map of its noise are drawn as PNG files" {
       pixel => pixel.all(if (pixel.x, pixel.y) == (3, 1) { 16_384 } else { 0 }),
     )
 
-    var picture = Canvas.new(34, 2), map = Canvas.new(34, 2)
-    picture.paint(3, 1, [128, 128, 128])  // A quarter of white is half as bright.
-    for y in 0..2 {
-      for x in 0..34 {
-        is_line = y == 0 or x % 32 == 0
-        map.paint(x, y, match (x < 32, is_line) {
-          (true, false) => [30, 110, 70]
-          (true, true) => [20, 74, 47]
-          (false, false) => [90, 100, 130]
-          (false, true) => [60, 67, 87]
-        })
-      }
-    }
+    // A quarter of white is half as bright.
+    picture = png_of(34, 2, (x, y) => if (x, y) == (3, 1) { [128; 3] } else { [0; 3] })
+    map = png_of(34, 2, (x, y) => match (x < 32, y == 0 or x % 32 == 0) {
+      (true, false) => [30, 110, 70]
+      (true, true) => [20, 74, 47]
+      (false, false) => [90, 100, 130]
+      (false, true) => [60, 67, 87]
+    })
 
     expect ann.get("{render}/picture.png").header("content-type") == "image/png"
-    expect ann.get("{render}/picture.png").bytes() == picture.encode()
-    expect ann.get("{render}/noise.png").bytes() == map.encode()
+    expect ann.get("{render}/picture.png").bytes() == picture
+    expect ann.get("{render}/noise.png").bytes() == map
   })
 }
 
@@ -595,10 +584,8 @@ test "a lower white sets the picture's brightness, and light above it has no noi
     expect [0, 1].all(i => shown.json_at("pixels.{i}.noise") == "0")
     expect standing_of(render) == "finished 32"
 
-    var picture = Canvas.new(2, 1)
-    picture.paint(0, 0, [128; 3])
-    picture.paint(1, 0, [255; 3])
-    expect ann.get("{render}/picture.png").bytes() == picture.encode()
+    picture = png_of(2, 1, (x, _) => if x == 0 { [128; 3] } else { [255; 3] })
+    expect ann.get("{render}/picture.png").bytes() == picture
   })
 }
 
@@ -608,17 +595,10 @@ test "a noisy area is drawn in the color of its noise" {
     render = post_render(Order { scene: "s", width: 4, height: 4, budget: 256 })
     _ = work_once(ann, render, noisy)
     expect areas_of(render) == "noisy 16"
-    noise = json.decode<F64>(ann.get("{render}/areas").json_at("areas.0.noise"))
-    expect noise.to_fixed(2) == "12.30"
+    expect noises_of(render) == "12.30"
 
-    var map = Canvas.new(4, 4)
-    for y in 0..4 {
-      for x in 0..4 {
-        map.paint(x, y, if x == 0 or y == 0 { [170, 162, 27] } else { [255, 243, 40] })
-      }
-    }
-
-    expect ann.get("{render}/noise.png").bytes() == map.encode()
+    map = png_of(4, 4, (x, y) => if x == 0 or y == 0 { [170, 162, 27] } else { [255, 243, 40] })
+    expect ann.get("{render}/noise.png").bytes() == map
   })
 }
 
@@ -644,19 +624,12 @@ test "a corner whose first samples miss the lamp doesn't stay black" {
       _ = work_once(ann, render, pixel => lamp_lit(pixel, taken: counts[8 * pixel.y + pixel.x]))
     }
 
-    corner = ann.get("{render}/pixels?width=4&height=4")
-    for at in 0..16 { expect corner.int_at("pixels.{at}.count") == 984 }
-    expect ann.get(render).int_at("samples_counted") == 64_000
+    expect counts_in(render, left_half) == List.filled(16, 984)
+    expect standing_of(render) == "out_of_budget 64000"
 
     // The top right has 65 bright samples in 1,048, and the bottom 61 in 984.
-    var picture = Canvas.new(8, 8)
-    for y in 0..8 {
-      for x in 0..8 {
-        picture.paint(x, y, if x >= 4 and y < 4 { [64; 3] } else { [63; 3] })
-      }
-    }
-
-    expect ann.get("{render}/picture.png").bytes() == picture.encode()
+    picture = png_of(8, 8, (x, y) => if x >= 4 and y < 4 { [64; 3] } else { [63; 3] })
+    expect ann.get("{render}/picture.png").bytes() == picture
   })
 }
 
@@ -698,6 +671,23 @@ fn areas_of(render: Str) -> Text {
     .join(", ")
 }
 
+// Each area's noise, as in "0.00, 22.46". None of them may be short.
+fn noises_of(render: Str) -> Text {
+  map = owner().get("{render}/areas")
+  noises = List.filled_by(map.int_at("areas.size"), i => map.json_at("areas.{i}.noise"))
+  noises.map(noise => json.decode<F64>(noise).to_fixed(2)).join(", ")
+}
+
+// The PNG file that has these colors.
+fn png_of(width: Int, height: Int, color_at: fn(Int, Int) -> Color) -> List<u8> {
+  var canvas = Canvas.new(width, height)
+  for y in 0..height {
+    for x in 0..width { canvas.paint(x, y, color_at(x, y)) }
+  }
+
+  canvas.encode()
+}
+
 test "exactly a quarter of the tile's average is enough" {
   with_server(() => {
     render = post_render(lamp_strip)
@@ -734,10 +724,9 @@ test "catching up stops at the budget" {
     render = post_render(Order { ..lamp_strip, budget: 288 })
     favor_the_right(render, 8)
     expect areas_of(render) == "behind 2, noisy 16"
-    expect owner().get(render).text_at("status") == "out_of_budget"
+    expect standing_of(render) == "out_of_budget 288"
 
-    refused = take_claim(invite("cy"), render)
-    expect refused.status() == 409 and refused.text_at("error") == "out_of_budget"
+    expect refusal(take_claim(invite("cy"), render)) == "409 out_of_budget"
   })
 }
 
@@ -746,27 +735,21 @@ test "a render isn't finished until its last area has caught up" {
     render = post_render(Order { ..lamp_strip, target_noise: 25.0 })
     favor_the_right(render, 8)
     expect areas_of(render) == "behind 2, finished 16"
-    expect owner().get(render).text_at("status") == "rendering"
+    expect standing_of(render) == "rendering 288"
 
-    var map = Canvas.new(8, 4)
-    for y in 0..4 {
-      for x in 0..8 {
-        map.paint(x, y, match (x < 4, y == 0 or x % 4 == 0) {
-          (true, false) => [150, 70, 210]
-          (true, true) => [100, 47, 140]
-          (false, false) => [30, 110, 70]
-          (false, true) => [20, 74, 47]
-        })
-      }
-    }
+    map = png_of(8, 4, (x, y) => match (x < 4, y == 0 or x % 4 == 0) {
+      (true, false) => [150, 70, 210]
+      (true, true) => [100, 47, 140]
+      (false, false) => [30, 110, 70]
+      (false, true) => [20, 74, 47]
+    })
 
-    expect owner().get("{render}/noise.png").bytes() == map.encode()
+    expect owner().get("{render}/noise.png").bytes() == map
 
     catch_up_the_left(render)
     expect areas_of(render) == "finished 4"
     expect owner().get("{render}/areas").json_at("areas.0.rect") == json.encode(both_halves)
-    shown = owner().get(render)
-    expect shown.text_at("status") == "finished" and shown.int_at("samples_counted") == 320
+    expect standing_of(render) == "finished 320"
   })
 }
 
@@ -823,9 +806,7 @@ test "a pixel that drops its samples catches up alone, and the noisy tile gets t
     expect asked[..18] == List.filled_by(18, i => (first_pixel, 16 + i))
     expect asked[18..].all(((rect, _)) => rect == right_tile)
     expect counts_in(render, right_tile) == List.filled(1024, 1864)
-    shown = ann.get(render)
-    expect shown.text_at("status") == "out_of_budget"
-    expect shown.int_at("samples_counted") == 2_047_898
+    expect standing_of(render) == "out_of_budget 2047898"
   })
 }
 
@@ -853,7 +834,7 @@ test "at exactly half of the tile's average, only lagging pixels are claimed and
     expect counts_in(render, left_half).sum() == 16 * 128
     expect counts_in(render, both_halves).sum() == 32 * 256
     expect asked_for(take_claim(ann, render)) == (first_pixel, 53)
-    expect ann.get(render).int_at("samples_reserved") == 31_197
+    expect reserved_in([render]) == [31_197]
   })
 }
 
@@ -880,8 +861,7 @@ test "a claim on lagging pixels runs right, and then down as far as whole rows l
     render = leave_five_lagging(ann, budget: 10_000)
     expect work_once(ann, render, smooth) == (bad_block, 16)
     expect work_once(ann, render, smooth) == (bad_speck, 16)
-    shown = ann.get(render)
-    expect shown.text_at("status") == "finished" and shown.int_at("samples_counted") == 1656
+    expect standing_of(render) == "finished 1656"
   })
 }
 
@@ -889,12 +869,10 @@ test "the budget only has to pay for the lagging pixels" {
   with_server(() => {
     ann = invite("ann")
     render = leave_five_lagging(ann, budget: 1585)
-    before = ann.get(render)
-    expect before.text_at("status") == "rendering" and before.int_at("samples_counted") == 1576
+    expect standing_of(render) == "rendering 1576"
 
     expect work_once(ann, render, smooth) == (bad_block, 2)
-    after = ann.get(render)
-    expect after.text_at("status") == "out_of_budget" and after.int_at("samples_counted") == 1584
+    expect standing_of(render) == "out_of_budget 1584"
     expect areas_of(render) == "behind 16"
   })
 }
@@ -920,8 +898,8 @@ test "a revoked worker's claims are late at once, in every render, and can still
     bos = [take_claim(bo, a), take_claim(bo, a), take_claim(bo, b)]
     expect bos.map(taken => asked_for(taken).0) == [left_tile, right_tile, left_tile]
     expect bos.map(taken => taken.int_at("seed")) == [5, 6, 7]
-    expect take_claim(bo, a).text_at("error") == "wait"
-    expect take_claim(bo, b).text_at("error") == "wait"
+    expect refusal(take_claim(bo, a)) == "409 wait"
+    expect refusal(take_claim(bo, b)) == "409 wait"
 
     late = answer_to(anns[0], smooth)
     expect submit(ann, late).status() == 401
@@ -930,8 +908,7 @@ test "a revoked worker's claims are late at once, in every render, and can still
     expect submit(ann_again, late).status() == 200
     expect submit(bo, answer_to(bos[0], smooth)).status() == 200
     expect counts_in(a, left_tile) == List.filled(1024, 32)
-    repeated = submit(ann_again, late)
-    expect repeated.status() == 409 and repeated.text_at("error") == "seed_used"
+    expect refusal(submit(ann_again, late)) == "409 seed_used"
   })
 }
 
@@ -948,7 +925,7 @@ test "revoking a worker keeps its results, and another's claim on the same tile"
     expect bo.get("{render}/pixels").body == pixels and bo.get("{render}/areas").body == areas
     expect bo.get(render).json_at("workers.0") == `{"name":"ann","samples":128,"status":"active"}`
     expect asked_for(take_claim(bo, render)) == asked_for(anns)
-    expect take_claim(bo, render).text_at("error") == "wait"
+    expect refusal(take_claim(bo, render)) == "409 wait"
   })
 }
 
@@ -1004,8 +981,7 @@ test "a render that's out of budget goes on with more, and a raised minimum goes
 
     expect standing_of(render) == "out_of_budget 131072"
 
-    refused = owner().patch(render, `{"min_samples": 65}`)
-    expect refused.status() == 400 and refused.text_at("error") == "budget_too_small"
+    expect refusal(owner().patch(render, `{"min_samples": 65}`)) == "400 budget_too_small"
     change(render, `{"min_samples": 64}`)
     expect areas_of(render) == "short 16, noisy 112" and standing_of(render) == "rendering 131072"
     expect work_once(ann, render, half_rough) == (left_tile, 48)
@@ -1031,7 +1007,7 @@ test "an open claim keeps its reserve and its expiry, and counts past a lowered 
     held = hold_the_right(ann, render)
     change(render, `{"budget": 512, "claim_seconds": 10}`)
     wait(11s)
-    expect reserved_in([render]) == [1344] and take_claim(ann, render).text_at("error") == "wait"
+    expect reserved_in([render]) == [1344] and refusal(take_claim(ann, render)) == "409 wait"
     expect submit(ann, answer_to(held, half_rough)).status() == 200
     expect standing_of(render) == "out_of_budget 768"
 
@@ -1051,15 +1027,13 @@ test "a higher target noise joins and finishes the areas, and a lower one reopen
     _ = work_once(ann, render, half_rough)
     halves = ann.get("{render}/areas")
     expect areas_of(render) == "finished 16, noisy 16"
-    expect json.decode<F64>(halves.json_at("areas.1.noise")).to_fixed(2) == "22.46"
+    expect noises_of(render) == "0.00, 22.46"
 
     change(render, `{"target_noise": 23}`)
-    joined = ann.get("{render}/areas")
     expect areas_of(render) == "finished 16"
-    expect joined.json_at("areas.0.rect") == json.encode(both_halves)
-    expect json.decode<F64>(joined.json_at("areas.0.noise")).to_fixed(2) == "15.88"
-    refused = take_claim(ann, render)
-    expect refused.status() == 409 and refused.text_at("error") == "finished"
+    expect ann.get("{render}/areas").json_at("areas.0.rect") == json.encode(both_halves)
+    expect noises_of(render) == "15.88"
+    expect refusal(take_claim(ann, render)) == "409 finished"
 
     change(render, `{"target_noise": 22}`)
     expect ann.get("{render}/areas").body == halves.body
@@ -1075,7 +1049,7 @@ test "an open claim keeps others from a redrawn area that it overlaps" {
     held = hold_the_right(ann, render)
     change(render, `{"min_samples": 64, "budget": 6400}`)
     expect areas_of(render) == "short 16" and reserved_in([render]) == [1344]
-    expect take_claim(ann, render).text_at("error") == "wait"
+    expect refusal(take_claim(ann, render)) == "409 wait"
     expect submit(ann, answer_to(held, half_rough)).status() == 200
 
     next = take_claim(ann, render)
@@ -1130,15 +1104,15 @@ test "a change that's refused leaves the render as it was" {
       `"white": null`,
       `"height": "4"`,
     ] {
-      refused = owner().patch(render, "\{\"budget\": {each(6400, 1)}, {fixed}}")
-      expect refused.status() == 400 and refused.text_at("error") == "cannot_change"
+      expect refusal(owner().patch(render, "\{\"budget\": {each(6400, 1)}, {fixed}}"))
+        == "400 cannot_change"
     }
 
     for bad in [`{"budget": 6400, "min_samples": 1}`, `{"budget": null}`, `{"min_sample": 4}`] {
       expect owner().patch(render, bad).status() == 400
     }
 
-    expect owner().patch(render, `{"budget": 511}`).text_at("error") == "budget_too_small"
+    expect refusal(owner().patch(render, `{"budget": 511}`)) == "400 budget_too_small"
     expect ann.patch(render, `{"budget": 6400}`).status() == 403
     expect anonymous().patch(render, `{"budget": 6400}`).status() == 401
     expect owner().patch("/renders/unknown", `{"budget": 6400}`).status() == 404
@@ -1185,14 +1159,12 @@ test "while a render is updating, its areas aren't shown or handed out, and all 
     expect is_updating(changed) and changed.text_at("status") == "rendering"
     expect ann.get("/renders").json_at("renders.1.updating") == "true"
     for part in ["areas", "noise.png"] {
-      refused = ann.get("{render}/{part}")
-      expect refused.status() == 409 and refused.text_at("error") == "updating"
+      expect refusal(ann.get("{render}/{part}")) == "409 updating"
     }
 
-    waiting = take_claim(ann, render)
-    expect waiting.status() == 409 and waiting.text_at("error") == "wait"
+    expect refusal(take_claim(ann, render)) == "409 wait"
     expect is_updating(owner().delete("{render}/workers/bo"))
-    expect take_claim(bo, render).text_at("error") == "removed"
+    expect refusal(take_claim(bo, render)) == "403 removed"
     expect_renewed(ann, held, 10m)
     expect submit(ann, answer_to(held, smooth)).status() == 200
     expect owner().delete("/workers/cy").status() == 204 and reserved_in([render]) == [0]
@@ -1770,9 +1742,7 @@ fn hold_the_noisier(ann: TestClient, right_spread: Int, right_noise: Str) -> Tex
   render = post_render(two_tiles)
   _ = work_once(ann, render, noisy)
   _ = work_once(ann, render, pixel => pixel.around_9000(right_spread))
-  map = ann.get("{render}/areas")
-  noises = [0, 1].map(i => json.decode<F64>(map.json_at("areas.{i}.noise")).to_fixed(2))
-  expect noises[0] == "12.30" and noises[1] == right_noise
+  expect noises_of(render) == "12.30, {right_noise}"
   expect asked_for(take_claim(ann, render)) == (left_tile, 16)
   render
 }
@@ -1782,7 +1752,7 @@ test "a noisy area waits while one with over four times its noise is held" {
     (ann, bo) = (invite("ann"), invite("bo"))
     render = hold_the_noisier(ann, 2000, "2.71")
     expect refusal(take_claim(bo, render)) == "409 wait"
-    expect bo.get(render).text_at("status") == "rendering"
+    expect standing_of(render) == "rendering 32768"
 
     // Another render doesn't wait for it.
     other = post_render(small_strip)
@@ -1871,7 +1841,7 @@ test "whatever fails, an acknowledged result is kept, and a retry isn't counted 
       expect ann.get("{render}/pixels").int_at("pixels.{32 * i}.sum.0") == 4 * 9000
     }
 
-    expect ann.get(render).int_at("samples_counted") == 33 * 4
+    expect standing_of(render) == "finished {33 * 4}"
   })
 }
 
