@@ -7,38 +7,28 @@ import server/scenarios {
   Reply, TestClient, anonymous, as_user, becomes_true, kill, move_clock, power_loss, set_disk_fault,
   start, wait,
 }
-import ./png { Canvas, Color }
 import ./rect { Rect }
 import ./render { Order }
-import ./samples { tally_around_9000, tally_by_turns, tally_of }
+import ./samples { tally_around_9000, tally_of }
+import ./scenes/client {
+  answer_to, areas_of, ask_to_renew, asked_for, change, counts_in, expect_renewed, expiry_of,
+  invite, is_updating, noises_of, owner, png_of, post_render, refusal, remove, reserved_in,
+  standing_of, submit, take_claim, work_once, work_to_the_end,
+}
+import ./scenes/fixtures {
+  both_halves, first_pixel, in_row, left_half, left_tile, many_tiles, plain_order, right_half,
+  right_tile, small_strip, two_tiles,
+}
+import ./scenes/tracers { Pixel, grainy, half_rough, noisy, smooth, unevenly_rough, with_bad_pixel }
 import ./tally { Tally }
 import ./work/merging { Answer }
 
 with scenarios
 
-const owner_token: Str = "the-owner's-token-for-tests"
+pub const owner_token: Str = "the-owner's-token-for-tests"
 
-fn with_server(scene: fn()) {
+pub fn with_server(scene: fn()) {
   scenarios.run(main, settings: ["OWNER_TOKEN={owner_token}"], scene)
-}
-
-fn owner() -> TestClient {
-  as_user("owner").with_header("authorization", "Bearer {owner_token}")
-}
-
-fn invite(name: Str) -> TestClient {
-  token = owner().post("/workers", json.object().put("name", name).finish()).text_at("token")
-  as_user(name).with_header("authorization", "Bearer {token}")
-}
-
-// An order with a minimum of 4 samples.
-fn plain_order(width: Int, height: Int, budget: Int) -> Order {
-  Order { scene: "teapot.scene", width, height, budget, min_samples: 4 }
-}
-
-// Posts a render, and returns its path.
-fn post_render(order: Order) -> Text {
-  "/renders/{owner().post("/renders", json.encode(order)).text_at("id")}"
 }
 
 test "only the owner posts a render" {
@@ -135,8 +125,6 @@ test "a worker's name has 1 to 40 letters, and no space" {
   })
 }
 
-fn take_claim(worker: TestClient, render: Str) -> Reply { worker.post("{render}/claims", "") }
-
 test "each tile is first claimed whole, for its minimum, and by one worker" {
   with_server(() => {
     (ann, bo) = (invite("ann"), invite("bo"))
@@ -171,53 +159,6 @@ test "one worker can't hold more than 256 claims" {
     expect refusal(take_claim(ann, render)) == "409 too_many_claims"
     expect take_claim(invite("bo"), render).status() == 201
   })
-}
-
-// One pixel of a claim. A tracer is a function that returns its tally.
-data Pixel { x: Int, y: Int, samples: Int, picture_width: Int }
-
-fn Pixel.by_turns(self, first: Int, second: Int) -> Tally {
-  tally_by_turns(@samples, first, second)
-}
-
-fn Pixel.all(self, sample: Int) -> Tally { @by_turns(sample, sample) }
-fn Pixel.around_9000(self, spread: Int) -> Tally { tally_around_9000(@samples, spread) }
-
-fn smooth(pixel: Pixel) -> Tally { pixel.all(9000) }
-fn grainy(pixel: Pixel) -> Tally { pixel.by_turns(0, 9000) }
-fn noisy(pixel: Pixel) -> Tally { pixel.around_9000(9000) }
-
-// The picture's left half is smooth, and its right half is rough.
-fn half_rough(pixel: Pixel) -> Tally {
-  if pixel.x < pixel.picture_width / 2 { smooth(pixel) } else { pixel.by_turns(0, 60_000) }
-}
-
-// The halves of 8 by 4 are noisy enough to be two areas, and alike enough to be held at once.
-fn unevenly_rough(pixel: Pixel) -> Tally {
-  pixel.by_turns(0, if pixel.x < 4 { 60_000 } else { 6000 })
-}
-
-// The picture's first pixel keeps just one sample of each claim, and `rest` traces the others.
-fn with_bad_pixel(pixel: Pixel, rest: fn(Pixel) -> Tally) -> Tally {
-  if first_pixel.has(pixel.x, pixel.y) { tally_of([9000]) } else { rest(pixel) }
-}
-
-fn answer_to(taken: Reply, tracer: fn(Pixel) -> Tally) -> Answer {
-  ((rect, samples), picture_width) = (asked_for(taken), taken.int_at("picture_width"))
-  pixels = List.filled_by(rect.pixel_count(), at => {
-    tracer(Pixel {
-      x: rect.x + at % rect.width,
-      y: rect.y + at / rect.width,
-      samples,
-      picture_width,
-    })
-  })
-
-  Answer { seed: taken.int_at("seed"), rect, pixels }
-}
-
-fn submit(worker: TestClient, answer: Answer) -> Reply {
-  worker.post("/results", json.encode(answer))
 }
 
 test "a seed is counted once, even if its result is sent three times at once" {
@@ -355,27 +296,6 @@ test "further work goes to the noisy corner, until the budget is spent" {
   })
 }
 
-// Takes the next claim and answers it. Returns what it asked for.
-fn work_once(worker: TestClient, render: Str, tracer: fn(Pixel) -> Tally) -> (Rect, Int) {
-  taken = take_claim(worker, render)
-  expect submit(worker, answer_to(taken, tracer)).status() == 200
-  asked_for(taken)
-}
-
-// Answers claims until the render ends. Returns what they asked for.
-fn work_to_the_end(
-  worker: TestClient,
-  render: Str,
-  tracer: fn(Pixel) -> Tally,
-) -> List<(Rect, Int)> {
-  var asked = List<(Rect, Int)>()
-  while worker.get(render).text_at("status") == "rendering" {
-    asked.push(work_once(worker, render, tracer))
-  }
-
-  asked
-}
-
 test "a window shows its pixels' totals, means and noise, across tiles" {
   with_server(() => {
     ann = invite("ann")
@@ -471,11 +391,6 @@ test "the others leave an abandoned area its even share of the budget" {
     pixels = bo.get("{render}/pixels")
     expect pixels.int_at("pixels.0.count") == 16 and pixels.int_at("pixels.63.count") == 16
   })
-}
-
-fn remove(name: Str, render: Str) {
-  expect owner().delete("{render}/workers/{name}").status() == 202
-  expect becomes_true(1m, () => not owner().get(render).contains("removing"))
 }
 
 test "removing a worker puts back exactly the pixels and the areas that were there before it" {
@@ -640,10 +555,6 @@ fn half_lit(pixel: Pixel) -> Tally {
 
 fn edge_lit(pixel: Pixel) -> Tally { half_lit(Pixel { ..pixel, x: pixel.x - 28 }) }
 
-const left_half = Rect { x: 0, y: 0, width: 4, height: 4 }
-const right_half = Rect { ..left_half, x: 4 }
-const both_halves = Rect { ..left_half, width: 8 }
-
 const lamp_strip = Order { scene: "lamp", width: 8, height: 4, budget: 10_000, min_samples: 2 }
 
 // Ann brings the halves to 2 and 8 samples. Bo is asked for 8 more on the right, and sends `count`.
@@ -659,33 +570,6 @@ fn favor_the_right(render: Str, count: Int) {
 
 fn catch_up_the_left(render: Str) {
   expect work_once(invite("cy"), render, half_lit) == (left_half, 2)
-}
-
-// Each area's status and fewest samples, as in "finished 2, noisy 14".
-fn areas_of(render: Str) -> Text {
-  map = owner().get("{render}/areas")
-  List
-    .filled_by(map.int_at("areas.size"), i => {
-      "{map.text_at("areas.{i}.status")} {map.int_at("areas.{i}.fewest_samples")}"
-    })
-    .join(", ")
-}
-
-// Each area's noise, as in "0.00, 22.46". None of them may be short.
-fn noises_of(render: Str) -> Text {
-  map = owner().get("{render}/areas")
-  noises = List.filled_by(map.int_at("areas.size"), i => map.json_at("areas.{i}.noise"))
-  noises.map(noise => json.decode<F64>(noise).to_fixed(2)).join(", ")
-}
-
-// The PNG file that has these colors.
-fn png_of(width: Int, height: Int, color_at: fn(Int, Int) -> Color) -> List<u8> {
-  var canvas = Canvas.new(width, height)
-  for y in 0..height {
-    for x in 0..width { canvas.paint(x, y, color_at(x, y)) }
-  }
-
-  canvas.encode()
 }
 
 test "exactly a quarter of the tile's average is enough" {
@@ -760,23 +644,6 @@ test "a tile isn't behind because of another tile" {
     _ = work_to_the_end(ann, render, edge_lit)
     expect areas_of(render) == "finished 2, noisy 609"
   })
-}
-
-const two_tiles = Order { scene: "s", width: 64, height: 32, budget: 2_048_000 }
-const left_tile = Rect { x: 0, y: 0, width: 32, height: 32 }
-const right_tile = Rect { ..left_tile, x: 32 }
-const first_pixel = Rect { x: 0, y: 0, width: 1, height: 1 }
-
-// The claim's rectangle, and its samples for each pixel.
-fn asked_for(taken: Reply) -> (Rect, Int) {
-  rect = json.try_decode<Rect>(taken.json_at("rect")) else panic("a claim has a rectangle")
-  (rect, taken.int_at("samples"))
-}
-
-fn counts_in(render: Str, rect: Rect) -> List<Int> {
-  window = "x={rect.x}&y={rect.y}&width={rect.width}&height={rect.height}"
-  pixels = json.decode<List<Tally>>(owner().get("{render}/pixels?{window}").json_at("pixels"))
-  pixels.map(pixel => pixel.count)
 }
 
 // Posts a render whose first tile is smooth, with 16 samples in the bad pixels and 136 in the rest.
@@ -877,10 +744,6 @@ test "the budget only has to pay for the lagging pixels" {
   })
 }
 
-fn reserved_in(renders: [Text]) -> List<Int> {
-  renders.map(render => owner().get(render).int_at("samples_reserved"))
-}
-
 test "a revoked worker's claims are late at once, in every render, and can still be answered" {
   with_server(() => {
     (ann, bo) = (invite("ann"), invite("bo"))
@@ -949,20 +812,6 @@ test "a claim or a result that races with its worker's revoking leaves nothing h
   })
 }
 
-fn is_updating(shown: Reply) -> Bool { json.decode<Bool>(shown.json_at("updating")) }
-
-// Changes the order, which has to be accepted, and waits until the areas are redrawn.
-fn change(render: Str, changes: Str) {
-  expect owner().patch(render, changes).status() == 200
-  expect becomes_true(1m, () => not is_updating(owner().get(render)))
-}
-
-// The render's status and its samples counted, as in "finished 768".
-fn standing_of(render: Str) -> Text {
-  shown = owner().get(render)
-  "{shown.text_at("status")} {shown.int_at("samples_counted")}"
-}
-
 test "a render that's out of budget goes on with more, and a raised minimum goes past that" {
   with_server(() => {
     ann = invite("ann")
@@ -989,8 +838,6 @@ test "a render that's out of budget goes on with more, and a raised minimum goes
     expect standing_of(render) == "out_of_budget 180224"
   })
 }
-
-const small_strip = Order { scene: "s", width: 8, height: 4, budget: 3200 }
 
 // Answers the first claim on a `small_strip`, and returns the second, which is left open.
 fn hold_the_right(worker: TestClient, render: Str) -> Reply {
@@ -1144,9 +991,6 @@ test "a bad value gets the same error in a change as in a new order" {
   })
 }
 
-// This has enough tiles that its redrawing outlasts the requests that a test makes meanwhile.
-const many_tiles = Order { scene: "s", width: 4096, height: 257, budget: 4096 * 257 * 64 }
-
 test "while a render is updating, its areas aren't shown or handed out, and all else goes on" {
   set_time_limit(120s)
   with_server(() => {
@@ -1213,24 +1057,6 @@ test "two changes that race can't leave the budget under the minimum" {
 }
 
 const brief_strip = Order { ..small_strip, claim_seconds: 10 }
-
-fn ask_to_renew(worker: TestClient, taken: Reply) -> Reply {
-  worker.post("/claims/{taken.int_at("seed")}/renew", "")
-}
-
-fn expiry_of(taken: Reply) -> Moment { json.decode<Moment>(taken.json_at("expires")) }
-
-// Renews the claim, which has to come back the same but that it expires this long from now.
-fn expect_renewed(worker: TestClient, taken: Reply, lasts: Duration) {
-  asked_at = Clock.now()
-  renewed = ask_to_renew(worker, taken)
-  expect renewed.status() == 200
-  expect asked_at + lasts <= expiry_of(renewed) <= Clock.now() + lasts
-  expect renewed.body == taken.body.replace(taken.text_at("expires"), renewed.text_at("expires"))
-}
-
-// The reply's status and code, as in "409 wait".
-fn refusal(reply: Reply) -> Text { "{reply.status()} {reply.text_at("error")}" }
 
 test "a renewed claim keeps its area and its reserve past its first expiry" {
   with_server(() => {
@@ -1615,8 +1441,6 @@ fn post_row(ann: TestClient, counts: [Int], min_samples: Int, budget: Int) -> Te
   render
 }
 
-fn in_row(x: Int, width: Int) -> Rect { Rect { x, y: 0, width, height: 1 } }
-
 test "at exactly twice the minimum, a claim has short pixels alone, and goes by its own poorest" {
   with_server(() => {
     ann = invite("ann")
@@ -1825,7 +1649,6 @@ test "whenever and however far the clock jumps, a redrawing and a removal end as
   })
 }
 
-// These five run many times, each with a different crash, power loss or disk fault.
 test "whatever fails, an acknowledged result is kept, and a retry isn't counted twice" {
   set_time_limit(120s)
   with_server(() => {
