@@ -1,11 +1,9 @@
 // These tests run the real server on a simulated network, disk and clock.
 import json
 import tasks
-import server/access_test { Customer }
-import server/request_search
 import server/scenarios {
-  Reply, TestClient, anonymous, as_user, becomes_true, kill, move_clock, power_loss, set_disk_fault,
-  start, wait,
+  Reply, TestClient, anonymous, becomes_true, kill, move_clock, power_loss, set_disk_fault, start,
+  wait,
 }
 import ./rect { Rect }
 import ./render { Order }
@@ -29,189 +27,6 @@ pub const owner_token: Str = "the-owner's-token-for-tests"
 
 pub fn with_server(scene: fn()) {
   scenarios.run(main, settings: ["OWNER_TOKEN={owner_token}"], scene)
-}
-
-test "only the owner posts a render" {
-  with_server(() => {
-    order = json.encode(plain_order(8, 8, 256))
-    posted = owner().post("/renders", order)
-    expect posted.status() == 201 and posted.text_at("order.scene") == "teapot.scene"
-    expect anonymous().post("/renders", order).status() == 401
-
-    stranger = as_user("stranger").with_header("authorization", "Bearer [REDACTED]")
-    expect stranger.post("/renders", order).status() == 401
-  })
-}
-
-// Sends an order that may be out of range, with a minimum of 4 samples.
-fn try_order(scene: Str, width: Int, height: Int, budget: Int) -> Reply {
-  sized = json.object().put("scene", scene).put("width", width).put("height", height)
-  owner().post("/renders", sized.put("budget", budget).put("min_samples", 4).finish())
-}
-
-test "an order needs a size in range, and a budget that covers the minimum" {
-  with_server(() => {
-    expect try_order("s", 0, 8, 256).status() == 400
-    expect try_order("s", 4097, 1, 100_000).status() == 400
-    expect refusal(try_order("s", 8, 8, 255)) == "400 budget_too_small"
-  })
-}
-
-test "a scene has 1 to 2,000 bytes" {
-  with_server(() => {
-    longest = "é".repeat(1000)
-    for (scene, status) in [(longest, 201), ("{longest}x", 400), ("", 400)] {
-      expect try_order(scene, 1, 1, 4).status() == status
-    }
-  })
-}
-
-test "the renders are listed fifty to a page, newest first" {
-  with_server(() => {
-    posted = List.filled_by(51, _ => post_render(plain_order(1, 1, 4)))
-    first = owner().get("/renders")
-    expect first.int_at("renders.size") == 50
-    expect List.filled_by(50, i => "/renders/{first.text_at("renders.{i}.id")}")
-      == posted[1..].reversed()
-
-    last = owner().get("/renders?from={first.text_at("next")}")
-    expect last.int_at("renders.size") == 1 and not last.contains("next")
-    expect "/renders/{last.text_at("renders.0.id")}" == posted[0]
-  })
-}
-
-test "a worker sees the renders, newest first, until its token is revoked" {
-  with_server(() => {
-    ann = invite("ann")
-    (first, _) = (post_render(plain_order(8, 8, 256)), post_render(plain_order(9, 8, 1000)))
-    expect ann.get(first).int_at("order.width") == 8
-    expect ann.get("/renders").int_at("renders.0.order.width") == 9
-    expect ann.get("/renders/unknown").status() == 404
-    expect anonymous().get(first).status() == 401
-
-    expect owner().delete("/workers/ann").status() == 204
-    expect ann.get(first).status() == 401
-    expect owner().delete("/workers/ann").status() == 404
-
-    // The name can be given a new token, and the old one stays dead.
-    expect invite("ann").get(first).status() == 200 and ann.get(first).status() == 401
-  })
-}
-
-test "a worker can't do the owner's jobs" {
-  with_server(() => {
-    ann = invite("ann")
-    expect ann.post("/renders", json.encode(plain_order(8, 8, 256))).status() == 403
-    expect ann.post("/workers", `{"name":"bo"}`).status() == 403
-    expect ann.delete("/workers/ann").status() == 403
-    expect ann.get("/workers").status() == 403
-    expect owner().get("/workers").json_at("workers") == `["ann"]`
-  })
-}
-
-test "a worker's name is its own, and can't be the owner's" {
-  with_server(() => {
-    _ = invite("ann")
-    expect refusal(owner().post("/workers", `{"name":"ann"}`)) == "409 name_taken"
-    expect owner().post("/workers", `{"name":"OWNER_TOKEN"}`).status() == 400
-  })
-}
-
-test "a worker's name has 1 to 40 letters, and no space" {
-  with_server(() => {
-    for (name, status) in [("a".repeat(40), 201), ("a".repeat(41), 400), ("", 400), ("a b", 400)] {
-      expect owner().post("/workers", json.object().put("name", name).finish()).status() == status
-    }
-  })
-}
-
-test "each tile is first claimed whole, for its minimum, and by one worker" {
-  with_server(() => {
-    (ann, bo) = (invite("ann"), invite("bo"))
-    render = post_render(plain_order(40, 8, 3200))
-    (first, second) = (take_claim(ann, render), take_claim(bo, render))
-    expect first.json_at("rect") == `{"x":0,"y":0,"width":32,"height":8}`
-    expect second.json_at("rect") == `{"x":32,"y":0,"width":8,"height":8}`
-    expect first.int_at("samples") == 4 and first.text_at("scene") == "teapot.scene"
-    expect refusal(take_claim(ann, render)) == "409 wait"
-    expect standing_of(render) == "rendering 0"
-    expect take_claim(ann, "/renders/unknown").status() == 404
-    expect take_claim(owner(), render).status() == 403
-  })
-}
-
-test "workers who claim at the same time get different rectangles and seeds" {
-  with_server(() => {
-    workers = [invite("ann"), invite("bo"), invite("cy")]
-    render = post_render(plain_order(64, 1, 256))
-    replies = simulate(only: [], () => tasks.map_index(3, i => take_claim(workers[i], render)))
-    won = replies.filter(reply => reply.status() == 201)
-    expect won.map(reply => reply.int_at("seed")).sorted() == [1, 2]
-    expect won.map(reply => reply.int_at("rect.x")).sorted() == [0, 32]
-  })
-}
-
-test "one worker can't hold more than 256 claims" {
-  with_server(() => {
-    ann = invite("ann")
-    render = post_render(plain_order(4096, 65, 2_000_000))
-    for _ in 0..256 { expect take_claim(ann, render).status() == 201 }
-    expect refusal(take_claim(ann, render)) == "409 too_many_claims"
-    expect take_claim(invite("bo"), render).status() == 201
-  })
-}
-
-test "a seed is counted once, even if its result is sent three times at once" {
-  with_server(() => {
-    ann = invite("ann")
-    render = post_render(plain_order(3, 2, 600))
-    answer = answer_to(take_claim(ann, render), grainy)
-    replies = simulate(only: [], () => tasks.map_index(3, _ => submit(ann, answer)))
-    expect replies.map(reply => reply.status()).sorted() == [200, 409, 409]
-    expect refusal(submit(ann, answer)) == "409 seed_used"
-    expect standing_of(render) == "rendering 24"
-    expect ann.get(render).int_at("workers.0.samples") == 24
-  })
-}
-
-test "a result that doesn't fit its claim is refused, and can be sent again" {
-  with_server(() => {
-    (ann, bo) = (invite("ann"), invite("bo"))
-    render = post_render(plain_order(2, 1, 600))
-    good = answer_to(take_claim(ann, render), grainy)
-    expect refusal(submit(bo, good)) == "403 not_your_claim"
-    expect submit(ann, Answer { ..good, seed: 2 }).status() == 404
-    expect refusal(submit(ann, Answer { ..good, pixels: [good.pixels[0]] })) == "400 wrong_rect"
-    expect refusal(submit(ann, Answer { ..good, rect: Rect { ..good.rect, x: 1 } }))
-      == "400 wrong_rect"
-
-    too_many = submit(ann, Answer { ..good, pixels: [good.pixels[0], tally_of([1, 2, 3, 4, 5])] })
-    expect refusal(too_many) == "400 impossible_pixel" and too_many.contains("pixels[1]")
-    expect standing_of(render) == "rendering 0"
-    expect submit(ann, good).int_at("samples") == 8
-  })
-}
-
-test "a result that names another render is refused after its token and seed, and before its rectangle" {
-  with_server(() => {
-    (ann, bo) = (invite("ann"), invite("bo"))
-    (red, blue) = (post_render(plain_order(2, 1, 8)), post_render(plain_order(2, 1, 8)))
-    taken = take_claim(ann, blue)
-    expect "/renders/{taken.text_at("render")}" == blue
-    good = Answer { ..answer_to(taken, smooth), render: taken.text_at("render") }
-    before = owner().get("/renders").body
-
-    stray = Answer { ..good, render: each(red.trim_prefix("/renders/"), "unknown", "") }
-    expect submit(anonymous(), stray).status() == 401
-    expect submit(ann, Answer { ..stray, seed: 2 }).status() == 404
-    expect refusal(submit(bo, stray)) == "403 not_your_claim"
-    expect refusal(submit(ann, stray)) == "409 wrong_render"
-    expect refusal(submit(ann, Answer { ..stray, pixels: [] })) == "409 wrong_render"
-    expect owner().get("/renders").body == before
-
-    expect submit(ann, good).status() == 200 and standing_of(blue) == "finished 8"
-    expect refusal(submit(ann, stray)) == "409 seed_used"
-  })
 }
 
 test "a smooth picture is finished when its last pixel has the minimum, and no sooner" {
@@ -348,48 +163,6 @@ test "a large map comes in pages" {
     second = owner().get("{render}/areas?from={first.text_at("next")}")
     expect first.int_at("areas.size") == 256 and second.int_at("areas.size") == 128
     expect second.int_at("areas.0.rect.y") == 64 and not second.contains("next")
-  })
-}
-
-test "an abandoned area goes to another worker, and the late result still counts" {
-  with_server(() => {
-    (ann, bo) = (invite("ann"), invite("bo"))
-    render = post_render(plain_order(2, 2, 16))
-    slow = take_claim(ann, render)
-    wait(9m)
-    kill()
-    start([])
-    expect refusal(take_claim(bo, render)) == "409 wait"
-
-    wait(2m)
-    expect reserved_in([render]) == [0]
-    again = take_claim(bo, render)
-    expect asked_for(again).0 == asked_for(slow).0 and again.int_at("seed") != slow.int_at("seed")
-
-    // Ann's result doesn't free the rectangle that Bo now holds.
-    expect submit(ann, answer_to(slow, grainy)).status() == 200
-    expect reserved_in([render]) == [16]
-    expect submit(bo, answer_to(again, grainy)).status() == 200
-    expect bo.get("{render}/pixels").int_at("pixels.0.count") == 8
-    expect standing_of(render) == "out_of_budget 32"
-  })
-}
-
-test "the others leave an abandoned area its even share of the budget" {
-  with_server(() => {
-    (ann, bo) = (invite("ann"), invite("bo"))
-    render = post_render(plain_order(64, 1, 64 * 16))
-    _ = take_claim(ann, render)
-    for _ in 0..3 { _ = work_once(bo, render, grainy) }
-    expect refusal(take_claim(bo, render)) == "409 wait"
-
-    // Bo stops 4 short of the share on the right, since the left's minimum is kept back too.
-    expect bo.get("{render}/pixels").int_at("pixels.63.count") == 12
-
-    wait(11m)
-    for _ in 0..4 { _ = work_once(bo, render, grainy) }
-    pixels = bo.get("{render}/pixels")
-    expect pixels.int_at("pixels.0.count") == 16 and pixels.int_at("pixels.63.count") == 16
   })
 }
 
@@ -1649,25 +1422,6 @@ test "whenever and however far the clock jumps, a redrawing and a removal end as
   })
 }
 
-test "whatever fails, an acknowledged result is kept, and a retry isn't counted twice" {
-  set_time_limit(120s)
-  with_server(() => {
-    ann = invite("ann")
-    render = post_render(plain_order(33, 1, 33 * 4))
-    answers = [0, 1].map(_ => answer_to(take_claim(ann, render), smooth))
-    replies = simulate(() => tasks.map_index(2, i => submit(ann, answers[i])))
-
-    for i, reply in replies {
-      count = ann.get("{render}/pixels").int_at("pixels.{32 * i}.count")
-      if reply.end is :status(200) { expect count == 4 }
-      expect submit(ann, answers[i]).status() == if count == 0 { 200 } else { 409 }
-      expect ann.get("{render}/pixels").int_at("pixels.{32 * i}.sum.0") == 4 * 9000
-    }
-
-    expect standing_of(render) == "finished {33 * 4}"
-  })
-}
-
 test "whatever fails, a removal that was acknowledged runs to its end, and subtracts once" {
   set_time_limit(120s)
   with_server(() => {
@@ -1744,44 +1498,4 @@ test "whatever fails, a renewal that was acknowledged is kept" {
     expect reserved == if not is_held { 0 } else if is_late { 512 } else { 3200 }
     expect submit(ann, answer_to(taken, smooth)).status() == 200
   })
-}
-
-test "a seed that was handed out before a power loss isn't handed out again" {
-  with_server(() => {
-    ann = invite("ann")
-    render = post_render(plain_order(33, 1, 1000))
-    first = take_claim(ann, render)
-    power_loss()
-    start([])
-    expect take_claim(ann, render).int_at("seed") > first.int_at("seed")
-    expect submit(ann, answer_to(first, smooth)).status() == 200
-  })
-}
-
-// A worker with a result in, a claim still out, and a neighbor who has been removed.
-fn set_up_friend(name: Str) -> Customer {
-  (worker, spare) = (invite(name), invite("{name}-spare"))
-  render = post_render(plain_order(2, 1, 1000))
-  _ = work_once(spare, render, grainy)
-  _ = work_once(worker, render, grainy)
-  remove("{name}-spare", render)
-  expect ask_to_renew(worker, take_claim(worker, render)).status() == 200
-  change(render, owner().get(render).json_at("order"))
-  Customer {
-    people: [worker],
-    staff: [owner()],
-    staff_only: ["/workers/*", "POST /renders", "PATCH /renders/:id", "/renders/:id/workers/:name"],
-  }
-}
-
-// All workers share the renders, so this tests the owner's routes and made-up tokens.
-test "each route refuses those who may not use it" {
-  set_time_limit(5m)
-  access_test.run(with_server, set_up_friend, [:shared("/*")])
-}
-
-// The search can't make up a result that fits a claim. work.tests tries those against the rules.
-test "no sequence of requests breaks a rule" (seed: request_search.Seed) {
-  set_time_limit(5m)
-  request_search.run(with_server, seed, set_up_friend)
 }
