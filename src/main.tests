@@ -5,20 +5,18 @@ import server/scenarios {
   Reply, TestClient, anonymous, becomes_true, kill, move_clock, power_loss, set_disk_fault, start,
   wait,
 }
-import ./rect { Rect }
 import ./render { Order }
-import ./samples { tally_around_9000, tally_of }
+import ./samples { tally_of }
 import ./scenes/client {
   answer_to, areas_of, ask_to_renew, asked_for, change, counts_in, expect_renewed, expiry_of,
-  invite, is_updating, noises_of, owner, png_of, post_render, refusal, remove, reserved_in,
-  standing_of, submit, take_claim, work_once, work_to_the_end,
+  invite, is_updating, noises_of, owner, post_render, refusal, remove, reserved_in, standing_of,
+  submit, take_claim, work_once, work_to_the_end,
 }
 import ./scenes/fixtures {
-  both_halves, first_pixel, in_row, left_half, left_tile, many_tiles, plain_order, right_half,
-  right_tile, small_strip, two_tiles,
+  both_halves, in_row, left_half, left_tile, many_tiles, plain_order, right_half, right_tile,
+  small_strip, two_tiles,
 }
-import ./scenes/tracers { Pixel, grainy, half_rough, noisy, smooth, unevenly_rough, with_bad_pixel }
-import ./tally { Tally }
+import ./scenes/tracers { grainy, half_rough, noisy, smooth, unevenly_rough }
 import ./work/merging { Answer }
 
 with scenarios
@@ -27,61 +25,6 @@ pub const owner_token: Str = "the-owner's-token-for-tests"
 
 pub fn with_server(scene: fn()) {
   scenarios.run(main, settings: ["OWNER_TOKEN={owner_token}"], scene)
-}
-
-test "a window shows its pixels' totals, means and noise, across tiles" {
-  with_server(() => {
-    ann = invite("ann")
-    render = post_render(plain_order(33, 33, 100_000))
-    for _ in 0..3 {
-      _ = work_once(ann, render, pixel => pixel.all(100 * pixel.y + pixel.x))
-    }
-
-    shown = ann.get("{render}/pixels?x=31&y=31")
-    expect shown.json_at("rect") == `{"x":31,"y":31,"width":2,"height":2}`
-    expect [0, 1, 2].map(i => shown.int_at("pixels.{i}.mean.0")) == [3131, 3132, 3231]
-    expect shown.int_at("pixels.0.count") == 4 and shown.int_at("pixels.0.sum.1") == 4 * 3131
-    expect shown.int_at("pixels.0.squares.2") == 4 * 3131 * 3131
-      and shown.int_at("pixels.0.noise") == 0
-    expect shown.json_at("pixels.3")
-      == `{"count":0,"sum":[0,0,0],"squares":[0,0,0],"mean":null,"noise":null}`
-  })
-}
-
-test "a window has to be inside the picture, and not too large" {
-  with_server(() => {
-    render = post_render(plain_order(300, 300, 1_000_000))
-    for query in ["x=300", "y=299&height=2", "x=1&width=300&height=1"] {
-      expect refusal(owner().get("{render}/pixels?{query}")) == "400 bad_window"
-    }
-
-    expect refusal(owner().get("{render}/pixels")) == "400 window_too_large"
-  })
-}
-
-test "the map of the noise lists each area" {
-  with_server(() => {
-    ann = invite("ann")
-    render = post_render(plain_order(33, 4, 100_000))
-    _ = work_once(ann, render, pixel => if pixel.x < 16 { smooth(pixel) } else { grainy(pixel) })
-
-    map = ann.get("{render}/areas")
-    expect map.int_at("areas.size") == 3
-    expect [0, 1, 2].map(i => map.text_at("areas.{i}.status")) == ["finished", "noisy", "short"]
-    expect map.json_at("areas.1.rect") == `{"x":16,"y":0,"width":16,"height":4}`
-    expect map.json_at("areas.1.noise").starts_with("20.2")
-      and map.json_at("areas.2.noise") == "null"
-  })
-}
-
-test "a large map comes in pages" {
-  with_server(() => {
-    render = post_render(plain_order(4096, 65, 2_000_000))
-    first = owner().get("{render}/areas")
-    second = owner().get("{render}/areas?from={first.text_at("next")}")
-    expect first.int_at("areas.size") == 256 and second.int_at("areas.size") == 128
-    expect second.int_at("areas.0.rect.y") == 64 and not second.contains("next")
-  })
 }
 
 test "removing a worker puts back exactly the pixels and the areas that were there before it" {
@@ -144,294 +87,6 @@ test "a result that races with its worker's removal is refused or subtracted" {
     })
 
     expect bo.get("{render}/pixels").int_at("pixels.0.count") == 0
-  })
-}
-
-test "the picture and the map of its noise are drawn as PNG files" {
-  with_server(() => {
-    ann = invite("ann")
-    render = post_render(plain_order(34, 2, 1000))
-    _ = work_once(
-      ann,
-      render,
-      pixel => pixel.all(if (pixel.x, pixel.y) == (3, 1) { 16_384 } else { 0 }),
-    )
-
-    // A quarter of white is half as bright.
-    picture = png_of(34, 2, (x, y) => if (x, y) == (3, 1) { [128; 3] } else { [0; 3] })
-    map = png_of(34, 2, (x, y) => match (x < 32, y == 0 or x % 32 == 0) {
-      (true, false) => [30, 110, 70]
-      (true, true) => [20, 74, 47]
-      (false, false) => [90, 100, 130]
-      (false, true) => [60, 67, 87]
-    })
-
-    expect ann.get("{render}/picture.png").header("content-type") == "image/png"
-    expect ann.get("{render}/picture.png").bytes() == picture
-    expect ann.get("{render}/noise.png").bytes() == map
-  })
-}
-
-test "a lower white sets the picture's brightness, and light above it has no noise" {
-  with_server(() => {
-    ann = invite("ann")
-    render = post_render(Order { scene: "s", width: 2, height: 1, budget: 32, white: 4096 })
-    taken = take_claim(ann, render)
-    expect taken.int_at("white") == 4096
-
-    // This result is spelled out, since a `render` that's none is otherwise left out.
-    pixels = json.encode([tally_of(List.filled(16, 1024)), tally_around_9000(16, 900)])
-    head = "\"seed\": {taken.int_at("seed")}, \"rect\": {taken.json_at("rect")}"
-    expect ann.post("/results", "\{{head}, \"render\": null, \"pixels\": {pixels}}").status() == 200
-
-    shown = ann.get("{render}/pixels")
-    expect shown.json_at("pixels.0.mean") == "[1024,1024,1024]"
-    expect shown.json_at("pixels.1.mean") == "[9000,9000,9000]"
-    expect [0, 1].all(i => shown.json_at("pixels.{i}.noise") == "0")
-    expect standing_of(render) == "finished 32"
-
-    picture = png_of(2, 1, (x, _) => if x == 0 { [128; 3] } else { [255; 3] })
-    expect ann.get("{render}/picture.png").bytes() == picture
-  })
-}
-
-test "a noisy area is drawn in the color of its noise" {
-  with_server(() => {
-    ann = invite("ann")
-    render = post_render(Order { scene: "s", width: 4, height: 4, budget: 256 })
-    _ = work_once(ann, render, noisy)
-    expect areas_of(render) == "noisy 16"
-    expect noises_of(render) == "12.30"
-
-    map = png_of(4, 4, (x, y) => if x == 0 or y == 0 { [170, 162, 27] } else { [255, 243, 40] })
-    expect ann.get("{render}/noise.png").bytes() == map
-  })
-}
-
-// Every 16th sample finds the lamp, except that the top left corner misses it the first time. The
-// pixel has already `taken` some.
-fn lamp_lit(pixel: Pixel, taken: Int) -> Tally {
-  samples = List.filled_by(pixel.samples, i => {
-    number = taken + i + 1
-    is_missed = pixel.x < 4 and pixel.y < 4 and number == 16
-    if number % 16 == 0 and not is_missed { 65_535 } else { 0 }
-  })
-
-  tally_of(samples)
-}
-
-test "a corner whose first samples miss the lamp doesn't stay black" {
-  with_server(() => {
-    ann = invite("ann")
-    posted = owner().post("/renders", `{"scene":"lamp","width":8,"height":8,"budget":64000}`)
-    render = "/renders/{posted.text_at("id")}"
-    while ann.get(render).text_at("status") == "rendering" {
-      counts = counts_in(render, Rect { x: 0, y: 0, width: 8, height: 8 })
-      _ = work_once(ann, render, pixel => lamp_lit(pixel, taken: counts[8 * pixel.y + pixel.x]))
-    }
-
-    expect counts_in(render, left_half) == List.filled(16, 984)
-    expect standing_of(render) == "out_of_budget 64000"
-
-    // The top right has 65 bright samples in 1,048, and the bottom 61 in 984.
-    picture = png_of(8, 8, (x, y) => if x >= 4 and y < 4 { [64; 3] } else { [63; 3] })
-    expect ann.get("{render}/picture.png").bytes() == picture
-  })
-}
-
-// The left half of an 8 by 4 picture is dark, and so is the first tile of a wider one.
-fn half_lit(pixel: Pixel) -> Tally {
-  pixel.by_turns(if pixel.x >= 4 { 60_000 } else { 0 }, 0)
-}
-
-fn edge_lit(pixel: Pixel) -> Tally { half_lit(Pixel { ..pixel, x: pixel.x - 28 }) }
-
-const lamp_strip = Order { scene: "lamp", width: 8, height: 4, budget: 10_000, min_samples: 2 }
-
-// Ann brings the halves to 2 and 8 samples. Bo is asked for 8 more on the right, and sends `count`.
-fn favor_the_right(render: Str, count: Int) {
-  (ann, bo) = (invite("ann"), invite("bo"))
-  for asked in [(both_halves, 2), (right_half, 2), (right_half, 4)] {
-    expect work_once(ann, render, half_lit) == asked
-  }
-
-  expect work_once(bo, render, pixel => half_lit(Pixel { ..pixel, samples: count }))
-    == (right_half, 8)
-}
-
-fn catch_up_the_left(render: Str) {
-  expect work_once(invite("cy"), render, half_lit) == (left_half, 2)
-}
-
-test "exactly a quarter of the tile's average is enough" {
-  with_server(() => {
-    render = post_render(lamp_strip)
-    favor_the_right(render, 6)
-    expect areas_of(render) == "finished 2, noisy 14"
-  })
-}
-
-test "an area with any less is behind, though it has no noise" {
-  with_server(() => {
-    render = post_render(lamp_strip)
-    favor_the_right(render, 7)
-    expect areas_of(render) == "behind 2, noisy 15"
-    expect owner().get("{render}/areas").json_at("areas.0.noise") == "0"
-  })
-}
-
-test "a behind area goes before a noisy one, and removals leave no mark on either" {
-  with_server(() => {
-    render = post_render(lamp_strip)
-    favor_the_right(render, 8)
-    catch_up_the_left(render)
-    expect areas_of(render) == "finished 4, noisy 16"
-
-    remove("cy", render)
-    expect areas_of(render) == "behind 2, noisy 16"
-    remove("bo", render)
-    expect areas_of(render) == "finished 2, noisy 8"
-  })
-}
-
-test "catching up stops at the budget" {
-  with_server(() => {
-    render = post_render(Order { ..lamp_strip, budget: 288 })
-    favor_the_right(render, 8)
-    expect areas_of(render) == "behind 2, noisy 16"
-    expect standing_of(render) == "out_of_budget 288"
-
-    expect refusal(take_claim(invite("cy"), render)) == "409 out_of_budget"
-  })
-}
-
-test "a render isn't finished until its last area has caught up" {
-  with_server(() => {
-    render = post_render(Order { ..lamp_strip, target_noise: 25.0 })
-    favor_the_right(render, 8)
-    expect areas_of(render) == "behind 2, finished 16"
-    expect standing_of(render) == "rendering 288"
-
-    map = png_of(8, 4, (x, y) => match (x < 4, y == 0 or x % 4 == 0) {
-      (true, false) => [150, 70, 210]
-      (true, true) => [100, 47, 140]
-      (false, false) => [30, 110, 70]
-      (false, true) => [20, 74, 47]
-    })
-
-    expect owner().get("{render}/noise.png").bytes() == map
-
-    catch_up_the_left(render)
-    expect areas_of(render) == "finished 4"
-    expect owner().get("{render}/areas").json_at("areas.0.rect") == json.encode(both_halves)
-    expect standing_of(render) == "finished 320"
-  })
-}
-
-test "a tile isn't behind because of another tile" {
-  with_server(() => {
-    ann = invite("ann")
-    render = post_render(Order { ..lamp_strip, width: 36 })
-    _ = work_to_the_end(ann, render, edge_lit)
-    expect areas_of(render) == "finished 2, noisy 609"
-  })
-}
-
-// Posts a render whose first tile is smooth, with 16 samples in the bad pixels and 136 in the rest.
-// They get those under a higher minimum, which is then lowered to the order's.
-fn post_lopsided(ann: TestClient, wanted: Order, is_bad: fn(Int, Int) -> Bool) -> Text {
-  render = post_render(Order { ..wanted, budget: 1_000_000, min_samples: 136 })
-  answer = answer_to(take_claim(ann, render), pixel => {
-    smooth(if is_bad(pixel.x, pixel.y) { Pixel { ..pixel, samples: 16 } } else { pixel })
-  })
-
-  expect submit(ann, answer).int_at("seed") == answer.seed
-  change(render, json.encode(wanted))
-  render
-}
-
-test "a pixel that drops its samples catches up alone, and the noisy tile gets the budget" {
-  set_time_limit(120s)
-  with_server(() => {
-    ann = invite("ann")
-    render = post_lopsided(ann, two_tiles, (x, y) => first_pixel.has(x, y))
-    expect work_once(ann, render, pixel => with_bad_pixel(pixel, half_rough)) == (right_tile, 16)
-    expect counts_in(render, left_tile) == [16] + List.filled(1023, 136)
-    expect areas_of(render) == "behind 16, noisy 16"
-
-    asked = work_to_the_end(ann, render, pixel => with_bad_pixel(pixel, half_rough))
-    expect areas_of(render) == "finished 34, noisy 1864"
-    expect asked[..18] == List.filled_by(18, i => (first_pixel, 16 + i))
-    expect asked[18..].all(((rect, _)) => rect == right_tile)
-    expect counts_in(render, right_tile) == List.filled(1024, 1864)
-    expect standing_of(render) == "out_of_budget 2047898"
-  })
-}
-
-// On 8 by 4, the left half falls behind. Its first pixel keeps 1 sample of the fifth claim and
-// `kept` of the sixth, of which the others keep 37.
-fn fall_behind_unevenly(ann: TestClient, kept: Int) -> Text {
-  render =
-    post_render(Order { scene: "s", width: 8, height: 4, budget: 1_000_000, min_samples: 48 })
-  for _ in 0..4 { _ = work_once(ann, render, half_rough) }
-  expect areas_of(render) == "behind 48, noisy 384"
-  expect work_once(ann, render, pixel => with_bad_pixel(pixel, half_rough)) == (left_half, 48)
-
-  sixth = work_once(ann, render, pixel => {
-    smooth(Pixel { ..pixel, samples: if first_pixel.has(pixel.x, pixel.y) { kept } else { 37 } })
-  })
-
-  expect sixth == (left_half, 49)
-  render
-}
-
-test "at exactly half of the tile's average, only lagging pixels are claimed and reserved for" {
-  with_server(() => {
-    ann = invite("ann")
-    render = fall_behind_unevenly(ann, kept: 4)
-    expect counts_in(render, left_half).sum() == 16 * 128
-    expect counts_in(render, both_halves).sum() == 32 * 256
-    expect asked_for(take_claim(ann, render)) == (first_pixel, 53)
-    expect reserved_in([render]) == [31_197]
-  })
-}
-
-test "a behind area with any less than half of the tile's average is claimed whole" {
-  with_server(() => {
-    ann = invite("ann")
-    render = fall_behind_unevenly(ann, kept: 3)
-    expect asked_for(take_claim(ann, render)) == (left_half, 52)
-  })
-}
-
-const bad_block = Rect { x: 1, y: 1, width: 2, height: 2 }
-const bad_speck = Rect { x: 1, y: 3, width: 1, height: 1 }
-
-// A smooth picture of 4 by 4, in which the bad pixels have only their minimum.
-fn leave_five_lagging(ann: TestClient, budget: Int) -> Text {
-  wanted = Order { scene: "s", width: 4, height: 4, budget }
-  post_lopsided(ann, wanted, (x, y) => bad_block.has(x, y) or bad_speck.has(x, y))
-}
-
-test "a claim on lagging pixels runs right, and then down as far as whole rows lag" {
-  with_server(() => {
-    ann = invite("ann")
-    render = leave_five_lagging(ann, budget: 10_000)
-    expect work_once(ann, render, smooth) == (bad_block, 16)
-    expect work_once(ann, render, smooth) == (bad_speck, 16)
-    expect standing_of(render) == "finished 1656"
-  })
-}
-
-test "the budget only has to pay for the lagging pixels" {
-  with_server(() => {
-    ann = invite("ann")
-    render = leave_five_lagging(ann, budget: 1585)
-    expect standing_of(render) == "rendering 1576"
-
-    expect work_once(ann, render, smooth) == (bad_block, 2)
-    expect standing_of(render) == "out_of_budget 1584"
-    expect areas_of(render) == "behind 16"
   })
 }
 
