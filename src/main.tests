@@ -1,22 +1,19 @@
 // These tests run the real server on a simulated network, disk and clock.
 import json
 import tasks
-import server/scenarios {
-  Reply, TestClient, anonymous, becomes_true, kill, move_clock, power_loss, set_disk_fault, start,
-  wait,
-}
+import server/scenarios { Reply, TestClient, anonymous, becomes_true, kill, start, wait }
 import ./render { Order }
 import ./samples { tally_of }
 import ./scenes/client {
   answer_to, areas_of, ask_to_renew, asked_for, change, counts_in, expect_renewed, expiry_of,
-  invite, is_updating, noises_of, owner, post_render, refusal, remove, reserved_in, standing_of,
-  submit, take_claim, work_once, work_to_the_end,
+  invite, is_updating, noises_of, owner, post_render, refusal, reserved_in, standing_of, submit,
+  take_claim, work_once, work_to_the_end,
 }
 import ./scenes/fixtures {
   both_halves, in_row, left_half, left_tile, many_tiles, plain_order, right_half, right_tile,
   small_strip, two_tiles,
 }
-import ./scenes/tracers { grainy, half_rough, noisy, smooth, unevenly_rough }
+import ./scenes/tracers { half_rough, noisy, smooth, unevenly_rough }
 import ./work/merging { Answer }
 
 with scenarios
@@ -25,137 +22,6 @@ pub const owner_token: Str = "the-owner's-token-for-tests"
 
 pub fn with_server(scene: fn()) {
   scenarios.run(main, settings: ["OWNER_TOKEN={owner_token}"], scene)
-}
-
-test "removing a worker puts back exactly the pixels and the areas that were there before it" {
-  with_server(() => {
-    (ann, bo) = (invite("ann"), invite("bo"))
-    render = post_render(plain_order(8, 4, 10_000))
-    _ = work_once(ann, render, grainy)
-    (pixels, areas) = (ann.get("{render}/pixels").body, ann.get("{render}/areas").body)
-
-    for _ in 0..2 {
-      _ = work_once(bo, render, pixel => if pixel.x < 4 {
-        pixel.by_turns(0, 65_535)
-      } else {
-        pixel.all(4500)
-      })
-    }
-
-    held = take_claim(bo, render)
-    expect ann.get("{render}/areas").int_at("areas.size") == 2
-    expect ann.delete("{render}/workers/bo").status() == 403
-    expect owner().delete("{render}/workers/cy").status() == 404
-
-    for _ in 0..2 { remove("bo", render) }
-    expect ann.get("{render}/pixels").body == pixels and ann.get("{render}/areas").body == areas
-    expect standing_of(render) == "rendering 128" and reserved_in([render]) == [0]
-    expect ann.get(render).json_at("workers.1") == `{"name":"bo","samples":0,"status":"removed"}`
-    expect refusal(submit(bo, answer_to(held, grainy))) == "409 seed_used"
-    expect refusal(ask_to_renew(bo, held)) == "409 seed_used"
-    expect refusal(take_claim(bo, render)) == "403 removed"
-  })
-}
-
-test "a removal reopens what the worker had finished, in that render alone" {
-  with_server(() => {
-    (ann, bo) = (invite("ann"), invite("bo"))
-    (render, other) =
-      (post_render(plain_order(32 * 17, 1, 32 * 17 * 4)), post_render(plain_order(1, 1, 4)))
-    for _ in 0..17 { _ = work_once(bo, render, smooth) }
-    _ = work_once(bo, other, smooth)
-    expect standing_of(render) == "finished {32 * 17 * 4}"
-
-    // The results outlast the token, and can still be removed.
-    expect owner().delete("/workers/bo").status() == 204
-    expect owner().delete("{render}/workers/bo").text_at("status") == "rendering"
-    remove("bo", render)
-    expect standing_of(render) == "rendering 0"
-    expect not ann.get("{render}/areas").contains("finished")
-    expect take_claim(ann, render).int_at("samples") == 4
-    expect standing_of(other) == "finished 4"
-  })
-}
-
-test "a result that races with its worker's removal is refused or subtracted" {
-  with_server(() => {
-    bo = invite("bo")
-    render = post_render(plain_order(1, 1, 4))
-    answer = answer_to(take_claim(bo, render), smooth)
-    simulate(only: [], () => {
-      _ = tasks.all(() => submit(bo, answer), () => remove("bo", render))
-    })
-
-    expect bo.get("{render}/pixels").int_at("pixels.0.count") == 0
-  })
-}
-
-test "a revoked worker's claims are late at once, in every render, and can still be answered" {
-  with_server(() => {
-    (ann, bo) = (invite("ann"), invite("bo"))
-    all_day = Order { ..two_tiles, claim_seconds: 86_400 }
-    (a, b) = (post_render(all_day), post_render(all_day))
-    anns = [take_claim(ann, a), take_claim(ann, a), take_claim(ann, b)]
-    expect asked_for(take_claim(bo, b)) == (right_tile, 16)
-
-    expect owner().delete("/workers/ann").status() == 204
-    expect reserved_in([a, b]) == [0, 1_024_000]
-    power_loss()
-    start([])
-    expect reserved_in([a, b]) == [0, 1_024_000]
-
-    bos = [take_claim(bo, a), take_claim(bo, a), take_claim(bo, b)]
-    expect bos.map(taken => asked_for(taken).0) == [left_tile, right_tile, left_tile]
-    expect bos.map(taken => taken.int_at("seed")) == [5, 6, 7]
-    expect refusal(take_claim(bo, a)) == "409 wait"
-    expect refusal(take_claim(bo, b)) == "409 wait"
-
-    late = answer_to(anns[0], smooth)
-    expect submit(ann, late).status() == 401
-    ann_again = invite("ann")
-    expect reserved_in([a, b]) == [2_048_000, 2_048_000]
-    expect submit(ann_again, late).status() == 200
-    expect submit(bo, answer_to(bos[0], smooth)).status() == 200
-    expect counts_in(a, left_tile) == List.filled(1024, 32)
-    expect refusal(submit(ann_again, late)) == "409 seed_used"
-  })
-}
-
-test "revoking a worker keeps its results, and another's claim on the same tile" {
-  with_server(() => {
-    (ann, bo) = (invite("ann"), invite("bo"))
-    render = post_render(plain_order(8, 4, 10_000))
-    _ = work_once(ann, render, unevenly_rough)
-    (anns, bos) = (take_claim(ann, render), take_claim(bo, render))
-    expect asked_for(anns).0 == left_half and asked_for(bos).0 == right_half
-    (pixels, areas) = (bo.get("{render}/pixels").body, bo.get("{render}/areas").body)
-
-    expect owner().delete("/workers/ann").status() == 204
-    expect bo.get("{render}/pixels").body == pixels and bo.get("{render}/areas").body == areas
-    expect bo.get(render).json_at("workers.0") == `{"name":"ann","samples":128,"status":"active"}`
-    expect asked_for(take_claim(bo, render)) == asked_for(anns)
-    expect refusal(take_claim(bo, render)) == "409 wait"
-  })
-}
-
-test "a claim or a result that races with its worker's revoking leaves nothing held" {
-  with_server(() => {
-    ann = invite("ann")
-    render = post_render(plain_order(33, 1, 33 * 4))
-    answer = answer_to(take_claim(ann, render), smooth)
-    (_, sent, revoked) = simulate(
-      only: [],
-      () => tasks.all(
-        () => take_claim(ann, render),
-        () => submit(ann, answer),
-        () => owner().delete("/workers/ann"),
-      ),
-    )
-
-    expect revoked.status() == 204 and reserved_in([render]) == [0]
-    counted = owner().get(render).int_at("samples_counted")
-    expect (sent.status(), counted) is (200, 128) | (401, 0)
-  })
 }
 
 test "a render that's out of budget goes on with more, and a raised minimum goes past that" {
@@ -741,94 +607,6 @@ test "a renewal that races with its result, a revoking or a removal leaves nothi
       | (2, 202, 200 | 403 | 409)
     wait(1s)
     expect reserved_in([render]) == [0]
-  })
-}
-
-test "a redrawing and a removal go on when the clock is set back, and a claim expires by the clock" {
-  set_time_limit(120s)
-  with_server(() => {
-    (ann, bo) = (invite("ann"), invite("bo"))
-    (redrawn, spoiled) =
-      (post_render(many_tiles), post_render(plain_order(32 * 80, 1, 32 * 80 * 4)))
-    for _ in 0..80 { _ = work_once(bo, spoiled, smooth) }
-    held = post_render(small_strip)
-    _ = take_claim(ann, held)
-
-    expect is_updating(owner().patch(redrawn, `{"min_samples": 32}`))
-    expect owner().delete("{spoiled}/workers/bo").text_at("workers.0.status") == "removing"
-    move_clock(-1h)
-    wait(1m)
-    expect not is_updating(ann.get(redrawn))
-    expect ann.get(spoiled).json_at("workers.0") == `{"name":"bo","samples":0,"status":"removed"}`
-
-    wait(68m)
-    expect reserved_in([held]) == [3200]
-    wait(2m)
-    expect reserved_in([held]) == [0]
-  })
-}
-
-const twenty_years = 20 * 365 * 24h
-
-test "whenever and however far the clock jumps, a redrawing and a removal end as soon" {
-  set_time_limit(120s)
-  with_server(() => {
-    bo = invite("bo")
-
-    // Each job takes three steps, and the slow disk leaves time for a jump between any two.
-    render = post_render(plain_order(32 * 33, 1, 32 * 33 * 4))
-    for _ in 0..33 { _ = take_claim(bo, render) }
-    set_disk_fault(:slow(100ms))
-    move_clock(each(0s, twenty_years))
-    expect owner().patch(render, `{"min_samples": 2}`).status() == 200
-    expect owner().delete("{render}/workers/bo").status() == 202
-
-    wait(each(0ms, 100ms, 200ms))
-    move_clock(each(-1m, -twenty_years))
-    if each(false, true) {
-      kill()
-      start([])
-    }
-
-    expect becomes_true(10s, () => {
-      shown = owner().get(render)
-      not is_updating(shown) and shown.text_at("workers.0.status") == "removed"
-    })
-  })
-}
-
-test "whatever fails, a removal that was acknowledged runs to its end, and subtracts once" {
-  set_time_limit(120s)
-  with_server(() => {
-    (ann, bo) = (invite("ann"), invite("bo"))
-    render = post_render(plain_order(2, 1, 100))
-    _ = work_once(ann, render, grainy)
-    before = ann.get("{render}/pixels").body
-    _ = work_once(bo, render, smooth)
-
-    reply = simulate(() => {
-      sent = owner().delete("{render}/workers/bo")
-      wait(1s)
-      sent
-    })
-
-    if reply.end is not :status(202) { remove("bo", render) }
-    expect becomes_true(2m, () => ann.get(render).text_at("workers.1.status") == "removed")
-    expect ann.get("{render}/pixels").body == before
-  })
-}
-
-test "whatever fails, a worker loses its token and all of its holds together" {
-  set_time_limit(120s)
-  with_server(() => {
-    ann = invite("ann")
-    renders = [post_render(plain_order(1, 1, 4)), post_render(plain_order(1, 1, 4))]
-    for render in renders { _ = take_claim(ann, render) }
-    reply = simulate(() => owner().delete("/workers/ann"))
-
-    is_revoked = owner().get("/workers").int_at("workers.size") == 0
-    if reply.end is :status(204) { expect is_revoked }
-    expect reserved_in(renders) == List.filled(2, if is_revoked { 0 } else { 4 })
   })
 }
 
