@@ -7,7 +7,8 @@ import ../rect { Rect }
 import ../render { Order }
 import ../tally { Tally }
 import ../work/merging { Answer }
-import ./tracers { Pixel }
+import ./fixtures { both_halves, right_half }
+import ./tracers { Pixel, half_rough }
 
 pub fn owner() -> TestClient {
   as_user("owner").with_header("authorization", "Bearer {owner_token}")
@@ -142,4 +143,12 @@ pub fn png_of(width: Int, height: Int, color_at: fn(Int, Int) -> Color) -> List<
   }
 
   canvas.encode()
+}
+
+// Answers the first claim on a `small_strip`, and returns the second, which is left open.
+pub fn hold_the_right(worker: TestClient, render: Str) -> Reply {
+  expect work_once(worker, render, half_rough) == (both_halves, 16)
+  held = take_claim(worker, render)
+  expect asked_for(held) == (right_half, 16) and reserved_in([render]) == [1344]
+  held
 }
