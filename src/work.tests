@@ -15,7 +15,7 @@ import ./work/handing_out { hand_out }
 import ./work/merging { Answer, merge }
 import ./work/orders { change_order, post }
 import ./work/progress { progress }
-import ./work/redrawing { continue_redraw, redraw_next_tile }
+import ./work/redrawing { redraw_next_tile }
 import ./work/removal { continue_removal, start_removal }
 import ./work/renewal { renew }
 import ./work/revoking { revoke }
@@ -44,6 +44,7 @@ data Sent { worker: Text, answer: Answer }
 
 type World {
   state: State,
+  tracer: Tracer = Tracer {},
   made: List<Sent> = [],  // the answer to each claim, sent or not
   accepted: List<Sent> = [],
   barred: Set<Text> = Set(),
@@ -56,17 +57,45 @@ fn World.new(min_samples: Int = order.min_samples, budget: Int = order.budget) -
   World { state }
 }
 
-// Some parts are smooth and some are noisy, and now and then a pixel drops a sample.
-fn trace(seed: Int, taken: Claim) -> Answer {
+// Up to 6 by 6 pixels that keep at most 1 to 3 samples of each claim.
+data Patch { x: u8, y: u8, width: u8, height: u8, keeps: u8 }
+type Patches = List<Patch> where it.size <= 4
+
+fn Patch.rect(self) -> Rect {
+  Rect {
+    x: Int(@x) % order.width,
+    y: Int(@y) % order.height,
+    width: 1 + Int(@width) % 6,
+    height: 1 + Int(@height) % 6,
+  }
+}
+
+fn Patch.drop_samples(self, edit answer: Answer) {
+  (rect, keeps) = (answer.rect, 1 + Int(@keeps) % 3)
+  for at, edit pixel in answer.pixels {
+    if @rect().has(rect.x + at % rect.width, rect.y + at / rect.width) and pixel.count > keeps {
+      pixel = tally_of(List.filled(keeps, 1000))
+    }
+  }
+}
+
+// How the workers answer. Some parts are smooth and some are noisy, and now and then a pixel drops
+// a sample. If it `is_flat`, all is smooth, and only the patches drop any.
+data Tracer { is_flat: Bool = false, patches: List<Patch> = [] }
+
+fn Tracer.answer(self, seed: Int, taken: Claim) -> Answer {
   var rng = random.new(u64(seed))
   pixels = List.filled_by(taken.rect.pixel_count(), at => {
     x = taken.rect.x + at % taken.rect.width
-    spread = if x < 16 { 1 } else if x < 24 { 500 } else { 60_000 }
-    count = if taken.batch > 1 and rng.below(400) == 0 { taken.batch - 1 } else { taken.batch }
+    spread = if @is_flat or x < 16 { 1 } else if x < 24 { 500 } else { 60_000 }
+    drops_one = not @is_flat and taken.batch > 1 and rng.below(400) == 0
+    count = if drops_one { taken.batch - 1 } else { taken.batch }
     tally_of(List.filled_by(count, _ => 1000 + rng.below(spread)))
   })
 
-  Answer { seed, rect: taken.rect, pixels }
+  var answer = Answer { seed, rect: taken.rect, pixels }
+  for patch in @patches { patch.drop_samples(edit answer) }
+  answer
 }
 
 // The store's rules have to allow each change. A job's changes have "" as their user.
@@ -86,7 +115,7 @@ fn goes_before(a: Area, b: Area) -> Bool {
 }
 
 fn is_held(state: State, area: Area) -> Bool {
-  open_claims(state).any(((_, held)) => held.rect.overlaps(area.rect))
+  open_claims(state).any(held => held.rect.overlaps(area.rect))
 }
 
 fn World.has_to_wait(self, state: State, next: Area) -> Bool {
@@ -122,7 +151,7 @@ fn World.hold(edit self, worker: Str) -> Bool {
   expect not @render().is_updating()
   taken = @state.claims.get(seed) else panic("it was just handed out")
   expect not @barred.has(worker) and not @made.any(sent => sent.answer.seed == seed)
-  @made.push(Sent { worker, answer: trace(seed, taken) })
+  @made.push(Sent { worker, answer: @tracer.answer(seed, taken) })
 
   // No other area that was free, in either tile, should have gone first.
   free = @areas().filter(each => not is_held(before, each))
@@ -150,7 +179,7 @@ fn World.hold(edit self, worker: Str) -> Bool {
   // and all that the minimum still needs.
   wanted = @render().order
   if @counts_in(taken.rect).any(count => count + taken.batch > wanted.min_samples) {
-    open = @state.claims.all().values().filter(each => each.hold is not none)
+    open = open_claims(@state)
     out = open.sum(each => each.batch * each.rect.pixel_count())
     expect @counts_in(order.whole()).sum() + out + lacking <= wanted.budget
   }
@@ -197,9 +226,11 @@ fn World.send(edit self, sent: Sent) {
   }
 }
 
+fn World.answer_latest(edit self) { @send(@made[@made.size - 1]) }
+
 fn World.work(edit self, worker: Str) -> Bool {
   if not @hold(worker) { return false }
-  @send(@made[@made.size - 1])
+  @answer_latest()
   true
 }
 
@@ -233,7 +264,7 @@ fn World.may_renew(self, sent: Sent) -> Bool {
   if @barred.has(sent.worker) { return false }
   if asked.hold is not none { return true }
 
-  open = @state.claims.all().values().filter(each => each.hold is not none)
+  open = open_claims(@state)
   spent = @counts_in(order.whole()).sum() + open.sum(each => each.hold?.reserved else 0)
   wanted = @render().order
   not open.any(each => each.rect.overlaps(asked.rect))
@@ -252,7 +283,7 @@ fn World.replace_token(edit self, worker: Str) {
 
   // Only the others' open claims keep any area or budget, and all of those still do.
   others = before.claims.all().values().filter(each => each.worker != worker)
-  open = others.filter(each => each.hold is not none)
+  open = open_claims(before).filter(each => each.worker != worker)
   kept = @state.plans.all().values().flat_map(plan => plan.claimed)
   expect kept.size == open.size and open.all(each => kept.has(each.rect))
   expect @render().reserved == open.sum(each => each.hold?.reserved else 0)
@@ -290,7 +321,7 @@ fn World.step(edit self, step: Step) {
     :renew(pick) => if not @made.is_empty() {
       @renew(@made[Int(pick) % @made.size], Moment.epoch() + 1s * (Int(pick) - 128))
     }
-    :remove(friend) => if @made.any(sent => sent.worker == friend.name) {
+    :remove(friend) => if @state.contributors.has(("r", friend.name)) {
       start_removal(edit @state, "r", friend.name, Moment.epoch())
       @barred.add(friend.name)
     }
@@ -299,30 +330,26 @@ fn World.step(edit self, step: Step) {
   }
 }
 
-// What the pixel's totals should be.
-fn World.expected(self, x: Int, y: Int) -> Tally {
-  var count = 0, sum = 0, squares = 0
+// What the totals of the rectangle's pixels should be, by rows.
+fn World.expected(self, rect: Rect) -> List<Tally> {
+  var totals = List.filled(rect.pixel_count(), tally_of([]))
   for sent in @accepted {
-    rect = sent.answer.rect
-    if x < rect.x or x >= rect.x + rect.width or y < rect.y or y >= rect.y + rect.height {
-      continue
+    traced = sent.answer.rect
+    for y in max(rect.y, traced.y)..min(rect.y + rect.height, traced.y + traced.height) {
+      for x in max(rect.x, traced.x)..min(rect.x + rect.width, traced.x + traced.width) {
+        pixel = sent.answer.pixels[(y - traced.y) * traced.width + x - traced.x]
+        edit total = totals[(y - rect.y) * rect.width + x - rect.x]
+        total.count += pixel.count
+        total.sum = [total.sum[0] + pixel.sum[0]; 3]
+        total.squares = [total.squares[0] + pixel.squares[0]; 3]
+      }
     }
-
-    pixel = sent.answer.pixels[(y - rect.y) * rect.width + x - rect.x]
-    count += pixel.count
-    sum += pixel.sum[0]
-    squares += pixel.squares[0]
   }
 
-  Tally { count, sum: [sum; 3], squares: [squares; 3] }
+  totals
 }
 
-fn World.counts_in(self, rect: Rect) -> List<Int> {
-  List.filled_by(
-    rect.pixel_count(),
-    at => @expected(rect.x + at % rect.width, rect.y + at / rect.width).count,
-  )
-}
+fn World.counts_in(self, rect: Rect) -> List<Int> { @expected(rect).map(total => total.count) }
 
 fn tile_of(rect: Rect) -> Rect {
   (x, width) = if rect.x < 32 { (0, 32) } else { (32, order.width - 32) }
@@ -340,18 +367,14 @@ fn World.sheets(self) -> List<Sheet> { [@state.totals_of("r", 0), @state.totals_
 fn World.render(self) -> Render { @state.renders.get("r") else panic("it was posted") }
 
 fn World.check(self) {
-  sheets = @sheets()
-  for y in 0..order.height {
-    for x in 0..order.width { expect sheets[x / 32].at(x, y) == @expected(x, y) }
-  }
-
+  expect @stored() == @expected(order.whole())
   expect @render().counted == @counts_in(order.whole()).sum()
   for ((_, worker), row) in @state.contributors.all().to_list() {
     theirs = @accepted.filter(sent => sent.worker == worker)
     expect row.samples == theirs.sum(sent => sent.answer.pixels.sum(pixel => pixel.count))
   }
 
-  open = @state.claims.all().values().filter(each => each.hold is not none)
+  open = open_claims(@state)
   expect open.all(a => open.count(b => a.rect.overlaps(b.rect)) == 1)
 
   if @render().is_updating() {
@@ -430,7 +453,7 @@ test "results give the same totals and areas in any order, however late they are
 
   var shuffled = copy world.made, rng = random.new(seed), other = copy world
   rng.shuffle(edit shuffled)
-  for sent in copy world.made { world.send(sent) }
+  world.send_all()
   for sent in shuffled { other.send(sent) }
   expect world.sheets() == other.sheets() and world.areas() == other.areas()
 }
@@ -503,6 +526,18 @@ fn World.redraw_a_tile(edit self) {
   @expect_allowed(before, "")
 }
 
+fn World.finish_redrawing(edit self) {
+  for _ in 0..2 { @redraw_a_tile() }
+}
+
+fn World.send_all(edit self) {
+  for sent in copy @made { @send(sent) }
+}
+
+fn World.forget_answered(edit self) {
+  @made = @made.filter(sent => @state.claims.has(sent.answer.seed))
+}
+
 type Turns = List<Turn> where it.size <= 40
 
 test "however the order changes, no result is lost, and the areas end as the latest gives them" (
@@ -525,9 +560,9 @@ test "however the order changes, no result is lost, and the areas end as the lat
     world.check()
   }
 
-  for sent in copy world.made { world.send(sent) }
+  world.send_all()
   world.finish_removals()
-  for _ in 0..2 { world.redraw_a_tile() }
+  world.finish_redrawing()
   expect not world.render().is_updating()
   world.check()
 
@@ -540,7 +575,7 @@ test "however the order changes, no result is lost, and the areas end as the lat
 test "a claim on a tile that isn't redrawn yet can expire, or be renewed, answered, revoked or removed" {
   var world = World.new()
   world.change(Changes { target_noise: 5.0 })
-  for _ in 0..2 { world.redraw_a_tile() }
+  world.finish_redrawing()
   for _ in 0..2 { expect world.work("ann") }
   while world.hold("bo") {}
   held = world.made.find_last_where(sent => sent.answer.rect.tile() == 0) else panic("Bo has it")
@@ -558,49 +593,41 @@ test "a claim on a tile that isn't redrawn yet can expire, or be renewed, answer
   )
   world.finish_removals()
   expect world.render().is_updating()
-  for _ in 0..2 { world.redraw_a_tile() }
+  world.finish_redrawing()
   world.check_areas()
 }
 
 // A number picks a pixel that keeps just one sample of each claim.
 type Drops = List<u16> where it.size <= 12
 
+// A slow test gets only 200 inputs, so each input here has several histories.
 test "whichever pixels drop their samples, each gets its minimum and no more is overspent" (
-  drops: Drops,
-  spare: u8,
+  histories: [(Drops, u8); 17],
 ) {
   set_time_limit(120s)
-  tight = Order { ..order, budget: order.minimum_cost() + Int(spare) }
-  faulty = drops.map(pick => (Int(pick) % order.width, Int(pick) / order.width % order.height))
-  var state = State {}
-  post(edit state, "r", tight)
+  for (drops, spare) in histories { finish_on_a_tight_budget(drops, spare) }
+}
 
-  // Samples that took a pixel beyond its minimum while the render went over its budget.
-  var overspent = 0
-  loop {
-    seed = hand_out(edit state, "r", "ann", Moment.epoch()) catch error.Error { status: 409, .. } {
-      break
-    }
+fn finish_on_a_tight_budget(drops: Drops, spare: u8) {
+  budget = order.minimum_cost() + Int(spare)
+  patches = drops.map(pick => Patch {
+    x: u8(Int(pick) % order.width),
+    y: u8(Int(pick) / order.width % order.height),
+    width: 0,
+    height: 0,
+    keeps: 0,
+  })
 
-    Claim { rect, batch, .. } = state.claims.get(seed) else panic("it was just handed out")
-    totals = state.totals_of("r", rect.tile())
-    is_over = (state.renders.get("r")?.counted else 0) + batch * rect.pixel_count() > tight.budget
-    var pixels = List<Tally>()
-    for y in rect.y..rect.y + rect.height {
-      for x in rect.x..rect.x + rect.width {
-        if is_over {
-          overspent += max(totals.at(x, y).count + batch - order.min_samples, 0)
-        }
-
-        pixels.push(tally_of(List.filled(if faulty.has((x, y)) { 1 } else { batch }, 9000)))
-      }
-    }
-
-    _ = merge(edit state, "ann", Answer { seed, rect, pixels })
+  var world = World.new(budget: budget)
+  world.tracer = Tracer { is_flat: true, patches }
+  while world.hold("ann") {
+    Claim { rect, batch, .. } = open_claims(world.state)[0]
+    expect world.render().counted + batch * rect.pixel_count() <= budget
+      or world.counts_in(rect).all(count => count + batch <= order.min_samples)
+    world.answer_latest()
   }
 
-  expect overspent == 0
-  expect state.plans.all().values().all(plan => plan.is_finished())
+  expect world.areas().all(each => each.status is :finished)
 }
 
 fn World.average_in(self, rect: Rect) -> F64 {
@@ -630,36 +657,6 @@ fn World.part_where(self, rect: Rect, is_poor: fn(Int) -> Bool) -> Rect {
   Rect { x, y, width, height }
 }
 
-// Up to 6 by 6 pixels that keep at most 1 to 3 samples of each claim.
-data Patch { x: u8, y: u8, width: u8, height: u8, keeps: u8 }
-type Patches = List<Patch> where it.size <= 4
-
-fn Patch.rect(self) -> Rect {
-  Rect {
-    x: Int(@x) % order.width,
-    y: Int(@y) % order.height,
-    width: 1 + Int(@width) % 6,
-    height: 1 + Int(@height) % 6,
-  }
-}
-
-fn Patch.drop_samples(self, edit answer: Answer) {
-  (rect, keeps) = (answer.rect, 1 + Int(@keeps) % 3)
-  for at, edit pixel in answer.pixels {
-    if @rect().has(rect.x + at % rect.width, rect.y + at / rect.width) and pixel.count > keeps {
-      pixel = tally_of(List.filled(keeps, 1000))
-    }
-  }
-}
-
-fn World.work_with_drops(edit self, patches: [Patch]) -> Bool {
-  if not @hold("ann") { return false }
-  var sent = copy @made[@made.size - 1]
-  for patch in patches { patch.drop_samples(edit sent.answer) }
-  @send(sent)
-  true
-}
-
 test "whichever pixels drop their samples, catching up is only for those far below their tile" (
   patches: Patches,
   starts_high: Bool,
@@ -668,101 +665,63 @@ test "whichever pixels drop their samples, catching up is only for those far bel
 
   // A first claim under the higher minimum leaves the rest of a tile far ahead of its bad pixels.
   var world = World.new(min_samples: if starts_high { 48 } else { 8 }, budget: 35 * 8 * 100)
-  expect world.work_with_drops(patches)
+  world.tracer = Tracer { patches }
+  expect world.work("ann")
   world.change(Changes { min_samples: 8 })
-  for _ in 0..2 { world.redraw_a_tile() }
+  world.finish_redrawing()
 
   // `hold` checks each claim.
-  while world.work_with_drops(patches) {}
+  while world.work("ann") {}
   world.check()
 }
 
-// Everything that can happen to a render without making a claim late or changing its order.
-type Move = hold(Friend) | answer(u8) | renew(u8) | remove(Friend) | go_on_removing
-type Moves = List<Move> where it.size <= 40
-
-fn open_claims(state: State) -> List<(Int, Claim)> {
-  state.claims.all().to_list().filter(((_, each)) => each.hold is not none)
+fn open_claims(state: State) -> List<Claim> {
+  state.claims.all().values().filter(each => each.hold is not none)
 }
 
-fn answer_with_drops(edit state: State, seed: Int, patches: [Patch]) {
-  taken = state.claims.get(seed) else panic("the claim is out")
-  var answer = trace(seed, taken)
-  for patch in patches { patch.drop_samples(edit answer) }
-  _ = merge(edit state, taken.worker, answer)
-}
-
-fn work_until_refused(edit state: State, patches: [Patch]) {
-  loop {
-    seed = hand_out(edit state, "r", "dee", Moment.epoch()) catch error.Error { status: 409, .. } {
-      return
-    }
-
-    answer_with_drops(edit state, seed, patches)
-  }
-}
-
-fn go_on_removing(edit state: State) {
-  for ((_, worker), row) in state.contributors.all().to_list() {
-    if row.standing is :removing(_) { continue_removal(edit state, "r", worker, Moment.epoch()) }
-  }
-}
-
-// A move that's refused, as for a removed worker, does nothing.
-fn Move.make(self, edit state: State, patches: [Patch]) {
-  open = open_claims(state)
-  {
-    match self {
-      :hold(friend) => _ = hand_out(edit state, "r", friend.name, Moment.epoch())
-      :answer(pick) => if not open.is_empty() {
-        answer_with_drops(edit state, open[Int(pick) % open.size].0, patches)
-      }
-      :renew(pick) => if not open.is_empty() {
-        (seed, held) = open[Int(pick) % open.size]
-        renew(edit state, held.worker, seed, Moment.epoch())
-      }
-      :remove(friend) => start_removal(edit state, "r", friend.name, Moment.epoch())
-      :go_on_removing => go_on_removing(edit state)
-    }
-  } catch error.Error { status: 403 | 404 | 409, .. } {}
-}
-
-fn stored_counts(state: State) -> List<Int> {
-  sheets = [state.totals_of("r", 0), state.totals_of("r", 1)]
+// The totals that are stored for the picture's pixels, by rows.
+fn World.stored(self) -> List<Tally> {
+  sheets = @sheets()
   List.filled_by(order.whole().pixel_count(), at => {
     (x, y) = (at % order.width, at / order.width)
-    sheets[x / 32].at(x, y).count
+    sheets[x / 32].at(x, y)
   })
 }
 
-// The render is new, or else has ended once and been given a higher minimum.
+// Everything that can happen to a render without making a claim late or changing its order.
+type TimelyStep = Step where it is not (:expire(_) | :replace_token(_))
+type TimelySteps = List<TimelyStep> where it.size <= 40
+
 test "a budget that can pay for the minimum is never overspent, unless a claim goes late" (
-  raise: u8?,
-  spare: u16,
-  patches: Patches,
-  moves: Moves,
+  histories: [(u8?, u16, Patches, TimelySteps); 6],
 ) {
   set_time_limit(120s)
-  var state = State {}, min_samples = order.min_samples
-  post(edit state, "r", Order { ..order, budget: 35 * 8 * 8 })
+  for (raise, spare, patches, steps) in histories { stay_in_budget(raise, spare, patches, steps) }
+}
+
+// The render is new, or else has ended once and been given a higher minimum.
+fn stay_in_budget(raise: u8?, spare: u16, patches: Patches, steps: TimelySteps) {
+  var world = World.new(budget: 35 * 8 * 8), min_samples = order.min_samples
   if raise is some(by) {
-    work_until_refused(edit state, [])
+    while world.work("dee") {}
     min_samples += 1 + Int(by) % 8
   }
 
-  budget = stored_counts(state).sum(count => max(count, min_samples)) + Int(spare) % 3000
-  change_order(edit state, "r", Changes { budget, min_samples }, Moment.epoch())
-  continue_redraw(edit state, "r", Moment.epoch())
-  for move in moves {
-    move.make(edit state, patches)
-    expect stored_counts(state).sum() <= budget
+  budget = world.stored().sum(total => max(total.count, min_samples)) + Int(spare) % 3000
+  world.change(Changes { budget, min_samples })
+  world.finish_redrawing()
+  world.tracer = Tracer { patches }
+  for step in steps {
+    world.forget_answered()  // so that a number picks an open claim
+    world.step(step)
+    expect world.stored().sum(total => total.count) <= budget
   }
 
-  go_on_removing(edit state)
-  for (seed, _) in open_claims(state) { answer_with_drops(edit state, seed, patches) }
-  work_until_refused(edit state, patches)
-  expect stored_counts(state).all(count => count >= min_samples)
-  expect stored_counts(state).sum() <= budget
+  world.finish_removals()
+  world.send_all()
+  while world.work("dee") {}
+  expect world.stored().all(total => total.count >= min_samples)
+  expect world.stored().sum(total => total.count) <= budget
 }
 
 test "short, behind and noisy areas keep their order across tiles" {
