@@ -1,403 +1,22 @@
-// Random histories of a render, checked against a plain list of the results that should count.
+// Random histories of a render. histories/ has the World that they run in, and its checks.
 import error
 import random
-import server/saved_state
 import ./area { Area }
+import ./histories/tracer { Patch, Patches, Tracer }
+import ./histories/world { Friend, Step, World, open_claims, order }
 import ./rect { Rect }
 import ./render { Changes, Order }
 import ./samples { tally_of }
 import ./schedule { Plan }
 import ./sheet { Sheet }
-import ./state { Claim, Hold, Render, State, WorkerKey, owner_role }
-import ./tally { Tally }
-import ./work/expiry { expire }
+import ./state { Claim, State }
 import ./work/handing_out { hand_out }
-import ./work/merging { Answer, merge }
-import ./work/orders { change_order, post }
+import ./work/orders { post }
 import ./work/progress { progress }
-import ./work/redrawing { redraw_next_tile }
-import ./work/removal { continue_removal, start_removal }
-import ./work/renewal { renew }
-import ./work/revoking { revoke }
-
-// Two tiles, of which the first can be divided twice.
-const order = Order { scene: "s", width: 35, height: 8, budget: 35 * 8 * 24, min_samples: 4 }
-
-type Friend = ann | bo | cy
-
-// A number picks one of the claims made so far, whether or not it has been answered.
-type Step =
-  | work(Friend)
-  | hold(Friend)
-  | answer(u8)
-  | expire(u8)
-  | renew(u8)
-  | remove(Friend)
-  | go_on_removing
-  | replace_token(Friend)
 
 // The same steps, mixed with changes of the order, whose redrawing goes a tile at a time.
 type Turn = step(Step) | change(Wish) | redraw_a_tile
 data Wish { budget: u8?, min_samples: u8?, target_noise: u8? }
-
-data Sent { worker: Text, answer: Answer }
-
-type World {
-  state: State,
-  tracer: Tracer = Tracer {},
-  made: List<Sent> = [],  // the answer to each claim, sent or not
-  accepted: List<Sent> = [],
-  barred: Set<Text> = Set(),
-}
-
-fn World.new(min_samples: Int = order.min_samples, budget: Int = order.budget) -> World {
-  var state = State {}
-  post(edit state, "r", Order { ..order, min_samples, budget })
-  for name in ["ann", "bo", "cy", "dee"] { state.workers.insert(name, WorkerKey { hash: name }) }
-  World { state }
-}
-
-// Up to 6 by 6 pixels that keep at most 1 to 3 samples of each claim.
-data Patch { x: u8, y: u8, width: u8, height: u8, keeps: u8 }
-type Patches = List<Patch> where it.size <= 4
-
-fn Patch.rect(self) -> Rect {
-  Rect {
-    x: Int(@x) % order.width,
-    y: Int(@y) % order.height,
-    width: 1 + Int(@width) % 6,
-    height: 1 + Int(@height) % 6,
-  }
-}
-
-fn Patch.drop_samples(self, edit answer: Answer) {
-  (rect, keeps) = (answer.rect, 1 + Int(@keeps) % 3)
-  for at, edit pixel in answer.pixels {
-    if @rect().has(rect.x + at % rect.width, rect.y + at / rect.width) and pixel.count > keeps {
-      pixel = tally_of(List.filled(keeps, 1000))
-    }
-  }
-}
-
-// How the workers answer. Some parts are smooth and some are noisy, and now and then a pixel drops
-// a sample. If it `is_flat`, all is smooth, and only the patches drop any.
-data Tracer { is_flat: Bool = false, patches: List<Patch> = [] }
-
-fn Tracer.answer(self, seed: Int, taken: Claim) -> Answer {
-  var rng = random.new(u64(seed))
-  pixels = List.filled_by(taken.rect.pixel_count(), at => {
-    x = taken.rect.x + at % taken.rect.width
-    spread = if @is_flat or x < 16 { 1 } else if x < 24 { 500 } else { 60_000 }
-    drops_one = not @is_flat and taken.batch > 1 and rng.below(400) == 0
-    count = if drops_one { taken.batch - 1 } else { taken.batch }
-    tally_of(List.filled_by(count, _ => 1000 + rng.below(spread)))
-  })
-
-  var answer = Answer { seed, rect: taken.rect, pixels }
-  for patch in @patches { patch.drop_samples(edit answer) }
-  answer
-}
-
-// The store's rules have to allow each change. A job's changes have "" as their user.
-fn World.expect_allowed(self, before: State, user: Str, role: Int = 0) {
-  var tx = saved_state.fake_tx(user, Moment.epoch(), role)
-  saved_state.run_rules(before, @state, edit tx)
-  expect tx.broken_rule is none
-}
-
-fn goes_before(a: Area, b: Area) -> Bool {
-  match (a.status, b.status) {
-    (:short, :behind | :noisy) | (:behind, :noisy) => true
-    (:behind, :behind) => a.fewest < b.fewest
-    (:noisy, :noisy) => (a.noise else 0.0) > (b.noise else 0.0) + 1e-9  // Ranks are this fine.
-    _ => false
-  }
-}
-
-fn is_held(state: State, area: Area) -> Bool {
-  open_claims(state).any(held => held.rect.overlaps(area.rect))
-}
-
-fn World.has_to_wait(self, state: State, next: Area) -> Bool {
-  next.status is :noisy and @areas().any(each => {
-    each.status is :noisy
-      and is_held(state, each)
-      and (each.noise else 0.0) > 4.0 * (next.noise else 0.0)
-  })
-}
-
-// No area is free, or one that could go next has to wait, or the budget can't pay for it.
-fn World.expect_no_work(self) {
-  free = @areas().filter(each => each.status is not :finished and not is_held(@state, each))
-  next = free.filter(each => not free.any(other => goes_before(other, each)))
-  spare = @render().unspent() - @lacking_after(order.whole(), 0)
-  expect next.is_empty() or next.any(each => match each.status {
-    :noisy => @has_to_wait(@state, each) or spare < each.rect.pixel_count()
-    :behind => spare < @part_to_catch_up(each.rect).pixel_count()
-    else => false
-  })
-}
-
-// Returns whether the worker got a claim.
-fn World.hold(edit self, worker: Str) -> Bool {
-  before = copy @state
-  seed = hand_out(edit @state, "r", worker, Moment.epoch()) catch e {
-    expect e.status == if @barred.has(worker) { 403 } else { 409 }
-    if e.status == 409 and not @render().is_updating() { @expect_no_work() }
-    return false
-  }
-
-  @expect_allowed(before, worker)
-  expect not @render().is_updating()
-  taken = @state.claims.get(seed) else panic("it was just handed out")
-  expect not @barred.has(worker) and not @made.any(sent => sent.answer.seed == seed)
-  @made.push(Sent { worker, answer: @tracer.answer(seed, taken) })
-
-  // No other area that was free, in either tile, should have gone first.
-  free = @areas().filter(each => not is_held(before, each))
-  chosen = free.first_where(each => each.rect.overlaps(taken.rect)) else panic("its area was free")
-  expect chosen.status is not :finished and not free.any(each => goes_before(each, chosen))
-  expect not @has_to_wait(before, chosen)
-
-  unspent = before.renders.get("r")?.unspent() else panic("it was posted")
-  lacking = @lacking_after(taken.rect, taken.batch)
-  if chosen.status is :short {
-    expect (taken.rect, taken.batch) == @claim_for_minimum(chosen, unspent)
-  } else {
-    if chosen.status is :behind {
-      expect @average_in(taken.rect) < @average_in(tile_of(taken.rect)) / 2.0
-      expect taken.rect == @part_to_catch_up(chosen.rect)
-    } else {
-      expect taken.rect == chosen.rect
-    }
-
-    affordable = (unspent - lacking) / taken.rect.pixel_count()
-    expect taken.batch == min(min(chosen.fewest, 1024), affordable)
-  }
-
-  // Work that takes any pixel beyond the minimum has to fit in the budget, beside all that's out
-  // and all that the minimum still needs.
-  wanted = @render().order
-  if @counts_in(taken.rect).any(count => count + taken.batch > wanted.min_samples) {
-    open = open_claims(@state)
-    out = open.sum(each => each.batch * each.rect.pixel_count())
-    expect @counts_in(order.whole()).sum() + out + lacking <= wanted.budget
-  }
-
-  true
-}
-
-// What the picture's pixels would lack of the minimum if just this claim were answered in full.
-fn World.lacking_after(self, rect: Rect, batch: Int) -> Int {
-  var lacking = 0
-  for at, count in @counts_in(order.whole()) {
-    added = if rect.has(at % order.width, at / order.width) { batch } else { 0 }
-    lacking += max(@render().order.min_samples - count - added, 0)
-  }
-
-  lacking
-}
-
-// The rectangle and the samples that a claim on this short area should have.
-fn World.claim_for_minimum(self, short: Area, unspent: Int) -> (Rect, Int) {
-  wanted = @render().order.min_samples
-  part = if @average_in(short.rect) < F64(2 * wanted) {
-    short.rect
-  } else {
-    @part_where(short.rect, count => count < wanted)
-  }
-
-  batch = min(wanted - (@counts_in(part).min() else panic("it has a pixel")), 1024)
-  if batch * part.pixel_count() + @lacking_after(part, batch) <= unspent { return (part, batch) }
-
-  needed = min(wanted - short.fewest, 1024)
-  (@part_where(short.rect, count => count + needed <= wanted), needed)
-}
-
-fn World.send(edit self, sent: Sent) {
-  is_repeat = @accepted.any(each => each.answer.seed == sent.answer.seed)
-  if is_repeat or @barred.has(sent.worker) {
-    expect merge(edit @state, sent.worker, sent.answer) fails _
-  } else {
-    before = copy @state
-    _ = merge(edit @state, sent.worker, sent.answer)
-    @expect_allowed(before, sent.worker)
-    @accepted.push(sent)
-  }
-}
-
-fn World.answer_latest(edit self) { @send(@made[@made.size - 1]) }
-
-fn World.work(edit self, worker: Str) -> Bool {
-  if not @hold(worker) { return false }
-  @answer_latest()
-  true
-}
-
-// The claim's own worker asks, at a time that may be before or after its last renewal.
-fn World.renew(edit self, sent: Sent, now: Moment) {
-  (before, was, seed) = (copy @state, @render(), sent.answer.seed)
-  is_allowed = @may_renew(sent)
-  renew(edit @state, sent.worker, seed, now) catch _ {
-    expect not is_allowed and @render() == was
-    expect @state.claims.all().to_list() == before.claims.all().to_list()
-    return
-  }
-
-  expect is_allowed
-  @expect_allowed(before, sent.worker)
-  earlier = before.claims.get(seed) else panic("it was renewed")
-  (until, cost) = (now + 10m, earlier.batch * earlier.rect.pixel_count())
-  hold = Hold {
-    until: max(until, earlier.hold?.until else until),
-    reserved: earlier.hold?.reserved else cost,
-  }
-
-  var expected = copy before.claims
-  expected.put(seed, Claim { ..earlier, hold })
-  expect @state.claims.all().to_list() == expected.all().to_list()
-  expect @render().reserved == was.reserved + if earlier.hold is none { cost } else { 0 }
-}
-
-fn World.may_renew(self, sent: Sent) -> Bool {
-  asked = @state.claims.get(sent.answer.seed) else return false
-  if @barred.has(sent.worker) { return false }
-  if asked.hold is not none { return true }
-
-  open = open_claims(@state)
-  spent = @counts_in(order.whole()).sum() + open.sum(each => each.hold?.reserved else 0)
-  wanted = @render().order
-  not open.any(each => each.rect.overlaps(asked.rect))
-    and (spent + asked.batch * asked.rect.pixel_count() <= wanted.budget
-      or @counts_in(asked.rect).all(count => count + asked.batch <= wanted.min_samples))
-}
-
-fn World.expire_all(edit self) {
-  for seed in @state.claims.all().keys() { expire(edit @state, seed) }
-}
-
-// Revokes the worker, and lets it in again so that it can answer its late claims.
-fn World.replace_token(edit self, worker: Str) {
-  before = copy @state
-  revoke(edit @state, worker)
-
-  // Only the others' open claims keep any area or budget, and all of those still do.
-  others = before.claims.all().values().filter(each => each.worker != worker)
-  open = open_claims(before).filter(each => each.worker != worker)
-  kept = @state.plans.all().values().flat_map(plan => plan.claimed)
-  expect kept.size == open.size and open.all(each => kept.has(each.rect))
-  expect @render().reserved == open.sum(each => each.hold?.reserved else 0)
-  expect @state.claims.all().values().filter(each => each.worker != worker) == others
-
-  @expect_allowed(before, "OWNER_TOKEN", owner_role)
-  @state.workers.insert(worker, WorkerKey { hash: worker })
-}
-
-fn World.finish_removals(edit self) {
-  for worker in copy @barred {
-    while @state.contributors.get(("r", worker))?.standing is some(:removing(_)) {
-      before = copy @state
-      continue_removal(edit @state, "r", worker, Moment.epoch())
-      @expect_allowed(before, "")
-    }
-
-    @accepted.retain(sent => sent.worker != worker)
-  }
-}
-
-fn World.step(edit self, step: Step) {
-  match step {
-    :work(friend) => _ = @work(friend.name)
-    :hold(friend) => _ = @hold(friend.name)
-    :answer(pick) => if not @made.is_empty() { @send(@made[Int(pick) % @made.size]) }
-    :expire(pick) => if not @made.is_empty() {
-      seed = @made[Int(pick) % @made.size].answer.seed
-      if @state.claims.has(seed) {
-        before = copy @state
-        expire(edit @state, seed)
-        @expect_allowed(before, "")
-      }
-    }
-    :renew(pick) => if not @made.is_empty() {
-      @renew(@made[Int(pick) % @made.size], Moment.epoch() + 1s * (Int(pick) - 128))
-    }
-    :remove(friend) => if @state.contributors.has(("r", friend.name)) {
-      start_removal(edit @state, "r", friend.name, Moment.epoch())
-      @barred.add(friend.name)
-    }
-    :go_on_removing => @finish_removals()
-    :replace_token(friend) => @replace_token(friend.name)
-  }
-}
-
-// What the totals of the rectangle's pixels should be, by rows.
-fn World.expected(self, rect: Rect) -> List<Tally> {
-  var totals = List.filled(rect.pixel_count(), tally_of([]))
-  for sent in @accepted {
-    traced = sent.answer.rect
-    for y in max(rect.y, traced.y)..min(rect.y + rect.height, traced.y + traced.height) {
-      for x in max(rect.x, traced.x)..min(rect.x + rect.width, traced.x + traced.width) {
-        pixel = sent.answer.pixels[(y - traced.y) * traced.width + x - traced.x]
-        edit total = totals[(y - rect.y) * rect.width + x - rect.x]
-        total.count += pixel.count
-        total.sum = [total.sum[0] + pixel.sum[0]; 3]
-        total.squares = [total.squares[0] + pixel.squares[0]; 3]
-      }
-    }
-  }
-
-  totals
-}
-
-fn World.counts_in(self, rect: Rect) -> List<Int> { @expected(rect).map(total => total.count) }
-
-fn tile_of(rect: Rect) -> Rect {
-  (x, width) = if rect.x < 32 { (0, 32) } else { (32, order.width - 32) }
-  Rect { x, y: 0, width, height: order.height }
-}
-
-// Whether some pixel has less than a quarter of its tile's average count.
-fn World.lags(self, rect: Rect) -> Bool {
-  average = @average_in(tile_of(rect))
-  @counts_in(rect).any(count => F64(count) < average / 4.0)
-}
-
-fn World.areas(self) -> List<Area> { @state.plans.all().values().flat_map(plan => plan.areas) }
-fn World.sheets(self) -> List<Sheet> { [@state.totals_of("r", 0), @state.totals_of("r", 1)] }
-fn World.render(self) -> Render { @state.renders.get("r") else panic("it was posted") }
-
-fn World.check(self) {
-  expect @stored() == @expected(order.whole())
-  expect @render().counted == @counts_in(order.whole()).sum()
-  for ((_, worker), row) in @state.contributors.all().to_list() {
-    theirs = @accepted.filter(sent => sent.worker == worker)
-    expect row.samples == theirs.sum(sent => sent.answer.pixels.sum(pixel => pixel.count))
-  }
-
-  open = open_claims(@state)
-  expect open.all(a => open.count(b => a.rect.overlaps(b.rect)) == 1)
-
-  if @render().is_updating() {
-    expect progress(@state, "r", @render()) is :rendering
-  } else {
-    @check_areas()
-  }
-}
-
-fn World.check_areas(self) {
-  (sheets, wanted) = (@sheets(), @render().order)
-  expect @state.lacking("r") == @lacking_after(order.whole(), 0)
-  for each in @areas() {
-    has_minimum = @counts_in(each.rect).all(count => count >= wanted.min_samples)
-    expect has_minimum == (each.status is not :short)
-    expect (each.status is :behind) == (has_minimum and @lags(each.rect))
-  }
-
-  // The areas keep no mark of how the totals came about, or of anyone who has been removed.
-  tiles = order.whole().cut_by_tiles()
-  expect @areas()
-    == tiles.flat_map(tile => area.divide(sheets[tile.tile()], tile, wanted.quality()))
-}
 
 type Steps = List<Step> where it.size <= 40
 
@@ -508,36 +127,6 @@ fn Wish.changes(self) -> Changes {
   }
 }
 
-fn World.change(edit self, changes: Changes) {
-  (before, was) = (copy @state, @render())
-  change_order(edit @state, "r", changes, Moment.epoch())
-  @expect_allowed(before, "OWNER_TOKEN", owner_role)
-  expect @state.claims.all().to_list() == before.claims.all().to_list()
-
-  now = @render()
-  is_redrawn = now.order.min_samples != was.order.min_samples
-    or now.order.target_noise != was.order.target_noise
-  expect now.is_updating() == (was.is_updating() or is_redrawn) and now.reserved == was.reserved
-}
-
-fn World.redraw_a_tile(edit self) {
-  before = copy @state
-  redraw_next_tile(edit @state, "r", Moment.epoch())
-  @expect_allowed(before, "")
-}
-
-fn World.finish_redrawing(edit self) {
-  for _ in 0..2 { @redraw_a_tile() }
-}
-
-fn World.send_all(edit self) {
-  for sent in copy @made { @send(sent) }
-}
-
-fn World.forget_answered(edit self) {
-  @made = @made.filter(sent => @state.claims.has(sent.answer.seed))
-}
-
 type Turns = List<Turn> where it.size <= 40
 
 test "however the order changes, no result is lost, and the areas end as the latest gives them" (
@@ -630,33 +219,6 @@ fn finish_on_a_tight_budget(drops: Drops, spare: u8) {
   expect world.areas().all(each => each.status is :finished)
 }
 
-fn World.average_in(self, rect: Rect) -> F64 {
-  F64(@counts_in(rect).sum()) / F64(rect.pixel_count())
-}
-
-// What a claim on this behind area should cover.
-fn World.part_to_catch_up(self, behind: Rect) -> Rect {
-  average = @average_in(tile_of(behind))
-  if @average_in(behind) < average / 2.0 { return behind }
-  @part_where(behind, count => F64(count) < average / 4.0)
-}
-
-// Runs right and then down from the first poor pixel, worked out a pixel at a time.
-fn World.part_where(self, rect: Rect, is_poor: fn(Int) -> Bool) -> Rect {
-  var poor = List<(Int, Int)>()
-  for at, count in @counts_in(rect) {
-    if is_poor(count) {
-      poor.push((rect.x + at % rect.width, rect.y + at / rect.width))
-    }
-  }
-
-  (x, y) = poor[0]
-  var width = 1, height = 1
-  while poor.has((x + width, y)) { width += 1 }
-  while poor.count(((i, j)) => j == y + height and x <= i < x + width) == width { height += 1 }
-  Rect { x, y, width, height }
-}
-
 test "whichever pixels drop their samples, catching up is only for those far below their tile" (
   patches: Patches,
   starts_high: Bool,
@@ -673,19 +235,6 @@ test "whichever pixels drop their samples, catching up is only for those far bel
   // `hold` checks each claim.
   while world.work("ann") {}
   world.check()
-}
-
-fn open_claims(state: State) -> List<Claim> {
-  state.claims.all().values().filter(each => each.hold is not none)
-}
-
-// The totals that are stored for the picture's pixels, by rows.
-fn World.stored(self) -> List<Tally> {
-  sheets = @sheets()
-  List.filled_by(order.whole().pixel_count(), at => {
-    (x, y) = (at % order.width, at / order.width)
-    sheets[x / 32].at(x, y)
-  })
 }
 
 // Everything that can happen to a render without making a claim late or changing its order.
