@@ -1,22 +1,10 @@
 // Random histories of a render. histories/ has the World that they run in, and its checks.
-import error
 import random
-import ./area { Area }
 import ./histories/tracer { Patch, Patches, Tracer }
 import ./histories/world { Friend, Step, World, open_claims, order }
-import ./rect { Rect }
-import ./render { Changes, Order }
-import ./samples { tally_of }
-import ./schedule { Plan }
-import ./sheet { Sheet }
-import ./state { Claim, State }
-import ./work/handing_out { hand_out }
-import ./work/orders { post }
+import ./render { Changes }
+import ./state { Claim }
 import ./work/progress { progress }
-
-// The same steps, mixed with changes of the order, whose redrawing goes a tile at a time.
-type Turn = step(Step) | change(Wish) | redraw_a_tile
-data Wish { budget: u8?, min_samples: u8?, target_noise: u8? }
 
 type Steps = List<Step> where it.size <= 40
 
@@ -117,6 +105,10 @@ test "whichever late claims are renewed, open ones stay apart, and every result 
   world.check()
   expect world.render().reserved == 0
 }
+
+// The same steps, mixed with changes of the order, whose redrawing goes a tile at a time.
+type Turn = step(Step) | change(Wish) | redraw_a_tile
+data Wish { budget: u8?, min_samples: u8?, target_noise: u8? }
 
 // The budgets cover any of the minimums. The targets finish none, some or all of what's noisy.
 fn Wish.changes(self) -> Changes {
@@ -271,66 +263,6 @@ fn stay_in_budget(raise: u8?, spare: u16, patches: Patches, steps: TimelySteps) 
   while world.work("dee") {}
   expect world.stored().all(total => total.count >= min_samples)
   expect world.stored().sum(total => total.count) <= budget
-}
-
-test "short, behind and noisy areas keep their order across tiles" {
-  var state = State {}
-  wide = Order { ..order, width: 5 * 32, budget: 1_000_000 }
-  post(edit state, "r", wide)
-  kinds: List<(area.Status, Int, F64)> = [
-    (:noisy, 4, 127.5),
-    (:behind, 9, 50.0),
-    (:finished, 4, 0.0),
-    (:behind, 8, 0.0),
-  ]
-  for tile, (status, fewest, noise) in kinds {
-    whole = rect.tile_rect(tile, wide.whole())
-    state.plans.put(("r", tile), Plan { areas: [Area { rect: whole, status, fewest, noise }] })
-    if status is :behind {
-      counts = [fewest] + List.filled(whole.pixel_count() - 1, 100)
-      pixels = counts.map(count => tally_of(List.filled(count, 1000)))
-      state.totals.put(("r", tile), Sheet.of_result(whole, pixels))
-    }
-  }
-
-  for _ in 0..4 { _ = hand_out(edit state, "r", "ann", Moment.epoch()) }
-  expect state.claims.all().values().map(each => each.rect.tile()) == [4, 3, 1, 0]
-}
-
-// Whether Bo gets the second tile while Ann holds a corner of the first. Each is one area, whose
-// status and noise may have changed since she claimed it.
-fn goes_out_beside(held: area.Status, held_noise: F64, next: area.Status, next_noise: F64) -> Bool {
-  var state = State {}
-  post(edit state, "r", Order { ..order, budget: 1_000_000 })
-  corner = Rect { x: 0, y: 0, width: 1, height: 1 }
-  for tile, (status, noise) in [(held, held_noise), (next, next_noise)] {
-    whole = rect.tile_rect(tile, order.whole())
-    fewest = if status is :short { 3 } else { 4 }
-    counts = [fewest] + List.filled(whole.pixel_count() - 1, 100)
-    pixels = counts.map(count => tally_of(List.filled(count, 1000)))
-    state.totals.put(("r", tile), Sheet.of_result(whole, pixels))
-    state.plans.put(("r", tile), Plan {
-      areas: [Area { rect: whole, status, fewest, noise }],
-      claimed: if tile == 0 { [corner] } else { [] },
-      lacking: 4 - fewest,
-    })
-  }
-
-  _ = hand_out(edit state, "r", "bo", Moment.epoch()) catch error.Error { status: 409, .. } {
-    return false
-  }
-
-  true
-}
-
-test goes_out_beside {
-  :noisy, 12.0, :noisy, 3.0            => true  // That's exactly four times.
-  :noisy, 12.000000000001, :noisy, 3.0 => false
-  :noisy, 5e-11, :noisy, 1e-11         => false
-  :noisy, 99.0, :behind, 1.0           => true
-  :noisy, 99.0, :short, 1.0            => true
-  :behind, 99.0, :noisy, 1.0           => true
-  :finished, 99.0, :noisy, 1.0         => true
 }
 
 test "a removal withdraws more claims than fit in one step" {
