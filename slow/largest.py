@@ -3,7 +3,6 @@
 
 Run it in an empty folder, with the built program's path in PROGRAM and a free port in PORT.
 """
-import json
 import os
 import sys
 import time
@@ -11,18 +10,16 @@ from concurrent.futures import ThreadPoolExecutor
 
 sys.dont_write_bytecode = True
 sys.path.insert(0, os.path.join(os.path.dirname(os.path.abspath(__file__)), "..", "test"))
-from harness import OWNER, Server, call, invite, post_render, read_png, wait_for_redraw
+from harness import (
+    OWNER, Server, call, invite, post_render, read_png, tally, wait_for_redraw, work_once,
+)
 
 SIDE = 4096
 
 
-def pixel(x, y):
+def checkered(x, y, samples):
     """Noise in a checkerboard of the smallest areas, so that every tile is fully divided."""
-    low, high = (1000, 60000) if (x // 4 + y // 4) % 2 else (30500, 30500)
-    return {"count": 16, "sum": [8 * (low + high)] * 3, "squares": [8 * (low**2 + high**2)] * 3}
-
-
-TILE = json.dumps([pixel(x, y) for y in range(32) for x in range(32)])
+    return tally(samples, 1000, 60000) if (x // 4 + y // 4) % 2 else tally(samples, 30500)
 
 
 def timed(name, step):
@@ -33,9 +30,7 @@ def timed(name, step):
 
 
 def work(_):
-    claim = call(ann, "POST", render + "/claims")
-    head = json.dumps({"seed": claim["seed"], "rect": claim["rect"]})
-    call(ann, "POST", "/results", f'{head[:-1]}, "pixels": {TILE}}}')
+    work_once(ann, render, checkered)
 
 
 def redraw():

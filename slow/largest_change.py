@@ -3,7 +3,6 @@
 
 Run it in an empty folder, with the built program's path in PROGRAM and a free port in PORT.
 """
-import json
 import os
 import sys
 import time
@@ -11,18 +10,17 @@ from concurrent.futures import ThreadPoolExecutor
 
 sys.dont_write_bytecode = True
 sys.path.insert(0, os.path.join(os.path.dirname(os.path.abspath(__file__)), "..", "test"))
-from harness import OWNER, Server, all_areas, call, invite, post_render, wait_for_redraw
+from harness import (
+    OWNER, Server, all_areas, call, invite, post_render, smooth, wait_for_redraw, work_once,
+)
 
 SIDE, TILES = 4096, 16384
-SMOOTH = json.dumps([{"count": 16, "sum": [16 * 9000] * 3, "squares": [16 * 9000**2] * 3}] * 1024)
 
 
 def work(render):
     """Claims and answers a tile, and returns how long that took."""
     began = time.monotonic()
-    claim = call(ann, "POST", render + "/claims")
-    head = json.dumps({"seed": claim["seed"], "rect": claim["rect"]})
-    call(ann, "POST", "/results", f'{head[:-1]}, "pixels": {SMOOTH}}}')
+    work_once(ann, render, smooth)
     return time.monotonic() - began
 
 

@@ -1,4 +1,5 @@
 """Starts the built server in the current folder, and calls it."""
+import functools
 import gzip
 import http.client
 import json
@@ -60,6 +61,38 @@ def invite(name):
 
 def post_render(**order):
     return "/renders/" + call(OWNER, "POST", "/renders", {"scene": "balls", **order})["id"]
+
+
+def tally(count, first, second=None):
+    """The totals of a pixel whose samples are one gray, or two by turns."""
+    samples = [first if second is None or i % 2 == 0 else second for i in range(count)]
+    return {"count": count, "sum": [sum(samples)] * 3, "squares": [sum(n * n for n in samples)] * 3}
+
+
+def smooth(_x, _y, samples):
+    """A tracer is given a pixel's place in its tile and the claim's samples, and returns a tally."""
+    return tally(samples, 9000)
+
+
+@functools.cache  # Otherwise this, and not the server, would set the pace of a large picture.
+def encode_pixels(tracer, left, top, width, height, samples):
+    places = [(left + x, top + y) for y in range(height) for x in range(width)]
+    return json.dumps([tracer(x, y, samples) for x, y in places])
+
+
+def result_for(claim, tracer, names_render=False):
+    """Returns the JSON of a result."""
+    rect = claim["rect"]
+    place = rect["x"] % 32, rect["y"] % 32, rect["width"], rect["height"]
+    head = {name: claim[name] for name in ["seed", "rect"] + ["render"] * names_render}
+    return f'{json.dumps(head)[:-1]}, "pixels": {encode_pixels(tracer, *place, claim["samples"])}}}'
+
+
+def work_once(token, render, tracer):
+    """Takes the next claim and answers it. Returns the claim."""
+    claim = call(token, "POST", render + "/claims")
+    call(token, "POST", "/results", result_for(claim, tracer))
+    return claim
 
 
 def wait_for_redraw(render, meanwhile=lambda: time.sleep(0.05)):

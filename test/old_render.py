@@ -7,23 +7,14 @@ import pathlib
 import sys
 
 sys.dont_write_bytecode = True
-from harness import OWNER, Server, call, invite, pack, post_render
+from harness import OWNER, Server, call, invite, pack, post_render, tally, work_once
 
 SAVED = pathlib.Path(__file__).resolve().parent / "before-behind"
 
 
-def answer(claim):
+def half_lit(x, _y, samples):
     """The left half of the picture is dark. On the right, every other sample finds a lamp."""
-    rect, count = claim["rect"], claim["samples"]
-    hits = [(count + 1) // 2 if rect["x"] + x >= 4 else 0 for x in range(rect["width"])]
-    row = [{"count": count, "sum": [n * 60000] * 3, "squares": [n * 60000**2] * 3} for n in hits]
-    return {"seed": claim["seed"], "rect": rect, "pixels": row * rect["height"]}
-
-
-def work_once(token, render):
-    claim = call(token, "POST", render + "/claims")
-    call(token, "POST", "/results", answer(claim))
-    return claim
+    return tally(samples, 60000 if x >= 4 else 0, 0)
 
 
 def shown(render):
@@ -40,7 +31,7 @@ def write():
         # This leaves 2 samples on the left and 16 on the right, of which Bo sent 8.
         for render in renders.values():
             for token in (ann, ann, ann, bo):
-                work_once(token, render)
+                work_once(token, render, half_lit)
 
         # Stop once cleanly and once by a kill, so that there's a journal to recover too.
         server.process.terminate()

@@ -7,7 +7,10 @@ import sys
 import time
 
 sys.dont_write_bytecode = True
-from harness import OWNER, Server, all_areas, call, invite, post_render, read_png, wait_for_redraw
+from harness import (
+    OWNER, Server, all_areas, call, invite, post_render, read_png, result_for, tally,
+    wait_for_redraw,
+)
 
 WORKER = os.path.join(os.path.dirname(os.path.abspath(__file__)), "..", "demo", "worker.py")
 
@@ -83,12 +86,14 @@ def a_worker_that_stays(ann):
         worker.kill()
 
 
+def brightest(_x, _y, samples):
+    return tally(samples, 65535)
+
+
 def the_largest_requests(server, ann):
     render = post_render(width=4096, height=4096, budget=4096**2 * 10**6, min_samples=10**6)
-    brightest = {"count": 1024, "sum": [1024 * 65535] * 3, "squares": [1024 * 65535**2] * 3}
     for _ in range(2):
-        claim = call(ann, "POST", render + "/claims")
-        result = {"seed": claim["seed"], "rect": claim["rect"], "pixels": [brightest] * 1024}
+        result = json.loads(result_for(call(ann, "POST", render + "/claims"), brightest))
         assert call(ann, "POST", "/results", json.dumps(result, indent=4))["samples"] == 1024**2
 
     pixels = call(ann, "GET", render + "/pixels?width=256&height=256")["pixels"]

@@ -4,13 +4,7 @@ import shutil
 import sys
 
 sys.dont_write_bytecode = True
-from harness import OWNER, Server, call, invite, post_render, send
-
-
-def result_for(claim, *fields):
-    """Sends back these fields of the claim."""
-    pixel = {"count": 16, "sum": [16 * 9000] * 3, "squares": [16 * 9000**2] * 3}
-    return {name: claim[name] for name in fields if name in claim} | {"pixels": [pixel] * 32}
+from harness import OWNER, Server, call, invite, post_render, result_for, send, smooth
 
 
 def standing(render):
@@ -38,15 +32,16 @@ with Server() as server:
     server.start()
     for_red = call(ann, "POST", red + "/claims")
 
-    for fields in (["seed", "rect", "render"], ["seed", "rect"]):
+    for names_render in (True, False):
         put_back(server)
         for_blue = call(ann, "POST", blue + "/claims")
         assert for_blue["seed"] == for_red["seed"]
 
-        status, refusal = send(ann, "POST", "/results", result_for(for_red, "seed", "rect", "render"))
+        stray = result_for(for_red, smooth, names_render=True)
+        status, refusal = send(ann, "POST", "/results", stray)
         assert standing(red) == standing(blue) == ("rendering", 0), standing(blue)
         assert (status, refusal["error"]) == (409, "wrong_render")
         assert ["/renders/" + claim["render"] for claim in (for_red, for_blue)] == [red, blue]
 
-        call(ann, "POST", "/results", result_for(for_blue, *fields))
+        call(ann, "POST", "/results", result_for(for_blue, smooth, names_render))
         assert (standing(red), standing(blue)) == (("rendering", 0), ("finished", 512))

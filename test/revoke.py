@@ -3,15 +3,14 @@
 import sys
 
 sys.dont_write_bytecode = True
-from harness import OWNER, Server, call, invite, post_render
+from harness import OWNER, Server, call, invite, post_render, result_for, tally
 
 TILES = 256
 
 
-def pixel(x, y):
+def noisy_corner(x, y, samples):
     """One noisy corner. The rest is finished, so a change to the tile has to read its totals."""
-    low, high = (1000, 60000) if x < 4 and y < 4 else (30500, 30500)
-    return {"count": 16, "sum": [8 * (low + high)] * 3, "squares": [8 * (low**2 + high**2)] * 3}
+    return tally(samples, 1000, 60000) if x < 4 and y < 4 else tally(samples, 30500)
 
 
 def claim_all(token):
@@ -25,9 +24,8 @@ def corners(claims):
 with Server() as server:
     ann, bo = invite("ann"), invite("bo")
     render = post_render(width=512, height=512, budget=512**2 * 1000, claim_seconds=86400)
-    pixels = [pixel(x, y) for y in range(32) for x in range(32)]
     for claim in claim_all(ann):
-        call(ann, "POST", "/results", {"seed": claim["seed"], "rect": claim["rect"], "pixels": pixels})
+        call(ann, "POST", "/results", result_for(claim, noisy_corner))
 
     held = claim_all(ann)
     assert corners(held) == [(x, y) for x in range(0, 512, 32) for y in range(0, 512, 32)]

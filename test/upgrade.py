@@ -5,8 +5,8 @@ import sys
 import time
 
 sys.dont_write_bytecode = True
-from harness import OWNER, Server, call, invite, unpack, wait_for_redraw
-from old_render import SAVED, answer, shown, work_once
+from harness import OWNER, Server, call, invite, result_for, unpack, wait_for_redraw, work_once
+from old_render import SAVED, half_lit, shown
 
 
 def wait_until(render, is_ready):
@@ -37,11 +37,11 @@ with Server() as server:
     ann = invite("ann")
 
     # Such a tile can be claimed from, and the result redraws it.
-    assert work_once(ann, idle)["seed"] == old["claim"]["seed"] + 1
+    assert work_once(ann, idle, half_lit)["seed"] == old["claim"]["seed"] + 1
     assert areas(idle) == [("behind", 2), ("noisy", 32)]
 
     # The old claim's late result counts.
-    assert call(ann, "POST", "/results", answer(old["claim"]))["samples"] == 16 * 16
+    assert call(ann, "POST", "/results", result_for(old["claim"], half_lit))["samples"] == 16 * 16
     assert shown(claimed) == shown(idle)
 
     # Old shares can be removed, even from a render that had ended.
@@ -53,7 +53,7 @@ with Server() as server:
 
     for render in (idle, claimed, spoiled):
         while call(OWNER, "GET", render)["status"] == "rendering":
-            work_once(ann, render)
+            work_once(ann, render, half_lit)
         assert areas(render) == [("finished", 16), ("noisy", 109)]
         assert call(OWNER, "GET", render)["samples_counted"] == 2000
 

@@ -8,21 +8,21 @@ import pathlib
 import sys
 
 sys.dont_write_bytecode = True
-from harness import OWNER, Server, all_areas, call, invite, pack, post_render, unpack, wait_for_redraw
+from harness import (
+    OWNER, Server, all_areas, call, invite, pack, post_render, tally, unpack, wait_for_redraw,
+    work_once,
+)
 
 SAVED = pathlib.Path(__file__).resolve().parent / "before-lacking"
 
 
-def work_once(token, render):
+def with_bad_pixel(x, _y, samples):
     """All is smooth, but the first pixel of each tile keeps just one sample."""
-    claim = call(token, "POST", render + "/claims")
-    rect = claim["rect"]
-    counts = [claim["samples"]] * rect["width"]
-    if rect["x"] % 32 == 0:
-        counts[0] = 1
-    pixels = [{"count": n, "sum": [n] * 3, "squares": [n] * 3} for n in counts]
-    call(token, "POST", "/results", {"seed": claim["seed"], "rect": rect, "pixels": pixels})
-    return rect["x"], rect["width"], claim["samples"]
+    return tally(1 if x == 0 else samples, 1)
+
+
+def asked_for(claim):
+    return claim["rect"]["x"], claim["rect"]["width"], claim["samples"]
 
 
 def write():
@@ -34,12 +34,12 @@ def write():
         tight = post_render(width=64, height=1, min_samples=4, budget=256 + 92)
         roomy = post_render(width=64, height=1, min_samples=4, budget=256 + 93)
         for render in (tight, roomy):
-            work_once(ann, render)
+            work_once(ann, render, with_bad_pixel)
 
         # This one's tiles both have samples, and its minimum is then raised.
         raised = post_render(width=64, height=1, min_samples=2, budget=128)
         while call(OWNER, "GET", raised)["status"] == "rendering":
-            work_once(ann, raised)
+            work_once(ann, raised, with_bad_pixel)
         call(OWNER, "PATCH", raised, {"min_samples": 4, "budget": 256 + 30})
         wait_for_redraw(raised)
 
@@ -58,14 +58,14 @@ def go_on():
             assert all_areas(render) == areas
 
         bo = invite("bo")
-        assert work_once(bo, tight) == (0, 1, 3)
+        assert asked_for(work_once(bo, tight, with_bad_pixel)) == (0, 1, 3)
         server.kill()
         server.start()
-        assert work_once(bo, roomy) == (0, 32, 3)
+        assert asked_for(work_once(bo, roomy, with_bad_pixel)) == (0, 32, 3)
 
         for render in (tight, roomy, raised):
             while (shown := call(OWNER, "GET", render))["status"] == "rendering":
-                work_once(bo, render)
+                work_once(bo, render, with_bad_pixel)
             assert shown["status"] == "finished"
             assert shown["samples_counted"] <= shown["order"]["budget"]
 
