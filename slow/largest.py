@@ -11,7 +11,8 @@ from concurrent.futures import ThreadPoolExecutor
 sys.dont_write_bytecode = True
 sys.path.insert(0, os.path.join(os.path.dirname(os.path.abspath(__file__)), "..", "test"))
 from harness import (
-    OWNER, Server, call, invite, post_render, read_png, tally, wait_for_redraw, work_once,
+    OWNER, Server, call, has_removed, invite, is_redrawn, post_render, read_png, tally,
+    wait_until, work_once,
 )
 
 SIDE = 4096
@@ -43,15 +44,14 @@ def redraw():
         waits.append(time.monotonic() - began)
 
     change({"target_noise": 1, "min_samples": 8})
-    wait_for_redraw(render, lambda: change({"claim_seconds": 10 + len(waits)}))
+    wait_until(render, is_redrawn, 120, lambda: change({"claim_seconds": 10 + len(waits)}))
     print(f"longest wait while redrawing: {max(waits):.2f} s")
     assert max(waits) < 1
 
 
 def remove():
     call(OWNER, "DELETE", render + "/workers/ann")
-    while call(OWNER, "GET", render)["workers"][0]["status"] != "removed":
-        time.sleep(0.5)
+    wait_until(render, has_removed("ann"), 120)
 
 
 with Server() as server, ThreadPoolExecutor(8) as pool:

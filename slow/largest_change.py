@@ -11,7 +11,8 @@ from concurrent.futures import ThreadPoolExecutor
 sys.dont_write_bytecode = True
 sys.path.insert(0, os.path.join(os.path.dirname(os.path.abspath(__file__)), "..", "test"))
 from harness import (
-    OWNER, Server, all_areas, call, invite, post_render, smooth, wait_for_redraw, work_once,
+    OWNER, Server, all_areas, call, invite, is_redrawn, post_render, smooth, wait_until,
+    work_once,
 )
 
 SIDE, TILES = 4096, 16384
@@ -39,7 +40,7 @@ with Server() as server, ThreadPoolExecutor(8) as pool:
     server.kill()
     server.start()
     began, waits = time.monotonic(), []
-    shown = wait_for_redraw(render, lambda: waits.append(work(other)))
+    shown = wait_until(render, is_redrawn, 120, lambda: waits.append(work(other)))
     print(f"redraw: {time.monotonic() - began:.1f} s")
     print(f"{len(waits)} results meanwhile, of which the slowest took {max(waits):.2f} s")
     assert max(waits) < 1
@@ -49,5 +50,5 @@ with Server() as server, ThreadPoolExecutor(8) as pool:
 
     for minimum in (64, 16):
         call(OWNER, "PATCH", render, {"min_samples": minimum})
-    assert wait_for_redraw(render) == finished
+    assert wait_until(render, is_redrawn, 120) == finished
     assert statuses(render) == ["finished"] * TILES

@@ -30,6 +30,10 @@ class Server:
         )
         assert self.process.stdout.readline(), open("server.log").read()
 
+    def stop(self):
+        self.process.terminate()
+        assert self.process.wait(timeout=30) == 0
+
     def kill(self):
         self.process.kill()
         self.process.wait()
@@ -95,13 +99,30 @@ def work_once(token, render, tracer):
     return claim
 
 
-def wait_for_redraw(render, meanwhile=lambda: time.sleep(0.05)):
-    """Returns the render as it's first shown with `updating` false."""
-    deadline = time.monotonic() + 120
-    while (shown := call(OWNER, "GET", render))["updating"]:
-        assert shown["status"] == "rendering" and time.monotonic() < deadline
+def wait_until(render, is_ready, seconds=30, meanwhile=lambda: time.sleep(0.05)):
+    """Returns the render as it's shown when it first `is_ready`."""
+    deadline = time.monotonic() + seconds
+    while not is_ready(shown := call(OWNER, "GET", render)):
+        assert shown["status"] == "rendering" or not shown["updating"]
+        assert time.monotonic() < deadline, shown
         meanwhile()
     return shown
+
+
+def is_redrawn(shown):
+    return not shown["updating"]
+
+
+def has_ended(shown):
+    return shown["status"] != "rendering"
+
+
+def has_removed(name):
+    return lambda shown: {"name": name, "samples": 0, "status": "removed"} in shown["workers"]
+
+
+def standing(shown):
+    return shown["status"], shown["samples_counted"]
 
 
 def all_areas(render):

@@ -34,8 +34,7 @@ def write():
                 work_once(token, render, half_lit)
 
         # Stop once cleanly and once by a kill, so that there's a journal to recover too.
-        server.process.terminate()
-        server.process.wait()
+        server.stop()
         server.start()
         claim = call(ann, "POST", renders["claimed"] + "/claims")
         replies = {name: shown(render) for name, render in renders.items()}

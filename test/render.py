@@ -8,8 +8,8 @@ import time
 
 sys.dont_write_bytecode = True
 from harness import (
-    OWNER, Server, all_areas, call, invite, post_render, read_png, result_for, tally,
-    wait_for_redraw,
+    OWNER, Server, all_areas, call, has_ended, has_removed, invite, is_redrawn, post_render,
+    read_png, result_for, standing, tally, wait_until,
 )
 
 WORKER = os.path.join(os.path.dirname(os.path.abspath(__file__)), "..", "demo", "worker.py")
@@ -54,33 +54,24 @@ def a_real_render(server, ann, bo):
 
     busiest = max(call(OWNER, "GET", render)["workers"], key=lambda worker: worker["samples"])
     call(OWNER, "DELETE", f"{render}/workers/{busiest['name']}")
-    while any(w["status"] == "removing" for w in call(OWNER, "GET", render)["workers"]):
-        time.sleep(0.05)
+    wait_until(render, has_removed(busiest["name"]))
     assert sum(counts(render)) == sum(before) - busiest["samples"]
 
     run_workers(render, [invite("cy")])
     assert min(counts(render)) >= 8
 
 
-def wait_for_end(render, status, samples):
-    deadline = time.monotonic() + 60
-    while (shown := call(OWNER, "GET", render))["status"] == "rendering":
-        assert time.monotonic() < deadline
-        time.sleep(0.05)
-    assert (shown["status"], shown["samples_counted"]) == (status, samples)
-
-
 def a_worker_that_stays(ann):
     render = post_render(width=4, height=4, budget=16 * 16)
     worker = start_worker(render, ann, "--stay")
     try:
-        wait_for_end(render, "out_of_budget", 16 * 16)
+        assert standing(wait_until(render, has_ended, 60)) == ("out_of_budget", 16 * 16)
         time.sleep(1)  # so that the worker has been told
         call(OWNER, "PATCH", render, {"budget": 16 * 64, "min_samples": 32, "target_noise": 255})
-        wait_for_end(render, "finished", 16 * 32)
+        assert standing(wait_until(render, has_ended, 60)) == ("finished", 16 * 32)
         time.sleep(1)
         call(OWNER, "PATCH", render, {"target_noise": 0})
-        wait_for_end(render, "out_of_budget", 16 * 64)
+        assert standing(wait_until(render, has_ended, 60)) == ("out_of_budget", 16 * 64)
         assert worker.poll() is None
     finally:
         worker.kill()
@@ -105,7 +96,7 @@ def the_largest_requests(server, ann):
     assert call(OWNER, "PATCH", render, {"min_samples": 2048})["updating"]
     server.kill()
     server.start()
-    assert wait_for_redraw(render)["order"]["min_samples"] == 2048
+    assert wait_until(render, is_redrawn, 120)["order"]["min_samples"] == 2048
     assert [area["status"] for area in all_areas(render)] == ["finished"] + ["short"] * 16383
 
 
@@ -114,5 +105,4 @@ with Server() as server:
     a_real_render(server, ann, bo)
     a_worker_that_stays(ann)
     the_largest_requests(server, ann)
-    server.process.terminate()
-    assert server.process.wait(timeout=30) == 0
+    server.stop()

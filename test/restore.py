@@ -4,21 +4,15 @@ import shutil
 import sys
 
 sys.dont_write_bytecode = True
-from harness import OWNER, Server, call, invite, post_render, result_for, send, smooth
+from harness import OWNER, Server, call, invite, post_render, result_for, send, smooth, standing
 
 
-def standing(render):
-    shown = call(OWNER, "GET", render)
-    return shown["status"], shown["samples_counted"]
-
-
-def stop(server):
-    server.process.terminate()
-    assert server.process.wait(timeout=30) == 0
+def standings():
+    return [standing(call(OWNER, "GET", render)) for render in (red, blue)]
 
 
 def put_back(server):
-    stop(server)
+    server.stop()
     shutil.rmtree("data")
     shutil.copytree("copy", "data")
     server.start()
@@ -27,7 +21,7 @@ def put_back(server):
 with Server() as server:
     ann = invite("ann")
     red, blue = (post_render(scene=scene, width=8, height=4, budget=512) for scene in ("red", "blue"))
-    stop(server)
+    server.stop()
     shutil.copytree("data", "copy")
     server.start()
     for_red = call(ann, "POST", red + "/claims")
@@ -39,9 +33,9 @@ with Server() as server:
 
         stray = result_for(for_red, smooth, names_render=True)
         status, refusal = send(ann, "POST", "/results", stray)
-        assert standing(red) == standing(blue) == ("rendering", 0), standing(blue)
+        assert standings() == [("rendering", 0)] * 2
         assert (status, refusal["error"]) == (409, "wrong_render")
         assert ["/renders/" + claim["render"] for claim in (for_red, for_blue)] == [red, blue]
 
         call(ann, "POST", "/results", result_for(for_blue, smooth, names_render))
-        assert (standing(red), standing(blue)) == (("rendering", 0), ("finished", 512))
+        assert standings() == [("rendering", 0), ("finished", 512)]

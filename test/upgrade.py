@@ -2,18 +2,13 @@
 """Starts the built server on data from the release before `behind`, and goes on with its renders."""
 import shutil
 import sys
-import time
 
 sys.dont_write_bytecode = True
-from harness import OWNER, Server, call, invite, result_for, unpack, wait_for_redraw, work_once
+from harness import (
+    OWNER, Server, call, has_removed, invite, is_redrawn, result_for, unpack, wait_until,
+    work_once,
+)
 from old_render import SAVED, half_lit, shown
-
-
-def wait_until(render, is_ready):
-    deadline = time.monotonic() + 30
-    while not is_ready(call(OWNER, "GET", render)):
-        assert time.monotonic() < deadline
-        time.sleep(0.05)
 
 
 def areas(render):
@@ -47,7 +42,7 @@ with Server() as server:
     # Old shares can be removed, even from a render that had ended.
     for render in (spoiled, ended):
         call(OWNER, "DELETE", render + "/workers/bo")
-        wait_until(render, lambda view: view["workers"][1]["status"] == "removed")
+        wait_until(render, has_removed("bo"))
         assert [pixel["count"] for pixel in shown(render)["pixels"]] == ([2] * 4 + [8] * 4) * 4
     assert areas(spoiled) == [("finished", 2), ("noisy", 8)]
 
@@ -70,6 +65,6 @@ with Server():
     assert not call(OWNER, "PATCH", ended, {"budget": 4000})["updating"]
     assert shown(ended) == old["shown"]["ended"]
     call(OWNER, "PATCH", ended, {"target_noise": 24})
-    assert wait_for_redraw(ended)["status"] == "rendering"
+    assert wait_until(ended, is_redrawn)["status"] == "rendering"
     assert areas(ended) == [("behind", 2), ("finished", 16)]
     assert shown(ended)["pixels"] == old["shown"]["ended"]["pixels"]

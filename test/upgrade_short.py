@@ -9,8 +9,8 @@ import sys
 
 sys.dont_write_bytecode = True
 from harness import (
-    OWNER, Server, all_areas, call, invite, pack, post_render, tally, unpack, wait_for_redraw,
-    work_once,
+    OWNER, Server, all_areas, call, invite, is_redrawn, pack, post_render, tally, unpack,
+    wait_until, work_once,
 )
 
 SAVED = pathlib.Path(__file__).resolve().parent / "before-lacking"
@@ -41,12 +41,11 @@ def write():
         while call(OWNER, "GET", raised)["status"] == "rendering":
             work_once(ann, raised, with_bad_pixel)
         call(OWNER, "PATCH", raised, {"min_samples": 4, "budget": 256 + 30})
-        wait_for_redraw(raised)
+        wait_until(raised, is_redrawn)
 
         renders = {"tight": tight, "roomy": roomy, "raised": raised}
         areas = {render: all_areas(render) for render in renders.values()}
-        server.process.terminate()
-        server.process.wait()
+        server.stop()
     pack(SAVED, {"renders": renders, "areas": areas})
 
 
