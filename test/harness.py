@@ -1,10 +1,8 @@
 """Starts the built server in the current folder, and calls it."""
 import functools
-import gzip
 import http.client
 import json
 import os
-import pathlib
 import struct
 import subprocess
 import time
@@ -131,25 +129,6 @@ def all_areas(render):
         page = call(OWNER, "GET", f"{render}/areas?from={page['next']}")
         areas += page["areas"]
     return areas
-
-
-def pack(saved, record):
-    """Keeps the data in the folder `saved`, along with a record of the server's replies."""
-    pathlib.Path("replies.json").write_text(json.dumps(record))
-    for file in [pathlib.Path("replies.json"), *pathlib.Path("data").rglob("*")]:
-        if file.is_file() and not file.name.endswith("room"):  # Those only reserve disk space.
-            packed = saved / f"{file}.gz"
-            packed.parent.mkdir(parents=True, exist_ok=True)
-            packed.write_bytes(gzip.compress(file.read_bytes(), mtime=0))
-
-
-def unpack(saved):
-    """Puts back the data that `pack` kept, and returns its record."""
-    for packed in saved.rglob("*.gz"):
-        file = packed.relative_to(saved).with_suffix("")
-        file.parent.mkdir(parents=True, exist_ok=True)
-        file.write_bytes(gzip.decompress(packed.read_bytes()))
-    return json.load(open("replies.json"))
 
 
 def read_png(file):

@@ -1,19 +1,16 @@
 #!/usr/bin/env python3
 """Goes on with renders that were still short in the last release that kept nothing back for that.
 
-Their data is in before-lacking/. To write it again, build commit 7e3bddf and run this file with
---write in an empty folder, with that program's path in PROGRAM and a free port in PORT.
+That is commit 7e3bddf.
 """
-import pathlib
 import sys
 
 sys.dont_write_bytecode = True
+import old_data
 from harness import (
-    OWNER, Server, all_areas, call, invite, is_redrawn, pack, post_render, tally, unpack,
-    wait_until, work_once,
+    OWNER, Server, all_areas, call, invite, is_redrawn, post_render, tally, wait_until,
+    work_once,
 )
-
-SAVED = pathlib.Path(__file__).resolve().parent / "before-lacking"
 
 
 def with_bad_pixel(x, _y, samples):
@@ -46,11 +43,10 @@ def write():
         renders = {"tight": tight, "roomy": roomy, "raised": raised}
         areas = {render: all_areas(render) for render in renders.values()}
         server.stop()
-    pack(SAVED, {"renders": renders, "areas": areas})
+    return {"renders": renders, "areas": areas}
 
 
-def go_on():
-    old = unpack(SAVED)
+def go_on(old):
     tight, roomy, raised = (old["renders"][name] for name in ("tight", "roomy", "raised"))
     with Server() as server:
         for render, areas in old["areas"].items():
@@ -69,4 +65,4 @@ def go_on():
             assert shown["samples_counted"] <= shown["order"]["budget"]
 
 
-write() if sys.argv[1:] == ["--write"] else go_on()
+old_data.run("before-lacking", write, go_on)
