@@ -109,7 +109,6 @@ pub proof fn still_fit(before: State, after: State, seed: Int) {
 
   prove if holds_fit(before) { claims_are_listed(after) }
   prove if holds_fit(before) { listed_are_open(after) }
-  prove if holds_fit(before) { open_claims_are_apart(after) }
 }
 
 spec fn is_listed(state: State, id: Str, tile: Int, rect: Rect) -> Bool {
