@@ -181,15 +181,11 @@ test "a claim on a tile that isn't redrawn yet can expire, or be renewed, answer
 // A number picks a pixel that keeps just one sample of each claim.
 type Drops = List<u16> where it.size <= 12
 
-// A slow test gets only 200 inputs, so each input here has several histories.
 test "whichever pixels drop their samples, each gets its minimum and no more is overspent" (
-  histories: [(Drops, u8); 17],
+  drops: Drops,
+  spare: u8,
 ) {
   set_time_limit(120s)
-  for (drops, spare) in histories { finish_on_a_tight_budget(drops, spare) }
-}
-
-fn finish_on_a_tight_budget(drops: Drops, spare: u8) {
   budget = order.minimum_cost() + Int(spare)
   patches = drops.map(pick => Patch {
     x: u8(Int(pick) % order.width),
@@ -200,6 +196,7 @@ fn finish_on_a_tight_budget(drops: Drops, spare: u8) {
   })
 
   var world = World.new(budget: budget)
+  world.checks_each_step = false
   world.tracer = Tracer { is_flat: true, patches }
   while world.hold("ann") {
     Claim { rect, batch, .. } = open_claims(world.state)[0]
@@ -233,16 +230,16 @@ test "whichever pixels drop their samples, catching up is only for those far bel
 type TimelyStep = Step where it is not (:expire(_) | :replace_token(_))
 type TimelySteps = List<TimelyStep> where it.size <= 40
 
+// The render is new, or else has ended once and been given a higher minimum.
 test "a budget that can pay for the minimum is never overspent, unless a claim goes late" (
-  histories: [(u8?, u16, Patches, TimelySteps); 6],
+  raise: u8?,
+  spare: u16,
+  patches: Patches,
+  steps: TimelySteps,
 ) {
   set_time_limit(120s)
-  for (raise, spare, patches, steps) in histories { stay_in_budget(raise, spare, patches, steps) }
-}
-
-// The render is new, or else has ended once and been given a higher minimum.
-fn stay_in_budget(raise: u8?, spare: u16, patches: Patches, steps: TimelySteps) {
   var world = World.new(budget: 35 * 8 * 8), min_samples = order.min_samples
+  world.checks_each_step = false
   if raise is some(by) {
     while world.work("dee") {}
     min_samples += 1 + Int(by) % 8

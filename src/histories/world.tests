@@ -31,6 +31,10 @@ pub data World {
   made: List<Sent> = [],  // the answer to each claim, sent or not
   accepted: List<Sent> = [],
   barred: Set<Text> = Set(),
+
+  // The store's rules and the model of the next claim are slow, and a slow test is given fewer and
+  // shorter histories. So a test that only needs its own expectations turns them off.
+  checks_each_step: Bool = true,
 }
 
 pub fn World.new(min_samples: Int = order.min_samples, budget: Int = order.budget) -> World {
@@ -141,6 +145,7 @@ pub fn World.check_areas(self) {
 
 // The store's rules have to allow each change. A job's changes have "" as their user.
 fn World.expect_allowed(self, before: State, user: Str, role: Int = 0) {
+  if not @checks_each_step { return }
   var tx = saved_state.fake_tx(user, Moment.epoch(), role)
   saved_state.run_rules(before, @state, edit tx)
   expect tx.broken_rule is none
@@ -151,7 +156,10 @@ pub fn World.hold(edit self, worker: Str) -> Bool {
   before = copy @state
   seed = hand_out(edit @state, "r", worker, Moment.epoch()) catch e {
     expect e.status == if @barred.has(worker) { 403 } else { 409 }
-    if e.status == 409 and not @render().is_updating() { next_claim.expect_no_work(self) }
+    if @checks_each_step and e.status == 409 and not @render().is_updating() {
+      next_claim.expect_no_work(self)
+    }
+
     return false
   }
 
@@ -160,7 +168,7 @@ pub fn World.hold(edit self, worker: Str) -> Bool {
   taken = @state.claims.get(seed) else panic("it was just handed out")
   expect not @barred.has(worker) and not @made.any(sent => sent.answer.seed == seed)
   @made.push(Sent { worker, answer: @tracer.answer(seed, taken) })
-  next_claim.expect_chosen(self, before, taken)
+  if @checks_each_step { next_claim.expect_chosen(self, before, taken) }
   true
 }
 
