@@ -10,7 +10,8 @@ from harness import Server
 
 others = {name: value for name, value in os.environ.items() if name != "OWNER_TOKEN"}
 for token in ({}, {"OWNER_TOKEN": "x" * 15}):
-    ended = subprocess.run([os.environ["PROGRAM"]], env=others | token, capture_output=True, timeout=30)
+    command = [os.environ["PROGRAM"]]
+    ended = subprocess.run(command, env=others | token, capture_output=True, timeout=30)
     assert ended.returncode == 2 and b"OWNER_TOKEN" in ended.stderr, ended
     assert not os.path.exists("data")
 

@@ -101,7 +101,7 @@ fn job_for_minimum(totals: Sheet, short: Area, render: Render, lacking: Size) ->
       }
     }
 
-  // At best, the samples and the reserve go by the poorest pixel in the claim itself.
+  // If the budget can pay, the samples and the reserve go by the claim's own poorest pixel.
   order = render.order
   part = part_for_minimum(totals, short.rect, order.min_samples)
   fewest = counts.fewest_samples(totals, part)

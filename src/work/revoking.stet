@@ -5,9 +5,8 @@ import ../terms/redrawn { keeps_areas_up_to_date }
 import ../terms/valid { is_valid }
 import ./expiry
 
-// Takes a worker's token away, and makes its open claims late. Its results stay: removing those is
-// a separate decision, for each render. It has at most `claims.max_open_claims`, so they fit in one
-// change.
+// Takes a worker's token away, and makes its open claims late. It has few enough of those to fit in
+// one change. Its results stay: removing those is a separate decision, for each render.
 pub fn revoke(edit state: State, worker: Str) {
   claim succeeds == (old state.workers.row(worker) is not none)
   claim state.workers.row(worker) is none
